@@ -1,0 +1,12 @@
+// Who may do what. A server belongs to one organization, whose people all see the same data.
+import server/verbs
+
+// Each role includes those before it. A member's stored role is its `rank`.
+pub table Role | rank: Int {
+  responder    | 0
+  engineer     | 1
+  admin        | 2
+}
+
+// A caller who is an engineer or an admin.
+pub type Engineer = verbs.HasRole<Text, 1>

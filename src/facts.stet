@@ -1,0 +1,14 @@
+// The facts that engineers and agents report, and their limits.
+import json { Json }
+
+pub const max_edges = 50_000
+pub const max_delay_ms = 30 * 24 * 60 * 60 * 1000
+
+pub type Service = Text where 1 <= it.size <= 200
+pub type Delay = Int where 0 <= it <= max_delay_ms
+
+// A failure of `from` takes from `least_ms` to `greatest_ms` to spread to `to`.
+pub data Edge { from: Service, to: Service, least_ms: Delay, greatest_ms: Delay }
+  where least_ms <= greatest_ms, "least_ms can't be more than greatest_ms"
+
+pub Edge is Json
