@@ -12,3 +12,9 @@ pub data Edge { from: Service, to: Service, least_ms: Delay, greatest_ms: Delay 
   where least_ms <= greatest_ms, "least_ms can't be more than greatest_ms"
 
 pub Edge is Json
+
+// Milliseconds since 1970 began in UTC, up to the end of the year 9999.
+pub type UnixMs = Int where 0 <= it <= 253_402_300_799_999
+
+// When a service first misbehaved in an incident.
+pub data Anomaly { service: Service, at_ms: UnixMs }

@@ -1,0 +1,71 @@
+// What it means for a path to explain a failure. A path is a list of positions in a list of edges.
+// The search only proposes paths, and `check` decides.
+import ./facts { Anomaly, Edge, max_edges }
+
+// A path's summed delays.
+pub data Totals { least_ms: Int, greatest_ms: Int }
+
+// Whether each edge begins where the one before it ended, and no service is visited twice.
+spec fn is_route(edges: [Edge], path: [Size], from: Str) -> Bool {
+  path.size <= edges.size
+    and every id in path { id < edges.size and edges[id].to != from }
+    and every i in 0..path.size { edges[path[i]].from == end_of(edges, path[..i], from) }
+    and every i in 0..path.size {
+      every j in 0..i { edges[path[j]].to != edges[path[i]].to }
+    }
+}
+
+spec fn end_of(edges: [Edge], path: [Size], from: Str) -> Str {
+  if path.last() is some(id) and edges.get(id) is some(edge) { edge.to } else { from }
+}
+
+pub spec fn least_sum(edges: [Edge], path: [Size]) -> Int {
+  path.sum(id => edges.get(id)?.least_ms else 0)
+}
+
+pub spec fn greatest_sum(edges: [Edge], path: [Size]) -> Int {
+  path.sum(id => edges.get(id)?.greatest_ms else 0)
+}
+
+pub spec fn explains(edges: [Edge], path: [Size], origin: Anomaly, failure: Anomaly) -> Bool {
+  is_route(edges, path, origin.service)
+    and end_of(edges, path, origin.service) == failure.service
+    and least_sum(edges, path) <= failure.at_ms - origin.at_ms <= greatest_sum(edges, path)
+}
+
+// Returns the path's totals if it explains the failure, and otherwise none.
+pub fn check(edges: [Edge], path: [Size], origin: Anomaly, failure: Anomaly) -> Totals? {
+  require edges.size <= max_edges
+  claim (result is not none) == explains(edges, path, origin, failure)
+  claim if result is some(totals) {
+    totals.least_ms == least_sum(edges, path) and totals.greatest_ms == greatest_sum(edges, path)
+  }
+
+  // No sum overflows, or loses digits in a client that reads numbers as floats.
+  claim never panics
+  claim if result is some(totals) { 0 <= totals.least_ms <= totals.greatest_ms < 1 << 53 }
+
+  // Nothing is blamed for what happened before it.
+  claim if result is not none { origin.at_ms <= failure.at_ms }
+
+  if path.size > edges.size { return none }
+  var least_ms = 0, greatest_ms = 0, here: Str = origin.service, visited = Set<Text>()
+  for at, id in path {
+    invariant here == end_of(edges, path[..at], origin.service)
+    invariant least_ms == least_sum(edges, path[..at])
+    invariant greatest_ms == greatest_sum(edges, path[..at])
+    invariant every i in 0..at { path[i] < edges.size and visited.has(edges[path[i]].to) }
+    invariant every service in visited {
+      any i in 0..at { edges[path[i]].to == service }
+    }
+
+    edge = try edges.get(id)
+    if edge.from != here or edge.to == origin.service or not visited.add(edge.to) { return none }
+    here = edge.to
+    least_ms += edge.least_ms
+    greatest_ms += edge.greatest_ms
+  }
+
+  is_in_time = least_ms <= failure.at_ms - origin.at_ms <= greatest_ms
+  if here == failure.service and is_in_time { Totals { least_ms, greatest_ms } } else { none }
+}
