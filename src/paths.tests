@@ -1,8 +1,5 @@
 import ./facts { max_delay_ms }
-
-fn edge(from: Str, to: Str, least_ms: Int, greatest_ms: Int) -> Edge {
-  Edge { from, to, least_ms, greatest_ms }
-}
+import ./model { edge }
 
 // Checks the path as a way from a, which failed at 100, to c.
 fn check_to_c(path: [Size], at_ms: Int) -> Totals? {

@@ -1,0 +1,107 @@
+// Works out when one origin's failure could arrive at each service, in a single pass over the
+// graph.
+//
+// The windows cover every delay that a path allows, so a delay outside them has no path. They may
+// cover more, where there's a cycle or where gaps were filled in, so a delay inside them still
+// needs a search.
+import graph { Components, Dominators, ShortestPaths }
+import ./call_graph { CallGraph }
+import ./windows { Window, cover }
+
+pub type Arrivals {
+  pub readonly origin: Size,
+  by_node: List<List<Window>>,
+  dominators: Dominators,
+  components: Components,
+}
+
+// Each service gets at most `max_windows`.
+pub fn Arrivals.new(calls: CallGraph, origin: Size, max_windows: Size) -> Arrivals {
+  dominators = calls.forward.graph.dominators(origin)
+  usable = calls.forward.graph.filter_edges((from, edge) => {
+    is_usable(dominators, origin, from, edge.target)
+  })
+
+  components = usable.strongly_connected_components()
+  var arrivals = Arrivals {
+    origin,
+    by_node: List.filled(calls.node_count(), List<Window>()),
+    dominators,
+    components,
+  }
+
+  arrivals.by_node[origin] = [Window { first_ms: 0, last_ms: 0 }]
+  quickest = calls.forward.shortest_paths([origin], calls.least_ms)
+
+  // This visits each component after all of those that lead to it.
+  for component in reverse 0..components.count {
+    members = components.members(component)
+    if members.size > 1 {
+      arrivals.fill_cycle(calls, members, quickest)
+    } else if members[0] != origin and quickest.cost(members[0]) is not none {
+      arrivals.fill_node(calls, members[0], max_windows)
+    }
+  }
+
+  arrivals
+}
+
+// An edge is on no path from the origin if its start can't be reached, or can only be reached
+// through its end. Leaving those out removes most of a real graph's cycles, such as callbacks.
+fn is_usable(dominators: Dominators, origin: Size, from: Size, to: Size) -> Bool {
+  dominators.dominates(origin, from) and not dominators.dominates(to, from)
+}
+
+pub fn Arrivals.can_use(self, from: Size, to: Size) -> Bool {
+  is_usable(@dominators, @origin, from, to)
+}
+
+pub fn Arrivals.share_cycle(self, a: Size, b: Size) -> Bool {
+  @components.labels[a] == @components.labels[b]
+}
+
+// The delays with which the failure may arrive, in order. There are none if it can't. The first
+// begins at exactly the least delay of the quickest path.
+pub fn Arrivals.at(self, node: Size) -> [Window] { @by_node[node] }
+
+fn Arrivals.fill_node(edit self, calls: CallGraph, node: Size, max_windows: Size) {
+  var windows = List<Window>()
+  for i, from in calls.backward.successors(node) {
+    if not @can_use(from, node) { continue }
+    edge = calls.backward.out_edges(node)[i]
+    for window in @by_node[from] {
+      windows.push(Window {
+        first_ms: window.first_ms + calls.least_ms[edge],
+        last_ms: window.last_ms + calls.greatest_ms[edge],
+      })
+    }
+  }
+
+  @by_node[node] = cover(windows, max_windows)
+}
+
+// A path enters a component once, and visits each member at most once. So it can't take longer than
+// the latest way in, plus each member's slowest edge from another member.
+fn Arrivals.fill_cycle(edit self, calls: CallGraph, members: [u32], quickest: ShortestPaths) {
+  var latest_entry_ms = 0, tour_ms = 0
+  for node in members {
+    var slowest_ms = 0
+    for i, from in calls.backward.successors(node) {
+      if not @can_use(from, node) { continue }
+      greatest_ms = Int(calls.greatest_ms[calls.backward.out_edges(node)[i]])
+      if @share_cycle(from, node) {
+        slowest_ms = max(slowest_ms, greatest_ms)
+      } else {
+        latest = @by_node[from].last() else panic("earlier components are filled first")
+        latest_entry_ms = max(latest_entry_ms, latest.last_ms + greatest_ms)
+      }
+    }
+
+    tour_ms += slowest_ms
+  }
+
+  for node in members {
+    first_ms = quickest.cost(node) else panic("a usable edge starts at a node that's reached")
+    @by_node[node] = [Window { first_ms, last_ms: latest_entry_ms + tour_ms }]
+  }
+}

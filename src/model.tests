@@ -1,0 +1,48 @@
+// A slow, plain version of the spec's rule, and small graphs to try it on. It calls none of the
+// code that it checks.
+import random
+import ./facts { Edge }
+
+pub fn edge(from: Str, to: Str, least_ms: Int, greatest_ms: Int) -> Edge {
+  Edge { from, to, least_ms, greatest_ms }
+}
+
+pub const services: List<Text> = ["a", "b", "c", "d", "e", "f", "g"]
+
+// Graphs range from sparse to dense, and from exact delays to loose ones. A third have no cycles.
+pub fn random_edges(edit rng: random.Rng) -> List<Edge> {
+  (percent, looseness, has_cycles) = (10 + rng.below(50), 1 + rng.below(5), rng.below(3) > 0)
+  var edges = List<Edge>()
+  for from in services {
+    for to in services {
+      if from == to or (from > to and not has_cycles) or rng.below(100) >= percent { continue }
+      least_ms = rng.below(8)
+      edges.push(edge(from, to, least_ms, least_ms + rng.below(looseness)))
+    }
+  }
+
+  edges
+}
+
+// Returns the summed least and greatest delays of every path between the two services.
+pub fn all_sums(edges: [Edge], from: Str, to: Str) -> List<(Int, Int)> {
+  sums_avoiding(edges, from, to, Set<Text>())
+}
+
+fn sums_avoiding(edges: [Edge], from: Str, to: Str, take seen: Set<Text>) -> List<(Int, Int)> {
+  var sums = List<(Int, Int)>()
+  if from == to { return [(0, 0)] }
+  seen.add(from)
+  for next in edges {
+    if next.from != from or seen.has(next.to) { continue }
+    for (least, greatest) in sums_avoiding(edges, next.to, to, seen) {
+      sums.push((next.least_ms + least, next.greatest_ms + greatest))
+    }
+  }
+
+  sums
+}
+
+pub fn allows(sums: [(Int, Int)], delay_ms: Int) -> Bool {
+  sums.any(((least, greatest)) => least <= delay_ms <= greatest)
+}
