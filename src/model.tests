@@ -1,7 +1,7 @@
 // A slow, plain version of the spec's rule, and small graphs to try it on. It calls none of the
 // code that it checks.
 import random
-import ./facts { Edge }
+import ./facts { Anomaly, Edge }
 
 pub fn edge(from: Str, to: Str, least_ms: Int, greatest_ms: Int) -> Edge {
   Edge { from, to, least_ms, greatest_ms }
@@ -45,4 +45,26 @@ fn sums_avoiding(edges: [Edge], from: Str, to: Str, take seen: Set<Text>) -> Lis
 
 pub fn allows(sums: [(Int, Int)], delay_ms: Int) -> Bool {
   sums.any(((least, greatest)) => least <= delay_ms <= greatest)
+}
+
+// Most of these follow an edge from a service that has already failed, so that many candidates
+// qualify or only just miss. They're earliest first, and some are tied.
+pub fn random_anomalies(edit rng: random.Rng, edges: [Edge]) -> List<Anomaly> {
+  var times = Map<Text, Int>()
+  times["a"] = 0
+  for _ in 0..rng.below(30) {
+    next = rng.choice(edges) else break
+    if times.get(next.from) is some(at_ms) and not times.has(next.to) {
+      times[next.to] = at_ms + next.least_ms + rng.below(next.greatest_ms - next.least_ms + 1)
+    }
+  }
+
+  for _ in 0..rng.below(3) { times[services[rng.below(services.size)]] = rng.below(25) }
+  times.map((service, at_ms) => Anomaly { service, at_ms }).sorted_by(it => it.at_ms)
+}
+
+pub fn is_origin(edges: [Edge], anomalies: [Anomaly], origin: Anomaly) -> Bool {
+  anomalies.filter(it => it.at_ms > origin.at_ms).all(later => {
+    allows(all_sums(edges, origin.service, later.service), later.at_ms - origin.at_ms)
+  })
 }

@@ -1,0 +1,108 @@
+// Decides which of an incident's failed services could be its origin.
+import ./arrivals { Arrivals }
+import ./call_graph { CallGraph }
+import ./facts { Anomaly, Edge }
+import ./paths { Totals, explains }
+import ./search { Budget }
+
+// How hard one answer tries. These are counts and not times, so the same data gets the same answer.
+pub data Effort { search_steps: Int = 100_000_000, max_windows: Size = 8 }
+
+// Why no path explains a failure.
+pub type Mismatch =
+  | no_path
+  | too_soon(Int)  // The quickest path takes this long.
+  | too_late(Int)  // No path takes longer than this, though the slowest may take less.
+  | no_path_fits
+
+pub type Finding = explained(List<Size>, Totals) | unexplained(Mismatch) | undecided
+pub type Verdict = origin | ruled_out(Anomaly, Mismatch) | undecided
+pub data Judged { candidate: Anomaly, verdict: Verdict }
+
+pub spec fn is_explained(edges: [Edge], origin: Anomaly, failure: Anomaly) -> Bool {
+  any path: List<Size> { explains(edges, path, origin, failure) }
+}
+
+// The spec's rule.
+pub spec fn qualifies(edges: [Edge], anomalies: [Anomaly], origin: Anomaly) -> Bool {
+  every failure in anomalies {
+    if failure.at_ms > origin.at_ms { is_explained(edges, origin, failure) }
+  }
+}
+
+// Gives each failed service a verdict. `anomalies` has one for each service, earliest first, so the
+// likeliest origins have the first call on the budget.
+pub fn judge_all(calls: CallGraph, anomalies: [Anomaly], effort: Effort) -> List<Judged> {
+  claim result.map(it => it.candidate) == anomalies
+  claim every judged in result {
+    if judged.verdict is :origin { qualifies(calls.edges, anomalies, judged.candidate) }
+  }
+
+  var budget = Budget { steps: effort.search_steps }, all = List<Judged>()
+  for candidate in anomalies {
+    verdict = Suspect(calls, candidate, effort).judge(calls, anomalies, edit budget)
+    all.push(Judged { candidate, verdict })
+  }
+
+  all
+}
+
+// A candidate, and when its failure could arrive at each service. That's none if it has no edges.
+type Suspect { anomaly: Anomaly, arrivals: Arrivals? }
+
+fn Suspect.new(calls: CallGraph, anomaly: Anomaly, effort: Effort) -> Suspect {
+  claim result.anomaly == anomaly
+
+  arrivals = calls.node_of(anomaly.service).map(node => Arrivals(calls, node, effort.max_windows))
+  Suspect { anomaly, arrivals }
+}
+
+fn Suspect.judge(self, calls: CallGraph, anomalies: [Anomaly], edit budget: Budget) -> Verdict {
+  claim if result is :origin { qualifies(calls.edges, anomalies, @anomaly) }
+
+  // Most candidates are ruled out here, with no search.
+  for failure in anomalies {
+    if failure.at_ms > @anomaly.at_ms and @plain_mismatch(calls, failure) is some(mismatch) {
+      return :ruled_out(failure, mismatch)
+    }
+  }
+
+  for failure in anomalies {
+    if failure.at_ms <= @anomaly.at_ms { continue }
+    match @examine(calls, failure, edit budget) {
+      :explained(_, _) => {}
+      :unexplained(mismatch) => return :ruled_out(failure, mismatch)
+      :undecided => return :undecided
+    }
+  }
+
+  :origin
+}
+
+// Returns what the arrival windows alone have against the failure.
+fn Suspect.plain_mismatch(self, calls: CallGraph, failure: Anomaly) -> Mismatch? {
+  arrivals = @arrivals else return :no_path
+  windows = arrivals.at(calls.node_of(failure.service) else return :no_path)
+  (some(first), some(last)) = (windows.first(), windows.last()) else return :no_path
+
+  delay_ms = failure.at_ms - @anomaly.at_ms
+  if delay_ms < first.first_ms { return :too_soon(first.first_ms) }
+  if delay_ms > last.last_ms { return :too_late(last.last_ms) }
+  if windows.any(it => it.first_ms <= delay_ms <= it.last_ms) { none } else { :no_path_fits }
+}
+
+fn Suspect.examine(self, calls: CallGraph, failure: Anomaly, edit budget: Budget) -> Finding {
+  claim if result is :explained(path, _) { explains(calls.edges, path, @anomaly, failure) }
+
+  if @plain_mismatch(calls, failure) is some(mismatch) { return :unexplained(mismatch) }
+  arrivals = @arrivals else panic("a service with no edges has no path")
+  target = calls.node_of(failure.service) else panic("a service with no edges has no path")
+  match search.find_path(calls, arrivals, target, failure.at_ms - @anomaly.at_ms, edit budget) {
+    :found(path) => {
+      totals = paths.check(calls.edges, path, @anomaly, failure)
+      :explained(path, totals else panic("the search proposed a path that doesn't fit"))
+    }
+    :impossible => :unexplained(:no_path_fits)
+    :gave_up => :undecided
+  }
+}

@@ -1,0 +1,69 @@
+import random
+import ./model { all_sums, allows, edge, is_origin, random_anomalies, random_edges }
+
+fn failed(service: Str, at_ms: Int) -> Anomaly { Anomaly { service, at_ms } }
+
+fn verdicts(edges: [Edge], anomalies: [Anomaly]) -> List<Verdict> {
+  judge_all(CallGraph(copy edges), anomalies, Effort {}).map(it => it.verdict)
+}
+
+// Checks a reason against the model's list of every path.
+fn expect_true_reason(edges: [Edge], origin: Anomaly, failure: Anomaly, mismatch: Mismatch) {
+  sums = all_sums(edges, origin.service, failure.service)
+  delay_ms = failure.at_ms - origin.at_ms
+  expect delay_ms > 0 and not allows(sums, delay_ms)
+  expect sums.is_empty() == (mismatch is :no_path)
+  match mismatch {
+    :too_soon(least_ms) => expect delay_ms < least_ms and sums.min()?.0 == least_ms
+    :too_late(limit_ms) => expect delay_ms > limit_ms and sums.all(it => it.1 <= limit_ms)
+    :no_path | :no_path_fits => {}
+  }
+}
+
+test "the origins are the model's, and each other service has a true reason" (seed: u64) {
+  var rng = random.new(seed)
+  edges = random_edges(edit rng)
+  anomalies = random_anomalies(edit rng, edges)
+  effort = Effort { max_windows: 1 + rng.below(8) }
+  for Judged { candidate, verdict } in judge_all(CallGraph(edges), anomalies, effort) {
+    expect verdict is not :undecided
+    expect (verdict is :origin) == is_origin(edges, anomalies, candidate)
+    if verdict is :ruled_out(failure, mismatch) {
+      expect anomalies.has(failure)
+      expect_true_reason(edges, candidate, failure, mismatch)
+    }
+  }
+}
+
+test "a small budget leaves candidates undecided, and never misjudges one" (seed: u64) {
+  var rng = random.new(seed)
+  edges = random_edges(edit rng)
+  anomalies = random_anomalies(edit rng, edges)
+  effort = Effort { search_steps: rng.below(300) }
+  for Judged { candidate, verdict } in judge_all(CallGraph(edges), anomalies, effort) {
+    expect verdict is :undecided or (verdict is :origin) == is_origin(edges, anomalies, candidate)
+  }
+}
+
+test "a delay between two paths' bounds fits neither" {
+  edges = [edge("a", "b", 1, 2), edge("b", "c", 1, 2), edge("a", "c", 10, 20)]
+  expect verdicts(edges, [failed("a", 0), failed("c", each(2, 4, 10, 20))])[0] is :origin
+  expect verdicts(edges, [failed("a", 0), failed("c", each(5, 9))])[0]
+    is :ruled_out(_, :no_path_fits)
+}
+
+test "laps of a cycle explain nothing" {
+  edges = [edge("a", "b", 10, 10), edge("b", "a", 10, 10)]
+  expect verdicts(edges, [failed("a", 0), failed("b", 30)])[0] is :ruled_out(_, :too_late(10))
+}
+
+test "a service with no later failure qualifies, even in a tie or with no edges" {
+  expect verdicts([], []).is_empty()
+  expect verdicts([], [failed("a", 0), failed("b", 5), failed("c", 5)])
+    == [:ruled_out(failed("b", 5), :no_path), :origin, :origin]
+}
+
+test "a failure at the end of time is too late" {
+  anomalies = [failed("a", 0), failed("b", 253_402_300_799_999)]
+  expect verdicts([edge("a", "b", 1, 2)], anomalies)[0] is :ruled_out(_, :too_late(2))
+}
