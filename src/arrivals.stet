@@ -8,10 +8,14 @@ import graph { Components, Dominators, ShortestPaths }
 import ./call_graph { CallGraph }
 import ./windows { Window, cover }
 
+// An edge into a node.
+pub data WayIn { from: u32, edge: u32 }
+
 pub type Arrivals {
   pub readonly origin: Size,
   by_node: List<List<Window>>,
-  dominators: Dominators,
+  ways_in: List<WayIn> = [],  // The usable edges, grouped by the node that they lead to.
+  group_starts: List<Size> = [0],
   components: Components,
 }
 
@@ -26,8 +30,17 @@ pub fn Arrivals.new(calls: CallGraph, origin: Size, max_windows: Size) -> Arriva
   var arrivals = Arrivals {
     origin,
     by_node: List.filled(calls.node_count(), List<Window>()),
-    dominators,
     components,
+  }
+
+  for to in 0..calls.node_count() {
+    for i, from in calls.backward.successors(to) {
+      if is_usable(dominators, origin, from, to) {
+        arrivals.ways_in.push(WayIn { from, edge: calls.backward.out_edges(to)[i] })
+      }
+    }
+
+    arrivals.group_starts.push(arrivals.ways_in.size)
   }
 
   arrivals.by_node[origin] = [Window { first_ms: 0, last_ms: 0 }]
@@ -52,8 +65,8 @@ fn is_usable(dominators: Dominators, origin: Size, from: Size, to: Size) -> Bool
   dominators.dominates(origin, from) and not dominators.dominates(to, from)
 }
 
-pub fn Arrivals.can_use(self, from: Size, to: Size) -> Bool {
-  is_usable(@dominators, @origin, from, to)
+pub fn Arrivals.ways_into(self, node: Size) -> [WayIn] {
+  @ways_in[@group_starts[node]..@group_starts[node + 1]]
 }
 
 pub fn Arrivals.share_cycle(self, a: Size, b: Size) -> Bool {
@@ -66,9 +79,7 @@ pub fn Arrivals.at(self, node: Size) -> [Window] { @by_node[node] }
 
 fn Arrivals.fill_node(edit self, calls: CallGraph, node: Size, max_windows: Size) {
   var windows = List<Window>()
-  for i, from in calls.backward.successors(node) {
-    if not @can_use(from, node) { continue }
-    edge = calls.backward.out_edges(node)[i]
+  for WayIn { from, edge } in @ways_into(node) {
     for window in @by_node[from] {
       windows.push(Window {
         first_ms: window.first_ms + calls.least_ms[edge],
@@ -86,9 +97,8 @@ fn Arrivals.fill_cycle(edit self, calls: CallGraph, members: [u32], quickest: Sh
   var latest_entry_ms = 0, tour_ms = 0
   for node in members {
     var slowest_ms = 0
-    for i, from in calls.backward.successors(node) {
-      if not @can_use(from, node) { continue }
-      greatest_ms = Int(calls.greatest_ms[calls.backward.out_edges(node)[i]])
+    for WayIn { from, edge } in @ways_into(node) {
+      greatest_ms = Int(calls.greatest_ms[edge])
       if @share_cycle(from, node) {
         slowest_ms = max(slowest_ms, greatest_ms)
       } else {

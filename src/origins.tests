@@ -67,3 +67,15 @@ test "a failure at the end of time is too late" {
   anomalies = [failed("a", 0), failed("b", 253_402_300_799_999)]
   expect verdicts([edge("a", "b", 1, 2)], anomalies)[0] is :ruled_out(_, :too_late(2))
 }
+
+test "many services behind one hub are all named on a small budget" {
+  var edges = List<Edge>(), anomalies = List<Anomaly>()
+  for i in 0..100 {
+    edges.extend([edge("db {i}", "hub", 1, 2), edge("hub", "app {i}", 1, 2)])
+    anomalies.extend([failed("db {i}", 0), failed("app {i}", 3)])
+  }
+
+  anomalies.sort_by(it => it.at_ms)
+  all = judge_all(CallGraph(edges), anomalies, Effort { search_steps: 30_000 })
+  expect all.all(it => it.verdict is :origin)
+}

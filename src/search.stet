@@ -3,7 +3,7 @@
 // The search goes depth first, from the failed service back to the origin, and only takes an edge
 // if the origin's arrival windows leave room for the rest. Where the windows are exact, as they
 // usually are without cycles, it never has to back up.
-import ./arrivals { Arrivals }
+import ./arrivals { Arrivals, WayIn }
 import ./call_graph { CallGraph }
 import ./windows { Window }
 
@@ -68,16 +68,15 @@ fn Search.choose(edit self, choice: Choice) {
 
 fn Search.offer_choices(edit self, calls: CallGraph, arrivals: Arrivals, to: Size, at: Window) {
   first_new = @untried.size
-  for i, node in calls.backward.successors(to) {
+  for WayIn { from: node, edge } in arrivals.ways_into(to) {
     @steps += 1
-    edge = calls.backward.out_edges(to)[i]
     wanted = Window {
       first_ms: at.first_ms - calls.greatest_ms[edge],
       last_ms: at.last_ms - calls.least_ms[edge],
     }
 
     has_room = arrivals.at(node).any(window => window.overlaps(wanted))
-    if has_room and arrivals.can_use(node, to) and not @on_path.has(node) {
+    if has_room and not @on_path.has(node) {
       leaves_cycle = not arrivals.share_cycle(node, to)
       @untried.push(Choice { edge, node, wanted, depth: @chosen.size, leaves_cycle })
     }
