@@ -1,12 +1,12 @@
 // Decides which of an incident's failed services could be its origin.
 import ./arrivals { Arrivals }
 import ./call_graph { CallGraph }
-import ./facts { Anomaly, Edge }
-import ./paths { Totals, explains }
+import ./facts { Anomaly, Edge, Service, UnixMs }
+import ./paths { Totals, explains, is_explained }
 import ./search { Budget }
 
 // How hard one answer tries. These are counts and not times, so the same data gets the same answer.
-pub data Effort { search_steps: Int = 100_000_000, max_windows: Size = 8 }
+pub data Effort { search_steps: Int = 50_000_000, max_windows: Size = 8 }
 
 // Why no path explains a failure.
 pub type Mismatch =
@@ -18,10 +18,6 @@ pub type Mismatch =
 pub type Finding = explained(List<Size>, Totals) | unexplained(Mismatch) | undecided
 pub type Verdict = origin | ruled_out(Anomaly, Mismatch) | undecided
 pub data Judged { candidate: Anomaly, verdict: Verdict }
-
-pub spec fn is_explained(edges: [Edge], origin: Anomaly, failure: Anomaly) -> Bool {
-  any path: List<Size> { explains(edges, path, origin, failure) }
-}
 
 // The spec's rule.
 pub spec fn qualifies(edges: [Edge], anomalies: [Anomaly], origin: Anomaly) -> Bool {
@@ -38,9 +34,10 @@ pub fn judge_all(calls: CallGraph, anomalies: [Anomaly], effort: Effort) -> List
     if judged.verdict is :origin { qualifies(calls.edges, anomalies, judged.candidate) }
   }
 
+  failed_at = Map.of(anomalies, it => (copy it.service, it.at_ms))
   var budget = Budget { steps: effort.search_steps }, all = List<Judged>()
   for candidate in anomalies {
-    verdict = Suspect(calls, candidate, effort).judge(calls, anomalies, edit budget)
+    verdict = Suspect(calls, candidate, effort).judge(calls, anomalies, failed_at, edit budget)
     all.push(Judged { candidate, verdict })
   }
 
@@ -57,7 +54,13 @@ fn Suspect.new(calls: CallGraph, anomaly: Anomaly, effort: Effort) -> Suspect {
   Suspect { anomaly, arrivals }
 }
 
-fn Suspect.judge(self, calls: CallGraph, anomalies: [Anomaly], edit budget: Budget) -> Verdict {
+fn Suspect.judge(
+  self,
+  calls: CallGraph,
+  anomalies: [Anomaly],
+  failed_at: Map<Service, UnixMs>,
+  edit budget: Budget,
+) -> Verdict {
   claim if result is :origin { qualifies(calls.edges, anomalies, @anomaly) }
 
   // Most candidates are ruled out here, with no search.
@@ -67,16 +70,41 @@ fn Suspect.judge(self, calls: CallGraph, anomalies: [Anomaly], edit budget: Budg
     }
   }
 
+  // A path to a late failure often explains earlier ones on its way, so those come last.
+  var explained = Set<Anomaly>()
+  for failure in reverse anomalies {
+    if failure.at_ms <= @anomaly.at_ms or explained.has(failure) { continue }
+    match @examine(calls, failure, edit budget) {
+      :explained(path, _) =>
+        paths.add_explained(calls.edges, path, @anomaly, failed_at, edit explained)
+      :unexplained(mismatch) => return :ruled_out(failure, mismatch)
+      :undecided => return @try_to_rule_out(calls, anomalies, edit budget)
+    }
+  }
+
+  :origin
+}
+
+// Once a search has given up, the suspect can't be named. But short delays are the easiest to
+// settle, so an early failure may still rule it out.
+fn Suspect.try_to_rule_out(
+  self,
+  calls: CallGraph,
+  anomalies: [Anomaly],
+  edit budget: Budget,
+) -> Verdict {
+  claim result is not :origin
+
   for failure in anomalies {
     if failure.at_ms <= @anomaly.at_ms { continue }
     match @examine(calls, failure, edit budget) {
       :explained(_, _) => {}
       :unexplained(mismatch) => return :ruled_out(failure, mismatch)
-      :undecided => return :undecided
+      :undecided => break
     }
   }
 
-  :origin
+  :undecided
 }
 
 // Returns what the arrival windows alone have against the failure.

@@ -79,3 +79,16 @@ test "many services behind one hub are all named on a small budget" {
   all = judge_all(CallGraph(edges), anomalies, Effort { search_steps: 30_000 })
   expect all.all(it => it.verdict is :origin)
 }
+
+test "each link of a long chain is named with one search" {
+  edges = List.filled_by(199, i => edge("{i}", "{i + 1}", 1, 3))
+  anomalies = List.filled_by(200, i => failed("{i}", 2 * i))
+  all = judge_all(CallGraph(edges), anomalies, Effort { search_steps: 30_000 })
+  expect all.all(it => it.verdict is :origin)
+}
+
+test "a failure on the way to another isn't explained if its own delay doesn't fit" {
+  edges = [edge("a", "b", 5, 5), edge("b", "c", 5, 5), edge("a", "c", 20, 20), edge("c", "b", 5, 5)]
+  anomalies = [failed("a", 0), failed("b", 7), failed("c", 10)]
+  expect verdicts(edges, anomalies)[0] == :ruled_out(failed("b", 7), :no_path_fits)
+}

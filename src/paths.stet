@@ -1,12 +1,12 @@
 // What it means for a path to explain a failure. A path is a list of positions in a list of edges.
 // The search only proposes paths, and `check` decides.
-import ./facts { Anomaly, Edge, max_edges }
+import ./facts { Anomaly, Edge, Service, UnixMs, max_edges }
 
 // A path's summed delays.
 pub data Totals { least_ms: Int, greatest_ms: Int }
 
 // Whether each edge begins where the one before it ended, and no service is visited twice.
-spec fn is_route(edges: [Edge], path: [Size], from: Str) -> Bool {
+pub spec fn is_route(edges: [Edge], path: [Size], from: Str) -> Bool {
   path.size <= edges.size
     and every id in path { id < edges.size and edges[id].to != from }
     and every i in 0..path.size { edges[path[i]].from == end_of(edges, path[..i], from) }
@@ -31,6 +31,10 @@ pub spec fn explains(edges: [Edge], path: [Size], origin: Anomaly, failure: Anom
   is_route(edges, path, origin.service)
     and end_of(edges, path, origin.service) == failure.service
     and least_sum(edges, path) <= failure.at_ms - origin.at_ms <= greatest_sum(edges, path)
+}
+
+pub spec fn is_explained(edges: [Edge], origin: Anomaly, failure: Anomaly) -> Bool {
+  any path: List<Size> { explains(edges, path, origin, failure) }
 }
 
 // Returns the path's totals if it explains the failure, and otherwise none.
@@ -68,4 +72,28 @@ pub fn check(edges: [Edge], path: [Size], origin: Anomaly, failure: Anomaly) -> 
 
   is_in_time = least_ms <= failure.at_ms - origin.at_ms <= greatest_ms
   if here == failure.service and is_in_time { Totals { least_ms, greatest_ms } } else { none }
+}
+
+// Adds each failure that's explained by some first part of a path that has passed `check`.
+pub fn add_explained(
+  edges: [Edge],
+  path: [Size],
+  origin: Anomaly,
+  failed_at: Map<Service, UnixMs>,
+  edit explained: Set<Anomaly>,
+) {
+  proved require is_route(edges, path, origin.service)
+  claim every failure in explained {
+    (old explained).has(failure) or is_explained(edges, origin, failure)
+  }
+
+  var least_ms = 0, greatest_ms = 0
+  for id in path {
+    edge = edges[id]
+    least_ms += edge.least_ms
+    greatest_ms += edge.greatest_ms
+    if failed_at.get(edge.to) is some(at_ms) and least_ms <= at_ms - origin.at_ms <= greatest_ms {
+      explained.add(Anomaly { service: edge.to, at_ms })
+    }
+  }
 }
