@@ -72,7 +72,10 @@ fn Suspect.judge(
 
   // A path to a late failure often explains earlier ones on its way, so those come last.
   var explained = Set<Anomaly>()
-  for failure in reverse anomalies {
+  for at, failure in reverse anomalies {
+    invariant qualifies(calls.edges, anomalies[at..], @anomaly)
+    invariant every done in explained { is_explained(calls.edges, @anomaly, done) }
+
     if failure.at_ms <= @anomaly.at_ms or explained.has(failure) { continue }
     match @examine(calls, failure, edit budget) {
       :explained(path, _) =>
@@ -120,7 +123,9 @@ fn Suspect.plain_mismatch(self, calls: CallGraph, failure: Anomaly) -> Mismatch?
 }
 
 fn Suspect.examine(self, calls: CallGraph, failure: Anomaly, edit budget: Budget) -> Finding {
-  claim if result is :explained(path, _) { explains(calls.edges, path, @anomaly, failure) }
+  claim if result is :explained(path, _) {
+    explains(calls.edges, path, @anomaly, failure) and is_explained(calls.edges, @anomaly, failure)
+  }
 
   if @plain_mismatch(calls, failure) is some(mismatch) { return :unexplained(mismatch) }
   arrivals = @arrivals else panic("a service with no edges has no path")

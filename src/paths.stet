@@ -88,12 +88,31 @@ pub fn add_explained(
   }
 
   var least_ms = 0, greatest_ms = 0
-  for id in path {
+  for at, id in path {
+    invariant least_ms == least_sum(edges, path[..at])
+    invariant greatest_ms == greatest_sum(edges, path[..at])
+    invariant every failure in explained {
+      (old explained).has(failure) or is_explained(edges, origin, failure)
+    }
+
     edge = edges[id]
     least_ms += edge.least_ms
     greatest_ms += edge.greatest_ms
     if failed_at.get(edge.to) is some(at_ms) and least_ms <= at_ms - origin.at_ms <= greatest_ms {
-      explained.add(Anomaly { service: edge.to, at_ms })
+      failure = Anomaly { service: edge.to, at_ms }
+      proof first_part_is_route(edges, path, origin.service, at + 1)
+      proof one_path_is_enough(edges, path[..at + 1], origin, failure)
+      explained.add(failure)
     }
   }
+}
+
+proof fn first_part_is_route(edges: [Edge], path: [Size], from: Str, size: Int) {
+  require is_route(edges, path, from), 0 <= size <= path.size
+  claim is_route(edges, path[..size], from)
+}
+
+pub proof fn one_path_is_enough(edges: [Edge], path: [Size], origin: Anomaly, failure: Anomaly) {
+  require explains(edges, path, origin, failure)
+  claim is_explained(edges, origin, failure)
 }
