@@ -1,14 +1,23 @@
-// Logging in and out.
-import server/http { Anyone, NoLimit, Request, Response, SignedIn }
+// People's accounts. Nobody signs up: the first admin comes from settings, and adds the others.
+import json { Json }
+import server/account
+import server/http { Anyone, Created, NoLimit, Request, Response, SignedIn, Staff }
 import server/members
 import server/verbs { Verbs }
+import ./access { Role }
 import ./state { database }
 
 pub fn add_routes(edit router: http.Router<Text>) {
   router.write("POST /logout", log_out)
+  router.read("GET /people", list)
+  router.write("DELETE /people/:id", remove)
 
-  // This hashes a password, so it gets a longer time limit.
-  router.with(members.slow, group => group.write("POST /login", log_in))
+  // These hash a password, so they get a longer time limit.
+  router.with(members.slow, group => {
+    group.write("POST /login", log_in)
+    group.write("POST /password", change_password)
+    group.write("POST /people", add)
+  })
 }
 
 // server/members limits the rate of logins itself.
@@ -18,4 +27,42 @@ fn log_in(_: Anyone<NoLimit>, request: Request) -> Response {
 
 fn log_out(caller: SignedIn<Text>, request: Request) -> Response {
   members.log_out(request, caller, database)
+}
+
+data Passwords is Json { password: account.Password, new_password: account.Password }
+
+fn change_password(caller: SignedIn<Text>, request: Request, sent: Passwords) -> Response {
+  members.new_password(request, caller, sent.password, sent.new_password, database, (_, _) => {
+    http.empty(204)
+  })
+}
+
+data Person is Json { id: Text, name: Text, role: Role }
+data People is Json { people: List<Person> }
+
+fn list(_: Staff<Text>) -> People {
+  people = database.members().list().items.map(member => {
+    role = Role.all.first_where(it => it.rank == member.role) else panic("an unknown role")
+    Person { id: member.id, name: member.name, role }
+  })
+
+  People { people }
+}
+
+data NewPerson is Json { name: Text, password: Text, role: Role }
+
+fn add(admin: Staff<Text>, request: Request, new: NewPerson) -> Response {
+  hash = members.hash_password(new.password, database)
+  database.write(request, admin, (_, tx) => {
+    member = members.add_account(edit tx, new.name, hash, database)
+    members.set_role(edit tx, member.id, new.role.rank, members.as_staff(admin), database)
+    Created(Person { id: member.id, name: member.name, role: new.role }).respond()
+  })
+}
+
+fn remove(admin: Staff<Text>, request: Request, id: Str) -> Response {
+  database.write(request, admin, (_, tx) => {
+    members.remove_account(edit tx, id, members.as_staff(admin), database)
+    http.empty(204)
+  })
 }

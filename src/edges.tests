@@ -1,11 +1,11 @@
 import server/scenarios { anonymous, stored_rows }
-import ./scenes { edge_json, log_in, post_edges, with_server }
+import ./scenes { edge_json, logged_in, post_edges, with_server }
 
 with scenarios
 
 test "saving an edge again replaces it" {
   with_server(() => {
-    root = log_in("root")
+    root = logged_in("root")
     expect post_edges(anonymous(), [edge_json("db", "api", 1, 2)]).status() == 401
     expect post_edges(root, [edge_json("db", "api", 1, 2)]).status() == 204
     expect post_edges(root, [edge_json("db", "api", 3, 4)]).status() == 204
@@ -15,7 +15,7 @@ test "saving an edge again replaces it" {
 
 test "one bad edge refuses the whole batch" {
   with_server(() => {
-    root = log_in("root")
+    root = logged_in("root")
     for bad in [
       edge_json("api", "web", 3, 2),
       edge_json("api", "web", -1, 2),

@@ -7,7 +7,7 @@ pub fn with_server(scene: fn()) {
   scenarios.run(main.main, settings: ["ADMIN_NAME=root", "ADMIN_PASSWORD=root password"], scene)
 }
 
-pub fn log_in(name: Str) -> TestClient {
+pub fn logged_in(name: Str) -> TestClient {
   login = json.object().put("name", name).put("password", "{name} password").finish()
   as_user(name).with_login(anonymous().post("/login", login))
 }
@@ -19,4 +19,15 @@ pub fn edge_json(from: Str, to: Str, least_ms: Int, greatest_ms: Int) -> Text {
 
 pub fn post_edges(client: TestClient, edges: [Text]) -> Reply {
   client.post("/edges", `{"edges":[` + edges.join(",") + "]}")
+}
+
+pub fn post_person(admin: TestClient, name: Str, role: Str) -> Reply {
+  login = json.object().put("name", name).put("password", "{name} password")
+  admin.post("/people", login.put("role", role).finish())
+}
+
+// Has the admin add someone, and returns them logged in.
+pub fn new_person(name: Str, role: Str) -> TestClient {
+  expect post_person(logged_in("root"), name, role).status() == 201
+  logged_in(name)
 }
