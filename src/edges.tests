@@ -9,7 +9,7 @@ test "saving an edge again replaces it" {
     expect post_edges(anonymous(), [edge_json("db", "api", 1, 2)]).status() == 401
     expect post_edges(root, [edge_json("db", "api", 1, 2)]).status() == 204
     expect post_edges(root, [edge_json("db", "api", 3, 4)]).status() == 204
-    expect stored_rows("edges").size == 1
+    expect root.get("/edges").json_at("edges") == "[{edge_json("db", "api", 3, 4)}]"
   })
 }
 
@@ -29,5 +29,20 @@ test "one bad edge refuses the whole batch" {
     }
 
     expect stored_rows("edges").is_empty()
+  })
+}
+
+test "edges are listed in pages, and can be removed" {
+  with_server(() => {
+    root = logged_in("root")
+    _ = post_edges(root, [edge_json("prod/db", "api", 1, 2), edge_json("api", "web", 3, 4)])
+    first = root.get("/edges?limit=1")
+    expect first.text_at("edges.0.from") == "api"
+    second = root.get("/edges?limit=1&cursor={first.text_at("next")}")
+    expect second.text_at("edges.0.from") == "prod/db"
+
+    expect root.delete("/edges?from=prod%2Fdb&to=api").status() == 204
+    expect root.delete("/edges?from=prod%2Fdb&to=api").status() == 404
+    expect root.get("/edges").int_at("edges.size") == 1
   })
 }

@@ -4,7 +4,11 @@ import server/store
 import ./access { Role }
 import ./facts { Delay, Edge, max_edges }
 
-data Delays { least_ms: Delay, greatest_ms: Delay } where least_ms <= greatest_ms
+pub data Delays { least_ms: Delay, greatest_ms: Delay } where least_ms <= greatest_ms
+
+pub fn Delays.between(self, from: Str, to: Str) -> Edge {
+  Edge { from, to, least_ms: @least_ms, greatest_ms: @greatest_ms }
+}
 
 pub type State {
   pub readonly edges: store.Table<(Text, Text), Delays> = store.Table(),  // by `from` and `to`
@@ -18,6 +22,13 @@ pub const database = saved_state.Database<State>.new()
 pub fn State.put_edge(edit self, edge: Edge) {
   delays = Delays { least_ms: edge.least_ms, greatest_ms: edge.greatest_ms }
   @edges.put((edge.from, edge.to), delays)
+}
+
+// Returns false if there's no such edge.
+pub fn State.remove_edge(edit self, from: Str, to: Str) -> Bool {
+  if not @edges.has((from, to)) { return false }
+  @edges.remove((from, to))
+  true
 }
 
 pub State is saved_state.Stored {

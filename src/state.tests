@@ -16,6 +16,7 @@ fn is_allowed(role: Role, make_edit: fn(edit State)) -> Bool {
 test "only engineers change the call graph" {
   expect is_allowed(:engineer, state => state.put_edge(edge_to("web")))
   expect not is_allowed(:responder, state => state.put_edge(edge_to("web")))
+  expect not is_allowed(:responder, state => { _ = state.remove_edge("db", "api") })
 }
 
 test "the call graph has at most 50,000 edges" {
