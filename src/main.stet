@@ -11,11 +11,13 @@ import server/members
 import server/saved_state
 import ./access { Role }
 import ./accounts
+import ./agents
 import ./edges
 import ./state { database }
 
 fn add_routes(edit router: http.Router<Text>) {
   accounts.add_routes(edit router)
+  agents.add_routes(edit router)
   edges.add_routes(edit router)
   router.health("/healthz", () => true)
 }

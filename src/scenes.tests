@@ -31,3 +31,9 @@ pub fn new_person(name: Str, role: Str) -> TestClient {
   expect post_person(logged_in("root"), name, role).status() == 201
   logged_in(name)
 }
+
+// Has the admin make a key, and returns a client that sends it.
+pub fn new_agent(label: Str) -> TestClient {
+  key = logged_in("root").post("/agents", json.object().put("label", label).finish()).text_at("key")
+  as_user(label).with_header("authorization", "Bearer {key}")
+}
