@@ -13,12 +13,14 @@ import ./access { Role }
 import ./accounts
 import ./agents
 import ./edges
+import ./incidents
 import ./state { database }
 
 fn add_routes(edit router: http.Router<Text>) {
   accounts.add_routes(edit router)
   agents.add_routes(edit router)
   edges.add_routes(edit router)
+  incidents.add_routes(edit router)
   router.health("/healthz", () => true)
 }
 

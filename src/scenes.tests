@@ -37,3 +37,8 @@ pub fn new_agent(label: Str) -> TestClient {
   key = logged_in("root").post("/agents", json.object().put("label", label).finish()).text_at("key")
   as_user(label).with_header("authorization", "Bearer {key}")
 }
+
+// Returns the new incident's path.
+pub fn new_incident(client: TestClient) -> Text {
+  "/incidents/{client.post("/incidents", `{"title":"Outage"}`).text_at("id")}"
+}

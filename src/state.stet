@@ -10,7 +10,13 @@ pub fn Delays.between(self, from: Str, to: Str) -> Edge {
   Edge { from, to, least_ms: @least_ms, greatest_ms: @greatest_ms }
 }
 
+const max_incidents = 10_000
+
+pub type Title = Text where 1 <= it.char_count() <= 200
+pub data Incident { title: Title, opened_at: Moment }
+
 pub type State {
+  pub readonly incidents: store.Table<Text, Incident> = store.Table(),
   pub readonly edges: store.Table<(Text, Text), Delays> = store.Table(),  // by `from` and `to`
 }
 
@@ -31,11 +37,22 @@ pub fn State.remove_edge(edit self, from: Str, to: Str) -> Bool {
   true
 }
 
+pub fn State.open_incident(edit self, id: Str, title: Title, now: Moment) {
+  @incidents.insert(id, Incident { title, opened_at: now })
+}
+
+// Returns false if there's no such incident.
+pub fn State.remove_incident(edit self, id: Str) -> Bool {
+  if not @incidents.has(id) { return false }
+  @incidents.remove(id)
+  true
+}
+
 pub State is saved_state.Stored {
   keeps_members = true
 
   fn rules(before: State, after: State, edit tx: Tx) {
-    State { edges } = after  // A new table won't compile until it's listed here.
+    State { incidents, edges } = after  // A new table won't compile until it's listed here.
 
     is_same_graph = edges.all_changes(before.edges, (_, _, _) => false)
     is_engineer = tx.role >= Role.engineer.rank
@@ -44,6 +61,14 @@ pub State is saved_state.Stored {
       "the call graph is within its quota",
       edges.size() <= max_edges,
       message: "The call graph can have at most 50,000 edges.",
+    )
+
+    keeps_incidents = incidents.all_changes(before.incidents, (_, _, now) => now is not none)
+    tx.guard_rule("only engineers remove incidents", keeps_incidents or is_engineer)
+    tx.guard_rule(
+      "the incidents are within their quota",
+      incidents.size() <= max_incidents,
+      message: "There can be at most 10,000 incidents. Delete some old ones.",
     )
   }
 }

@@ -3,10 +3,11 @@
 
 fn edge_to(to: Str) -> Edge { Edge { from: "db", to, least_ms: 1, greatest_ms: 2 } }
 
-// Returns whether the rules let someone in this role make the edit, to a graph with one edge.
+// Returns whether the rules let someone in this role make the edit, to one edge and one incident.
 fn is_allowed(role: Role, make_edit: fn(edit State)) -> Bool {
   var before = State {}
   before.put_edge(edge_to("api"))
+  before.open_incident("i", "Outage", Moment.epoch())
   var after = copy before, tx = saved_state.fake_tx("ann", Moment.epoch(), role.rank)
   make_edit(edit after)
   saved_state.run_rules(before, after, edit tx)
@@ -22,4 +23,18 @@ test "only engineers change the call graph" {
 test "the call graph has at most 50,000 edges" {
   expect is_allowed(:engineer, state => for i in 1..50_000 { state.put_edge(edge_to("{i}")) })
   expect not is_allowed(:engineer, state => for i in 0..50_000 { state.put_edge(edge_to("{i}")) })
+}
+
+test "only engineers remove incidents" {
+  expect is_allowed(:engineer, state => { _ = state.remove_incident("i") })
+  expect not is_allowed(:responder, state => { _ = state.remove_incident("i") })
+}
+
+fn open_incidents(edit state: State, count: Int) {
+  for i in 0..count { state.open_incident("{i}", "Outage", Moment.epoch()) }
+}
+
+test "there are at most 10,000 incidents" {
+  expect is_allowed(:responder, state => open_incidents(edit state, 9_999))
+  expect not is_allowed(:responder, state => open_incidents(edit state, 10_000))
 }
