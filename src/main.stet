@@ -12,6 +12,7 @@ import server/saved_state
 import ./access { Role }
 import ./accounts
 import ./agents
+import ./anomalies
 import ./edges
 import ./incidents
 import ./state { database }
@@ -21,6 +22,7 @@ fn add_routes(edit router: http.Router<Text>) {
   agents.add_routes(edit router)
   edges.add_routes(edit router)
   incidents.add_routes(edit router)
+  anomalies.add_routes(edit router)
   router.health("/healthz", () => true)
 }
 

@@ -42,3 +42,8 @@ pub fn new_agent(label: Str) -> TestClient {
 pub fn new_incident(client: TestClient) -> Text {
   "/incidents/{client.post("/incidents", `{"title":"Outage"}`).text_at("id")}"
 }
+
+pub fn post_anomaly(agent: TestClient, incident: Str, service: Str, at_ms: Int) -> Reply {
+  anomaly = json.object().put("service", service).put("at_ms", at_ms)
+  agent.post("{incident}/anomalies", anomaly.finish())
+}

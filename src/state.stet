@@ -2,7 +2,7 @@
 import server/saved_state { Tx }
 import server/store
 import ./access { Role }
-import ./facts { Delay, Edge, max_edges }
+import ./facts { Anomaly, Delay, Edge, UnixMs, max_edges }
 
 pub data Delays { least_ms: Delay, greatest_ms: Delay } where least_ms <= greatest_ms
 
@@ -11,12 +11,18 @@ pub fn Delays.between(self, from: Str, to: Str) -> Edge {
 }
 
 const max_incidents = 10_000
+const max_anomalies = 1_000  // in one incident
 
 pub type Title = Text where 1 <= it.char_count() <= 200
 pub data Incident { title: Title, opened_at: Moment }
 
+// A service's first anomaly in an incident, and the id of the key that reported it.
+pub data Report { at_ms: UnixMs, agent: Text }
+
 pub type State {
   pub readonly incidents: store.Table<Text, Incident> = store.Table(),
+  // by incident and service
+  pub readonly reports: store.Table<(Text, Text), Report> = store.Table(),
   pub readonly edges: store.Table<(Text, Text), Delays> = store.Table(),  // by `from` and `to`
 }
 
@@ -45,6 +51,34 @@ pub fn State.open_incident(edit self, id: Str, title: Title, now: Moment) {
 pub fn State.remove_incident(edit self, id: Str) -> Bool {
   if not @incidents.has(id) { return false }
   @incidents.remove(id)
+  _ = @reports.remove_range(:under(id))
+  true
+}
+
+// Keeps the earliest time that's been reported for the service, and returns that report. Returns
+// none if there's no such incident.
+pub fn State.report(edit self, incident: Str, anomaly: Anomaly, agent: Str) -> Report? {
+  claim (result is not none) == (old @incidents).has(incident)
+  claim if result is some(kept) {
+    earlier_ms = (old @reports).row((incident, anomaly.service))?.at_ms else anomaly.at_ms
+    kept.at_ms == min(earlier_ms, anomaly.at_ms)
+      and @reports.row((incident, anomaly.service)) == kept
+  }
+
+  if not @incidents.has(incident) { return none }
+  if @reports.get((incident, anomaly.service)) is some(known) and known.at_ms <= anomaly.at_ms {
+    return known
+  }
+
+  report = Report { at_ms: anomaly.at_ms, agent }
+  @reports.put((incident, anomaly.service), report)
+  report
+}
+
+// Returns false if the service has no report in this incident.
+pub fn State.remove_report(edit self, incident: Str, service: Str) -> Bool {
+  if not @reports.has((incident, service)) { return false }
+  @reports.remove((incident, service))
   true
 }
 
@@ -52,7 +86,8 @@ pub State is saved_state.Stored {
   keeps_members = true
 
   fn rules(before: State, after: State, edit tx: Tx) {
-    State { incidents, edges } = after  // A new table won't compile until it's listed here.
+    // A new table won't compile until it's listed here.
+    State { incidents, reports, edges } = after
 
     is_same_graph = edges.all_changes(before.edges, (_, _, _) => false)
     is_engineer = tx.role >= Role.engineer.rank
@@ -69,6 +104,29 @@ pub State is saved_state.Stored {
       "the incidents are within their quota",
       incidents.size() <= max_incidents,
       message: "There can be at most 10,000 incidents. Delete some old ones.",
+    )
+
+    by_right_callers = reports.all_changes(before.reports, (_, _, now) => {
+      if now is some(report) { access.agent_of(tx) == report.agent } else { is_engineer }
+    })
+
+    tx.guard_rule("agents report under their own keys, and engineers remove", by_right_callers)
+
+    never_later = reports.all_changes(before.reports, (_, was, now) => match (was, now) {
+      (some(earlier), some(later)) => later.at_ms <= earlier.at_ms
+      else => true
+    })
+
+    kept_never_later = tx.keeps_rule("a first anomaly never moves later", never_later)
+    proved require kept_never_later
+
+    tx.guard_rule(
+      "an incident is within its quota",
+      reports.all_changes(
+        before.reports,
+        ((id, _), _, _) => reports.count_under(id) <= max_anomalies,
+      ),
+      message: "An incident can have at most 1,000 failed services.",
     )
   }
 }

@@ -3,16 +3,23 @@
 
 fn edge_to(to: Str) -> Edge { Edge { from: "db", to, least_ms: 1, greatest_ms: 2 } }
 
-// Returns whether the rules let someone in this role make the edit, to one edge and one incident.
-fn is_allowed(role: Role, make_edit: fn(edit State)) -> Bool {
+fn report(edit state: State, service: Str, at_ms: Int) {
+  _ = state.report("i", Anomaly { service, at_ms }, agent: "probe")
+}
+
+// Returns whether the rules let this caller make the edit, to one edge, incident and report.
+fn is_allowed(role: Role, make_edit: fn(edit State), caller: Str = "ann") -> Bool {
   var before = State {}
   before.put_edge(edge_to("api"))
   before.open_incident("i", "Outage", Moment.epoch())
-  var after = copy before, tx = saved_state.fake_tx("ann", Moment.epoch(), role.rank)
+  report(edit before, "db", 100)
+  var after = copy before, tx = saved_state.fake_tx(caller, Moment.epoch(), role.rank)
   make_edit(edit after)
   saved_state.run_rules(before, after, edit tx)
   tx.broken_rule is none
 }
+
+fn may_agent(make_edit: fn(edit State)) -> Bool { is_allowed(:responder, make_edit, "key:probe") }
 
 test "only engineers change the call graph" {
   expect is_allowed(:engineer, state => state.put_edge(edge_to("web")))
@@ -37,4 +44,25 @@ fn open_incidents(edit state: State, count: Int) {
 test "there are at most 10,000 incidents" {
   expect is_allowed(:responder, state => open_incidents(edit state, 9_999))
   expect not is_allowed(:responder, state => open_incidents(edit state, 10_000))
+}
+
+test "agents report under their own keys, and engineers remove" {
+  expect may_agent(state => report(edit state, "api", 5))
+  expect not is_allowed(:responder, state => report(edit state, "api", 5), "key:another")
+  expect not is_allowed(:admin, state => report(edit state, "api", 5))
+  expect is_allowed(:engineer, state => { _ = state.remove_report("i", "db") })
+  expect not may_agent(state => { _ = state.remove_report("i", "db") })
+}
+
+test "a first anomaly never moves later" {
+  expect may_agent(state => report(edit state, "db", 99))
+  expect not may_agent(state => {
+    _ = state.remove_report("i", "db")
+    report(edit state, "db", 101)
+  })
+}
+
+test "an incident has at most 1,000 failed services" {
+  expect may_agent(state => for i in 1..1_000 { report(edit state, "{i}", 5) })
+  expect not may_agent(state => for i in 0..1_000 { report(edit state, "{i}", 5) })
 }

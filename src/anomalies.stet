@@ -1,0 +1,51 @@
+// The routes for each service's first anomaly in an incident.
+import error
+import json { Json }
+import server/http { Reply, Request, Response, SignedIn }
+import server/verbs { Verbs }
+import ./access { Engineer }
+import ./facts { Anomaly, Service, UnixMs }
+import ./state { database, Report }
+
+pub fn add_routes(edit router: http.Router<Text>) {
+  router.read("GET /incidents/:id/anomalies", list)
+  router.write("DELETE /incidents/:id/anomalies", remove)
+  router.with(access.agents_only, group => group.write("POST /incidents/:id/anomalies", report))
+}
+
+data FirstAnomaly is Json { service: Text, at_ms: Int, agent: Text }
+data Anomalies is Json { anomalies: List<FirstAnomaly> }
+
+fn first_anomaly(service: Str, report: Report) -> FirstAnomaly {
+  FirstAnomaly { service, at_ms: report.at_ms, agent: report.agent }
+}
+
+fn list(_: SignedIn<Text>, request: Request, id: Str) -> Anomalies {
+  database.read(request, state => {
+    _ = error.found(state.incidents.get(id))
+    found = state.reports.all().under(id).to_list()
+    anomalies = found.map((((_, service), kept)) => first_anomaly(service, kept))
+    Anomalies { anomalies: anomalies.sorted_by(it => it.at_ms) }
+  })
+}
+
+data NewAnomaly is Json { service: Service, at_ms: UnixMs }
+
+// The response has the first anomaly that's known, which may be earlier than this one.
+fn report(caller: SignedIn<Text>, request: Request, id: Str, new: NewAnomaly) -> Response {
+  database.write(request, caller, (state, tx) => {
+    agent = access.agent_of(tx) else panic("this route only accepts keys")
+    kept = error.found(state.report(id, Anomaly { service: new.service, at_ms: new.at_ms }, agent))
+    http.json_of(200, first_anomaly(new.service, kept))
+  })
+}
+
+data Named is http.Query { service: Service }
+
+// This is the only cure for a time that's too early, as from an agent whose clock is wrong.
+fn remove(engineer: Engineer, request: Request, id: Str, named: Named) -> Response {
+  database.write(request, engineer.caller, (state, _) => {
+    if not state.remove_report(id, named.service) { fail error.not_found() }
+    http.empty(204)
+  })
+}
