@@ -1,4 +1,5 @@
 // The stored data, and the rules that every change to it follows.
+import json { Json }
 import server/saved_state { Tx }
 import server/store
 import ./access { Role }
@@ -14,7 +15,9 @@ const max_incidents = 10_000
 const max_anomalies = 1_000  // in one incident
 
 pub type Title = Text where 1 <= it.char_count() <= 200
-pub data Incident { title: Title, opened_at: Moment }
+
+// `revision` goes up whenever the incident's reports change.
+pub data Incident { title: Title, opened_at: Moment, revision: Int = 0 }
 
 // A service's first anomaly in an incident, and the id of the key that reported it.
 pub data Report { at_ms: UnixMs, agent: Text }
@@ -24,22 +27,57 @@ pub type State {
   // by incident and service
   pub readonly reports: store.Table<(Text, Text), Report> = store.Table(),
   pub readonly edges: store.Table<(Text, Text), Delays> = store.Table(),  // by `from` and `to`
+
+  // The call graph's revision. It's a row because streams watch rows most cheaply.
+  revisions: store.Table<Text, Int> = store.Table(),
 }
 
 pub State is store.Tables
 
 pub const database = saved_state.Database<State>.new()
 
+// Whatever is worked out about an incident stays true for as long as this stays the same.
+pub data Revision is Json { anomalies: Int, graph: Int }
+
+// Returns none if there's no such incident.
+pub fn State.revision_of(self, incident: Str) -> Revision? {
+  Revision { anomalies: (try @incidents.get(incident)).revision, graph: @graph_revision() }
+}
+
+fn State.graph_revision(self) -> Int { @revisions.get("graph") else 0 }
+
+fn State.note_graph_change(edit self) { @revisions.put("graph", @graph_revision() + 1) }
+
+fn State.note_report_change(edit self, incident: Str) {
+  if not @incidents.update(incident, it => { it.revision += 1 }) {
+    panic("a report has no incident")
+  }
+}
+
+pub fn State.all_edges(self) -> List<Edge> {
+  @edges.all().to_list().map((((from, to), delays)) => delays.between(from, to))
+}
+
+// They're earliest first, and then by name.
+pub fn State.anomalies_of(self, incident: Str) -> List<Anomaly> {
+  reports = @reports.all().under(incident).to_list()
+  anomalies = reports.map((((_, service), report)) => Anomaly { service, at_ms: report.at_ms })
+  anomalies.sorted_by(it => it.at_ms)
+}
+
 // Adds the edge, or replaces its delays.
 pub fn State.put_edge(edit self, edge: Edge) {
   delays = Delays { least_ms: edge.least_ms, greatest_ms: edge.greatest_ms }
+  if @edges.get((edge.from, edge.to)) == delays { return }
   @edges.put((edge.from, edge.to), delays)
+  @note_graph_change()
 }
 
 // Returns false if there's no such edge.
 pub fn State.remove_edge(edit self, from: Str, to: Str) -> Bool {
   if not @edges.has((from, to)) { return false }
   @edges.remove((from, to))
+  @note_graph_change()
   true
 }
 
@@ -72,6 +110,7 @@ pub fn State.report(edit self, incident: Str, anomaly: Anomaly, agent: Str) -> R
 
   report = Report { at_ms: anomaly.at_ms, agent }
   @reports.put((incident, anomaly.service), report)
+  @note_report_change(incident)
   report
 }
 
@@ -79,6 +118,7 @@ pub fn State.report(edit self, incident: Str, anomaly: Anomaly, agent: Str) -> R
 pub fn State.remove_report(edit self, incident: Str, service: Str) -> Bool {
   if not @reports.has((incident, service)) { return false }
   @reports.remove((incident, service))
+  @note_report_change(incident)
   true
 }
 
@@ -87,7 +127,7 @@ pub State is saved_state.Stored {
 
   fn rules(before: State, after: State, edit tx: Tx) {
     // A new table won't compile until it's listed here.
-    State { incidents, reports, edges } = after
+    State { incidents, reports, edges, revisions: _ } = after
 
     is_same_graph = edges.all_changes(before.edges, (_, _, _) => false)
     is_engineer = tx.role >= Role.engineer.rank
@@ -128,5 +168,24 @@ pub State is saved_state.Stored {
       ),
       message: "An incident can have at most 1,000 failed services.",
     )
+
+    // The cache of origin lists rests on these two.
+    is_graph_noted = if is_same_graph {
+      after.graph_revision() >= before.graph_revision()
+    } else {
+      after.graph_revision() > before.graph_revision()
+    }
+
+    kept_graph_noted = tx.keeps_rule("a change to the graph raises its revision", is_graph_noted)
+    proved require kept_graph_noted
+
+    are_reports_noted = reports.all_changes(before.reports, ((id, _), _, now) => {
+      incident = incidents.get(id) else return now is none
+      incident.revision > (before.incidents.get(id)?.revision else 0)
+    })
+
+    kept_reports_noted =
+      tx.keeps_rule("a change to a report raises its incident's revision", are_reports_noted)
+    proved require kept_reports_noted
   }
 }

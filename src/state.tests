@@ -66,3 +66,22 @@ test "an incident has at most 1,000 failed services" {
   expect may_agent(state => for i in 1..1_000 { report(edit state, "{i}", 5) })
   expect not may_agent(state => for i in 0..1_000 { report(edit state, "{i}", 5) })
 }
+
+test "no edge or report changes without a new revision" {
+  expect not is_allowed(:engineer, state => state.edges.remove(("db", "api")))
+  expect not is_allowed(:engineer, state => state.reports.remove(("i", "db")))
+  expect not is_allowed(:engineer, state => state.revisions.remove("graph"))
+  expect not may_agent(state => {
+    state.reports.put(("missing", "db"), Report { at_ms: 1, agent: "probe" })
+  })
+}
+
+test "repeating what's known keeps the revision" {
+  var state = State {}
+  state.open_incident("i", "Outage", Moment.epoch())
+  for at_ms in [100, 100, 101] {
+    state.put_edge(edge_to("api"))
+    report(edit state, "db", at_ms)
+    expect state.revision_of("i") == Revision { anomalies: 1, graph: 1 }
+  }
+}
