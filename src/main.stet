@@ -12,6 +12,7 @@ import server/saved_state
 import ./access { Role }
 import ./accounts
 import ./agents
+import ./analysis
 import ./anomalies
 import ./edges
 import ./incidents
@@ -23,6 +24,7 @@ fn add_routes(edit router: http.Router<Text>) {
   edges.add_routes(edit router)
   incidents.add_routes(edit router)
   anomalies.add_routes(edit router)
+  analysis.add_routes(edit router)
   router.health("/healthz", () => true)
 }
 

@@ -47,3 +47,16 @@ pub fn post_anomaly(agent: TestClient, incident: Str, service: Str, at_ms: Int) 
   anomaly = json.object().put("service", service).put("at_ms", at_ms)
   agent.post("{incident}/anomalies", anomaly.finish())
 }
+
+pub data Outage { root: TestClient, probe: TestClient, incident: Text }
+
+// A failure spreads from db to api in 10 to 20 ms, and on to web in 5 to 10. So far db has failed
+// at 1000, and web at 1020.
+pub fn new_outage() -> Outage {
+  (root, probe) = (logged_in("root"), new_agent("probe"))
+  incident = new_incident(root)
+  _ = post_edges(root, [edge_json("db", "api", 10, 20), edge_json("api", "web", 5, 10)])
+  _ = post_anomaly(probe, incident, "db", 1000)
+  _ = post_anomaly(probe, incident, "web", 1020)
+  Outage { root, probe, incident }
+}

@@ -1,0 +1,88 @@
+import tasks
+import server/scenarios { TestClient, checkpoint, kill, start }
+import ./scenes {
+  Outage, edge_json, new_incident, new_outage, post_anomaly, post_edges, with_server,
+}
+
+with scenarios
+
+fn named(client: TestClient, incident: Str) -> List<Text> {
+  json.decode<OriginList>(client.get("{incident}/origins").body).origins.map(it => it.service)
+}
+
+test "the list has the origins, and a reason for each other service" {
+  with_server(() => {
+    Outage { root, probe, incident } = new_outage()
+    _ = post_anomaly(probe, incident, "api", 1018)
+    list = root.get("{incident}/origins")
+    expect list.json_at("is_complete") == "true"
+    expect list.json_at("origins.0")
+      == `{"service":"db","at_ms":1000,"earlier_failures":0,"later_failures":2}`
+    expect list.json_at("origins.1")
+      == `{"service":"web","at_ms":1020,"earlier_failures":2,"later_failures":0}`
+    expect list.text_at("ruled_out.0.service") == "api"
+    expect list.json_at("ruled_out.0.ruled_out_by")
+      == `{"service":"web","delay_ms":2,"outcome":"too_soon","least_ms":5}`
+  })
+}
+
+test "the list follows every kind of change" {
+  with_server(() => {
+    Outage { root, probe, incident } = new_outage()
+    expect named(root, incident) == ["db", "web"]
+    _ = post_anomaly(probe, incident, "mail", 1010)
+    expect named(root, incident) == ["web"]
+    _ = post_edges(root, [edge_json("db", "mail", 10, 10)])
+    expect named(root, incident) == ["db", "web"]
+    _ = post_edges(root, [edge_json("db", "mail", 11, 11)])
+    expect named(root, incident) == ["web"]
+    _ = root.delete("{incident}/anomalies?service=mail")
+    expect named(root, incident) == ["db", "web"]
+    _ = post_anomaly(probe, incident, "db", 989)
+    expect named(root, incident) == ["web"]
+    _ = post_anomaly(probe, incident, "web", 1019)
+    expect named(root, incident) == ["db", "web"]
+
+    kill()
+    start([])
+    expect named(root, incident) == ["db", "web"]
+    _ = root.delete("/edges?from=api&to=web")
+    expect named(root, incident) == ["web"]
+    _ = root.delete(incident)
+    expect root.get("{incident}/origins").status() == 404
+  })
+}
+
+test "a list is worked out once, until its own data changes" {
+  with_server(() => {
+    Outage { root, probe, incident } = new_outage()
+    since = checkpoint()
+    _ = tasks.map_index(3, _ => named(root, incident))
+    _ = post_anomaly(probe, incident, "db", 1001)
+    _ = post_edges(root, [edge_json("db", "api", 10, 20)])
+    other = new_incident(root)
+    for service in ["a", "b"] { _ = post_anomaly(probe, other, service, 1) }
+
+    // The two incidents have the same revision.
+    expect named(root, incident) == ["db", "web"] and named(root, other) == ["a", "b"]
+    expect since.log_lines().count(line => line.contains("worked out origins")) == 2
+  })
+}
+
+test "a read that races with a report doesn't leave an old list behind" {
+  with_server(() => {
+    Outage { root, probe, incident } = new_outage()
+    _ = simulate(
+      only: [],
+      () => tasks.all(
+        () => named(root, incident),
+        () => {
+          _ = post_anomaly(probe, incident, "mail", 1010)
+          expect named(root, incident) == ["web"]
+        },
+      ),
+    )
+
+    expect named(root, incident) == ["web"]
+  })
+}
