@@ -5,7 +5,8 @@ import logging
 import server/cached
 import server/http { Request, SignedIn }
 import server/verbs { Verbs }
-import ./answers { OriginList }
+import ./answers { Explanation, OriginList, Trail }
+import ./facts { Service }
 import ./origins { Effort }
 import ./state { database, Revision }
 
@@ -13,7 +14,11 @@ import ./state { database, Revision }
 pub const searching = http.Options { cpu: 60s, time_limit: 120s }
 
 pub fn add_routes(edit router: http.Router<Text>) {
-  router.with(searching, group => group.read("GET /incidents/:id/origins", origin_list))
+  router.with(searching, group => {
+    group.read("GET /incidents/:id/origins", origin_list)
+    group.read("GET /incidents/:id/explanation", explanation)
+    group.read("GET /incidents/:id/path", trail)
+  })
 }
 
 // No entry is ever out of date, since new data makes a new question. Entries only expire to free
@@ -34,4 +39,31 @@ pub fn origin_list(_: SignedIn<Text>, request: Request, id: Str) -> OriginList {
     ])
     list
   })
+}
+
+pub data Named is http.Query { service: Service }
+
+pub fn explanation(_: SignedIn<Text>, request: Request, id: Str, named: Named) -> Explanation {
+  state = database.state()
+  question = Question { incident: id, revision: error.found(state.revision_of(id)) }
+  origin = error.found(state.anomaly_of(id, named.service))
+  cached.any_answer("explanations", keep_for, (question, origin.service), () => {
+    (edges, anomalies) = (state.all_edges(), state.anomalies_of(id))
+    request.compute(() => answers.explanation(edges, anomalies, origin, Effort {}))
+  })
+}
+
+pub data Ends is http.Query { from: Service, to: Service }
+
+// This is a single search, so it isn't worth caching.
+pub fn trail(_: SignedIn<Text>, request: Request, id: Str, ends: Ends) -> Trail {
+  state = database.state()
+  origin = error.found(state.anomaly_of(id, ends.from))
+  failure = error.found(state.anomaly_of(id, ends.to))
+  if failure.at_ms <= origin.at_ms {
+    fail error.conflict("A service only explains later failures.", code: "not_later")
+  }
+
+  edges = state.all_edges()
+  request.compute(() => answers.trail(edges, origin, failure, Effort {}))
 }

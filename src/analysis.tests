@@ -86,3 +86,24 @@ test "a read that races with a report doesn't leave an old list behind" {
     expect named(root, incident) == ["web"]
   })
 }
+
+test "a responder can drill into each candidate, and each path" {
+  with_server(() => {
+    Outage { root, probe, incident } = new_outage()
+    expect root.get("{incident}/explanation?service=db").text_at("standing") == "origin"
+    expect root.get("{incident}/explanation?service=web").int_at("failures.size") == 0
+
+    _ = post_anomaly(probe, incident, "api", 1021)
+    why = root.get("{incident}/explanation?service=db")
+    expect why.text_at("standing") == "ruled_out"
+    expect why.json_at("failures.0")
+      == `{"service":"web","delay_ms":20,"outcome":"explained","least_ms":15,"greatest_ms":30}`
+    expect why.json_at("failures.1")
+      == `{"service":"api","delay_ms":21,"outcome":"too_late","greatest_ms":20}`
+    expect root.get("{incident}/path?from=db&to=web").json_at("path")
+      == "[{edge_json("db", "api", 10, 20)},{edge_json("api", "web", 5, 10)}]"
+
+    expect root.get("{incident}/path?from=web&to=db").status() == 409
+    expect root.get("{incident}/explanation?service=mail").status() == 404
+  })
+}

@@ -2,8 +2,9 @@
 import json { Json }
 import ./call_graph { CallGraph }
 import ./facts { Anomaly, Edge, Service, UnixMs, max_edges }
-import ./origins { Effort, Finding, qualifies }
+import ./origins { Effort, Finding, Suspect, qualifies }
 import ./paths { Totals }
+import ./search { Budget }
 
 // A candidate is only asked to explain `later_failures`. If it has `earlier_failures`, it can't be
 // the cause of the whole incident.
@@ -58,6 +59,56 @@ pub fn origin_list(take edges: List<Edge>, anomalies: [Anomaly], effort: Effort)
   }
 
   OriginList { is_complete: undecided.is_empty(), origins: named, undecided, ruled_out }
+}
+
+pub type Standing = origin | ruled_out | undecided
+
+// Why one candidate qualifies or doesn't. `failures` has every later one, earliest first.
+pub data Explanation is Json {
+  candidate: Candidate,
+  standing: Standing,
+  failures: List<LaterFailure>,
+}
+
+pub fn explanation(
+  take edges: List<Edge>,
+  anomalies: [Anomaly],
+  origin: Anomaly,
+  effort: Effort,
+) -> Explanation {
+  require edges.size <= max_edges
+  claim if result.standing is :origin { qualifies(old edges, anomalies, origin) }
+
+  calls = CallGraph(edges)
+  suspect = Suspect(calls, origin, effort)
+  var budget = Budget { steps: effort.search_steps }
+  var standing = Standing.origin, failures = List<LaterFailure>()
+  for failure in anomalies {
+    if failure.at_ms <= origin.at_ms { continue }
+    finding = suspect.examine(calls, failure, edit budget)
+    match finding {
+      :explained(_, _) => {}
+      :unexplained(_) => standing = :ruled_out
+      :undecided => if standing is :origin { standing = :undecided }
+    }
+
+    failures.push(later_failure(origin, failure, finding))
+  }
+
+  Explanation { candidate: candidate(origin, anomalies), standing, failures }
+}
+
+// The path that explains one failure, in order. It's empty if the failure isn't explained.
+pub data Trail is Json { failure: LaterFailure, path: List<Edge> }
+
+pub fn trail(take edges: List<Edge>, origin: Anomaly, failure: Anomaly, effort: Effort) -> Trail {
+  require edges.size <= max_edges, failure.at_ms > origin.at_ms
+
+  calls = CallGraph(edges)
+  var budget = Budget { steps: effort.search_steps }
+  finding = Suspect(calls, origin, effort).examine(calls, failure, edit budget)
+  path: List<Edge> = if finding is :explained(ids, _) { ids.map(id => calls.edges[id]) } else { [] }
+  Trail { failure: later_failure(origin, failure, finding), path }
 }
 
 fn Candidate.anomaly(self) -> Anomaly { Anomaly { service: @service, at_ms: @at_ms } }

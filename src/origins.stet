@@ -45,9 +45,9 @@ pub fn judge_all(calls: CallGraph, anomalies: [Anomaly], effort: Effort) -> List
 }
 
 // A candidate, and when its failure could arrive at each service. That's none if it has no edges.
-type Suspect { anomaly: Anomaly, arrivals: Arrivals? }
+pub type Suspect { pub readonly anomaly: Anomaly, arrivals: Arrivals? }
 
-fn Suspect.new(calls: CallGraph, anomaly: Anomaly, effort: Effort) -> Suspect {
+pub fn Suspect.new(calls: CallGraph, anomaly: Anomaly, effort: Effort) -> Suspect {
   claim result.anomaly == anomaly
 
   arrivals = calls.node_of(anomaly.service).map(node => Arrivals(calls, node, effort.max_windows))
@@ -122,9 +122,13 @@ fn Suspect.plain_mismatch(self, calls: CallGraph, failure: Anomaly) -> Mismatch?
   if windows.any(it => it.first_ms <= delay_ms <= it.last_ms) { none } else { :no_path_fits }
 }
 
-fn Suspect.examine(self, calls: CallGraph, failure: Anomaly, edit budget: Budget) -> Finding {
-  claim if result is :explained(path, _) {
-    explains(calls.edges, path, @anomaly, failure) and is_explained(calls.edges, @anomaly, failure)
+pub fn Suspect.examine(self, calls: CallGraph, failure: Anomaly, edit budget: Budget) -> Finding {
+  require failure.at_ms > @anomaly.at_ms
+  claim if result is :explained(path, totals) {
+    explains(calls.edges, path, @anomaly, failure)
+      and is_explained(calls.edges, @anomaly, failure)
+      and totals.least_ms == paths.least_sum(calls.edges, path)
+      and totals.greatest_ms == paths.greatest_sum(calls.edges, path)
   }
 
   if @plain_mismatch(calls, failure) is some(mismatch) { return :unexplained(mismatch) }

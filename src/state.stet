@@ -3,7 +3,7 @@ import json { Json }
 import server/saved_state { Tx }
 import server/store
 import ./access { Role }
-import ./facts { Anomaly, Delay, Edge, UnixMs, max_edges }
+import ./facts { Anomaly, Delay, Edge, Service, UnixMs, max_edges }
 
 pub data Delays { least_ms: Delay, greatest_ms: Delay } where least_ms <= greatest_ms
 
@@ -56,6 +56,10 @@ fn State.note_report_change(edit self, incident: Str) {
 
 pub fn State.all_edges(self) -> List<Edge> {
   @edges.all().to_list().map((((from, to), delays)) => delays.between(from, to))
+}
+
+pub fn State.anomaly_of(self, incident: Str, service: Service) -> Anomaly? {
+  Anomaly { service, at_ms: (try @reports.get((incident, service))).at_ms }
 }
 
 // They're earliest first, and then by name.
