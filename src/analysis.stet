@@ -4,6 +4,7 @@ import json { Json }
 import logging
 import server/cached
 import server/http { Request, SignedIn }
+import server/updates
 import server/verbs { Verbs }
 import ./answers { Explanation, OriginList, Trail }
 import ./facts { Service }
@@ -14,6 +15,7 @@ import ./state { database, Revision }
 pub const searching = http.Options { cpu: 60s, time_limit: 120s }
 
 pub fn add_routes(edit router: http.Router<Text>) {
+  router.stream("GET /incidents/:id/events", watch)
   router.with(searching, group => {
     group.read("GET /incidents/:id/origins", origin_list)
     group.read("GET /incidents/:id/explanation", explanation)
@@ -66,4 +68,11 @@ pub fn trail(_: SignedIn<Text>, request: Request, id: Str, ends: Ends) -> Trail 
 
   edges = state.all_edges()
   request.compute(() => answers.trail(edges, origin, failure, Effort {}))
+}
+
+// Sends a `changed` event at once, and again whenever any of the answers above may have changed.
+fn watch(caller: SignedIn<Text>, edit out: http.Stream, id: Str, request: Request) {
+  updates.notify_on_change(request, caller.id, edit out, () => {
+    some(error.found(database.state().revision_of(id)))
+  })
 }

@@ -107,3 +107,24 @@ test "a responder can drill into each candidate, and each path" {
     expect root.get("{incident}/explanation?service=mail").status() == 404
   })
 }
+
+test "open pages hear of each change to their own incident or the graph, and of nothing else" {
+  with_server(() => {
+    Outage { root, probe, incident } = new_outage()
+    streams = [root.stream("{incident}/events"), root.stream("{incident}/events")]
+    for live in streams { expect live.read_for(1s).size == 1 }
+
+    _ = post_anomaly(probe, incident, "mail", 1010)
+    for live in streams { expect live.read_for(1s).size == 1 }
+    _ = post_edges(root, [edge_json("db", "mail", 10, 10)])
+    for live in streams { expect live.read_for(1s).size == 1 }
+
+    _ = post_anomaly(probe, incident, "mail", 1011)
+    _ = post_anomaly(probe, new_incident(root), "mail", 1)
+    for live in streams { expect live.read_for(3s).is_empty() }
+
+    _ = root.delete(incident)
+    for live in streams { expect live.next(3s).is_closed() }
+    expect root.get("{incident}/events").status() == 404
+  })
+}
