@@ -15,6 +15,7 @@ import ./agents
 import ./analysis
 import ./anomalies
 import ./edges
+import ./home_page
 import ./incidents
 import ./state { database }
 
@@ -25,6 +26,7 @@ fn add_routes(edit router: http.Router<Text>) {
   incidents.add_routes(edit router)
   anomalies.add_routes(edit router)
   analysis.add_routes(edit router)
+  home_page.add_routes(edit router)
   router.health("/healthz", () => true)
 }
 
@@ -51,7 +53,7 @@ fn main() {
         port,
         http_config,
         sign_in,
-        http.coded_errors,
+        home_page.errors,
         add_routes,
         store: database.upkeep(),
       )

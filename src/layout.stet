@@ -1,0 +1,30 @@
+// What all of the web pages share.
+import markup
+import server/http { Response }
+import server/page
+
+const style: Html = embed "style.html"
+
+pub fn document(status: u16, title: Str, body: Html) -> Response {
+  page.html(status, """
+    <!doctype html><html lang="en"><meta charset="utf-8">
+    <meta name="viewport" content="width=device-width"><title>{title}</title>{style}
+    <body>{body}</body></html>
+    """)
+}
+
+// A page for someone who has logged in.
+pub fn member_page(title: Str, content: Html) -> Response {
+  document(200, title, """
+    <nav><a href="/">Incidents</a>
+    <form method="post" action="/pages/logout"><button>Log out</button></form></nav>
+    <main><h1>{title}</h1>{content}</main>
+    """)
+}
+
+pub fn table_of(headings: [Str], rows: [Html]) -> Html {
+  if rows.is_empty() { return "<p>None.</p>" }
+  var cells = List<Html>()
+  for heading in headings { cells.push("<th>{heading}</th>") }
+  "<table><tr>{cells}</tr>{rows}</table>"
+}

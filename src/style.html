@@ -1,0 +1,9 @@
+<style>
+  body { font: 16px/1.5 system-ui, sans-serif; max-width: 64rem; margin: 0 auto; padding: 1rem; }
+  nav { display: flex; justify-content: space-between; }
+  table { border-collapse: collapse; width: 100%; }
+  th, td { border-bottom: 1px solid #ccc; padding: 0.3rem 1rem 0.3rem 0; text-align: left; }
+  td { overflow-wrap: anywhere; }
+  label { display: block; margin-bottom: 0.5rem; }
+  .warning { background: #fff3cd; border-left: 4px solid #b58100; padding: 0.5rem 1rem; }
+</style>
