@@ -16,6 +16,7 @@ import ./analysis
 import ./anomalies
 import ./edges
 import ./home_page
+import ./incident_pages
 import ./incidents
 import ./state { database }
 
@@ -27,6 +28,7 @@ fn add_routes(edit router: http.Router<Text>) {
   anomalies.add_routes(edit router)
   analysis.add_routes(edit router)
   home_page.add_routes(edit router)
+  incident_pages.add_routes(edit router)
   router.health("/healthz", () => true)
 }
 

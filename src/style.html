@@ -6,4 +6,5 @@
   td { overflow-wrap: anywhere; }
   label { display: block; margin-bottom: 0.5rem; }
   .warning { background: #fff3cd; border-left: 4px solid #b58100; padding: 0.5rem 1rem; }
+  #notice { position: fixed; top: 2.5rem; right: 1rem; }
 </style>

@@ -1,0 +1,136 @@
+// The web pages that show an incident's origins and the reasons for them.
+import error
+import markup
+import server/http { Anyone, Request, Response, SignedIn }
+import server/verbs { Verbs }
+import ./analysis { Ends, Named }
+import ./answers { Candidate, LaterFailure }
+import ./layout { table_of }
+import ./state { database }
+
+const script: Literal = embed "live.js"
+
+pub fn add_routes(edit router: http.Router<Text>) {
+  router.read("GET /live.js", (_: Anyone) => http.asset("text/javascript", script))
+  router.with(analysis.searching, group => {
+    group.read("GET /pages/incidents/:id", origins_page)
+    group.read("GET /pages/incidents/:id/explanation", explanation_page)
+    group.read("GET /pages/incidents/:id/path", path_page)
+  })
+}
+
+fn origins_page(caller: SignedIn<Text>, request: Request, id: Str) -> Response {
+  list = analysis.origin_list(caller, request, id)
+  first = candidates(id, list.origins.filter(it => it.earlier_failures == 0))
+  later = candidates(id, list.origins.filter(it => it.earlier_failures > 0))
+  undecided: Html = if list.is_complete {
+    ""
+  } else {
+    """
+      <p class="warning">This list is incomplete. These services had too many paths to search, and any of them may be an origin.</p>
+      {candidates(id, list.undecided)}
+      """
+  }
+
+  live_page(
+    id,
+    "Possible origins",
+    """
+      {undecided}
+      <h3>Failed first, and explain every later failure</h3>{first}
+      <h3>Explain every later failure, but others failed before them</h3>{later}
+      <h2>Ruled out</h2>{candidates(id, list.ruled_out)}
+      """,
+  )
+}
+
+fn candidates(id: Str, listed: [Candidate]) -> Html {
+  var rows = List<Html>()
+  for Candidate { service, at_ms, earlier_failures, later_failures, ruled_out_by } in listed {
+    time = "{Moment.from_ms(at_ms)}"
+    note = if ruled_out_by is some(failure) {
+      "{failure.service} failed {failure.delay_ms} ms later. {reason(failure)}"
+    } else {
+      "Failures before it: {earlier_failures}. After it: {later_failures}."
+    }
+
+    rows.push("""
+      <tr><td><a href="/pages/incidents/{id}/explanation?service={service}">{service}</a></td>
+      <td>{time}</td><td>{note}</td></tr>
+      """)
+  }
+
+  table_of(["Service", "First anomaly", "Notes"], rows)
+}
+
+fn explanation_page(caller: SignedIn<Text>, request: Request, id: Str, named: Named) -> Response {
+  found = analysis.explanation(caller, request, id, named)
+  var rows = List<Html>()
+  for failure in found.failures {
+    link: Html = if failure.outcome is :explained {
+      "<a href='/pages/incidents/{id}/path?from={named.service}&amp;to={failure.service}'>Path</a>"
+    } else {
+      ""
+    }
+
+    rows.push(
+      "<tr><td>{failure.service}</td><td>{failure.delay_ms}</td><td>{reason(failure)} {link}</td></tr>"
+    )
+  }
+
+  heading = match found.standing {
+    :origin => "{named.service} is a possible origin"
+    :ruled_out => "{named.service} is ruled out"
+    :undecided => "{named.service} is undecided"
+  }
+
+  live_page(id, heading, """
+    <p>Failures before it, which it doesn't explain: {found.candidate.earlier_failures}.</p>
+    <h3>Later failures</h3>{table_of(["Service", "Delay (ms)", "Finding"], rows)}
+    """)
+}
+
+fn path_page(caller: SignedIn<Text>, request: Request, id: Str, ends: Ends) -> Response {
+  found = analysis.trail(caller, request, id, ends)
+  var rows = List<Html>()
+  for edge in found.path {
+    rows.push(
+      "<tr><td>{edge.from}</td><td>{edge.to}</td><td>{edge.least_ms}</td><td>{edge.greatest_ms}</td></tr>"
+    )
+  }
+
+  live_page(
+    id,
+    "From {ends.from} to {ends.to}",
+    """
+      <p>The delay was {found.failure.delay_ms} ms. {reason(found.failure)}</p>
+      {table_of(["From", "To", "Least (ms)", "Greatest (ms)"], rows)}
+      """,
+  )
+}
+
+fn reason(failure: LaterFailure) -> Text {
+  match (failure.outcome, failure.least_ms, failure.greatest_ms) {
+    (:explained, some(least), some(greatest)) => "A path takes {least} to {greatest} ms."
+    (:too_soon, some(least), _) => "Too soon: every path takes at least {least} ms."
+    (:too_late, _, some(greatest)) => "Too late: no path takes more than {greatest} ms."
+    (:no_path, _, _) => "No path leads there."
+    (:no_path_fits, _, _) => "Paths lead there, but none allows that delay."
+    (:undecided, _, _) => "There were too many paths to search."
+    (:explained | :too_soon | :too_late, _, _) => panic("this outcome comes with its bounds")
+  }
+}
+
+// live.js reloads the content whenever the linked stream has an event.
+fn live_page(id: Str, heading: Str, content: Html) -> Response {
+  title = error.found(database.state().incidents.get(id)).title
+  layout.member_page(
+    title,
+    """
+      <link rel="alternate" type="text/event-stream" href="/incidents/{id}/events">
+      <p><a href="/pages/incidents/{id}">All services</a></p>
+      <h2>{heading}</h2>{content}
+      """,
+    footer: "<p id='notice' class='warning' role='status' hidden></p><script src='/live.js'></script>",
+  )
+}

@@ -1,0 +1,34 @@
+import server/scenarios { anonymous }
+import ./scenes { Outage, new_outage, post_anomaly, with_server }
+
+with scenarios
+
+test "the incident's page sets the first to fail apart, and leads to the reasons" {
+  with_server(() => {
+    Outage { root, probe, incident } = new_outage()
+    _ = post_anomaly(probe, incident, "api", 1018)
+    shown = root.get("/pages{incident}")
+    (first, rest) = shown.body.cut_text("but others failed before them")
+    expect first.contains("explanation?service=db") and not first.contains("service=web")
+    expect (rest else "").contains(
+      "web failed 2 ms later. Too soon: every path takes at least 5 ms."
+    )
+    expect shown.contains("{incident}/events") and root.get("/live.js").status() == 200
+
+    why = root.get("/pages{incident}/explanation?service=db")
+    expect why.contains("db is a possible origin") and why.contains("A path takes 15 to 30 ms.")
+    expect root.get("/pages{incident}/path?from=db&to=web").contains("<td>api</td><td>web</td>")
+    expect anonymous().get("/pages{incident}").contains("<h1>Log in</h1>")
+  })
+}
+
+test "a service's name can't add markup" {
+  with_server(() => {
+    Outage { root, probe, incident } = new_outage()
+    _ = post_anomaly(probe, incident, "<img>", 1010)
+    for page in ["", "/explanation?service=db", "/path?from=db&to=%3Cimg%3E"] {
+      body = root.get("/pages{incident}{page}").body
+      expect body.contains("&lt;img&gt;") and not body.contains("<img>")
+    }
+  })
+}
