@@ -1,0 +1,137 @@
+// Runs the largest graph and incident through the built server, on real sockets and files. Part of
+// the graph is a long chain of the slowest edges, and the rest is too tangled to search.
+import exec
+import json { Json }
+import settings
+import web
+
+data Edge is Json { from: Text, to: Text, least_ms: Int, greatest_ms: Int }
+data Edges is Json { edges: List<Edge> }
+data Anomaly is Json { service: Text, at_ms: Int }
+
+const longest_delay_ms = 2_592_000_000
+
+fn start() -> exec.Child {
+  program = settings.program("PROGRAM") else panic("PROGRAM isn't set")
+  options = exec.Start {
+    env: [
+      exec.Variable { name: "ADMIN_NAME", value: "root" },
+      exec.Variable { name: "ADMIN_PASSWORD", value: "a long password" },
+    ],
+    output: :pipe,
+    overrides: exec.any_environment(),
+  }
+
+  :started(server) = exec.start(program, options) else panic("the server didn't start")
+  if Exec.stream(server, :output)?.next() is none { panic("the server didn't start") }
+  server
+}
+
+// A client, and the header that says who it is.
+type Caller { url: Url, header: Text, value: Text }
+
+fn Caller.call(self, method: Str, path: Url, body: Str = "") -> json.Doc {
+  api = web.Client { site: web.site(@url) }
+  response = api.request(path, web.Request {
+    method,
+    headers: [(@header, @value)],
+    body: if body == "" { :empty } else { :bytes("application/json", body) },
+    timeout: 120s,
+    max_body: 64 << 20,
+    credential_headers: web.allow_credential_headers(),
+  })
+
+  if response.status == 204 { json.parse("null") } else { response.json() }
+}
+
+fn Caller.save(self, edges: [Edge]) {
+  for batch in edges.chunks(5_000) {
+    _ = @call("POST", "/edges", json.encode(Edges { edges: copy batch }))
+  }
+}
+
+// Opens an incident with these anomalies, and returns its id.
+fn Caller.report(self, anomalies: [Anomaly]) -> Text {
+  id = @call("POST", "/incidents", `{"title":"Outage"}`).at("id").text()
+  for anomaly in anomalies {
+    _ = @call("POST", "/incidents/{id}/anomalies", json.encode(anomaly))
+  }
+
+  id
+}
+
+fn insist(holds: Bool, what: Literal) {
+  if not holds { panic(what) }
+}
+
+const chain_size = 50_000 - 20 * 19
+
+fn link(i: Int) -> Text { "link-{i}" }
+
+fn largest_graph() -> List<Edge> {
+  var edges = List.filled_by(chain_size, i => {
+    Edge {
+      from: link(i),
+      to: link(i + 1),
+      least_ms: longest_delay_ms - 1,
+      greatest_ms: longest_delay_ms,
+    }
+  })
+
+  for from in 0..20 {
+    for to in 0..20 {
+      if from != to {
+        edges.push(Edge { from: "knot-{from}", to: "knot-{to}", least_ms: 2, greatest_ms: 2 })
+      }
+    }
+  }
+
+  edges
+}
+
+fn check_chain(root: Caller, id: Str) {
+  list = root.call("GET", "/incidents/{id}/origins")
+  insist(list.at("origins").items().count() == 1_000, "each link of the chain is an origin")
+
+  why = root.call("GET", "/incidents/{id}/explanation?service=link-0")
+  insist(why.at("standing").text() == "origin", "the first link explains the others")
+
+  trail = root.call("GET", "/incidents/{id}/path?from=link-0&to=link-48951")
+  insist(trail.at("path").items().count() == 48_951, "the path is whole")
+  insist(trail.at("failure").at("least_ms").int() == 126_880_991_951_049, "the sum is exact")
+}
+
+// No path through the knot has an odd delay, but only trying them all would show that.
+fn check_knot(root: Caller, agent: Caller) {
+  id = agent.report([
+    Anomaly { service: "knot-0", at_ms: 0 },
+    Anomaly { service: "knot-1", at_ms: 31 },
+  ])
+  list = root.call("GET", "/incidents/{id}/origins")
+  insist(not list.at("is_complete").bool(), "the list admits that it's incomplete")
+  insist(list.at("undecided").item(0).at("service").text() == "knot-0", "knot-0 is undecided")
+}
+
+fn main() {
+  url = settings.url("URL") else panic("URL isn't set")
+  api = web.Client { site: web.site(url) }
+  var server = start()
+
+  login =
+    api.post("/login", :bytes("application/json", `{"name":"root","password":"a long password"}`))
+  cookie = login.header("set-cookie") else panic("there's no session")
+  root = Caller { url, header: "cookie", value: cookie.cut(';').0 }
+  key = root.call("POST", "/agents", `{"label":"probe"}`).at("key").text()
+  agent = Caller { url, header: "authorization", value: "Bearer {key}" }
+
+  root.save(largest_graph())
+  id = agent.report(List.filled_by(1_000, i => {
+    Anomaly { service: link(49 * i), at_ms: 49 * i * longest_delay_ms }
+  }))
+
+  _ = exec.stop(server, :kill, 0s)
+  server = start()
+  check_chain(root, id)
+  check_knot(root, agent)
+  insist(exec.stop(server, :term, 10s) is :exited(0), "the server stops cleanly")
+}
