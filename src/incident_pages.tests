@@ -1,5 +1,5 @@
 import server/scenarios { anonymous }
-import ./scenes { Outage, new_outage, post_anomaly, with_server }
+import ./scenes { Outage, edge_json, new_outage, post_anomaly, post_edges, with_server }
 
 with scenarios
 
@@ -30,5 +30,26 @@ test "a service's name can't add markup" {
       body = root.get("/pages{incident}{page}").body
       expect body.contains("&lt;img&gt;") and not body.contains("<img>")
     }
+  })
+}
+
+test "the page warns when its list is incomplete" {
+  with_server(() => {
+    Outage { root, probe, incident } = new_outage()
+    expect not root.get("/pages{incident}").contains("This list is incomplete")
+
+    // No path among these has an odd delay, and there are too many to try.
+    var edges = List<Text>()
+    for from in 0..15 {
+      for to in 0..15 {
+        if from != to { edges.push(edge_json("{from}", "{to}", 2, 2)) }
+      }
+    }
+
+    _ = post_edges(root, edges)
+    _ = post_anomaly(probe, incident, "0", 2000)
+    _ = post_anomaly(probe, incident, "1", 2025)
+    expect root.get("/pages{incident}").contains("This list is incomplete")
+    expect root.get("/pages{incident}/explanation?service=0").contains("0 is undecided")
   })
 }

@@ -92,3 +92,22 @@ test "a failure on the way to another isn't explained if its own delay doesn't f
   anomalies = [failed("a", 0), failed("b", 7), failed("c", 10)]
   expect verdicts(edges, anomalies)[0] == :ruled_out(failed("b", 7), :no_path_fits)
 }
+
+// Each of these services leads to each other in exactly 2 ms, so no path has an odd delay.
+fn knot() -> List<Edge> {
+  var edges = List<Edge>()
+  for from in 0..15 {
+    for to in 0..15 {
+      if from != to { edges.push(edge("{from}", "{to}", 2, 2)) }
+    }
+  }
+
+  edges
+}
+
+test "an easy failure rules out a candidate whose hard one can't be settled" {
+  (calls, effort) = (CallGraph(knot()), Effort { search_steps: 100_000 })
+  expect judge_all(calls, [failed("0", 0), failed("2", 25)], effort)[0].verdict is :undecided
+  expect judge_all(calls, [failed("0", 0), failed("1", 3), failed("2", 25)], effort)[0].verdict
+    == :ruled_out(failed("1", 3), :no_path_fits)
+}
