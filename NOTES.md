@@ -13,3 +13,16 @@
 5. A report that was acknowledged isn't lost, and no other report can move a service's first anomaly later.
 6. Nobody is given an origin list that's older than the data, and open pages hear of each change.
 7. Only engineers change the call graph, and only agents with a live key report anomalies.
+
+## Other rules
+- A server is for one organization. It has one call graph, and every incident is judged against the graph as it is now.
+- Only a service with an anomaly is a candidate. A path may pass through any service, whether and whenever that one failed.
+- Both delay bounds are included. Services that fail in the same millisecond don't have to explain each other.
+- One answer's searches look at edges at most about 50 million times, and one search gets a 32nd of what's left. A list and an explanation each have their own budget, so one may settle what the other leaves undecided.
+- The bound that's given with `too_late` may be higher than the slowest path's delay, where the graph has cycles.
+- Names are compared exactly, so `DB` and `db` are two services.
+- There's one edge for each ordered pair of services. A batch with a bad edge, a repeated one or one from a service to itself gets 400, and none of it is saved.
+- An anomaly's time can be anywhere from 1970 to the end of 9999. It isn't compared with the server's clock.
+- A write that would pass a quota gets 409.
+- An agent's key works until it's revoked, even if its maker has left. Revoking it keeps its reports.
+- An admin chooses a person's first password, and can't remove an admin. To change a role or replace a forgotten password, remove the person and add them again.
