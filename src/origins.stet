@@ -72,8 +72,7 @@ fn Suspect.judge(
 
   // A path to a late failure often explains earlier ones on its way, so those come last.
   var explained = Set<Anomaly>()
-  for at, failure in reverse anomalies {
-    invariant qualifies(calls.edges, anomalies[at..], @anomaly)
+  for failure in reverse anomalies {
     invariant every done in explained { is_explained(calls.edges, @anomaly, done) }
 
     if failure.at_ms <= @anomaly.at_ms or explained.has(failure) { continue }

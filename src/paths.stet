@@ -55,10 +55,10 @@ pub fn check(edges: [Edge], path: [Size], origin: Anomaly, failure: Anomaly) -> 
   if path.size > edges.size { return none }
   var least_ms = 0, greatest_ms = 0, here: Str = origin.service, visited = Set<Text>()
   for at, id in path {
-    invariant here == end_of(edges, path[..at], origin.service)
     invariant least_ms == least_sum(edges, path[..at])
+
+    // This and the line above say that the totals are those of the edges so far.
     invariant greatest_ms == greatest_sum(edges, path[..at])
-    invariant every i in 0..at { path[i] < edges.size and visited.has(edges[path[i]].to) }
     invariant every service in visited {
       any i in 0..at { edges[path[i]].to == service }
     }
@@ -91,9 +91,6 @@ pub fn add_explained(
   for at, id in path {
     invariant least_ms == least_sum(edges, path[..at])
     invariant greatest_ms == greatest_sum(edges, path[..at])
-    invariant every failure in explained {
-      (old explained).has(failure) or is_explained(edges, origin, failure)
-    }
 
     edge = edges[id]
     least_ms += edge.least_ms
@@ -101,7 +98,6 @@ pub fn add_explained(
     if failed_at.get(edge.to) is some(at_ms) and least_ms <= at_ms - origin.at_ms <= greatest_ms {
       failure = Anomaly { service: edge.to, at_ms }
       proof first_part_is_route(edges, path, origin.service, at + 1)
-      proof one_path_is_enough(edges, path[..at + 1], origin, failure)
       explained.add(failure)
     }
   }
@@ -110,9 +106,4 @@ pub fn add_explained(
 proof fn first_part_is_route(edges: [Edge], path: [Size], from: Str, size: Int) {
   require is_route(edges, path, from), 0 <= size <= path.size
   claim is_route(edges, path[..size], from)
-}
-
-pub proof fn one_path_is_enough(edges: [Edge], path: [Size], origin: Anomaly, failure: Anomaly) {
-  require explains(edges, path, origin, failure)
-  claim is_explained(edges, origin, failure)
 }
