@@ -4,7 +4,6 @@ import ./call_graph { CallGraph }
 import ./facts { Anomaly, Edge, Service, UnixMs, max_edges }
 import ./origins { Effort, Finding, Suspect, qualifies }
 import ./paths { Totals }
-import ./search { Budget }
 
 // A candidate is only asked to explain `later_failures`. If it has `earlier_failures`, it can't be
 // the cause of the whole incident.
@@ -81,10 +80,11 @@ pub fn explanation(
 
   calls = CallGraph(edges)
   suspect = Suspect(calls, origin, effort)
-  var budget = Budget { steps: effort.search_steps }
+  var budget = effort.budget()
   var standing = Standing.origin, failures = List<LaterFailure>()
   for failure in anomalies {
     if failure.at_ms <= origin.at_ms { continue }
+    budget.own = effort.own_steps
     finding = suspect.examine(calls, failure, edit budget)
     match finding {
       :explained(_, _) => {}
@@ -105,7 +105,7 @@ pub fn trail(take edges: List<Edge>, origin: Anomaly, failure: Anomaly, effort: 
   require edges.size <= max_edges, failure.at_ms > origin.at_ms
 
   calls = CallGraph(edges)
-  var budget = Budget { steps: effort.search_steps }
+  var budget = effort.budget()
   finding = Suspect(calls, origin, effort).examine(calls, failure, edit budget)
   path: List<Edge> = if finding is :explained(ids, _) { ids.map(id => calls.edges[id]) } else { [] }
   Trail { failure: later_failure(origin, failure, finding), path }

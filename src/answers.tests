@@ -1,15 +1,15 @@
 import random
-import ./model { all_sums, allows, edge, is_origin, random_anomalies, random_edges }
+import ./model { all_sums, allows, edge, is_origin, knot, random_anomalies, random_edges }
 
 test "a list with an undecided candidate isn't complete" {
   anomalies = [Anomaly { service: "db", at_ms: 0 }, Anomaly { service: "api", at_ms: 1 }]
-  list = origin_list([edge("db", "api", 1, 2)], anomalies, Effort { search_steps: 0 })
+  no_effort = Effort { own_steps: 0, spare_steps: 0 }
+  list = origin_list([edge("db", "api", 1, 2)], anomalies, no_effort)
   expect not list.is_complete and list.ruled_out.is_empty()
   expect list.undecided.map(it => it.service) == ["db"]
   expect list.origins.map(it => it.service) == ["api"]
 
-  unsure =
-    explanation([edge("db", "api", 1, 2)], anomalies, anomalies[0], Effort { search_steps: 0 })
+  unsure = explanation([edge("db", "api", 1, 2)], anomalies, anomalies[0], no_effort)
   expect unsure.standing is :undecided and unsure.failures[0].outcome is :undecided
 }
 
@@ -38,4 +38,36 @@ test "the list, each explanation and each path agree with the model" (seed: u64)
       expect found.outcome is not :explained and path.is_empty()
     }
   }
+}
+
+fn failed(service: Str, at_ms: Int) -> Anomaly { Anomaly { service, at_ms } }
+
+// Each h leads into a knot that's too hard to search, and there are enough of them to use up the
+// spare steps. x leads to y by two edges.
+test "an easy candidate is named, however many hard ones come before it" {
+  var edges = knot(), anomalies = List<Anomaly>()
+  edges.extend([edge("k1", "y", 2, 2), edge("k2", "x", 2, 2)])
+  edges.extend([edge("x", "m", 1, 1), edge("m", "y", 1, 1)])
+  for i in 0..200 {
+    edges.push(edge("h{i}", "k0", 2, 2))
+    anomalies.push(failed("h{i}", 0))
+  }
+
+  anomalies.extend([failed("x", 25), failed("y", 27)])
+  effort = Effort { own_steps: 1_000, spare_steps: 100_000 }
+  list = origin_list(edges, anomalies, effort)
+  expect list.origins.map(it => it.service) == ["x", "y"] and list.undecided.size == 200
+  expect explanation(edges, anomalies, failed("x", 25), effort).standing is :origin
+}
+
+test "an easy failure is explained, however many hard ones come before it" {
+  var edges = knot() + [edge("k0", "easy", 30, 30)], anomalies: List<Anomaly> = [failed("k0", 0)]
+  for i in 0..200 {
+    edges.push(edge("k1", "hard {i}", 2, 2))
+    anomalies.push(failed("hard {i}", 25))
+  }
+
+  anomalies.push(failed("easy", 30))
+  told = explanation(edges, anomalies, anomalies[0], Effort { own_steps: 100, spare_steps: 1_000 })
+  expect told.standing is :undecided and told.failures[200].outcome is :explained
 }

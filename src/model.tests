@@ -68,3 +68,15 @@ pub fn is_origin(edges: [Edge], anomalies: [Anomaly], origin: Anomaly) -> Bool {
     allows(all_sums(edges, origin.service, later.service), later.at_ms - origin.at_ms)
   })
 }
+
+// Each of these services leads to each other in exactly 2 ms, so no path has an odd delay.
+pub fn knot() -> List<Edge> {
+  var edges = List<Edge>()
+  for from in 0..15 {
+    for to in 0..15 {
+      if from != to { edges.push(edge("k{from}", "k{to}", 2, 2)) }
+    }
+  }
+
+  edges
+}

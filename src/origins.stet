@@ -1,12 +1,20 @@
 // Decides which of an incident's failed services could be its origin.
 import ./arrivals { Arrivals }
 import ./call_graph { CallGraph }
-import ./facts { Anomaly, Edge, Service, UnixMs }
+import ./facts { Anomaly, Edge, Service, UnixMs, max_edges }
 import ./paths { Totals, explains, is_explained }
 import ./search { Budget }
 
 // How hard one answer tries. These are counts and not times, so the same data gets the same answer.
-pub data Effort { search_steps: Int = 50_000_000, max_windows: Size = 8 }
+pub data Effort {
+  // Each candidate has this many, however hard the others are. It's enough for any one search that
+  // never backs up.
+  own_steps: u32 = max_edges,
+  spare_steps: u32 = 50_000_000,
+  max_windows: Size = 8,
+}
+
+pub fn Effort.budget(self) -> Budget { Budget { own: @own_steps, spare: @spare_steps } }
 
 // Why no path explains a failure.
 pub type Mismatch =
@@ -27,7 +35,7 @@ pub spec fn qualifies(edges: [Edge], anomalies: [Anomaly], origin: Anomaly) -> B
 }
 
 // Gives each failed service a verdict. `anomalies` has one for each service, earliest first, so the
-// likeliest origins have the first call on the budget.
+// likeliest origins have the first call on the spare steps.
 pub fn judge_all(calls: CallGraph, anomalies: [Anomaly], effort: Effort) -> List<Judged> {
   claim result.map(it => it.candidate) == anomalies
   claim every judged in result {
@@ -35,8 +43,9 @@ pub fn judge_all(calls: CallGraph, anomalies: [Anomaly], effort: Effort) -> List
   }
 
   failed_at = Map.of(anomalies, it => (copy it.service, it.at_ms))
-  var budget = Budget { steps: effort.search_steps }, all = List<Judged>()
+  var budget = effort.budget(), all = List<Judged>()
   for candidate in anomalies {
+    budget.own = effort.own_steps
     verdict = Suspect(calls, candidate, effort).judge(calls, anomalies, failed_at, edit budget)
     all.push(Judged { candidate, verdict })
   }
@@ -71,6 +80,7 @@ fn Suspect.judge(
   }
 
   // A path to a late failure often explains earlier ones on its way, so those come last.
+  own_steps = budget.own
   var explained = Set<Anomaly>()
   for failure in reverse anomalies {
     invariant every done in explained { is_explained(calls.edges, @anomaly, done) }
@@ -80,29 +90,36 @@ fn Suspect.judge(
       :explained(path, _) =>
         paths.add_explained(calls.edges, path, @anomaly, failed_at, edit explained)
       :unexplained(mismatch) => return :ruled_out(failure, mismatch)
-      :undecided => return @try_to_rule_out(calls, anomalies, edit budget)
+      :undecided => return @try_to_rule_out(calls, anomalies, own_steps, edit budget)
     }
   }
 
   :origin
 }
 
-// Once a search has given up, the suspect can't be named. But short delays are the easiest to
-// settle, so an early failure may still rule it out.
+// Once a search has given up, the suspect can't be named. But another failure may still rule it
+// out, so each gets an equal part of `steps`. Short delays are the easiest to settle, so they may
+// also use spare steps, until one of them gives up.
 fn Suspect.try_to_rule_out(
   self,
   calls: CallGraph,
   anomalies: [Anomaly],
+  steps: u32,
   edit budget: Budget,
 ) -> Verdict {
   claim result is not :origin
 
+  later_count = anomalies.count(it => it.at_ms > @anomaly.at_ms)
+  var has_given_up = false
   for failure in anomalies {
     if failure.at_ms <= @anomaly.at_ms { continue }
-    match @examine(calls, failure, edit budget) {
+    budget.own = u32(steps / later_count)
+    var own_only = Budget { own: budget.own, spare: 0 }
+    edit allowed = if has_given_up { own_only } else { budget }
+    match @examine(calls, failure, edit allowed) {
       :explained(_, _) => {}
       :unexplained(mismatch) => return :ruled_out(failure, mismatch)
-      :undecided => break
+      :undecided => has_given_up = true
     }
   }
 

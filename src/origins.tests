@@ -1,5 +1,5 @@
 import random
-import ./model { all_sums, allows, edge, is_origin, random_anomalies, random_edges }
+import ./model { all_sums, allows, edge, is_origin, knot, random_anomalies, random_edges }
 
 fn failed(service: Str, at_ms: Int) -> Anomaly { Anomaly { service, at_ms } }
 
@@ -39,7 +39,7 @@ test "a small budget leaves candidates undecided, and never misjudges one" (seed
   var rng = random.new(seed)
   edges = random_edges(edit rng)
   anomalies = random_anomalies(edit rng, edges)
-  effort = Effort { search_steps: rng.below(300) }
+  effort = Effort { own_steps: u32(rng.below(10)), spare_steps: u32(rng.below(300)) }
   for Judged { candidate, verdict } in judge_all(CallGraph(edges), anomalies, effort) {
     expect verdict is :undecided or (verdict is :origin) == is_origin(edges, anomalies, candidate)
   }
@@ -76,14 +76,14 @@ test "many services behind one hub are all named on a small budget" {
   }
 
   anomalies.sort_by(it => it.at_ms)
-  all = judge_all(CallGraph(edges), anomalies, Effort { search_steps: 30_000 })
+  all = judge_all(CallGraph(edges), anomalies, Effort { own_steps: 0, spare_steps: 30_000 })
   expect all.all(it => it.verdict is :origin)
 }
 
 test "each link of a long chain is named with one search" {
   edges = List.filled_by(199, i => edge("{i}", "{i + 1}", 1, 3))
   anomalies = List.filled_by(200, i => failed("{i}", 2 * i))
-  all = judge_all(CallGraph(edges), anomalies, Effort { search_steps: 30_000 })
+  all = judge_all(CallGraph(edges), anomalies, Effort { own_steps: 0, spare_steps: 30_000 })
   expect all.all(it => it.verdict is :origin)
 }
 
@@ -93,21 +93,19 @@ test "a failure on the way to another isn't explained if its own delay doesn't f
   expect verdicts(edges, anomalies)[0] == :ruled_out(failed("b", 7), :no_path_fits)
 }
 
-// Each of these services leads to each other in exactly 2 ms, so no path has an odd delay.
-fn knot() -> List<Edge> {
-  var edges = List<Edge>()
-  for from in 0..15 {
-    for to in 0..15 {
-      if from != to { edges.push(edge("{from}", "{to}", 2, 2)) }
-    }
-  }
-
-  edges
+test "an easy failure rules out a candidate whose hard one can't be settled" {
+  (calls, effort) = (CallGraph(knot()), Effort { own_steps: 0, spare_steps: 100_000 })
+  expect judge_all(calls, [failed("k0", 0), failed("k2", 25)], effort)[0].verdict is :undecided
+  expect judge_all(calls, [failed("k0", 0), failed("k1", 3), failed("k2", 25)], effort)[0].verdict
+    == :ruled_out(failed("k1", 3), :no_path_fits)
 }
 
-test "an easy failure rules out a candidate whose hard one can't be settled" {
-  (calls, effort) = (CallGraph(knot()), Effort { search_steps: 100_000 })
-  expect judge_all(calls, [failed("0", 0), failed("2", 25)], effort)[0].verdict is :undecided
-  expect judge_all(calls, [failed("0", 0), failed("1", 3), failed("2", 25)], effort)[0].verdict
-    == :ruled_out(failed("1", 3), :no_path_fits)
+test "an easy failure rules out a candidate, even between two hard ones" {
+  anomalies = [failed("k0", 0), failed("k1", 23), failed("z", 24), failed("k2", 25)]
+
+  // With one window, it takes a search to find that z is only reached after 2 or 30 ms.
+  edges = knot() + [edge("k0", "z", 2, 2), edge("k0", "m", 15, 15), edge("m", "z", 15, 15)]
+  effort = Effort { own_steps: 300, spare_steps: 10_000, max_windows: 1 }
+  expect judge_all(CallGraph(edges), anomalies, effort)[0].verdict
+    == :ruled_out(failed("z", 24), :no_path_fits)
 }

@@ -9,11 +9,18 @@ import ./windows { Window }
 
 pub type Outcome = found(List<Size>) | impossible | gave_up
 
-// The work that some searches may still do between them. A step is a look at one edge.
-pub data Budget { steps: Int }
+// The steps that some searches may still take. A step is a look at one edge. `own` is spent first,
+// and is set aside for them. `spare` is what's left for all of an answer's searches.
+pub data Budget { own: u32, spare: u32 }
 
-// One search may use only a share of what's left, so that a hard one doesn't starve the others.
-const budget_shares = 32
+// One search may use only a share of the spare steps, so that a few hard ones don't take them all.
+const spare_shares = 32
+
+fn Budget.spend(edit self, steps: Int) {
+  from_own = min(steps, Int(@own))
+  @own = u32(@own - from_own)
+  @spare = u32(@spare - (steps - from_own))
+}
 
 // An edge that could go in front of the `depth` edges that have been chosen. With it, the failure
 // would have to arrive at `node`, its start, within `wanted`.
@@ -27,6 +34,7 @@ type Search {
   // leaves one and fails would fail again, however it was reached.
   tried: Set<(Size, Int, Int)> = Set(),
   steps: Int = 0,
+  max_steps: Int,
 }
 
 // A path that's found lists its edges from the origin to `target`, which has to be another node.
@@ -37,21 +45,27 @@ pub fn find_path(
   delay_ms: Int,
   edit budget: Budget,
 ) -> Outcome {
-  var search = Search { on_path: Set.of([target]) }
+  max_steps = Int(budget.own) + budget.spare / spare_shares
+  var search = Search { on_path: Set.of([target]), max_steps }
+  if not search.can_afford(arrivals, target) { return :gave_up }
   search.offer_choices(calls, arrivals, target, Window { first_ms: delay_ms, last_ms: delay_ms })
-  outcome = search.run(calls, arrivals, max_steps: budget.steps / budget_shares)
-  budget.steps -= search.steps
+  outcome = search.run(calls, arrivals)
+  budget.spend(search.steps)
   outcome
 }
 
-fn Search.run(edit self, calls: CallGraph, arrivals: Arrivals, max_steps: Int) -> Outcome {
+fn Search.can_afford(self, arrivals: Arrivals, node: Size) -> Bool {
+  arrivals.ways_into(node).size <= @max_steps - @steps
+}
+
+fn Search.run(edit self, calls: CallGraph, arrivals: Arrivals) -> Outcome {
   while @untried.pop() is some(choice) {
-    if @steps > max_steps { return :gave_up }
     situation = (choice.node, choice.wanted.first_ms, choice.wanted.last_ms)
     if choice.leaves_cycle and not @tried.add(situation) { continue }
 
     @choose(choice)
     if choice.node == arrivals.origin { return :found(@chosen.reversed().map(it => it.edge)) }
+    if not @can_afford(arrivals, choice.node) { return :gave_up }
     @offer_choices(calls, arrivals, choice.node, choice.wanted)
   }
 

@@ -3,10 +3,10 @@ import ./facts { Anomaly, Edge }
 import ./model { all_sums, allows, edge, random_edges, services }
 import ./paths
 
-fn search(edges: [Edge], to: Str, delay_ms: Int, max_windows: Size, steps: Int) -> Outcome {
+fn search(edges: [Edge], to: Str, delay_ms: Int, max_windows: Size, steps: u32) -> Outcome {
   calls = CallGraph(copy edges)
   (some(origin), some(target)) = (calls.node_of("a"), calls.node_of(to)) else return :impossible
-  var budget = Budget { steps }
+  var budget = Budget { own: 0, spare: steps }
   find_path(calls, Arrivals(calls, origin, max_windows), target, delay_ms, edit budget)
 }
 
@@ -46,4 +46,12 @@ test "a dead end isn't searched twice" {
 
 test "a search that runs out of steps says so" {
   expect search(ladder(), "40", each(120, 121), max_windows: 1, steps: 100) is :gave_up
+}
+
+test "a search spends its own steps first, and never more than it may" {
+  calls = CallGraph(ladder())
+  (some(origin), some(target)) = (calls.node_of("a"), calls.node_of("40")) else panic("no ladder")
+  var budget = Budget { own: 10, spare: 32 * 11 }
+  expect find_path(calls, Arrivals(calls, origin, 1), target, 120, edit budget) is :gave_up
+  expect budget.own == 0 and 32 * 11 - 11 <= budget.spare < 32 * 11
 }

@@ -64,7 +64,10 @@ fn insist(holds: Bool, what: Literal) {
   if not holds { panic(what) }
 }
 
-const chain_size = 50_000 - 20 * 19
+const crowd_size = 200
+const chain_size = 50_000 - 20 * 19 - crowd_size - 4
+
+fn exact(from: Str, to: Str, ms: Int) -> Edge { Edge { from, to, least_ms: ms, greatest_ms: ms } }
 
 fn link(i: Int) -> Text { "link-{i}" }
 
@@ -80,12 +83,13 @@ fn largest_graph() -> List<Edge> {
 
   for from in 0..20 {
     for to in 0..20 {
-      if from != to {
-        edges.push(Edge { from: "knot-{from}", to: "knot-{to}", least_ms: 2, greatest_ms: 2 })
-      }
+      if from != to { edges.push(exact("knot-{from}", "knot-{to}", 2)) }
     }
   }
 
+  for i in 0..crowd_size { edges.push(exact("h{i}", "knot-0", 2)) }
+  edges.extend([exact("knot-1", "y", 2), exact("knot-2", "x", 2)])
+  edges.extend([exact("x", "m", 1), exact("m", "y", 1)])
   edges
 }
 
@@ -112,6 +116,15 @@ fn check_knot(root: Caller, agent: Caller) {
   insist(list.at("undecided").item(0).at("service").text() == "knot-0", "knot-0 is undecided")
 }
 
+// The other candidates use up every spare step in the knot, and x leads to y by two edges.
+fn check_crowd(root: Caller, agent: Caller) {
+  var anomalies = List.filled_by(crowd_size, i => Anomaly { service: "h{i}", at_ms: 0 })
+  anomalies.extend([Anomaly { service: "x", at_ms: 25 }, Anomaly { service: "y", at_ms: 27 }])
+  list = root.call("GET", "/incidents/{agent.report(anomalies)}/origins")
+  insist(list.at("undecided").items().count() == crowd_size, "only the hard ones are undecided")
+  insist(list.at("origins").item(0).at("service").text() == "x", "x is named")
+}
+
 fn main() {
   url = settings.url("URL") else panic("URL isn't set")
   api = web.Client { site: web.site(url) }
@@ -133,5 +146,6 @@ fn main() {
   server = start()
   check_chain(root, id)
   check_knot(root, agent)
+  check_crowd(root, agent)
   insist(exec.stop(server, :term, 10s) is :exited(0), "the server stops cleanly")
 }
