@@ -53,3 +53,24 @@ test "the page warns when its list is incomplete" {
     expect root.get("/pages{incident}/explanation?service=0").contains("0 is undecided")
   })
 }
+
+// test/live.py runs the script itself, on a fake page that has these parts.
+test "each page has what live.js looks for, and its stream sends what that listens for" {
+  with_server(() => {
+    Outage { root, incident, .. } = new_outage()
+    for page in ["", "/explanation?service=db", "/path?from=db&to=web"] {
+      (before, after) = root.get("/pages{incident}{page}").body.cut_text("</main>")
+      expect before.contains("<main>")
+      expect before.contains(`<link rel="alternate" type="text/event-stream" href="` + incident)
+      expect (after else "").starts_with(
+        "<p id='notice' class='warning' role='status' hidden></p><script src='/live.js'></script>"
+      )
+    }
+
+    expect root.get("/live.js").body == script
+    expect root.stream("{incident}/events").next(1s).header("event") == "changed"
+
+    // The script takes a page without a notice for a failure.
+    expect not anonymous().get("/pages{incident}").contains("id='notice'")
+  })
+}

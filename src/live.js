@@ -1,7 +1,8 @@
 // Keeps an incident's page up to date, and says so whenever it may not be.
-const notice = document.getElementById("notice");
-const events = document.querySelector("link[rel=alternate]").href;
-let isConnected = true, isStale = false, isLoading = false, hasFailed = false;
+// This is ES5, since test/live.py runs it in an engine that knows nothing later.
+var notice = document.getElementById("notice");
+var events = document.querySelector("link[rel=alternate]").href;
+var isConnected = true, isStale = false, isLoading = false, hasFailed = false;
 
 function showNotice() {
   notice.hidden = isConnected && !hasFailed && !isLoading;
@@ -11,44 +12,59 @@ function showNotice() {
 }
 
 // Changes that arrive during a load lead to just one more.
-async function refresh() {
+function refresh() {
   isStale = true;
-  if (isLoading) return;
-  isLoading = true;
-  while (isStale) {
-    isStale = false;
-    showNotice();
-    try {
-      const response = await fetch(location.href, { cache: "no-store" });
-      if (!response.ok) throw new Error(`status ${response.status}`);
-      const page = new DOMParser().parseFromString(await response.text(), "text/html");
-      document.querySelector("main").replaceWith(page.querySelector("main"));
-      hasFailed = false;
-    } catch {
-      hasFailed = isStale = true;
-      showNotice();
-      await new Promise(resume => setTimeout(resume, 5000));
-    }
-  }
+  if (!isLoading) load();
+}
 
-  isLoading = false;
+function load() {
+  isLoading = true;
+  isStale = false;
   showNotice();
+
+  var request = new XMLHttpRequest();
+  request.open("GET", location.href);
+  request.setRequestHeader("Cache-Control", "no-cache");
+  request.responseType = "document";
+  request.timeout = 130000;  // The server gives up after two minutes.
+  request.onloadend = function () {
+    // A proxy or a Wi-Fi portal may answer with a page that isn't ours.
+    var page = request.status === 200 && request.response;
+    hasFailed = !(page && page.getElementById("notice") && page.querySelector("main"));
+    if (hasFailed) {
+      setTimeout(load, 5000);
+    } else {
+      document.querySelector("main").replaceWith(page.querySelector("main"));
+      isLoading = false;
+      if (isStale) load();
+    }
+
+    showNotice();
+  };
+
+  request.send();
 }
 
 function listen() {
-  const source = new EventSource(events);
-  source.addEventListener("changed", () => {
-    isConnected = true;
-    refresh();
-  });
+  var source = new EventSource(events);
 
   // A browser's own retries stop for good at an error from a proxy, as during a deploy.
-  source.onerror = () => {
+  function reconnect() {
+    clearTimeout(silence);
     source.close();
     isConnected = false;
     showNotice();
     setTimeout(listen, 3000);
-  };
+  }
+
+  // A stream begins with an event. If that doesn't come, something is holding the stream back.
+  var silence = setTimeout(reconnect, 10000);
+  source.onerror = reconnect;
+  source.addEventListener("changed", function () {
+    clearTimeout(silence);
+    isConnected = true;
+    refresh();
+  });
 }
 
 listen();

@@ -1,0 +1,125 @@
+// Tests of src/live.js, whose text is in `script`.
+var updating = "Updating…", warning = "This page may be out of date. Trying again…";
+
+// Each test starts with a tab that has connected, and loaded the content "first".
+function test(title, steps) {
+  try {
+    var tab = openTab(script);
+    tab.streams[0].announce();
+    answer(tab, "first");
+    steps(tab);
+  } catch (error) {
+    throw new Error(title + ": " + error.stack);
+  }
+}
+
+function answer(tab, content) {
+  expectEqual(tab.requests.length, 1);
+  tab.requests[0].end(200, pageOf(content, true));
+}
+
+function expectShown(tab, content, notice) {
+  expectEqual(tab.shown, content);
+  expectEqual(tab.notice(), notice);
+}
+
+test("a quiet page is left alone, and a change is loaded", function (tab) {
+  tab.wait(3600000);
+  expectShown(tab, "first", "");
+  expectEqual(tab.requests.length, 0);
+  tab.streams[0].announce();
+  expectShown(tab, "first", updating);
+  answer(tab, "second");
+  expectShown(tab, "second", "");
+});
+
+test("changes during a load lead to just one more", function (tab) {
+  for (var i = 0; i < 5; i++) tab.streams[0].announce();
+  answer(tab, "second");
+  expectShown(tab, "second", updating);
+  answer(tab, "third");
+  expectShown(tab, "third", "");
+  expectEqual(tab.requests.length, 0);
+});
+
+var failures = {
+  "no response": function (tab) { tab.requests[0].end(0); },
+  "an error": function (tab) { tab.requests[0].end(503, pageOf("error", true)); },
+  "an expired session": function (tab) { tab.requests[0].end(401, pageOf("log in", false)); },
+  "someone else's page": function (tab) { tab.requests[0].end(200, pageOf("portal", false)); },
+  "a reply that isn't a page": function (tab) { tab.requests[0].end(200); },
+  "a load that hangs": function (tab) { tab.wait(130000); },
+};
+
+Object.keys(failures).forEach(function (name) {
+  test("after " + name + ", the page warns until a retry works", function (tab) {
+    tab.streams[0].announce();
+    failures[name](tab);
+    expectShown(tab, "first", warning);
+    expectEqual(tab.requests.length, 0);
+    tab.wait(5000);
+    expectShown(tab, "first", warning);
+    answer(tab, "second");
+    expectShown(tab, "second", "");
+  });
+});
+
+test("a lost stream warns until a new one has brought the page up to date", function (tab) {
+  tab.streams[0].drop();
+  expectShown(tab, "first", warning);
+  tab.wait(3000);
+  expectShown(tab, "first", warning);
+  tab.streams[0].announce();
+  expectShown(tab, "first", updating);
+  answer(tab, "second");
+  expectShown(tab, "second", "");
+});
+
+test("a stream that never starts warns, and is tried again", function () {
+  var tab = openTab(script), first = tab.streams[0];
+  tab.wait(10000);
+  expectShown(tab, "as first served", warning);
+  tab.wait(3000);
+  expectEqual(tab.streams.length === 1 && tab.streams[0] !== first, true);
+});
+
+// The server's data is a number, and a request is answered with what it was when that was sent.
+function runSteps(steps, tab) {
+  var data = 0, started = tab.streams[0];
+  var actions = {
+    change: function () {
+      data += 1;
+      if (tab.streams[0] === started) started.announce();
+    },
+    start: function () {
+      if (tab.streams.length && tab.streams[0] !== started) (started = tab.streams[0]).announce();
+    },
+    drop: function () { if (tab.streams.length) tab.streams[0].drop(); },
+    reply: function () { if (tab.requests.length) answer(tab, tab.requests[0].data); },
+    fail: function () { if (tab.requests.length) tab.requests[0].end(0); },
+    wait: function () { tab.wait(5000); },
+  };
+
+  function take(step) {
+    actions[step]();
+    tab.requests.forEach(function (it) { if (!("data" in it)) it.data = data; });
+    expectEqual(tab.streams.length <= 1 && tab.requests.length <= 1, true);
+    if (tab.notice() === "") expectEqual(tab.shown, data);
+    if (tab.streams[0] !== started) expectEqual(tab.notice(), warning);
+  }
+
+  ["change", "reply"].concat(steps).forEach(take);
+
+  // Once nothing fails, the page catches up.
+  ["start", "wait", "start", "reply", "reply"].forEach(take);
+  expectShown(tab, data, "");
+}
+
+// Tries every order of up to five steps.
+(function tryFrom(steps) {
+  test("old data is never shown without a notice: " + steps, runSteps.bind(null, steps));
+  if (steps.length === 5) return;
+  ["change", "start", "drop", "reply", "fail", "wait"].forEach(function (step) {
+    tryFrom(steps.concat(step));
+  });
+})([]);
