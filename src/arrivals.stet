@@ -5,16 +5,13 @@
 // cover more, where there's a cycle or where gaps were filled in, so a delay inside them still
 // needs a search.
 import graph { Components, Dominators, ShortestPaths }
-import ./call_graph { CallGraph }
+import ./call_graph { CallGraph, Link }
 import ./windows { Window, cover }
-
-// An edge into a node.
-pub data WayIn { from: u32, edge: u32 }
 
 pub type Arrivals {
   pub readonly origin: Size,
   by_node: List<List<Window>>,
-  ways_in: List<WayIn> = [],  // The usable edges, grouped by the node that they lead to.
+  ways_in: List<Link> = [],  // The usable edges, grouped by the node that they lead to.
   group_starts: List<Size> = [0],
   components: Components,
 }
@@ -34,10 +31,8 @@ pub fn Arrivals.new(calls: CallGraph, origin: Size, max_windows: Size) -> Arriva
   }
 
   for to in 0..calls.node_count() {
-    for i, from in calls.backward.successors(to) {
-      if is_usable(dominators, origin, from, to) {
-        arrivals.ways_in.push(WayIn { from, edge: calls.backward.out_edges(to)[i] })
-      }
+    for link in calls.links_into[to] {
+      if is_usable(dominators, origin, link.from, to) { arrivals.ways_in.push(link) }
     }
 
     arrivals.group_starts.push(arrivals.ways_in.size)
@@ -50,9 +45,9 @@ pub fn Arrivals.new(calls: CallGraph, origin: Size, max_windows: Size) -> Arriva
   for component in reverse 0..components.count {
     members = components.members(component)
     if members.size > 1 {
-      arrivals.fill_cycle(calls, members, quickest)
+      arrivals.fill_cycle(members, quickest)
     } else if members[0] != origin and quickest.cost(members[0]) is not none {
-      arrivals.fill_node(calls, members[0], max_windows)
+      arrivals.fill_node(members[0], max_windows)
     }
   }
 
@@ -65,7 +60,7 @@ fn is_usable(dominators: Dominators, origin: Size, from: Size, to: Size) -> Bool
   dominators.dominates(origin, from) and not dominators.dominates(to, from)
 }
 
-pub fn Arrivals.ways_into(self, node: Size) -> [WayIn] {
+pub fn Arrivals.ways_into(self, node: Size) -> [Link] {
   @ways_in[@group_starts[node]..@group_starts[node + 1]]
 }
 
@@ -77,13 +72,13 @@ pub fn Arrivals.share_cycle(self, a: Size, b: Size) -> Bool {
 // begins at exactly the least delay of the quickest path.
 pub fn Arrivals.at(self, node: Size) -> [Window] { @by_node[node] }
 
-fn Arrivals.fill_node(edit self, calls: CallGraph, node: Size, max_windows: Size) {
+fn Arrivals.fill_node(edit self, node: Size, max_windows: Size) {
   var windows = List<Window>()
-  for WayIn { from, edge } in @ways_into(node) {
+  for Link { from, least_ms, greatest_ms, .. } in @ways_into(node) {
     for window in @by_node[from] {
       windows.push(Window {
-        first_ms: window.first_ms + calls.least_ms[edge],
-        last_ms: window.last_ms + calls.greatest_ms[edge],
+        first_ms: window.first_ms + least_ms,
+        last_ms: window.last_ms + greatest_ms,
       })
     }
   }
@@ -93,12 +88,11 @@ fn Arrivals.fill_node(edit self, calls: CallGraph, node: Size, max_windows: Size
 
 // A path enters a component once, and visits each member at most once. So it can't take longer than
 // the latest way in, plus each member's slowest edge from another member.
-fn Arrivals.fill_cycle(edit self, calls: CallGraph, members: [u32], quickest: ShortestPaths) {
+fn Arrivals.fill_cycle(edit self, members: [u32], quickest: ShortestPaths) {
   var latest_entry_ms = 0, tour_ms = 0
   for node in members {
     var slowest_ms = 0
-    for WayIn { from, edge } in @ways_into(node) {
-      greatest_ms = Int(calls.greatest_ms[edge])
+    for Link { from, greatest_ms, .. } in @ways_into(node) {
       if @share_cycle(from, node) {
         slowest_ms = max(slowest_ms, greatest_ms)
       } else {

@@ -150,7 +150,7 @@ pub fn Suspect.examine(self, calls: CallGraph, failure: Anomaly, edit budget: Bu
   if @plain_mismatch(calls, failure) is some(mismatch) { return :unexplained(mismatch) }
   arrivals = @arrivals else panic("a service with no edges has no path")
   target = calls.node_of(failure.service) else panic("a service with no edges has no path")
-  match search.find_path(calls, arrivals, target, failure.at_ms - @anomaly.at_ms, edit budget) {
+  match search.find_path(arrivals, target, failure.at_ms - @anomaly.at_ms, edit budget) {
     :found(path) => {
       totals = paths.check(calls.edges, path, @anomaly, failure)
       :explained(path, totals else panic("the search proposed a path that doesn't fit"))

@@ -15,7 +15,7 @@ pub spec fn is_route(edges: [Edge], path: [Size], from: Str) -> Bool {
     }
 }
 
-spec fn end_of(edges: [Edge], path: [Size], from: Str) -> Str {
+pub spec fn end_of(edges: [Edge], path: [Size], from: Str) -> Str {
   if path.last() is some(id) and edges.get(id) is some(edge) { edge.to } else { from }
 }
 
@@ -103,7 +103,7 @@ pub fn add_explained(
   }
 }
 
-proof fn first_part_is_route(edges: [Edge], path: [Size], from: Str, size: Int) {
+pub proof fn first_part_is_route(edges: [Edge], path: [Size], from: Str, size: Int) {
   require is_route(edges, path, from), 0 <= size <= path.size
   claim is_route(edges, path[..size], from)
 }

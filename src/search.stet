@@ -3,8 +3,8 @@
 // The search goes depth first, from the failed service back to the origin, and only takes an edge
 // if the origin's arrival windows leave room for the rest. Where the windows are exact, as they
 // usually are without cycles, it never has to back up.
-import ./arrivals { Arrivals, WayIn }
-import ./call_graph { CallGraph }
+import ./arrivals { Arrivals }
+import ./call_graph { Link }
 import ./windows { Window }
 
 pub type Outcome = found(List<Size>) | impossible | gave_up
@@ -38,18 +38,12 @@ type Search {
 }
 
 // A path that's found lists its edges from the origin to `target`, which has to be another node.
-pub fn find_path(
-  calls: CallGraph,
-  arrivals: Arrivals,
-  target: Size,
-  delay_ms: Int,
-  edit budget: Budget,
-) -> Outcome {
+pub fn find_path(arrivals: Arrivals, target: Size, delay_ms: Int, edit budget: Budget) -> Outcome {
   max_steps = Int(budget.own) + budget.spare / spare_shares
   var search = Search { on_path: Set.of([target]), max_steps }
   if not search.can_afford(arrivals, target) { return :gave_up }
-  search.offer_choices(calls, arrivals, target, Window { first_ms: delay_ms, last_ms: delay_ms })
-  outcome = search.run(calls, arrivals)
+  search.offer_choices(arrivals, target, Window { first_ms: delay_ms, last_ms: delay_ms })
+  outcome = search.run(arrivals)
   budget.spend(search.steps)
   outcome
 }
@@ -58,7 +52,7 @@ fn Search.can_afford(self, arrivals: Arrivals, node: Size) -> Bool {
   arrivals.ways_into(node).size <= @max_steps - @steps
 }
 
-fn Search.run(edit self, calls: CallGraph, arrivals: Arrivals) -> Outcome {
+fn Search.run(edit self, arrivals: Arrivals) -> Outcome {
   while @untried.pop() is some(choice) {
     situation = (choice.node, choice.wanted.first_ms, choice.wanted.last_ms)
     if choice.leaves_cycle and not @tried.add(situation) { continue }
@@ -66,7 +60,7 @@ fn Search.run(edit self, calls: CallGraph, arrivals: Arrivals) -> Outcome {
     @choose(choice)
     if choice.node == arrivals.origin { return :found(@chosen.reversed().map(it => it.edge)) }
     if not @can_afford(arrivals, choice.node) { return :gave_up }
-    @offer_choices(calls, arrivals, choice.node, choice.wanted)
+    @offer_choices(arrivals, choice.node, choice.wanted)
   }
 
   :impossible
@@ -80,14 +74,11 @@ fn Search.choose(edit self, choice: Choice) {
   @on_path.add(choice.node)
 }
 
-fn Search.offer_choices(edit self, calls: CallGraph, arrivals: Arrivals, to: Size, at: Window) {
+fn Search.offer_choices(edit self, arrivals: Arrivals, to: Size, at: Window) {
   first_new = @untried.size
-  for WayIn { from: node, edge } in arrivals.ways_into(to) {
+  for Link { from: node, edge, least_ms, greatest_ms } in arrivals.ways_into(to) {
     @steps += 1
-    wanted = Window {
-      first_ms: at.first_ms - calls.greatest_ms[edge],
-      last_ms: at.last_ms - calls.least_ms[edge],
-    }
+    wanted = Window { first_ms: at.first_ms - greatest_ms, last_ms: at.last_ms - least_ms }
 
     has_room = arrivals.at(node).any(window => window.overlaps(wanted))
     if has_room and not @on_path.has(node) {

@@ -1,0 +1,95 @@
+// Paths, in the form that the proofs about the windows and the search use. A track is a path's
+// links, last first, so that it can be taken apart in the order in which it's searched for.
+import ./call_graph { CallGraph, Link, stands_for }
+import ./paths { end_of, greatest_sum, is_route, least_sum }
+
+pub spec type Track = start | step(Link, Track)
+
+// Whether the track leads from `origin` to `end`, and visits no node twice.
+pub spec fn leads(calls: CallGraph, origin: Int, track: Track, end: Int) -> Bool {
+  0 <= end < calls.links_into.size and match track {
+    :start => end == origin
+    :step(link, before) => calls.links_into[end].has(link)
+      and leads(calls, origin, before, link.from)
+      and not passes(track, end)
+  }
+}
+
+// Whether one of the track's links starts at the node.
+pub spec fn passes(track: Track, node: Int) -> Bool {
+  match track {
+    :start => false
+    :step(link, before) => link.from == node or passes(before, node)
+  }
+}
+
+pub spec fn least(track: Track) -> Int {
+  claim 0 <= result <= greatest(track)
+
+  match track {
+    :start => 0
+    :step(link, before) => least(before) + link.least_ms
+  }
+}
+
+pub spec fn greatest(track: Track) -> Int {
+  match track {
+    :start => 0
+    :step(link, before) => greatest(before) + link.greatest_ms
+  }
+}
+
+pub proof fn passes_its_origin(calls: CallGraph, origin: Int, track: Track, end: Int) {
+  require leads(calls, origin, track, end)
+  claim track is :start or passes(track, origin)
+
+  if track is :step(link, before) { passes_its_origin(calls, origin, before, link.from) }
+}
+
+// The track that follows a path.
+pub spec fn track_of(calls: CallGraph, path: [Size]) -> Track {
+  id = path.last() else return :start
+  link = link_of(calls, id) else return :start
+  :step(link, track_of(calls, path[..path.size - 1]))
+}
+
+spec fn link_of(calls: CallGraph, id: Size) -> Link? {
+  edge = try calls.edges.get(id)
+  links = try calls.links_into.get(try calls.nodes.get(edge.to))
+  links.get(try links.find_where(link => stands_for(calls.nodes, link, edge)))
+}
+
+// Every path has a track with the same sums, so whatever rules out every track rules out every
+// path.
+pub proof fn path_has_track(calls: CallGraph, path: [Size], from: Str, origin: Size) {
+  require is_route(calls.edges, path, from), calls.nodes.get(from) == origin
+  claim calls.nodes.get(end_of(calls.edges, path, from)) is some(end)
+    and leads(calls, origin, track_of(calls, path), end)
+  claim least(track_of(calls, path)) == least_sum(calls.edges, path)
+  claim greatest(track_of(calls, path)) == greatest_sum(calls.edges, path)
+  decreases path.size
+
+  if path.last() is some(id) {
+    before = path[..path.size - 1]
+    edge = calls.edges[id]
+    paths.first_part_is_route(calls.edges, path, from, path.size - 1)
+    path_has_track(calls, before, from, origin)
+    prove link_of(calls, id) is some(link) and stands_for(calls.nodes, link, edge)
+    prove every i in 0..path.size { calls.edges[path[i]].from != edge.to }
+    if calls.nodes.get(edge.to) is some(end) { passes_only_its_own(calls, path, edge.to, end) }
+  }
+}
+
+proof fn passes_only_its_own(calls: CallGraph, path: [Size], service: Str, node: Size) {
+  require calls.nodes.get(service) == node
+  require every i in 0..path.size {
+    calls.edges.get(path[i]) is some(edge) and edge.from != service
+  }
+
+  claim not passes(track_of(calls, path), node)
+  decreases path.size
+
+  if path.size > 0 {
+    passes_only_its_own(calls, path[..path.size - 1], service, node)
+  }
+}
