@@ -4,68 +4,32 @@
 // The windows cover every delay that a path allows, so a delay outside them has no path. They may
 // cover more, where there's a cycle or where gaps were filled in, so a delay inside them still
 // needs a search.
-import graph { Components, Dominators, ShortestPaths }
+import graph { ShortestPaths }
 import ./call_graph { CallGraph, Link }
+import ./ways { Ways }
 import ./windows { Window, cover }
 
-pub type Arrivals {
-  pub readonly origin: Size,
-  by_node: List<List<Window>>,
-  ways_in: List<Link> = [],  // The usable edges, grouped by the node that they lead to.
-  group_starts: List<Size> = [0],
-  components: Components,
-}
+pub type Arrivals { pub readonly ways: Ways, by_node: List<List<Window>> }
 
 // Each service gets at most `max_windows`.
 pub fn Arrivals.new(calls: CallGraph, origin: Size, max_windows: Size) -> Arrivals {
-  dominators = calls.forward.graph.dominators(origin)
-  usable = calls.forward.graph.filter_edges((from, edge) => {
-    is_usable(dominators, origin, from, edge.target)
-  })
-
-  components = usable.strongly_connected_components()
-  var arrivals = Arrivals {
-    origin,
-    by_node: List.filled(calls.node_count(), List<Window>()),
-    components,
-  }
-
-  for to in 0..calls.node_count() {
-    for link in calls.links_into[to] {
-      if is_usable(dominators, origin, link.from, to) { arrivals.ways_in.push(link) }
-    }
-
-    arrivals.group_starts.push(arrivals.ways_in.size)
-  }
-
+  by_node = List.filled(calls.node_count(), List<Window>())
+  var arrivals = Arrivals { ways: Ways(calls, origin), by_node }
   arrivals.by_node[origin] = [Window { first_ms: 0, last_ms: 0 }]
   quickest = calls.forward.shortest_paths([origin], calls.least_ms)
 
   // This visits each component after all of those that lead to it.
-  for component in reverse 0..components.count {
-    members = components.members(component)
+  ranks = copy arrivals.ways.ranks
+  order = List.filled_by(ranks.size, node => u32(node)).sorted_by(node => ranks[node])
+  for members in order.chunks_by(node => ranks[node]) {
     if members.size > 1 {
       arrivals.fill_cycle(members, quickest)
-    } else if members[0] != origin and quickest.cost(members[0]) is not none {
+    } else if members[0] != origin {
       arrivals.fill_node(members[0], max_windows)
     }
   }
 
   arrivals
-}
-
-// An edge is on no path from the origin if its start can't be reached, or can only be reached
-// through its end. Leaving those out removes most of a real graph's cycles, such as callbacks.
-fn is_usable(dominators: Dominators, origin: Size, from: Size, to: Size) -> Bool {
-  dominators.dominates(origin, from) and not dominators.dominates(to, from)
-}
-
-pub fn Arrivals.ways_into(self, node: Size) -> [Link] {
-  @ways_in[@group_starts[node]..@group_starts[node + 1]]
-}
-
-pub fn Arrivals.share_cycle(self, a: Size, b: Size) -> Bool {
-  @components.labels[a] == @components.labels[b]
 }
 
 // The delays with which the failure may arrive, in order. There are none if it can't. The first
@@ -74,7 +38,7 @@ pub fn Arrivals.at(self, node: Size) -> [Window] { @by_node[node] }
 
 fn Arrivals.fill_node(edit self, node: Size, max_windows: Size) {
   var windows = List<Window>()
-  for Link { from, least_ms, greatest_ms, .. } in @ways_into(node) {
+  for Link { from, least_ms, greatest_ms, .. } in @ways.into(node) {
     for window in @by_node[from] {
       windows.push(Window {
         first_ms: window.first_ms + least_ms,
@@ -92,8 +56,8 @@ fn Arrivals.fill_cycle(edit self, members: [u32], quickest: ShortestPaths) {
   var latest_entry_ms = 0, tour_ms = 0
   for node in members {
     var slowest_ms = 0
-    for Link { from, greatest_ms, .. } in @ways_into(node) {
-      if @share_cycle(from, node) {
+    for Link { from, greatest_ms, .. } in @ways.into(node) {
+      if @ways.ranks[from] == @ways.ranks[node] {
         slowest_ms = max(slowest_ms, greatest_ms)
       } else {
         latest = @by_node[from].last() else panic("earlier components are filled first")

@@ -49,7 +49,7 @@ pub fn find_path(arrivals: Arrivals, target: Size, delay_ms: Int, edit budget: B
 }
 
 fn Search.can_afford(self, arrivals: Arrivals, node: Size) -> Bool {
-  arrivals.ways_into(node).size <= @max_steps - @steps
+  arrivals.ways.into(node).size <= @max_steps - @steps
 }
 
 fn Search.run(edit self, arrivals: Arrivals) -> Outcome {
@@ -58,7 +58,7 @@ fn Search.run(edit self, arrivals: Arrivals) -> Outcome {
     if choice.leaves_cycle and not @tried.add(situation) { continue }
 
     @choose(choice)
-    if choice.node == arrivals.origin { return :found(@chosen.reversed().map(it => it.edge)) }
+    if choice.node == arrivals.ways.origin { return :found(@chosen.reversed().map(it => it.edge)) }
     if not @can_afford(arrivals, choice.node) { return :gave_up }
     @offer_choices(arrivals, choice.node, choice.wanted)
   }
@@ -76,13 +76,13 @@ fn Search.choose(edit self, choice: Choice) {
 
 fn Search.offer_choices(edit self, arrivals: Arrivals, to: Size, at: Window) {
   first_new = @untried.size
-  for Link { from: node, edge, least_ms, greatest_ms } in arrivals.ways_into(to) {
+  for Link { from: node, edge, least_ms, greatest_ms } in arrivals.ways.into(to) {
     @steps += 1
     wanted = Window { first_ms: at.first_ms - greatest_ms, last_ms: at.last_ms - least_ms }
 
     has_room = arrivals.at(node).any(window => window.overlaps(wanted))
     if has_room and not @on_path.has(node) {
-      leaves_cycle = not arrivals.share_cycle(node, to)
+      leaves_cycle = arrivals.ways.ranks[node] < arrivals.ways.ranks[to]
       @untried.push(Choice { edge, node, wanted, depth: @chosen.size, leaves_cycle })
     }
   }
