@@ -5,7 +5,7 @@ import ./model { all_sums, allows, edge, random_edges, services }
 fn windows_at(edges: [Edge], to: Str, max_windows: Size) -> List<(Int, Int)> {
   calls = CallGraph(copy edges)
   (some(origin), some(node)) = (calls.node_of("a"), calls.node_of(to)) else return []
-  Arrivals(calls, origin, max_windows).at(node).map(it => (it.first_ms, it.last_ms))
+  Arrivals(calls, origin, max_windows).at(node).map(it => (Int(it.first_ms), Int(it.last_ms)))
 }
 
 test "the windows cover every path, and begin with the quickest" (seed: u64) {

@@ -5,7 +5,7 @@
 // usually are without cycles, it never has to back up.
 import ./arrivals { Arrivals }
 import ./call_graph { Link }
-import ./windows { Window }
+import ./windows { Ms, Window }
 
 pub type Outcome = found(List<Size>) | impossible | gave_up
 
@@ -32,7 +32,7 @@ type Search {
   untried: List<Choice> = [],
   // Once a path has left a component, its nodes can't get in the way of the rest. So a choice that
   // leaves one and fails would fail again, however it was reached.
-  tried: Set<(Size, Int, Int)> = Set(),
+  tried: Set<(Size, Ms, Ms)> = Set(),
   steps: Int = 0,
   max_steps: Int,
 }
@@ -78,7 +78,8 @@ fn Search.offer_choices(edit self, arrivals: Arrivals, to: Size, at: Window) {
   first_new = @untried.size
   for Link { from: node, edge, least_ms, greatest_ms } in arrivals.ways.into(to) {
     @steps += 1
-    wanted = Window { first_ms: at.first_ms - greatest_ms, last_ms: at.last_ms - least_ms }
+    if least_ms > at.last_ms { continue }
+    wanted = Window { first_ms: max(at.first_ms - greatest_ms, 0), last_ms: at.last_ms - least_ms }
 
     has_room = arrivals.at(node).any(window => window.overlaps(wanted))
     if has_room and not @on_path.has(node) {
