@@ -1,5 +1,7 @@
 // The call graph in the form that searches use. Services are numbered as nodes, and an edge's
 // number is its position in `edges`.
+must only panic explicitly
+
 import graph { Network }
 import ./facts { Edge, max_edges }
 

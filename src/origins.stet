@@ -1,9 +1,15 @@
 // Decides which of an incident's failed services could be its origin.
+must only panic explicitly
+
+part proofs/origins
+
 import ./arrivals { Arrivals }
 import ./call_graph { CallGraph }
 import ./facts { Anomaly, Edge, Service, UnixMs, max_edges }
-import ./paths { Totals, explains, is_explained }
+import ./paths { Totals, end_of, explains, greatest_sum, is_explained, is_route, least_sum }
 import ./search { Budget }
+import ./tracks { Track, greatest, leads, least }
+import ./windows { Ms }
 
 // How hard one answer tries. These are counts and not times, so the same data gets the same answer.
 pub data Effort {
@@ -12,15 +18,15 @@ pub data Effort {
   own_steps: u32 = max_edges,
   spare_steps: u32 = 50_000_000,
   max_windows: Size = 8,
-}
+} where max_windows >= 1
 
 pub fn Effort.budget(self) -> Budget { Budget { own: @own_steps, spare: @spare_steps } }
 
 // Why no path explains a failure.
 pub type Mismatch =
   | no_path
-  | too_soon(Int)  // The quickest path takes this long.
-  | too_late(Int)  // No path takes longer than this, though the slowest may take less.
+  | too_soon(Ms)  // The quickest path takes this long.
+  | too_late(Ms)  // No path takes longer than this, though the slowest may take less.
   | no_path_fits
 
 pub type Finding = explained(List<Size>, Totals) | unexplained(Mismatch) | undecided
@@ -34,12 +40,69 @@ pub spec fn qualifies(edges: [Edge], anomalies: [Anomaly], origin: Anomaly) -> B
   }
 }
 
+// Whether the mismatch is a true reason why the origin doesn't explain a later failure.
+pub spec fn is_reason(
+  edges: [Edge],
+  origin: Anomaly,
+  failure: Anomaly,
+  mismatch: Mismatch,
+) -> Bool {
+  delay_ms = failure.at_ms - origin.at_ms
+  delay_ms > 0 and every path: List<Size> {
+    if path.size > 0
+        and is_route(edges, path, origin.service)
+        and end_of(edges, path, origin.service) == failure.service {
+      mismatch.holds(delay_ms, least_sum(edges, path), greatest_sum(edges, path))
+    }
+  }
+}
+
+// Whether it's true of a path that has these sums.
+spec fn Mismatch.holds(self, delay_ms: Int, least_ms: Int, greatest_ms: Int) -> Bool {
+  match self {
+    :no_path => false
+    :too_soon(bound_ms) => delay_ms < bound_ms <= least_ms
+    :too_late(bound_ms) => greatest_ms <= bound_ms < delay_ms
+    :no_path_fits => not (least_ms <= delay_ms <= greatest_ms)
+  }
+}
+
+pub spec fn is_true(edges: [Edge], origin: Anomaly, failure: Anomaly, finding: Finding) -> Bool {
+  match finding {
+    :explained(path, totals) => explains(edges, path, origin, failure)
+      and is_explained(edges, origin, failure)
+      and totals.least_ms == least_sum(edges, path)
+      and totals.greatest_ms == greatest_sum(edges, path)
+    :unexplained(mismatch) => rules_out(edges, origin, failure, mismatch)
+    :undecided => true
+  }
+}
+
+spec fn rules_out(edges: [Edge], origin: Anomaly, failure: Anomaly, mismatch: Mismatch) -> Bool {
+  is_reason(edges, origin, failure, mismatch) and not is_explained(edges, origin, failure)
+}
+
+pub spec fn is_right(
+  edges: [Edge],
+  anomalies: [Anomaly],
+  candidate: Anomaly,
+  verdict: Verdict,
+) -> Bool {
+  match verdict {
+    :origin => qualifies(edges, anomalies, candidate)
+    :ruled_out(failure, mismatch) => not qualifies(edges, anomalies, candidate)
+      and anomalies.has(failure)
+      and is_reason(edges, candidate, failure, mismatch)
+    :undecided => true
+  }
+}
+
 // Gives each failed service a verdict. `anomalies` has one for each service, earliest first, so the
 // likeliest origins have the first call on the spare steps.
 pub fn judge_all(calls: CallGraph, anomalies: [Anomaly], effort: Effort) -> List<Judged> {
   claim result.map(it => it.candidate) == anomalies
   claim every judged in result {
-    if judged.verdict is :origin { qualifies(calls.edges, anomalies, judged.candidate) }
+    is_right(calls.edges, anomalies, judged.candidate, judged.verdict)
   }
 
   failed_at = Map.of(anomalies, it => (copy it.service, it.at_ms))
@@ -57,10 +120,19 @@ pub fn judge_all(calls: CallGraph, anomalies: [Anomaly], effort: Effort) -> List
 pub type Suspect { pub readonly anomaly: Anomaly, arrivals: Arrivals? }
 
 pub fn Suspect.new(calls: CallGraph, anomaly: Anomaly, effort: Effort) -> Suspect {
-  claim result.anomaly == anomaly
+  claim result.anomaly == anomaly and result.is_in(calls)
 
   arrivals = calls.node_of(anomaly.service).map(node => Arrivals(calls, node, effort.max_windows))
   Suspect { anomaly, arrivals }
+}
+
+// Whether its arrival windows are those of this graph.
+pub spec fn Suspect.is_in(self, calls: CallGraph) -> Bool {
+  if @arrivals is some(arrivals) {
+    calls.nodes.get(@anomaly.service) == arrivals.ways.origin and arrivals.are_sound(calls)
+  } else {
+    not calls.nodes.has(@anomaly.service)
+  }
 }
 
 fn Suspect.judge(
@@ -70,11 +142,13 @@ fn Suspect.judge(
   failed_at: Map<Service, UnixMs>,
   edit budget: Budget,
 ) -> Verdict {
-  claim if result is :origin { qualifies(calls.edges, anomalies, @anomaly) }
+  proved require @is_in(calls)
+  claim is_right(calls.edges, anomalies, @anomaly, result)
 
   // Most candidates are ruled out here, with no search.
   for failure in anomalies {
     if failure.at_ms > @anomaly.at_ms and @plain_mismatch(calls, failure) is some(mismatch) {
+      proof tracks_settle_it(calls, @anomaly, failure, mismatch)
       return :ruled_out(failure, mismatch)
     }
   }
@@ -107,7 +181,8 @@ fn Suspect.try_to_rule_out(
   steps: u32,
   edit budget: Budget,
 ) -> Verdict {
-  claim result is not :origin
+  proved require @is_in(calls)
+  claim result is not :origin and is_right(calls.edges, anomalies, @anomaly, result)
 
   later_count = anomalies.count(it => it.at_ms > @anomaly.at_ms)
   var has_given_up = false
@@ -128,9 +203,13 @@ fn Suspect.try_to_rule_out(
 
 // Returns what the arrival windows alone have against the failure.
 fn Suspect.plain_mismatch(self, calls: CallGraph, failure: Anomaly) -> Mismatch? {
+  proved require @is_in(calls)
+  claim if result is some(mismatch) { holds_of_tracks(calls, @anomaly, failure, mismatch) }
+
   arrivals = @arrivals else return :no_path
   windows = arrivals.at(calls.node_of(failure.service) else return :no_path)
-  (some(first), some(last)) = (windows.first(), windows.last()) else return :no_path
+  first = windows.min_by(it => it.first_ms) else return :no_path
+  last = windows.max_by(it => it.last_ms) else return :no_path
 
   delay_ms = failure.at_ms - @anomaly.at_ms
   if delay_ms < first.first_ms { return :too_soon(first.first_ms) }
@@ -140,22 +219,25 @@ fn Suspect.plain_mismatch(self, calls: CallGraph, failure: Anomaly) -> Mismatch?
 
 pub fn Suspect.examine(self, calls: CallGraph, failure: Anomaly, edit budget: Budget) -> Finding {
   require failure.at_ms > @anomaly.at_ms
-  claim if result is :explained(path, totals) {
-    explains(calls.edges, path, @anomaly, failure)
-      and is_explained(calls.edges, @anomaly, failure)
-      and totals.least_ms == paths.least_sum(calls.edges, path)
-      and totals.greatest_ms == paths.greatest_sum(calls.edges, path)
+  proved require @is_in(calls)
+  claim is_true(calls.edges, @anomaly, failure, result)
+
+  if @plain_mismatch(calls, failure) is some(mismatch) {
+    proof tracks_settle_it(calls, @anomaly, failure, mismatch)
+    return :unexplained(mismatch)
   }
 
-  if @plain_mismatch(calls, failure) is some(mismatch) { return :unexplained(mismatch) }
   arrivals = @arrivals else panic("a service with no edges has no path")
   target = calls.node_of(failure.service) else panic("a service with no edges has no path")
-  match search.find_path(arrivals, target, failure.at_ms - @anomaly.at_ms, edit budget) {
+  match search.find_path(calls, arrivals, target, failure.at_ms - @anomaly.at_ms, edit budget) {
     :found(path) => {
       totals = paths.check(calls.edges, path, @anomaly, failure)
       :explained(path, totals else panic("the search proposed a path that doesn't fit"))
     }
-    :impossible => :unexplained(:no_path_fits)
+    :impossible => {
+      proof tracks_settle_it(calls, @anomaly, failure, :no_path_fits)
+      :unexplained(:no_path_fits)
+    }
     :gave_up => :undecided
   }
 }

@@ -1,5 +1,7 @@
 // What it means for a path to explain a failure. A path is a list of positions in a list of edges.
 // The search only proposes paths, and `check` decides.
+must only panic explicitly
+
 import ./facts { Anomaly, Edge, Service, UnixMs, max_edges }
 
 // A path's summed delays.
@@ -82,6 +84,7 @@ pub fn add_explained(
   failed_at: Map<Service, UnixMs>,
   edit explained: Set<Anomaly>,
 ) {
+  require edges.size <= max_edges
   proved require is_route(edges, path, origin.service)
   claim every failure in explained {
     (old explained).has(failure) or is_explained(edges, origin, failure)

@@ -3,9 +3,15 @@
 // The search goes depth first, from the failed service back to the origin, and only takes an edge
 // if the origin's arrival windows leave room for the rest. Where the windows are exact, as they
 // usually are without cycles, it never has to back up.
+must only panic explicitly
+
+part proofs/search
+
 import ./arrivals { Arrivals }
-import ./call_graph { Link }
-import ./windows { Ms, Window }
+import ./call_graph { CallGraph, Link }
+import ./tracks { Track, greatest, leads, least, passes }
+import ./ways { Ways }
+import ./windows { Ms, Window, enclose }
 
 pub type Outcome = found(List<Size>) | impossible | gave_up
 
@@ -16,84 +22,178 @@ pub data Budget { own: u32, spare: u32 }
 // One search may use only a share of the spare steps, so that a few hard ones don't take them all.
 const spare_shares = 32
 
+fn Budget.allowance(self) -> Int { Int(@own) + @spare / spare_shares }
+
 fn Budget.spend(edit self, steps: Int) {
+  require 0 <= steps <= @allowance()
+
   from_own = min(steps, Int(@own))
   @own = u32(@own - from_own)
   @spare = u32(@spare - (steps - from_own))
 }
 
-// An edge that could go in front of the `depth` edges that have been chosen. With it, the failure
-// would have to arrive at `node`, its start, within `wanted`.
-data Choice { edge: Size, node: Size, wanted: Window, depth: Size, leaves_cycle: Bool }
+// The failure has to arrive at `node` within `wanted`.
+data Goal { node: Size, wanted: Window }
 
-type Search {
-  chosen: List<Choice> = [],  // from the target back toward the origin
-  on_path: Set<Size>,
-  untried: List<Choice> = [],
-  // Once a path has left a component, its nodes can't get in the way of the rest. So a choice that
-  // leaves one and fails would fail again, however it was reached.
-  tried: Set<(Size, Ms, Ms)> = Set(),
-  steps: Int = 0,
-  max_steps: Int,
+// The search for a path to a goal. It may not pass the `taken` nodes, which lead on to the target.
+type Frame {
+  goal: Goal,
+  untried: List<Link>,  // the most promising last
+  taken: ProofOnly<List<Size>>,
 }
 
-// A path that's found lists its edges from the origin to `target`, which has to be another node.
-pub fn find_path(arrivals: Arrivals, target: Size, delay_ms: Int, edit budget: Budget) -> Outcome {
-  max_steps = Int(budget.own) + budget.spare / spare_shares
-  var search = Search { on_path: Set.of([target]), max_steps }
-  if not search.can_afford(arrivals, target) { return :gave_up }
-  search.offer_choices(arrivals, target, Window { first_ms: delay_ms, last_ms: delay_ms })
-  outcome = search.run(arrivals)
-  budget.spend(search.steps)
-  outcome
-}
+// A frame that's waiting to hear whether one of its links leads back to the origin.
+type Waiting { frame: Frame, link: Link }
 
-fn Search.can_afford(self, arrivals: Arrivals, node: Size) -> Bool {
-  arrivals.ways.into(node).size <= @max_steps - @steps
-}
-
-fn Search.run(edit self, arrivals: Arrivals) -> Outcome {
-  while @untried.pop() is some(choice) {
-    situation = (choice.node, choice.wanted.first_ms, choice.wanted.last_ms)
-    if choice.leaves_cycle and not @tried.add(situation) { continue }
-
-    @choose(choice)
-    if choice.node == arrivals.ways.origin { return :found(@chosen.reversed().map(it => it.edge)) }
-    if not @can_afford(arrivals, choice.node) { return :gave_up }
-    @offer_choices(arrivals, choice.node, choice.wanted)
-  }
-
-  :impossible
-}
-
-// Backs up to where the choice was offered, and takes it.
-fn Search.choose(edit self, choice: Choice) {
-  for abandoned in @chosen[choice.depth..] { _ = @on_path.swap_remove(abandoned.node) }
-  @chosen.truncate(choice.depth)
-  @chosen.push(choice)
-  @on_path.add(choice.node)
-}
-
-fn Search.offer_choices(edit self, arrivals: Arrivals, to: Size, at: Window) {
-  first_new = @untried.size
-  for Link { from: node, edge, least_ms, greatest_ms } in arrivals.ways.into(to) {
-    @steps += 1
-    if least_ms > at.last_ms { continue }
-    wanted = Window { first_ms: max(at.first_ms - greatest_ms, 0), last_ms: at.last_ms - least_ms }
-
-    has_room = arrivals.at(node).any(window => window.overlaps(wanted))
-    if has_room and not @on_path.has(node) {
-      leaves_cycle = arrivals.ways.ranks[node] < arrivals.ways.ranks[to]
-      @untried.push(Choice { edge, node, wanted, depth: @chosen.size, leaves_cycle })
+// A path that's found lists its edges from the origin to `target`.
+pub fn find_path(
+  calls: CallGraph,
+  arrivals: Arrivals,
+  target: Size,
+  delay_ms: Ms,
+  edit budget: Budget,
+) -> Outcome {
+  require target < arrivals.by_node.size, delay_ms > 0
+  proved require arrivals.are_sound(calls)
+  claim if result is :impossible {
+    every track: Track {
+      not (leads(calls, arrivals.ways.origin, track, target)
+        and least(track) <= delay_ms <= greatest(track))
     }
   }
 
-  @untried[first_new..].sort_by(choice => promise(choice, arrivals))
+  goal = Goal { node: target, wanted: Window { first_ms: delay_ms, last_ms: delay_ms } }
+  (outcome, steps) = run(calls, arrivals, goal, budget.allowance())
+  budget.spend(steps)
+  outcome
 }
 
-// Choices with more promise are tried first. While the path needs more delay, that leads away from
+// Returns the number of steps that it took too.
+fn run(calls: CallGraph, arrivals: Arrivals, goal: Goal, max_steps: Size) -> (Outcome, Size) {
+  require goal.node < arrivals.by_node.size, goal.wanted.first_ms > 0
+  proved require arrivals.are_sound(calls)
+  claim if result.0 is :impossible { is_dead_end(calls, arrivals.ways, goal) }
+  claim result.1 <= max_steps
+
+  ways = arrivals.ways
+  var steps = ways.into(goal.node).size
+  if steps > max_steps { return (:gave_up, 0) }
+
+  var on_path = Set<Size>(), waiting = List<Waiting>(), dead_ends = Set<Goal>()
+  on_path.add(goal.node)
+  var frame = new_frame(calls, arrivals, goal, on_path, proof_only([goal.node]))
+  loop {
+    invariant steps <= max_steps
+    invariant is_well_formed(ways, frame) and needs_one_of(calls, ways, frame, frame.untried)
+    invariant every node in on_path { frame.taken.has(node) }
+    invariant every dead_end in dead_ends { is_dead_end(calls, ways, dead_end) }
+    invariant every it in waiting { is_waiting(calls, ways, it) }
+    invariant is_stack(goal, waiting, frame.goal, frame.taken)
+
+    if frame.untried.pop() is some(link) {
+      if link.from == ways.origin { return (:found(path_of(link, waiting)), steps) }
+      next = goal_before(frame.goal, link)
+      if leaves_cycle(ways, frame.goal, link) and dead_ends.has(next) {
+        proof rules_out_link(calls, ways, frame, link, next, frame.taken + [next.node])
+        continue
+      }
+
+      cost = ways.into(next.node).size
+      if cost > max_steps - steps { return (:gave_up, steps) }
+      steps += cost
+
+      on_path.add(next.node)
+      inner = new_frame(calls, arrivals, next, on_path, proof_only(frame.taken + [next.node]))
+      waiting.push(Waiting { frame: replace(edit frame, inner), link })
+    } else {
+      Waiting { frame: outer, link } = waiting.pop() else {
+        proof only_its_own_node(calls, ways, frame)
+        return (:impossible, steps)
+      }
+
+      prove is_waiting(calls, ways, Waiting { frame: outer, link })
+      proof rules_out_link(calls, ways, outer, link, frame.goal, frame.taken)
+
+      // Once a path has left a component, its nodes can't get in the way of the rest. So this goal
+      // would fail again, however it was reached.
+      if leaves_cycle(ways, outer.goal, link) {
+        proof only_its_own_node(calls, ways, frame)
+        dead_ends.add(frame.goal)
+      }
+
+      _ = on_path.swap_remove(frame.goal.node)
+      frame = outer
+    }
+  }
+}
+
+fn new_frame(
+  calls: CallGraph,
+  arrivals: Arrivals,
+  goal: Goal,
+  on_path: Set<Size>,
+  taken: ProofOnly<List<Size>>,
+) -> Frame {
+  require goal.node < arrivals.by_node.size
+  proved require arrivals.are_sound(calls) and every node in on_path { taken.has(node) }
+  proved require goal.node != arrivals.ways.origin or goal.wanted.first_ms > 0
+  claim result.goal == goal and result.taken == taken
+  claim every link in result.untried { is_way_to(arrivals.ways, goal, link) }
+  claim needs_one_of(calls, arrivals.ways, result, result.untried)
+
+  var untried = arrivals.ways.into(goal.node)
+    .filter(link => has_room(arrivals, goal, link) and not on_path.has(link.from))
+  untried.sort_by(link => promise(arrivals, goal, link))
+  prove every track: Track {
+    if solves(calls, arrivals.ways, track, goal, taken) {
+      track is :step(link, _) and untried.has(link)
+    }
+  } by {
+    if solves(calls, arrivals.ways, track, goal, taken) and track is :step(link, before) {
+      prove arrivals.ways.into(goal.node).has(link)
+      prove enclose(arrivals.by_node[link.from], least(before), greatest(before))
+      prove has_room(arrivals, goal, link)
+    }
+  }
+
+  Frame { goal, untried, taken }
+}
+
+// Whether the arrival windows allow a path that ends with this link.
+fn has_room(arrivals: Arrivals, goal: Goal, link: Link) -> Bool {
+  require link.from < arrivals.by_node.size
+
+  link.least_ms <= goal.wanted.last_ms
+    and arrivals.at(link.from).any(window => window.overlaps(goal_before(goal, link).wanted))
+}
+
+// What's left to do, once a path has to end with this link.
+fn goal_before(goal: Goal, link: Link) -> Goal {
+  require link.least_ms <= goal.wanted.last_ms
+
+  first_ms = max(goal.wanted.first_ms - link.greatest_ms, 0)
+  Goal {
+    node: link.from,
+    wanted: Window { first_ms, last_ms: goal.wanted.last_ms - link.least_ms },
+  }
+}
+
+fn leaves_cycle(ways: Ways, goal: Goal, link: Link) -> Bool {
+  require goal.node < ways.ranks.size, link.from < ways.ranks.size
+
+  ways.ranks[link.from] < ways.ranks[goal.node]
+}
+
+// Links with more promise are tried first. While the path needs more delay, that leads away from
 // the origin, which keeps the ways back to it open. Once it has enough, that leads straight there.
-fn promise(choice: Choice, arrivals: Arrivals) -> (Int, Int) {
-  earliest_ms = arrivals.at(choice.node)[0].first_ms
-  (min(earliest_ms - choice.wanted.first_ms, 0), -earliest_ms)
+fn promise(arrivals: Arrivals, goal: Goal, link: Link) -> (Int, Int) {
+  earliest = arrivals.by_node.get(link.from)?.first() else panic("a link with room has a window")
+  needed_ms = goal.wanted.first_ms - link.greatest_ms
+  (min(earliest.first_ms - needed_ms, 0), -earliest.first_ms)
+}
+
+fn path_of(first: Link, waiting: [Waiting]) -> List<Size> {
+  var path: List<Size> = [first.edge]
+  for it in reverse waiting { path.push(it.link.edge) }
+  path
 }

@@ -1,5 +1,4 @@
 import random
-import ./call_graph { CallGraph }
 import ./facts { Anomaly, Edge }
 import ./model { all_sums, allows, edge, random_edges, services }
 import ./paths
@@ -8,7 +7,7 @@ fn search(edges: [Edge], to: Str, delay_ms: Int, max_windows: Size, steps: u32) 
   calls = CallGraph(copy edges)
   (some(origin), some(target)) = (calls.node_of("a"), calls.node_of(to)) else return :impossible
   var budget = Budget { own: 0, spare: steps }
-  find_path(Arrivals(calls, origin, max_windows), target, delay_ms, edit budget)
+  find_path(calls, Arrivals(calls, origin, max_windows), target, delay_ms, edit budget)
 }
 
 test "a path is found exactly when the model has one" (seed: u64) {
@@ -53,6 +52,6 @@ test "a search spends its own steps first, and never more than it may" {
   calls = CallGraph(ladder())
   (some(origin), some(target)) = (calls.node_of("a"), calls.node_of("40")) else panic("no ladder")
   var budget = Budget { own: 10, spare: 32 * 11 }
-  expect find_path(Arrivals(calls, origin, 1), target, 120, edit budget) is :gave_up
+  expect find_path(calls, Arrivals(calls, origin, 1), target, 120, edit budget) is :gave_up
   expect budget.own == 0 and 32 * 11 - 11 <= budget.spare < 32 * 11
 }

@@ -1,0 +1,115 @@
+// Why a search that ends without a path has missed none.
+part of search
+
+// Whether the track meets the goal without passing a node that's taken.
+spec fn solves(calls: CallGraph, ways: Ways, track: Track, goal: Goal, taken: [Size]) -> Bool {
+  leads(calls, ways.origin, track, goal.node)
+    and least(track) <= goal.wanted.last_ms
+    and goal.wanted.first_ms <= greatest(track)
+    and every node in taken { not passes(track, node) }
+}
+
+spec fn is_dead_end(calls: CallGraph, ways: Ways, goal: Goal) -> Bool {
+  every track: Track { not solves(calls, ways, track, goal, []) }
+}
+
+// Whether each track that solves the frame ends with one of these links.
+spec fn needs_one_of(calls: CallGraph, ways: Ways, frame: Frame, links: [Link]) -> Bool {
+  every track: Track {
+    if solves(calls, ways, track, frame.goal, frame.taken) {
+      track is :step(link, _) and links.has(link)
+    }
+  }
+}
+
+spec fn is_way_to(ways: Ways, goal: Goal, link: Link) -> Bool {
+  goal.node < ways.ranks.size
+    and link.from < ways.ranks.size
+    and ways.ranks[link.from] <= ways.ranks[goal.node]
+    and link.least_ms <= goal.wanted.last_ms
+}
+
+spec fn is_well_formed(ways: Ways, frame: Frame) -> Bool {
+  frame.goal.node < ways.ranks.size
+    and (every link in frame.untried { is_way_to(ways, frame.goal, link) })
+    and every node in frame.taken {
+      node < ways.ranks.size and ways.ranks[frame.goal.node] <= ways.ranks[node]
+    }
+}
+
+spec fn is_waiting(calls: CallGraph, ways: Ways, it: Waiting) -> Bool {
+  is_well_formed(ways, it.frame)
+    and is_way_to(ways, it.frame.goal, it.link)
+    and needs_one_of(calls, ways, it.frame, it.frame.untried + [it.link])
+}
+
+// Whether each frame looks for what the one before it is waiting for, starting from `first`.
+spec fn is_stack(first: Goal, waiting: [Waiting], goal: Goal, taken: [Size]) -> Bool {
+  outer = waiting.last() else return goal == first and taken == [first.node]
+  comes_before(goal, outer.frame.goal, outer.link)
+    and taken == outer.frame.taken + [goal.node]
+    and is_stack(first, waiting[..waiting.size - 1], outer.frame.goal, outer.frame.taken)
+}
+
+spec fn comes_before(inner: Goal, goal: Goal, link: Link) -> Bool {
+  inner.node == link.from
+    and inner.wanted.first_ms == max(goal.wanted.first_ms - link.greatest_ms, 0)
+    and inner.wanted.last_ms == goal.wanted.last_ms - link.least_ms
+}
+
+// If nothing solves the goal before a link, then the frame needs one of its other links.
+proof fn rules_out_link(
+  calls: CallGraph,
+  ways: Ways,
+  frame: Frame,
+  link: Link,
+  inner: Goal,
+  taken: [Size],
+) {
+  require needs_one_of(calls, ways, frame, frame.untried + [link])
+  require comes_before(inner, frame.goal, link), taken == frame.taken + [inner.node]
+  require every track: Track { not solves(calls, ways, track, inner, taken) }
+  claim needs_one_of(calls, ways, frame, frame.untried)
+
+  prove every track: Track {
+    if solves(calls, ways, track, frame.goal, frame.taken) {
+      track is :step(last, _) and last != link
+    }
+  } by {
+    if solves(calls, ways, track, frame.goal, frame.taken) and track is :step(last, before) {
+      prove if last == link { solves(calls, ways, before, inner, taken) }
+    }
+  }
+}
+
+// A frame that has failed is a dead end, if the other nodes that were taken have higher ranks.
+proof fn only_its_own_node(calls: CallGraph, ways: Ways, frame: Frame) {
+  require ways.are_complete(calls),
+    frame.goal.node < ways.ranks.size,
+    needs_one_of(calls, ways, frame, [])
+  require every node in frame.taken {
+    node == frame.goal.node
+      or (node < ways.ranks.size and ways.ranks[frame.goal.node] < ways.ranks[node])
+  }
+
+  claim is_dead_end(calls, ways, frame.goal)
+
+  prove every track: Track { not solves(calls, ways, track, frame.goal, []) } by {
+    if leads(calls, ways.origin, track, frame.goal.node) {
+      ranks_rise(calls, ways, track, frame.goal.node)
+      prove not solves(calls, ways, track, frame.goal, frame.taken)
+    }
+  }
+}
+
+proof fn ranks_rise(calls: CallGraph, ways: Ways, track: Track, end: Size) {
+  require ways.are_complete(calls), leads(calls, ways.origin, track, end)
+  claim every node, rank in ways.ranks {
+    if passes(track, node) { rank <= ways.ranks[end] }
+  }
+
+  if track is :step(link, before) {
+    prove ways.into(end).has(link)
+    ranks_rise(calls, ways, before, link.from)
+  }
+}
