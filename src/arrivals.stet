@@ -25,6 +25,7 @@ pub spec fn covers(calls: CallGraph, origin: Int, node: Int, windows: [Window]) 
 
 pub spec fn Arrivals.are_sound(self, calls: CallGraph) -> Bool {
   @ways.are_complete(calls)
+    and @ways.are_reached(calls)
     and every node, windows in @by_node { covers(calls, @ways.origin, node, windows) }
 }
 

@@ -6,7 +6,7 @@ must only panic explicitly
 
 import graph { Dominators }
 import ./call_graph { CallGraph }
-import ./tracks { Track, leads, passes }
+import ./tracks { Track, leads, passes, reaches }
 
 // The nodes that the origin reaches have places, in the tree's postorder. The node at place p
 // dominates those at `firsts[p]..=p`.
@@ -14,7 +14,7 @@ pub type Dominance { places: List<Size?>, firsts: List<Size> }
 
 pub fn Dominance.new(calls: CallGraph, origin: Size) -> Dominance {
   require origin < calls.node_count()
-  claim result.is_sound(calls, origin)
+  claim result.is_sound(calls, origin) and result.keeps_only_reached(calls, origin)
 
   dominators = calls.forward.graph.dominators(origin)
   order = dominators.tree.postorder([origin])
@@ -41,7 +41,39 @@ pub fn Dominance.new(calls: CallGraph, origin: Size) -> Dominance {
     }
   }
 
+  dominance.check_reached(calls, origin)
   dominance
+}
+
+// A depth-first search comes to each node from one that it has entered already.
+fn Dominance.check_reached(self, calls: CallGraph, origin: Size) {
+  require origin < calls.node_count()
+  proved require every place in @places {
+    if place is some(it) { it < @firsts.size }
+  }
+
+  claim @keeps_only_reached(calls, origin)
+
+  for to, links in calls.links_into {
+    invariant every node in 0..to { @is_entered(calls, origin, node) }
+
+    turn = @turn_of(to) else continue
+    if to != origin and not links.any(link => @turn_of(link.from) is some(it) and it < turn) {
+      panic("the tree has only nodes that are reached")
+    }
+  }
+
+  prove every node in 0..calls.links_into.size {
+    if @turn_of(node) is not none { reaches(calls, origin, node) }
+  } by {
+    has_track(calls, self, origin, node)
+  }
+}
+
+// This sorts the nodes into the tree's preorder.
+fn Dominance.turn_of(self, node: Int) -> (Size, Int)? {
+  place = try try @places.get(node)
+  (try @firsts.get(place), -place)
 }
 
 pub fn Dominance.is_usable(self, from: Size, to: Size) -> Bool {
@@ -57,6 +89,54 @@ pub spec fn Dominance.is_sound(self, calls: CallGraph, origin: Int) -> Bool {
   every track: Track {
     every end in 0..calls.links_into.size {
       if leads(calls, origin, track, end) and track is :step(link, _) { @keeps(link.from, end) }
+    }
+  }
+}
+
+pub spec fn Dominance.keeps_only_reached(self, calls: CallGraph, origin: Int) -> Bool {
+  every from in 0..calls.links_into.size {
+    every to in 0..calls.links_into.size {
+      if @keeps(from, to) { reaches(calls, origin, from) }
+    }
+  }
+}
+
+spec fn Dominance.is_entered(self, calls: CallGraph, origin: Int, node: Int) -> Bool {
+  if @turn_of(node) is some(turn) and node != origin {
+    any link in calls.links_into.get(node) else [] { @turn_of(link.from) is some(it) and it < turn }
+  }
+}
+
+spec fn Dominance.stays_before(self, track: Track, turn: (Size, Int)) -> Bool {
+  every node: u32 {
+    if passes(track, node) { @turn_of(node) is some(it) and it < turn }
+  }
+}
+
+proof fn has_track(calls: CallGraph, dominance: Dominance, origin: Size, node: Size) {
+  require node < calls.links_into.size
+  require every it in 0..calls.links_into.size { dominance.is_entered(calls, origin, it) }
+  claim if dominance.turn_of(node) is some(turn) {
+    any track: Track {
+      leads(calls, origin, track, node) and dominance.stays_before(track, turn)
+    }
+  }
+
+  decreases (dominance.turn_of(node)?.0 else 0, (dominance.turn_of(node)?.1 else 0) + (1 << 56))
+
+  if dominance.turn_of(node) is some(turn) {
+    if node == origin {
+      prove leads(calls, origin, :start, node) and dominance.stays_before(:start, turn)
+    } else if calls.links_into[node].first_where(
+      link => dominance.turn_of(link.from) is some(it) and it < turn
+    ) is some(link) and dominance.turn_of(link.from) is some(earlier) {
+      has_track(calls, dominance, origin, link.from)
+      prove every before: Track {
+        if leads(calls, origin, before, link.from) and dominance.stays_before(before, earlier) {
+          leads(calls, origin, :step(link, before), node)
+            and dominance.stays_before(:step(link, before), turn)
+        }
+      }
     }
   }
 }

@@ -8,8 +8,7 @@ import ./call_graph { CallGraph }
 import ./facts { Anomaly, Edge, Service, UnixMs, max_edges }
 import ./paths { Totals, end_of, explains, greatest_sum, is_explained, is_route, least_sum }
 import ./search { Budget }
-import ./tracks { Track, greatest, leads, least }
-import ./windows { Ms }
+import ./tracks { Track, greatest, leads, least, walks_back }
 
 // How hard one answer tries. These are counts and not times, so the same data gets the same answer.
 pub data Effort {
@@ -25,8 +24,8 @@ pub fn Effort.budget(self) -> Budget { Budget { own: @own_steps, spare: @spare_s
 // Why no path explains a failure.
 pub type Mismatch =
   | no_path
-  | too_soon(Ms)  // The quickest path takes this long.
-  | too_late(Ms)  // No path takes longer than this, though the slowest may take less.
+  | too_soon(Int)  // The quickest path takes this long.
+  | too_late(Int)  // No path takes longer than this, though the slowest may take less.
   | no_path_fits
 
 pub type Finding = explained(List<Size>, Totals) | unexplained(Mismatch) | undecided
@@ -97,12 +96,56 @@ pub spec fn is_right(
   }
 }
 
+// The most steps that it takes to tell whether the origin explains a later failure. Edges that the
+// origin can't reach add nothing to it, so it's 2 for x and y if x only leads to m, and m to y.
+pub spec fn hardness(calls: CallGraph, origin: Anomaly, failure: Anomaly) -> Int {
+  claim result >= 0
+
+  if failure.at_ms <= origin.at_ms { return 0 }
+  start = calls.nodes.get(origin.service) else return 0
+  end = calls.nodes.get(failure.service) else return 0
+  walks_back(calls, start, end, [end])
+}
+
+// Whether a candidate is too hard to name in this many steps, and no failure that's easy enough for
+// an equal part of them rules it out.
+pub spec fn is_hard(
+  calls: CallGraph,
+  anomalies: [Anomaly],
+  candidate: Anomaly,
+  steps: Int,
+) -> Bool {
+  anomalies.sum(failure => hardness(calls, candidate, failure)) > steps
+    and has_no_easy_mismatch(calls, anomalies, candidate, steps)
+}
+
+spec fn has_no_easy_mismatch(
+  calls: CallGraph,
+  anomalies: [Anomaly],
+  candidate: Anomaly,
+  steps: Int,
+) -> Bool {
+  every failure in anomalies {
+    if failure.at_ms > candidate.at_ms {
+      is_explained(calls.edges, candidate, failure)
+        or hardness(calls, candidate, failure)
+          > steps / max(anomalies.count(it => it.at_ms > candidate.at_ms), 1)
+    }
+  }
+}
+
 // Gives each failed service a verdict. `anomalies` has one for each service, earliest first, so the
 // likeliest origins have the first call on the spare steps.
 pub fn judge_all(calls: CallGraph, anomalies: [Anomaly], effort: Effort) -> List<Judged> {
   claim result.map(it => it.candidate) == anomalies
   claim every judged in result {
     is_right(calls.edges, anomalies, judged.candidate, judged.verdict)
+  }
+
+  claim every judged in result {
+    if judged.verdict is :undecided {
+      is_hard(calls, anomalies, judged.candidate, effort.own_steps)
+    }
   }
 
   failed_at = Map.of(anomalies, it => (copy it.service, it.at_ms))
@@ -144,6 +187,7 @@ fn Suspect.judge(
 ) -> Verdict {
   proved require @is_in(calls)
   claim is_right(calls.edges, anomalies, @anomaly, result)
+  claim if result is :undecided { is_hard(calls, anomalies, @anomaly, old budget.own) }
 
   // Most candidates are ruled out here, with no search.
   for failure in anomalies {
@@ -156,7 +200,8 @@ fn Suspect.judge(
   // A path to a late failure often explains earlier ones on its way, so those come last.
   own_steps = budget.own
   var explained = Set<Anomaly>()
-  for failure in reverse anomalies {
+  for at, failure in reverse anomalies {
+    invariant budget.own >= own_steps - anomalies[at..].sum(it => hardness(calls, @anomaly, it))
     invariant every done in explained { is_explained(calls.edges, @anomaly, done) }
 
     if failure.at_ms <= @anomaly.at_ms or explained.has(failure) { continue }
@@ -183,6 +228,7 @@ fn Suspect.try_to_rule_out(
 ) -> Verdict {
   proved require @is_in(calls)
   claim result is not :origin and is_right(calls.edges, anomalies, @anomaly, result)
+  claim if result is :undecided { has_no_easy_mismatch(calls, anomalies, @anomaly, steps) }
 
   later_count = anomalies.count(it => it.at_ms > @anomaly.at_ms)
   var has_given_up = false
@@ -221,6 +267,8 @@ pub fn Suspect.examine(self, calls: CallGraph, failure: Anomaly, edit budget: Bu
   require failure.at_ms > @anomaly.at_ms
   proved require @is_in(calls)
   claim is_true(calls.edges, @anomaly, failure, result)
+  claim budget.own >= old budget.own - hardness(calls, @anomaly, failure)
+  claim if result is :undecided { hardness(calls, @anomaly, failure) > old budget.own }
 
   if @plain_mismatch(calls, failure) is some(mismatch) {
     proof tracks_settle_it(calls, @anomaly, failure, mismatch)

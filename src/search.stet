@@ -9,7 +9,7 @@ part proofs/search
 
 import ./arrivals { Arrivals }
 import ./call_graph { CallGraph, Link }
-import ./tracks { Track, greatest, leads, least, passes }
+import ./tracks { Track, greatest, leads, least, passes, reaches, walks_along, walks_back }
 import ./ways { Ways }
 import ./windows { Ms, Window, enclose }
 
@@ -62,6 +62,12 @@ pub fn find_path(
     }
   }
 
+  // It takes at most a step for each walk back from the target, and only gives up if there are more
+  // of those than it has steps of its own.
+  spec walks = walks_back(calls, arrivals.ways.origin, target, [target])
+  claim budget.own >= old budget.own - walks
+  claim if result is :gave_up { walks > old budget.own }
+
   goal = Goal { node: target, wanted: Window { first_ms: delay_ms, last_ms: delay_ms } }
   (outcome, steps) = run(calls, arrivals, goal, budget.allowance())
   budget.spend(steps)
@@ -73,10 +79,12 @@ fn run(calls: CallGraph, arrivals: Arrivals, goal: Goal, max_steps: Size) -> (Ou
   require goal.node < arrivals.by_node.size, goal.wanted.first_ms > 0
   proved require arrivals.are_sound(calls)
   claim if result.0 is :impossible { is_dead_end(calls, arrivals.ways, goal) }
-  claim result.1 <= max_steps
+  spec walks = walks_back(calls, arrivals.ways.origin, goal.node, [goal.node])
+  claim result.1 <= min(max_steps, walks) and if result.0 is :gave_up { walks > max_steps }
 
   ways = arrivals.ways
   var steps = ways.into(goal.node).size
+  proof load_is_in_walks(calls, ways, goal.node, [goal.node], [])
   if steps > max_steps { return (:gave_up, 0) }
 
   var on_path = Set<Size>(), waiting = List<Waiting>(), dead_ends = Set<Goal>()
@@ -85,7 +93,9 @@ fn run(calls: CallGraph, arrivals: Arrivals, goal: Goal, max_steps: Size) -> (Ou
   loop {
     invariant steps <= max_steps
     invariant is_well_formed(ways, frame) and needs_one_of(calls, ways, frame, frame.untried)
-    invariant every node in on_path { frame.taken.has(node) }
+    invariant steps + load(calls, ways, frame) + waiting.sum(it => load(calls, ways, it.frame))
+      <= walks
+    invariant every node: Size { on_path.has(node) == frame.taken.has(node) }
     invariant every dead_end in dead_ends { is_dead_end(calls, ways, dead_end) }
     invariant every it in waiting { is_waiting(calls, ways, it) }
     invariant is_stack(goal, waiting, frame.goal, frame.taken)
@@ -99,6 +109,7 @@ fn run(calls: CallGraph, arrivals: Arrivals, goal: Goal, max_steps: Size) -> (Ou
       }
 
       cost = ways.into(next.node).size
+      proof load_is_in_walks(calls, ways, next.node, frame.taken + [next.node], [])
       if cost > max_steps - steps { return (:gave_up, steps) }
       steps += cost
 
@@ -135,28 +146,66 @@ fn new_frame(
   taken: ProofOnly<List<Size>>,
 ) -> Frame {
   require goal.node < arrivals.by_node.size
-  proved require arrivals.are_sound(calls) and every node in on_path { taken.has(node) }
+  proved require arrivals.are_sound(calls)
+    and every node: Size { on_path.has(node) == taken.has(node) }
+  proved require taken.all_distinct(it => it)
+    and every node in taken { node < arrivals.by_node.size }
   proved require goal.node != arrivals.ways.origin or goal.wanted.first_ms > 0
   claim result.goal == goal and result.taken == taken
-  claim every link in result.untried { is_way_to(arrivals.ways, goal, link) }
+  claim every link in result.untried {
+    is_way_to(arrivals.ways, goal, link) and not taken.has(link.from)
+  }
+
+  claim arrivals.ways.into(goal.node).size + load(calls, arrivals.ways, result)
+    <= walks_back(calls, arrivals.ways.origin, goal.node, taken)
   claim needs_one_of(calls, arrivals.ways, result, result.untried)
 
-  var untried = arrivals.ways.into(goal.node)
-    .filter(link => has_room(arrivals, goal, link) and not on_path.has(link.from))
+  var untried = links_with_room(calls, arrivals, goal, on_path, taken)
+  proof load_is_in_walks(calls, arrivals.ways, goal.node, taken, untried)
+  spec unsorted = untried
   untried.sort_by(link => promise(arrivals, goal, link))
-  prove every track: Track {
+  prove every link in unsorted { untried.has(link) }
+  Frame { goal, untried, taken }
+}
+
+fn links_with_room(
+  calls: CallGraph,
+  arrivals: Arrivals,
+  goal: Goal,
+  on_path: Set<Size>,
+  taken: ProofOnly<List<Size>>,
+) -> List<Link> {
+  require goal.node < arrivals.by_node.size
+  proved require arrivals.are_sound(calls)
+    and every node: Size { on_path.has(node) == taken.has(node) }
+  proved require goal.node != arrivals.ways.origin or goal.wanted.first_ms > 0
+  claim result == arrivals.ways.into(goal.node).filter(link => result.has(link))
+  claim every link in result {
+    is_way_to(arrivals.ways, goal, link) and not taken.has(link.from)
+  }
+
+  claim every track: Track {
     if solves(calls, arrivals.ways, track, goal, taken) {
-      track is :step(link, _) and untried.has(link)
-    }
-  } by {
-    if solves(calls, arrivals.ways, track, goal, taken) and track is :step(link, before) {
-      prove arrivals.ways.into(goal.node).has(link)
-      prove enclose(arrivals.by_node[link.from], least(before), greatest(before))
-      prove has_room(arrivals, goal, link)
+      track is :step(link, _) and result.has(link)
     }
   }
 
-  Frame { goal, untried, taken }
+  all = arrivals.ways.into(goal.node)
+  kept = all.filter(link => has_room(arrivals, goal, link) and not on_path.has(link.from))
+  prove every track: Track {
+    if solves(calls, arrivals.ways, track, goal, taken) {
+      track is :step(link, _) and kept.has(link)
+    }
+  } by {
+    if solves(calls, arrivals.ways, track, goal, taken) and track is :step(link, before) {
+      prove all.has(link)
+      prove enclose(arrivals.by_node[link.from], least(before), greatest(before))
+      prove has_room(arrivals, goal, link)
+      prove not taken.has(link.from) and not on_path.has(link.from)
+    }
+  }
+
+  kept
 }
 
 // Whether the arrival windows allow a path that ends with this link.

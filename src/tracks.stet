@@ -15,6 +15,32 @@ pub spec fn leads(calls: CallGraph, origin: Int, track: Track, end: Int) -> Bool
   }
 }
 
+pub spec fn reaches(calls: CallGraph, origin: Int, node: Int) -> Bool {
+  any track: Track { leads(calls, origin, track, node) }
+}
+
+// How hard a node is to search for. This counts the ways to walk back from it along links that the
+// origin reaches, where a walk stops if it comes to a node that it has `taken` already.
+pub spec fn walks_back(calls: CallGraph, origin: Int, node: Size, taken: [Size]) -> Int {
+  claim result >= 0
+
+  walks_along(calls, origin, calls.links_into.get(node) else [], taken)
+}
+
+// The same, for the walks that begin with one of these links.
+pub spec fn walks_along(calls: CallGraph, origin: Int, links: [Link], taken: [Size]) -> Int {
+  claim result >= 0
+  decreases (max(calls.links_into.size + 1 - taken.size, 0), links.size)
+
+  if taken.size > calls.links_into.size { return 0 }  // There aren't that many nodes to take.
+  link = links.last() else return 0
+  others = walks_along(calls, origin, links[..links.size - 1], taken)
+  if not reaches(calls, origin, link.from) { return others }
+  if taken.has(link.from) { return others + 1 }
+  onward = calls.links_into.get(link.from) else []
+  others + 1 + walks_along(calls, origin, onward, taken + [Size(link.from)])
+}
+
 // Whether one of the track's links starts at the node.
 pub spec fn passes(track: Track, node: Int) -> Bool {
   match track {

@@ -4,7 +4,7 @@ must only panic explicitly
 import graph { Graph }
 import ./call_graph { CallGraph, Link }
 import ./dominance { Dominance }
-import ./tracks { Track, leads }
+import ./tracks { Track, leads, reaches }
 
 // Nodes that share a cycle have the same rank, and no way leads to a lower one.
 pub type Ways {
@@ -33,9 +33,20 @@ spec fn rises_into(grouped: Grouped, ranks: [u32], node: Int) -> Bool {
 
 pub fn Ways.new(calls: CallGraph, origin: Size) -> Ways {
   require origin < calls.node_count()
-  claim result.origin == origin and result.are_complete(calls)
+  claim result.origin == origin and result.are_complete(calls) and result.are_reached(calls)
 
-  grouped = usable_links(calls, Dominance(calls, origin))
+  dominance = Dominance(calls, origin)
+  grouped = usable_links(calls, dominance)
+  prove every node, links in calls.links_into {
+    grouped.into(node) == links.filter(link => grouped.into(node).has(link))
+  } by {
+    filter_same(
+      links,
+      link => dominance.keeps(link.from, node),
+      link => grouped.into(node).has(link),
+    )
+  }
+
   backward = Graph.filled_by(calls.node_count(), (edges, node) => {
     for link in grouped.into(node) { edges.add(link.from) }
   })
@@ -96,5 +107,13 @@ pub spec fn Ways.are_complete(self, calls: CallGraph) -> Bool {
     every end in 0..@ranks.size {
       if leads(calls, @origin, track, end) and track is :step(link, _) { @into(end).has(link) }
     }
+  }
+}
+
+// Whether the ways are some of the graph's links, and the origin reaches the start of each.
+pub spec fn Ways.are_reached(self, calls: CallGraph) -> Bool {
+  @ranks.size == calls.links_into.size and every node, links in calls.links_into {
+    (every link in @into(node) { reaches(calls, @origin, link.from) })
+      and @into(node) == links.filter(link => @into(node).has(link))
   }
 }

@@ -31,7 +31,10 @@ spec fn is_way_to(ways: Ways, goal: Goal, link: Link) -> Bool {
 
 spec fn is_well_formed(ways: Ways, frame: Frame) -> Bool {
   frame.goal.node < ways.ranks.size
-    and (every link in frame.untried { is_way_to(ways, frame.goal, link) })
+    and (every link in frame.untried {
+      is_way_to(ways, frame.goal, link) and not frame.taken.has(link.from)
+    })
+    and frame.taken.all_distinct(it => it)
     and every node in frame.taken {
       node < ways.ranks.size and ways.ranks[frame.goal.node] <= ways.ranks[node]
     }
@@ -40,6 +43,7 @@ spec fn is_well_formed(ways: Ways, frame: Frame) -> Bool {
 spec fn is_waiting(calls: CallGraph, ways: Ways, it: Waiting) -> Bool {
   is_well_formed(ways, it.frame)
     and is_way_to(ways, it.frame.goal, it.link)
+    and not it.frame.taken.has(it.link.from)
     and needs_one_of(calls, ways, it.frame, it.frame.untried + [it.link])
 }
 
@@ -111,5 +115,54 @@ proof fn ranks_rise(calls: CallGraph, ways: Ways, track: Track, end: Size) {
   if track is :step(link, before) {
     prove ways.into(end).has(link)
     ranks_rise(calls, ways, before, link.from)
+  }
+}
+
+// The most steps that a frame's untried links can still take.
+spec fn load(calls: CallGraph, ways: Ways, frame: Frame) -> Int {
+  claim result >= 0
+
+  frame.untried.sum(link => walks_beyond(calls, ways, frame.taken, link))
+}
+
+spec fn walks_beyond(calls: CallGraph, ways: Ways, taken: [Size], link: Link) -> Int {
+  claim result >= 0
+
+  walks_back(calls, ways.origin, link.from, taken + [Size(link.from)])
+}
+
+// A look at each way into a node, and a search beyond some of them, is at most a step for each
+// walk.
+proof fn load_is_in_walks(calls: CallGraph, ways: Ways, node: Size, taken: [Size], kept: [Link]) {
+  require ways.are_reached(calls), node < ways.ranks.size
+  require taken.all_distinct(it => it), every it in taken { it < ways.ranks.size }
+  require kept == ways.into(node).filter(link => kept.has(link))
+  require every link in kept { not taken.has(link.from) }
+  claim ways.into(node).size + kept.sum(link => walks_beyond(calls, ways, taken, link))
+    <= walks_back(calls, ways.origin, node, taken)
+
+  pigeonhole_in_range(taken, it => it, 0, ways.ranks.size)
+  load_along(calls, ways, calls.links_into[node], ways.into(node), kept, taken)
+}
+
+proof fn load_along(
+  calls: CallGraph,
+  ways: Ways,
+  links: [Link],
+  usable: [Link],
+  kept: [Link],
+  taken: [Size],
+) {
+  require taken.size <= calls.links_into.size
+  require every link in usable { reaches(calls, ways.origin, link.from) }
+  require every link in kept { not taken.has(link.from) }
+
+  spec seen = links.filter(link => usable.has(link))
+  claim seen.size
+      + seen.filter(link => kept.has(link)).sum(link => walks_beyond(calls, ways, taken, link))
+    <= walks_along(calls, ways.origin, links, taken)
+
+  if links.size > 0 {
+    load_along(calls, ways, links[..links.size - 1], usable, kept, taken)
   }
 }
