@@ -1,9 +1,11 @@
 // What responders are told about an incident. These records are sent as JSON, and cached as it.
+must only panic explicitly
+
 import json { Json }
 import ./call_graph { CallGraph }
 import ./facts { Anomaly, Edge, Service, UnixMs, max_edges }
-import ./origins { Effort, Finding, Suspect, qualifies }
-import ./paths { Totals }
+import ./origins { Effort, Finding, Suspect, hardness, is_hard, qualifies, rules_out }
+import ./paths { Totals, explains, greatest_sum, least_sum }
 
 // A candidate is only asked to explain `later_failures`. If it has `earlier_failures`, it can't be
 // the cause of the whole incident.
@@ -27,6 +29,35 @@ pub data LaterFailure {
   greatest_ms: Int? = none,
 }
 
+// Whether all that's said of a later failure is true.
+pub spec fn LaterFailure.is_true(self, edges: [Edge], origin: Anomaly, failure: Anomaly) -> Bool {
+  @service == failure.service
+    and @delay_ms == failure.at_ms - origin.at_ms
+    and match (@outcome, @least_ms, @greatest_ms) {
+      (:explained, some(least_ms), some(greatest_ms)) => any path: List<Size> {
+        explains(edges, path, origin, failure)
+          and least_sum(edges, path) == least_ms
+          and greatest_sum(edges, path) == greatest_ms
+      }
+      (:no_path, none, none) => rules_out(edges, origin, failure, :no_path)
+      (:too_soon, some(least_ms), none) => rules_out(edges, origin, failure, :too_soon(least_ms))
+      (:too_late, none, some(greatest_ms)) =>
+        rules_out(edges, origin, failure, :too_late(greatest_ms))
+      (:no_path_fits, none, none) => rules_out(edges, origin, failure, :no_path_fits)
+      (:undecided, none, none) => true
+      else => false
+    }
+}
+
+spec fn LaterFailure.is_mismatch(self) -> Bool { @outcome is not (:explained | :undecided) }
+
+// Whether it describes one of the failed services.
+spec fn Candidate.is_among(self, anomalies: [Anomaly]) -> Bool {
+  anomalies.has(@anomaly())
+    and @earlier_failures == anomalies.count(it => it.at_ms < @at_ms)
+    and @later_failures == anomalies.count(it => it.at_ms > @at_ms)
+}
+
 // Each failed service is in one of these lists, which are earliest first.
 pub data OriginList is Json {
   is_complete: Bool,
@@ -35,23 +66,76 @@ pub data OriginList is Json {
   ruled_out: List<Candidate>,
 }
 
+pub spec fn OriginList.is_true(self, edges: [Edge], anomalies: [Anomaly]) -> Bool {
+  are_named_rightly(@origins, edges, anomalies)
+    and are_ruled_out_rightly(@ruled_out, edges, anomalies)
+    and (every it in @undecided { it.is_among(anomalies) })
+    and (every failed in anomalies {
+      lists(@origins, failed) or lists(@undecided, failed) or lists(@ruled_out, failed)
+    })
+    and @origins.size + @undecided.size + @ruled_out.size == anomalies.size
+    and @is_complete == @undecided.is_empty()
+}
+
+spec fn are_named_rightly(named: [Candidate], edges: [Edge], anomalies: [Anomaly]) -> Bool {
+  every it in named {
+    it.is_among(anomalies) and qualifies(edges, anomalies, it.anomaly())
+  }
+}
+
+spec fn are_ruled_out_rightly(ruled_out: [Candidate], edges: [Edge], anomalies: [Anomaly]) -> Bool {
+  every it in ruled_out {
+    it.is_among(anomalies)
+      and not qualifies(edges, anomalies, it.anomaly())
+      and it.ruled_out_by is some(reason)
+      and reason.is_mismatch()
+      and any failure in anomalies { reason.is_true(edges, it.anomaly(), failure) }
+  }
+}
+
+spec fn lists(candidates: [Candidate], failed: Anomaly) -> Bool {
+  any it in candidates { it.anomaly() == failed }
+}
+
 pub fn origin_list(take edges: List<Edge>, anomalies: [Anomaly], effort: Effort) -> OriginList {
   require edges.size <= max_edges
-  claim every named in result.origins {
-    anomalies.has(named.anomaly()) and qualifies(old edges, anomalies, named.anomaly())
+  claim result.is_true(old edges, anomalies)
+
+  // Every service that qualifies is named, unless the list says that it's incomplete.
+  claim every failed in anomalies {
+    if qualifies(old edges, anomalies, failed) {
+      lists(result.origins, failed) or (lists(result.undecided, failed) and not result.is_complete)
+    }
   }
 
-  claim result.origins.size + result.undecided.size + result.ruled_out.size == anomalies.size
-  claim result.is_complete == result.undecided.is_empty()
+  // None that's easy to settle is undecided, however hard the others are.
+  claim every it in result.undecided {
+    is_hard(CallGraph(old edges), anomalies, it.anomaly(), effort.own_steps)
+  }
 
+  calls = CallGraph(edges)
+  all = origins.judge_all(calls, anomalies, effort)
   var named = List<Candidate>(), undecided = List<Candidate>(), ruled_out = List<Candidate>()
-  for judged in origins.judge_all(CallGraph(edges), anomalies, effort) {
+  for at, judged in all {
+    invariant named.size + undecided.size + ruled_out.size == at
+    invariant are_named_rightly(named, calls.edges, anomalies)
+    invariant are_ruled_out_rightly(ruled_out, calls.edges, anomalies)
+    invariant every it in undecided {
+      it.is_among(anomalies) and is_hard(calls, anomalies, it.anomaly(), effort.own_steps)
+    }
+
+    invariant every failed in anomalies[..at] {
+      lists(named, failed) or lists(undecided, failed) or lists(ruled_out, failed)
+    }
+
+    prove judged.candidate == anomalies[at]
     listed = candidate(judged.candidate, anomalies)
     match judged.verdict {
       :origin => named.push(listed)
       :undecided => undecided.push(listed)
       :ruled_out(failure, mismatch) => {
         ruled_out_by = later_failure(judged.candidate, failure, :unexplained(mismatch))
+        prove ruled_out_by.is_true(calls.edges, judged.candidate, failure)
         ruled_out.push(Candidate { ..listed, ruled_out_by })
       }
     }
@@ -69,6 +153,29 @@ pub data Explanation is Json {
   failures: List<LaterFailure>,
 }
 
+pub spec fn Explanation.is_true(
+  self,
+  edges: [Edge],
+  anomalies: [Anomaly],
+  origin: Anomaly,
+) -> Bool {
+  @candidate.anomaly() == origin
+    and (if anomalies.has(origin) { @candidate.is_among(anomalies) })
+    and tell_of(@failures, edges, origin, anomalies.filter(it => it.at_ms > origin.at_ms))
+    and @standing == standing_of(@failures)
+    and (if @standing is :origin { qualifies(edges, anomalies, origin) })
+    and (if @standing is :ruled_out { not qualifies(edges, anomalies, origin) })
+}
+
+spec fn tell_of(told: [LaterFailure], edges: [Edge], origin: Anomaly, later: [Anomaly]) -> Bool {
+  told.size == later.size and every i, failure in later { told[i].is_true(edges, origin, failure) }
+}
+
+spec fn standing_of(told: [LaterFailure]) -> Standing {
+  if any it in told { it.is_mismatch() } { return :ruled_out }
+  if any it in told { it.outcome is :undecided } { :undecided } else { :origin }
+}
+
 pub fn explanation(
   take edges: List<Edge>,
   anomalies: [Anomaly],
@@ -76,14 +183,33 @@ pub fn explanation(
   effort: Effort,
 ) -> Explanation {
   require edges.size <= max_edges
-  claim if result.standing is :origin { qualifies(old edges, anomalies, origin) }
+  spec later = anomalies.filter(it => it.at_ms > origin.at_ms)
+  claim result.is_true(old edges, anomalies, origin)
+  claim every i, told in result.failures {
+    if told.outcome is :undecided {
+      later.get(i) is some(failure)
+        and hardness(CallGraph(old edges), origin, failure) > effort.own_steps
+    }
+  }
 
   calls = CallGraph(edges)
   suspect = Suspect(calls, origin, effort)
   var budget = effort.budget()
   var standing = Standing.origin, failures = List<LaterFailure>()
-  for failure in anomalies {
-    if failure.at_ms <= origin.at_ms { continue }
+  to_explain = anomalies.filter(it => it.at_ms > origin.at_ms)
+  for at, failure in to_explain {
+    invariant tell_of(failures, calls.edges, origin, to_explain[..at])
+      and standing == standing_of(failures)
+    invariant every i, told in failures {
+      if told.outcome is :undecided { hardness(calls, origin, to_explain[i]) > effort.own_steps }
+    }
+
+    invariant if standing is :origin {
+      every it in to_explain[..at] { paths.is_explained(calls.edges, origin, it) }
+    }
+
+    invariant if standing is :ruled_out { not qualifies(calls.edges, anomalies, origin) }
+
     budget.own = effort.own_steps
     finding = suspect.examine(calls, failure, edit budget)
     match finding {
@@ -101,8 +227,37 @@ pub fn explanation(
 // The path that explains one failure, in order. It's empty if the failure isn't explained.
 pub data Trail is Json { failure: LaterFailure, path: List<Edge> }
 
+pub spec fn Trail.is_true(self, edges: [Edge], origin: Anomaly, failure: Anomaly) -> Bool {
+  @failure.is_true(edges, origin, failure)
+    and if @failure.outcome is :explained {
+      (every edge in @path { edges.has(edge) })
+        and joins(@path, origin.service, failure.service)
+        and @failure.least_ms is some(least_ms)
+        and least_ms == @path.sum(it => it.least_ms)
+        and @failure.greatest_ms is some(greatest_ms)
+        and greatest_ms == @path.sum(it => it.greatest_ms)
+        and least_ms <= failure.at_ms - origin.at_ms <= greatest_ms
+    } else {
+      @path.is_empty()
+    }
+}
+
+// Whether the edges lead from one service to the other, in order, and visit none twice.
+spec fn joins(path: [Edge], from: Str, to: Str) -> Bool {
+  path.size > 0
+    and path[0].from == from
+    and path[path.size - 1].to == to
+    and (every i in 1..path.size { path[i].from == path[i - 1].to })
+    and path.all_distinct(it => it.to)
+    and every edge in path { edge.to != from }
+}
+
 pub fn trail(take edges: List<Edge>, origin: Anomaly, failure: Anomaly, effort: Effort) -> Trail {
   require edges.size <= max_edges, failure.at_ms > origin.at_ms
+  claim result.is_true(old edges, origin, failure)
+  claim if result.failure.outcome is :undecided {
+    hardness(CallGraph(old edges), origin, failure) > effort.own_steps
+  }
 
   calls = CallGraph(edges)
   var budget = effort.budget()
@@ -138,4 +293,10 @@ fn later_failure(origin: Anomaly, failure: Anomaly, finding: Finding) -> LaterFa
     :unexplained(:no_path_fits) => LaterFailure { ..open, outcome: :no_path_fits }
     :undecided => open
   }
+}
+
+// The cache keeps answers as JSON, and gives back what it was given.
+pub proof fn answers_read_back(list: OriginList, why: Explanation) {
+  claim json.try_decode<OriginList>(json.encode(list)) == list
+  claim json.try_decode<Explanation>(json.encode(why)) == why
 }

@@ -77,7 +77,12 @@ pub spec fn is_true(edges: [Edge], origin: Anomaly, failure: Anomaly, finding: F
   }
 }
 
-spec fn rules_out(edges: [Edge], origin: Anomaly, failure: Anomaly, mismatch: Mismatch) -> Bool {
+pub spec fn rules_out(
+  edges: [Edge],
+  origin: Anomaly,
+  failure: Anomaly,
+  mismatch: Mismatch,
+) -> Bool {
   is_reason(edges, origin, failure, mismatch) and not is_explained(edges, origin, failure)
 }
 
