@@ -1,5 +1,6 @@
 import tasks
 import server/scenarios { TestClient, checkpoint, kill, start }
+import ./model
 import ./scenes {
   Outage, edge_json, new_incident, new_outage, post_anomaly, post_edges, with_server,
 }
@@ -127,4 +128,78 @@ test "open pages hear of each change to their own incident or the graph, and of 
     for live in streams { expect live.next(3s).is_closed() }
     expect root.get("{incident}/events").status() == 404
   })
+}
+
+type Name = a | b | c
+type Small = Int where 0 <= it <= 3
+type Slot = Int where 0 <= it <= 1
+
+type Action =
+  | save_edge(Name, Name, Small, Small)
+  | remove_edge(Name, Name)
+  | report(Slot, Name, Small)
+  | remove_report(Slot, Name)
+  | crash
+
+type Actions = List<Action> where it.size <= 12
+
+// Reading after each step fills the cache, so that the next step has an old answer to get past.
+test "two incidents' lists and explanations follow the model through any changes" (
+  actions: Actions,
+) {
+  set_time_limit(5m)
+  with_server(() => {
+    (root, probe) = (scenes.logged_in("root"), scenes.new_agent("probe"))
+    incidents = [new_incident(root), new_incident(root)]
+    var edges = List<Edge>(), times = [Map<Text, Int>(), Map<Text, Int>()]
+    opening: List<Action> = [
+      :save_edge(:a, :b, 1, 1),
+      :report(0, :a, 0),
+      :report(0, :b, 2),
+      :report(1, :a, 1),
+      :report(1, :c, 3),
+    ]
+    for action in opening + actions {
+      match action {
+        :save_edge(from, to, least_ms, extra_ms) => {
+          saved = post_edges(root, [edge_json(from.name, to.name, least_ms, least_ms + extra_ms)])
+          expect saved.status() == if from == to { 400 } else { 204 }
+          edges.retain(it => it.from != from.name or it.to != to.name)
+          if from != to {
+            edges.push(model.edge(from.name, to.name, least_ms, least_ms + extra_ms))
+          }
+        }
+        :remove_edge(from, to) => {
+          _ = root.delete("/edges?from={from.name}&to={to.name}")
+          edges.retain(it => it.from != from.name or it.to != to.name)
+        }
+        :report(slot, service, at_ms) => {
+          _ = post_anomaly(probe, incidents[slot], service.name, at_ms)
+          times[slot][service.name] = min(at_ms, times[slot].get(service.name) else at_ms)
+        }
+        :remove_report(slot, service) => {
+          _ = root.delete("{incidents[slot]}/anomalies?service={service.name}")
+          _ = times[slot].swap_remove(service.name)
+        }
+        :crash => {
+          kill()
+          start([])
+        }
+      }
+
+      for slot, incident in incidents { expect_served(root, incident, edges, times[slot]) }
+    }
+  })
+}
+
+fn expect_served(client: TestClient, incident: Str, edges: [Edge], times: Map<Text, Int>) {
+  all = times
+    .map((service, at_ms) => Anomaly { service, at_ms })
+    .sorted_by(it => (it.at_ms, it.service[..]))
+  origins = all.filter(it => model.is_origin(edges, all, it))
+  expect named(client, incident) == origins.map(it => "{it.service}")
+  for failed in all {
+    why = client.get("{incident}/explanation?service={failed.service}")
+    expect why.text_at("standing") == if origins.has(failed) { "origin" } else { "ruled_out" }
+  }
 }

@@ -41,6 +41,11 @@ pub data Revision is Json { anomalies: Int, graph: Int }
 
 // Returns none if there's no such incident.
 pub fn State.revision_of(self, incident: Str) -> Revision? {
+  claim (result is none) == (@incidents.row(incident) is none)
+  claim if result is some(it) {
+    it.graph == @graph_revision() and it.anomalies == @incidents.row(incident)?.revision
+  }
+
   Revision { anomalies: (try @incidents.get(incident)).revision, graph: @graph_revision() }
 }
 
@@ -54,23 +59,73 @@ fn State.note_report_change(edit self, incident: Str) {
   }
 }
 
+// Whether these are all of the stored edges, and no others.
+pub spec fn State.has_edges(self, edges: [Edge]) -> Bool {
+  (every edge in edges {
+    @edges.row((edge.from, edge.to)) is some(delays) and delays.are_of(edge)
+  })
+    and every ends: (Text, Text) {
+      if @edges.row(ends) is not none {
+        any edge in edges { (edge.from, edge.to) == ends }
+      }
+    }
+}
+
+spec fn Delays.are_of(self, edge: Edge) -> Bool {
+  @least_ms == edge.least_ms and @greatest_ms == edge.greatest_ms
+}
+
+pub spec fn State.has_anomaly(self, incident: Str, anomaly: Anomaly) -> Bool {
+  @reports.row((incident, anomaly.service))?.at_ms == anomaly.at_ms
+}
+
+// Whether these are all of the incident's stored anomalies, and no others.
+pub spec fn State.has_anomalies(self, incident: Str, anomalies: [Anomaly]) -> Bool {
+  (every anomaly in anomalies { @has_anomaly(incident, anomaly) }) and every service: Text {
+    if @reports.row((incident, service)) is not none {
+      any it in anomalies { it.service == service }
+    }
+  }
+}
+
 pub fn State.all_edges(self) -> List<Edge> {
+  claim @has_edges(result)
+
   @edges.all().to_list().map((((from, to), delays)) => delays.between(from, to))
 }
 
 pub fn State.anomaly_of(self, incident: Str, service: Service) -> Anomaly? {
+  claim (result is none) == (@reports.row((incident, service)) is none)
+  claim if result is some(found) { found.service == service and @has_anomaly(incident, found) }
+
   Anomaly { service, at_ms: (try @reports.get((incident, service))).at_ms }
 }
 
 // They're earliest first, and then by name.
 pub fn State.anomalies_of(self, incident: Str) -> List<Anomaly> {
+  claim @has_anomalies(incident, result)
+  claim every i in 1..result.size { result[i - 1].at_ms <= result[i].at_ms }
+
   reports = @reports.all().under(incident).to_list()
-  anomalies = reports.map((((_, service), report)) => Anomaly { service, at_ms: report.at_ms })
+  var anomalies = List<Anomaly>()
+  for at, ((_, service), report) in reports {
+    invariant anomalies.size == at
+    invariant every i in 0..at {
+      anomalies[i].service == reports[i].0.1 and anomalies[i].at_ms == reports[i].1.at_ms
+    }
+
+    anomalies.push(Anomaly { service, at_ms: report.at_ms })
+  }
+
+  prove @has_anomalies(incident, anomalies)
   anomalies.sorted_by(it => it.at_ms)
 }
 
 // Adds the edge, or replaces its delays.
 pub fn State.put_edge(edit self, edge: Edge) {
+  claim @edges.row((edge.from, edge.to)) is some(stored) and stored.are_of(edge)
+  claim @edges.differs_only_at(old @edges, (edge.from, edge.to))
+
   delays = Delays { least_ms: edge.least_ms, greatest_ms: edge.greatest_ms }
   if @edges.get((edge.from, edge.to)) == delays { return }
   @edges.put((edge.from, edge.to), delays)
@@ -173,7 +228,7 @@ pub State is saved_state.Stored {
       message: "An incident can have at most 1,000 failed services.",
     )
 
-    // The cache of origin lists rests on these two.
+    // The cache of origin lists rests on these three.
     is_graph_noted = if is_same_graph {
       after.graph_revision() >= before.graph_revision()
     } else {
@@ -191,5 +246,13 @@ pub State is saved_state.Stored {
     kept_reports_noted =
       tx.keeps_rule("a change to a report raises its incident's revision", are_reports_noted)
     proved require kept_reports_noted
+
+    never_falls = incidents.all_changes(before.incidents, (_, was, now) => match (was, now) {
+      (some(earlier), some(later)) => later.revision >= earlier.revision
+      else => true
+    })
+
+    kept_never_falls = tx.keeps_rule("an incident's revision never falls", never_falls)
+    proved require kept_never_falls
   }
 }

@@ -76,6 +76,12 @@ test "no edge or report changes without a new revision" {
   })
 }
 
+test "an incident can't go back to a revision that may be cached" {
+  expect not is_allowed(:engineer, state => {
+    _ = state.incidents.update("i", it => { it.revision = 0 })
+  })
+}
+
 test "repeating what's known keeps the revision" {
   var state = State {}
   state.open_incident("i", "Outage", Moment.epoch())
