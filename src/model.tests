@@ -1,7 +1,7 @@
-// A slow, plain version of the spec's rule, and small graphs to try it on. It calls none of the
+// A slow, plain version of the spec's rule, and graphs to try it on. It calls none of the
 // code that it checks.
 import random
-import ./facts { Anomaly, Edge }
+import ./facts { Anomaly, Edge, max_delay_ms }
 
 pub fn edge(from: Str, to: Str, least_ms: Int, greatest_ms: Int) -> Edge {
   Edge { from, to, least_ms, greatest_ms }
@@ -79,4 +79,40 @@ pub fn knot() -> List<Edge> {
   }
 
   edges
+}
+
+// A tree of services below "0", and `extra` edges that go anywhere. Delays are on one of several
+// scales, up to the longest that's allowed, and some are zero or exact.
+pub fn wide_edges(edit rng: random.Rng, size: Int, extra: Int) -> List<Edge> {
+  limit_ms = [3, 1_000, 3_600_000, max_delay_ms][rng.below(4)]
+  var ends = Set<(Int, Int)>()
+  for to in 1..size { ends.add((to - 1 - rng.below(min(to, 4)), to)) }
+  for _ in 0..extra { ends.add((rng.below(size), rng.below(size))) }
+
+  var edges = List<Edge>()
+  for (from, to) in ends {
+    greatest_ms = [0, limit_ms, rng.below(limit_ms), rng.below(limit_ms)][rng.below(4)]
+    least_ms = greatest_ms - rng.below(1 + greatest_ms / [1, 10, max_delay_ms][rng.below(3)])
+    if from != to { edges.push(edge("{from}", "{to}", least_ms, greatest_ms)) }
+  }
+
+  rng.shuffle(edit edges)
+  edges
+}
+
+// Spreads a failure from "0", which therefore qualifies. Each edge takes its least or its greatest
+// delay. It starts in 1970 or in 9900, and a third of the services go unreported.
+pub fn spread(edit rng: random.Rng, edges: [Edge]) -> List<Anomaly> {
+  var times = Map<Text, Int>()
+  times["0"] = 1 + 250_000_000_000_000 * rng.below(2)
+  for _ in 0..20 {
+    for next in edges {
+      if times.get(next.from) is some(at_ms) and not times.has(next.to) {
+        times[next.to] = at_ms + if rng.below(2) == 0 { next.least_ms } else { next.greatest_ms }
+      }
+    }
+  }
+
+  times.retain((service, _) => service == "0" or rng.below(3) > 0)
+  times.map((service, at_ms) => Anomaly { service, at_ms }).sorted_by(it => it.at_ms)
 }

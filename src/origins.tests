@@ -1,5 +1,7 @@
 import random
-import ./model { all_sums, allows, edge, is_origin, knot, random_anomalies, random_edges }
+import ./model {
+  all_sums, allows, edge, is_origin, knot, random_anomalies, random_edges, spread, wide_edges,
+}
 
 fn failed(service: Str, at_ms: Int) -> Anomaly { Anomaly { service, at_ms } }
 
@@ -24,8 +26,33 @@ test "the origins are the model's, and each other service has a true reason" (se
   var rng = random.new(seed)
   edges = random_edges(edit rng)
   anomalies = random_anomalies(edit rng, edges)
-  effort = Effort { max_windows: 1 + rng.below(8) }
-  for Judged { candidate, verdict } in judge_all(CallGraph(edges), anomalies, effort) {
+  expect_model_verdicts(edges, anomalies, Effort { max_windows: 1 + rng.below(8) })
+}
+
+test "so they are with up to 40 services, long delays, and times that are 1 ms off" (seed: u64) {
+  var rng = random.new(seed)
+  edges = wide_edges(edit rng, size: 8 + rng.below(33), extra: rng.below(14))
+  var anomalies = spread(edit rng, edges)
+  anomalies[rng.below(anomalies.size)].at_ms += rng.below(3) - 1
+  anomalies.sort_by(it => it.at_ms)
+  expect_model_verdicts(edges, anomalies, Effort { max_windows: 1 + rng.below(8) })
+}
+
+// No proof says that the graph library's answers pass their checks, or that a path which is found
+// passes its own. If one didn't, this would panic.
+test "in a large tangle, the service that an outage spread from is never ruled out" (seed: u64) {
+  var rng = random.new(seed)
+  edges = wide_edges(edit rng, size: 150, extra: rng.below(300))
+  all = judge_all(CallGraph(edges), spread(edit rng, edges), Effort {
+    own_steps: 200,
+    spare_steps: 0,
+  })
+
+  expect all.any(it => it.candidate.service == "0" and it.verdict is not :ruled_out(_, _))
+}
+
+fn expect_model_verdicts(edges: [Edge], anomalies: [Anomaly], effort: Effort) {
+  for Judged { candidate, verdict } in judge_all(CallGraph(copy edges), anomalies, effort) {
     expect verdict is not :undecided
     expect (verdict is :origin) == is_origin(edges, anomalies, candidate)
     if verdict is :ruled_out(failure, mismatch) {
