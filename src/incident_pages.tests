@@ -74,3 +74,31 @@ test "each page has what live.js looks for, and its stream sends what that liste
     expect not anonymous().get("/pages{incident}").contains("id='notice'")
   })
 }
+
+test "each kind of finding, and each edge of a path, is shown with its own numbers" {
+  with_server(() => {
+    Outage { root, probe, incident } = new_outage()
+    others = [edge_json("db", "soon", 7, 9), edge_json("db", "late", 7, 9)]
+    _ = post_edges(root, others + [edge_json("db", "gap", 1, 2), edge_json("api", "gap", 1, 2)])
+    for (service, at_ms) in [("alone", 1001), ("gap", 1005), ("soon", 1006), ("late", 1010)] {
+      _ = post_anomaly(probe, incident, service, at_ms)
+    }
+
+    why = root.get("/pages{incident}/explanation?service=db")
+    expect why.contains("db is ruled out")
+    for row in [
+      "alone</td><td>1</td><td>No path leads there.",
+      "gap</td><td>5</td><td>Paths lead there, but none allows that delay.",
+      "soon</td><td>6</td><td>Too soon: every path takes at least 7 ms.",
+      "late</td><td>10</td><td>Too late: no path takes more than 9 ms.",
+      "web</td><td>20</td><td>A path takes 15 to 30 ms.",
+    ] {
+      expect why.contains(row)
+    }
+
+    expect why.contains("{incident}/path?from=db&amp;to=web")
+    first = "<tr><td>db</td><td>api</td><td>10</td><td>20</td></tr>"
+    second = "<tr><td>api</td><td>web</td><td>5</td><td>10</td></tr>"
+    expect root.get("/pages{incident}/path?from=db&to=web").contains(first + second)
+  })
+}
