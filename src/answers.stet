@@ -66,6 +66,7 @@ pub data OriginList is Json {
   ruled_out: List<Candidate>,
 }
 
+// Whether each failed service is listed once, and all that's said of it is true.
 pub spec fn OriginList.is_true(self, edges: [Edge], anomalies: [Anomaly]) -> Bool {
   are_named_rightly(@origins, edges, anomalies)
     and are_ruled_out_rightly(@ruled_out, edges, anomalies)

@@ -53,6 +53,7 @@ pub spec fn stands_for(nodes: Map<Text, Size>, link: Link, edge: Edge) -> Bool {
 pub fn CallGraph.new(take edges: List<Edge>) -> CallGraph {
   require edges.size <= max_edges
   claim result.edges == old edges
+  claim result.links_into.sum(links => links.size) == result.edges.size  // It has no other links.
 
   nodes = numbered(edges)
   var links_into = List.filled(nodes.size, List<Link>()), ends = List<(Int, Int)>()

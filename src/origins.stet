@@ -66,6 +66,7 @@ spec fn Mismatch.holds(self, delay_ms: Int, least_ms: Int, greatest_ms: Int) -> 
   }
 }
 
+// Whether all that the finding says is true.
 pub spec fn is_true(edges: [Edge], origin: Anomaly, failure: Anomaly, finding: Finding) -> Bool {
   match finding {
     :explained(path, totals) => explains(edges, path, origin, failure)
@@ -86,6 +87,7 @@ pub spec fn rules_out(
   is_reason(edges, origin, failure, mismatch) and not is_explained(edges, origin, failure)
 }
 
+// Whether a candidate that's named qualifies, and one that's ruled out doesn't, for a true reason.
 pub spec fn is_right(
   edges: [Edge],
   anomalies: [Anomaly],

@@ -145,6 +145,7 @@ proof fn load_is_in_walks(calls: CallGraph, ways: Ways, node: Size, taken: [Size
   load_along(calls, ways, calls.links_into[node], ways.into(node), kept, taken)
 }
 
+// The same, for some of a node's links.
 proof fn load_along(
   calls: CallGraph,
   ways: Ways,
