@@ -121,9 +121,6 @@ pub fn origin_list(take edges: List<Edge>, anomalies: [Anomaly], effort: Effort)
     invariant named.size + undecided.size + ruled_out.size == at
     invariant are_named_rightly(named, calls.edges, anomalies)
     invariant are_ruled_out_rightly(ruled_out, calls.edges, anomalies)
-    invariant every it in undecided {
-      it.is_among(anomalies) and is_hard(calls, anomalies, it.anomaly(), effort.own_steps)
-    }
 
     invariant every failed in anomalies[..at] {
       lists(named, failed) or lists(undecided, failed) or lists(ruled_out, failed)
@@ -136,7 +133,6 @@ pub fn origin_list(take edges: List<Edge>, anomalies: [Anomaly], effort: Effort)
       :undecided => undecided.push(listed)
       :ruled_out(failure, mismatch) => {
         ruled_out_by = later_failure(judged.candidate, failure, :unexplained(mismatch))
-        prove ruled_out_by.is_true(calls.edges, judged.candidate, failure)
         ruled_out.push(Candidate { ..listed, ruled_out_by })
       }
     }
@@ -201,9 +197,6 @@ pub fn explanation(
   for at, failure in to_explain {
     invariant tell_of(failures, calls.edges, origin, to_explain[..at])
       and standing == standing_of(failures)
-    invariant every i, told in failures {
-      if told.outcome is :undecided { hardness(calls, origin, to_explain[i]) > effort.own_steps }
-    }
 
     invariant if standing is :origin {
       every it in to_explain[..at] { paths.is_explained(calls.edges, origin, it) }

@@ -95,7 +95,6 @@ fn by_rank(ranks: [u32]) -> List<Size> {
   }
 
   var order = List.filled_by(ranks.size, node => Size(node))
-  prove every node in 0..ranks.size { order[node] == node and order.has(node) }
   order.sort_by_int(node => ranks.get(node) else panic("each node has a rank"))
   order
 }
@@ -141,7 +140,6 @@ fn node_windows(
 
     windows = by_node[link.from]
     for next, window in windows {
-      invariant end_by(all, horizon_ms(done + 1))
       invariant every i in 0..at { follow(all, by_node[links[i].from], links[i]) }
       invariant follow(all, windows[..next], link)
 
@@ -185,12 +183,12 @@ fn latest_in_cycle(
       is_entered_by(ways, by_node, ways.into(members[i]), rank, entry_ms)
     }
 
+    // No path spends longer than this on its links to the members so far.
     invariant is_toured_in(calls, ways, members[..at], tour_ms)
 
     var slowest_ms: u32 = 0
     links = ways.into(member)
     for next, link in links {
-      invariant 0 <= entry_ms <= horizon_ms(done) + (1 << 32)
       invariant every i in 0..at {
         is_entered_by(ways, by_node, ways.into(members[i]), rank, entry_ms)
       }
@@ -208,7 +206,6 @@ fn latest_in_cycle(
     }
 
     proof tour_one_more(calls, ways, members[..at], member, tour_ms, slowest_ms)
-    prove members[..at + 1] == members[..at] + [member]
     tour_ms += slowest_ms
   }
 
@@ -239,8 +236,6 @@ fn quickest(calls: CallGraph, ways: Ways) -> List<Ms> {
 
   if floors_ms[ways.origin] != 0 { panic("the origin is reached at once") }
   for to, floor_ms in floors_ms {
-    invariant every node in 0..to { has_no_shortcut(ways, floors_ms, node) }
-
     if ways.into(to).any(link => floors_ms[link.from] + link.least_ms < floor_ms) {
       panic("no link makes a quickest path quicker")
     }

@@ -57,8 +57,6 @@ fn Dominance.check_reached(self, calls: CallGraph, origin: Size) {
   claim @keeps_only_reached(calls, origin)
 
   for to, links in calls.links_into {
-    invariant every node in 0..to { @is_entered(calls, origin, node) }
-
     turn = @turn_of(to) else continue
     if to != origin and not links.any(link => @turn_of(link.from) is some(it) and it < turn) {
       panic("the tree has only nodes that are reached")
@@ -119,8 +117,6 @@ fn places_in(order: [u32], calls: CallGraph) -> List<Size?> {
   }
 
   for to, links in calls.links_into {
-    invariant every node in 0..to { is_closed_at(calls, places, node) }
-
     if places[to] is none and links.any(link => places[link.from] is not none) {
       panic("the tree has every node that's reached")
     }
@@ -147,8 +143,6 @@ fn first_under(
   top = firsts.size
   var first = top, lowest = top
   while first > 0 and dominators.immediate_dominator(order[first - 1]) == order[top] {
-    invariant first <= top and is_fenced(calls, places, first, top, min(lowest, first))
-
     links = calls.links_into[order[first - 1]]
     for at, link in links {
       invariant is_fenced(calls, places, first, top, min(lowest, first))

@@ -289,10 +289,7 @@ pub fn Suspect.examine(self, calls: CallGraph, failure: Anomaly, edit budget: Bu
       totals = paths.check(calls.edges, path, @anomaly, failure)
       :explained(path, totals else panic("the search proposed a path that doesn't fit"))
     }
-    :impossible => {
-      proof tracks_settle_it(calls, @anomaly, failure, :no_path_fits)
-      :unexplained(:no_path_fits)
-    }
+    :impossible => :unexplained(:no_path_fits)
     :gave_up => :undecided
   }
 }

@@ -92,6 +92,7 @@ pub fn add_explained(
 
   var least_ms = 0, greatest_ms = 0
   for at, id in path {
+    // These say that the totals are those of the edges so far.
     invariant least_ms == least_sum(edges, path[..at])
     invariant greatest_ms == greatest_sum(edges, path[..at])
 

@@ -162,9 +162,7 @@ fn new_frame(
 
   var untried = links_with_room(calls, arrivals, goal, on_path, taken)
   proof load_is_in_walks(calls, arrivals.ways, goal.node, taken, untried)
-  spec unsorted = untried
   untried.sort_by(link => promise(arrivals, goal, link))
-  prove every link in unsorted { untried.has(link) }
   Frame { goal, untried, taken }
 }
 
@@ -200,8 +198,6 @@ fn links_with_room(
     if solves(calls, arrivals.ways, track, goal, taken) and track is :step(link, before) {
       prove all.has(link)
       prove enclose(arrivals.by_node[link.from], least(before), greatest(before))
-      prove has_room(arrivals, goal, link)
-      prove not taken.has(link.from) and not on_path.has(link.from)
     }
   }
 

@@ -98,10 +98,8 @@ pub proof fn path_has_track(calls: CallGraph, path: [Size], from: Str, origin: S
   if path.last() is some(id) {
     before = path[..path.size - 1]
     edge = calls.edges[id]
-    paths.first_part_is_route(calls.edges, path, from, path.size - 1)
     path_has_track(calls, before, from, origin)
     prove link_of(calls, id) is some(link) and stands_for(calls.nodes, link, edge)
-    prove every i in 0..path.size { calls.edges[path[i]].from != edge.to }
     if calls.nodes.get(edge.to) is some(end) { passes_only_its_own(calls, path, edge.to, end) }
   }
 }

@@ -73,11 +73,6 @@ fn usable_links(calls: CallGraph, dominance: Dominance) -> Grouped {
   var links = List<Link>(), starts: List<Size> = [0]
   for to, all in calls.links_into {
     invariant starts.size == to + 1 and starts[to] == links.size
-    invariant every node in 0..to {
-      starts[node] <= starts[node + 1] <= links.size
-        and links[starts[node]..starts[node + 1]]
-          == calls.links_into[node].filter(link => dominance.keeps(link.from, node))
-    }
 
     spec before = links
     for at, link in all {

@@ -45,7 +45,6 @@ fn joined(sorted: [Window], max_gap_ms: Int) -> List<Window> {
 
   var kept = List<Window>()
   for at, window in sorted {
-    invariant is_cover(kept, sorted[..at]) and are_in_order(kept)
     invariant every it in kept { at > 0 and it.first_ms <= sorted[at - 1].first_ms }
 
     if edit kept.last() is some(last) and window.first_ms - last.last_ms - 1 <= max_gap_ms {

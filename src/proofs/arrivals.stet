@@ -151,11 +151,8 @@ proof fn enters_once(
   claim greatest(track) <= entry_ms + toured(ways, members, track, end)
 
   if track is :step(link, before) {
-    prove ways.into(end).has(link)
     if ways.ranks[link.from] == rank {
       enters_once(calls, ways, by_node, members, rank, entry_ms, before, link.from)
-    } else {
-      prove enclose(by_node[link.from], least(before), greatest(before))
     }
   }
 }

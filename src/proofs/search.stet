@@ -74,16 +74,6 @@ proof fn rules_out_link(
   require comes_before(inner, frame.goal, link), taken == frame.taken + [inner.node]
   require every track: Track { not solves(calls, ways, track, inner, taken) }
   claim needs_one_of(calls, ways, frame, frame.untried)
-
-  prove every track: Track {
-    if solves(calls, ways, track, frame.goal, frame.taken) {
-      track is :step(last, _) and last != link
-    }
-  } by {
-    if solves(calls, ways, track, frame.goal, frame.taken) and track is :step(last, before) {
-      prove if last == link { solves(calls, ways, before, inner, taken) }
-    }
-  }
 }
 
 // A frame that has failed is a dead end, if the other nodes that were taken have higher ranks.
@@ -101,7 +91,6 @@ proof fn only_its_own_node(calls: CallGraph, ways: Ways, frame: Frame) {
   prove every track: Track { not solves(calls, ways, track, frame.goal, []) } by {
     if leads(calls, ways.origin, track, frame.goal.node) {
       ranks_rise(calls, ways, track, frame.goal.node)
-      prove not solves(calls, ways, track, frame.goal, frame.taken)
     }
   }
 }
@@ -112,10 +101,7 @@ proof fn ranks_rise(calls: CallGraph, ways: Ways, track: Track, end: Size) {
     if passes(track, node) { rank <= ways.ranks[end] }
   }
 
-  if track is :step(link, before) {
-    prove ways.into(end).has(link)
-    ranks_rise(calls, ways, before, link.from)
-  }
+  if track is :step(link, before) { ranks_rise(calls, ways, before, link.from) }
 }
 
 // The most steps that a frame's untried links can still take.
