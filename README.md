@@ -53,18 +53,25 @@ People send the cookie from `/login`, and agents send their key as a bearer toke
 The quotas are 50,000 edges, 1,000 failed services in an incident, 10,000 incidents and 10,000 keys. A service's name has up to 200 bytes, and an edge's delay is up to 30 days. At those sizes a new list took 1 to 11 seconds, and a repeat a few milliseconds. With 2,000 edges and 100 failures, it usually takes under 50 ms.
 
 ## How it's checked
-**Proved**
-- A path passes the path check exactly when it leads from the origin to the failure, visits no service twice, and has summed delays that enclose the failure's delay. Those sums are exact, can't overflow, and are below 2^53. No path passes for a failure that came before the origin's.
-- For the edges and anomalies that it's given, the origin list names a service only if each later failure has such a path. This holds because every path that the search finds is checked on every call.
+**Proved, for every graph and incident that gets an answer**
+- Each failed service is listed as an origin, as ruled out or as undecided. One that's named qualifies, and one that's ruled out doesn't. So every service that qualifies is named, or else it's listed as undecided and the list says that it's incomplete.
+- A service is undecided only if it's hard, whatever the other candidates are like. That means that there are more walks back from its later failures, along edges that it can reach, than it has steps of its own (50,000). Each later failure that it doesn't explain also has more than an equal part of that number. A finding or a path is undecided only if its one failure has more than the whole number.
+- An explanation has each later failure, with its true delay, and its standing follows from those findings. If one is `explained`, a path has the sums that are shown. If it's `no_path`, there's none. No path is quicker than a `too_soon` bound or slower than a `too_late` bound, and the delay misses that bound. If it's `no_path_fits`, no path allows the delay. The same goes for the reason beside a service that's ruled out.
+- A path that's shown is made of the graph's edges, leads from the origin to the failure, and visits no service twice. Its sums are the ones shown, and they enclose the delay. No path is accepted for a failure that came before the origin's.
+- No sum overflows in the path check, the arrival windows, the search or the answers. A path's sums and a window's ends are below 2^53.
+- A request for a list, an explanation or a path reads the stored data once. What it works out uses every stored edge and no others, and the incident's stored reports. A list or an explanation is cached under its incident, that data's revision and any candidate's name, and reads back the same from the cache's JSON.
+- Every change to an edge or an anomaly raises a revision number, unless it removes the whole incident, and no revision falls.
 - A report leaves the earlier of its own time and the stored one, and no change moves a stored time later.
-- Every change to an edge or an anomaly raises a revision number, unless it removes the whole incident.
+
+**Checked on every call,** since the proofs above rest on it: each path that the search finds, and the graph library's dominators, components and shortest paths. If one were wrong, the request would fail with 500 instead of giving a wrong answer.
 
 **Checked on every change:** only engineers change the graph or remove data, agents report only under their own keys, and edges, anomalies and incidents stay within their quotas.
 
-**Only tested**
-- That every service that qualifies is named or listed as undecided, and that each reason is true. Tests compare them with a model that lists every path of small random graphs.
-- The search's own sums, which would fail the request and never wrap. test/largest.stet runs the largest graph with the longest delays.
-- Reading the stored graph, the cache that's keyed by those revisions, the events, the JSON and the pages' HTML.
-- Roles and revoked keys, and that reports survive races, crashes and disk faults.
+**Assumed:** the store does what its authors say, the cache only returns what was kept under the same key, and a removed incident's id is never used again.
 
-The script that reloads an open page, src/live.js, has no automated test.
+**Only tested**
+- That those checks always pass, and that answers come in time. Tests compare verdicts with a model that lists every path, on graphs of up to 40 services with delays of up to 30 days. Others try tangles of 150 services, and test/largest.stet runs the largest graph through the built server.
+- That candidates which count as hard are mostly settled anyway, that lists are earliest first, that a `too_soon` bound is exactly the quickest path's, and that the reason is `no_path` whenever there's none.
+- That the server's replies follow the model through edits and crashes, the events, and the wording of the pages' HTML.
+- Roles and revoked keys, and that reports survive races, crashes and disk faults.
+- The script that keeps an open page up to date, src/live.js, and its warning. test/live.py runs it on a fake page, through every order of up to five changes, replies, failures and waits. That needs Python and libduktape, and is skipped without the library. No test uses a real browser.
