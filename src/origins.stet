@@ -19,6 +19,9 @@ pub data Effort {
   max_windows: Size = 8,
 } where max_windows >= 1
 
+// The claims about what's left undecided would say little if this were small.
+claim Effort {}.own_steps == 50_000
+
 pub fn Effort.budget(self) -> Budget { Budget { own: @own_steps, spare: @spare_steps } }
 
 // Why no path explains a failure.
@@ -47,7 +50,7 @@ pub spec fn is_reason(
   mismatch: Mismatch,
 ) -> Bool {
   delay_ms = failure.at_ms - origin.at_ms
-  delay_ms > 0 and every path: List<Size> {
+  delay_ms > 0 and mismatch.is_missed_by(delay_ms) and every path: List<Size> {
     if path.size > 0
         and is_route(edges, path, origin.service)
         and end_of(edges, path, origin.service) == failure.service {
@@ -56,12 +59,20 @@ pub spec fn is_reason(
   }
 }
 
+spec fn Mismatch.is_missed_by(self, delay_ms: Int) -> Bool {
+  match self {
+    :too_soon(bound_ms) => delay_ms < bound_ms
+    :too_late(bound_ms) => delay_ms > bound_ms
+    :no_path | :no_path_fits => true
+  }
+}
+
 // Whether it's true of a path that has these sums.
 spec fn Mismatch.holds(self, delay_ms: Int, least_ms: Int, greatest_ms: Int) -> Bool {
   match self {
     :no_path => false
-    :too_soon(bound_ms) => delay_ms < bound_ms <= least_ms
-    :too_late(bound_ms) => greatest_ms <= bound_ms < delay_ms
+    :too_soon(bound_ms) => bound_ms <= least_ms
+    :too_late(bound_ms) => greatest_ms <= bound_ms
     :no_path_fits => not (least_ms <= delay_ms <= greatest_ms)
   }
 }
@@ -257,7 +268,10 @@ fn Suspect.try_to_rule_out(
 // Returns what the arrival windows alone have against the failure.
 fn Suspect.plain_mismatch(self, calls: CallGraph, failure: Anomaly) -> Mismatch? {
   proved require @is_in(calls)
-  claim if result is some(mismatch) { holds_of_tracks(calls, @anomaly, failure, mismatch) }
+  claim if result is some(mismatch) {
+    holds_of_tracks(calls, @anomaly, failure, mismatch)
+      and mismatch.is_missed_by(failure.at_ms - @anomaly.at_ms)
+  }
 
   arrivals = @arrivals else return :no_path
   windows = arrivals.at(calls.node_of(failure.service) else return :no_path)

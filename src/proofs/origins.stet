@@ -21,6 +21,7 @@ spec fn holds_of_tracks(
 
 proof fn tracks_settle_it(calls: CallGraph, origin: Anomaly, failure: Anomaly, mismatch: Mismatch) {
   require failure.at_ms > origin.at_ms, holds_of_tracks(calls, origin, failure, mismatch)
+  require mismatch.is_missed_by(failure.at_ms - origin.at_ms)
   claim rules_out(calls.edges, origin, failure, mismatch)
 
   prove every path: List<Size> {
