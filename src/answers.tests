@@ -71,3 +71,18 @@ test "an easy failure is explained, however many hard ones come before it" {
   told = explanation(edges, anomalies, anomalies[0], Effort { own_steps: 100, spare_steps: 1_000 })
   expect told.standing is :undecided and told.failures[200].outcome is :explained
 }
+
+// A failure spreads both ways between each of 1,000 services and two hubs, in up to a minute. So
+// any two services are two edges apart, and every one that has failed qualifies.
+test "services that share two hubs are all named" {
+  set_time_limit(2m)
+  var edges = List<Edge>()
+  for i in 0..1_000 {
+    for hub in ["db", "dns"] {
+      edges.extend([edge("{i}", hub, 1, 60_000), edge(hub, "{i}", 1, 60_000)])
+    }
+  }
+
+  list = origin_list(edges, List.filled_by(500, i => failed("{i}", 100 * i)), Effort {})
+  expect list.undecided.size == 0 and list.origins.size == 500
+}
