@@ -114,6 +114,11 @@ pub fn origin_list(take edges: List<Edge>, anomalies: [Anomaly], effort: Effort)
     is_hard(CallGraph(old edges), anomalies, it.anomaly(), effort.own_steps)
   }
 
+  // Nor is one that qualifies whichever paths are taken, however many and long they are.
+  claim every it in result.undecided {
+    not origins.plainly_qualifies(old edges, anomalies, it.anomaly())
+  }
+
   calls = CallGraph(edges)
   all = origins.judge_all(calls, anomalies, effort)
   var named = List<Candidate>(), undecided = List<Candidate>(), ruled_out = List<Candidate>()

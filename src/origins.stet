@@ -42,6 +42,13 @@ pub spec fn qualifies(edges: [Edge], anomalies: [Anomaly], origin: Anomaly) -> B
   }
 }
 
+// Whether it qualifies whichever paths are taken, so that there's nothing to search for.
+pub spec fn plainly_qualifies(edges: [Edge], anomalies: [Anomaly], origin: Anomaly) -> Bool {
+  every failure in anomalies {
+    if failure.at_ms > origin.at_ms { paths.is_plainly_explained(edges, origin, failure) }
+  }
+}
+
 // Whether the mismatch is a true reason why the origin doesn't explain a later failure.
 pub spec fn is_reason(
   edges: [Edge],

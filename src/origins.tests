@@ -72,6 +72,21 @@ test "a small budget leaves candidates undecided, and never misjudges one" (seed
   }
 }
 
+test "it takes no search steps to name a candidate whose every path fits" (seed: u64) {
+  var rng = random.new(seed)
+  edges = wide_edges(edit rng, size: 2 + rng.below(30), extra: rng.below(6))
+  anomalies = spread(edit rng, edges)
+  no_steps = Effort { own_steps: 0, spare_steps: 0 }
+  for Judged { candidate, verdict } in judge_all(CallGraph(edges), anomalies, no_steps) {
+    every_path_fits = anomalies.filter(it => it.at_ms > candidate.at_ms).all(later => {
+      sums = all_sums(edges, candidate.service, later.service)
+      sums.size > 0 and sums.all(it => allows([it], later.at_ms - candidate.at_ms))
+    })
+
+    if every_path_fits { expect verdict is :origin }
+  }
+}
+
 test "a delay between two paths' bounds fits neither" {
   edges = [edge("a", "b", 1, 2), edge("b", "c", 1, 2), edge("a", "c", 10, 20)]
   expect verdicts(edges, [failed("a", 0), failed("c", each(2, 4, 10, 20))])[0] is :origin

@@ -39,6 +39,16 @@ pub spec fn is_explained(edges: [Edge], origin: Anomaly, failure: Anomaly) -> Bo
   any path: List<Size> { explains(edges, path, origin, failure) }
 }
 
+// Whether a path explains the failure, and so does every other path that leads there.
+pub spec fn is_plainly_explained(edges: [Edge], origin: Anomaly, failure: Anomaly) -> Bool {
+  is_explained(edges, origin, failure) and every path: List<Size> {
+    if is_route(edges, path, origin.service)
+        and end_of(edges, path, origin.service) == failure.service {
+      explains(edges, path, origin, failure)
+    }
+  }
+}
+
 // Returns the path's totals if it explains the failure, and otherwise none.
 pub fn check(edges: [Edge], path: [Size], origin: Anomaly, failure: Anomaly) -> Totals? {
   require edges.size <= max_edges
