@@ -7,7 +7,7 @@
 
 ## What must always hold
 1. A service is named as an origin only if each later failure has a path from it, whose summed least and greatest delays enclose that failure's delay.
-2. Every service that meets that rule is named, or else is openly listed as undecided. It's only undecided if its own search steps (below) can't settle it, however hard the others are.
+2. Every service that meets that rule is named, or else is openly listed as undecided. It's only undecided if its own search steps (below) can't settle it, however hard the others are, and never if it qualifies whichever paths are taken.
 3. No origin is said to explain a failure that came before its own.
 4. Summed delays are exact whole milliseconds, and never overflow.
 5. A report that was acknowledged isn't lost, and no other report can move a service's first anomaly later.

@@ -55,6 +55,7 @@ The quotas are 50,000 edges, 1,000 failed services in an incident, 10,000 incide
 ## How it's checked
 **Proved, for every graph and incident that gets an answer**
 - Each failed service is listed as an origin, as ruled out or as undecided. One that's named qualifies, and one that's ruled out doesn't. So every service that qualifies is named, or else it's listed as undecided and the list says that it's incomplete.
+- A service is named if each later failure has a path from it, and every such path allows the delay. So in a graph with one path between any two services, each that qualifies is named.
 - A service is undecided only if it's hard, whatever the other candidates are like. That means that there are more walks back from its later failures, along edges that it can reach, than it has steps of its own (50,000). Each later failure that it doesn't explain also has more than an equal part of that number. A finding or a path is undecided only if its one failure has more than the whole number.
 - An explanation has each later failure, with its true delay, and its standing follows from those findings. If one is `explained`, a path has the sums that are shown. If it's `no_path`, there's none. No path is quicker than a `too_soon` bound or slower than a `too_late` bound, and the delay misses that bound. If it's `no_path_fits`, no path allows the delay. The same goes for the reason beside a service that's ruled out.
 - A path that's shown is made of the graph's edges, leads from the origin to the failure, and visits no service twice. Its sums are the ones shown, and they enclose the delay. No path is accepted for a failure that came before the origin's.
@@ -63,7 +64,7 @@ The quotas are 50,000 edges, 1,000 failed services in an incident, 10,000 incide
 - Every change to an edge or an anomaly raises a revision number, unless it removes the whole incident, and no revision falls.
 - A report leaves the earlier of its own time and the stored one, and no change moves a stored time later.
 
-**Checked on every call,** since the proofs above rest on it: each path that the search finds, and the graph library's dominators, components and shortest paths. If one were wrong, the request would fail with 500 instead of giving a wrong answer.
+**Checked on every call,** since the proofs above rest on it: each path that the search finds, and the graph library's dominators, components, reached nodes and shortest paths. If one were wrong in a way that could make an answer false, the request would fail with 500.
 
 **Checked on every change:** only engineers change the graph or remove data, agents report only under their own keys, and edges, anomalies and incidents stay within their quotas.
 

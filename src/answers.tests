@@ -2,14 +2,16 @@ import random
 import ./model { all_sums, allows, edge, is_origin, knot, random_anomalies, random_edges }
 
 test "a list with an undecided candidate isn't complete" {
-  anomalies = [Anomaly { service: "db", at_ms: 0 }, Anomaly { service: "api", at_ms: 1 }]
+  // It takes a search to find that the slower path fits.
+  edges = [edge("db", "api", 1, 2), edge("db", "queue", 2, 2), edge("queue", "api", 2, 2)]
+  anomalies = [Anomaly { service: "db", at_ms: 0 }, Anomaly { service: "api", at_ms: 4 }]
   no_effort = Effort { own_steps: 0, spare_steps: 0 }
-  list = origin_list([edge("db", "api", 1, 2)], anomalies, no_effort)
+  list = origin_list(edges, anomalies, no_effort)
   expect not list.is_complete and list.ruled_out.is_empty()
   expect list.undecided.map(it => it.service) == ["db"]
   expect list.origins.map(it => it.service) == ["api"]
 
-  unsure = explanation([edge("db", "api", 1, 2)], anomalies, anomalies[0], no_effort)
+  unsure = explanation(edges, anomalies, anomalies[0], no_effort)
   expect unsure.standing is :undecided and unsure.failures[0].outcome is :undecided
 }
 
@@ -43,11 +45,11 @@ test "the list, each explanation and each path agree with the model" (seed: u64)
 fn failed(service: Str, at_ms: Int) -> Anomaly { Anomaly { service, at_ms } }
 
 // Each h leads into a knot that's too hard to search, and there are enough of them to use up the
-// spare steps. x leads to y by two edges.
+// spare steps. x leads to y by two edges, and by a shortcut that doesn't fit.
 test "an easy candidate is named, however many hard ones come before it" {
   var edges = knot(), anomalies = List<Anomaly>()
   edges.extend([edge("k1", "y", 2, 2), edge("k2", "x", 2, 2)])
-  edges.extend([edge("x", "m", 1, 1), edge("m", "y", 1, 1)])
+  edges.extend([edge("x", "m", 1, 1), edge("m", "y", 1, 1), edge("x", "y", 0, 0)])
   for i in 0..200 {
     edges.push(edge("h{i}", "k0", 2, 2))
     anomalies.push(failed("h{i}", 0))

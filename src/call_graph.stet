@@ -27,6 +27,9 @@ pub type CallGraph {
     every link in links { link.from < @links_into.size }
   }
   claim every edge in @edges { is_linked(@nodes, @links_into, edge) }
+  claim every to, links in @links_into {
+    every link in links { link_is_real(@edges, @nodes, link, to) }
+  }
 
 // Whether each service has a number of its own.
 pub spec fn is_numbering(nodes: Map<Text, Size>) -> Bool {
@@ -41,6 +44,14 @@ pub spec fn is_linked(nodes: Map<Text, Size>, links_into: [List<Link>], edge: Ed
   nodes.get(edge.to) is some(to)
     and to < links_into.size
     and any link in links_into[to] { stands_for(nodes, link, edge) }
+}
+
+// Whether the link is the edge whose number it has, and that leads to this node.
+pub spec fn link_is_real(edges: [Edge], nodes: Map<Text, Size>, link: Link, to: Int) -> Bool {
+  edges.get(link.edge) is some(edge)
+    and stands_for(nodes, link, edge)
+    and nodes.get(edge.to) is some(end)
+    and end == to
 }
 
 pub spec fn stands_for(nodes: Map<Text, Size>, link: Link, edge: Edge) -> Bool {
@@ -62,6 +73,10 @@ pub fn CallGraph.new(take edges: List<Edge>) -> CallGraph {
     invariant every i in 0..id { is_linked(nodes, links_into, edges[i]) }
     invariant every links in links_into {
       every link in links { link.from < nodes.size }
+    }
+
+    invariant every node, links in links_into {
+      every link in links { link_is_real(edges, nodes, link, node) }
     }
 
     (from, to) = (nodes[edge.from], nodes[edge.to])

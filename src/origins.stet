@@ -7,6 +7,7 @@ import ./arrivals { Arrivals }
 import ./call_graph { CallGraph }
 import ./facts { Anomaly, Edge, Service, UnixMs, max_edges }
 import ./paths { Totals, end_of, explains, greatest_sum, is_explained, is_route, least_sum }
+import ./path_tree
 import ./search { Budget }
 import ./tracks { Track, greatest, leads, least, walks_back }
 
@@ -170,6 +171,7 @@ pub fn judge_all(calls: CallGraph, anomalies: [Anomaly], effort: Effort) -> List
   claim every judged in result {
     if judged.verdict is :undecided {
       is_hard(calls, anomalies, judged.candidate, effort.own_steps)
+        and not plainly_qualifies(calls.edges, anomalies, judged.candidate)
     }
   }
 
@@ -213,6 +215,7 @@ fn Suspect.judge(
   proved require @is_in(calls)
   claim is_right(calls.edges, anomalies, @anomaly, result)
   claim if result is :undecided { is_hard(calls, anomalies, @anomaly, old budget.own) }
+  claim if result is :undecided { not plainly_qualifies(calls.edges, anomalies, @anomaly) }
 
   // Most candidates are ruled out here, with no search.
   for failure in anomalies {
@@ -224,10 +227,15 @@ fn Suspect.judge(
 
   // A path to a late failure often explains earlier ones on its way, so those come last.
   own_steps = budget.own
-  var explained = Set<Anomaly>()
+  var explained = path_tree.explained_by(calls, @anomaly, anomalies)
   for at, failure in reverse anomalies {
     invariant budget.own >= own_steps - anomalies[at..].sum(it => hardness(calls, @anomaly, it))
     invariant every done in explained { is_explained(calls.edges, @anomaly, done) }
+    invariant every it in anomalies {
+      if it.at_ms > @anomaly.at_ms and paths.is_plainly_explained(calls.edges, @anomaly, it) {
+        explained.has(it)
+      }
+    }
 
     if failure.at_ms <= @anomaly.at_ms or explained.has(failure) { continue }
     match @examine(calls, failure, edit budget) {

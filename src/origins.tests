@@ -122,10 +122,37 @@ test "many services behind one hub are all named on a small budget" {
   expect all.all(it => it.verdict is :origin)
 }
 
-test "each link of a long chain is named with one search" {
+test "each link of a long chain is named on a small budget" {
   edges = List.filled_by(199, i => edge("{i}", "{i + 1}", 1, 3))
   anomalies = List.filled_by(200, i => failed("{i}", 2 * i))
   all = judge_all(CallGraph(edges), anomalies, Effort { own_steps: 0, spare_steps: 30_000 })
+  expect all.all(it => it.verdict is :origin)
+}
+
+// A quicker way between the two services, so that it takes a search to find the one that fits.
+fn shortcut(from: Str, to: Str) -> List<Edge> {
+  [edge(from, "after {from}", 0, 0), edge("after {from}", to, 0, 0)]
+}
+
+test "a search through a hub doesn't pay for the edges that its candidate can't reach" {
+  var edges = List<Edge>(), anomalies = List<Anomaly>()
+  for i in 0..100 {
+    edges.extend([edge("db {i}", "hub", 1, 2), edge("hub", "app {i}", 1, 2)])
+    edges.extend(shortcut("db {i}", "hub"))
+    anomalies.extend([failed("db {i}", 0), failed("app {i}", 3)])
+  }
+
+  anomalies.sort_by(it => it.at_ms)
+  all = judge_all(CallGraph(edges), anomalies, Effort { own_steps: 0, spare_steps: 60_000 })
+  expect all.all(it => it.verdict is :origin)
+}
+
+test "one search explains all of the failures along its path" {
+  edges = List
+    .filled_by(199, i => edge("{i}", "{i + 1}", 2, 2))
+    .flat_map(it => [it] + shortcut(it.from, it.to))
+  anomalies = List.filled_by(200, i => failed("{i}", 2 * i))
+  all = judge_all(CallGraph(edges), anomalies, Effort { own_steps: 0, spare_steps: 60_000 })
   expect all.all(it => it.verdict is :origin)
 }
 

@@ -96,6 +96,7 @@ pub fn add_explained(
 ) {
   require edges.size <= max_edges
   proved require is_route(edges, path, origin.service)
+  claim every failure in old explained { explained.has(failure) }
   claim every failure in explained {
     (old explained).has(failure) or is_explained(edges, origin, failure)
   }

@@ -65,7 +65,7 @@ fn insist(holds: Bool, what: Literal) {
 }
 
 const crowd_size = 200
-const chain_size = 50_000 - 20 * 19 - crowd_size - 4
+const chain_size = 50_000 - 20 * 19 - crowd_size - 5
 
 fn exact(from: Str, to: Str, ms: Int) -> Edge { Edge { from, to, least_ms: ms, greatest_ms: ms } }
 
@@ -89,7 +89,7 @@ fn largest_graph() -> List<Edge> {
 
   for i in 0..crowd_size { edges.push(exact("h{i}", "knot-0", 2)) }
   edges.extend([exact("knot-1", "y", 2), exact("knot-2", "x", 2)])
-  edges.extend([exact("x", "m", 1), exact("m", "y", 1)])
+  edges.extend([exact("x", "m", 1), exact("m", "y", 1), exact("x", "y", 0)])
   edges
 }
 
@@ -116,7 +116,7 @@ fn check_knot(root: Caller, agent: Caller) {
   insist(list.at("undecided").item(0).at("service").text() == "knot-0", "knot-0 is undecided")
 }
 
-// The other candidates use up every spare step in the knot, and x leads to y by two edges.
+// The other candidates use up every spare step in the knot, and x needs a short search to get to y.
 fn check_crowd(root: Caller, agent: Caller) {
   var anomalies = List.filled_by(crowd_size, i => Anomaly { service: "h{i}", at_ms: 0 })
   anomalies.extend([Anomaly { service: "x", at_ms: 25 }, Anomaly { service: "y", at_ms: 27 }])

@@ -1,0 +1,101 @@
+// Tries one path from an origin to each service, in a single pass over the graph. Where delays are
+// loose or paths are few, that explains most failures, and leaves the search's steps for the rest.
+must only panic explicitly
+
+part proofs/path_tree
+
+import ./call_graph { CallGraph, Link, link_is_real }
+import ./facts { Anomaly, Edge, max_delay_ms }
+import ./paths {
+  Totals, end_of, greatest_sum, is_explained, is_plainly_explained, is_route, least_sum,
+}
+import ./tracks { Track, leads }
+
+// Returns the later failures whose delays those paths allow.
+pub fn explained_by(calls: CallGraph, origin: Anomaly, anomalies: [Anomaly]) -> Set<Anomaly> {
+  claim every failure in result { is_explained(calls.edges, origin, failure) }
+  claim every failure in anomalies {
+    if failure.at_ms > origin.at_ms and is_plainly_explained(calls.edges, origin, failure) {
+      result.has(failure)
+    }
+  }
+
+  var explained = Set<Anomaly>()
+  root = calls.node_of(origin.service) else {
+    proof needs_an_edge(calls, origin)
+    return explained
+  }
+
+  tree = totals_from(calls, origin.service, root)
+  for at, failure in anomalies {
+    invariant every it in explained { is_explained(calls.edges, origin, it) }
+    invariant every it in anomalies[..at] {
+      if is_plainly_explained(calls.edges, origin, it) { explained.has(it) }
+    }
+
+    if allows(calls, tree, origin, failure) { explained.add(failure) }
+  }
+
+  explained
+}
+
+fn allows(calls: CallGraph, tree: [Totals?], origin: Anomaly, failure: Anomaly) -> Bool {
+  proved require spans(calls, origin.service, tree)
+  claim if result { is_explained(calls.edges, origin, failure) }
+  claim if is_plainly_explained(calls.edges, origin, failure) { result }
+
+  proof has_each_end(calls, origin, failure, tree)
+  node = calls.node_of(failure.service) else return false
+  totals = tree[node] else return false
+  totals.least_ms <= failure.at_ms - origin.at_ms <= totals.greatest_ms
+}
+
+// Returns the totals of one path to each node, or none if there's no path.
+fn totals_from(calls: CallGraph, service: Str, root: Size) -> List<Totals?> {
+  require root < calls.node_count()
+  proved require calls.nodes.get(service) == root
+  claim spans(calls, service, result)
+
+  var tree = List<Totals?>.filled(calls.node_count(), none)
+  tree[root] = Totals { least_ms: 0, greatest_ms: 0 }
+  spec var routes = range_list(0, tree.size).map(_ => List<Size>())
+
+  // Each node extends the quickest path that's known so far, which can't have passed it yet.
+  for node in calls.forward.graph.reachable([root]) {
+    invariant tree[root] is not none and is_tree(calls, service, tree, routes)
+
+    if tree[node] is not none { continue }
+    (link, totals) = quickest_into(calls.links_into[node], tree) else continue
+    proof grows(calls, service, tree, routes, link, node, totals)
+    spec routes[node] = routes[link.from] + [Size(link.edge)]
+    tree[node] = totals
+  }
+
+  for to, links in calls.links_into {
+    if tree[to] is none and links.any(link => tree[link.from] is not none) {
+      panic("each node that's reached has a path")
+    }
+  }
+
+  tree
+}
+
+// Returns the link that makes the quickest path, and that path's totals.
+fn quickest_into(links: [Link], tree: [Totals?]) -> (Link, Totals)? {
+  proved require every link in links { link.from < tree.size }
+  proved require every totals in tree {
+    if totals is some(it) { 0 <= it.least_ms <= it.greatest_ms < 1 << 53 }
+  }
+
+  claim if result is some((link, totals)) { links.has(link) and extends(tree, link, totals) }
+
+  var quickest: (Link, Totals)? = none
+  for link in links {
+    before = tree[link.from] else continue
+    least_ms = before.least_ms + link.least_ms
+    if quickest is some((_, known)) and known.least_ms <= least_ms { continue }
+    quickest = (link, Totals { least_ms, greatest_ms: before.greatest_ms + link.greatest_ms })
+  }
+
+  quickest
+}
