@@ -3,6 +3,7 @@
 import exec
 import json { Json }
 import settings
+import tasks
 import web
 
 data Edge is Json { from: Text, to: Text, least_ms: Int, greatest_ms: Int }
@@ -125,6 +126,22 @@ fn check_crowd(root: Caller, agent: Caller) {
   insist(list.at("origins").item(0).at("service").text() == "x", "x is named")
 }
 
+// Agents keep reporting during an outage, so each responder asks about newer data than the last.
+// These answers take seconds, and one that's worked out anew has another count of failures.
+fn check_rush(root: Caller, agent: Caller) {
+  var anomalies = List.filled_by(crowd_size, i => Anomaly { service: "h{i}", at_ms: 1 })
+  anomalies.extend(List.filled_by(19, i => Anomaly { service: "knot-{i + 1}", at_ms: 32 }))
+  id = agent.report(anomalies)
+  lists = tasks.map_index(12, i => {
+    _ = tasks.sleep(20ms * i)
+    early = Anomaly { service: "early-{i}", at_ms: 0 }
+    _ = agent.call("POST", "/incidents/{id}/anomalies", json.encode(early))
+    root.call("GET", "/incidents/{id}/origins").at("ruled_out").items().count()
+  })
+
+  insist(Set.of(lists).size <= 6, "those who wait at the same time share the work")
+}
+
 fn main() {
   url = settings.url("URL") else panic("URL isn't set")
   api = web.Client { site: web.site(url) }
@@ -147,5 +164,6 @@ fn main() {
   check_chain(root, id)
   check_knot(root, agent)
   check_crowd(root, agent)
+  check_rush(root, agent)
   insist(exec.stop(server, :term, 10s) is :exited(0), "the server stops cleanly")
 }
