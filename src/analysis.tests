@@ -88,6 +88,19 @@ test "a read that races with a report doesn't leave an old list behind" {
   })
 }
 
+test "while several agents report and read at once, each answer has its reader's report" {
+  with_server(() => {
+    Outage { root, probe, incident } = new_outage()
+    _ = simulate(only: [], () => tasks.map_index(3, i => {
+      _ = post_anomaly(probe, incident, "new-{i}", 1010)
+      expect root.get("{incident}/explanation?service=db").contains("new-{i}")
+      expect root.get("{incident}/explanation?service=new-{i}").status() == 200
+      _ = post_edges(root, [edge_json("new-{i}", "web", 10, 10)])
+      expect named(root, incident).has("new-{i}")
+    }))
+  })
+}
+
 test "a responder can drill into each candidate, and each path" {
   with_server(() => {
     Outage { root, probe, incident } = new_outage()

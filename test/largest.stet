@@ -31,9 +31,9 @@ fn start() -> exec.Child {
 // A client, and the header that says who it is.
 type Caller { url: Url, header: Text, value: Text }
 
-fn Caller.call(self, method: Str, path: Url, body: Str = "") -> json.Doc {
+fn Caller.send(self, method: Str, path: Url, body: Str = "") -> web.Response {
   api = web.Client { site: web.site(@url) }
-  response = api.request(path, web.Request {
+  api.request(path, web.Request {
     method,
     headers: [(@header, @value)],
     body: if body == "" { :empty } else { :bytes("application/json", body) },
@@ -41,7 +41,10 @@ fn Caller.call(self, method: Str, path: Url, body: Str = "") -> json.Doc {
     max_body: 64 << 20,
     credential_headers: web.allow_credential_headers(),
   })
+}
 
+fn Caller.call(self, method: Str, path: Url, body: Str = "") -> json.Doc {
+  response = @send(method, path, body)
   if response.status == 204 { json.parse("null") } else { response.json() }
 }
 
@@ -132,14 +135,24 @@ fn check_rush(root: Caller, agent: Caller) {
   var anomalies = List.filled_by(crowd_size, i => Anomaly { service: "h{i}", at_ms: 1 })
   anomalies.extend(List.filled_by(19, i => Anomaly { service: "knot-{i + 1}", at_ms: 32 }))
   id = agent.report(anomalies)
-  lists = tasks.map_index(12, i => {
+  routes: List<Url> = [
+    "/incidents/{id}/origins",
+    "/incidents/{id}/explanation?service=h0",
+    "/pages/incidents/{id}",
+    "/pages/incidents/{id}/explanation?service=h0",
+  ]
+
+  replies = tasks.map_index(12, i => {
     _ = tasks.sleep(20ms * i)
     early = Anomaly { service: "early-{i}", at_ms: 0 }
     _ = agent.call("POST", "/incidents/{id}/anomalies", json.encode(early))
-    root.call("GET", "/incidents/{id}/origins").at("ruled_out").items().count()
+    tasks.map(routes, route => root.send("GET", route).body)
   })
 
-  insist(Set.of(lists).size <= 6, "those who wait at the same time share the work")
+  for route in 0..routes.size {
+    answers = Set.of(replies.map(it => copy it[route]))
+    insist(answers.size <= 6, "those who wait at the same time share the work")
+  }
 }
 
 fn main() {
