@@ -11,7 +11,7 @@
 3. No origin is said to explain a failure that came before its own.
 4. Summed delays are exact whole milliseconds, and never overflow.
 5. A report that was acknowledged isn't lost, and no other report can move a service's first anomaly later.
-6. Nobody is given an origin list that's older than the data, and open pages hear of each change or say that they may be out of date.
+6. Nobody is given an origin list that's older than the data was when they asked, and open pages hear of each change or say that they may be out of date.
 7. Only engineers change the call graph, and only agents with a live key report anomalies.
 
 ## Other rules

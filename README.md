@@ -50,7 +50,7 @@ People send the cookie from `/login`, and agents send their key as a bearer toke
 | `GET /incidents/:id/path?from=&to=` | Responders | The edges of the path that explains one failure |
 | `GET /incidents/:id/events` | Responders | A server-sent `changed` event at once, and whenever the incident's anomalies or the graph change |
 
-The quotas are 50,000 edges, 1,000 failed services in an incident, 10,000 incidents and 10,000 keys. A service's name has up to 200 bytes, and an edge's delay is up to 30 days. At those sizes a new list took 1 to 11 seconds, and a repeat a few milliseconds. With 2,000 edges and 100 failures, it usually takes under 50 ms.
+The quotas are 50,000 edges, 1,000 failed services in an incident, 10,000 incidents and 10,000 keys. A service's name has up to 200 bytes, and an edge's delay is up to 30 days. At those sizes a new list took 1 to 15 seconds, and a repeat a few milliseconds. If the data changed while a list was being worked out, a request waits for that one and then the next, however many others are waiting. With 2,000 edges and 100 failures, it usually takes under 50 ms.
 
 ## How it's checked
 **Proved, for every graph and incident that gets an answer**
@@ -60,7 +60,7 @@ The quotas are 50,000 edges, 1,000 failed services in an incident, 10,000 incide
 - An explanation has each later failure, with its true delay, and its standing follows from those findings. If one is `explained`, a path has the sums that are shown. If it's `no_path`, there's none. No path is quicker than a `too_soon` bound or slower than a `too_late` bound, and the delay misses that bound. If it's `no_path_fits`, no path allows the delay. The same goes for the reason beside a service that's ruled out.
 - A path that's shown is made of the graph's edges, leads from the origin to the failure, and visits no service twice. Its sums are the ones shown, and they enclose the delay. No path is accepted for a failure that came before the origin's.
 - No sum overflows in the path check, the arrival windows, the search or the answers. A path's sums and a window's ends are below 2^53.
-- A request for a list, an explanation or a path reads the stored data once. What it works out uses every stored edge and no others, and the incident's stored reports. A list or an explanation is cached under its incident, that data's revision and any candidate's name, and reads back the same from the cache's JSON.
+- A list, an explanation or a path is worked out from one reading of the stored data. It uses every stored edge and no others, and the incident's stored reports. A list or an explanation is cached under its incident, that data's revision and any candidate's name, and reads back the same from the cache's JSON. The one that a request gets is from the revision that was stored when it began, or a newer one.
 - Every change to an edge or an anomaly raises a revision number, unless it removes the whole incident, and no revision falls.
 - A report leaves the earlier of its own time and the stored one, and no change moves a stored time later.
 
@@ -73,6 +73,7 @@ The quotas are 50,000 edges, 1,000 failed services in an incident, 10,000 incide
 **Only tested**
 - That those checks always pass, and that answers come in time. Tests compare verdicts with a model that lists every path, on graphs of up to 40 services with delays of up to 30 days. Others try tangles of 150 services, and test/largest.stet runs the largest graph through the built server.
 - That candidates which count as hard are mostly settled anyway, that lists are earliest first, that a `too_soon` bound is exactly the quickest path's, and that the reason is `no_path` whenever there's none.
+- That requests which wait at the same time share the work, even while reports arrive.
 - That the server's replies follow the model through edits and crashes, the events, and the wording of the pages' HTML.
 - Roles and revoked keys, and that reports survive races, crashes and disk faults.
 - The script that keeps an open page up to date, src/live.js, and its warning. test/live.py runs it on a fake page, through every order of up to five changes, replies, failures and waits. That needs Python and libduktape, and is skipped without the library. No test uses a real browser.

@@ -10,6 +10,7 @@ import server/verbs { Verbs }
 import ./answers { Explanation, OriginList, Trail }
 import ./facts { Anomaly, Edge, Service }
 import ./origins { Effort }
+import ./sharing { Revised }
 import ./state { database, Revision, State }
 
 // These routes may search the whole graph.
@@ -46,9 +47,38 @@ spec fn is_reported(anomaly: Anomaly, id: Str, service: Str) -> Bool {
     and any Database<State>.state returned state { state.has_anomaly(id, anomaly) }
 }
 
-// A request reads the state once. Its answer is worked out from all of that state's edges and
-// reports, and is kept under that state's revision.
+// Whether an answer's revision has every change that was stored when its request began.
+spec fn is_fresh(revision: Revision, id: Str) -> Bool {
+  any Database<State>.state returned state {
+    state.revision_of(id) is some(stored)
+      and revision.anomalies >= stored.anomalies
+      and revision.graph >= stored.graph
+  }
+}
+
 pub fn origin_list(_: SignedIn<Text>, request: Request, id: Str) -> OriginList {
+  claim before sharing.answer_since<Text, OriginList>(_, subject, _, _) { subject == id }
+  claim if succeeds {
+    any sharing.answer_since<Text, OriginList> returned revised {
+      revised.answer == result and is_fresh(revised.revision, id)
+    }
+  }
+
+  wanted = error.found(database.state().revision_of(id))
+  found = sharing.answer_since("next_list", "{id}", wanted, () => {
+    claim if succeeds {
+      any latest_list(_, incident) returned latest { incident == id and latest == result }
+    }
+
+    latest_list(request, id)
+  })
+
+  found.answer
+}
+
+// This reads the state once. Its answer is worked out from all of that state's edges and reports,
+// and is kept under that state's revision.
+fn latest_list(request: Request, id: Str) -> Revised<OriginList> {
   claim Database.state.calls.size <= 1
   claim before cached.any_answer<Question, OriginList>(_, _, question, _) {
     is_current(question, id)
@@ -59,12 +89,14 @@ pub fn origin_list(_: SignedIn<Text>, request: Request, id: Str) -> OriginList {
   }
 
   claim if succeeds {
-    any cached.any_answer<Question, OriginList> returned list { list == result }
+    any cached.any_answer<Question, OriginList>(_, _, question, _) returned list {
+      result == Revised { revision: question.revision, answer: list }
+    }
   }
 
   state = database.state()
   question = Question { incident: id, revision: error.found(state.revision_of(id)) }
-  cached.any_answer("origin_lists", keep_for, question, () => {
+  answer = cached.any_answer("origin_lists", keep_for, question, () => {
     claim if succeeds {
       any answers.origin_list returned worked_out { worked_out == result }
     }
@@ -77,30 +109,62 @@ pub fn origin_list(_: SignedIn<Text>, request: Request, id: Str) -> OriginList {
     ])
     list
   })
+
+  Revised { revision: question.revision, answer }
 }
 
 pub data Named is http.Query { service: Service }
 
 pub fn explanation(_: SignedIn<Text>, request: Request, id: Str, named: Named) -> Explanation {
-  claim Database.state.calls.size <= 1
-  claim before cached.any_answer<(Question, Service), Explanation>(_, _, key, _) {
-    is_current(key.0, id) and key.1 == named.service
-  }
-
-  claim before answers.explanation(edges, anomalies, origin, effort) {
-    are_stored(edges, anomalies, id)
-      and is_reported(origin, id, named.service)
-      and effort == Effort {}
+  claim before sharing.answer_since<(Text, Service), Explanation?>(_, subject, _, _) {
+    subject.0 == id and subject.1 == named.service
   }
 
   claim if succeeds {
-    any cached.any_answer<(Question, Service), Explanation> returned why { why == result }
+    any sharing.answer_since<(Text, Service), Explanation?> returned revised {
+      revised.answer == result and is_fresh(revised.revision, id)
+    }
+  }
+
+  wanted = error.found(database.state().revision_of(id))
+  subject: (Text, Service) = (id, named.service)
+  found = sharing.answer_since("next_explanation", subject, wanted, () => {
+    claim if succeeds {
+      any latest_explanation(_, incident, service) returned latest {
+        incident == id and service == named.service and latest == result
+      }
+    }
+
+    latest_explanation(request, id, named.service)
+  })
+
+  error.found(found.answer)
+}
+
+// The answer is none if the service hasn't failed. A 404 would be shared with no revision, even
+// with a caller who had just seen its report.
+fn latest_explanation(request: Request, id: Str, service: Service) -> Revised<Explanation?> {
+  claim Database.state.calls.size <= 1
+  claim before cached.any_answer<(Question, Service), Explanation>(_, _, key, _) {
+    is_current(key.0, id) and key.1 == service
+  }
+
+  claim before answers.explanation(edges, anomalies, origin, effort) {
+    are_stored(edges, anomalies, id) and is_reported(origin, id, service) and effort == Effort {}
+  }
+
+  claim if succeeds and result.answer is some(answer) {
+    any cached.any_answer<(Question, Service), Explanation>(_, _, key, _) returned why {
+      why == answer and key.0.revision == result.revision
+    }
   }
 
   state = database.state()
   question = Question { incident: id, revision: error.found(state.revision_of(id)) }
-  origin = error.found(state.anomaly_of(id, named.service))
-  cached.any_answer("explanations", keep_for, (question, origin.service), () => {
+  origin = state.anomaly_of(id, service)
+    else return Revised { revision: question.revision, answer: none }
+
+  answer = cached.any_answer("explanations", keep_for, (question, origin.service), () => {
     claim if succeeds {
       any answers.explanation returned worked_out { worked_out == result }
     }
@@ -108,6 +172,8 @@ pub fn explanation(_: SignedIn<Text>, request: Request, id: Str, named: Named) -
     (edges, anomalies) = (state.all_edges(), state.anomalies_of(id))
     request.compute(() => answers.explanation(edges, anomalies, origin, Effort {}))
   })
+
+  Revised { revision: question.revision, answer }
 }
 
 pub data Ends is http.Query { from: Service, to: Service }
@@ -135,6 +201,12 @@ pub fn trail(_: SignedIn<Text>, request: Request, id: Str, ends: Ends) -> Trail 
 
   edges = state.all_edges()
   request.compute(() => answers.trail(edges, origin, failure, Effort {}))
+}
+
+// Work that's shared goes through the cache's JSON too.
+pub proof fn shared_answers_read_back(list: Revised<OriginList>, why: Revised<Explanation?>) {
+  claim json.try_decode<Revised<OriginList>>(json.encode(list)) == list
+  claim json.try_decode<Revised<Explanation?>>(json.encode(why)) == why
 }
 
 // Sends a `changed` event at once, and again whenever any of the answers above may have changed.

@@ -39,6 +39,11 @@ pub const database = saved_state.Database<State>.new()
 // Whatever is worked out about an incident stays true for as long as this stays the same.
 pub data Revision is Json { anomalies: Int, graph: Int }
 
+// Whether it has every change that the other has. They're revisions of one incident.
+pub fn Revision.includes(self, other: Revision) -> Bool {
+  @anomalies >= other.anomalies and @graph >= other.graph
+}
+
 // Returns none if there's no such incident.
 pub fn State.revision_of(self, incident: Str) -> Revision? {
   claim (result is none) == (@incidents.row(incident) is none)
