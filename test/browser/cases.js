@@ -75,6 +75,16 @@ test("a lost stream warns until a new one has brought the page up to date", func
   expectShown(tab, "second", "");
 });
 
+test("a stream that goes silent warns within 45 seconds, and is replaced", function (tab) {
+  tab.streams[0].goSilent();
+  tab.wait(45000);
+  expectShown(tab, "first", warning);
+  tab.wait(3000);
+  tab.streams[0].announce();
+  answer(tab, "second");
+  expectShown(tab, "second", "");
+});
+
 test("a stream that never starts warns, and is tried again", function () {
   var tab = openTab(script), first = tab.streams[0];
   tab.wait(10000);

@@ -29,8 +29,9 @@ function openTab(script) {
     expectEqual(url, "/incidents/1/events");
     source.addEventListener = function (name, listener) { listeners[name] = listener; };
     source.close = function () { remove(tab.streams, source); };
-    source.announce = function () { listeners.changed(); };
+    source.announce = function () { if (!source.isSilent) listeners.changed(); };
     source.drop = function () { source.onerror(); };
+    source.goSilent = function () { source.isSilent = true; };
     tab.streams.push(source);
   }
 
