@@ -95,41 +95,49 @@ test("a stream that never starts warns, and is tried again", function () {
 
 // The server's data is a number, and a request is answered with what it was when that was sent.
 function runSteps(steps, tab) {
-  var data = 0, started = tab.streams[0];
+  var data = 0, started = tab.streams[0], missedAt = null;
   var actions = {
     change: function () {
       data += 1;
-      if (tab.streams[0] === started) started.announce();
+      if (tab.streams[0] !== started) return;
+      started.announce();
+      if (started.isSilent && missedAt === null) missedAt = tab.now;
     },
     start: function () {
-      if (tab.streams.length && tab.streams[0] !== started) (started = tab.streams[0]).announce();
+      if (!tab.streams.length || tab.streams[0] === started) return;
+      (started = tab.streams[0]).announce();
+      missedAt = null;
     },
     drop: function () { if (tab.streams.length) tab.streams[0].drop(); },
     reply: function () { if (tab.requests.length) answer(tab, tab.requests[0].data); },
     fail: function () { if (tab.requests.length) tab.requests[0].end(0); },
+    silence: function () { started.goSilent(); },
     wait: function () { tab.wait(5000); },
+    waitLong: function () { tab.wait(45000); },
   };
 
   function take(step) {
     actions[step]();
     tab.requests.forEach(function (it) { if (!("data" in it)) it.data = data; });
     expectEqual(tab.streams.length <= 1 && tab.requests.length <= 1, true);
-    if (tab.notice() === "") expectEqual(tab.shown, data);
+    var mayNotKnow = missedAt !== null && tab.now < missedAt + 45000;
+    if (tab.notice() === "" && !mayNotKnow) expectEqual(tab.shown, data);
     if (tab.streams[0] !== started) expectEqual(tab.notice(), warning);
   }
 
   ["change", "reply"].concat(steps).forEach(take);
 
   // Once nothing fails, the page catches up.
+  if (started.isSilent) take("waitLong");
   ["start", "wait", "start", "reply", "reply"].forEach(take);
   expectShown(tab, data, "");
 }
+
+var allSteps = ["change", "start", "drop", "silence", "reply", "fail", "wait", "waitLong"];
 
 // Tries every order of up to five steps.
 (function tryFrom(steps) {
   test("old data is never shown without a notice: " + steps, runSteps.bind(null, steps));
   if (steps.length === 5) return;
-  ["change", "start", "drop", "reply", "fail", "wait"].forEach(function (step) {
-    tryFrom(steps.concat(step));
-  });
+  allSteps.forEach(function (step) { tryFrom(steps.concat(step)); });
 })([]);

@@ -2,8 +2,8 @@
 // It has only the parts of a browser that the script uses. src/incident_pages.tests checks that the
 // real pages have the elements that it looks for.
 function openTab(script) {
-  var tab = { shown: "as first served", streams: [], requests: [] };
-  var notice = { hidden: true, textContent: "" }, timers = [], now = 0;
+  var tab = { shown: "as first served", streams: [], requests: [], now: 0 };
+  var notice = { hidden: true, textContent: "" }, timers = [];
 
   var main = { replaceWith: function (other) { tab.shown = other.content; } };
   var elements = { "main": main, "link[rel=alternate]": { href: "/incidents/1/events" } };
@@ -13,7 +13,7 @@ function openTab(script) {
   };
 
   function setTimeout(run, ms) {
-    var timer = { at: now + ms, run: run };
+    var timer = { at: tab.now + ms, run: run };
     timers.push(timer);
     return timer;
   }
@@ -56,9 +56,9 @@ function openTab(script) {
 
   tab.notice = function () { return notice.hidden ? "" : notice.textContent; };
   tab.wait = function (ms) {
-    for (var end = now + ms; ; timers.shift().run()) {
+    for (var end = tab.now + ms; ; timers.shift().run()) {
       timers.sort(function (a, b) { return a.at - b.at; });
-      now = Math.min(end, timers.length ? timers[0].at : end);
+      tab.now = Math.min(end, timers.length ? timers[0].at : end);
       if (!timers.length || timers[0].at > end) return;
     }
   };
