@@ -211,7 +211,8 @@ pub proof fn shared_answers_read_back(list: Revised<OriginList>, why: Revised<Ex
 
 // Sends a `changed` event at once, and again whenever any of the answers above may have changed.
 fn watch(caller: SignedIn<Text>, edit out: http.Stream, id: Str, request: Request) {
-  updates.notify_on_change(request, caller.id, edit out, () => {
+  options = updates.Options { heartbeat: 15s }  // live.js gives up on a stream that misses three.
+  updates.notify_on_change(request, caller.id, edit out, options, () => {
     some(error.found(database.state().revision_of(id)))
   })
 }

@@ -1,4 +1,4 @@
-import server/scenarios { anonymous }
+import server/scenarios { anonymous, write_bytes }
 import ./scenes { Outage, edge_json, new_outage, post_anomaly, post_edges, with_server }
 
 with scenarios
@@ -72,6 +72,19 @@ test "each page has what live.js looks for, and its stream sends what that liste
 
     // The script takes a page without a notice for a failure.
     expect not anonymous().get("/pages{incident}").contains("id='notice'")
+  })
+}
+
+test "the stream's bytes are what live.js looks for, and a quiet one gets pings" {
+  with_server(() => {
+    incident = new_outage().incident
+    login = anonymous().post("/login", `{"name":"root","password":"root password"}`)
+    cookie = login.header("set-cookie").cut(';').0
+    request = "GET {incident}/events HTTP/1.1\r\nhost: localhost\r\ncookie: {cookie}\r\n\r\n"
+    expect write_bytes("tab", request, 1s).bytes().contains("event: changed\n")
+    for _ in 0..3 {
+      expect write_bytes("tab", "", 16s).bytes().contains(": ping")
+    }
   })
 }
 

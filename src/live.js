@@ -45,13 +45,14 @@ function load() {
   request.send();
 }
 
+// An EventSource would hide the server's pings, which are how a quiet stream is told from a dead one.
 function listen() {
-  var source = new EventSource(events);
+  var stream = new XMLHttpRequest(), lastChange = -1;
 
-  // A browser's own retries stop for good at an error from a proxy, as during a deploy.
   function reconnect() {
     clearTimeout(silence);
-    source.close();
+    stream.onloadend = null;
+    stream.abort();
     isConnected = false;
     showNotice();
     setTimeout(listen, 3000);
@@ -59,12 +60,22 @@ function listen() {
 
   // A stream begins with an event. If that doesn't come, something is holding the stream back.
   var silence = setTimeout(reconnect, 10000);
-  source.onerror = reconnect;
-  source.addEventListener("changed", function () {
+  stream.open("GET", events);
+  stream.setRequestHeader("Accept", "text/event-stream");
+  stream.setRequestHeader("Cache-Control", "no-cache");
+  stream.onloadend = reconnect;
+  stream.onprogress = function () {
+    var change = stream.responseText.lastIndexOf("event: changed\n");
+    if (change < 0) return;
     clearTimeout(silence);
+    silence = setTimeout(reconnect, 45000);  // The server pings every 15 seconds.
+    if (change === lastChange) return;
+    lastChange = change;
     isConnected = true;
     refresh();
-  });
+  };
+
+  stream.send();
 }
 
 listen();

@@ -45,7 +45,7 @@ fn main() {
   // Check the settings first, since opening the data may upgrade it, and that can't be undone.
   http_config.validate(host)
 
-  // Sessions are cookies, since a browser's event stream can't send any other credential.
+  // Sessions are cookies, so that a browser sends them with each page and its event stream.
   options = saved_state.Options { members: members.Options { token_transport: :cookie } }
   with saved_state.Store = database.open(options) {
     members.add_admin_from_env("ADMIN_NAME", "ADMIN_PASSWORD", database, role: Role.admin.rank)

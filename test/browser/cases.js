@@ -4,7 +4,7 @@ var updating = "Updating…", warning = "This page may be out of date. Trying ag
 // Each test starts with a tab that has connected, and loaded the content "first".
 function test(title, steps) {
   try {
-    var tab = openTab(script);
+    var tab = openTab();
     tab.streams[0].announce();
     answer(tab, "first");
     steps(tab);
@@ -86,11 +86,18 @@ test("a stream that goes silent warns within 45 seconds, and is replaced", funct
 });
 
 test("a stream that never starts warns, and is tried again", function () {
-  var tab = openTab(script), first = tab.streams[0];
+  var tab = openTab(), first = tab.streams[0];
   tab.wait(10000);
   expectShown(tab, "as first served", warning);
   tab.wait(3000);
   expectEqual(tab.streams.length === 1 && tab.streams[0] !== first, true);
+});
+
+test("someone else's reply isn't taken for the stream", function () {
+  var tab = openTab();
+  tab.streams[0].receive("<p>Sign in to the Wi-Fi</p>");
+  tab.wait(10000);
+  expectShown(tab, "as first served", warning);
 });
 
 // The server's data is a number, and a request is answered with what it was when that was sent.

@@ -1,7 +1,9 @@
+var runScript = Function("document, location, setTimeout, clearTimeout, XMLHttpRequest", script);
+
 // A fake tab that runs the page's script, with a clock, streams and requests that a test drives.
 // It has only the parts of a browser that the script uses. src/incident_pages.tests checks that the
 // real pages have the elements that it looks for.
-function openTab(script) {
+function openTab() {
   var tab = { shown: "as first served", streams: [], requests: [], now: 0 };
   var notice = { hidden: true, textContent: "" }, timers = [];
 
@@ -24,21 +26,51 @@ function openTab(script) {
     if (list.indexOf(item) >= 0) list.splice(list.indexOf(item), 1);
   }
 
-  function EventSource(url) {
-    var source = this, listeners = {};
-    expectEqual(url, "/incidents/1/events");
-    source.addEventListener = function (name, listener) { listeners[name] = listener; };
-    source.close = function () { remove(tab.streams, source); };
-    source.announce = function () { if (!source.isSilent) listeners.changed(); };
-    source.drop = function () { source.onerror(); };
-    source.goSilent = function () { source.isSilent = true; };
-    tab.streams.push(source);
+  function XMLHttpRequest() {
+    var request = this;
+    request.setRequestHeader = function () {};
+    request.open = function (method, url) {
+      if (method + url === "GET/incidents/1/events") return makeStream(request);
+      expectEqual(method + url, "GET/pages/incidents/1");
+      makePageLoad(request);
+    };
   }
 
-  function XMLHttpRequest() {
-    var request = this, timer;
-    request.setRequestHeader = function () {};
-    request.open = function (method, url) { expectEqual(method + url, "GET/pages/incidents/1"); };
+  // Once it has begun, the server pings it every 15 seconds.
+  function makeStream(stream) {
+    var timer;
+    function ping() {
+      stream.receive(": ping\n\n");
+      timer = setTimeout(ping, 15000);
+    }
+
+    stream.responseText = "";
+    stream.send = function () { tab.streams.push(stream); };
+    stream.receive = function (text) {
+      if (stream.isSilent) return;
+      stream.responseText += text;
+      stream.onprogress();
+    };
+
+    // An event may arrive in pieces.
+    stream.announce = function () {
+      if (!timer) stream.receive(": open\nheartbeat: 15000\n\n");
+      timer = timer || setTimeout(ping, 15000);
+      stream.receive("event: cha");
+      stream.receive("nged\ndata: 1\n\n");
+    };
+
+    stream.goSilent = function () { stream.isSilent = true; };
+    stream.drop = stream.abort = function () {
+      if (tab.streams.indexOf(stream) < 0) return;
+      clearTimeout(timer);
+      remove(tab.streams, stream);
+      if (stream.onloadend) stream.onloadend();
+    };
+  }
+
+  function makePageLoad(request) {
+    var timer;
     request.send = function () {
       tab.requests.push(request);
       if (request.timeout) timer = setTimeout(function () { request.end(0); }, request.timeout);
@@ -63,9 +95,8 @@ function openTab(script) {
     }
   };
 
-  var names = "document, location, setTimeout, clearTimeout, EventSource, XMLHttpRequest";
   var location = { href: "/pages/incidents/1" };
-  Function(names, script)(document, location, setTimeout, clearTimeout, EventSource, XMLHttpRequest);
+  runScript(document, location, setTimeout, clearTimeout, XMLHttpRequest);
   return tab;
 }
 
