@@ -93,6 +93,13 @@ test("a stream that never starts warns, and is tried again", function () {
   expectEqual(tab.streams.length === 1 && tab.streams[0] !== first, true);
 });
 
+// Over HTTP/1.1, a browser's tabs share six connections to a server.
+test("candidates that are opened in other tabs leave the page a connection", function (tab) {
+  var inUse = tab.streams.length;
+  for (var i = 0; i < 5; i++) inUse += openTab(true).streams.length;
+  expectEqual(inUse, 1);
+});
+
 test("someone else's reply isn't taken for the stream", function () {
   var tab = openTab();
   tab.streams[0].receive("<p>Sign in to the Wi-Fi</p>");

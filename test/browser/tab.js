@@ -3,13 +3,16 @@ var runScript = Function("document, location, setTimeout, clearTimeout, XMLHttpR
 // A fake tab that runs the page's script, with a clock, streams and requests that a test drives.
 // It has only the parts of a browser that the script uses. src/incident_pages.tests checks that the
 // real pages have the elements that it looks for.
-function openTab() {
+function openTab(isHidden) {
   var tab = { shown: "as first served", streams: [], requests: [], now: 0 };
   var notice = { hidden: true, textContent: "" }, timers = [];
 
   var main = { replaceWith: function (other) { tab.shown = other.content; } };
   var elements = { "main": main, "link[rel=alternate]": { href: "/incidents/1/events" } };
+  var listeners = {};
   var document = {
+    hidden: Boolean(isHidden),
+    addEventListener: function (name, listener) { listeners[name] = listener; },
     getElementById: function (id) { return id === "notice" ? notice : null; },
     querySelector: function (selector) { return elements[selector] || null; },
   };
@@ -85,6 +88,13 @@ function openTab() {
       request.onloadend();
     };
   }
+
+  tab.isHidden = function () { return document.hidden; };
+  tab.setHidden = function (hidden) {
+    if (document.hidden === hidden) return;
+    document.hidden = hidden;
+    if (listeners.visibilitychange) listeners.visibilitychange();
+  };
 
   tab.notice = function () { return notice.hidden ? "" : notice.textContent; };
   tab.wait = function (ms) {
