@@ -126,6 +126,7 @@ function runSteps(steps, tab) {
     reply: function () { if (tab.requests.length) answer(tab, tab.requests[0].data); },
     fail: function () { if (tab.requests.length) tab.requests[0].end(0); },
     silence: function () { started.goSilent(); },
+    toggle: function () { tab.setHidden(!tab.isHidden()); },
     wait: function () { tab.wait(5000); },
     waitLong: function () { tab.wait(45000); },
   };
@@ -134,6 +135,7 @@ function runSteps(steps, tab) {
     actions[step]();
     tab.requests.forEach(function (it) { if (!("data" in it)) it.data = data; });
     expectEqual(tab.streams.length <= 1 && tab.requests.length <= 1, true);
+    if (tab.isHidden()) expectEqual(tab.streams.length, 0);
     var mayNotKnow = missedAt !== null && tab.now < missedAt + 45000;
     if (tab.notice() === "" && !mayNotKnow) expectEqual(tab.shown, data);
     if (tab.streams[0] !== started) expectEqual(tab.notice(), warning);
@@ -142,12 +144,13 @@ function runSteps(steps, tab) {
   ["change", "reply"].concat(steps).forEach(take);
 
   // Once nothing fails, the page catches up.
+  if (tab.isHidden()) take("toggle");
   if (started.isSilent) take("waitLong");
   ["start", "wait", "start", "reply", "reply"].forEach(take);
   expectShown(tab, data, "");
 }
 
-var allSteps = ["change", "start", "drop", "silence", "reply", "fail", "wait", "waitLong"];
+var allSteps = ["change", "start", "drop", "silence", "reply", "fail", "toggle", "wait", "waitLong"];
 
 // Tries every order of up to five steps.
 (function tryFrom(steps) {
