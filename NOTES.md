@@ -19,7 +19,7 @@
 - Only a service with an anomaly is a candidate. A path may pass through any service, whether and whenever that one failed.
 - Both delay bounds are included. Services that fail in the same millisecond don't have to explain each other.
 - A search's step is a look at one edge. In a list, each candidate has 50,000 steps of its own. If they don't settle it, as many again are split among its later failures, in case one rules it out. In an explanation, each later failure has 50,000. An answer also has 50 million spare steps, and one search may add a 32nd of those that are left. A list and an explanation each have their own budget, so one may settle what the other leaves undecided.
-- An open page warns if its stream breaks, doesn't start within 10 seconds or is silent for 45, or if a reload fails, and keeps trying.
+- An open page warns if its stream breaks, doesn't start within 10 seconds or is silent for 45, or if a reload fails, and keeps trying. A hidden tab stops listening, and catches up when it's shown.
 - The bound that's given with `too_late` may be higher than the slowest path's delay, where the graph has cycles.
 - Names are compared exactly, so `DB` and `db` are two services.
 - There's one edge for each ordered pair of services. A batch with a bad edge, a repeated one or one from a service to itself gets 400, and none of it is saved.

@@ -76,4 +76,4 @@ The quotas are 50,000 edges, 1,000 failed services in an incident, 10,000 incide
 - That requests which wait at the same time share the work, even while reports arrive.
 - That the server's replies follow the model through edits and crashes, the events, and the wording of the pages' HTML.
 - Roles and revoked keys, and that reports survive races, crashes and disk faults.
-- The script that keeps an open page up to date, src/live.js, and its warning. test/live.py runs it on a fake page, through every order of up to five changes, replies, failures, silences and waits. That needs Python and libduktape, and is skipped without the library. No test uses a real browser.
+- The script that keeps an open page up to date, src/live.js, and its warning. test/live.py runs it on a fake page, through every order of up to five changes, replies, failures, silences, waits and switches of tab. That needs Python and libduktape, and is skipped without the library. No test uses a real browser.

@@ -3,6 +3,7 @@
 var notice = document.getElementById("notice");
 var events = document.querySelector("link[rel=alternate]").href;
 var isConnected = true, isStale = false, isLoading = false, hasFailed = false;
+var stream = null, timer = null;  // The timer gives up on the stream, or begins the next.
 
 function showNotice() {
   notice.hidden = isConnected && !hasFailed && !isLoading;
@@ -45,21 +46,29 @@ function load() {
   request.send();
 }
 
-// An EventSource would hide the server's pings, which are how a quiet stream is told from a dead one.
-function listen() {
-  var stream = new XMLHttpRequest(), lastChange = -1;
-
-  function reconnect() {
-    clearTimeout(silence);
+function hangUp() {
+  clearTimeout(timer);
+  if (stream) {
     stream.onloadend = null;
     stream.abort();
-    isConnected = false;
-    showNotice();
-    setTimeout(listen, 3000);
   }
 
+  isConnected = false;
+  showNotice();
+}
+
+function reconnect() {
+  hangUp();
+  timer = setTimeout(listen, 3000);
+}
+
+// An EventSource would hide the server's pings, which tell a quiet stream from a dead one.
+function listen() {
+  var lastChange = -1;
+
   // A stream begins with an event. If that doesn't come, something is holding the stream back.
-  var silence = setTimeout(reconnect, 10000);
+  timer = setTimeout(reconnect, 10000);
+  stream = new XMLHttpRequest();
   stream.open("GET", events);
   stream.setRequestHeader("Accept", "text/event-stream");
   stream.setRequestHeader("Cache-Control", "no-cache");
@@ -67,8 +76,8 @@ function listen() {
   stream.onprogress = function () {
     var change = stream.responseText.lastIndexOf("event: changed\n");
     if (change < 0) return;
-    clearTimeout(silence);
-    silence = setTimeout(reconnect, 45000);  // The server pings every 15 seconds.
+    clearTimeout(timer);
+    timer = setTimeout(reconnect, 45000);  // The server pings every 15 seconds.
     if (change === lastChange) return;
     lastChange = change;
     isConnected = true;
@@ -78,4 +87,10 @@ function listen() {
   stream.send();
 }
 
-listen();
+// A browser's tabs may share just six connections to the server, so a hidden one gives its own up.
+document.addEventListener("visibilitychange", function () {
+  hangUp();
+  if (!document.hidden) listen();
+});
+
+if (!document.hidden) listen();
