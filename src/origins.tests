@@ -129,16 +129,15 @@ test "each link of a long chain is named on a small budget" {
   expect all.all(it => it.verdict is :origin)
 }
 
-// A quicker way between the two services, so that it takes a search to find the one that fits.
-fn shortcut(from: Str, to: Str) -> List<Edge> {
-  [edge(from, "after {from}", 0, 0), edge("after {from}", to, 0, 0)]
+// Two ways between the services. The direct one takes no time, so the other needs a search.
+fn detour(from: Str, to: Str, ms: Int) -> List<Edge> {
+  [edge(from, to, 0, 0), edge(from, "after {from}", ms, ms), edge("after {from}", to, 0, 0)]
 }
 
 test "a search through a hub doesn't pay for the edges that its candidate can't reach" {
   var edges = List<Edge>(), anomalies = List<Anomaly>()
   for i in 0..100 {
-    edges.extend([edge("db {i}", "hub", 1, 2), edge("hub", "app {i}", 1, 2)])
-    edges.extend(shortcut("db {i}", "hub"))
+    edges.extend(detour("db {i}", "hub", 2) + [edge("hub", "app {i}", 1, 1)])
     anomalies.extend([failed("db {i}", 0), failed("app {i}", 3)])
   }
 
@@ -147,12 +146,11 @@ test "a search through a hub doesn't pay for the edges that its candidate can't 
   expect all.all(it => it.verdict is :origin)
 }
 
+// That takes 59,700 steps, where a search for each failure would take four million.
 test "one search explains all of the failures along its path" {
-  edges = List
-    .filled_by(199, i => edge("{i}", "{i + 1}", 2, 2))
-    .flat_map(it => [it] + shortcut(it.from, it.to))
+  edges = List.filled_by(199, i => i).flat_map(i => detour("{i}", "{i + 1}", 2))
   anomalies = List.filled_by(200, i => failed("{i}", 2 * i))
-  all = judge_all(CallGraph(edges), anomalies, Effort { own_steps: 0, spare_steps: 60_000 })
+  all = judge_all(CallGraph(edges), anomalies, Effort { own_steps: 0, spare_steps: 100_000 })
   expect all.all(it => it.verdict is :origin)
 }
 
@@ -177,4 +175,19 @@ test "an easy failure rules out a candidate, even between two hard ones" {
   effort = Effort { own_steps: 300, spare_steps: 10_000, max_windows: 1 }
   expect judge_all(CallGraph(edges), anomalies, effort)[0].verdict
     == :ruled_out(failed("z", 24), :no_path_fits)
+}
+
+test "the server's spare steps settle a candidate that its own can't" {
+  edges = knot().filter(it => it.from.size == 2 and it.to.size == 2 and it.from != "k9")
+  anomalies = [failed("k0", 0), failed("k1", 15)]
+  expect judge_all(CallGraph(edges), anomalies, Effort { spare_steps: 0 })[0].verdict is :undecided
+  expect verdicts(edges, anomalies)[0] is :ruled_out(_, :no_path_fits)
+}
+
+test "the server's windows keep a gap, however many paths lie on either side" {
+  var edges = detour("a", "0", 2_500_000_000)
+  for i in 0..30 { edges.extend(detour("{i}", "{i + 1}", 1 << i)) }
+  anomalies = [failed("a", 0), failed("30", 2_000_000_000)]
+  expect judge_all(CallGraph(edges), anomalies, Effort { max_windows: 1 })[0].verdict is :undecided
+  expect verdicts(edges, anomalies)[0] is :ruled_out(_, :no_path_fits)
 }
