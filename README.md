@@ -39,7 +39,7 @@ People send the cookie from `/login`, and agents send their key as a bearer toke
 | `GET`, `POST /people`, `DELETE /people/:id` | Admins | A new person has a `name`, a `password` and a `role`: `responder`, `engineer` or `admin` |
 | `GET`, `POST /agents`, `DELETE /agents/:id` | Engineers | Lists, makes and revokes keys. A new one takes a `label`, and your `password` if you logged in over ten minutes ago. It's shown once |
 | `GET /edges?cursor=&limit=` | Responders | A page of edges. Its `next` is the following page's cursor |
-| `POST /edges`, `DELETE /edges?from=&to=` | Engineers | Adds or replaces up to 5,000 `edges`, or removes one |
+| `POST /edges`, `DELETE /edges?from=&to=` | Engineers | Adds or replaces up to 5,000 `edges` in a body of up to 4 MiB, or removes one |
 | `GET /incidents?cursor=`, `POST /incidents` | Responders, agents | Lists incidents, newest first, or opens one with a `title` |
 | `DELETE /incidents/:id` | Engineers | Removes it and its anomalies |
 | `POST /incidents/:id/anomalies` | Agents | Reports a `service` and its `at_ms`. The earliest report is kept and returned |
@@ -55,8 +55,8 @@ The quotas are 50,000 edges, 1,000 failed services in an incident, 10,000 incide
 ## How it's checked
 **Proved, for every graph and incident that gets an answer**
 - Each failed service is listed as an origin, as ruled out or as undecided. One that's named qualifies, and one that's ruled out doesn't. So every service that qualifies is named, or else it's listed as undecided and the list says that it's incomplete.
-- A service is named if each later failure has a path from it, and every such path allows the delay. So in a graph with one path between any two services, each that qualifies is named.
-- A service is undecided only if it's hard, whatever the other candidates are like. That means that there are more walks back from its later failures, along edges that it can reach, than it has steps of its own (50,000). Each later failure that it doesn't explain also has more than an equal part of that number. A finding or a path is undecided only if its one failure has more than the whole number.
+- A service is named if each later failure has a path from it, and every such path allows the delay. So in a graph with at most one path between any two services, each that qualifies is named.
+- A service is undecided only if it's hard, whatever the other candidates are like. That means that there are more walks back from its later failures, along edges that it can reach, than it has steps of its own (50,000). Each later failure that it doesn't explain also has more than an equal part of that number. A finding or a path is undecided only if its one failure has more than the whole number. This is a weak promise, since a few dozen services with several paths between them already count as hard.
 - An explanation has each later failure, with its true delay, and its standing follows from those findings. If one is `explained`, a path has the sums that are shown. If it's `no_path`, there's none. No path is quicker than a `too_soon` bound or slower than a `too_late` bound, and the delay misses that bound. If it's `no_path_fits`, no path allows the delay. The same goes for the reason beside a service that's ruled out.
 - A path that's shown is made of the graph's edges, leads from the origin to the failure, and visits no service twice. Its sums are the ones shown, and they enclose the delay. No path is accepted for a failure that came before the origin's.
 - No sum overflows in the path check, the arrival windows, the search or the answers. A path's sums and a window's ends are below 2^53.
