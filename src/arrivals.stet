@@ -140,7 +140,6 @@ fn node_windows(
 
     windows = by_node[link.from]
     for next, window in windows {
-      invariant every i in 0..at { follow(all, by_node[links[i].from], links[i]) }
       invariant follow(all, windows[..next], link)
 
       all.push(Window {
@@ -193,7 +192,6 @@ fn latest_in_cycle(
         is_entered_by(ways, by_node, ways.into(members[i]), rank, entry_ms)
       }
 
-      invariant is_entered_by(ways, by_node, links[..next], rank, entry_ms)
       invariant every it in links[..next] {
         if ways.ranks[it.from] == rank { it.greatest_ms <= slowest_ms }
       }

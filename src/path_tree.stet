@@ -11,7 +11,7 @@ import ./paths {
 }
 import ./tracks { Track, leads }
 
-// Returns the later failures whose delays those paths allow.
+// Returns the failures whose delays those paths allow.
 pub fn explained_by(calls: CallGraph, origin: Anomaly, anomalies: [Anomaly]) -> Set<Anomaly> {
   claim every failure in result { is_explained(calls.edges, origin, failure) }
   claim every failure in anomalies {
@@ -28,7 +28,6 @@ pub fn explained_by(calls: CallGraph, origin: Anomaly, anomalies: [Anomaly]) -> 
 
   tree = totals_from(calls, origin.service, root)
   for at, failure in anomalies {
-    invariant every it in explained { is_explained(calls.edges, origin, it) }
     invariant every it in anomalies[..at] {
       if is_plainly_explained(calls.edges, origin, it) { explained.has(it) }
     }

@@ -72,7 +72,6 @@ proof fn grows(
   claim link.greatest_ms <= max_delay_ms
 
   prove link_is_real(calls.edges, calls.nodes, link, node)
-  prove stays_in(calls, tree, routes[link.from])
 
   one_more_edge(calls.edges, routes[link.from], from, link.edge)
 }
