@@ -1,9 +1,6 @@
 # Notes
 
 ## Open questions about the spec
-1. **Should a service be named if others failed before it?** The rule only speaks of later failures, and "every service that meets this is named". So it is named, and so is the last service to fail, which has nothing to explain. That could send responders to a victim, so origins are listed earliest first, and each says how many failures came before it.
-2. **May a path visit a service twice?** We say no. Otherwise laps of any cycle could explain almost any delay, with a failure that causes itself.
-3. **What if the search can't finish?** Finding a path with a given delay is NP-hard, so on some graphs no program can name every origin in time. Such a candidate is listed as undecided, and the list says that it's incomplete. It's never named or ruled out on a guess. The steps are shared, so this can also happen when hundreds of candidates each need many searches, and then a candidate's own explanation may settle it. The alternative is to search for longer, while responders wait.
 4. **How is an admin removed?** They can't be, even by restarting with a new `ADMIN_NAME`, so one who leaves keeps full access. Either admins could remove each other, so that one stolen session could remove the rest, or the admin from the settings could outrank the others.
 5. **Should a person's keys end when they're removed?** They keep working, so that agents don't fall silent. But a leaver who kept one can still report false times, until an engineer revokes it. `GET /agents` shows each key's `creator`.
 6. **What should happen at the quotas, which the spec doesn't have?** An incident's 1,001st failed service gets 409, even if it failed first, and the list of the others still says that it's complete. One faulty agent can also open all 10,000 incidents in seconds, and then nobody can open another until some are deleted, one at a time. The alternatives are to mark such a list as incomplete, and to limit each key.
@@ -20,6 +17,9 @@
 ## Other rules
 - A server is for one organization. It has one call graph, and every incident is judged against the graph as it is now.
 - Only a service with an anomaly is a candidate. A path may pass through any service, whether and whenever that one failed.
+- A service is named even if others failed before it, and so is the last to fail, which has nothing to explain. Origins are listed earliest first, and each says how many failures came before it.
+- A path visits no service twice.
+- A candidate that the search can't settle is listed as undecided, and the list says that it's incomplete. It's never named or ruled out on a guess.
 - Both delay bounds are included. Services that fail in the same millisecond don't have to explain each other.
 - A list first tries one path to each service, which takes no steps, and searches for the failures that those miss. A search's step is a look at one edge. In a list, each candidate has 50,000 steps of its own. If they don't settle it, as many again are split among its later failures, in case one rules it out. In an explanation, each later failure has 50,000. An answer also has 50 million spare steps, and one search may add a 32nd of those that are left. A list and an explanation each have their own budget, so one may settle what the other leaves undecided.
 - An open page warns if its stream breaks, doesn't start within 10 seconds or is silent for 45, or if a reload fails, and keeps trying. A hidden tab stops listening, and catches up when it's shown.
