@@ -1,5 +1,9 @@
-import server/scenarios { anonymous }
-import ./scenes { edge_json, logged_in, new_person, post_edges, post_person, with_server }
+import json
+import tasks
+import server/scenarios { TestClient, anonymous, start }
+import ./scenes {
+  edge_json, logged_in, new_person, person_path, post_edges, post_login, post_person, with_server,
+}
 
 with scenarios
 
@@ -30,5 +34,41 @@ test "a person can replace the password that the admin chose" {
     expect ann.post("/password", change).status() == 204
     expect anonymous().post("/login", `{"name":"ann","password":"ann password"}`).status() == 401
     expect anonymous().post("/login", `{"name":"ann","password":"only ann knows"}`).status() == 200
+  })
+}
+
+// Returns each person as "name: role", in the order that they were added.
+fn listed(admin: TestClient) -> List<Text> {
+  json.decode<People>(admin.get("/people").body).people.map(it => "{it.name}: {it.role.name}")
+}
+
+test "an admin removes the one from the settings, and a restart doesn't bring them back" {
+  with_server(() => {
+    (root, ann, eve) =
+      (logged_in("root"), new_person("ann", "admin"), new_person("eve", "engineer"))
+    expect eve.delete(person_path("ann")).status() == 403
+    expect ann.delete(person_path("ann")).status() == 403
+    expect ann.delete(person_path("root")).status() == 204
+    expect root.get("/people").status() == 401 and post_login("root").status() == 401
+
+    start([])
+    expect post_login("root").status() == 401
+    expect listed(ann) == ["ann: admin", "eve: engineer"]
+  })
+}
+
+test "of two admins who remove each other one is left, whom a new admin can remove" {
+  with_server(() => {
+    (names, admins) = (["root", "ann"], [logged_in("root"), new_person("ann", "admin")])
+    paths = names.map(name => person_path(name))
+    replies = simulate(only: [], () => tasks.map_index(2, i => admins[i].delete(paths[1 - i])))
+    expect replies.map(it => it.status()).sorted() == [204, 401]
+    left = if replies[0].status() == 204 { 0 } else { 1 }
+    expect listed(admins[left]) == ["{names[left]}: admin"]
+
+    start(["ADMIN_NAME=boss", "ADMIN_PASSWORD=boss password"])
+    boss = logged_in("boss")
+    expect boss.delete(paths[left]).status() == 204
+    expect listed(boss) == ["boss: admin"]
   })
 }

@@ -7,10 +7,15 @@ pub fn with_server(scene: fn()) {
   scenarios.run(main.main, settings: ["ADMIN_NAME=root", "ADMIN_PASSWORD=root password"], scene)
 }
 
-pub fn logged_in(name: Str) -> TestClient {
+pub fn post_login(name: Str) -> Reply {
   login = json.object().put("name", name).put("password", "{name} password").finish()
-  as_user(name).with_login(anonymous().post("/login", login))
+  anonymous().post("/login", login)
 }
+
+pub fn logged_in(name: Str) -> TestClient { as_user(name).with_login(post_login(name)) }
+
+// Returns the path by which an admin removes this person.
+pub fn person_path(name: Str) -> Text { "/people/{post_login(name).text_at("id")}" }
 
 pub fn edge_json(from: Str, to: Str, least_ms: Int, greatest_ms: Int) -> Text {
   ends = json.object().put("from", from).put("to", to)
