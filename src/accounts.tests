@@ -72,3 +72,47 @@ test "of two admins who remove each other one is left, whom a new admin can remo
     expect listed(boss) == ["boss: admin"]
   })
 }
+
+type Who = Int where 0 <= it <= 3
+type Removals = List<(Who, Who)> where it.size <= 4
+type Rounds = List<Removals> where it.size <= 3
+
+// A round's removals are sent at the same moment. Each is a remover and a target.
+test "any admin removes anyone else, the removed are shut out, and an admin is always left" (
+  roles: [Role; 2],
+  rounds: Rounds,
+) {
+  set_time_limit(5m)
+  with_server(() => {
+    names = ["root", "ann", "bo", "cy"]
+    role_of = [Role.admin, Role.admin, roles[0], roles[1]]
+    for who in 1..4 { _ = new_person(names[who], role_of[who].name) }
+    (sessions, paths) = (names.map(it => logged_in(it)), names.map(it => person_path(it)))
+    var is_gone = [false; 4]
+    for removals in rounds {
+      replies = tasks.map(removals, ((by, target)) => sessions[by].delete(paths[target]))
+      was_gone = copy is_gone
+      for i, (by, target) in removals {
+        if replies[i].status() != 204 { continue }
+        expect role_of[by] is :admin and by != target and not was_gone[by] and not is_gone[target]
+        is_gone[target] = true
+      }
+
+      for i, (by, target) in removals {
+        match replies[i].status() {
+          204 => {}
+          401 => expect is_gone[by]
+          403 => expect role_of[by] is not :admin or by == target
+          else => expect replies[i].status() == 404 and is_gone[target]
+        }
+      }
+
+      expect [0, 1, 2, 3].any(who => role_of[who] is :admin and not is_gone[who])
+      for who in 0..4 {
+        status = if is_gone[who] { 401 } else { 200 }
+        expect sessions[who].get("/incidents").status() == status
+        expect post_login(names[who]).status() == status
+      }
+    }
+  })
+}
