@@ -1,7 +1,6 @@
 # Notes
 
 ## Open questions about the spec
-4. **How is an admin removed?** They can't be, even by restarting with a new `ADMIN_NAME`, so one who leaves keeps full access. Either admins could remove each other, so that one stolen session could remove the rest, or the admin from the settings could outrank the others.
 5. **Should a person's keys end when they're removed?** They keep working, so that agents don't fall silent. But a leaver who kept one can still report false times, until an engineer revokes it. `GET /agents` shows each key's `creator`.
 6. **What should happen at the quotas, which the spec doesn't have?** An incident's 1,001st failed service gets 409, even if it failed first, and the list of the others still says that it's complete. One faulty agent can also open all 10,000 incidents in seconds, and then nobody can open another until some are deleted, one at a time. The alternatives are to mark such a list as incomplete, and to limit each key.
 
@@ -13,6 +12,7 @@
 5. A report that was acknowledged isn't lost, and no other report can move a service's first anomaly later.
 6. Nobody is given an origin list that's older than the data was when they asked, and open pages hear of each change or say that they may be out of date.
 7. Only engineers change the call graph, and only agents with a live key report anomalies.
+8. A removed person can do nothing more with their session or password, and there's always at least one admin.
 
 ## Other rules
 - A server is for one organization. It has one call graph, and every incident is judged against the graph as it is now.
@@ -29,4 +29,5 @@
 - An anomaly's time can be anywhere from 1970 to the end of 9999. It isn't compared with the server's clock.
 - A write that would pass a quota gets 409.
 - An agent's key works until it's revoked, even if its maker has left. Revoking it keeps its reports.
-- An admin chooses a person's first password, and can't remove an admin. To change a role or replace a forgotten password, remove the person and add them again.
+- An admin chooses a person's first password. To change a role or replace a forgotten password, remove the person and add them again.
+- If two admins remove each other at the same moment, one succeeds, and the other gets 401.

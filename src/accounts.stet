@@ -1,4 +1,5 @@
 // People's accounts. Nobody signs up: the first admin comes from settings, and adds the others.
+import error
 import json { Json }
 import server/account
 import server/http { Anyone, Created, NoLimit, Request, Response, SignedIn, Staff }
@@ -60,9 +61,15 @@ fn add(admin: Staff<Text>, request: Request, new: NewPerson) -> Response {
   })
 }
 
+// An admin is always left, since the store checks inside the change that the caller still is one,
+// and they can't remove themselves. `members.as_staff` wouldn't let them remove another admin.
 fn remove(admin: Staff<Text>, request: Request, id: Str) -> Response {
   database.write(request, admin, (_, tx) => {
-    members.remove_account(edit tx, id, members.as_staff(admin), database)
+    if id == tx.user_id {
+      fail error.forbidden("You can't remove yourself.", code: "outranked")
+    }
+
+    members.remove_account(edit tx, id, members.allowed_by_app(), database)
     http.empty(204)
   })
 }
