@@ -2,7 +2,8 @@ import json
 import tasks
 import server/scenarios { TestClient, anonymous, start }
 import ./scenes {
-  edge_json, logged_in, new_person, person_path, post_edges, post_login, post_person, with_server,
+  Outage, edge_json, logged_in, new_outage, new_person, person_path, post_anomaly, post_edges,
+  post_login, post_person, with_server,
 }
 
 with scenarios
@@ -24,6 +25,18 @@ test "someone who is removed loses their session" {
     expect root.delete("/people/{people.text_at("people.0.id")}").status() == 403
     expect root.delete("/people/{people.text_at("people.1.id")}").status() == 204
     expect post_edges(eve, []).status() == 401
+  })
+}
+
+test "someone who is removed hears of no more changes" {
+  with_server(() => {
+    Outage { root, probe, incident } = new_outage()
+    live = new_person("ann", "admin").stream("{incident}/events")
+    expect live.next(1s).header("event") == "changed"
+
+    expect root.delete(person_path("ann")).status() == 204
+    _ = post_anomaly(probe, incident, "mail", 1010)
+    expect live.next(2s).is_closed()
   })
 }
 
