@@ -31,3 +31,4 @@
 - An agent's key works until it's revoked, even if its maker has left. Revoking it keeps its reports.
 - An admin chooses a person's first password. To change a role or replace a forgotten password, remove the person and add them again.
 - If two admins remove each other at the same moment, one succeeds, and the other gets 401.
+- Removing a person ends their open event streams at once. A read that they had already begun is still answered.

@@ -213,6 +213,9 @@ pub proof fn shared_answers_read_back(list: Revised<OriginList>, why: Revised<Ex
 fn watch(caller: SignedIn<Text>, edit out: http.Stream, id: Str, request: Request) {
   options = updates.Options { heartbeat: 15s }  // live.js gives up on a stream that misses three.
   updates.notify_on_change(request, caller.id, edit out, options, () => {
-    some(error.found(database.state().revision_of(id)))
+    revision = error.found(database.state().revision_of(id))
+
+    // The server would take up to 30 seconds to notice that the caller has been removed.
+    if database.members().get(caller.id) is none { none } else { some(revision) }
   })
 }
