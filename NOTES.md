@@ -1,7 +1,6 @@
 # Notes
 
 ## Open questions about the spec
-5. **Should a person's keys end when they're removed?** They keep working, so that agents don't fall silent. But a leaver who kept one can still report false times, until an engineer revokes it. `GET /agents` shows each key's `creator`.
 6. **What should happen at the quotas, which the spec doesn't have?** An incident's 1,001st failed service gets 409, even if it failed first, and the list of the others still says that it's complete. One faulty agent can also open all 10,000 incidents in seconds, and then nobody can open another until some are deleted, one at a time. The alternatives are to mark such a list as incomplete, and to limit each key.
 
 ## What must always hold
@@ -28,7 +27,7 @@
 - There's one edge for each ordered pair of services. A batch with a bad edge, a repeated one or one from a service to itself gets 400, and none of it is saved.
 - An anomaly's time can be anywhere from 1970 to the end of 9999. It isn't compared with the server's clock.
 - A write that would pass a quota gets 409.
-- An agent's key works until it's revoked, even if its maker has left. Revoking it keeps its reports.
+- An agent's key works until it's revoked, even if its maker has been removed, so that agents don't fall silent. Revoking it keeps its reports.
 - An admin chooses a person's first password. To change a role or replace a forgotten password, remove the person and add them again.
 - If two admins remove each other at the same moment, one succeeds, and the other gets 401.
 - Removing a person ends their open event streams at once. A read that they had already begun is still answered.

@@ -28,8 +28,11 @@ It listens on http://127.0.0.1:8080 and keeps its data in data/, unless you set 
 
 To watch the incident, open http://127.0.0.1:8080 in a browser and log in.
 
+### When someone is removed
+The keys that they made keep working, and they may have kept a copy. So replace each live key that has `creator_removed` true in `GET /agents`: make a new one, give it to the agent, and revoke the old one.
+
 ### If an admin's account is stolen
-Another admin can remove it, which ends its sessions and its password at once. If the thief has removed the others, restart with an `ADMIN_NAME` that nobody has ever had, and a new `ADMIN_PASSWORD`. Log in as that admin, and remove the stolen account and anyone whom it added. The thief can remove you too until then, so do it while they can't reach the server. A restart never brings back an admin who was removed.
+Another admin can remove it, which ends its sessions and its password at once. If the thief has removed the others, restart with an `ADMIN_NAME` that nobody has ever had, and a new `ADMIN_PASSWORD`. Log in as that admin, and remove the stolen account and anyone whom it added. The thief can remove you too until then, so do it while they can't reach the server. Then replace their keys, as above. A restart never brings back an admin who was removed.
 
 ## Routes
 **An edge points the way that a failure spreads,** which is usually from the service that's called to its caller. Times are Unix milliseconds.
@@ -40,7 +43,7 @@ People send the cookie from `/login`, and agents send their key as a bearer toke
 |-|-|-|
 | `POST /login`, `/logout`, `/password` | People | Logging in takes `name` and `password`. Changing a password takes `password` and `new_password` |
 | `GET`, `POST /people`, `DELETE /people/:id` | Admins | A new person has a `name`, a `password` and a `role`: `responder`, `engineer` or `admin`. An admin can remove anyone else, even the admin from the settings, and gets 403 for themselves |
-| `GET`, `POST /agents`, `DELETE /agents/:id` | Engineers | Lists, makes and revokes keys. A new one takes a `label`, and your `password` if you logged in over ten minutes ago. It's shown once |
+| `GET`, `POST /agents`, `DELETE /agents/:id` | Engineers | Lists, makes and revokes keys. A new one takes a `label`, and your `password` if you logged in over ten minutes ago. It's shown once. Each listed key has its `creator`'s id, and `creator_removed` |
 | `GET /edges?cursor=&limit=` | Responders | A page of edges. Its `next` is the following page's cursor |
 | `POST /edges`, `DELETE /edges?from=&to=` | Engineers | Adds or replaces up to 5,000 `edges` in a body of up to 4 MiB, or removes one |
 | `GET /incidents?cursor=`, `POST /incidents` | Responders, agents | Lists incidents, newest first, or opens one with a `title` |
@@ -79,5 +82,5 @@ The quotas are 50,000 edges, 1,000 failed services in an incident, 10,000 incide
 - That requests which wait at the same time share the work, even while reports arrive.
 - That the server's replies follow the model through edits and crashes, the events, and the wording of the pages' HTML.
 - That a removed person is shut out, and that an admin is left even if several remove each other at once.
-- Roles and revoked keys, and that reports survive races, crashes and disk faults.
+- Roles, revoked keys and `creator_removed`, and that reports survive races, crashes and disk faults.
 - The script that keeps an open page up to date, src/live.js, and its warning. test/live.py runs it on a fake page, through every order of up to five changes, replies, failures, silences, waits and switches of tab. That needs Python and libduktape, and is skipped without the library. No test uses a real browser.

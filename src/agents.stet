@@ -1,4 +1,5 @@
 // The routes with which engineers give each monitoring agent its own key.
+import format { Flat }
 import json { Json }
 import server/account
 import server/api_keys { Key }
@@ -18,10 +19,18 @@ pub fn add_routes(edit router: http.Router<Text>) {
   router.with(members.slow, group => group.write("POST /agents", add))
 }
 
-data Agents is Json { agents: List<Key> }
+data Agent is Json { key: Flat<Key>, creator_removed: Bool }
+data Agents is Json { agents: List<Agent> }
 
 fn list(_: Engineer) -> Agents {
-  Agents { agents: api_keys.list(database.members(), :team(team)) }
+  people = database.members()
+  agents = api_keys.list(people, :team(team)).map(key => {
+    // This is an id, which a new person never inherits with a name.
+    creator = key.creator else panic("a team's key has a creator")
+    Agent { key: Flat(key), creator_removed: people.get(creator) is none }
+  })
+
+  Agents { agents }
 }
 
 // Ten minutes after logging in, an engineer has to send their password to do this.
