@@ -1,6 +1,8 @@
 import tasks
-import server/scenarios { stored_rows }
-import ./scenes { logged_in, new_agent, new_incident, post_anomaly, with_server }
+import server/scenarios { TestClient, kill, start, stored_rows }
+import ./scenes {
+  Outage, edge_json, logged_in, new_agent, new_incident, post_anomaly, post_edges, with_server,
+}
 
 with scenarios
 
@@ -58,5 +60,87 @@ test "whatever fails while agents race, the earliest acknowledged time isn't los
     for i, reply in replies {
       if reply.end is :status(200) { expect 10 <= kept.int_at("anomalies.0.at_ms") <= 10 + i }
     }
+  })
+}
+
+const db_failed_ms = 1_800_000_000_000
+
+// db explains each of `size` services, which have been reported. db itself hasn't.
+fn new_wide_outage(size: Int) -> Outage {
+  (root, probe) = (logged_in("root"), new_agent("probe"))
+  incident = new_incident(root)
+  _ = post_edges(root, List.filled_by(size, i => edge_json("db", "s{i}", 10, 20)))
+  for i in 0..size {
+    expect post_anomaly(probe, incident, "s{i}", db_failed_ms + 15).status() == 200
+  }
+
+  Outage { root, probe, incident }
+}
+
+// The incident has nothing undecided, so its list is complete unless a report was refused.
+fn expect_mark(client: TestClient, incident: Str, is_marked: Bool) {
+  list = client.get("{incident}/origins")
+  expect list.json_at("is_complete") == "{not is_marked}" and list.int_at("undecided.size") == 0
+  expect list.json_at("reports_refused") == "{is_marked}"
+}
+
+fn expect_warning(client: TestClient, incident: Str, is_marked: Bool) {
+  for page in ["", "/explanation?service=s0", "/path?from=s0&to=s1"] {
+    shown = client.get("/pages{incident}{page}")
+    expect shown.status() == 200 and not shown.contains("too many paths")
+    expect shown.contains("Some failures were turned away") == is_marked
+    expect shown.contains("The true origin may be among them") == is_marked
+  }
+}
+
+test "once a full incident turns a report away, its list and its pages say so for good" {
+  set_time_limit(5m)
+  with_server(() => {
+    Outage { root, probe, incident } = new_wide_outage(1_000)
+    (other, revoked) = (new_incident(root), new_agent("revoked"))
+    _ = root.delete("/agents/{root.get("/agents").text_at("agents.1.id")}")
+
+    // None of these is refused for want of room.
+    again = post_anomaly(probe, incident, "s5", db_failed_ms + 16)
+    expect again.status() == 200 and again.int_at("at_ms") == db_failed_ms + 15
+    expect probe.post("{incident}/anomalies", `{"service":"db"}`).status() == 400
+    expect post_anomaly(revoked, incident, "db", db_failed_ms).status() == 401
+    victims = root.get("{incident}/origins")
+    expect victims.int_at("origins.size") == 1_000
+
+    live = root.stream("{incident}/events")
+    expect live.read_for(1s).size == 1
+    expect post_anomaly(probe, incident, "db", db_failed_ms).status() == 409
+    expect_mark(root, incident, true)
+    expect victims.json_at("is_complete") == "true"
+      and victims.json_at("reports_refused") == "false"
+    expect live.next(1s).header("event") == "changed"
+    marked = root.get("{incident}/origins")
+    expect marked.json_at("origins") == victims.json_at("origins")
+    expect_mark(root, other, false)
+
+    // A second refusal changes nothing.
+    expect post_anomaly(probe, incident, "dns", db_failed_ms).status() == 409
+    expect live.read_for(3s).is_empty()
+
+    kill()
+    start([])
+    expect root.get("{incident}/origins").body == marked.body
+    expect root.delete("{incident}/anomalies?service=s999").status() == 204
+    expect post_anomaly(probe, incident, "db", db_failed_ms).status() == 200
+    list = root.get("{incident}/origins")
+    expect list.int_at("origins.size") == 1_000 and list.text_at("origins.0.service") == "db"
+    expect_mark(root, incident, true)
+  })
+}
+
+test "each of an incident's pages warns once a report has been turned away" {
+  set_time_limit(5m)
+  with_server(() => {
+    Outage { root, probe, incident } = new_wide_outage(1_000)
+    expect post_anomaly(probe, incident, "s0", db_failed_ms + 14).status() == 200
+    expect_warning(root, incident, false)
+    expect post_anomaly(probe, incident, "db", db_failed_ms).status() == 409
+    expect_warning(root, incident, true)
   })
 }
