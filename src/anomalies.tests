@@ -1,5 +1,5 @@
 import tasks
-import server/scenarios { TestClient, kill, start, stored_rows }
+import server/scenarios { TestClient, kill, power_loss, start, stored_rows }
 import ./scenes {
   Outage, edge_json, logged_in, new_agent, new_incident, post_anomaly, post_edges, with_server,
 }
@@ -142,5 +142,27 @@ test "each of an incident's pages warns once a report has been turned away" {
     expect_warning(root, incident, false)
     expect post_anomaly(probe, incident, "db", db_failed_ms).status() == 409
     expect_warning(root, incident, true)
+  })
+}
+
+// There's room for one of the three. Each agent asks for the list as soon as it has its reply.
+test "whatever fails, once an agent is told that an incident is full, its list isn't complete" {
+  set_time_limit(10m)
+  with_server(() => {
+    Outage { root, probe, incident } = new_wide_outage(999)
+    expect root.get("{incident}/origins").json_at("is_complete") == "true"
+    replies = simulate(() => tasks.map_index(3, i => {
+      reply = post_anomaly(probe, incident, "new-{i}", db_failed_ms + 15)
+      if reply.end is :status(409) {
+        list = root.get("{incident}/origins")
+        if list.end is :status(200) { expect list.json_at("is_complete") == "false" }
+      }
+
+      reply
+    }))
+
+    power_loss()
+    start([])
+    if replies.any(it => it.end is :status(409)) { expect_mark(root, incident, true) }
   })
 }
