@@ -1,7 +1,7 @@
 # Notes
 
 ## Open questions about the spec
-6. **What should happen at the quotas, which the spec doesn't have?** An incident's 1,001st failed service gets 409, even if it failed first, and the list of the others still says that it's complete. One faulty agent can also open all 10,000 incidents in seconds, and then nobody can open another until some are deleted, one at a time. The alternatives are to mark such a list as incomplete, and to limit each key.
+6. **What should happen at the quota of incidents, which the spec doesn't have?** One faulty agent can open all 10,000 incidents in seconds, and then nobody can open another until some are deleted, one at a time. The alternative is to limit each key.
 
 ## What must always hold
 1. A service is named as an origin only if each later failure has a path from it, whose summed least and greatest delays enclose that failure's delay.
@@ -12,6 +12,7 @@
 6. Nobody is given an origin list that's older than the data was when they asked, and open pages hear of each change or say that they may be out of date.
 7. Only engineers change the call graph, and only agents with a live key report anomalies.
 8. A removed person can do nothing more with their session or password, and there's always at least one admin.
+9. Once an agent has been told that an incident is full, nobody who asks afterwards is told that its list is complete.
 
 ## Other rules
 - A server is for one organization. It has one call graph, and every incident is judged against the graph as it is now.
@@ -27,6 +28,7 @@
 - There's one edge for each ordered pair of services. A batch with a bad edge, a repeated one or one from a service to itself gets 400, and none of it is saved.
 - An anomaly's time can be anywhere from 1970 to the end of 9999. It isn't compared with the server's clock.
 - A write that would pass a quota gets 409.
+- Only a report of a new service to a full incident sets `reports_refused`. The mark is saved before the 409 is sent, and if it can't be, the agent gets that error instead. Open pages hear of the first refusal, and not of later ones. An incident that was stored before there were marks starts without one.
 - An agent's key works until it's revoked, even if its maker has been removed, so that agents don't fall silent. Revoking it keeps its reports.
 - An admin chooses a person's first password. To change a role or replace a forgotten password, remove the person and add them again.
 - If two admins remove each other at the same moment, one succeeds, and the other gets 401.

@@ -51,23 +51,26 @@ People send the cookie from `/login`, and agents send their key as a bearer toke
 | `POST /incidents/:id/anomalies` | Agents | Reports a `service` and its `at_ms`. The earliest report is kept and returned |
 | `GET /incidents/:id/anomalies` | Responders | Each first anomaly, and the id of the key that reported it |
 | `DELETE /incidents/:id/anomalies?service=` | Engineers | Removes a wrong report |
-| `GET /incidents/:id/origins` | Responders | The failed services, as `origins`, `ruled_out` and `undecided`, and whether the list `is_complete` |
+| `GET /incidents/:id/origins` | Responders | The failed services, as `origins`, `ruled_out` and `undecided`, with `reports_refused` (below). The list `is_complete` if that's false and nothing is undecided |
 | `GET /incidents/:id/explanation?service=` | Responders | Each later failure's `outcome` for that candidate: `explained`, `no_path`, `too_soon`, `too_late`, `no_path_fits` or `undecided` |
 | `GET /incidents/:id/path?from=&to=` | Responders | The edges of the path that explains one failure |
-| `GET /incidents/:id/events` | Responders | A server-sent `changed` event at once, and whenever the incident's anomalies or the graph change |
+| `GET /incidents/:id/events` | Responders | A server-sent `changed` event at once, and whenever the incident's anomalies, its `reports_refused` or the graph change |
 
 The quotas are 50,000 edges, 1,000 failed services in an incident, 10,000 incidents and 10,000 keys. A service's name has up to 200 bytes, and an edge's delay is up to 30 days. At those sizes a new list took 1 to 15 seconds, and a repeat a few milliseconds. If the data changed while a list was being worked out, a request waits for that one and then the next, however many others are waiting. With 2,000 edges and 100 failures, it usually takes under 50 ms.
 
+A full incident answers 409 to a report of another service, and doesn't store it. From then on its list has `reports_refused` true, and its pages warn that the true origin may be among the failures that were turned away. That stays even if room is made, since nobody can know that everything was sent again.
+
 ## How it's checked
 **Proved, for every graph and incident that gets an answer**
-- Each failed service is listed as an origin, as ruled out or as undecided. One that's named qualifies, and one that's ruled out doesn't. So every service that qualifies is named, or else it's listed as undecided and the list says that it's incomplete.
+- Each service whose failure is stored is listed as an origin, as ruled out or as undecided. One that's named qualifies, and one that's ruled out doesn't. So every service that qualifies is named, or else it's listed as undecided and the list says that it's incomplete.
+- A list says that it's complete just when nothing is undecided and its incident has no mark of a refused report. No change removes a mark from an incident. Setting the mark is only tested.
 - A service is named if each later failure has a path from it, and every such path allows the delay. So in a graph with at most one path between any two services, each that qualifies is named.
 - A service is undecided only if it's hard, whatever the other candidates are like. That means that there are more walks back from its later failures, along edges that it can reach, than it has steps of its own (50,000). Each later failure that it doesn't explain also has more than an equal part of that number. A finding or a path is undecided only if its one failure has more than the whole number. This is a weak promise, since a few dozen services with several paths between them already count as hard.
 - An explanation has each later failure, with its true delay, and its standing follows from those findings. If one is `explained`, a path has the sums that are shown. If it's `no_path`, there's none. No path is quicker than a `too_soon` bound or slower than a `too_late` bound, and the delay misses that bound. If it's `no_path_fits`, no path allows the delay. The same goes for the reason beside a service that's ruled out.
 - A path that's shown is made of the graph's edges, leads from the origin to the failure, and visits no service twice. Its sums are the ones shown, and they enclose the delay. No path is accepted for a failure that came before the origin's.
 - No sum overflows in the path check, the arrival windows, the search or the answers. A path's sums and a window's ends are below 2^53.
 - A list, an explanation or a path is worked out from one reading of the stored data. It uses every stored edge and no others, and the incident's stored reports. A list or an explanation is cached under its incident, that data's revision and any candidate's name, and reads back the same from the cache's JSON. The one that a request gets is from the revision that was stored when it began, or a newer one.
-- Every change to an edge or an anomaly raises a revision number, unless it removes the whole incident, and no revision falls.
+- Every change to an edge, an anomaly or an incident's mark raises a revision number, unless it removes the whole incident, and no revision falls.
 - A report leaves the earlier of its own time and the stored one, and no change moves a stored time later.
 
 **Checked on every call,** since the proofs above rest on it: each path that the search finds, and the graph library's dominators, components, reached nodes and shortest paths. If one were wrong in a way that could make an answer false, the request would fail with 500.
@@ -81,6 +84,7 @@ The quotas are 50,000 edges, 1,000 failed services in an incident, 10,000 incide
 - That candidates which count as hard are mostly settled anyway, that lists are earliest first, that a `too_soon` bound is exactly the quickest path's, and that the reason is `no_path` whenever there's none.
 - That requests which wait at the same time share the work, even while reports arrive.
 - That the server's replies follow the model through edits and crashes, the events, and the wording of the pages' HTML.
+- That a report which is refused for want of room marks its incident before the agent is told, through races, crashes and disk faults, and that other refusals don't.
 - That a removed person is shut out, and that an admin is left even if several remove each other at once.
 - Roles, revoked keys and `creator_removed`, and that reports survive races, crashes and disk faults.
 - The script that keeps an open page up to date, src/live.js, and its warning. test/live.py runs it on a fake page, through every order of up to five changes, replies, failures, silences, waits and switches of tab. That needs Python and libduktape, and is skipped without the library. No test uses a real browser.

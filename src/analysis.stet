@@ -42,6 +42,12 @@ spec fn are_stored(edges: [Edge], anomalies: [Anomaly], id: Str) -> Bool {
   }
 }
 
+spec fn is_stored_mark(reports_refused: Bool, id: Str) -> Bool {
+  any Database<State>.state returned state {
+    state.incidents.row(id)?.reports_refused == reports_refused
+  }
+}
+
 spec fn is_reported(anomaly: Anomaly, id: Str, service: Str) -> Bool {
   anomaly.service == service
     and any Database<State>.state returned state { state.has_anomaly(id, anomaly) }
@@ -84,8 +90,8 @@ fn latest_list(request: Request, id: Str) -> Revised<OriginList> {
     is_current(question, id)
   }
 
-  claim before answers.origin_list(edges, anomalies, effort) {
-    are_stored(edges, anomalies, id) and effort == Effort {}
+  claim before answers.origin_list(edges, anomalies, reports_refused, effort) {
+    are_stored(edges, anomalies, id) and is_stored_mark(reports_refused, id) and effort == Effort {}
   }
 
   claim if succeeds {
@@ -102,7 +108,8 @@ fn latest_list(request: Request, id: Str) -> Revised<OriginList> {
     }
 
     (edges, anomalies) = (state.all_edges(), state.anomalies_of(id))
-    list = request.compute(() => answers.origin_list(edges, anomalies, Effort {}))
+    reports_refused = error.found(state.incidents.get(id)).reports_refused
+    list = request.compute(() => answers.origin_list(edges, anomalies, reports_refused, Effort {}))
     logging.info("worked out origins", [
       ("incident", "{id}"),
       ("undecided", "{list.undecided.size}"),

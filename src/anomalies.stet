@@ -35,9 +35,25 @@ data NewAnomaly is Json { service: Service, at_ms: UnixMs }
 fn report(caller: SignedIn<Text>, request: Request, id: Str, new: NewAnomaly) -> Response {
   database.write(request, caller, (state, tx) => {
     agent = access.agent_of(tx) else panic("this route only accepts keys")
+    if not state.has_room_for(id, new.service) { fail incident_full() }
     kept = error.found(state.report(id, Anomaly { service: new.service, at_ms: new.at_ms }, agent))
     http.json_of(200, first_anomaly(new.service, kept))
-  })
+  }) catch refusal {
+    // A write that's refused saves nothing, so the mark takes a change of its own. If that fails,
+    // the agent gets its error, and isn't told that the incident is full.
+    if refusal.status == 409 and refusal.cause is :full {
+      database.change(caller, (state, tx) => {
+        tx.allow_when_full()
+        state.note_refusal(id)
+      })
+    }
+
+    fail refusal
+  }
+}
+
+fn incident_full() -> error.Error {
+  error.new_with_cause(409, "An incident can have at most 1,000 failed services.", :full)
 }
 
 data Named is http.Query { service: Service }

@@ -120,7 +120,8 @@ test "once a full incident turns a report away, its list and its pages say so fo
     expect_mark(root, other, false)
 
     // A second refusal changes nothing.
-    expect post_anomaly(probe, incident, "dns", db_failed_ms).status() == 409
+    expect post_anomaly(probe, incident, "dns", db_failed_ms).body
+      == `{"error":"conflict","message":"An incident can have at most 1,000 failed services."}`
     expect live.read_for(3s).is_empty()
 
     kill()

@@ -58,9 +58,11 @@ spec fn Candidate.is_among(self, anomalies: [Anomaly]) -> Bool {
     and @later_failures == anomalies.count(it => it.at_ms > @at_ms)
 }
 
-// Each failed service is in one of these lists, which are earliest first.
+// Each stored failure is in one of these lists, which are earliest first. If `reports_refused`,
+// others weren't stored, because the incident was full.
 pub data OriginList is Json {
   is_complete: Bool,
+  reports_refused: Bool,
   origins: List<Candidate>,
   undecided: List<Candidate>,
   ruled_out: List<Candidate>,
@@ -75,7 +77,7 @@ pub spec fn OriginList.is_true(self, edges: [Edge], anomalies: [Anomaly]) -> Boo
       lists(@origins, failed) or lists(@undecided, failed) or lists(@ruled_out, failed)
     })
     and @origins.size + @undecided.size + @ruled_out.size == anomalies.size
-    and @is_complete == @undecided.is_empty()
+    and @is_complete == (@undecided.is_empty() and not @reports_refused)
 }
 
 spec fn are_named_rightly(named: [Candidate], edges: [Edge], anomalies: [Anomaly]) -> Bool {
@@ -98,9 +100,15 @@ spec fn lists(candidates: [Candidate], failed: Anomaly) -> Bool {
   any it in candidates { it.anomaly() == failed }
 }
 
-pub fn origin_list(take edges: List<Edge>, anomalies: [Anomaly], effort: Effort) -> OriginList {
+pub fn origin_list(
+  take edges: List<Edge>,
+  anomalies: [Anomaly],
+  reports_refused: Bool,
+  effort: Effort,
+) -> OriginList {
   require edges.size <= max_edges
   claim result.is_true(old edges, anomalies)
+  claim result.reports_refused == reports_refused
 
   // Every service that qualifies is named, unless the list says that it's incomplete.
   claim every failed in anomalies {
@@ -143,7 +151,8 @@ pub fn origin_list(take edges: List<Edge>, anomalies: [Anomaly], effort: Effort)
     }
   }
 
-  OriginList { is_complete: undecided.is_empty(), origins: named, undecided, ruled_out }
+  is_complete = undecided.is_empty() and not reports_refused
+  OriginList { is_complete, reports_refused, origins: named, undecided, ruled_out }
 }
 
 pub type Standing = origin | ruled_out | undecided

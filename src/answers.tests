@@ -6,7 +6,7 @@ test "a list with an undecided candidate isn't complete" {
   edges = [edge("db", "api", 1, 2), edge("db", "queue", 2, 2), edge("queue", "api", 2, 2)]
   anomalies = [Anomaly { service: "db", at_ms: 0 }, Anomaly { service: "api", at_ms: 4 }]
   no_effort = Effort { own_steps: 0, spare_steps: 0 }
-  list = origin_list(edges, anomalies, no_effort)
+  list = origin_list(edges, anomalies, reports_refused: false, no_effort)
   expect not list.is_complete and list.ruled_out.is_empty()
   expect list.undecided.map(it => it.service) == ["db"]
   expect list.origins.map(it => it.service) == ["api"]
@@ -19,7 +19,8 @@ test "the list, each explanation and each path agree with the model" (seed: u64)
   var rng = random.new(seed)
   edges = random_edges(edit rng)
   anomalies = random_anomalies(edit rng, edges)
-  expect origin_list(edges, anomalies, Effort {}).origins.map(it => it.anomaly())
+  expect origin_list(edges, anomalies, reports_refused: false, Effort {}).origins
+      .map(it => it.anomaly())
     == anomalies.filter(it => is_origin(edges, anomalies, it))
 
   origin = rng.choice(anomalies) else panic("a has always failed")
@@ -42,6 +43,15 @@ test "the list, each explanation and each path agree with the model" (seed: u64)
   }
 }
 
+test "a refused report makes a list incomplete, and changes no verdict" (seed: u64) {
+  var rng = random.new(seed)
+  edges = random_edges(edit rng)
+  anomalies = random_anomalies(edit rng, edges)
+  unmarked = origin_list(edges, anomalies, reports_refused: false, Effort {})
+  expect origin_list(edges, anomalies, reports_refused: true, Effort {})
+    == OriginList { ..unmarked, is_complete: false, reports_refused: true }
+}
+
 fn failed(service: Str, at_ms: Int) -> Anomaly { Anomaly { service, at_ms } }
 
 // Each h leads into a knot that's too hard to search, and there are enough of them to use up the
@@ -57,7 +67,7 @@ test "an easy candidate is named, however many hard ones come before it" {
 
   anomalies.extend([failed("x", 25), failed("y", 27)])
   effort = Effort { own_steps: 1_000, spare_steps: 100_000 }
-  list = origin_list(edges, anomalies, effort)
+  list = origin_list(edges, anomalies, reports_refused: false, effort)
   expect list.origins.map(it => it.service) == ["x", "y"] and list.undecided.size == 200
   expect explanation(edges, anomalies, failed("x", 25), effort).standing is :origin
 }
@@ -85,6 +95,7 @@ test "services that share two hubs are all named" {
     }
   }
 
-  list = origin_list(edges, List.filled_by(500, i => failed("{i}", 100 * i)), Effort {})
+  anomalies = List.filled_by(500, i => failed("{i}", 100 * i))
+  list = origin_list(edges, anomalies, reports_refused: false, Effort {})
   expect list.undecided.size == 0 and list.origins.size == 500
 }

@@ -23,7 +23,7 @@ fn origins_page(caller: SignedIn<Text>, request: Request, id: Str) -> Response {
   list = analysis.origin_list(caller, request, id)
   first = candidates(id, list.origins.filter(it => it.earlier_failures == 0))
   later = candidates(id, list.origins.filter(it => it.earlier_failures > 0))
-  undecided: Html = if list.is_complete {
+  undecided: Html = if list.undecided.is_empty() {
     ""
   } else {
     """
@@ -123,13 +123,19 @@ fn reason(failure: LaterFailure) -> Text {
 
 // live.js reloads the content whenever the linked stream has an event.
 fn live_page(id: Str, heading: Str, content: Html) -> Response {
-  title = error.found(database.state().incidents.get(id)).title
+  incident = error.found(database.state().incidents.get(id))
+  refused: Html = if incident.reports_refused {
+    "<p class='warning'>Some failures were turned away, because this incident was full. The true origin may be among them.</p>"
+  } else {
+    ""
+  }
+
   layout.member_page(
-    title,
+    incident.title,
     """
       <link rel="alternate" type="text/event-stream" href="/incidents/{id}/events">
       <p><a href="/pages/incidents/{id}">All services</a></p>
-      <h2>{heading}</h2>{content}
+      {refused}<h2>{heading}</h2>{content}
       """,
     footer: "<p id='notice' class='warning' role='status' hidden></p><script src='/live.js'></script>",
   )

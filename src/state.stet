@@ -16,8 +16,14 @@ const max_anomalies = 1_000  // in one incident
 
 pub type Title = Text where 1 <= it.char_count() <= 200
 
-// `revision` goes up whenever the incident's reports change.
-pub data Incident { title: Title, opened_at: Moment, revision: Int = 0 }
+// `reports_refused` is set once a report has been turned away because the incident was full.
+// `revision` goes up then, and whenever the incident's reports change.
+pub data Incident {
+  title: Title,
+  opened_at: Moment,
+  revision: Int = 0,
+  reports_refused: Bool = false,
+}
 
 // A service's first anomaly in an incident, and the id of the key that reported it.
 pub data Report { at_ms: UnixMs, agent: Text }
@@ -178,6 +184,24 @@ pub fn State.report(edit self, incident: Str, anomaly: Anomaly, agent: Str) -> R
   report
 }
 
+pub fn State.has_room_for(self, incident: Str, service: Str) -> Bool {
+  @reports.has((incident, service)) or @reports.count_under(incident) < max_anomalies
+}
+
+// Records that a report was turned away for want of room. The incident may have been removed since.
+pub fn State.note_refusal(edit self, incident: Str) {
+  claim if (old @incidents).has(incident) { @incidents.row(incident)?.reports_refused == true }
+  claim @incidents.differs_only_at(old @incidents, incident)
+
+  if @incidents.get(incident) is some(stored) and not stored.reports_refused {
+    @incidents.put(incident, Incident {
+      ..stored,
+      reports_refused: true,
+      revision: stored.revision + 1,
+    })
+  }
+}
+
 // Returns false if the service has no report in this incident.
 pub fn State.remove_report(edit self, incident: Str, service: Str) -> Bool {
   if not @reports.has((incident, service)) { return false }
@@ -224,16 +248,24 @@ pub State is saved_state.Stored {
     kept_never_later = tx.keeps_rule("a first anomaly never moves later", never_later)
     proved require kept_never_later
 
+    // This has no `message`, since a route has to call `note_refusal` before it answers 409.
     tx.guard_rule(
       "an incident is within its quota",
       reports.all_changes(
         before.reports,
         ((id, _), _, _) => reports.count_under(id) <= max_anomalies,
       ),
-      message: "An incident can have at most 1,000 failed services.",
     )
 
-    // The cache of origin lists rests on these three.
+    marks_stay = incidents.all_changes(before.incidents, (_, was, now) => match (was, now) {
+      (some(earlier), some(later)) => later.reports_refused or not earlier.reports_refused
+      else => true
+    })
+
+    kept_marks = tx.keeps_rule("an incident never forgets that it refused a report", marks_stay)
+    proved require kept_marks
+
+    // The cache of origin lists rests on these four.
     is_graph_noted = if is_same_graph {
       after.graph_revision() >= before.graph_revision()
     } else {
@@ -251,6 +283,16 @@ pub State is saved_state.Stored {
     kept_reports_noted =
       tx.keeps_rule("a change to a report raises its incident's revision", are_reports_noted)
     proved require kept_reports_noted
+
+    are_marks_noted = incidents.all_changes(before.incidents, (_, was, now) => match (was, now) {
+      (some(earlier), some(later)) =>
+        later.reports_refused == earlier.reports_refused or later.revision > earlier.revision
+      else => true
+    })
+
+    kept_marks_noted =
+      tx.keeps_rule("the first refusal raises its incident's revision", are_marks_noted)
+    proved require kept_marks_noted
 
     never_falls = incidents.all_changes(before.incidents, (_, was, now) => match (was, now) {
       (some(earlier), some(later)) => later.revision >= earlier.revision

@@ -82,6 +82,22 @@ test "an incident can't go back to a revision that may be cached" {
   })
 }
 
+test "a refusal is marked under a new revision, and the mark stays" {
+  expect may_agent(state => state.note_refusal("i"))
+  expect may_agent(state => state.note_refusal("removed"))
+  expect not may_agent(state => {
+    _ = state.incidents.update("i", it => { it.reports_refused = true })
+  })
+
+  var before = State {}, tx = saved_state.fake_tx("ann", Moment.epoch(), Role.admin.rank)
+  before.open_incident("i", "Outage", Moment.epoch())
+  before.note_refusal("i")
+  var after = copy before
+  after.incidents.put("i", Incident { title: "Outage", opened_at: Moment.epoch(), revision: 2 })
+  saved_state.run_rules(before, after, edit tx)
+  expect tx.broken_rule is not none
+}
+
 test "repeating what's known keeps the revision" {
   var state = State {}
   state.open_incident("i", "Outage", Moment.epoch())
