@@ -7,16 +7,20 @@ fn report(edit state: State, service: Str, at_ms: Int) {
   _ = state.report("i", Anomaly { service, at_ms }, agent: "probe")
 }
 
+fn passes_rules(before: State, role: Role, caller: Str, make_edit: fn(edit State)) -> Bool {
+  var after = copy before, tx = saved_state.fake_tx(caller, Moment.epoch(), role.rank)
+  make_edit(edit after)
+  saved_state.run_rules(before, after, edit tx)
+  tx.broken_rule is none
+}
+
 // Returns whether the rules let this caller make the edit, to one edge, incident and report.
 fn is_allowed(role: Role, make_edit: fn(edit State), caller: Str = "ann") -> Bool {
   var before = State {}
   before.put_edge(edge_to("api"))
   before.open_incident("i", "Outage", Moment.epoch())
   report(edit before, "db", 100)
-  var after = copy before, tx = saved_state.fake_tx(caller, Moment.epoch(), role.rank)
-  make_edit(edit after)
-  saved_state.run_rules(before, after, edit tx)
-  tx.broken_rule is none
+  passes_rules(before, role, caller, make_edit)
 }
 
 fn may_agent(make_edit: fn(edit State)) -> Bool { is_allowed(:responder, make_edit, "key:probe") }
@@ -44,6 +48,26 @@ fn open_incidents(edit state: State, count: Int) {
 test "there are at most 10,000 incidents" {
   expect is_allowed(:responder, state => open_incidents(edit state, 9_999))
   expect not is_allowed(:responder, state => open_incidents(edit state, 10_000))
+}
+
+test "agents open incidents up to 9,000 and people up to 10,000, and reports always go on" {
+  set_time_limit(2m)
+  var stored = State {}
+  stored.open_incident("i", "Outage", Moment.epoch())
+  for size in [1, 8_998, 8_999, 9_000, 9_001, 9_500, 9_998, 9_999, 10_000] {
+    for i in stored.incidents.size()..size {
+      stored.open_incident("old {i}", "Outage", Moment.epoch())
+    }
+
+    for count in 1..=2 {
+      by_agent = passes_rules(stored, :responder, "key:probe", it => open_incidents(edit it, count))
+      by_person = passes_rules(stored, :responder, "ann", it => open_incidents(edit it, count))
+      expect by_agent == (size + count <= 9_000) and by_person == (size + count <= 10_000)
+    }
+
+    expect passes_rules(stored, :responder, "key:probe", it => report(edit it, "db", 1))
+    expect passes_rules(stored, :responder, "key:probe", it => it.note_refusal("i"))
+  }
 }
 
 test "agents report under their own keys, and engineers remove" {
@@ -89,13 +113,12 @@ test "a refusal is marked under a new revision, and the mark stays" {
     _ = state.incidents.update("i", it => { it.reports_refused = true })
   })
 
-  var before = State {}, tx = saved_state.fake_tx("ann", Moment.epoch(), Role.admin.rank)
+  var before = State {}
   before.open_incident("i", "Outage", Moment.epoch())
   before.note_refusal("i")
-  var after = copy before
-  after.incidents.put("i", Incident { title: "Outage", opened_at: Moment.epoch(), revision: 2 })
-  saved_state.run_rules(before, after, edit tx)
-  expect tx.broken_rule is not none
+  expect not passes_rules(before, :admin, "ann", state => {
+    state.incidents.put("i", Incident { title: "Outage", opened_at: Moment.epoch(), revision: 2 })
+  })
 }
 
 test "repeating what's known keeps the revision" {
