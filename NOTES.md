@@ -1,7 +1,7 @@
 # Notes
 
 ## Open questions about the spec
-6. **What should happen at the quota of incidents, which the spec doesn't have?** One faulty agent can open all 10,000 incidents in seconds, and then nobody can open another until some are deleted, one at a time. The alternative is to limit each key.
+None.
 
 ## What must always hold
 1. A service is named as an origin only if each later failure has a path from it, whose summed least and greatest delays enclose that failure's delay.
@@ -13,6 +13,7 @@
 7. Only engineers change the call graph, and only agents with a live key report anomalies.
 8. A removed person can do nothing more with their session or password, and there's always at least one admin.
 9. Once an agent has been told that an incident is full, nobody who asks afterwards is told that its list is complete.
+10. Agents alone can never stop a person from opening an incident.
 
 ## Other rules
 - A server is for one organization. It has one call graph, and every incident is judged against the graph as it is now.

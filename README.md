@@ -58,6 +58,8 @@ People send the cookie from `/login`, and agents send their key as a bearer toke
 
 The quotas are 50,000 edges, 1,000 failed services in an incident, 10,000 incidents and 10,000 keys. A service's name has up to 200 bytes, and an edge's delay is up to 30 days. At those sizes a new list took 1 to 15 seconds, and a repeat a few milliseconds. If the data changed while a list was being worked out, a request waits for that one and then the next, however many others are waiting. With 2,000 edges and 100 failures, it usually takes under 50 ms.
 
+The last 1,000 places for incidents are kept for people. Once 9,000 are stored, whoever opened them, an agent that opens one gets 409. It can still list them, and report to any.
+
 A full incident answers 409 to a report of another service, and doesn't store it. From then on its list has `reports_refused` true, and its pages warn that the true origin may be among the failures that were turned away. That stays even if room is made, since nobody can know that everything was sent again.
 
 ## How it's checked
@@ -75,7 +77,7 @@ A full incident answers 409 to a report of another service, and doesn't store it
 
 **Checked on every call,** since the proofs above rest on it: each path that the search finds, and the graph library's dominators, components, reached nodes and shortest paths. If one were wrong in a way that could make an answer false, the request would fail with 500.
 
-**Checked on every change:** only engineers change the graph or remove data, agents report only under their own keys, and edges, anomalies and incidents stay within their quotas.
+**Checked on every change:** only engineers change the graph or remove data, agents report only under their own keys, no agent takes one of the last 1,000 places for incidents, and edges, anomalies and incidents stay within their quotas.
 
 **Assumed:** the store does what its authors say, the cache only returns what was kept under the same key, and a removed incident's id is never used again.
 

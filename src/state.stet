@@ -12,7 +12,8 @@ pub fn Delays.between(self, from: Str, to: Str) -> Edge {
 }
 
 const max_incidents = 10_000
-const max_anomalies = 1_000  // in one incident
+const places_for_people = 1_000  // the last of those, which no agent may take
+const max_anomalies = 1_000      // in one incident
 
 pub type Title = Text where 1 <= it.char_count() <= 200
 
@@ -228,6 +229,15 @@ pub State is saved_state.Stored {
 
     keeps_incidents = incidents.all_changes(before.incidents, (_, _, now) => now is not none)
     tx.guard_rule("only engineers remove incidents", keeps_incidents or is_engineer)
+
+    opens_none = incidents.all_changes(before.incidents, (_, was, _) => was is not none)
+    leaves_room = incidents.size() <= max_incidents - places_for_people
+    tx.guard_rule(
+      "agents leave the last places for people",
+      opens_none or leaves_room or access.agent_of(tx) is none,
+      message: "An agent can't open an incident once there are 9,000, since the last 1,000 places are kept for people. Report to an existing one, or have an engineer delete some old ones.",
+    )
+
     tx.guard_rule(
       "the incidents are within their quota",
       incidents.size() <= max_incidents,
