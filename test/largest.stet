@@ -2,9 +2,8 @@
 // the graph is a long chain of the slowest edges, and the rest is too tangled to search.
 import exec
 import json { Json }
-import settings
 import tasks
-import web
+import ./support/built_server { Caller, insist, log_in, start }
 
 data Edge is Json { from: Text, to: Text, least_ms: Int, greatest_ms: Int }
 data Edges is Json { edges: List<Edge> }
@@ -12,60 +11,20 @@ data Anomaly is Json { service: Text, at_ms: Int }
 
 const longest_delay_ms = 2_592_000_000
 
-fn start() -> exec.Child {
-  program = settings.program("PROGRAM") else panic("PROGRAM isn't set")
-  options = exec.Start {
-    env: [
-      exec.Variable { name: "ADMIN_NAME", value: "root" },
-      exec.Variable { name: "ADMIN_PASSWORD", value: "a long password" },
-    ],
-    output: :pipe,
-    overrides: exec.any_environment(),
-  }
-
-  :started(server) = exec.start(program, options) else panic("the server didn't start")
-  if Exec.stream(server, :output)?.next() is none { panic("the server didn't start") }
-  server
-}
-
-// A client, and the header that says who it is.
-type Caller { url: Url, header: Text, value: Text }
-
-fn Caller.send(self, method: Str, path: Url, body: Str = "") -> web.Response {
-  api = web.Client { site: web.site(@url) }
-  api.request(path, web.Request {
-    method,
-    headers: [(@header, @value)],
-    body: if body == "" { :empty } else { :bytes("application/json", body) },
-    timeout: 120s,
-    max_body: 64 << 20,
-    credential_headers: web.allow_credential_headers(),
-  })
-}
-
-fn Caller.call(self, method: Str, path: Url, body: Str = "") -> json.Doc {
-  response = @send(method, path, body)
-  if response.status == 204 { json.parse("null") } else { response.json() }
-}
-
-fn Caller.save(self, edges: [Edge]) {
+fn save(root: Caller, edges: [Edge]) {
   for batch in edges.chunks(5_000) {
-    _ = @call("POST", "/edges", json.encode(Edges { edges: copy batch }))
+    _ = root.call("POST", "/edges", json.encode(Edges { edges: copy batch }))
   }
 }
 
 // Opens an incident with these anomalies, and returns its id.
-fn Caller.report(self, anomalies: [Anomaly]) -> Text {
-  id = @call("POST", "/incidents", `{"title":"Outage"}`).at("id").text()
+fn report(agent: Caller, anomalies: [Anomaly]) -> Text {
+  id = agent.call("POST", "/incidents", `{"title":"Outage"}`).at("id").text()
   for anomaly in anomalies {
-    _ = @call("POST", "/incidents/{id}/anomalies", json.encode(anomaly))
+    _ = agent.call("POST", "/incidents/{id}/anomalies", json.encode(anomaly))
   }
 
   id
-}
-
-fn insist(holds: Bool, what: Literal) {
-  if not holds { panic(what) }
 }
 
 const crowd_size = 200
@@ -111,7 +70,7 @@ fn check_chain(root: Caller, id: Str) {
 
 // No path through the knot has an odd delay, but only trying them all would show that.
 fn check_knot(root: Caller, agent: Caller) {
-  id = agent.report([
+  id = report(agent, [
     Anomaly { service: "knot-0", at_ms: 0 },
     Anomaly { service: "knot-1", at_ms: 31 },
   ])
@@ -124,7 +83,7 @@ fn check_knot(root: Caller, agent: Caller) {
 fn check_crowd(root: Caller, agent: Caller) {
   var anomalies = List.filled_by(crowd_size, i => Anomaly { service: "h{i}", at_ms: 0 })
   anomalies.extend([Anomaly { service: "x", at_ms: 25 }, Anomaly { service: "y", at_ms: 27 }])
-  list = root.call("GET", "/incidents/{agent.report(anomalies)}/origins")
+  list = root.call("GET", "/incidents/{report(agent, anomalies)}/origins")
   insist(list.at("undecided").items().count() == crowd_size, "only the hard ones are undecided")
   insist(list.at("origins").item(0).at("service").text() == "x", "x is named")
 }
@@ -134,7 +93,7 @@ fn check_crowd(root: Caller, agent: Caller) {
 fn check_rush(root: Caller, agent: Caller) {
   var anomalies = List.filled_by(crowd_size, i => Anomaly { service: "h{i}", at_ms: 1 })
   anomalies.extend(List.filled_by(19, i => Anomaly { service: "knot-{i + 1}", at_ms: 32 }))
-  id = agent.report(anomalies)
+  id = report(agent, anomalies)
   routes: List<Url> = [
     "/incidents/{id}/origins",
     "/incidents/{id}/explanation?service=h0",
@@ -156,19 +115,12 @@ fn check_rush(root: Caller, agent: Caller) {
 }
 
 fn main() {
-  url = settings.url("URL") else panic("URL isn't set")
-  api = web.Client { site: web.site(url) }
   var server = start()
+  root = log_in("root")
+  agent = root.new_agent()
 
-  login =
-    api.post("/login", :bytes("application/json", `{"name":"root","password":"a long password"}`))
-  cookie = login.header("set-cookie") else panic("there's no session")
-  root = Caller { url, header: "cookie", value: cookie.cut(';').0 }
-  key = root.call("POST", "/agents", `{"label":"probe"}`).at("key").text()
-  agent = Caller { url, header: "authorization", value: "Bearer {key}" }
-
-  root.save(largest_graph())
-  id = agent.report(List.filled_by(1_000, i => {
+  save(root, largest_graph())
+  id = report(agent, List.filled_by(1_000, i => {
     Anomaly { service: link(49 * i), at_ms: 49 * i * longest_delay_ms }
   }))
 
