@@ -1,0 +1,50 @@
+// Has an agent fill the built server's memory with reports, which stay within every quota.
+import error
+import exec
+import json
+import tasks
+import ./support/built_server { Caller, insist, log_in, password, start }
+
+fn open_incident(caller: Caller) -> Text {
+  caller.call("POST", "/incidents", `{"title":"Outage"}`).at("id").text()
+}
+
+fn report(agent: Caller, id: Str, service: Int) {
+  anomaly = json.object().put("service", "{service}".pad_end(200, 'x')).put("at_ms", 0)
+  _ = agent.call("POST", "/incidents/{id}/anomalies", anomaly.finish())
+}
+
+// Returns the new incident's id.
+fn fill_incident(agent: Caller) -> Text {
+  id = open_incident(agent)
+  for service in 0..1_000 { report(agent, id, service) }
+  id
+}
+
+fn fill_memory(agent: Caller) {
+  for _ in 0..100 {
+    _ = fill_incident(agent) catch error.Error { code: "507", .. } { return }
+  }
+
+  panic("the memory never filled")
+}
+
+fn main() {
+  server = start([
+    exec.Variable { name: "STET_MEMORY", value: "32M" },
+    exec.Variable { name: "STET_CORES", value: "1" },
+  ])
+  root = log_in("root")
+  person = json.object().put("name", "ann").put("password", password).put("role", "responder")
+  _ = root.call("POST", "/people", person.finish())
+  (ann, agent) = (log_in("ann"), root.new_agent())
+  full = fill_incident(agent)
+  _ = tasks.map_index(16, _ => fill_memory(agent))
+
+  for _ in 0..1_000 { _ = open_incident(ann) }
+
+  report(agent, full, 1_000) catch error.Error { code: "409", .. } {}
+  list = ann.call("GET", "/incidents/{full}/origins")
+  insist(list.at("reports_refused").bool(), "a full incident is still marked")
+  insist(exec.stop(server, :term, 10s) is :exited(0), "the server stops cleanly")
+}
