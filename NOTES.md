@@ -30,6 +30,7 @@ None.
 - An anomaly's time can be anywhere from 1970 to the end of 9999. It isn't compared with the server's clock.
 - A write that would pass a quota gets 409.
 - Only a report of a new service to a full incident sets `reports_refused`. The mark is saved before the 409 is sent, and if it can't be, the agent gets that error instead. Open pages hear of the first refusal, and not of later ones. An incident that was stored before there were marks starts without one.
+- When the memory or the disk is full, a write that adds data gets 507. But a person's new incident and a full incident's mark are saved from the store's small reserve.
 - An agent's key works until it's revoked, even if its maker has been removed, so that agents don't fall silent. Revoking it keeps its reports.
 - An admin chooses a person's first password. To change a role or replace a forgotten password, remove the person and add them again.
 - If two admins remove each other at the same moment, one succeeds, and the other gets 401.

@@ -87,6 +87,7 @@ A full incident answers 409 to a report of another service, and doesn't store it
 - That requests which wait at the same time share the work, even while reports arrive.
 - That the server's replies follow the model through edits and crashes, the events, and the wording of the pages' HTML.
 - That a report which is refused for want of room marks its incident before the agent is told, through races, crashes and disk faults, and that other refusals don't.
+- That a person can open incidents after an agent has filled the memory with reports, which test/full_memory.stet tries on the built server.
 - That a removed person is shut out, and that an admin is left even if several remove each other at once.
 - Roles, revoked keys and `creator_removed`, and that reports survive races, crashes and disk faults.
 - The script that keeps an open page up to date, src/live.js, and its warning. test/live.py runs it on a fake page, through every order of up to five changes, replies, failures, silences, waits and switches of tab. That needs Python and libduktape, and is skipped without the library. No test uses a real browser.

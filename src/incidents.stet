@@ -37,6 +37,8 @@ data NewIncident is Json { title: Title }
 
 fn open(caller: SignedIn<Text>, request: Request, new: NewIncident) -> Response {
   database.write(request, caller, (state, tx) => {
+    // Agents' reports may have filled the memory or the disk, and that mustn't stop a person.
+    if access.agent_of(tx) is none { tx.allow_when_full() }
     id = tx.new_id()
     state.open_incident(id, new.title, tx.now)
     Created(Summary { id, title: new.title, opened_at: tx.now }).respond()
