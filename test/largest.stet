@@ -1,5 +1,6 @@
 // Runs the largest graph and incident through the built server, on real sockets and files. Part of
 // the graph is a long chain of the slowest edges, and the rest is too tangled to search.
+import error
 import exec
 import json { Json }
 import tasks
@@ -59,6 +60,8 @@ fn largest_graph() -> List<Edge> {
 fn check_chain(root: Caller, id: Str) {
   list = root.call("GET", "/incidents/{id}/origins")
   insist(list.at("origins").items().count() == 1_000, "each link of the chain is an origin")
+  insist(list.at("reports_refused").bool(), "the refusal outlasts a kill")
+  insist(not list.at("is_complete").bool(), "the list admits that a report was refused")
 
   why = root.call("GET", "/incidents/{id}/explanation?service=link-0")
   insist(why.at("standing").text() == "origin", "the first link explains the others")
@@ -123,6 +126,13 @@ fn main() {
   id = report(agent, List.filled_by(1_000, i => {
     Anomaly { service: link(49 * i), at_ms: 49 * i * longest_delay_ms }
   }))
+
+  one_too_many = json.encode(Anomaly { service: link(1), at_ms: longest_delay_ms })
+  _ = agent.call(
+    "POST",
+    "/incidents/{id}/anomalies",
+    one_too_many,
+  ) catch error.Error { code: "409", .. } {}
 
   _ = exec.stop(server, :kill, 0s)
   server = start()
