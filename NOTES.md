@@ -1,7 +1,7 @@
 # Notes
 
 ## Open questions about the spec
-None.
+1. **Should there be a quota on all reports together?** Within today's quotas, agents can store 9 million, which takes gigabytes. If that fills the memory, a person who is logged in can still open an incident. But reports get 507, lists may get 503, and with a memory limit of 64 MB so did logins. The ticket gives no such quota, so there's none, and an engineer has to revoke the key and delete its incidents.
 
 ## What must always hold
 1. A service is named as an origin only if each later failure has a path from it, whose summed least and greatest delays enclose that failure's delay.
@@ -30,7 +30,7 @@ None.
 - An anomaly's time can be anywhere from 1970 to the end of 9999. It isn't compared with the server's clock.
 - A write that would pass a quota gets 409.
 - Only a report of a new service to a full incident sets `reports_refused`. The mark is saved before the 409 is sent, and if it can't be, the agent gets that error instead. Open pages hear of the first refusal, and not of later ones. An incident that was stored before there were marks starts without one.
-- When the memory or the disk is full, a write that adds data gets 507. But a person's new incident and a full incident's mark are saved from the store's small reserve.
+- When the memory or the disk is full, most writes that add data get 507. But a person's new incident and a full incident's mark are saved from the store's small reserve, while that lasts.
 - An agent's key works until it's revoked, even if its maker has been removed, so that agents don't fall silent. Revoking it keeps its reports.
 - An admin chooses a person's first password. To change a role or replace a forgotten password, remove the person and add them again.
 - If two admins remove each other at the same moment, one succeeds, and the other gets 401.
