@@ -35,15 +35,15 @@ pub spec fn LaterFailure.is_true(self, edges: [Edge], origin: Anomaly, failure: 
     and @delay_ms == failure.at_ms - origin.at_ms
     and match (@outcome, @least_ms, @greatest_ms) {
       (:explained, some(least_ms), some(greatest_ms)) => any path: List<Size> {
-        explains(edges, path, origin, failure)
+        explains(edges, path, origin, failure, 0)
           and least_sum(edges, path) == least_ms
           and greatest_sum(edges, path) == greatest_ms
       }
-      (:no_path, none, none) => rules_out(edges, origin, failure, :no_path)
-      (:too_soon, some(least_ms), none) => rules_out(edges, origin, failure, :too_soon(least_ms))
+      (:no_path, none, none) => rules_out(edges, origin, failure, :no_path, 0)
+      (:too_soon, some(least_ms), none) => rules_out(edges, origin, failure, :too_soon(least_ms), 0)
       (:too_late, none, some(greatest_ms)) =>
-        rules_out(edges, origin, failure, :too_late(greatest_ms))
-      (:no_path_fits, none, none) => rules_out(edges, origin, failure, :no_path_fits)
+        rules_out(edges, origin, failure, :too_late(greatest_ms), 0)
+      (:no_path_fits, none, none) => rules_out(edges, origin, failure, :no_path_fits, 0)
       (:undecided, none, none) => true
       else => false
     }
@@ -82,14 +82,14 @@ pub spec fn OriginList.is_true(self, edges: [Edge], anomalies: [Anomaly]) -> Boo
 
 spec fn are_named_rightly(named: [Candidate], edges: [Edge], anomalies: [Anomaly]) -> Bool {
   every it in named {
-    it.is_among(anomalies) and qualifies(edges, anomalies, it.anomaly())
+    it.is_among(anomalies) and qualifies(edges, anomalies, it.anomaly(), 0)
   }
 }
 
 spec fn are_ruled_out_rightly(ruled_out: [Candidate], edges: [Edge], anomalies: [Anomaly]) -> Bool {
   every it in ruled_out {
     it.is_among(anomalies)
-      and not qualifies(edges, anomalies, it.anomaly())
+      and not qualifies(edges, anomalies, it.anomaly(), 0)
       and it.ruled_out_by is some(reason)
       and reason.is_mismatch()
       and any failure in anomalies { reason.is_true(edges, it.anomaly(), failure) }
@@ -112,23 +112,23 @@ pub fn origin_list(
 
   // Every service that qualifies is named, unless the list says that it's incomplete.
   claim every failed in anomalies {
-    if qualifies(old edges, anomalies, failed) {
+    if qualifies(old edges, anomalies, failed, 0) {
       lists(result.origins, failed) or (lists(result.undecided, failed) and not result.is_complete)
     }
   }
 
   // None that's easy to settle is undecided, however hard the others are.
   claim every it in result.undecided {
-    is_hard(CallGraph(old edges), anomalies, it.anomaly(), effort.own_steps)
+    is_hard(CallGraph(old edges), anomalies, it.anomaly(), effort.own_steps, 0)
   }
 
   // Nor is one that qualifies whichever paths are taken, however many and long they are.
   claim every it in result.undecided {
-    not origins.plainly_qualifies(old edges, anomalies, it.anomaly())
+    not origins.plainly_qualifies(old edges, anomalies, it.anomaly(), 0)
   }
 
   calls = CallGraph(edges)
-  all = origins.judge_all(calls, anomalies, effort)
+  all = origins.judge_all(calls, anomalies, tolerance_ms: 0, effort)
   var named = List<Candidate>(), undecided = List<Candidate>(), ruled_out = List<Candidate>()
   for at, judged in all {
     invariant named.size + undecided.size + ruled_out.size == at
@@ -174,8 +174,8 @@ pub spec fn Explanation.is_true(
     and (if anomalies.has(origin) { @candidate.is_among(anomalies) })
     and tell_of(@failures, edges, origin, anomalies.filter(it => it.at_ms > origin.at_ms))
     and @standing == standing_of(@failures)
-    and (if @standing is :origin { qualifies(edges, anomalies, origin) })
-    and (if @standing is :ruled_out { not qualifies(edges, anomalies, origin) })
+    and (if @standing is :origin { qualifies(edges, anomalies, origin, 0) })
+    and (if @standing is :ruled_out { not qualifies(edges, anomalies, origin, 0) })
 }
 
 spec fn tell_of(told: [LaterFailure], edges: [Edge], origin: Anomaly, later: [Anomaly]) -> Bool {
@@ -204,7 +204,7 @@ pub fn explanation(
   }
 
   calls = CallGraph(edges)
-  suspect = Suspect(calls, origin, effort)
+  suspect = Suspect(calls, origin, tolerance_ms: 0, effort)
   var budget = effort.budget()
   var standing = Standing.origin, failures = List<LaterFailure>()
   to_explain = anomalies.filter(it => it.at_ms > origin.at_ms)
@@ -213,10 +213,10 @@ pub fn explanation(
       and standing == standing_of(failures)
 
     invariant if standing is :origin {
-      every it in to_explain[..at] { paths.is_explained(calls.edges, origin, it) }
+      every it in to_explain[..at] { paths.is_explained(calls.edges, origin, it, 0) }
     }
 
-    invariant if standing is :ruled_out { not qualifies(calls.edges, anomalies, origin) }
+    invariant if standing is :ruled_out { not qualifies(calls.edges, anomalies, origin, 0) }
 
     budget.own = effort.own_steps
     finding = suspect.examine(calls, failure, edit budget)
@@ -269,7 +269,7 @@ pub fn trail(take edges: List<Edge>, origin: Anomaly, failure: Anomaly, effort: 
 
   calls = CallGraph(edges)
   var budget = effort.budget()
-  finding = Suspect(calls, origin, effort).examine(calls, failure, edit budget)
+  finding = Suspect(calls, origin, tolerance_ms: 0, effort).examine(calls, failure, edit budget)
   path: List<Edge> = if finding is :explained(ids, _) { ids.map(id => calls.edges[id]) } else { [] }
   Trail { failure: later_failure(origin, failure, finding), path }
 }

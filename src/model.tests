@@ -43,8 +43,13 @@ fn sums_avoiding(edges: [Edge], from: Str, to: Str, take seen: Set<Text>) -> Lis
   sums
 }
 
-pub fn allows(sums: [(Int, Int)], delay_ms: Int) -> Bool {
-  sums.any(((least, greatest)) => least <= delay_ms <= greatest)
+pub fn allows(sums: [(Int, Int)], delay_ms: Int, tolerance_ms: Int = 0) -> Bool {
+  sums.any(((least, greatest)) => least - tolerance_ms <= delay_ms <= greatest + tolerance_ms)
+}
+
+// Tests try each input with no tolerance, and with one that's on the scale of some of its delays.
+pub fn tolerances(edit rng: random.Rng) -> [Int; 2] {
+  [0, [1, 1 + rng.below(4), 1 + rng.below(30), 1 + rng.below(1_000), 3_600_000][rng.below(5)]]
 }
 
 // Most of these follow an edge from a service that has already failed, so that many candidates
@@ -63,9 +68,14 @@ pub fn random_anomalies(edit rng: random.Rng, edges: [Edge]) -> List<Anomaly> {
   times.map((service, at_ms) => Anomaly { service, at_ms }).sorted_by(it => it.at_ms)
 }
 
-pub fn is_origin(edges: [Edge], anomalies: [Anomaly], origin: Anomaly) -> Bool {
+pub fn is_origin(
+  edges: [Edge],
+  anomalies: [Anomaly],
+  origin: Anomaly,
+  tolerance_ms: Int = 0,
+) -> Bool {
   anomalies.filter(it => it.at_ms > origin.at_ms).all(later => {
-    allows(all_sums(edges, origin.service, later.service), later.at_ms - origin.at_ms)
+    allows(all_sums(edges, origin.service, later.service), later.at_ms - origin.at_ms, tolerance_ms)
   })
 }
 

@@ -5,11 +5,12 @@ part proofs/origins
 
 import ./arrivals { Arrivals }
 import ./call_graph { CallGraph }
-import ./facts { Anomaly, Edge, Service, UnixMs, max_edges }
-import ./paths { Totals, end_of, explains, greatest_sum, is_explained, is_route, least_sum }
+import ./facts { Anomaly, Edge, Service, Tolerance, UnixMs, max_edges }
+import ./paths { Totals, end_of, explains, fits, greatest_sum, is_explained, is_route, least_sum }
 import ./path_tree
 import ./search { Budget }
 import ./tracks { Track, greatest, leads, least, walks_back }
+import ./windows { Window }
 
 // How hard one answer tries. These are counts and not times, so the same data gets the same answer.
 pub data Effort {
@@ -25,7 +26,7 @@ claim Effort {}.own_steps == 50_000
 
 pub fn Effort.budget(self) -> Budget { Budget { own: @own_steps, spare: @spare_steps } }
 
-// Why no path explains a failure.
+// Why no path explains a failure, even with the tolerance. The bounds aren't adjusted by it.
 pub type Mismatch =
   | no_path
   | too_soon(Int)  // The quickest path takes this long.
@@ -37,16 +38,28 @@ pub type Verdict = origin | ruled_out(Anomaly, Mismatch) | undecided
 pub data Judged { candidate: Anomaly, verdict: Verdict }
 
 // The spec's rule.
-pub spec fn qualifies(edges: [Edge], anomalies: [Anomaly], origin: Anomaly) -> Bool {
+pub spec fn qualifies(
+  edges: [Edge],
+  anomalies: [Anomaly],
+  origin: Anomaly,
+  tolerance_ms: Int,
+) -> Bool {
   every failure in anomalies {
-    if failure.at_ms > origin.at_ms { is_explained(edges, origin, failure) }
+    if failure.at_ms > origin.at_ms { is_explained(edges, origin, failure, tolerance_ms) }
   }
 }
 
 // Whether it qualifies whichever paths are taken, so that there's nothing to search for.
-pub spec fn plainly_qualifies(edges: [Edge], anomalies: [Anomaly], origin: Anomaly) -> Bool {
+pub spec fn plainly_qualifies(
+  edges: [Edge],
+  anomalies: [Anomaly],
+  origin: Anomaly,
+  tolerance_ms: Int,
+) -> Bool {
   every failure in anomalies {
-    if failure.at_ms > origin.at_ms { paths.is_plainly_explained(edges, origin, failure) }
+    if failure.at_ms > origin.at_ms {
+      paths.is_plainly_explained(edges, origin, failure, tolerance_ms)
+    }
   }
 }
 
@@ -56,43 +69,56 @@ pub spec fn is_reason(
   origin: Anomaly,
   failure: Anomaly,
   mismatch: Mismatch,
+  tolerance_ms: Int,
 ) -> Bool {
   delay_ms = failure.at_ms - origin.at_ms
-  delay_ms > 0 and mismatch.is_missed_by(delay_ms) and every path: List<Size> {
+  delay_ms > 0 and mismatch.is_missed_by(delay_ms, tolerance_ms) and every path: List<Size> {
     if path.size > 0
         and is_route(edges, path, origin.service)
         and end_of(edges, path, origin.service) == failure.service {
-      mismatch.holds(delay_ms, least_sum(edges, path), greatest_sum(edges, path))
+      mismatch.holds(delay_ms, least_sum(edges, path), greatest_sum(edges, path), tolerance_ms)
     }
   }
 }
 
-spec fn Mismatch.is_missed_by(self, delay_ms: Int) -> Bool {
+spec fn Mismatch.is_missed_by(self, delay_ms: Int, tolerance_ms: Int) -> Bool {
   match self {
-    :too_soon(bound_ms) => delay_ms < bound_ms
-    :too_late(bound_ms) => delay_ms > bound_ms
+    :too_soon(bound_ms) => delay_ms < bound_ms - tolerance_ms
+    :too_late(bound_ms) => delay_ms > bound_ms + tolerance_ms
     :no_path | :no_path_fits => true
   }
 }
 
 // Whether it's true of a path that has these sums.
-spec fn Mismatch.holds(self, delay_ms: Int, least_ms: Int, greatest_ms: Int) -> Bool {
+spec fn Mismatch.holds(
+  self,
+  delay_ms: Int,
+  least_ms: Int,
+  greatest_ms: Int,
+  tolerance_ms: Int,
+) -> Bool {
   match self {
     :no_path => false
     :too_soon(bound_ms) => bound_ms <= least_ms
     :too_late(bound_ms) => greatest_ms <= bound_ms
-    :no_path_fits => not (least_ms <= delay_ms <= greatest_ms)
+    :no_path_fits => not fits(least_ms, greatest_ms, delay_ms, tolerance_ms)
   }
 }
 
 // Whether all that the finding says is true.
-pub spec fn is_true(edges: [Edge], origin: Anomaly, failure: Anomaly, finding: Finding) -> Bool {
+pub spec fn is_true(
+  edges: [Edge],
+  origin: Anomaly,
+  failure: Anomaly,
+  finding: Finding,
+  tolerance_ms: Int,
+) -> Bool {
   match finding {
-    :explained(path, totals) => explains(edges, path, origin, failure)
-      and is_explained(edges, origin, failure)
+    :explained(path, totals) => explains(edges, path, origin, failure, tolerance_ms)
+      and is_explained(edges, origin, failure, tolerance_ms)
       and totals.least_ms == least_sum(edges, path)
       and totals.greatest_ms == greatest_sum(edges, path)
-    :unexplained(mismatch) => rules_out(edges, origin, failure, mismatch)
+    :unexplained(mismatch) => rules_out(edges, origin, failure, mismatch, tolerance_ms)
     :undecided => true
   }
 }
@@ -102,8 +128,10 @@ pub spec fn rules_out(
   origin: Anomaly,
   failure: Anomaly,
   mismatch: Mismatch,
+  tolerance_ms: Int,
 ) -> Bool {
-  is_reason(edges, origin, failure, mismatch) and not is_explained(edges, origin, failure)
+  is_reason(edges, origin, failure, mismatch, tolerance_ms)
+    and not is_explained(edges, origin, failure, tolerance_ms)
 }
 
 // Whether a candidate that's named qualifies, and one that's ruled out doesn't, for a true reason.
@@ -112,12 +140,13 @@ pub spec fn is_right(
   anomalies: [Anomaly],
   candidate: Anomaly,
   verdict: Verdict,
+  tolerance_ms: Int,
 ) -> Bool {
   match verdict {
-    :origin => qualifies(edges, anomalies, candidate)
-    :ruled_out(failure, mismatch) => not qualifies(edges, anomalies, candidate)
+    :origin => qualifies(edges, anomalies, candidate, tolerance_ms)
+    :ruled_out(failure, mismatch) => not qualifies(edges, anomalies, candidate, tolerance_ms)
       and anomalies.has(failure)
-      and is_reason(edges, candidate, failure, mismatch)
+      and is_reason(edges, candidate, failure, mismatch, tolerance_ms)
     :undecided => true
   }
 }
@@ -140,9 +169,10 @@ pub spec fn is_hard(
   anomalies: [Anomaly],
   candidate: Anomaly,
   steps: Int,
+  tolerance_ms: Int,
 ) -> Bool {
   anomalies.sum(failure => hardness(calls, candidate, failure)) > steps
-    and has_no_easy_mismatch(calls, anomalies, candidate, steps)
+    and has_no_easy_mismatch(calls, anomalies, candidate, steps, tolerance_ms)
 }
 
 spec fn has_no_easy_mismatch(
@@ -150,10 +180,11 @@ spec fn has_no_easy_mismatch(
   anomalies: [Anomaly],
   candidate: Anomaly,
   steps: Int,
+  tolerance_ms: Int,
 ) -> Bool {
   every failure in anomalies {
     if failure.at_ms > candidate.at_ms {
-      is_explained(calls.edges, candidate, failure)
+      is_explained(calls.edges, candidate, failure, tolerance_ms)
         or hardness(calls, candidate, failure)
           > steps / max(anomalies.count(it => it.at_ms > candidate.at_ms), 1)
     }
@@ -162,16 +193,21 @@ spec fn has_no_easy_mismatch(
 
 // Gives each failed service a verdict. `anomalies` has one for each service, earliest first, so the
 // likeliest origins have the first call on the spare steps.
-pub fn judge_all(calls: CallGraph, anomalies: [Anomaly], effort: Effort) -> List<Judged> {
+pub fn judge_all(
+  calls: CallGraph,
+  anomalies: [Anomaly],
+  tolerance_ms: Tolerance,
+  effort: Effort,
+) -> List<Judged> {
   claim result.map(it => it.candidate) == anomalies
   claim every judged in result {
-    is_right(calls.edges, anomalies, judged.candidate, judged.verdict)
+    is_right(calls.edges, anomalies, judged.candidate, judged.verdict, tolerance_ms)
   }
 
   claim every judged in result {
     if judged.verdict is :undecided {
-      is_hard(calls, anomalies, judged.candidate, effort.own_steps)
-        and not plainly_qualifies(calls.edges, anomalies, judged.candidate)
+      is_hard(calls, anomalies, judged.candidate, effort.own_steps, tolerance_ms)
+        and not plainly_qualifies(calls.edges, anomalies, judged.candidate, tolerance_ms)
     }
   }
 
@@ -179,7 +215,8 @@ pub fn judge_all(calls: CallGraph, anomalies: [Anomaly], effort: Effort) -> List
   var budget = effort.budget(), all = List<Judged>()
   for candidate in anomalies {
     budget.own = effort.own_steps
-    verdict = Suspect(calls, candidate, effort).judge(calls, anomalies, failed_at, edit budget)
+    verdict = Suspect(calls, candidate, tolerance_ms, effort)
+      .judge(calls, anomalies, failed_at, edit budget)
     all.push(Judged { candidate, verdict })
   }
 
@@ -187,13 +224,22 @@ pub fn judge_all(calls: CallGraph, anomalies: [Anomaly], effort: Effort) -> List
 }
 
 // A candidate, and when its failure could arrive at each service. That's none if it has no edges.
-pub type Suspect { pub readonly anomaly: Anomaly, arrivals: Arrivals? }
+pub type Suspect {
+  pub readonly anomaly: Anomaly,
+  pub readonly tolerance_ms: Tolerance,
+  arrivals: Arrivals?,
+}
 
-pub fn Suspect.new(calls: CallGraph, anomaly: Anomaly, effort: Effort) -> Suspect {
-  claim result.anomaly == anomaly and result.is_in(calls)
+pub fn Suspect.new(
+  calls: CallGraph,
+  anomaly: Anomaly,
+  tolerance_ms: Tolerance,
+  effort: Effort,
+) -> Suspect {
+  claim result.anomaly == anomaly and result.tolerance_ms == tolerance_ms and result.is_in(calls)
 
   arrivals = calls.node_of(anomaly.service).map(node => Arrivals(calls, node, effort.max_windows))
-  Suspect { anomaly, arrivals }
+  Suspect { anomaly, tolerance_ms, arrivals }
 }
 
 // Whether its arrival windows are those of this graph.
@@ -213,26 +259,32 @@ fn Suspect.judge(
   edit budget: Budget,
 ) -> Verdict {
   proved require @is_in(calls)
-  claim is_right(calls.edges, anomalies, @anomaly, result)
-  claim if result is :undecided { is_hard(calls, anomalies, @anomaly, old budget.own) }
-  claim if result is :undecided { not plainly_qualifies(calls.edges, anomalies, @anomaly) }
+  claim is_right(calls.edges, anomalies, @anomaly, result, @tolerance_ms)
+  claim if result is :undecided {
+    is_hard(calls, anomalies, @anomaly, old budget.own, @tolerance_ms)
+  }
+
+  claim if result is :undecided {
+    not plainly_qualifies(calls.edges, anomalies, @anomaly, @tolerance_ms)
+  }
 
   // Most candidates are ruled out here, with no search.
   for failure in anomalies {
     if failure.at_ms > @anomaly.at_ms and @plain_mismatch(calls, failure) is some(mismatch) {
-      proof tracks_settle_it(calls, @anomaly, failure, mismatch)
+      proof tracks_settle_it(calls, @anomaly, failure, mismatch, @tolerance_ms)
       return :ruled_out(failure, mismatch)
     }
   }
 
   // A path to a late failure often explains earlier ones on its way, so those come last.
   own_steps = budget.own
-  var explained = path_tree.explained_by(calls, @anomaly, anomalies)
+  var explained = path_tree.explained_by(calls, @anomaly, anomalies, @tolerance_ms)
   for at, failure in reverse anomalies {
     invariant budget.own >= own_steps - anomalies[at..].sum(it => hardness(calls, @anomaly, it))
-    invariant every done in explained { is_explained(calls.edges, @anomaly, done) }
+    invariant every done in explained { is_explained(calls.edges, @anomaly, done, @tolerance_ms) }
     invariant every it in anomalies {
-      if it.at_ms > @anomaly.at_ms and paths.is_plainly_explained(calls.edges, @anomaly, it) {
+      if it.at_ms > @anomaly.at_ms
+          and paths.is_plainly_explained(calls.edges, @anomaly, it, @tolerance_ms) {
         explained.has(it)
       }
     }
@@ -240,7 +292,7 @@ fn Suspect.judge(
     if failure.at_ms <= @anomaly.at_ms or explained.has(failure) { continue }
     match @examine(calls, failure, edit budget) {
       :explained(path, _) =>
-        paths.add_explained(calls.edges, path, @anomaly, failed_at, edit explained)
+        paths.add_explained(calls.edges, path, @anomaly, failed_at, @tolerance_ms, edit explained)
       :unexplained(mismatch) => return :ruled_out(failure, mismatch)
       :undecided => return @try_to_rule_out(calls, anomalies, own_steps, edit budget)
     }
@@ -260,8 +312,10 @@ fn Suspect.try_to_rule_out(
   edit budget: Budget,
 ) -> Verdict {
   proved require @is_in(calls)
-  claim result is not :origin and is_right(calls.edges, anomalies, @anomaly, result)
-  claim if result is :undecided { has_no_easy_mismatch(calls, anomalies, @anomaly, steps) }
+  claim result is not :origin and is_right(calls.edges, anomalies, @anomaly, result, @tolerance_ms)
+  claim if result is :undecided {
+    has_no_easy_mismatch(calls, anomalies, @anomaly, steps, @tolerance_ms)
+  }
 
   later_count = anomalies.count(it => it.at_ms > @anomaly.at_ms)
   var has_given_up = false
@@ -282,40 +336,54 @@ fn Suspect.try_to_rule_out(
 
 // Returns what the arrival windows alone have against the failure.
 fn Suspect.plain_mismatch(self, calls: CallGraph, failure: Anomaly) -> Mismatch? {
+  require failure.at_ms > @anomaly.at_ms
   proved require @is_in(calls)
   claim if result is some(mismatch) {
-    holds_of_tracks(calls, @anomaly, failure, mismatch)
-      and mismatch.is_missed_by(failure.at_ms - @anomaly.at_ms)
+    holds_of_tracks(calls, @anomaly, failure, mismatch, @tolerance_ms)
+      and mismatch.is_missed_by(failure.at_ms - @anomaly.at_ms, @tolerance_ms)
   }
 
+  claim failure.service != @anomaly.service
+
+  if failure.service == @anomaly.service { panic("a service has one anomaly in an incident") }
   arrivals = @arrivals else return :no_path
   windows = arrivals.at(calls.node_of(failure.service) else return :no_path)
   first = windows.min_by(it => it.first_ms) else return :no_path
   last = windows.max_by(it => it.last_ms) else return :no_path
 
+  wanted = @delays_to(failure)
+  if wanted.last_ms < first.first_ms { return :too_soon(first.first_ms) }
+  if wanted.first_ms > last.last_ms { return :too_late(last.last_ms) }
+  if windows.any(it => it.overlaps(wanted)) { none } else { :no_path_fits }
+}
+
+// What the failure's delay may really have been. A path fits if it allows any of these, so the
+// tolerance counts once however many edges it has.
+fn Suspect.delays_to(self, failure: Anomaly) -> Window {
+  require failure.at_ms > @anomaly.at_ms
+
   delay_ms = failure.at_ms - @anomaly.at_ms
-  if delay_ms < first.first_ms { return :too_soon(first.first_ms) }
-  if delay_ms > last.last_ms { return :too_late(last.last_ms) }
-  if windows.any(it => it.first_ms <= delay_ms <= it.last_ms) { none } else { :no_path_fits }
+  Window { first_ms: max(delay_ms - @tolerance_ms, 0), last_ms: delay_ms + @tolerance_ms }
 }
 
 pub fn Suspect.examine(self, calls: CallGraph, failure: Anomaly, edit budget: Budget) -> Finding {
   require failure.at_ms > @anomaly.at_ms
   proved require @is_in(calls)
-  claim is_true(calls.edges, @anomaly, failure, result)
+  claim is_true(calls.edges, @anomaly, failure, result, @tolerance_ms)
   claim budget.own >= old budget.own - hardness(calls, @anomaly, failure)
   claim if result is :undecided { hardness(calls, @anomaly, failure) > old budget.own }
+  claim failure.service != @anomaly.service
 
   if @plain_mismatch(calls, failure) is some(mismatch) {
-    proof tracks_settle_it(calls, @anomaly, failure, mismatch)
+    proof tracks_settle_it(calls, @anomaly, failure, mismatch, @tolerance_ms)
     return :unexplained(mismatch)
   }
 
   arrivals = @arrivals else panic("a service with no edges has no path")
   target = calls.node_of(failure.service) else panic("a service with no edges has no path")
-  match search.find_path(calls, arrivals, target, failure.at_ms - @anomaly.at_ms, edit budget) {
+  match search.find_path(calls, arrivals, target, @delays_to(failure), edit budget) {
     :found(path) => {
-      totals = paths.check(calls.edges, path, @anomaly, failure)
+      totals = paths.check(calls.edges, path, @anomaly, failure, @tolerance_ms)
       :explained(path, totals else panic("the search proposed a path that doesn't fit"))
     }
     :impossible => :unexplained(:no_path_fits)

@@ -5,17 +5,23 @@ must only panic explicitly
 part proofs/path_tree
 
 import ./call_graph { CallGraph, Link, link_is_real }
-import ./facts { Anomaly, Edge, max_delay_ms }
+import ./facts { Anomaly, Edge, Tolerance, max_delay_ms }
 import ./paths {
   Totals, end_of, greatest_sum, is_explained, is_plainly_explained, is_route, least_sum,
 }
 import ./tracks { Track, leads }
 
 // Returns the failures whose delays those paths allow.
-pub fn explained_by(calls: CallGraph, origin: Anomaly, anomalies: [Anomaly]) -> Set<Anomaly> {
-  claim every failure in result { is_explained(calls.edges, origin, failure) }
+pub fn explained_by(
+  calls: CallGraph,
+  origin: Anomaly,
+  anomalies: [Anomaly],
+  tolerance_ms: Tolerance,
+) -> Set<Anomaly> {
+  claim every failure in result { is_explained(calls.edges, origin, failure, tolerance_ms) }
   claim every failure in anomalies {
-    if failure.at_ms > origin.at_ms and is_plainly_explained(calls.edges, origin, failure) {
+    if failure.at_ms > origin.at_ms
+        and is_plainly_explained(calls.edges, origin, failure, tolerance_ms) {
       result.has(failure)
     }
   }
@@ -29,24 +35,30 @@ pub fn explained_by(calls: CallGraph, origin: Anomaly, anomalies: [Anomaly]) -> 
   tree = totals_from(calls, origin.service, root)
   for at, failure in anomalies {
     invariant every it in anomalies[..at] {
-      if is_plainly_explained(calls.edges, origin, it) { explained.has(it) }
+      if is_plainly_explained(calls.edges, origin, it, tolerance_ms) { explained.has(it) }
     }
 
-    if allows(calls, tree, origin, failure) { explained.add(failure) }
+    if allows(calls, tree, origin, failure, tolerance_ms) { explained.add(failure) }
   }
 
   explained
 }
 
-fn allows(calls: CallGraph, tree: [Totals?], origin: Anomaly, failure: Anomaly) -> Bool {
+fn allows(
+  calls: CallGraph,
+  tree: [Totals?],
+  origin: Anomaly,
+  failure: Anomaly,
+  tolerance_ms: Tolerance,
+) -> Bool {
   proved require spans(calls, origin.service, tree)
-  claim if result { is_explained(calls.edges, origin, failure) }
-  claim if is_plainly_explained(calls.edges, origin, failure) { result }
+  claim if result { is_explained(calls.edges, origin, failure, tolerance_ms) }
+  claim if is_plainly_explained(calls.edges, origin, failure, tolerance_ms) { result }
 
-  proof has_each_end(calls, origin, failure, tree)
+  proof has_each_end(calls, origin, failure, tree, tolerance_ms)
   node = calls.node_of(failure.service) else return false
   totals = tree[node] else return false
-  totals.least_ms <= failure.at_ms - origin.at_ms <= totals.greatest_ms
+  totals.allow(origin.at_ms, failure.at_ms, tolerance_ms)
 }
 
 // Returns the totals of one path to each node, or none if there's no path.

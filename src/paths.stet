@@ -2,10 +2,22 @@
 // The search only proposes paths, and `check` decides.
 must only panic explicitly
 
-import ./facts { Anomaly, Edge, Service, UnixMs, max_edges }
+import ./facts { Anomaly, Edge, Service, Tolerance, UnixMs, max_edges }
 
 // A path's summed delays.
 pub data Totals { least_ms: Int, greatest_ms: Int }
+
+// Whether a path with these sums allows the delay. No tolerance lets a failure spread back in time.
+pub spec fn fits(least_ms: Int, greatest_ms: Int, delay_ms: Int, tolerance_ms: Int) -> Bool {
+  delay_ms >= 0 and least_ms - tolerance_ms <= delay_ms <= greatest_ms + tolerance_ms
+}
+
+pub fn Totals.allow(self, from_ms: UnixMs, to_ms: UnixMs, tolerance_ms: Tolerance) -> Bool {
+  claim result == fits(@least_ms, @greatest_ms, to_ms - from_ms, tolerance_ms)
+
+  delay_ms = to_ms - from_ms
+  delay_ms >= 0 and @least_ms <= delay_ms + tolerance_ms and delay_ms - tolerance_ms <= @greatest_ms
+}
 
 // Whether each edge begins where the one before it ended, and no service is visited twice.
 pub spec fn is_route(edges: [Edge], path: [Size], from: Str) -> Bool {
@@ -29,30 +41,57 @@ pub spec fn greatest_sum(edges: [Edge], path: [Size]) -> Int {
   path.sum(id => edges.get(id)?.greatest_ms else 0)
 }
 
-pub spec fn explains(edges: [Edge], path: [Size], origin: Anomaly, failure: Anomaly) -> Bool {
+pub spec fn explains(
+  edges: [Edge],
+  path: [Size],
+  origin: Anomaly,
+  failure: Anomaly,
+  tolerance_ms: Int,
+) -> Bool {
   is_route(edges, path, origin.service)
     and end_of(edges, path, origin.service) == failure.service
-    and least_sum(edges, path) <= failure.at_ms - origin.at_ms <= greatest_sum(edges, path)
+    and fits(
+      least_sum(edges, path),
+      greatest_sum(edges, path),
+      failure.at_ms - origin.at_ms,
+      tolerance_ms,
+    )
 }
 
-pub spec fn is_explained(edges: [Edge], origin: Anomaly, failure: Anomaly) -> Bool {
-  any path: List<Size> { explains(edges, path, origin, failure) }
+pub spec fn is_explained(
+  edges: [Edge],
+  origin: Anomaly,
+  failure: Anomaly,
+  tolerance_ms: Int,
+) -> Bool {
+  any path: List<Size> { explains(edges, path, origin, failure, tolerance_ms) }
 }
 
 // Whether a path explains the failure, and so does every other path that leads there.
-pub spec fn is_plainly_explained(edges: [Edge], origin: Anomaly, failure: Anomaly) -> Bool {
-  is_explained(edges, origin, failure) and every path: List<Size> {
+pub spec fn is_plainly_explained(
+  edges: [Edge],
+  origin: Anomaly,
+  failure: Anomaly,
+  tolerance_ms: Int,
+) -> Bool {
+  is_explained(edges, origin, failure, tolerance_ms) and every path: List<Size> {
     if is_route(edges, path, origin.service)
         and end_of(edges, path, origin.service) == failure.service {
-      explains(edges, path, origin, failure)
+      explains(edges, path, origin, failure, tolerance_ms)
     }
   }
 }
 
 // Returns the path's totals if it explains the failure, and otherwise none.
-pub fn check(edges: [Edge], path: [Size], origin: Anomaly, failure: Anomaly) -> Totals? {
+pub fn check(
+  edges: [Edge],
+  path: [Size],
+  origin: Anomaly,
+  failure: Anomaly,
+  tolerance_ms: Tolerance,
+) -> Totals? {
   require edges.size <= max_edges
-  claim (result is not none) == explains(edges, path, origin, failure)
+  claim (result is not none) == explains(edges, path, origin, failure, tolerance_ms)
   claim if result is some(totals) {
     totals.least_ms == least_sum(edges, path) and totals.greatest_ms == greatest_sum(edges, path)
   }
@@ -82,8 +121,9 @@ pub fn check(edges: [Edge], path: [Size], origin: Anomaly, failure: Anomaly) -> 
     greatest_ms += edge.greatest_ms
   }
 
-  is_in_time = least_ms <= failure.at_ms - origin.at_ms <= greatest_ms
-  if here == failure.service and is_in_time { Totals { least_ms, greatest_ms } } else { none }
+  totals = Totals { least_ms, greatest_ms }
+  is_in_time = totals.allow(origin.at_ms, failure.at_ms, tolerance_ms)
+  if here == failure.service and is_in_time { totals } else { none }
 }
 
 // Adds each failure that's explained by some first part of a path that has passed `check`.
@@ -92,13 +132,14 @@ pub fn add_explained(
   path: [Size],
   origin: Anomaly,
   failed_at: Map<Service, UnixMs>,
+  tolerance_ms: Tolerance,
   edit explained: Set<Anomaly>,
 ) {
   require edges.size <= max_edges
   proved require is_route(edges, path, origin.service)
   claim every failure in old explained { explained.has(failure) }
   claim every failure in explained {
-    (old explained).has(failure) or is_explained(edges, origin, failure)
+    (old explained).has(failure) or is_explained(edges, origin, failure, tolerance_ms)
   }
 
   var least_ms = 0, greatest_ms = 0
@@ -110,7 +151,8 @@ pub fn add_explained(
     edge = edges[id]
     least_ms += edge.least_ms
     greatest_ms += edge.greatest_ms
-    if failed_at.get(edge.to) is some(at_ms) and least_ms <= at_ms - origin.at_ms <= greatest_ms {
+    totals = Totals { least_ms, greatest_ms }
+    if failed_at.get(edge.to) is some(at_ms) and totals.allow(origin.at_ms, at_ms, tolerance_ms) {
       failure = Anomaly { service: edge.to, at_ms }
       proof first_part_is_route(edges, path, origin.service, at + 1)
       explained.add(failure)

@@ -1,4 +1,4 @@
-// Looks for a path whose summed delays enclose a given delay.
+// Looks for a path whose summed delays allow some delay in a given window.
 //
 // The search goes depth first, from the failed service back to the origin, and only takes an edge
 // if the origin's arrival windows leave room for the rest. Where the windows are exact, as they
@@ -11,7 +11,7 @@ import ./arrivals { Arrivals }
 import ./call_graph { CallGraph, Link }
 import ./tracks { Track, greatest, leads, least, passes, reaches, walks_along, walks_back }
 import ./ways { Ways }
-import ./windows { Ms, Window, enclose }
+import ./windows { Window, enclose }
 
 pub type Outcome = found(List<Size>) | impossible | gave_up
 
@@ -50,15 +50,16 @@ pub fn find_path(
   calls: CallGraph,
   arrivals: Arrivals,
   target: Size,
-  delay_ms: Ms,
+  wanted: Window,
   edit budget: Budget,
 ) -> Outcome {
-  require target < arrivals.by_node.size, delay_ms > 0
+  require target < arrivals.by_node.size, target != arrivals.ways.origin
   proved require arrivals.are_sound(calls)
   claim if result is :impossible {
     every track: Track {
       not (leads(calls, arrivals.ways.origin, track, target)
-        and least(track) <= delay_ms <= greatest(track))
+        and least(track) <= wanted.last_ms
+        and wanted.first_ms <= greatest(track))
     }
   }
 
@@ -68,15 +69,14 @@ pub fn find_path(
   claim budget.own >= old budget.own - walks
   claim if result is :gave_up { walks > old budget.own }
 
-  goal = Goal { node: target, wanted: Window { first_ms: delay_ms, last_ms: delay_ms } }
-  (outcome, steps) = run(calls, arrivals, goal, budget.allowance())
+  (outcome, steps) = run(calls, arrivals, Goal { node: target, wanted }, budget.allowance())
   budget.spend(steps)
   outcome
 }
 
 // Returns the number of steps that it took too.
 fn run(calls: CallGraph, arrivals: Arrivals, goal: Goal, max_steps: Size) -> (Outcome, Size) {
-  require goal.node < arrivals.by_node.size, goal.wanted.first_ms > 0
+  require goal.node < arrivals.by_node.size, goal.node != arrivals.ways.origin
   proved require arrivals.are_sound(calls)
   claim if result.0 is :impossible { is_dead_end(calls, arrivals.ways, goal) }
   spec walks = walks_back(calls, arrivals.ways.origin, goal.node, [goal.node])
@@ -150,7 +150,7 @@ fn new_frame(
     and every node: Size { on_path.has(node) == taken.has(node) }
   proved require taken.all_distinct(it => it)
     and every node in taken { node < arrivals.by_node.size }
-  proved require goal.node != arrivals.ways.origin or goal.wanted.first_ms > 0
+  proved require goal.node != arrivals.ways.origin
   claim result.goal == goal and result.taken == taken
   claim every link in result.untried {
     is_way_to(arrivals.ways, goal, link) and not taken.has(link.from)
@@ -176,7 +176,7 @@ fn links_with_room(
   require goal.node < arrivals.by_node.size
   proved require arrivals.are_sound(calls)
     and every node: Size { on_path.has(node) == taken.has(node) }
-  proved require goal.node != arrivals.ways.origin or goal.wanted.first_ms > 0
+  proved require goal.node != arrivals.ways.origin
   claim result == arrivals.ways.into(goal.node).filter(link => result.has(link))
   claim every link in result {
     is_way_to(arrivals.ways, goal, link) and not taken.has(link.from)

@@ -3,11 +3,23 @@ import ./facts { Anomaly, Edge }
 import ./model { all_sums, allows, edge, random_edges, services }
 import ./paths
 
-fn search(edges: [Edge], to: Str, delay_ms: Int, max_windows: Size, steps: u32) -> Outcome {
+fn around(delay_ms: Int, tolerance_ms: Int) -> Window {
+  Window { first_ms: max(delay_ms - tolerance_ms, 0), last_ms: delay_ms + tolerance_ms }
+}
+
+fn search(
+  edges: [Edge],
+  to: Str,
+  delay_ms: Int,
+  max_windows: Size,
+  steps: u32,
+  tolerance_ms: Int = 0,
+) -> Outcome {
   calls = CallGraph(copy edges)
   (some(origin), some(target)) = (calls.node_of("a"), calls.node_of(to)) else return :impossible
   var budget = Budget { own: 0, spare: steps }
-  find_path(calls, Arrivals(calls, origin, max_windows), target, delay_ms, edit budget)
+  wanted = around(delay_ms, tolerance_ms)
+  find_path(calls, Arrivals(calls, origin, max_windows), target, wanted, edit budget)
 }
 
 test "a path is found exactly when the model has one" (seed: u64) {
@@ -15,14 +27,17 @@ test "a path is found exactly when the model has one" (seed: u64) {
   (edges, max_windows) = (random_edges(edit rng), 1 + rng.below(4))
   to = services[1 + rng.below(6)]
   sums = all_sums(edges, "a", to)
-  for at_ms in 1..50 {
-    match search(edges, to, at_ms, max_windows, 1_000_000) {
-      :found(path) => {
-        (origin, failure) = (Anomaly { service: "a", at_ms: 0 }, Anomaly { service: to, at_ms })
-        expect allows(sums, at_ms) and paths.check(edges, path, origin, failure) is not none
+  for tolerance_ms in model.tolerances(edit rng) {
+    for at_ms in 1..50 {
+      match search(edges, to, at_ms, max_windows, 1_000_000, tolerance_ms) {
+        :found(path) => {
+          (origin, failure) = (Anomaly { service: "a", at_ms: 0 }, Anomaly { service: to, at_ms })
+          expect allows(sums, at_ms, tolerance_ms)
+            and paths.check(edges, path, origin, failure, tolerance_ms) is not none
+        }
+        :impossible => expect not allows(sums, at_ms, tolerance_ms)
+        :gave_up => expect false
       }
-      :impossible => expect not allows(sums, at_ms)
-      :gave_up => expect false
     }
   }
 }
@@ -52,6 +67,7 @@ test "a search spends its own steps first, and never more than it may" {
   calls = CallGraph(ladder())
   (some(origin), some(target)) = (calls.node_of("a"), calls.node_of("40")) else panic("no ladder")
   var budget = Budget { own: 10, spare: 32 * 11 }
-  expect find_path(calls, Arrivals(calls, origin, 1), target, 120, edit budget) is :gave_up
+  expect find_path(calls, Arrivals(calls, origin, 1), target, around(120, 0), edit budget)
+    is :gave_up
   expect budget.own == 0 and 32 * 11 - 11 <= budget.spare < 32 * 11
 }

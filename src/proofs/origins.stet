@@ -6,12 +6,13 @@ spec fn holds_of_tracks(
   origin: Anomaly,
   failure: Anomaly,
   mismatch: Mismatch,
+  tolerance_ms: Int,
 ) -> Bool {
   if calls.nodes.get(origin.service) is some(start)
       and calls.nodes.get(failure.service) is some(end) {
     every track: Track {
       if leads(calls, start, track, end) {
-        mismatch.holds(failure.at_ms - origin.at_ms, least(track), greatest(track))
+        mismatch.holds(failure.at_ms - origin.at_ms, least(track), greatest(track), tolerance_ms)
       }
     }
   } else {
@@ -19,10 +20,17 @@ spec fn holds_of_tracks(
   }
 }
 
-proof fn tracks_settle_it(calls: CallGraph, origin: Anomaly, failure: Anomaly, mismatch: Mismatch) {
-  require failure.at_ms > origin.at_ms, holds_of_tracks(calls, origin, failure, mismatch)
-  require mismatch.is_missed_by(failure.at_ms - origin.at_ms)
-  claim rules_out(calls.edges, origin, failure, mismatch)
+proof fn tracks_settle_it(
+  calls: CallGraph,
+  origin: Anomaly,
+  failure: Anomaly,
+  mismatch: Mismatch,
+  tolerance_ms: Int,
+) {
+  require failure.at_ms > origin.at_ms, failure.service != origin.service
+  require holds_of_tracks(calls, origin, failure, mismatch, tolerance_ms)
+  require mismatch.is_missed_by(failure.at_ms - origin.at_ms, tolerance_ms)
+  claim rules_out(calls.edges, origin, failure, mismatch, tolerance_ms)
 
   prove every path: List<Size> {
     if path.size > 0
@@ -32,6 +40,7 @@ proof fn tracks_settle_it(calls: CallGraph, origin: Anomaly, failure: Anomaly, m
         failure.at_ms - origin.at_ms,
         least_sum(calls.edges, path),
         greatest_sum(calls.edges, path),
+        tolerance_ms,
       )
     }
   } by {

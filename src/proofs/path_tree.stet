@@ -96,14 +96,20 @@ proof fn needs_an_edge(calls: CallGraph, origin: Anomaly) {
   }
 }
 
-proof fn has_each_end(calls: CallGraph, origin: Anomaly, failure: Anomaly, tree: [Totals?]) {
+proof fn has_each_end(
+  calls: CallGraph,
+  origin: Anomaly,
+  failure: Anomaly,
+  tree: [Totals?],
+  tolerance_ms: Int,
+) {
   require spans(calls, origin.service, tree)
   claim every path: List<Size> {
-    if paths.explains(calls.edges, path, origin, failure) {
+    if paths.explains(calls.edges, path, origin, failure, tolerance_ms) {
       calls.nodes.get(failure.service) is some(end) and has_node(tree, end)
     }
   } by {
-    if paths.explains(calls.edges, path, origin, failure)
+    if paths.explains(calls.edges, path, origin, failure, tolerance_ms)
         and calls.nodes.get(origin.service) is some(root) {
       tracks.path_has_track(calls, path, origin.service, root)
       if calls.nodes.get(failure.service) is some(end) {
