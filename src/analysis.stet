@@ -90,7 +90,7 @@ fn latest_list(request: Request, id: Str) -> Revised<OriginList> {
     is_current(question, id)
   }
 
-  claim before answers.origin_list(edges, anomalies, reports_refused, effort) {
+  claim before answers.origin_list(edges, anomalies, reports_refused, _, effort) {
     are_stored(edges, anomalies, id) and is_stored_mark(reports_refused, id) and effort == Effort {}
   }
 
@@ -109,7 +109,8 @@ fn latest_list(request: Request, id: Str) -> Revised<OriginList> {
 
     (edges, anomalies) = (state.all_edges(), state.anomalies_of(id))
     reports_refused = error.found(state.incidents.get(id)).reports_refused
-    list = request.compute(() => answers.origin_list(edges, anomalies, reports_refused, Effort {}))
+    list =
+      request.compute(() => answers.origin_list(edges, anomalies, reports_refused, 0, Effort {}))
     logging.info("worked out origins", [
       ("incident", "{id}"),
       ("undecided", "{list.undecided.size}"),
@@ -156,7 +157,7 @@ fn latest_explanation(request: Request, id: Str, service: Service) -> Revised<Ex
     is_current(key.0, id) and key.1 == service
   }
 
-  claim before answers.explanation(edges, anomalies, origin, effort) {
+  claim before answers.explanation(edges, anomalies, origin, _, effort) {
     are_stored(edges, anomalies, id) and is_reported(origin, id, service) and effort == Effort {}
   }
 
@@ -177,7 +178,7 @@ fn latest_explanation(request: Request, id: Str, service: Service) -> Revised<Ex
     }
 
     (edges, anomalies) = (state.all_edges(), state.anomalies_of(id))
-    request.compute(() => answers.explanation(edges, anomalies, origin, Effort {}))
+    request.compute(() => answers.explanation(edges, anomalies, origin, 0, Effort {}))
   })
 
   Revised { revision: question.revision, answer }
@@ -188,7 +189,7 @@ pub data Ends is http.Query { from: Service, to: Service }
 // This is a single search, so it isn't worth caching.
 pub fn trail(_: SignedIn<Text>, request: Request, id: Str, ends: Ends) -> Trail {
   claim Database.state.calls.size <= 1
-  claim before answers.trail(edges, origin, failure, effort) {
+  claim before answers.trail(edges, origin, failure, _, effort) {
     (any Database<State>.state returned state { state.has_edges(edges) })
       and is_reported(origin, id, ends.from)
       and is_reported(failure, id, ends.to)
@@ -207,7 +208,7 @@ pub fn trail(_: SignedIn<Text>, request: Request, id: Str, ends: Ends) -> Trail 
   }
 
   edges = state.all_edges()
-  request.compute(() => answers.trail(edges, origin, failure, Effort {}))
+  request.compute(() => answers.trail(edges, origin, failure, 0, Effort {}))
 }
 
 // Work that's shared goes through the cache's JSON too.

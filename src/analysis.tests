@@ -18,9 +18,9 @@ test "the list has the origins, and a reason for each other service" {
     list = root.get("{incident}/origins")
     expect list.json_at("is_complete") == "true"
     expect list.json_at("origins.0")
-      == `{"service":"db","at_ms":1000,"earlier_failures":0,"later_failures":2}`
+      == `{"service":"db","at_ms":1000,"earlier_failures":0,"later_failures":2,"may_be_first":true}`
     expect list.json_at("origins.1")
-      == `{"service":"web","at_ms":1020,"earlier_failures":2,"later_failures":0}`
+      == `{"service":"web","at_ms":1020,"earlier_failures":2,"later_failures":0,"may_be_first":false}`
     expect list.text_at("ruled_out.0.service") == "api"
     expect list.json_at("ruled_out.0.ruled_out_by")
       == `{"service":"web","delay_ms":2,"outcome":"too_soon","least_ms":5}`

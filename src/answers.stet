@@ -3,17 +3,19 @@ must only panic explicitly
 
 import json { Json }
 import ./call_graph { CallGraph }
-import ./facts { Anomaly, Edge, Service, UnixMs, max_edges }
+import ./facts { Anomaly, Edge, Service, Tolerance, UnixMs, max_edges }
 import ./origins { Effort, Finding, Suspect, hardness, is_hard, qualifies, rules_out }
 import ./paths { Totals, explains, greatest_sum, least_sum }
 
 // A candidate is only asked to explain `later_failures`. If it has `earlier_failures`, it can't be
-// the cause of the whole incident.
+// the cause of the whole incident, unless the times are off. It `may_be_first` if none of those
+// came more than the tolerance before it.
 pub data Candidate {
   service: Service,
   at_ms: UnixMs,
   earlier_failures: Int,
   later_failures: Int,
+  may_be_first: Bool,
   ruled_out_by: LaterFailure? = none,
 }
 
@@ -30,20 +32,27 @@ pub data LaterFailure {
 }
 
 // Whether all that's said of a later failure is true.
-pub spec fn LaterFailure.is_true(self, edges: [Edge], origin: Anomaly, failure: Anomaly) -> Bool {
+pub spec fn LaterFailure.is_true(
+  self,
+  edges: [Edge],
+  origin: Anomaly,
+  failure: Anomaly,
+  tolerance_ms: Int,
+) -> Bool {
   @service == failure.service
     and @delay_ms == failure.at_ms - origin.at_ms
     and match (@outcome, @least_ms, @greatest_ms) {
       (:explained, some(least_ms), some(greatest_ms)) => any path: List<Size> {
-        explains(edges, path, origin, failure, 0)
+        explains(edges, path, origin, failure, tolerance_ms)
           and least_sum(edges, path) == least_ms
           and greatest_sum(edges, path) == greatest_ms
       }
-      (:no_path, none, none) => rules_out(edges, origin, failure, :no_path, 0)
-      (:too_soon, some(least_ms), none) => rules_out(edges, origin, failure, :too_soon(least_ms), 0)
+      (:no_path, none, none) => rules_out(edges, origin, failure, :no_path, tolerance_ms)
+      (:too_soon, some(least_ms), none) =>
+        rules_out(edges, origin, failure, :too_soon(least_ms), tolerance_ms)
       (:too_late, none, some(greatest_ms)) =>
-        rules_out(edges, origin, failure, :too_late(greatest_ms), 0)
-      (:no_path_fits, none, none) => rules_out(edges, origin, failure, :no_path_fits, 0)
+        rules_out(edges, origin, failure, :too_late(greatest_ms), tolerance_ms)
+      (:no_path_fits, none, none) => rules_out(edges, origin, failure, :no_path_fits, tolerance_ms)
       (:undecided, none, none) => true
       else => false
     }
@@ -52,10 +61,11 @@ pub spec fn LaterFailure.is_true(self, edges: [Edge], origin: Anomaly, failure: 
 spec fn LaterFailure.is_mismatch(self) -> Bool { @outcome is not (:explained | :undecided) }
 
 // Whether it describes one of the failed services.
-spec fn Candidate.is_among(self, anomalies: [Anomaly]) -> Bool {
+spec fn Candidate.is_among(self, anomalies: [Anomaly], tolerance_ms: Int) -> Bool {
   anomalies.has(@anomaly())
     and @earlier_failures == anomalies.count(it => it.at_ms < @at_ms)
     and @later_failures == anomalies.count(it => it.at_ms > @at_ms)
+    and @may_be_first == every it in anomalies { @at_ms - it.at_ms <= tolerance_ms }
 }
 
 // Each stored failure is in one of these lists, which are earliest first. If `reports_refused`,
@@ -63,6 +73,7 @@ spec fn Candidate.is_among(self, anomalies: [Anomaly]) -> Bool {
 pub data OriginList is Json {
   is_complete: Bool,
   reports_refused: Bool,
+  tolerance_ms: Tolerance,
   origins: List<Candidate>,
   undecided: List<Candidate>,
   ruled_out: List<Candidate>,
@@ -70,9 +81,9 @@ pub data OriginList is Json {
 
 // Whether each failed service is listed once, and all that's said of it is true.
 pub spec fn OriginList.is_true(self, edges: [Edge], anomalies: [Anomaly]) -> Bool {
-  are_named_rightly(@origins, edges, anomalies)
-    and are_ruled_out_rightly(@ruled_out, edges, anomalies)
-    and (every it in @undecided { it.is_among(anomalies) })
+  are_named_rightly(@origins, edges, anomalies, @tolerance_ms)
+    and are_ruled_out_rightly(@ruled_out, edges, anomalies, @tolerance_ms)
+    and (every it in @undecided { it.is_among(anomalies, @tolerance_ms) })
     and (every failed in anomalies {
       lists(@origins, failed) or lists(@undecided, failed) or lists(@ruled_out, failed)
     })
@@ -80,19 +91,29 @@ pub spec fn OriginList.is_true(self, edges: [Edge], anomalies: [Anomaly]) -> Boo
     and @is_complete == (@undecided.is_empty() and not @reports_refused)
 }
 
-spec fn are_named_rightly(named: [Candidate], edges: [Edge], anomalies: [Anomaly]) -> Bool {
+spec fn are_named_rightly(
+  named: [Candidate],
+  edges: [Edge],
+  anomalies: [Anomaly],
+  tolerance_ms: Int,
+) -> Bool {
   every it in named {
-    it.is_among(anomalies) and qualifies(edges, anomalies, it.anomaly(), 0)
+    it.is_among(anomalies, tolerance_ms) and qualifies(edges, anomalies, it.anomaly(), tolerance_ms)
   }
 }
 
-spec fn are_ruled_out_rightly(ruled_out: [Candidate], edges: [Edge], anomalies: [Anomaly]) -> Bool {
+spec fn are_ruled_out_rightly(
+  ruled_out: [Candidate],
+  edges: [Edge],
+  anomalies: [Anomaly],
+  tolerance_ms: Int,
+) -> Bool {
   every it in ruled_out {
-    it.is_among(anomalies)
-      and not qualifies(edges, anomalies, it.anomaly(), 0)
+    it.is_among(anomalies, tolerance_ms)
+      and not qualifies(edges, anomalies, it.anomaly(), tolerance_ms)
       and it.ruled_out_by is some(reason)
       and reason.is_mismatch()
-      and any failure in anomalies { reason.is_true(edges, it.anomaly(), failure) }
+      and any failure in anomalies { reason.is_true(edges, it.anomaly(), failure, tolerance_ms) }
   }
 }
 
@@ -104,43 +125,44 @@ pub fn origin_list(
   take edges: List<Edge>,
   anomalies: [Anomaly],
   reports_refused: Bool,
+  tolerance_ms: Tolerance,
   effort: Effort,
 ) -> OriginList {
   require edges.size <= max_edges
   claim result.is_true(old edges, anomalies)
-  claim result.reports_refused == reports_refused
+  claim result.reports_refused == reports_refused and result.tolerance_ms == tolerance_ms
 
   // Every service that qualifies is named, unless the list says that it's incomplete.
   claim every failed in anomalies {
-    if qualifies(old edges, anomalies, failed, 0) {
+    if qualifies(old edges, anomalies, failed, tolerance_ms) {
       lists(result.origins, failed) or (lists(result.undecided, failed) and not result.is_complete)
     }
   }
 
   // None that's easy to settle is undecided, however hard the others are.
   claim every it in result.undecided {
-    is_hard(CallGraph(old edges), anomalies, it.anomaly(), effort.own_steps, 0)
+    is_hard(CallGraph(old edges), anomalies, it.anomaly(), effort.own_steps, tolerance_ms)
   }
 
   // Nor is one that qualifies whichever paths are taken, however many and long they are.
   claim every it in result.undecided {
-    not origins.plainly_qualifies(old edges, anomalies, it.anomaly(), 0)
+    not origins.plainly_qualifies(old edges, anomalies, it.anomaly(), tolerance_ms)
   }
 
   calls = CallGraph(edges)
-  all = origins.judge_all(calls, anomalies, tolerance_ms: 0, effort)
+  all = origins.judge_all(calls, anomalies, tolerance_ms, effort)
   var named = List<Candidate>(), undecided = List<Candidate>(), ruled_out = List<Candidate>()
   for at, judged in all {
     invariant named.size + undecided.size + ruled_out.size == at
-    invariant are_named_rightly(named, calls.edges, anomalies)
-    invariant are_ruled_out_rightly(ruled_out, calls.edges, anomalies)
+    invariant are_named_rightly(named, calls.edges, anomalies, tolerance_ms)
+    invariant are_ruled_out_rightly(ruled_out, calls.edges, anomalies, tolerance_ms)
 
     invariant every failed in anomalies[..at] {
       lists(named, failed) or lists(undecided, failed) or lists(ruled_out, failed)
     }
 
     prove judged.candidate == anomalies[at]
-    listed = candidate(judged.candidate, anomalies)
+    listed = candidate(judged.candidate, anomalies, tolerance_ms)
     match judged.verdict {
       :origin => named.push(listed)
       :undecided => undecided.push(listed)
@@ -152,7 +174,7 @@ pub fn origin_list(
   }
 
   is_complete = undecided.is_empty() and not reports_refused
-  OriginList { is_complete, reports_refused, origins: named, undecided, ruled_out }
+  OriginList { is_complete, reports_refused, tolerance_ms, origins: named, undecided, ruled_out }
 }
 
 pub type Standing = origin | ruled_out | undecided
@@ -161,6 +183,7 @@ pub type Standing = origin | ruled_out | undecided
 pub data Explanation is Json {
   candidate: Candidate,
   standing: Standing,
+  tolerance_ms: Tolerance,
   failures: List<LaterFailure>,
 }
 
@@ -171,15 +194,28 @@ pub spec fn Explanation.is_true(
   origin: Anomaly,
 ) -> Bool {
   @candidate.anomaly() == origin
-    and (if anomalies.has(origin) { @candidate.is_among(anomalies) })
-    and tell_of(@failures, edges, origin, anomalies.filter(it => it.at_ms > origin.at_ms))
+    and (if anomalies.has(origin) { @candidate.is_among(anomalies, @tolerance_ms) })
+    and tell_of(
+      @failures,
+      edges,
+      origin,
+      anomalies.filter(it => it.at_ms > origin.at_ms),
+      @tolerance_ms,
+    )
     and @standing == standing_of(@failures)
-    and (if @standing is :origin { qualifies(edges, anomalies, origin, 0) })
-    and (if @standing is :ruled_out { not qualifies(edges, anomalies, origin, 0) })
+    and (if @standing is :origin { qualifies(edges, anomalies, origin, @tolerance_ms) })
+    and (if @standing is :ruled_out { not qualifies(edges, anomalies, origin, @tolerance_ms) })
 }
 
-spec fn tell_of(told: [LaterFailure], edges: [Edge], origin: Anomaly, later: [Anomaly]) -> Bool {
-  told.size == later.size and every i, failure in later { told[i].is_true(edges, origin, failure) }
+spec fn tell_of(
+  told: [LaterFailure],
+  edges: [Edge],
+  origin: Anomaly,
+  later: [Anomaly],
+  tolerance_ms: Int,
+) -> Bool {
+  told.size == later.size
+    and every i, failure in later { told[i].is_true(edges, origin, failure, tolerance_ms) }
 }
 
 spec fn standing_of(told: [LaterFailure]) -> Standing {
@@ -191,11 +227,12 @@ pub fn explanation(
   take edges: List<Edge>,
   anomalies: [Anomaly],
   origin: Anomaly,
+  tolerance_ms: Tolerance,
   effort: Effort,
 ) -> Explanation {
   require edges.size <= max_edges
   spec later = anomalies.filter(it => it.at_ms > origin.at_ms)
-  claim result.is_true(old edges, anomalies, origin)
+  claim result.is_true(old edges, anomalies, origin) and result.tolerance_ms == tolerance_ms
   claim every i, told in result.failures {
     if told.outcome is :undecided {
       later.get(i) is some(failure)
@@ -204,19 +241,21 @@ pub fn explanation(
   }
 
   calls = CallGraph(edges)
-  suspect = Suspect(calls, origin, tolerance_ms: 0, effort)
+  suspect = Suspect(calls, origin, tolerance_ms, effort)
   var budget = effort.budget()
   var standing = Standing.origin, failures = List<LaterFailure>()
   to_explain = anomalies.filter(it => it.at_ms > origin.at_ms)
   for at, failure in to_explain {
-    invariant tell_of(failures, calls.edges, origin, to_explain[..at])
+    invariant tell_of(failures, calls.edges, origin, to_explain[..at], tolerance_ms)
       and standing == standing_of(failures)
 
     invariant if standing is :origin {
-      every it in to_explain[..at] { paths.is_explained(calls.edges, origin, it, 0) }
+      every it in to_explain[..at] { paths.is_explained(calls.edges, origin, it, tolerance_ms) }
     }
 
-    invariant if standing is :ruled_out { not qualifies(calls.edges, anomalies, origin, 0) }
+    invariant if standing is :ruled_out {
+      not qualifies(calls.edges, anomalies, origin, tolerance_ms)
+    }
 
     budget.own = effort.own_steps
     finding = suspect.examine(calls, failure, edit budget)
@@ -229,14 +268,19 @@ pub fn explanation(
     failures.push(later_failure(origin, failure, finding))
   }
 
-  Explanation { candidate: candidate(origin, anomalies), standing, failures }
+  Explanation {
+    candidate: candidate(origin, anomalies, tolerance_ms),
+    standing,
+    tolerance_ms,
+    failures,
+  }
 }
 
 // The path that explains one failure, in order. It's empty if the failure isn't explained.
-pub data Trail is Json { failure: LaterFailure, path: List<Edge> }
+pub data Trail is Json { failure: LaterFailure, tolerance_ms: Tolerance, path: List<Edge> }
 
 pub spec fn Trail.is_true(self, edges: [Edge], origin: Anomaly, failure: Anomaly) -> Bool {
-  @failure.is_true(edges, origin, failure)
+  @failure.is_true(edges, origin, failure, @tolerance_ms)
     and if @failure.outcome is :explained {
       (every edge in @path { edges.has(edge) })
         and joins(@path, origin.service, failure.service)
@@ -244,7 +288,7 @@ pub spec fn Trail.is_true(self, edges: [Edge], origin: Anomaly, failure: Anomaly
         and least_ms == @path.sum(it => it.least_ms)
         and @failure.greatest_ms is some(greatest_ms)
         and greatest_ms == @path.sum(it => it.greatest_ms)
-        and least_ms <= failure.at_ms - origin.at_ms <= greatest_ms
+        and least_ms - @tolerance_ms <= failure.at_ms - origin.at_ms <= greatest_ms + @tolerance_ms
     } else {
       @path.is_empty()
     }
@@ -260,28 +304,35 @@ spec fn joins(path: [Edge], from: Str, to: Str) -> Bool {
     and every edge in path { edge.to != from }
 }
 
-pub fn trail(take edges: List<Edge>, origin: Anomaly, failure: Anomaly, effort: Effort) -> Trail {
+pub fn trail(
+  take edges: List<Edge>,
+  origin: Anomaly,
+  failure: Anomaly,
+  tolerance_ms: Tolerance,
+  effort: Effort,
+) -> Trail {
   require edges.size <= max_edges, failure.at_ms > origin.at_ms
-  claim result.is_true(old edges, origin, failure)
+  claim result.is_true(old edges, origin, failure) and result.tolerance_ms == tolerance_ms
   claim if result.failure.outcome is :undecided {
     hardness(CallGraph(old edges), origin, failure) > effort.own_steps
   }
 
   calls = CallGraph(edges)
   var budget = effort.budget()
-  finding = Suspect(calls, origin, tolerance_ms: 0, effort).examine(calls, failure, edit budget)
+  finding = Suspect(calls, origin, tolerance_ms, effort).examine(calls, failure, edit budget)
   path: List<Edge> = if finding is :explained(ids, _) { ids.map(id => calls.edges[id]) } else { [] }
-  Trail { failure: later_failure(origin, failure, finding), path }
+  Trail { failure: later_failure(origin, failure, finding), tolerance_ms, path }
 }
 
 fn Candidate.anomaly(self) -> Anomaly { Anomaly { service: @service, at_ms: @at_ms } }
 
-fn candidate(anomaly: Anomaly, all: [Anomaly]) -> Candidate {
+fn candidate(anomaly: Anomaly, all: [Anomaly], tolerance_ms: Tolerance) -> Candidate {
   Candidate {
     service: anomaly.service,
     at_ms: anomaly.at_ms,
     earlier_failures: all.count(it => it.at_ms < anomaly.at_ms),
     later_failures: all.count(it => it.at_ms > anomaly.at_ms),
+    may_be_first: not all.any(it => it.at_ms + tolerance_ms < anomaly.at_ms),
   }
 }
 

@@ -1,17 +1,19 @@
 import random
-import ./model { all_sums, allows, edge, is_origin, knot, random_anomalies, random_edges }
+import ./model {
+  all_sums, allows, edge, is_origin, knot, random_anomalies, random_edges, tolerances,
+}
 
 test "a list with an undecided candidate isn't complete" {
   // It takes a search to find that the slower path fits.
   edges = [edge("db", "api", 1, 2), edge("db", "queue", 2, 2), edge("queue", "api", 2, 2)]
   anomalies = [Anomaly { service: "db", at_ms: 0 }, Anomaly { service: "api", at_ms: 4 }]
   no_effort = Effort { own_steps: 0, spare_steps: 0 }
-  list = origin_list(edges, anomalies, reports_refused: false, no_effort)
+  list = origin_list(edges, anomalies, reports_refused: false, tolerance_ms: 0, no_effort)
   expect not list.is_complete and list.ruled_out.is_empty()
   expect list.undecided.map(it => it.service) == ["db"]
   expect list.origins.map(it => it.service) == ["api"]
 
-  unsure = explanation(edges, anomalies, anomalies[0], no_effort)
+  unsure = explanation(edges, anomalies, anomalies[0], tolerance_ms: 0, no_effort)
   expect unsure.standing is :undecided and unsure.failures[0].outcome is :undecided
 }
 
@@ -19,20 +21,29 @@ test "the list, each explanation and each path agree with the model" (seed: u64)
   var rng = random.new(seed)
   edges = random_edges(edit rng)
   anomalies = random_anomalies(edit rng, edges)
-  expect origin_list(edges, anomalies, reports_refused: false, Effort {}).origins
-      .map(it => it.anomaly())
-    == anomalies.filter(it => is_origin(edges, anomalies, it))
-
   origin = rng.choice(anomalies) else panic("a has always failed")
-  told = explanation(edges, anomalies, origin, Effort {})
-  expect told.standing == if is_origin(edges, anomalies, origin) { :origin } else { :ruled_out }
+  for it in tolerances(edit rng) { expect_model_answers(edges, anomalies, origin, it) }
+}
+
+fn expect_model_answers(edges: [Edge], anomalies: [Anomaly], origin: Anomaly, tolerance_ms: Int) {
+  list = origin_list(copy edges, anomalies, reports_refused: false, tolerance_ms, Effort {})
+  expect list.origins.map(it => it.anomaly())
+    == anomalies.filter(it => is_origin(edges, anomalies, it, tolerance_ms))
+  for it in list.origins + list.ruled_out {
+    expect it.may_be_first == (it.at_ms - anomalies[0].at_ms <= tolerance_ms)
+  }
+
+  told = explanation(copy edges, anomalies, origin, tolerance_ms, Effort {})
+  is_named = is_origin(edges, anomalies, origin, tolerance_ms)
+  expect told.standing == if is_named { :origin } else { :ruled_out }
 
   later = anomalies.filter(it => it.at_ms > origin.at_ms)
   expect told.failures.size == later.size
   for i, failure in later {
-    Trail { failure: found, path } = trail(edges, origin, failure, Effort {})
+    Trail { failure: found, path, .. } = trail(copy edges, origin, failure, tolerance_ms, Effort {})
     expect found == told.failures[i]
-    if allows(all_sums(edges, origin.service, failure.service), failure.at_ms - origin.at_ms) {
+    sums = all_sums(edges, origin.service, failure.service)
+    if allows(sums, failure.at_ms - origin.at_ms, tolerance_ms) {
       expect found.outcome is :explained and path.all(it => edges.has(it))
       expect path[0].from == origin.service and path.last()?.to == failure.service
       expect found.least_ms == path.sum(it => it.least_ms)
@@ -47,8 +58,8 @@ test "a refused report makes a list incomplete, and changes no verdict" (seed: u
   var rng = random.new(seed)
   edges = random_edges(edit rng)
   anomalies = random_anomalies(edit rng, edges)
-  unmarked = origin_list(edges, anomalies, reports_refused: false, Effort {})
-  expect origin_list(edges, anomalies, reports_refused: true, Effort {})
+  unmarked = origin_list(edges, anomalies, reports_refused: false, tolerance_ms: 0, Effort {})
+  expect origin_list(edges, anomalies, reports_refused: true, tolerance_ms: 0, Effort {})
     == OriginList { ..unmarked, is_complete: false, reports_refused: true }
 }
 
@@ -67,9 +78,9 @@ test "an easy candidate is named, however many hard ones come before it" {
 
   anomalies.extend([failed("x", 25), failed("y", 27)])
   effort = Effort { own_steps: 1_000, spare_steps: 100_000 }
-  list = origin_list(edges, anomalies, reports_refused: false, effort)
+  list = origin_list(edges, anomalies, reports_refused: false, tolerance_ms: 0, effort)
   expect list.origins.map(it => it.service) == ["x", "y"] and list.undecided.size == 200
-  expect explanation(edges, anomalies, failed("x", 25), effort).standing is :origin
+  expect explanation(edges, anomalies, failed("x", 25), tolerance_ms: 0, effort).standing is :origin
 }
 
 test "an easy failure is explained, however many hard ones come before it" {
@@ -80,7 +91,8 @@ test "an easy failure is explained, however many hard ones come before it" {
   }
 
   anomalies.push(failed("easy", 30))
-  told = explanation(edges, anomalies, anomalies[0], Effort { own_steps: 100, spare_steps: 1_000 })
+  effort = Effort { own_steps: 100, spare_steps: 1_000 }
+  told = explanation(edges, anomalies, anomalies[0], tolerance_ms: 0, effort)
   expect told.standing is :undecided and told.failures[200].outcome is :explained
 }
 
@@ -96,6 +108,6 @@ test "services that share two hubs are all named" {
   }
 
   anomalies = List.filled_by(500, i => failed("{i}", 100 * i))
-  list = origin_list(edges, anomalies, reports_refused: false, Effort {})
+  list = origin_list(edges, anomalies, reports_refused: false, tolerance_ms: 0, Effort {})
   expect list.undecided.size == 0 and list.origins.size == 500
 }

@@ -46,7 +46,8 @@ fn origins_page(caller: SignedIn<Text>, request: Request, id: Str) -> Response {
 
 fn candidates(id: Str, listed: [Candidate]) -> Html {
   var rows = List<Html>()
-  for Candidate { service, at_ms, earlier_failures, later_failures, ruled_out_by } in listed {
+  for it in listed {
+    Candidate { service, at_ms, earlier_failures, later_failures, ruled_out_by, .. } = it
     time = "{Moment.from_ms(at_ms)}"
     note = if ruled_out_by is some(failure) {
       "{failure.service} failed {failure.delay_ms} ms later. {reason(failure)}"
