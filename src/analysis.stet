@@ -8,10 +8,10 @@ import server/saved_state { Database }
 import server/updates
 import server/verbs { Verbs }
 import ./answers { Explanation, OriginList, Trail }
-import ./facts { Anomaly, Edge, Service }
+import ./facts { Anomaly, Edge, Service, Tolerance }
 import ./origins { Effort }
 import ./sharing { Revised }
-import ./state { database, Revision, State }
+import ./state { database, Incident, Revision, State }
 
 // These routes may search the whole graph.
 pub const searching = http.Options { cpu: 60s, time_limit: 120s }
@@ -46,6 +46,10 @@ spec fn is_stored_mark(reports_refused: Bool, id: Str) -> Bool {
   any Database<State>.state returned state {
     state.incidents.row(id)?.reports_refused == reports_refused
   }
+}
+
+spec fn is_stored_tolerance(tolerance_ms: Tolerance, id: Str) -> Bool {
+  any Database<State>.state returned state { state.incidents.row(id)?.tolerance_ms == tolerance_ms }
 }
 
 spec fn is_reported(anomaly: Anomaly, id: Str, service: Str) -> Bool {
@@ -90,8 +94,11 @@ fn latest_list(request: Request, id: Str) -> Revised<OriginList> {
     is_current(question, id)
   }
 
-  claim before answers.origin_list(edges, anomalies, reports_refused, _, effort) {
-    are_stored(edges, anomalies, id) and is_stored_mark(reports_refused, id) and effort == Effort {}
+  claim before answers.origin_list(edges, anomalies, reports_refused, tolerance_ms, effort) {
+    are_stored(edges, anomalies, id)
+      and is_stored_mark(reports_refused, id)
+      and is_stored_tolerance(tolerance_ms, id)
+      and effort == Effort {}
   }
 
   claim if succeeds {
@@ -108,9 +115,10 @@ fn latest_list(request: Request, id: Str) -> Revised<OriginList> {
     }
 
     (edges, anomalies) = (state.all_edges(), state.anomalies_of(id))
-    reports_refused = error.found(state.incidents.get(id)).reports_refused
-    list =
-      request.compute(() => answers.origin_list(edges, anomalies, reports_refused, 0, Effort {}))
+    Incident { reports_refused, tolerance_ms, .. } = error.found(state.incidents.get(id))
+    list = request.compute(
+      () => answers.origin_list(edges, anomalies, reports_refused, tolerance_ms, Effort {})
+    )
     logging.info("worked out origins", [
       ("incident", "{id}"),
       ("undecided", "{list.undecided.size}"),
@@ -157,8 +165,11 @@ fn latest_explanation(request: Request, id: Str, service: Service) -> Revised<Ex
     is_current(key.0, id) and key.1 == service
   }
 
-  claim before answers.explanation(edges, anomalies, origin, _, effort) {
-    are_stored(edges, anomalies, id) and is_reported(origin, id, service) and effort == Effort {}
+  claim before answers.explanation(edges, anomalies, origin, tolerance_ms, effort) {
+    are_stored(edges, anomalies, id)
+      and is_reported(origin, id, service)
+      and is_stored_tolerance(tolerance_ms, id)
+      and effort == Effort {}
   }
 
   claim if succeeds and result.answer is some(answer) {
@@ -178,7 +189,8 @@ fn latest_explanation(request: Request, id: Str, service: Service) -> Revised<Ex
     }
 
     (edges, anomalies) = (state.all_edges(), state.anomalies_of(id))
-    request.compute(() => answers.explanation(edges, anomalies, origin, 0, Effort {}))
+    tolerance_ms = error.found(state.incidents.get(id)).tolerance_ms
+    request.compute(() => answers.explanation(edges, anomalies, origin, tolerance_ms, Effort {}))
   })
 
   Revised { revision: question.revision, answer }
@@ -189,10 +201,11 @@ pub data Ends is http.Query { from: Service, to: Service }
 // This is a single search, so it isn't worth caching.
 pub fn trail(_: SignedIn<Text>, request: Request, id: Str, ends: Ends) -> Trail {
   claim Database.state.calls.size <= 1
-  claim before answers.trail(edges, origin, failure, _, effort) {
+  claim before answers.trail(edges, origin, failure, tolerance_ms, effort) {
     (any Database<State>.state returned state { state.has_edges(edges) })
       and is_reported(origin, id, ends.from)
       and is_reported(failure, id, ends.to)
+      and is_stored_tolerance(tolerance_ms, id)
       and effort == Effort {}
   }
 
@@ -208,7 +221,8 @@ pub fn trail(_: SignedIn<Text>, request: Request, id: Str, ends: Ends) -> Trail 
   }
 
   edges = state.all_edges()
-  request.compute(() => answers.trail(edges, origin, failure, 0, Effort {}))
+  tolerance_ms = error.found(state.incidents.get(id)).tolerance_ms
+  request.compute(() => answers.trail(edges, origin, failure, tolerance_ms, Effort {}))
 }
 
 // Work that's shared goes through the cache's JSON too.

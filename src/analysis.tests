@@ -2,14 +2,10 @@ import tasks
 import server/scenarios { TestClient, checkpoint, kill, start }
 import ./model
 import ./scenes {
-  Outage, edge_json, new_incident, new_outage, post_anomaly, post_edges, with_server,
+  Outage, edge_json, named, new_incident, new_outage, post_anomaly, post_edges, with_server,
 }
 
 with scenarios
-
-fn named(client: TestClient, incident: Str) -> List<Text> {
-  json.decode<OriginList>(client.get("{incident}/origins").body).origins.map(it => it.service)
-}
 
 test "the list has the origins, and a reason for each other service" {
   with_server(() => {

@@ -1,13 +1,15 @@
-// The routes that open, list and remove incidents.
+// The routes that open, list and remove incidents, and change their tolerance.
 import error
 import json { Json }
 import server/http { Created, Request, Response, SignedIn }
 import server/verbs { Verbs }
 import ./access { Engineer }
+import ./facts { Tolerance }
 import ./state { database, State, Title }
 
 pub fn add_routes(edit router: http.Router<Text>) {
   router.write("DELETE /incidents/:id", remove)
+  router.write("POST /incidents/:id/tolerance", set_tolerance)
 
   // An agent needs an incident to report to, perhaps before any person has noticed the outage.
   router.with(access.people_and_agents, group => {
@@ -33,15 +35,24 @@ fn list(_: SignedIn<Text>, request: Request, wanted: Wanted) -> IncidentPage {
   database.read(request, state => newest_first(state, wanted.cursor))
 }
 
-data NewIncident is Json { title: Title }
+data NewIncident is Json { title: Title, tolerance_ms: Tolerance = 0 }
 
 fn open(caller: SignedIn<Text>, request: Request, new: NewIncident) -> Response {
   database.write(request, caller, (state, tx) => {
     // Agents' reports may have filled the memory or the disk, and that mustn't stop a person.
     if access.agent_of(tx) is none { tx.allow_when_full() }
     id = tx.new_id()
-    state.open_incident(id, new.title, tx.now)
+    state.open_incident(id, new.title, tx.now, new.tolerance_ms)
     Created(Summary { id, title: new.title, opened_at: tx.now }).respond()
+  })
+}
+
+data NewTolerance is Json { tolerance_ms: Tolerance }
+
+fn set_tolerance(caller: SignedIn<Text>, request: Request, id: Str, new: NewTolerance) -> Response {
+  database.write(request, caller, (state, _) => {
+    if not state.set_tolerance(id, new.tolerance_ms) { fail error.not_found() }
+    http.empty(204)
   })
 }
 

@@ -20,6 +20,7 @@ fn set_up_people(name: Str) -> Customer {
   }
 
   _ = engineer.delete("{incident}/anomalies?service={name}-web")
+  _ = scenes.post_tolerance(responder, incident, 1)
   for prefix in ["", "/pages"] {
     _ = responder.get("{prefix}{incident}/explanation?service={db}")
     _ = responder.get("{prefix}{incident}/path?from={db}&to={api}")
@@ -39,6 +40,7 @@ fn set_up_people(name: Str) -> Customer {
       (probe, "/edges"),
       (probe, "/pages/incidents/*"),
       (probe, "GET DELETE /incidents/:id/*"),
+      (probe, "/incidents/:id/tolerance"),
     ],
   }
 }

@@ -1,6 +1,7 @@
 // Steps that the server's scenario tests share.
 import json
 import server/scenarios { Reply, TestClient, anonymous, as_user }
+import ./answers { OriginList }
 import ./main
 
 pub fn with_server(scene: fn()) {
@@ -53,6 +54,18 @@ pub fn post_anomaly(agent: TestClient, incident: Str, service: Str, at_ms: Int) 
   agent.post("{incident}/anomalies", anomaly.finish())
 }
 
+pub fn post_tolerance(client: TestClient, incident: Str, tolerance_ms: Int) -> Reply {
+  client.post("{incident}/tolerance", json.object().put("tolerance_ms", tolerance_ms).finish())
+}
+
+pub fn list_of(client: TestClient, incident: Str) -> OriginList {
+  json.decode<OriginList>(client.get("{incident}/origins").body)
+}
+
+pub fn named(client: TestClient, incident: Str) -> List<Text> {
+  list_of(client, incident).origins.map(it => it.service)
+}
+
 pub data Outage { root: TestClient, probe: TestClient, incident: Text }
 
 // A failure spreads from db to api in 10 to 20 ms, and on to web in 5 to 10. So far db has failed
@@ -64,4 +77,19 @@ pub fn new_outage() -> Outage {
   _ = post_anomaly(probe, incident, "db", 1000)
   _ = post_anomaly(probe, incident, "web", 1020)
   Outage { root, probe, incident }
+}
+
+pub const start_ms = 1_800_000_000_000
+
+pub data NoisyOutage { rae: TestClient, probe: TestClient, incident: Text }
+
+// A failure spreads from db to api and on to web, each in 100 to 200 ms. These services have failed
+// so long after `start_ms`, and rae is a responder.
+pub fn new_noisy_outage(failures: [(Str, Int)]) -> NoisyOutage {
+  (rae, probe) = (new_person("rae", "responder"), new_agent("probe"))
+  incident = new_incident(rae)
+  edges = [edge_json("db", "api", 100, 200), edge_json("api", "web", 100, 200)]
+  _ = post_edges(logged_in("root"), edges)
+  for (service, ms) in failures { _ = post_anomaly(probe, incident, service, start_ms + ms) }
+  NoisyOutage { rae, probe, incident }
 }

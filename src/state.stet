@@ -3,7 +3,7 @@ import json { Json }
 import server/saved_state { Tx }
 import server/store
 import ./access { Role }
-import ./facts { Anomaly, Delay, Edge, Service, UnixMs, max_edges }
+import ./facts { Anomaly, Delay, Edge, Service, Tolerance, UnixMs, max_edges }
 
 pub data Delays { least_ms: Delay, greatest_ms: Delay } where least_ms <= greatest_ms
 
@@ -18,12 +18,13 @@ const max_anomalies = 1_000      // in one incident
 pub type Title = Text where 1 <= it.char_count() <= 200
 
 // `reports_refused` is set once a report has been turned away because the incident was full.
-// `revision` goes up then, and whenever the incident's reports change.
+// `revision` goes up then, and whenever the incident's reports or its tolerance change.
 pub data Incident {
   title: Title,
   opened_at: Moment,
   revision: Int = 0,
   reports_refused: Bool = false,
+  tolerance_ms: Tolerance = 0,
 }
 
 // A service's first anomaly in an incident, and the id of the key that reported it.
@@ -152,8 +153,28 @@ pub fn State.remove_edge(edit self, from: Str, to: Str) -> Bool {
   true
 }
 
-pub fn State.open_incident(edit self, id: Str, title: Title, now: Moment) {
-  @incidents.insert(id, Incident { title, opened_at: now })
+pub fn State.open_incident(
+  edit self,
+  id: Str,
+  title: Title,
+  now: Moment,
+  tolerance_ms: Tolerance = 0,
+) {
+  @incidents.insert(id, Incident { title, opened_at: now, tolerance_ms })
+}
+
+// Returns false if there's no such incident.
+pub fn State.set_tolerance(edit self, id: Str, tolerance_ms: Tolerance) -> Bool {
+  claim result == (old @incidents).has(id)
+  claim if result { @incidents.row(id)?.tolerance_ms == tolerance_ms }
+  claim @incidents.differs_only_at(old @incidents, id)
+
+  stored = @incidents.get(id) else return false
+  if stored.tolerance_ms != tolerance_ms {
+    @incidents.put(id, Incident { ..stored, tolerance_ms, revision: stored.revision + 1 })
+  }
+
+  true
 }
 
 // Returns false if there's no such incident.
@@ -220,6 +241,7 @@ pub State is saved_state.Stored {
 
     is_same_graph = edges.all_changes(before.edges, (_, _, _) => false)
     is_engineer = tx.role >= Role.engineer.rank
+    is_person = access.agent_of(tx) is none
     tx.guard_rule("only engineers change the call graph", is_same_graph or is_engineer)
     tx.guard_rule(
       "the call graph is within its quota",
@@ -234,7 +256,7 @@ pub State is saved_state.Stored {
     leaves_room = incidents.size() <= max_incidents - places_for_people
     tx.guard_rule(
       "agents leave the last places for people",
-      opens_none or leaves_room or access.agent_of(tx) is none,
+      opens_none or leaves_room or is_person,
       message: "An agent can't open an incident once there are 9,000, since the last 1,000 places are kept for people. Report to an existing one, or have an engineer delete some old ones.",
     )
 
@@ -243,6 +265,13 @@ pub State is saved_state.Stored {
       incidents.size() <= max_incidents,
       message: "There can be at most 10,000 incidents. Delete some old ones.",
     )
+
+    keeps_tolerances = incidents.all_changes(before.incidents, (_, was, now) => match (was, now) {
+      (some(earlier), some(later)) => later.tolerance_ms == earlier.tolerance_ms
+      else => true
+    })
+
+    tx.guard_rule("only people change a tolerance", keeps_tolerances or is_person)
 
     by_right_callers = reports.all_changes(before.reports, (_, _, now) => {
       if now is some(report) { access.agent_of(tx) == report.agent } else { is_engineer }
@@ -275,7 +304,7 @@ pub State is saved_state.Stored {
     kept_marks = tx.keeps_rule("an incident never forgets that it refused a report", marks_stay)
     proved require kept_marks
 
-    // The cache of origin lists rests on these four.
+    // The cache of origin lists rests on these five.
     is_graph_noted = if is_same_graph {
       after.graph_revision() >= before.graph_revision()
     } else {
@@ -303,6 +332,19 @@ pub State is saved_state.Stored {
     kept_marks_noted =
       tx.keeps_rule("the first refusal raises its incident's revision", are_marks_noted)
     proved require kept_marks_noted
+
+    are_tolerances_noted = incidents.all_changes(
+      before.incidents,
+      (_, was, now) => match (was, now) {
+        (some(earlier), some(later)) =>
+          later.tolerance_ms == earlier.tolerance_ms or later.revision > earlier.revision
+        else => true
+      },
+    )
+
+    kept_tolerances_noted =
+      tx.keeps_rule("a new tolerance raises its incident's revision", are_tolerances_noted)
+    proved require kept_tolerances_noted
 
     never_falls = incidents.all_changes(before.incidents, (_, was, now) => match (was, now) {
       (some(earlier), some(later)) => later.revision >= earlier.revision

@@ -121,6 +121,15 @@ test "a refusal is marked under a new revision, and the mark stays" {
   })
 }
 
+test "only people change a tolerance, and never without a new revision" {
+  expect is_allowed(:responder, state => { _ = state.set_tolerance("i", 30) })
+  expect not may_agent(state => { _ = state.set_tolerance("i", 30) })
+  expect may_agent(state => state.open_incident("new", "Outage", Moment.epoch(), 30))
+  expect not is_allowed(:responder, state => {
+    _ = state.incidents.update("i", it => { it.tolerance_ms = 30 })
+  })
+}
+
 test "repeating what's known keeps the revision" {
   var state = State {}
   state.open_incident("i", "Outage", Moment.epoch())
