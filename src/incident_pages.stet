@@ -5,6 +5,8 @@ import server/http { Anyone, Request, Response, SignedIn }
 import server/verbs { Verbs }
 import ./analysis { Ends, Named }
 import ./answers { Candidate, LaterFailure }
+import ./controls
+import ./facts { Tolerance }
 import ./layout { table_of }
 import ./state { database }
 
@@ -21,8 +23,9 @@ pub fn add_routes(edit router: http.Router<Text>) {
 
 fn origins_page(caller: SignedIn<Text>, request: Request, id: Str) -> Response {
   list = analysis.origin_list(caller, request, id)
-  first = candidates(id, list.origins.filter(it => it.earlier_failures == 0))
-  later = candidates(id, list.origins.filter(it => it.earlier_failures > 0))
+  first = candidates(id, list.origins.filter(it => it.may_be_first))
+  later = candidates(id, list.origins.filter(it => not it.may_be_first))
+  how_early = if list.tolerance_ms == 0 { "Failed first" } else { "May have failed first" }
   undecided: Html = if list.undecided.is_empty() {
     ""
   } else {
@@ -34,13 +37,15 @@ fn origins_page(caller: SignedIn<Text>, request: Request, id: Str) -> Response {
 
   live_page(
     id,
+    list.tolerance_ms,
     "Possible origins",
     """
       {undecided}
-      <h3>Failed first, and explain every later failure</h3>{first}
+      <h3>{how_early}, and explain every later failure</h3>{first}
       <h3>Explain every later failure, but others failed before them</h3>{later}
       <h2>Ruled out</h2>{candidates(id, list.ruled_out)}
       """,
+    form: controls.tolerance_form(id),
   )
 }
 
@@ -85,7 +90,7 @@ fn explanation_page(caller: SignedIn<Text>, request: Request, id: Str, named: Na
     :undecided => "{named.service} is undecided"
   }
 
-  live_page(id, heading, """
+  live_page(id, found.tolerance_ms, heading, """
     <p>Failures before it, which it doesn't explain: {found.candidate.earlier_failures}.</p>
     <h3>Later failures</h3>{table_of(["Service", "Delay (ms)", "Finding"], rows)}
     """)
@@ -102,6 +107,7 @@ fn path_page(caller: SignedIn<Text>, request: Request, id: Str, ends: Ends) -> R
 
   live_page(
     id,
+    found.tolerance_ms,
     "From {ends.from} to {ends.to}",
     """
       <p>The delay was {found.failure.delay_ms} ms. {reason(found.failure)}</p>
@@ -112,7 +118,11 @@ fn path_page(caller: SignedIn<Text>, request: Request, id: Str, ends: Ends) -> R
 
 fn reason(failure: LaterFailure) -> Text {
   match (failure.outcome, failure.least_ms, failure.greatest_ms) {
-    (:explained, some(least), some(greatest)) => "A path takes {least} to {greatest} ms."
+    (:explained, some(least), some(greatest)) => {
+      is_exact = least <= failure.delay_ms <= greatest
+      note = if is_exact { "" } else { " It fits only by the tolerance." }
+      "A path takes {least} to {greatest} ms.{note}"
+    }
     (:too_soon, some(least), _) => "Too soon: every path takes at least {least} ms."
     (:too_late, _, some(greatest)) => "Too late: no path takes more than {greatest} ms."
     (:no_path, _, _) => "No path leads there."
@@ -122,11 +132,25 @@ fn reason(failure: LaterFailure) -> Text {
   }
 }
 
-// live.js reloads the content whenever the linked stream has an event.
-fn live_page(id: Str, heading: Str, content: Html) -> Response {
+// live.js reloads the content whenever the linked stream has an event. It leaves the form alone,
+// along with whatever has been typed there. The tolerance is the one that the content was judged
+// with, since the stored one may have changed since.
+fn live_page(
+  id: Str,
+  tolerance_ms: Tolerance,
+  heading: Str,
+  content: Html,
+  form: Html = "",
+) -> Response {
   incident = error.found(database.state().incidents.get(id))
   refused: Html = if incident.reports_refused {
     "<p class='warning'>Some failures were turned away, because this incident was full. The true origin may be among them.</p>"
+  } else {
+    ""
+  }
+
+  tolerance: Html = if tolerance_ms > 0 {
+    "<p class='warning'>This incident has a tolerance of {tolerance_ms} ms. A delay may miss a path's bounds by that much, and still fit.</p>"
   } else {
     ""
   }
@@ -136,8 +160,9 @@ fn live_page(id: Str, heading: Str, content: Html) -> Response {
     """
       <link rel="alternate" type="text/event-stream" href="/incidents/{id}/events">
       <p><a href="/pages/incidents/{id}">All services</a></p>
-      {refused}<h2>{heading}</h2>{content}
+      {refused}{tolerance}<h2>{heading}</h2>{content}
       """,
+    header: form,
     footer: "<p id='notice' class='warning' role='status' hidden></p><script src='/live.js'></script>",
   )
 }

@@ -1,5 +1,8 @@
 import server/scenarios { anonymous, write_bytes }
-import ./scenes { Outage, edge_json, new_outage, post_anomaly, post_edges, with_server }
+import ./scenes {
+  NoisyOutage, Outage, edge_json, new_noisy_outage, new_outage, post_anomaly, post_edges,
+  post_tolerance, with_server,
+}
 
 with scenarios
 
@@ -113,5 +116,52 @@ test "each kind of finding, and each edge of a path, is shown with its own numbe
     first = "<tr><td>db</td><td>api</td><td>10</td><td>20</td></tr>"
     second = "<tr><td>api</td><td>web</td><td>5</td><td>10</td></tr>"
     expect root.get("/pages{incident}/path?from=db&to=web").contains(first + second)
+  })
+}
+
+test "each page says when there's a tolerance, and when a path fits only by it" {
+  with_server(() => {
+    NoisyOutage { rae, incident, .. } = new_noisy_outage([("db", 0), ("api", 70), ("web", 430)])
+    pages = ["", "/explanation?service=db", "/path?from=db&to=web"]
+    for page in pages {
+      expect not rae.get("/pages{incident}{page}").contains("has a tolerance")
+    }
+
+    _ = post_tolerance(rae, incident, 30)
+    for page in pages {
+      expect rae.get("/pages{incident}{page}").contains("This incident has a tolerance of 30 ms.")
+    }
+
+    why = rae.get("/pages{incident}/explanation?service=db")
+    expect why.contains("A path takes 100 to 200 ms. It fits only by the tolerance.")
+    expect rae.get("/pages{incident}/path?from=db&to=web")
+      .contains("The delay was 430 ms. A path takes 200 to 400 ms. It fits only by the tolerance.")
+
+    // Each delay is now at one end of its path's bounds.
+    _ = post_edges(scenes.logged_in("root"), [edge_json("db", "api", 70, 230)])
+    why_now = rae.get("/pages{incident}/explanation?service=db")
+    expect why_now.contains("db is a possible origin") and not why_now.contains("fits only")
+  })
+}
+
+test "the top group has the origins that may be first" {
+  with_server(() => {
+    NoisyOutage { rae, incident, .. } = new_noisy_outage([("api", 0), ("db", 50), ("web", 300)])
+    for tolerance_ms in [50, 49] {
+      _ = post_tolerance(rae, incident, tolerance_ms)
+      top = rae.get("/pages{incident}").body.cut_text("but others failed before them").0
+      expect top.contains("May have failed first")
+      expect top.count("explanation?service=") == if tolerance_ms == 50 { 1 } else { 0 }
+      expect top.contains("explanation?service=db") == (tolerance_ms == 50)
+    }
+  })
+}
+
+// test/live.py shows that an update replaces the main element, and nothing else.
+test "the field for a tolerance is outside the part that live updates replace" {
+  with_server(() => {
+    Outage { root, incident, .. } = new_outage()
+    (before, after) = root.get("/pages{incident}").body.cut_text("<main>")
+    expect before.contains(`name="tolerance_ms"`) and not (after else "").contains("tolerance_ms")
   })
 }

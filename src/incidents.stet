@@ -47,9 +47,14 @@ fn open(caller: SignedIn<Text>, request: Request, new: NewIncident) -> Response 
   })
 }
 
-data NewTolerance is Json { tolerance_ms: Tolerance }
+pub data NewTolerance is Json { tolerance_ms: Tolerance }
 
-fn set_tolerance(caller: SignedIn<Text>, request: Request, id: Str, new: NewTolerance) -> Response {
+pub fn set_tolerance(
+  caller: SignedIn<Text>,
+  request: Request,
+  id: Str,
+  new: NewTolerance,
+) -> Response {
   database.write(request, caller, (state, _) => {
     if not state.set_tolerance(id, new.tolerance_ms) { fail error.not_found() }
     http.empty(204)

@@ -14,11 +14,11 @@ pub fn document(status: u16, title: Str, body: Html) -> Response {
 }
 
 // A page for someone who has logged in.
-pub fn member_page(title: Str, content: Html, footer: Html = "") -> Response {
+pub fn member_page(title: Str, content: Html, header: Html = "", footer: Html = "") -> Response {
   document(200, title, """
     <nav><a href="/">Incidents</a>
     <form method="post" action="/pages/logout"><button>Log out</button></form></nav>
-    <main><h1>{title}</h1>{content}</main>{footer}
+    {header}<main><h1>{title}</h1>{content}</main>{footer}
     """)
 }
 

@@ -14,6 +14,7 @@ import ./accounts
 import ./agents
 import ./analysis
 import ./anomalies
+import ./controls
 import ./edges
 import ./home_page
 import ./incident_pages
@@ -29,6 +30,7 @@ fn add_routes(edit router: http.Router<Text>) {
   analysis.add_routes(edit router)
   home_page.add_routes(edit router)
   incident_pages.add_routes(edit router)
+  controls.add_routes(edit router)
   router.health("/healthz", () => true)
 }
 

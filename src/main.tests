@@ -21,6 +21,7 @@ fn set_up_people(name: Str) -> Customer {
 
   _ = engineer.delete("{incident}/anomalies?service={name}-web")
   _ = scenes.post_tolerance(responder, incident, 1)
+  _ = responder.post("/pages{incident}/tolerance", "tolerance_ms=2", :form)
   for prefix in ["", "/pages"] {
     _ = responder.get("{prefix}{incident}/explanation?service={db}")
     _ = responder.get("{prefix}{incident}/path?from={db}&to={api}")

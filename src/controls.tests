@@ -1,0 +1,44 @@
+import server/scenarios { Reply, TestClient, anonymous }
+import ./scenes { NoisyOutage, list_of, named, new_noisy_outage, with_server }
+
+with scenarios
+
+// Returns where the form with this button is sent, as the incident's page has it now.
+fn action_of(client: TestClient, incident: Str, button: Str) -> Text {
+  forms = client.get("/pages{incident}").body.split_text("<form ").list()
+  form = forms.first_where(it => it.cut_text("</form>").0.contains(button)) else panic("no form")
+  action = form.cut_text(`method="post" action="`).1 else panic("the form isn't posted")
+  action.cut('"').0.replace("&amp;", "&")
+}
+
+// Sends that form, and returns the page that a browser would then show.
+fn press(client: TestClient, incident: Str, button: Str, fields: Str = "") -> Reply {
+  sent = client.post(action_of(client, incident, button), fields, :form)
+  expect sent.status() == 303 and sent.header("location") == "/pages{incident}"
+  client.get(sent.header("location"))
+}
+
+test "a responder changes the tolerance from the incident's page" {
+  with_server(() => {
+    NoisyOutage { rae, incident, .. } = new_noisy_outage([("db", 0), ("api", 5), ("web", 300)])
+    shown = press(rae, incident, "Change the tolerance", "tolerance_ms=100")
+    expect shown.contains("This incident has a tolerance of 100 ms.")
+    expect named(rae, incident) == ["db", "api", "web"]
+  })
+}
+
+test "a bad tolerance is refused in words, and so is one from a stranger or another site" {
+  with_server(() => {
+    NoisyOutage { rae, incident, .. } = new_noisy_outage([])
+    action = "/pages{incident}/tolerance"
+    for bad in ["", "-1", "1.5", "3600001"] {
+      refused = rae.post(action, "tolerance_ms={bad}", :form)
+      expect refused.status() == 400 and refused.contains("Nothing was changed")
+      expect refused.contains("/pages{incident}")
+    }
+
+    expect anonymous().post(action, "tolerance_ms=1", :form).contains("<h1>Log in</h1>")
+    forged = rae.with_header("sec-fetch-site", "cross-site").post(action, "tolerance_ms=1", :form)
+    expect forged.status() == 403 and list_of(rae, incident).tolerance_ms == 0
+  })
+}
