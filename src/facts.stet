@@ -19,5 +19,8 @@ pub type UnixMs = Int where 0 <= it <= 253_402_300_799_999
 // When a service first misbehaved in an incident.
 pub data Anomaly { service: Service, at_ms: UnixMs }
 
+// An anomaly that a person has set aside as unrelated, and their name.
+pub data SetAside { service: Service, at_ms: UnixMs, by: Text }
+
 // How far a delay may lie outside a path's summed delays, to allow for imprecise times.
 pub type Tolerance = Int where 0 <= it <= 3_600_000

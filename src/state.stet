@@ -3,7 +3,7 @@ import json { Json }
 import server/saved_state { Tx }
 import server/store
 import ./access { Role }
-import ./facts { Anomaly, Delay, Edge, Service, Tolerance, UnixMs, max_edges }
+import ./facts { Anomaly, Delay, Edge, Service, SetAside, Tolerance, UnixMs, max_edges }
 
 pub data Delays { least_ms: Delay, greatest_ms: Delay } where least_ms <= greatest_ms
 
@@ -28,7 +28,8 @@ pub data Incident {
 }
 
 // A service's first anomaly in an incident, and the id of the key that reported it.
-pub data Report { at_ms: UnixMs, agent: Text }
+// `set_aside_by` is a name and not an id, since it's still shown once that person has been removed.
+pub data Report { at_ms: UnixMs, agent: Text, set_aside_by: Text? = none }
 
 pub type State {
   pub readonly incidents: store.Table<Text, Incident> = store.Table(),
@@ -88,17 +89,34 @@ spec fn Delays.are_of(self, edge: Edge) -> Bool {
   @least_ms == edge.least_ms and @greatest_ms == edge.greatest_ms
 }
 
+// Whether it's stored, and isn't set aside.
 pub spec fn State.has_anomaly(self, incident: Str, anomaly: Anomaly) -> Bool {
-  @reports.row((incident, anomaly.service))?.at_ms == anomaly.at_ms
+  @reports.row((incident, anomaly.service)) is some(report)
+    and report.at_ms == anomaly.at_ms
+    and report.set_aside_by is none
 }
 
-// Whether these are all of the incident's stored anomalies, and no others.
+// Whether these are all of the incident's stored anomalies that aren't set aside, and no others.
 pub spec fn State.has_anomalies(self, incident: Str, anomalies: [Anomaly]) -> Bool {
   (every anomaly in anomalies { @has_anomaly(incident, anomaly) }) and every service: Text {
-    if @reports.row((incident, service)) is not none {
+    if @reports.row((incident, service)) is some(report) and report.set_aside_by is none {
       any it in anomalies { it.service == service }
     }
   }
+}
+
+// Whether these are all of the rest, and no others.
+pub spec fn State.has_set_aside(self, incident: Str, set_aside: [SetAside]) -> Bool {
+  (every it in set_aside {
+    @reports.row((incident, it.service)) is some(report)
+      and report.at_ms == it.at_ms
+      and report.set_aside_by == it.by
+  })
+    and every service: Text {
+      if @reports.row((incident, service)) is some(report) and report.set_aside_by is not none {
+        any it in set_aside { it.service == service }
+      }
+    }
 }
 
 pub fn State.all_edges(self) -> List<Edge> {
@@ -107,31 +125,44 @@ pub fn State.all_edges(self) -> List<Edge> {
   @edges.all().to_list().map((((from, to), delays)) => delays.between(from, to))
 }
 
+// Returns none if the service hasn't failed, or its failure is set aside.
 pub fn State.anomaly_of(self, incident: Str, service: Service) -> Anomaly? {
-  claim (result is none) == (@reports.row((incident, service)) is none)
+  claim (result is none)
+    == (@reports.row((incident, service)) is none or @is_set_aside(incident, service))
   claim if result is some(found) { found.service == service and @has_anomaly(incident, found) }
 
-  Anomaly { service, at_ms: (try @reports.get((incident, service))).at_ms }
+  report = try @reports.get((incident, service))
+  if report.set_aside_by is none { Anomaly { service, at_ms: report.at_ms } } else { none }
 }
 
-// They're earliest first, and then by name.
+pub fn State.is_set_aside(self, incident: Str, service: Str) -> Bool {
+  @reports.get((incident, service)) is some(report) and report.set_aside_by is not none
+}
+
+// Returns those that aren't set aside. They're earliest first, and then by name.
 pub fn State.anomalies_of(self, incident: Str) -> List<Anomaly> {
   claim @has_anomalies(incident, result)
   claim every i in 1..result.size { result[i - 1].at_ms <= result[i].at_ms }
 
-  reports = @reports.all().under(incident).to_list()
-  var anomalies = List<Anomaly>()
-  for at, ((_, service), report) in reports {
-    invariant anomalies.size == at
-    invariant every i in 0..at {
-      anomalies[i].service == reports[i].0.1 and anomalies[i].at_ms == reports[i].1.at_ms
-    }
-
-    anomalies.push(Anomaly { service, at_ms: report.at_ms })
-  }
+  anomalies = @reports.all().under(incident).to_list().filter_map((((_, service), report)) => {
+    if report.set_aside_by is none { Anomaly { service, at_ms: report.at_ms } } else { none }
+  })
 
   prove @has_anomalies(incident, anomalies)
   anomalies.sorted_by(it => it.at_ms)
+}
+
+// Returns the rest, in the same order.
+pub fn State.set_aside_in(self, incident: Str) -> List<SetAside> {
+  claim @has_set_aside(incident, result)
+  claim every i in 1..result.size { result[i - 1].at_ms <= result[i].at_ms }
+
+  set_aside = @reports.all().under(incident).to_list().filter_map((((_, service), report)) => {
+    SetAside { service, at_ms: report.at_ms, by: try report.set_aside_by }
+  })
+
+  prove @has_set_aside(incident, set_aside)
+  set_aside.sorted_by(it => it.at_ms)
 }
 
 // Adds the edge, or replaces its delays.
@@ -186,7 +217,7 @@ pub fn State.remove_incident(edit self, id: Str) -> Bool {
 }
 
 // Keeps the earliest time that's been reported for the service, and returns that report. Returns
-// none if there's no such incident.
+// none if there's no such incident. An earlier time is new evidence, so it isn't set aside.
 pub fn State.report(edit self, incident: Str, anomaly: Anomaly, agent: Str) -> Report? {
   claim (result is not none) == (old @incidents).has(incident)
   claim if result is some(kept) {
@@ -222,6 +253,36 @@ pub fn State.note_refusal(edit self, incident: Str) {
       revision: stored.revision + 1,
     })
   }
+}
+
+// Returns false unless that very time is stored. If it's aside already, the first name is kept.
+pub fn State.set_aside(edit self, incident: Str, seen: Anomaly, by: Str) -> Bool {
+  claim result == ((old @reports).row((incident, seen.service))?.at_ms == seen.at_ms)
+  claim @is_set_aside(incident, seen.service)
+    == (result or (old self).is_set_aside(incident, seen.service))
+  claim @reports.differs_only_at(old @reports, (incident, seen.service))
+
+  stored = @reports.get((incident, seen.service)) else return false
+  if stored.at_ms != seen.at_ms { return false }
+  if stored.set_aside_by is none {
+    @reports.put((incident, seen.service), Report { ..stored, set_aside_by: by })
+    @note_report_change(incident)
+  }
+
+  true
+}
+
+// Returns false if the service's failure isn't set aside.
+pub fn State.bring_back(edit self, incident: Str, service: Str) -> Bool {
+  claim result == (old self).is_set_aside(incident, service)
+  claim not @is_set_aside(incident, service)
+  claim @reports.differs_only_at(old @reports, (incident, service))
+
+  stored = @reports.get((incident, service)) else return false
+  if stored.set_aside_by is none { return false }
+  @reports.put((incident, service), Report { ..stored, set_aside_by: none })
+  @note_report_change(incident)
+  true
 }
 
 // Returns false if the service has no report in this incident.
@@ -273,11 +334,29 @@ pub State is saved_state.Stored {
 
     tx.guard_rule("only people change a tolerance", keeps_tolerances or is_person)
 
-    by_right_callers = reports.all_changes(before.reports, (_, _, now) => {
-      if now is some(report) { access.agent_of(tx) == report.agent } else { is_engineer }
+    by_right_callers = reports.all_changes(before.reports, (_, was, now) => {
+      report = now else return is_engineer
+      is_known = was?.at_ms == report.at_ms and was?.agent == report.agent
+      is_known or access.agent_of(tx) == report.agent
     })
 
     tx.guard_rule("agents report under their own keys, and engineers remove", by_right_callers)
+
+    keeps_set_aside = reports.all_changes(before.reports, (_, was, now) => match (was, now) {
+      (some(earlier), some(later)) =>
+        later.at_ms != earlier.at_ms or later.set_aside_by == earlier.set_aside_by
+      else => true
+    })
+
+    tx.guard_rule("only people set a failure aside, or bring it back", keeps_set_aside or is_person)
+
+    new_times_count = reports.all_changes(before.reports, (_, was, now) => {
+      report = now else return true
+      report.set_aside_by is none or was?.at_ms == report.at_ms
+    })
+
+    kept_new_times = tx.keeps_rule("a time that's new isn't set aside", new_times_count)
+    proved require kept_new_times
 
     never_later = reports.all_changes(before.reports, (_, was, now) => match (was, now) {
       (some(earlier), some(later)) => later.at_ms <= earlier.at_ms

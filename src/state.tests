@@ -78,6 +78,61 @@ test "agents report under their own keys, and engineers remove" {
   expect not may_agent(state => { _ = state.remove_report("i", "db") })
 }
 
+fn set_db_aside(edit state: State) {
+  _ = state.set_aside("i", Anomaly { service: "db", at_ms: 100 }, by: "ann")
+}
+
+fn with_db_aside() -> State {
+  var state = State {}
+  state.open_incident("i", "Outage", Moment.epoch())
+  report(edit state, "db", 100)
+  set_db_aside(edit state)
+  state
+}
+
+test "only people set a failure aside, or bring it back" {
+  expect is_allowed(:responder, state => set_db_aside(edit state))
+  expect not may_agent(state => set_db_aside(edit state))
+  for caller in ["ann", "key:probe"] {
+    expect (caller == "ann")
+      == passes_rules(with_db_aside(), :responder, caller, it => { _ = it.bring_back("i", "db") })
+  }
+}
+
+test "a person can't change a report's time or its agent" {
+  for (at_ms, agent) in [(99, "probe"), (100, "another")] {
+    expect not is_allowed(:admin, state => {
+      state.reports.put(("i", "db"), Report { at_ms, agent })
+      state.note_report_change("i")
+    })
+  }
+}
+
+test "a time that's new isn't set aside" {
+  expect passes_rules(with_db_aside(), :responder, "key:probe", it => report(edit it, "db", 99))
+  expect not passes_rules(with_db_aside(), :responder, "key:probe", state => {
+    state.reports.put(("i", each("db", "api")), Report {
+      at_ms: 99,
+      agent: "probe",
+      set_aside_by: "ann",
+    })
+
+    state.note_report_change("i")
+  })
+}
+
+test "a failure is either judged or set aside, and only an earlier report brings it back" {
+  var state = with_db_aside()
+  for at_ms in [100, 101] { report(edit state, "db", at_ms) }
+  expect state.anomalies_of("i").is_empty() and state.anomaly_of("i", "db") is none
+  expect state.set_aside_in("i") == [SetAside { service: "db", at_ms: 100, by: "ann" }]
+
+  report(edit state, "db", 99)
+  set_db_aside(edit state)
+  expect state.anomalies_of("i") == [Anomaly { service: "db", at_ms: 99 }]
+  expect state.set_aside_in("i").is_empty()
+}
+
 test "a first anomaly never moves later" {
   expect may_agent(state => report(edit state, "db", 99))
   expect not may_agent(state => {
