@@ -28,7 +28,7 @@ None.
 - The tolerance applies once to a path, and not to each edge. Stored times alone decide which failures are earlier or later, and sums, bounds and delays are shown unadjusted.
 - The path that's shown is the first that's found to fit. If it fits only by the tolerance, another may fit without it.
 - Setting a failure aside again, or sending the tolerance that's already stored, changes nothing, and open pages don't hear of it. `by` stays the first person's name.
-- A path gets 404 if either end has no report, then 409 `set_aside` if either is set aside, and then 409 `not_later`.
+- A path from or to a failure that's set aside gets 409 `set_aside`, even if its other end has no report or the wrong time.
 - The page of an explanation or a path that's set aside says so with status 200, so that an open one keeps following the incident.
 - The field for a new tolerance starts empty, and live updates leave it alone.
 - A list first tries one path to each service, which takes no steps, and searches for the failures that those miss. A search's step is a look at one edge. In a list, each candidate has 50,000 steps of its own. If they don't settle it, as many again are split among its later failures, in case one rules it out. In an explanation, each later failure has 50,000. An answer also has 50 million spare steps, and one search may add a 32nd of those that are left. A list and an explanation each have their own budget, so one may settle what the other leaves undecided.

@@ -8,7 +8,7 @@ import server/saved_state { Database }
 import server/updates
 import server/verbs { Verbs }
 import ./answers { Explanation, OriginList, Trail }
-import ./facts { Anomaly, Edge, Service, Tolerance }
+import ./facts { Anomaly, Edge, Service, SetAside, Tolerance }
 import ./origins { Effort }
 import ./sharing { Revised }
 import ./state { database, Incident, Revision, State }
@@ -40,6 +40,10 @@ spec fn are_stored(edges: [Edge], anomalies: [Anomaly], id: Str) -> Bool {
   any Database<State>.state returned state {
     state.has_edges(edges) and state.has_anomalies(id, anomalies)
   }
+}
+
+spec fn are_set_aside(set_aside: [SetAside], id: Str) -> Bool {
+  any Database<State>.state returned state { state.has_set_aside(id, set_aside) }
 }
 
 spec fn is_stored_mark(reports_refused: Bool, id: Str) -> Bool {
@@ -94,8 +98,11 @@ fn latest_list(request: Request, id: Str) -> Revised<OriginList> {
     is_current(question, id)
   }
 
-  claim before answers.origin_list(edges, anomalies, reports_refused, tolerance_ms, effort) {
+  claim before answers.origin_list(
+    edges, anomalies, set_aside, reports_refused, tolerance_ms, effort,
+  ) {
     are_stored(edges, anomalies, id)
+      and are_set_aside(set_aside, id)
       and is_stored_mark(reports_refused, id)
       and is_stored_tolerance(tolerance_ms, id)
       and effort == Effort {}
@@ -115,9 +122,17 @@ fn latest_list(request: Request, id: Str) -> Revised<OriginList> {
     }
 
     (edges, anomalies) = (state.all_edges(), state.anomalies_of(id))
+    set_aside = state.set_aside_in(id)
     Incident { reports_refused, tolerance_ms, .. } = error.found(state.incidents.get(id))
     list = request.compute(
-      () => answers.origin_list(edges, anomalies, reports_refused, tolerance_ms, Effort {})
+      () => answers.origin_list(
+        edges,
+        anomalies,
+        set_aside,
+        reports_refused,
+        tolerance_ms,
+        Effort {},
+      )
     )
     logging.info("worked out origins", [
       ("incident", "{id}"),
@@ -131,13 +146,32 @@ fn latest_list(request: Request, id: Str) -> Revised<OriginList> {
 
 pub data Named is http.Query { service: Service }
 
-pub fn explanation(_: SignedIn<Text>, request: Request, id: Str, named: Named) -> Explanation {
-  claim before sharing.answer_since<(Text, Service), Explanation?>(_, subject, _, _) {
+// `why` is none if the service hasn't failed, or its failure `is_set_aside`. `set_aside_count` is
+// for the whole incident, and lets a page say what that very explanation left out.
+pub data Inquiry is Json { why: Explanation?, is_set_aside: Bool, set_aside_count: Int }
+
+fn explanation(_: SignedIn<Text>, request: Request, id: Str, named: Named) -> Explanation {
+  claim if succeeds {
+    any inquiry(_, incident, asked) returned found {
+      incident == id and asked == named and found.why == result
+    }
+  }
+
+  found = inquiry(request, id, named)
+  if found.is_set_aside {
+    fail error.conflict("This failure is set aside.", code: "set_aside")
+  }
+
+  error.found(found.why)
+}
+
+pub fn inquiry(request: Request, id: Str, named: Named) -> Inquiry {
+  claim before sharing.answer_since<(Text, Service), Inquiry>(_, subject, _, _) {
     subject.0 == id and subject.1 == named.service
   }
 
   claim if succeeds {
-    any sharing.answer_since<(Text, Service), Explanation?> returned revised {
+    any sharing.answer_since<(Text, Service), Inquiry> returned revised {
       revised.answer == result and is_fresh(revised.revision, id)
     }
   }
@@ -146,20 +180,20 @@ pub fn explanation(_: SignedIn<Text>, request: Request, id: Str, named: Named) -
   subject: (Text, Service) = (id, named.service)
   found = sharing.answer_since("next_explanation", subject, wanted, () => {
     claim if succeeds {
-      any latest_explanation(_, incident, service) returned latest {
+      any latest_inquiry(_, incident, service) returned latest {
         incident == id and service == named.service and latest == result
       }
     }
 
-    latest_explanation(request, id, named.service)
+    latest_inquiry(request, id, named.service)
   })
 
-  error.found(found.answer)
+  found.answer
 }
 
-// The answer is none if the service hasn't failed. A 404 would be shared with no revision, even
-// with a caller who had just seen its report.
-fn latest_explanation(request: Request, id: Str, service: Service) -> Revised<Explanation?> {
+// This doesn't fail for a service with no explanation. A 404 or a 409 would be shared with no
+// revision, even with a caller who had just seen its report or brought it back.
+fn latest_inquiry(request: Request, id: Str, service: Service) -> Revised<Inquiry> {
   claim Database.state.calls.size <= 1
   claim before cached.any_answer<(Question, Service), Explanation>(_, _, key, _) {
     is_current(key.0, id) and key.1 == service
@@ -172,7 +206,7 @@ fn latest_explanation(request: Request, id: Str, service: Service) -> Revised<Ex
       and effort == Effort {}
   }
 
-  claim if succeeds and result.answer is some(answer) {
+  claim if succeeds and result.answer.why is some(answer) {
     any cached.any_answer<(Question, Service), Explanation>(_, _, key, _) returned why {
       why == answer and key.0.revision == result.revision
     }
@@ -180,10 +214,16 @@ fn latest_explanation(request: Request, id: Str, service: Service) -> Revised<Ex
 
   state = database.state()
   question = Question { incident: id, revision: error.found(state.revision_of(id)) }
-  origin = state.anomaly_of(id, service)
-    else return Revised { revision: question.revision, answer: none }
+  unexplained = Inquiry {
+    why: none,
+    is_set_aside: state.is_set_aside(id, service),
+    set_aside_count: state.set_aside_in(id).size,
+  }
 
-  answer = cached.any_answer("explanations", keep_for, (question, origin.service), () => {
+  origin = state.anomaly_of(id, service)
+    else return Revised { revision: question.revision, answer: unexplained }
+
+  why = cached.any_answer("explanations", keep_for, (question, origin.service), () => {
     claim if succeeds {
       any answers.explanation returned worked_out { worked_out == result }
     }
@@ -193,7 +233,7 @@ fn latest_explanation(request: Request, id: Str, service: Service) -> Revised<Ex
     request.compute(() => answers.explanation(edges, anomalies, origin, tolerance_ms, Effort {}))
   })
 
-  Revised { revision: question.revision, answer }
+  Revised { revision: question.revision, answer: Inquiry { ..unexplained, why } }
 }
 
 pub data Ends is http.Query { from: Service, to: Service }
@@ -214,6 +254,14 @@ pub fn trail(_: SignedIn<Text>, request: Request, id: Str, ends: Ends) -> Trail 
   }
 
   state = database.state()
+  if state.is_set_aside(id, ends.from) {
+    fail error.conflict("The failure that this path starts from is set aside.", code: "set_aside")
+  }
+
+  if state.is_set_aside(id, ends.to) {
+    fail error.conflict("The failure that this path leads to is set aside.", code: "set_aside")
+  }
+
   origin = error.found(state.anomaly_of(id, ends.from))
   failure = error.found(state.anomaly_of(id, ends.to))
   if failure.at_ms <= origin.at_ms {
@@ -226,9 +274,9 @@ pub fn trail(_: SignedIn<Text>, request: Request, id: Str, ends: Ends) -> Trail 
 }
 
 // Work that's shared goes through the cache's JSON too.
-pub proof fn shared_answers_read_back(list: Revised<OriginList>, why: Revised<Explanation?>) {
+pub proof fn shared_answers_read_back(list: Revised<OriginList>, why: Revised<Inquiry>) {
   claim json.try_decode<Revised<OriginList>>(json.encode(list)) == list
-  claim json.try_decode<Revised<Explanation?>>(json.encode(why)) == why
+  claim json.try_decode<Revised<Inquiry>>(json.encode(why)) == why
 }
 
 // Sends a `changed` event at once, and again whenever any of the answers above may have changed.

@@ -135,6 +135,17 @@ test "once a full incident turns a report away, its list and its pages say so fo
   })
 }
 
+test "a failure that's set aside still counts toward the 1,000" {
+  set_time_limit(5m)
+  with_server(() => {
+    Outage { root, probe, incident } = new_wide_outage(1_000)
+    expect scenes.post_set_aside(root, incident, "s0", db_failed_ms + 15).status() == 204
+    expect_mark(root, incident, false)
+    expect post_anomaly(probe, incident, "db", db_failed_ms).status() == 409
+    expect_mark(root, incident, true)
+  })
+}
+
 test "each of an incident's pages warns once a report has been turned away" {
   set_time_limit(5m)
   with_server(() => {

@@ -3,7 +3,7 @@ must only panic explicitly
 
 import json { Json }
 import ./call_graph { CallGraph }
-import ./facts { Anomaly, Edge, Service, Tolerance, UnixMs, max_edges }
+import ./facts { Anomaly, Edge, Service, SetAside, Tolerance, UnixMs, max_edges }
 import ./origins { Effort, Finding, Suspect, hardness, is_hard, qualifies, rules_out }
 import ./paths { Totals, explains, greatest_sum, least_sum }
 
@@ -77,9 +77,10 @@ pub data OriginList is Json {
   origins: List<Candidate>,
   undecided: List<Candidate>,
   ruled_out: List<Candidate>,
+  set_aside: List<SetAside>,
 }
 
-// Whether each failed service is listed once, and all that's said of it is true.
+// Whether each of these failures is listed once, and all that's said of it is true.
 pub spec fn OriginList.is_true(self, edges: [Edge], anomalies: [Anomaly]) -> Bool {
   are_named_rightly(@origins, edges, anomalies, @tolerance_ms)
     and are_ruled_out_rightly(@ruled_out, edges, anomalies, @tolerance_ms)
@@ -121,9 +122,11 @@ spec fn lists(candidates: [Candidate], failed: Anomaly) -> Bool {
   any it in candidates { it.anomaly() == failed }
 }
 
+// `anomalies` are the failures that aren't set aside. The others are only listed.
 pub fn origin_list(
   take edges: List<Edge>,
   anomalies: [Anomaly],
+  set_aside: [SetAside],
   reports_refused: Bool,
   tolerance_ms: Tolerance,
   effort: Effort,
@@ -131,6 +134,7 @@ pub fn origin_list(
   require edges.size <= max_edges
   claim result.is_true(old edges, anomalies)
   claim result.reports_refused == reports_refused and result.tolerance_ms == tolerance_ms
+  claim result.set_aside == set_aside
 
   // Every service that qualifies is named, unless the list says that it's incomplete.
   claim every failed in anomalies {
@@ -174,7 +178,15 @@ pub fn origin_list(
   }
 
   is_complete = undecided.is_empty() and not reports_refused
-  OriginList { is_complete, reports_refused, tolerance_ms, origins: named, undecided, ruled_out }
+  OriginList {
+    is_complete,
+    reports_refused,
+    tolerance_ms,
+    origins: named,
+    undecided,
+    ruled_out,
+    set_aside: copy set_aside,
+  }
 }
 
 pub type Standing = origin | ruled_out | undecided

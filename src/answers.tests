@@ -8,7 +8,7 @@ test "a list with an undecided candidate isn't complete" {
   edges = [edge("db", "api", 1, 2), edge("db", "queue", 2, 2), edge("queue", "api", 2, 2)]
   anomalies = [Anomaly { service: "db", at_ms: 0 }, Anomaly { service: "api", at_ms: 4 }]
   no_effort = Effort { own_steps: 0, spare_steps: 0 }
-  list = origin_list(edges, anomalies, reports_refused: false, tolerance_ms: 0, no_effort)
+  list = origin_list(edges, anomalies, [], reports_refused: false, tolerance_ms: 0, no_effort)
   expect not list.is_complete and list.ruled_out.is_empty()
   expect list.undecided.map(it => it.service) == ["db"]
   expect list.origins.map(it => it.service) == ["api"]
@@ -26,7 +26,7 @@ test "the list, each explanation and each path agree with the model" (seed: u64)
 }
 
 fn expect_model_answers(edges: [Edge], anomalies: [Anomaly], origin: Anomaly, tolerance_ms: Int) {
-  list = origin_list(copy edges, anomalies, reports_refused: false, tolerance_ms, Effort {})
+  list = origin_list(copy edges, anomalies, [], reports_refused: false, tolerance_ms, Effort {})
   expect list.origins.map(it => it.anomaly())
     == anomalies.filter(it => is_origin(edges, anomalies, it, tolerance_ms))
   for it in list.origins + list.ruled_out {
@@ -58,8 +58,8 @@ test "a refused report makes a list incomplete, and changes no verdict" (seed: u
   var rng = random.new(seed)
   edges = random_edges(edit rng)
   anomalies = random_anomalies(edit rng, edges)
-  unmarked = origin_list(edges, anomalies, reports_refused: false, tolerance_ms: 0, Effort {})
-  expect origin_list(edges, anomalies, reports_refused: true, tolerance_ms: 0, Effort {})
+  unmarked = origin_list(edges, anomalies, [], reports_refused: false, tolerance_ms: 0, Effort {})
+  expect origin_list(edges, anomalies, [], reports_refused: true, tolerance_ms: 0, Effort {})
     == OriginList { ..unmarked, is_complete: false, reports_refused: true }
 }
 
@@ -78,7 +78,7 @@ test "an easy candidate is named, however many hard ones come before it" {
 
   anomalies.extend([failed("x", 25), failed("y", 27)])
   effort = Effort { own_steps: 1_000, spare_steps: 100_000 }
-  list = origin_list(edges, anomalies, reports_refused: false, tolerance_ms: 0, effort)
+  list = origin_list(edges, anomalies, [], reports_refused: false, tolerance_ms: 0, effort)
   expect list.origins.map(it => it.service) == ["x", "y"] and list.undecided.size == 200
   expect explanation(edges, anomalies, failed("x", 25), tolerance_ms: 0, effort).standing is :origin
 }
@@ -108,6 +108,6 @@ test "services that share two hubs are all named" {
   }
 
   anomalies = List.filled_by(500, i => failed("{i}", 100 * i))
-  list = origin_list(edges, anomalies, reports_refused: false, tolerance_ms: 0, Effort {})
+  list = origin_list(edges, anomalies, [], reports_refused: false, tolerance_ms: 0, Effort {})
   expect list.undecided.size == 0 and list.origins.size == 500
 }

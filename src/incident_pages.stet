@@ -69,8 +69,8 @@ fn candidates(id: Str, listed: [Candidate]) -> Html {
   table_of(["Service", "First anomaly", "Notes"], rows)
 }
 
-fn explanation_page(caller: SignedIn<Text>, request: Request, id: Str, named: Named) -> Response {
-  found = analysis.explanation(caller, request, id, named)
+fn explanation_page(_: SignedIn<Text>, request: Request, id: Str, named: Named) -> Response {
+  found = error.found(analysis.inquiry(request, id, named).why)
   var rows = List<Html>()
   for failure in found.failures {
     link: Html = if failure.outcome is :explained {

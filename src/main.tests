@@ -22,6 +22,8 @@ fn set_up_people(name: Str) -> Customer {
   _ = engineer.delete("{incident}/anomalies?service={name}-web")
   _ = scenes.post_tolerance(responder, incident, 1)
   _ = responder.post("/pages{incident}/tolerance", "tolerance_ms=2", :form)
+  _ = scenes.post_set_aside(responder, incident, api, 11)
+  _ = responder.delete("{incident}/set_aside?service={api}")
   for prefix in ["", "/pages"] {
     _ = responder.get("{prefix}{incident}/explanation?service={db}")
     _ = responder.get("{prefix}{incident}/path?from={db}&to={api}")
@@ -35,13 +37,15 @@ fn set_up_people(name: Str) -> Customer {
       (responder, "/people/*"),
       (responder, "/agents/*"),
       (responder, "POST DELETE /edges"),
-      (responder, "DELETE /incidents/*"),
+      (responder, "DELETE /incidents/:id"),
+      (responder, "DELETE /incidents/:id/anomalies"),
       (probe, "/people/*"),
       (probe, "/agents/*"),
       (probe, "/edges"),
       (probe, "/pages/incidents/*"),
       (probe, "GET DELETE /incidents/:id/*"),
       (probe, "/incidents/:id/tolerance"),
+      (probe, "/incidents/:id/set_aside"),
     ],
   }
 }

@@ -58,6 +58,11 @@ pub fn post_tolerance(client: TestClient, incident: Str, tolerance_ms: Int) -> R
   client.post("{incident}/tolerance", json.object().put("tolerance_ms", tolerance_ms).finish())
 }
 
+pub fn post_set_aside(client: TestClient, incident: Str, service: Str, at_ms: Int) -> Reply {
+  seen = json.object().put("service", service).put("at_ms", at_ms)
+  client.post("{incident}/set_aside", seen.finish())
+}
+
 pub fn list_of(client: TestClient, incident: Str) -> OriginList {
   json.decode<OriginList>(client.get("{incident}/origins").body)
 }

@@ -1,0 +1,114 @@
+import server/scenarios { anonymous, kill, start }
+import ./facts { SetAside }
+import ./scenes {
+  NoisyOutage, list_of, logged_in, named, new_noisy_outage, person_path, post_anomaly,
+  post_set_aside, start_ms, with_server,
+}
+
+with scenarios
+
+const mail_ms = start_ms + 600_000
+
+// db explains api and web, and mail is an unrelated late alarm.
+fn with_late_alarm() -> NoisyOutage {
+  new_noisy_outage([("db", 0), ("api", 150), ("web", 300), ("mail", 600_000)])
+}
+
+test "a failure that's set aside is left out, through repeats, a removal and a kill" {
+  with_server(() => {
+    NoisyOutage { rae, probe, incident } = with_late_alarm()
+    root = logged_in("root")
+    expect named(rae, incident) == ["mail"]
+    expect rae.get("{incident}/origins").json_at("set_aside") == "[]"
+    expect rae.get("{incident}/explanation?service=mail").status() == 200
+
+    live = root.stream("{incident}/events")
+    expect live.read_for(1s).size == 1
+    expect post_set_aside(rae, incident, "mail", mail_ms).status() == 204
+    expect live.next(1s).header("event") == "changed"
+    list = rae.get("{incident}/origins")
+    expect list.json_at("is_complete") == "true" and named(rae, incident) == ["db", "api", "web"]
+    expect list.int_at("origins.0.later_failures") == 2
+    expect list.json_at("set_aside") == `[{"service":"mail","at_ms":1800000600000,"by":"rae"}]`
+    expect rae.get("{incident}/anomalies").int_at("anomalies.size") == 4
+    expect rae.get("{incident}/explanation?service=db").int_at("failures.size") == 2
+    for route in ["explanation?service=mail", "path?from=db&to=mail", "path?from=mail&to=db"] {
+      refused = rae.get("{incident}/{route}")
+      expect refused.status() == 409 and refused.text_at("error") == "set_aside"
+    }
+
+    for at_ms in [mail_ms, start_ms + 700_000] {
+      expect post_anomaly(probe, incident, "mail", at_ms).status() == 200
+    }
+
+    expect post_set_aside(root, incident, "mail", mail_ms).status() == 204
+    expect live.read_for(3s).is_empty()
+    expect root.delete(person_path("rae")).status() == 204
+    kill()
+    start([])
+    expect root.get("{incident}/origins").body == list.body
+  })
+}
+
+test "an earlier time brings a failure back, and so does deleting it and sending it again" {
+  with_server(() => {
+    NoisyOutage { rae, probe, incident } = with_late_alarm()
+    root = logged_in("root")
+    _ = post_set_aside(rae, incident, "mail", mail_ms)
+    _ = post_anomaly(probe, incident, "mail", start_ms - 10)
+    back = list_of(root, incident)
+    expect back.set_aside.is_empty() and back.ruled_out.map(it => it.service) == ["mail"]
+    expect back.origins[0].service == "db" and back.origins[0].earlier_failures == 1
+    expect post_set_aside(root, incident, "mail", mail_ms).status() == 409
+    expect root.delete("{incident}/set_aside?service=mail").status() == 404
+
+    expect post_set_aside(root, incident, "mail", start_ms - 10).status() == 204
+    db = list_of(root, incident).origins[0]
+    expect db.service == "db" and db.earlier_failures == 0 and db.may_be_first
+
+    _ = root.delete("{incident}/anomalies?service=mail")
+    expect list_of(root, incident).set_aside.is_empty()
+    _ = post_anomaly(probe, incident, "mail", start_ms - 10)
+    expect list_of(root, incident) == back
+  })
+}
+
+test "what's set aside is listed earliest first, and a person can bring it back" {
+  with_server(() => {
+    NoisyOutage { rae, incident, .. } = with_late_alarm()
+    before = list_of(rae, incident)
+    _ = post_set_aside(rae, incident, "mail", mail_ms)
+    _ = post_set_aside(logged_in("root"), incident, "web", start_ms + 300)
+    expect list_of(rae, incident).set_aside == [
+      SetAside { service: "web", at_ms: start_ms + 300, by: "root" },
+      SetAside { service: "mail", at_ms: mail_ms, by: "rae" },
+    ]
+
+    live = rae.stream("{incident}/events")
+    expect live.read_for(1s).size == 1
+    for service in ["web", "mail"] {
+      expect rae.delete("{incident}/set_aside?service={service}").status() == 204
+      expect live.read_for(1s).size == 1
+    }
+
+    expect list_of(rae, incident) == before
+  })
+}
+
+test "setting aside needs a person, and a report in that incident" {
+  with_server(() => {
+    NoisyOutage { rae, probe, incident } = with_late_alarm()
+    _ = post_set_aside(rae, incident, "mail", mail_ms)
+    for client in [probe, anonymous()] {
+      expect post_set_aside(client, incident, "db", start_ms).status() == 401
+      expect client.delete("{incident}/set_aside?service=mail").status() == 401
+    }
+
+    expect post_set_aside(rae, incident, "dns", start_ms).status() == 404
+    expect post_set_aside(rae, "/incidents/missing", "db", start_ms).status() == 404
+    expect post_set_aside(rae, incident, "db", start_ms - 1).status() == 409
+    expect post_set_aside(rae, incident, "mail", mail_ms + 1).status() == 409
+    expect rae.post("{incident}/set_aside", `{"service":"db"}`).status() == 400
+    expect list_of(rae, incident).set_aside.map(it => it.service) == ["mail"]
+  })
+}
