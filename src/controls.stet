@@ -4,13 +4,16 @@ import error
 import markup
 import server/http { Request, Response, SignedIn }
 import server/verbs { Verbs }
-import ./facts { Tolerance }
+import ./facts { Service, Tolerance, UnixMs }
 import ./incidents { NewTolerance }
 import ./layout
+import ./set_aside { Named, Seen }
 
 pub fn add_routes(edit router: http.Router<Text>) {
   router.with_errors(refusal_page, group => {
     group.write("POST /pages/incidents/:id/tolerance", set_tolerance)
+    group.write("POST /pages/incidents/:id/set_aside", set_aside_row)
+    group.write("POST /pages/incidents/:id/bring_back", bring_back)
   })
 }
 
@@ -31,6 +34,33 @@ fn set_tolerance(caller: SignedIn<Text>, request: Request, id: Str, typed: Typed
     tolerance_ms: typed.tolerance_ms,
   })
 
+  http.redirect("/pages/incidents/{id}")
+}
+
+// The service is in the address, since a browser would change any line break in a field.
+pub fn set_aside_button(id: Str, service: Str, at_ms: Int) -> Html {
+  """
+    <form method="post" action="/pages/incidents/{id}/set_aside?service={service}&amp;at_ms={at_ms}">
+    <button aria-label="Set aside {service}">Set aside</button></form>
+    """
+}
+
+data Row is http.Query { service: Service, at_ms: UnixMs }
+
+fn set_aside_row(caller: SignedIn<Text>, request: Request, id: Str, row: Row) -> Response {
+  _ = set_aside.add(caller, request, id, Seen { service: row.service, at_ms: row.at_ms })
+  http.redirect("/pages/incidents/{id}")
+}
+
+pub fn bring_back_button(id: Str, service: Str) -> Html {
+  """
+    <form method="post" action="/pages/incidents/{id}/bring_back?service={service}">
+    <button aria-label="Bring back {service}">Bring back</button></form>
+    """
+}
+
+fn bring_back(caller: SignedIn<Text>, request: Request, id: Str, named: Named) -> Response {
+  _ = set_aside.remove(caller, request, id, named)
   http.redirect("/pages/incidents/{id}")
 }
 

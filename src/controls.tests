@@ -1,5 +1,7 @@
 import server/scenarios { Reply, TestClient, anonymous }
-import ./scenes { NoisyOutage, list_of, named, new_noisy_outage, with_server }
+import ./scenes {
+  NoisyOutage, list_of, named, new_noisy_outage, post_anomaly, start_ms, with_server,
+}
 
 with scenarios
 
@@ -40,5 +42,43 @@ test "a bad tolerance is refused in words, and so is one from a stranger or anot
     expect anonymous().post(action, "tolerance_ms=1", :form).contains("<h1>Log in</h1>")
     forged = rae.with_header("sec-fetch-site", "cross-site").post(action, "tolerance_ms=1", :form)
     expect forged.status() == 403 and list_of(rae, incident).tolerance_ms == 0
+  })
+}
+
+test "a responder sets a failure aside from the incident's page, and brings it back" {
+  with_server(() => {
+    NoisyOutage { rae, incident, .. } = new_noisy_outage([("db", 0), ("api", 5), ("web", 300)])
+    expect named(rae, incident) == ["web"]
+    shown = press(rae, incident, "Set aside api")
+    expect named(rae, incident) == ["db", "web"]
+    expect rae.get("{incident}/path?from=db&to=web").text_at("path.0.to") == "api"
+    listed = shown.body.cut_text("<h2>Set aside</h2>").1 else ""
+    expect listed.contains("<td>api</td>") and listed.contains("Set aside by rae.")
+
+    expect not press(rae, incident, "Bring back api").contains("<h2>Set aside</h2>")
+    expect named(rae, incident) == ["web"]
+  })
+}
+
+test "the buttons work whatever a service is called" {
+  with_server(() => {
+    NoisyOutage { rae, probe, incident } = new_noisy_outage([])
+    service = "\"><img> a+b&at_ms=1#é%20\n"
+    _ = post_anomaly(probe, incident, service, start_ms)
+    expect not press(rae, incident, ">Set aside<").body.contains("<img>")
+    expect list_of(rae, incident).set_aside.map(it => it.service) == [service]
+    expect not press(rae, incident, ">Bring back<").body.contains("<img>")
+    expect named(rae, incident) == [service]
+  })
+}
+
+test "a button from an old page can't set aside a time that its reader hasn't seen" {
+  with_server(() => {
+    NoisyOutage { rae, probe, incident } = new_noisy_outage([("db", 0)])
+    action = action_of(rae, incident, "Set aside db")
+    _ = post_anomaly(probe, incident, "db", start_ms - 1)
+    refused = rae.post(action, "", :form)
+    expect refused.status() == 409 and refused.contains("Nothing was changed")
+    expect refused.contains("now at another time") and named(rae, incident) == ["db"]
   })
 }

@@ -3,10 +3,10 @@ import error
 import markup
 import server/http { Anyone, Request, Response, SignedIn }
 import server/verbs { Verbs }
-import ./analysis { Ends, Named }
+import ./analysis { Ends, Inquiry, Named }
 import ./answers { Candidate, LaterFailure }
 import ./controls
-import ./facts { Tolerance }
+import ./facts { SetAside, Tolerance }
 import ./layout { table_of }
 import ./state { database }
 
@@ -37,13 +37,14 @@ fn origins_page(caller: SignedIn<Text>, request: Request, id: Str) -> Response {
 
   live_page(
     id,
-    list.tolerance_ms,
+    Terms { tolerance_ms: list.tolerance_ms, set_aside_count: list.set_aside.size },
     "Possible origins",
     """
       {undecided}
       <h3>{how_early}, and explain every later failure</h3>{first}
       <h3>Explain every later failure, but others failed before them</h3>{later}
       <h2>Ruled out</h2>{candidates(id, list.ruled_out)}
+      {set_aside_section(id, list.set_aside)}
       """,
     form: controls.tolerance_form(id),
   )
@@ -62,15 +63,35 @@ fn candidates(id: Str, listed: [Candidate]) -> Html {
 
     rows.push("""
       <tr><td><a href="/pages/incidents/{id}/explanation?service={service}">{service}</a></td>
-      <td>{time}</td><td>{note}</td></tr>
+      <td>{time}</td><td>{note}</td><td>{controls.set_aside_button(id, service, at_ms)}</td></tr>
       """)
   }
 
-  table_of(["Service", "First anomaly", "Notes"], rows)
+  table_of(["Service", "First anomaly", "Notes", "Action"], rows)
+}
+
+fn set_aside_section(id: Str, listed: [SetAside]) -> Html {
+  if listed.is_empty() { return "" }
+  var rows = List<Html>()
+  for SetAside { service, at_ms, by } in listed {
+    time = "{Moment.from_ms(at_ms)}"
+    rows.push("""
+      <tr><td>{service}</td><td>{time}</td><td>Set aside by {by}.</td>
+      <td>{controls.bring_back_button(id, service)}</td></tr>
+      """)
+  }
+
+  table = table_of(["Service", "First anomaly", "Notes", "Action"], rows)
+  "<h2>Set aside</h2>{table}"
 }
 
 fn explanation_page(_: SignedIn<Text>, request: Request, id: Str, named: Named) -> Response {
-  found = error.found(analysis.inquiry(request, id, named).why)
+  Inquiry { why, is_set_aside, set_aside_count } = analysis.inquiry(request, id, named)
+  if is_set_aside {
+    return set_aside_page(id, "{named.service} is set aside", "Its failure isn't being judged.")
+  }
+
+  found = error.found(why)
   var rows = List<Html>()
   for failure in found.failures {
     link: Html = if failure.outcome is :explained {
@@ -90,14 +111,19 @@ fn explanation_page(_: SignedIn<Text>, request: Request, id: Str, named: Named) 
     :undecided => "{named.service} is undecided"
   }
 
-  live_page(id, found.tolerance_ms, heading, """
+  live_page(id, Terms { tolerance_ms: found.tolerance_ms, set_aside_count }, heading, """
     <p>Failures before it, which it doesn't explain: {found.candidate.earlier_failures}.</p>
     <h3>Later failures</h3>{table_of(["Service", "Delay (ms)", "Finding"], rows)}
     """)
 }
 
 fn path_page(caller: SignedIn<Text>, request: Request, id: Str, ends: Ends) -> Response {
-  found = analysis.trail(caller, request, id, ends)
+  heading = "From {ends.from} to {ends.to}"
+  found = analysis.trail(caller, request, id, ends) catch refusal {
+    if refusal.code != "set_aside" { fail refusal }
+    return set_aside_page(id, heading, refusal.public_message())
+  }
+
   var rows = List<Html>()
   for edge in found.path {
     rows.push(
@@ -105,15 +131,16 @@ fn path_page(caller: SignedIn<Text>, request: Request, id: Str, ends: Ends) -> R
     )
   }
 
-  live_page(
-    id,
-    found.tolerance_ms,
-    "From {ends.from} to {ends.to}",
-    """
-      <p>The delay was {found.failure.delay_ms} ms. {reason(found.failure)}</p>
-      {table_of(["From", "To", "Least (ms)", "Greatest (ms)"], rows)}
-      """,
-  )
+  live_page(id, Terms { ..stored_terms(id), tolerance_ms: found.tolerance_ms }, heading, """
+    <p>The delay was {found.failure.delay_ms} ms. {reason(found.failure)}</p>
+    {table_of(["From", "To", "Least (ms)", "Greatest (ms)"], rows)}
+    """)
+}
+
+// This isn't sent as an error, since an open page would then keep showing what it had.
+fn set_aside_page(id: Str, heading: Str, why: Str) -> Response {
+  content: Html = "<p>{why} You can bring it back from the list of all services.</p>"
+  live_page(id, stored_terms(id), heading, content)
 }
 
 fn reason(failure: LaterFailure) -> Text {
@@ -132,25 +159,38 @@ fn reason(failure: LaterFailure) -> Text {
   }
 }
 
+// What a page's content was judged with. It comes from the answer wherever the answer depends on
+// it, since what's stored may have changed while that was worked out.
+data Terms { tolerance_ms: Tolerance, set_aside_count: Int }
+
+fn stored_terms(id: Str) -> Terms {
+  state = database.state()
+  tolerance_ms = error.found(state.incidents.get(id)).tolerance_ms
+  Terms { tolerance_ms, set_aside_count: state.set_aside_in(id).size }
+}
+
+fn Terms.warnings(self) -> List<Html> {
+  var warnings = List<Html>()
+  if @tolerance_ms > 0 {
+    warnings.push(
+      "<p class='warning'>This incident has a tolerance of {@tolerance_ms} ms. A delay may miss a path's bounds by that much, and still fit.</p>"
+    )
+  }
+
+  if @set_aside_count > 0 {
+    counted = @set_aside_count.with_noun("failure is", "failures are")
+    warnings.push("<p class='warning'>{counted} set aside, and needn't be explained.</p>")
+  }
+
+  warnings
+}
+
 // live.js reloads the content whenever the linked stream has an event. It leaves the form alone,
-// along with whatever has been typed there. The tolerance is the one that the content was judged
-// with, since the stored one may have changed since.
-fn live_page(
-  id: Str,
-  tolerance_ms: Tolerance,
-  heading: Str,
-  content: Html,
-  form: Html = "",
-) -> Response {
+// along with whatever has been typed there.
+fn live_page(id: Str, terms: Terms, heading: Str, content: Html, form: Html = "") -> Response {
   incident = error.found(database.state().incidents.get(id))
   refused: Html = if incident.reports_refused {
     "<p class='warning'>Some failures were turned away, because this incident was full. The true origin may be among them.</p>"
-  } else {
-    ""
-  }
-
-  tolerance: Html = if tolerance_ms > 0 {
-    "<p class='warning'>This incident has a tolerance of {tolerance_ms} ms. A delay may miss a path's bounds by that much, and still fit.</p>"
   } else {
     ""
   }
@@ -160,7 +200,7 @@ fn live_page(
     """
       <link rel="alternate" type="text/event-stream" href="/incidents/{id}/events">
       <p><a href="/pages/incidents/{id}">All services</a></p>
-      {refused}{tolerance}<h2>{heading}</h2>{content}
+      {refused}{terms.warnings()}<h2>{heading}</h2>{content}
       """,
     header: form,
     footer: "<p id='notice' class='warning' role='status' hidden></p><script src='/live.js'></script>",

@@ -1,7 +1,7 @@
 import server/scenarios { anonymous, write_bytes }
 import ./scenes {
   NoisyOutage, Outage, edge_json, new_noisy_outage, new_outage, post_anomaly, post_edges,
-  post_tolerance, with_server,
+  post_set_aside, post_tolerance, start_ms, with_server,
 }
 
 with scenarios
@@ -163,5 +163,32 @@ test "the field for a tolerance is outside the part that live updates replace" {
     Outage { root, incident, .. } = new_outage()
     (before, after) = root.get("/pages{incident}").body.cut_text("<main>")
     expect before.contains(`name="tolerance_ms"`) and not (after else "").contains("tolerance_ms")
+  })
+}
+
+test "each page says when something is set aside, and one that's about it stays live" {
+  with_server(() => {
+    NoisyOutage { rae, incident, .. } = new_noisy_outage([("db", 0), ("api", 5), ("web", 300)])
+    pages = [
+      ("", "Possible origins"),
+      ("/explanation?service=db", "db is a possible origin"),
+      ("/path?from=db&to=web", "<td>api</td><td>web</td>"),
+      ("/explanation?service=api", "api is set aside"),
+      ("/path?from=api&to=web", "The failure that this path starts from is set aside."),
+      ("/path?from=db&to=api", "The failure that this path leads to is set aside."),
+    ]
+
+    _ = post_set_aside(rae, incident, "api", start_ms + 5)
+    _ = post_tolerance(rae, incident, 1)
+    for (page, words) in pages {
+      shown = rae.get("/pages{incident}{page}")
+      expect shown.status() == 200 and shown.contains(words) and shown.contains("id='notice'")
+      expect shown.contains("1 failure is set aside") and shown.contains("a tolerance of 1 ms")
+    }
+
+    _ = rae.delete("{incident}/set_aside?service=api")
+    for (page, _) in pages {
+      expect not rae.get("/pages{incident}{page}").contains("is set aside")
+    }
   })
 }

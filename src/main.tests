@@ -24,6 +24,8 @@ fn set_up_people(name: Str) -> Customer {
   _ = responder.post("/pages{incident}/tolerance", "tolerance_ms=2", :form)
   _ = scenes.post_set_aside(responder, incident, api, 11)
   _ = responder.delete("{incident}/set_aside?service={api}")
+  _ = responder.post("/pages{incident}/set_aside?service={api}&at_ms=11", "", :form)
+  _ = responder.post("/pages{incident}/bring_back?service={api}", "", :form)
   for prefix in ["", "/pages"] {
     _ = responder.get("{prefix}{incident}/explanation?service={db}")
     _ = responder.get("{prefix}{incident}/path?from={db}&to={api}")

@@ -12,9 +12,9 @@ pub fn add_routes(edit router: http.Router<Text>) {
 }
 
 // The time is the one that the person saw, so that they can't set aside evidence that came since.
-data Seen is Json { service: Service, at_ms: UnixMs }
+pub data Seen is Json { service: Service, at_ms: UnixMs }
 
-fn add(caller: SignedIn<Text>, request: Request, id: Str, seen: Seen) -> Response {
+pub fn add(caller: SignedIn<Text>, request: Request, id: Str, seen: Seen) -> Response {
   database.write(request, caller, (state, tx) => {
     if not state.reports.has((id, seen.service)) {
       fail error.not_found("That service has no report in this incident.")
@@ -29,9 +29,9 @@ fn add(caller: SignedIn<Text>, request: Request, id: Str, seen: Seen) -> Respons
   })
 }
 
-data Named is http.Query { service: Service }
+pub data Named is http.Query { service: Service }
 
-fn remove(caller: SignedIn<Text>, request: Request, id: Str, named: Named) -> Response {
+pub fn remove(caller: SignedIn<Text>, request: Request, id: Str, named: Named) -> Response {
   database.write(request, caller, (state, _) => {
     if not state.bring_back(id, named.service) {
       fail error.not_found("That service's failure isn't set aside.")
