@@ -2,7 +2,8 @@ import tasks
 import server/scenarios { TestClient, checkpoint, kill, start }
 import ./model
 import ./scenes {
-  Outage, edge_json, named, new_incident, new_outage, post_anomaly, post_edges, with_server,
+  Outage, edge_json, list_of, named, new_incident, new_outage, post_anomaly, post_edges,
+  post_set_aside, post_tolerance, with_server,
 }
 
 with scenarios
@@ -148,9 +149,19 @@ type Action =
   | remove_edge(Name, Name)
   | report(Slot, Name, Small)
   | remove_report(Slot, Name)
+  | set_tolerance(Slot, Small)
+  | set_aside(Slot, Name, Small?)  // With none, it sends the stored time.
+  | bring_back(Slot, Name)
   | crash
 
 type Actions = List<Action> where it.size <= 12
+
+// An incident, as the model has it. `aside` has the time of each failure that was set aside.
+data Modeled { times: Map<Text, Int> = Map(), aside: Map<Text, Int> = Map(), tolerance_ms: Int = 0 }
+
+fn Modeled.is_aside(self, service: Str) -> Bool {
+  @aside.has(service) and @aside.get(service) == @times.get(service)
+}
 
 // Reading after each step fills the cache, so that the next step has an old answer to get past.
 test "two incidents' lists and explanations follow the model through any changes" (
@@ -160,13 +171,15 @@ test "two incidents' lists and explanations follow the model through any changes
   with_server(() => {
     (root, probe) = (scenes.logged_in("root"), scenes.new_agent("probe"))
     incidents = [new_incident(root), new_incident(root)]
-    var edges = List<Edge>(), times = [Map<Text, Int>(), Map<Text, Int>()]
+    var edges = List<Edge>(), models = [Modeled {}, Modeled {}]
     opening: List<Action> = [
       :save_edge(:a, :b, 1, 1),
       :report(0, :a, 0),
       :report(0, :b, 2),
       :report(1, :a, 1),
       :report(1, :c, 3),
+      :report(1, :b, 2),
+      :set_aside(1, :b, none),
     ]
     for action in opening + actions {
       match action {
@@ -184,11 +197,30 @@ test "two incidents' lists and explanations follow the model through any changes
         }
         :report(slot, service, at_ms) => {
           _ = post_anomaly(probe, incidents[slot], service.name, at_ms)
-          times[slot][service.name] = min(at_ms, times[slot].get(service.name) else at_ms)
+          edit times = models[slot].times
+          times[service.name] = min(at_ms, times.get(service.name) else at_ms)
         }
         :remove_report(slot, service) => {
           _ = root.delete("{incidents[slot]}/anomalies?service={service.name}")
-          _ = times[slot].swap_remove(service.name)
+          _ = models[slot].times.swap_remove(service.name)
+          _ = models[slot].aside.swap_remove(service.name)
+        }
+        :set_tolerance(slot, tolerance_ms) => {
+          expect post_tolerance(root, incidents[slot], tolerance_ms).status() == 204
+          models[slot].tolerance_ms = tolerance_ms
+        }
+        :set_aside(slot, service, seen_ms) => {
+          stored_ms = models[slot].times.get(service.name)
+          at_ms: Int = if seen_ms is some(it) { it } else { stored_ms else 0 }
+          status = post_set_aside(root, incidents[slot], service.name, at_ms).status()
+          expect status
+            == if stored_ms is none { 404 } else if stored_ms == at_ms { 204 } else { 409 }
+          if stored_ms == at_ms { models[slot].aside[service.name] = at_ms }
+        }
+        :bring_back(slot, service) => {
+          status = root.delete("{incidents[slot]}/set_aside?service={service.name}").status()
+          expect status == if models[slot].is_aside(service.name) { 204 } else { 404 }
+          _ = models[slot].aside.swap_remove(service.name)
         }
         :crash => {
           kill()
@@ -196,19 +228,29 @@ test "two incidents' lists and explanations follow the model through any changes
         }
       }
 
-      for slot, incident in incidents { expect_served(root, incident, edges, times[slot]) }
+      for slot, incident in incidents { expect_served(root, incident, edges, models[slot]) }
     }
   })
 }
 
-fn expect_served(client: TestClient, incident: Str, edges: [Edge], times: Map<Text, Int>) {
-  all = times
+fn expect_served(client: TestClient, incident: Str, edges: [Edge], modeled: Modeled) {
+  all = modeled.times
     .map((service, at_ms) => Anomaly { service, at_ms })
     .sorted_by(it => (it.at_ms, it.service[..]))
-  origins = all.filter(it => model.is_origin(edges, all, it))
-  expect named(client, incident) == origins.map(it => "{it.service}")
+  judged = all.filter(it => not modeled.is_aside(it.service))
+  origins = judged.filter(it => model.is_origin(edges, judged, it, modeled.tolerance_ms))
+  list = list_of(client, incident)
+  expect list.tolerance_ms == modeled.tolerance_ms
+  expect list.origins.map(it => it.service) == origins.map(it => it.service)
+  expect list.set_aside.map(it => Anomaly { service: it.service, at_ms: it.at_ms })
+    == all.filter(it => not judged.has(it))
   for failed in all {
     why = client.get("{incident}/explanation?service={failed.service}")
-    expect why.text_at("standing") == if origins.has(failed) { "origin" } else { "ruled_out" }
+    if judged.has(failed) {
+      expect why.text_at("standing") == if origins.has(failed) { "origin" } else { "ruled_out" }
+      expect why.int_at("tolerance_ms") == modeled.tolerance_ms
+    } else {
+      expect why.text_at("error") == "set_aside"
+    }
   }
 }

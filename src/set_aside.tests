@@ -1,8 +1,9 @@
-import server/scenarios { anonymous, kill, start }
+import tasks
+import server/scenarios { anonymous, kill, power_loss, start }
 import ./facts { SetAside }
 import ./scenes {
   NoisyOutage, list_of, logged_in, named, new_noisy_outage, person_path, post_anomaly,
-  post_set_aside, start_ms, with_server,
+  post_set_aside, post_tolerance, start_ms, with_server,
 }
 
 with scenarios
@@ -110,5 +111,58 @@ test "setting aside needs a person, and a report in that incident" {
     expect post_set_aside(rae, incident, "mail", mail_ms + 1).status() == 409
     expect rae.post("{incident}/set_aside", `{"service":"db"}`).status() == 400
     expect list_of(rae, incident).set_aside.map(it => it.service) == ["mail"]
+  })
+}
+
+test "whatever fails, an earlier report is never hidden by someone who saw the old time" {
+  with_server(() => {
+    NoisyOutage { rae, probe, incident } = with_late_alarm()
+    root = logged_in("root")
+    replies = simulate(() => tasks.map_index(3, i => match i {
+      0 => post_set_aside(rae, incident, "mail", mail_ms)
+      1 => post_anomaly(probe, incident, "mail", mail_ms - 1)
+      else => post_tolerance(root, incident, 30)
+    }))
+
+    power_loss()
+    start([])
+    list = list_of(root, incident)
+    expect list.set_aside.all(it => it.at_ms == mail_ms and it.by == "rae")
+    is_moved = list.origins.any(it => it.at_ms == mail_ms - 1)
+    if replies[0].end is :status(204) { expect is_moved or list.set_aside.size == 1 }
+    if replies[1].end is :status(200) { expect is_moved and list.set_aside.is_empty() }
+    if replies[2].end is :status(204) { expect list.tolerance_ms == 30 }
+  })
+}
+
+// db is only named while mail is set aside and there's a tolerance.
+test "while people use both controls at once, each answer is right for what it states" {
+  with_server(() => {
+    NoisyOutage { rae, incident, .. } =
+      new_noisy_outage([("db", 0), ("api", 70), ("mail", 600_000)])
+    root = logged_in("root")
+    _ = simulate(
+      only: [],
+      () => tasks.all(
+        () => {
+          _ = post_set_aside(rae, incident, "mail", mail_ms)
+          expect rae.get("{incident}/explanation?service=mail").status() == 409
+          _ = rae.delete("{incident}/set_aside?service=mail")
+          expect rae.get("{incident}/explanation?service=mail").status() == 200
+        },
+        () => for tolerance_ms in [30, 0] {
+          _ = post_tolerance(root, incident, tolerance_ms)
+          expect list_of(root, incident).tolerance_ms == tolerance_ms
+        },
+        () => for _ in 0..2 {
+          page = root.get("/pages{incident}/explanation?service=db")
+          expect page.contains("is set aside") != page.contains("<td>mail</td>")
+          expect page.contains("has a tolerance") == page.contains("fits only by the tolerance")
+          list = list_of(root, incident)
+          expect list.origins.any(it => it.service == "db")
+            == (list.tolerance_ms == 30 and list.set_aside.size == 1)
+        },
+      ),
+    )
   })
 }
