@@ -11,6 +11,7 @@ data Edges is Json { edges: List<Edge> }
 data Anomaly is Json { service: Text, at_ms: Int }
 
 const longest_delay_ms = 2_592_000_000
+const hour_ms = 3_600_000
 
 fn save(root: Caller, edges: [Edge]) {
   for batch in edges.chunks(5_000) {
@@ -34,6 +35,10 @@ const chain_size = 50_000 - 20 * 19 - crowd_size - 5
 fn exact(from: Str, to: Str, ms: Int) -> Edge { Edge { from, to, least_ms: ms, greatest_ms: ms } }
 
 fn link(i: Int) -> Text { "link-{i}" }
+
+fn chain_anomaly(i: Int) -> Anomaly {
+  Anomaly { service: link(49 * i), at_ms: hour_ms + 49 * i * longest_delay_ms }
+}
 
 fn largest_graph() -> List<Edge> {
   var edges = List.filled_by(chain_size, i => {
@@ -69,6 +74,26 @@ fn check_chain(root: Caller, id: Str) {
   trail = root.call("GET", "/incidents/{id}/path?from=link-0&to=link-48951")
   insist(trail.at("path").items().count() == 48_951, "the path is whole")
   insist(trail.at("failure").at("least_ms").int() == 126_880_991_951_049, "the sum is exact")
+}
+
+// The first link is reported again, an hour earlier than the slowest path allows.
+fn check_controls(root: Caller, agent: Caller, id: Str) {
+  for i in 1..998 {
+    _ = root.call("POST", "/incidents/{id}/set_aside", json.encode(chain_anomaly(i)))
+  }
+
+  early = Anomaly { service: link(0), at_ms: 0 }
+  _ = agent.call("POST", "/incidents/{id}/anomalies", json.encode(early))
+  for (tolerance_ms, count) in [(hour_ms - 1, 2), (hour_ms, 3)] {
+    sent = json.object().put("tolerance_ms", tolerance_ms).finish()
+    _ = root.call("POST", "/incidents/{id}/tolerance", sent)
+    list = root.call("GET", "/incidents/{id}/origins")
+    insist(list.at("set_aside").items().count() == 997, "all that's set aside is listed")
+    insist(list.at("origins").items().count() == count, "the tolerance counts once for a long path")
+  }
+
+  page = root.send("GET", "/pages/incidents/{id}/path?from=link-0&to=link-48951").body
+  insist(page.contains("It fits only by the tolerance."), "the path's page says how it fits")
 }
 
 // No path through the knot has an odd delay, but only trying them all would show that.
@@ -123,9 +148,7 @@ fn main() {
   agent = root.new_agent()
 
   save(root, largest_graph())
-  id = report(agent, List.filled_by(1_000, i => {
-    Anomaly { service: link(49 * i), at_ms: 49 * i * longest_delay_ms }
-  }))
+  id = report(agent, List.filled_by(1_000, i => chain_anomaly(i)))
 
   one_too_many = json.encode(Anomaly { service: link(1), at_ms: longest_delay_ms })
   _ = agent.call(
@@ -137,6 +160,7 @@ fn main() {
   _ = exec.stop(server, :kill, 0s)
   server = start()
   check_chain(root, id)
+  check_controls(root, agent, id)
   check_knot(root, agent)
   check_crowd(root, agent)
   check_rush(root, agent)
