@@ -34,6 +34,14 @@ The keys that they made keep working, and they may have kept a copy. So replace 
 ### If an admin's account is stolen
 Another admin can remove it, which ends its sessions and its password at once. If the thief has removed the others, restart with an `ADMIN_NAME` that nobody has ever had, and a new `ADMIN_PASSWORD`. Log in as that admin, and remove the stolen account and anyone whom it added. The thief can remove you too until then, so do it while they can't reach the server. Then replace their keys, as above. A restart never brings back an admin who was removed.
 
+### If reports fill the memory
+There's no quota on all reports together, and within the other quotas agents can store millions. Once they fill the memory, a person who is logged in can still open an incident. But reports and setting a failure aside get 507, and lists, logins and even deletions may get 503.
+
+1. Restart the server with more memory, as in `STET_MEMORY=8G`. Without that setting it may already use all that the machine or container has, so give that more, or move data/ to a larger one.
+2. As an engineer, revoke the key that's sending too much, or it will fill the memory again. `GET /incidents/:id/anomalies` has the key behind each report, and `DELETE /agents/:id` revokes it.
+3. Delete the incidents that you don't need, with `DELETE /incidents/:id`. Revoking a key or setting a failure aside frees nothing.
+4. Restart with the usual limit, and have agents send again what got 507. Those reports weren't stored, and no list says that they're missing.
+
 ## Routes
 **An edge points the way that a failure spreads,** which is usually from the service that's called to its caller. Times are Unix milliseconds.
 

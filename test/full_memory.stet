@@ -1,4 +1,5 @@
 // Has an agent fill the built server's memory with reports, which stay within every quota.
+// Then it recovers in the way that README.md describes.
 import error
 import exec
 import json
@@ -29,11 +30,27 @@ fn fill_memory(agent: Caller) {
   panic("the memory never filled")
 }
 
-fn main() {
-  var server = start([
+fn start_small() -> exec.Child {
+  start([
     exec.Variable { name: "STET_MEMORY", value: "32M" },
     exec.Variable { name: "STET_CORES", value: "1" },
   ])
+}
+
+// Revokes the agent's key, and deletes each incident but one.
+fn clean_up(root: Caller, kept: Str) {
+  key = root.call("GET", "/agents").at("agents").item(0).at("id").text()
+  _ = root.call("DELETE", "/agents/{key}")
+  loop {
+    page = root.call("GET", "/incidents")
+    ids = page.at("incidents").items().map(it => it.at("id").text()).filter(id => id != kept)
+    if ids.is_empty() { return }
+    for id in ids { _ = root.call("DELETE", "/incidents/{id}") }
+  }
+}
+
+fn main() {
+  var server = start_small()
   root = log_in("root")
   person = json.object().put("name", "ann").put("password", password).put("role", "responder")
   _ = root.call("POST", "/people", person.finish())
@@ -50,5 +67,12 @@ fn main() {
   server = start()
   list = ann.call("GET", "/incidents/{full}/origins")
   insist(list.at("reports_refused").bool(), "a full incident is still marked")
+
+  clean_up(log_in("root"), kept: full)
+  _ = exec.stop(server, :term, 10s)
+  server = start_small()
+  _ = fill_incident(log_in("root").new_agent())
+  again = log_in("ann").call("GET", "/incidents/{full}/origins")
+  insist(again.at("origins").items().count() == 1_000, "lists work again at the old limit")
   insist(exec.stop(server, :term, 10s) is :exited(0), "the server stops cleanly")
 }
