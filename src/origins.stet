@@ -49,6 +49,31 @@ pub spec fn qualifies(
   }
 }
 
+// With no tolerance, that's the rule as SPEC.md words it.
+pub proof fn no_tolerance_is_exact(edges: [Edge], origin: Anomaly, failure: Anomaly) {
+  claim is_explained(edges, origin, failure, 0) == any path: List<Size> {
+    is_route(edges, path, origin.service)
+      and end_of(edges, path, origin.service) == failure.service
+      and least_sum(edges, path) <= failure.at_ms - origin.at_ms <= greatest_sum(edges, path)
+  }
+}
+
+// A responder can't make a service stop qualifying by widening the tolerance, or by setting other
+// failures aside.
+pub proof fn controls_lose_no_origin(
+  edges: [Edge],
+  anomalies: [Anomaly],
+  origin: Anomaly,
+  tolerance_ms: Int,
+  fewer: [Anomaly],
+  wider_ms: Int,
+) {
+  require wider_ms >= tolerance_ms, every it in fewer { anomalies.has(it) }
+  claim if qualifies(edges, anomalies, origin, tolerance_ms) {
+    qualifies(edges, fewer, origin, wider_ms)
+  }
+}
+
 // Whether it qualifies whichever paths are taken, so that there's nothing to search for.
 pub spec fn plainly_qualifies(
   edges: [Edge],
@@ -146,7 +171,7 @@ pub spec fn is_right(
     :origin => qualifies(edges, anomalies, candidate, tolerance_ms)
     :ruled_out(failure, mismatch) => not qualifies(edges, anomalies, candidate, tolerance_ms)
       and anomalies.has(failure)
-      and is_reason(edges, candidate, failure, mismatch, tolerance_ms)
+      and rules_out(edges, candidate, failure, mismatch, tolerance_ms)
     :undecided => true
   }
 }

@@ -67,19 +67,21 @@ pub spec fn is_explained(
   any path: List<Size> { explains(edges, path, origin, failure, tolerance_ms) }
 }
 
-// Whether a path explains the failure, and so does every other path that leads there.
+// Whether a path explains another service's failure, and so does every other path that leads there.
 pub spec fn is_plainly_explained(
   edges: [Edge],
   origin: Anomaly,
   failure: Anomaly,
   tolerance_ms: Int,
 ) -> Bool {
-  is_explained(edges, origin, failure, tolerance_ms) and every path: List<Size> {
-    if is_route(edges, path, origin.service)
-        and end_of(edges, path, origin.service) == failure.service {
-      explains(edges, path, origin, failure, tolerance_ms)
+  failure.service != origin.service
+    and is_explained(edges, origin, failure, tolerance_ms)
+    and every path: List<Size> {
+      if is_route(edges, path, origin.service)
+          and end_of(edges, path, origin.service) == failure.service {
+        explains(edges, path, origin, failure, tolerance_ms)
+      }
     }
-  }
 }
 
 // Returns the path's totals if it explains the failure, and otherwise none.
