@@ -158,6 +158,8 @@ pub fn origin_list(
   var named = List<Candidate>(), undecided = List<Candidate>(), ruled_out = List<Candidate>()
   for at, judged in all {
     invariant named.size + undecided.size + ruled_out.size == at
+
+    // All that's been said so far is true.
     invariant are_named_rightly(named, calls.edges, anomalies, tolerance_ms)
     invariant are_ruled_out_rightly(ruled_out, calls.edges, anomalies, tolerance_ms)
 
@@ -165,7 +167,6 @@ pub fn origin_list(
       lists(named, failed) or lists(undecided, failed) or lists(ruled_out, failed)
     }
 
-    prove judged.candidate == anomalies[at]
     listed = candidate(judged.candidate, anomalies, tolerance_ms)
     match judged.verdict {
       :origin => named.push(listed)

@@ -108,9 +108,8 @@ pub fn check(
   if path.size > edges.size { return none }
   var least_ms = 0, greatest_ms = 0, here: Str = origin.service, visited = Set<Text>()
   for at, id in path {
+    // These say that the totals are those of the edges so far.
     invariant least_ms == least_sum(edges, path[..at])
-
-    // This and the line above say that the totals are those of the edges so far.
     invariant greatest_ms == greatest_sum(edges, path[..at])
     invariant every service in visited {
       any i in 0..at { edges[path[i]].to == service }
