@@ -2,7 +2,7 @@
 
 An HTTP service that names the services where an outage may have begun. Engineers keep a call graph, monitoring agents report each service's first anomaly, and responders watch a page that updates itself.
 
-A failed service is a possible origin if each later failure has a path from it whose summed least and greatest delays enclose that failure's delay. NOTES.md says how we read that rule.
+A failed service is a possible origin if each later failure has a path from it whose summed least and greatest delays enclose that failure's delay. NOTES.md says how we read that rule. Real evidence is noisy, so responders can give an incident a tolerance, and set unrelated failures aside.
 
 ## Running it
 
@@ -27,6 +27,20 @@ It listens on http://127.0.0.1:8080 and keeps its data in data/, unless you set 
     api "/incidents/$id/explanation?service=db"
 
 To watch the incident, open http://127.0.0.1:8080 in a browser and log in.
+
+### Choosing a tolerance
+With a tolerance, a path also fits a delay that lies up to that far outside its summed delays. It counts once for the whole path. Set it to **the most by which the difference between two reported times can be wrong:**
+
+- Clocks that are each up to 100 ms off, either way, need 200 ms.
+- An agent that looks once a second reports a failure up to a second late, which needs 1,000 ms.
+- Add those up, so both together need 1,200 ms.
+
+Too little can rule out the true origin, and too much names services that only fit by chance. A wider tolerance never rules out a service that qualified, so if nothing plausible is named, widen it in steps. A candidate's explanation shows how far each delay missed. Noise can also make a victim seem to fail before its cause, so look at every origin that `may_be_first`, which the page puts in its top group.
+
+### Setting a failure aside
+A tolerance doesn't help with an unrelated alarm that no path leads to. Set it aside from the incident's page, which lists it with your name and can bring it back. It's then not a candidate, needn't be explained and doesn't count as earlier or later, though paths may still pass through its service. It's still stored, and counts toward the incident's 1,000. Reports with the same or a later time leave it aside. An earlier time brings it back, and so does deleting the report and sending it again.
+
+Everyone shares an incident's tolerance and what's set aside, and each of its pages says when there's either.
 
 ### When someone is removed
 The keys that they made keep working, and they may have kept a copy. So replace each live key that has `creator_removed` true in `GET /agents`: make a new one, give it to the agent, and revoke the old one.
@@ -54,15 +68,20 @@ People send the cookie from `/login`, and agents send their key as a bearer toke
 | `GET`, `POST /agents`, `DELETE /agents/:id` | Engineers | Lists, makes and revokes keys. A new one takes a `label`, and your `password` if you logged in over ten minutes ago. It's shown once. Each listed key has its `creator`'s id, and `creator_removed` |
 | `GET /edges?cursor=&limit=` | Responders | A page of edges. Its `next` is the following page's cursor |
 | `POST /edges`, `DELETE /edges?from=&to=` | Engineers | Adds or replaces up to 5,000 `edges` in a body of up to 4 MiB, or removes one |
-| `GET /incidents?cursor=`, `POST /incidents` | Responders, agents | Lists incidents, newest first, or opens one with a `title` |
+| `GET /incidents?cursor=`, `POST /incidents` | Responders, agents | Lists incidents, newest first, or opens one with a `title` and, if you like, a `tolerance_ms` (default 0) |
+| `POST /incidents/:id/tolerance` | Responders | Changes its `tolerance_ms`, a whole number from 0 to 3,600,000 |
 | `DELETE /incidents/:id` | Engineers | Removes it and its anomalies |
 | `POST /incidents/:id/anomalies` | Agents | Reports a `service` and its `at_ms`. The earliest report is kept and returned |
 | `GET /incidents/:id/anomalies` | Responders | Each first anomaly, and the id of the key that reported it |
 | `DELETE /incidents/:id/anomalies?service=` | Engineers | Removes a wrong report |
-| `GET /incidents/:id/origins` | Responders | The failed services, as `origins`, `ruled_out` and `undecided`, with `reports_refused` (below). The list `is_complete` if that's false and nothing is undecided |
+| `POST /incidents/:id/set_aside` | Responders | Sets aside the failure with this `service` and `at_ms`. It's 404 if there's no report, and 409 if the stored time differs |
+| `DELETE /incidents/:id/set_aside?service=` | Responders | Brings it back. It's 404 if it isn't set aside |
+| `GET /incidents/:id/origins` | Responders | The failed services, as `origins`, `ruled_out`, `undecided` and `set_aside`, with `reports_refused` (below). The list `is_complete` if that's false and nothing is undecided. A candidate `may_be_first` unless a failure came more than the tolerance before it. One that's set aside has the name of the person that it was set aside `by` |
 | `GET /incidents/:id/explanation?service=` | Responders | Each later failure's `outcome` for that candidate: `explained`, `no_path`, `too_soon`, `too_late`, `no_path_fits` or `undecided` |
 | `GET /incidents/:id/path?from=&to=` | Responders | The edges of the path that explains one failure |
-| `GET /incidents/:id/events` | Responders | A server-sent `changed` event at once, and whenever the incident's anomalies, its `reports_refused` or the graph change |
+| `GET /incidents/:id/events` | Responders | A server-sent `changed` event at once, and whenever the incident's anomalies, its tolerance, what's set aside, its `reports_refused` or the graph change |
+
+Each list, explanation and path has the `tolerance_ms` that it was judged with. Its sums, bounds and delays aren't adjusted by that. The explanation of a failure that's set aside, or a path from or to it, gets 409 with the error `set_aside`.
 
 The quotas are 50,000 edges, 1,000 failed services in an incident, 10,000 incidents and 10,000 keys. A service's name has up to 200 bytes, and an edge's delay is up to 30 days. At those sizes a new list took 1 to 15 seconds, and a repeat a few milliseconds. If the data changed while a list was being worked out, a request waits for that one and then the next, however many others are waiting. With 2,000 edges and 100 failures, it usually takes under 50 ms.
 
@@ -72,30 +91,38 @@ A full incident answers 409 to a report of another service, and doesn't store it
 
 ## How it's checked
 **Proved, for every graph and incident that gets an answer**
-- Each service whose failure is stored is listed as an origin, as ruled out or as undecided. One that's named qualifies, and one that's ruled out doesn't. So every service that qualifies is named, or else it's listed as undecided and the list says that it's incomplete.
+
+Here a path allows a delay if it does so with the tolerance that the answer states, and a failure is one that's stored and isn't set aside.
+
+- Each service that has a failure is listed as an origin, as ruled out or as undecided. One that's named qualifies, and one that's ruled out doesn't. So every service that qualifies is named, or else it's listed as undecided and the list says that it's incomplete.
+- A list's `set_aside` has every other stored report of the incident, and nothing else, with its stored time and name. A report that's new or has a new time is never set aside by the change that saves it. That only a request with the stored time sets one aside is proved of the function that does it, and only tested of the routes.
+- A candidate `may_be_first` just when no failure came more than the tolerance before it.
+- With no tolerance, the rule is the one in SPEC.md. A service that qualifies still does with a wider tolerance, or with other failures set aside.
 - A list says that it's complete just when nothing is undecided and its incident has no mark of a refused report. No change removes a mark from an incident. Setting the mark is only tested.
 - A service is named if each later failure has a path from it, and every such path allows the delay. So in a graph with at most one path between any two services, each that qualifies is named.
 - A service is undecided only if it's hard, whatever the other candidates are like. That means that there are more walks back from its later failures, along edges that it can reach, than it has steps of its own (50,000). Each later failure that it doesn't explain also has more than an equal part of that number. A finding or a path is undecided only if its one failure has more than the whole number. This is a weak promise, since a few dozen services with several paths between them already count as hard.
-- An explanation has each later failure, with its true delay, and its standing follows from those findings. If one is `explained`, a path has the sums that are shown. If it's `no_path`, there's none. No path is quicker than a `too_soon` bound or slower than a `too_late` bound, and the delay misses that bound. If it's `no_path_fits`, no path allows the delay. The same goes for the reason beside a service that's ruled out.
-- A path that's shown is made of the graph's edges, leads from the origin to the failure, and visits no service twice. Its sums are the ones shown, and they enclose the delay. No path is accepted for a failure that came before the origin's.
+- An explanation has each later failure, with its true delay, and its standing follows from those findings. If one is `explained`, a path has the sums that are shown. If it's `no_path`, there's none. No path is quicker than a `too_soon` bound or slower than a `too_late` bound, and the delay misses that bound by more than the tolerance. If it's `no_path_fits`, no path allows the delay. The same goes for the reason beside a service that's ruled out.
+- A path that's shown is made of the graph's edges, leads from the origin to the failure, and visits no service twice. Its sums are the ones shown, and they allow the delay. No path is accepted for a failure that came before the origin's, whatever the tolerance.
 - No sum overflows in the path check, the arrival windows, the search or the answers. A path's sums and a window's ends are below 2^53.
-- A list, an explanation or a path is worked out from one reading of the stored data. It uses every stored edge and no others, and the incident's stored reports. A list or an explanation is cached under its incident, that data's revision and any candidate's name, and reads back the same from the cache's JSON. The one that a request gets is from the revision that was stored when it began, or a newer one.
-- Every change to an edge, an anomaly or an incident's mark raises a revision number, unless it removes the whole incident, and no revision falls.
+- A list, an explanation or a path is worked out from one reading of the stored data. It uses every stored edge and no others, and the incident's stored reports and tolerance. A list or an explanation is cached under its incident, that data's revision and any candidate's name, and reads back the same from the cache's JSON. The one that a request gets is from the revision that was stored when it began, or a newer one.
+- Every change to an edge, an anomaly, what's set aside, or an incident's tolerance or mark raises a revision number, unless it removes the whole incident, and no revision falls.
 - A report leaves the earlier of its own time and the stored one, and no change moves a stored time later.
 
 **Checked on every call,** since the proofs above rest on it: each path that the search finds, and the graph library's dominators, components, reached nodes and shortest paths. If one were wrong in a way that could make an answer false, the request would fail with 500.
 
-**Checked on every change:** only engineers change the graph or remove data, agents report only under their own keys, no agent takes one of the last 1,000 places for incidents, and edges, anomalies and incidents stay within their quotas.
+**Checked on every change:** only engineers change the graph or remove data, agents report only under their own keys, only people change a tolerance, set a failure aside or bring one back without an earlier time, no agent takes one of the last 1,000 places for incidents, and edges, anomalies and incidents stay within their quotas.
 
 **Assumed:** the store does what its authors say, the cache only returns what was kept under the same key, and a removed incident's id is never used again.
 
 **Only tested**
-- That those checks always pass, and that answers come in time. Tests compare verdicts with a model that lists every path, on graphs of up to 40 services with delays of up to 30 days. Others try tangles of 150 services, and test/largest.stet runs the largest graph through the built server.
+- That those checks always pass, and that answers come in time. Tests compare verdicts with a model that lists every path, on graphs of up to 40 services with delays of up to 30 days, with and without a tolerance. Others try tangles of 150 services, with clocks that are off too, and test/largest.stet runs the largest graph through the built server.
 - That candidates which count as hard are mostly settled anyway, that lists are earliest first, that a `too_soon` bound is exactly the quickest path's, and that the reason is `no_path` whenever there's none.
 - That requests which wait at the same time share the work, even while reports arrive.
 - That the server's replies follow the model through edits and crashes, the events, and the wording of the pages' HTML.
+- The statuses of the routes for the two controls, whose name is in `by`, and that both controls survive races, crashes and disk faults.
+- The pages' forms, their top group, and that they say when there's a tolerance, when something is set aside and when a path fits only by the tolerance. A half-typed tolerance is safe because its field is outside the part that src/live.js replaces, which is tested in the HTML.
 - That a report which is refused for want of room marks its incident before the agent is told, through races, crashes and disk faults, and that other refusals don't.
-- That a person can open incidents after an agent has filled the memory with reports, which test/full_memory.stet tries on the built server.
+- That a person can open incidents after an agent has filled the memory with reports, and that the steps above recover from that, which test/full_memory.stet tries on the built server.
 - That a removed person is shut out, and that an admin is left even if several remove each other at once.
 - Roles, revoked keys and `creator_removed`, and that reports survive races, crashes and disk faults.
 - The script that keeps an open page up to date, src/live.js, and its warning. test/live.py runs it on a fake page, through every order of up to five changes, replies, failures, silences, waits and switches of tab. That needs Python and libduktape, and is skipped without the library. No test uses a real browser.
