@@ -10,13 +10,15 @@ None.
 4. Summed delays are exact whole milliseconds, and never overflow.
 5. A report that was acknowledged isn't lost, and no other report can move a service's first anomaly later.
 6. Nobody is given an origin list that's older than the data was when they asked, and open pages hear of each change or say that they may be out of date.
-7. Only engineers change the call graph, and only agents with a live key report anomalies.
+7. Only engineers change the call graph or merge incidents, and only agents with a live key report anomalies.
 8. A removed person can do nothing more with their session or password, and there's always at least one admin.
-9. Once an agent has been told that an incident is full, nobody who asks afterwards is told that its list is complete.
+9. Once an agent has been told that an incident is full, nobody who asks afterwards is told that its list is complete, or that of an incident which it's been merged into.
 10. Agents alone can never stop a person from opening an incident.
 11. A stored failure is left out only if a person set aside that very time, and the list then shows it.
 12. With no tolerance and nothing set aside, a verdict is just what SPEC.md's rule gives.
 13. Only people set a failure aside or change the tolerance of an incident that's already open.
+14. A merge happens whole or not at all, even across a crash. One that's refused changes nothing.
+15. A merge invents no evidence: each report that it leaves has the service, time and agent of a report that one of the two incidents had.
 
 ## Other rules
 - A server is for one organization. It has one call graph, and every incident is judged against the graph as it is now.
@@ -39,7 +41,10 @@ None.
 - An anomaly's time can be anywhere from 1970 to the end of 9999. It isn't compared with the server's clock.
 - A write that would pass a quota gets 409.
 - There's no quota on all reports together, so agents can fill the memory. README.md says how to recover.
-- Only a report of a new service to a full incident sets `reports_refused`. The mark is saved before the 409 is sent, and if it can't be, the agent gets that error instead. Open pages hear of the first refusal, and not of later ones. An incident that was stored before there were marks starts without one.
+- Only a report of a new service to a full incident sets `reports_refused`, and a merge passes the duplicate's mark to the kept incident. The mark is saved before the 409 is sent, and if it can't be, the agent gets that error instead. That's 404 if the incident has just been merged away or deleted. Open pages hear of the first refusal, and not of later ones. An incident that was stored before there were marks starts without one.
+- A merge that would leave more than 1,000 failed services gets 409, and marks neither incident. A service that's in both counts once, and those that are set aside count too.
+- A merge that brings the kept incident no report and no mark leaves it as it was, and its open pages don't hear of it.
+- Merging an unknown id into itself gets 404, and not 400.
 - When the memory or the disk is full, most writes that add data get 507. But a person's new incident and a full incident's mark are saved from the store's small reserve, while that lasts.
 - An agent's key works until it's revoked, even if its maker has been removed, so that agents don't fall silent. Revoking it keeps its reports.
 - An admin chooses a person's first password. To change a role or replace a forgotten password, remove the person and add them again.
