@@ -293,6 +293,40 @@ pub fn State.remove_report(edit self, incident: Str, service: Str) -> Bool {
   true
 }
 
+pub type Merge = merged | missing | same_incident | too_many_failures
+
+// Moves a duplicate's reports into the incident `id`, as if their agents had sent them there, and
+// removes the duplicate.
+pub fn State.merge(edit self, id: Str, from: Str) -> Merge {
+  duplicate = @incidents.get(from) else return :missing
+  if not @incidents.has(id) { return :missing }
+  if from == id { return :same_incident }
+
+  moving = @reports.all().under(from).to_list()
+  new_count = moving.count((((_, service), _)) => not @reports.has((id, service)))
+  if @reports.count_under(id) + new_count > max_anomalies { return :too_many_failures }
+
+  for ((_, service), Report { at_ms, agent, .. }) in moving {
+    _ = @report(id, Anomaly { service, at_ms }, agent)
+  }
+
+  // What the duplicate turned away is missing from the kept incident too.
+  if duplicate.reports_refused { @note_refusal(id) }
+  _ = @remove_incident(from)
+  :merged
+}
+
+fn Report.is_same_evidence(self, other: Report?) -> Bool {
+  other?.at_ms == @at_ms and other?.agent == @agent
+}
+
+// Whether an incident that this change removes had that report.
+fn is_moved(before: State, after: State, service: Str, report: Report) -> Bool {
+  not after.incidents.all_changes(before.incidents, (id, _, now) => {
+    now is not none or not report.is_same_evidence(before.reports.get((id, service)))
+  })
+}
+
 pub State is saved_state.Stored {
   keeps_members = true
 
@@ -334,13 +368,17 @@ pub State is saved_state.Stored {
 
     tx.guard_rule("only people change a tolerance", keeps_tolerances or is_person)
 
-    by_right_callers = reports.all_changes(before.reports, (_, was, now) => {
+    by_right_callers = reports.all_changes(before.reports, ((_, service), was, now) => {
       report = now else return is_engineer
-      is_known = was?.at_ms == report.at_ms and was?.agent == report.agent
-      is_known or access.agent_of(tx) == report.agent
+      report.is_same_evidence(was)
+        or access.agent_of(tx) == report.agent
+        or (is_engineer and is_moved(before, after, service, report))
     })
 
-    tx.guard_rule("agents report under their own keys, and engineers remove", by_right_callers)
+    tx.guard_rule(
+      "agents report under their own keys, and engineers remove or merge",
+      by_right_callers,
+    )
 
     keeps_set_aside = reports.all_changes(before.reports, (_, was, now) => match (was, now) {
       (some(earlier), some(later)) =>

@@ -194,3 +194,59 @@ test "repeating what's known keeps the revision" {
     expect state.revision_of("i") == Revision { anomalies: 1, graph: 1 }
   }
 }
+
+// "i" has db at 100. "twin" has db at 90 and api at 110, from another agent.
+fn with_twin() -> State {
+  var state = State {}
+  for id in ["i", "twin", "bystander"] { state.open_incident(id, "Outage", Moment.epoch()) }
+  report(edit state, "db", 100)
+  _ = state.report("twin", Anomaly { service: "db", at_ms: 90 }, agent: "another")
+  _ = state.report("twin", Anomaly { service: "api", at_ms: 110 }, agent: "another")
+  state
+}
+
+test "only engineers merge incidents" {
+  for (role, caller) in [(Role.engineer, "eve"), (:responder, "rae"), (:responder, "key:another")] {
+    expect (caller == "eve")
+      == passes_rules(with_twin(), role, caller, it => { expect it.merge("i", "twin") is :merged })
+  }
+}
+
+fn may_engineer_move(service: Str, at_ms: Int, agent: Str, removed: Str) -> Bool {
+  passes_rules(with_twin(), :engineer, "eve", state => {
+    _ = state.report("i", Anomaly { service, at_ms }, agent)
+    _ = state.set_tolerance("twin", 30)  // It isn't enough that the incident changes.
+    _ = state.remove_incident(removed)
+  })
+}
+
+test "an engineer can only add a report that an incident which they remove had" {
+  expect may_engineer_move("db", 90, "another", removed: "twin")
+  expect not may_engineer_move("db", 89, "another", removed: "twin")
+  expect not may_engineer_move("db", 90, "probe", removed: "twin")
+  expect not may_engineer_move(each("api", "web"), 90, "another", removed: "twin")
+  expect not may_engineer_move("db", 90, "another", removed: each("bystander", "missing"))
+}
+
+test "a merge may fill an incident, and one that would overfill it changes nothing" {
+  var state = with_twin()
+  for i in 1..1_000 { report(edit state, "{i}", 5) }
+  set_db_aside(edit state)
+  before = copy state
+  expect state.merge("i", "twin") is :too_many_failures
+  expect state.merge("twin", "i") is :too_many_failures
+  expect state.incidents.all().to_list() == before.incidents.all().to_list()
+  expect state.reports.all().to_list() == before.reports.all().to_list()
+
+  _ = state.remove_report("i", "1")
+  expect state.merge("i", "twin") is :merged
+  expect state.reports.count_under("i") == 1_000 and state.reports.size() == 1_000
+}
+
+test "the kept incident is marked if either had refused a report" {
+  var state = with_twin()
+  marked = each("i", "twin", "bystander")
+  state.note_refusal(marked)
+  expect state.merge("i", "twin") is :merged
+  expect state.incidents.get("i")?.reports_refused == (marked != "bystander")
+}
