@@ -19,6 +19,7 @@ import ./edges
 import ./home_page
 import ./incident_pages
 import ./incidents
+import ./merge
 import ./set_aside
 import ./state { database }
 
@@ -27,6 +28,7 @@ fn add_routes(edit router: http.Router<Text>) {
   agents.add_routes(edit router)
   edges.add_routes(edit router)
   incidents.add_routes(edit router)
+  merge.add_routes(edit router)
   anomalies.add_routes(edit router)
   set_aside.add_routes(edit router)
   analysis.add_routes(edit router)

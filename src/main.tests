@@ -20,6 +20,9 @@ fn set_up_people(name: Str) -> Customer {
   }
 
   _ = engineer.delete("{incident}/anomalies?service={name}-web")
+  duplicate = new_incident(probe)
+  _ = post_anomaly(probe, duplicate, db, 9)
+  _ = scenes.post_merge(engineer, incident, duplicate)
   _ = scenes.post_tolerance(responder, incident, 1)
   _ = responder.post("/pages{incident}/tolerance", "tolerance_ms=2", :form)
   _ = scenes.post_set_aside(responder, incident, api, 11)
@@ -41,11 +44,13 @@ fn set_up_people(name: Str) -> Customer {
       (responder, "POST DELETE /edges"),
       (responder, "DELETE /incidents/:id"),
       (responder, "DELETE /incidents/:id/anomalies"),
+      (responder, "/incidents/:id/merge"),
       (probe, "/people/*"),
       (probe, "/agents/*"),
       (probe, "/edges"),
       (probe, "/pages/incidents/*"),
       (probe, "GET DELETE /incidents/:id/*"),
+      (probe, "/incidents/:id/merge"),
       (probe, "/incidents/:id/tolerance"),
       (probe, "/incidents/:id/set_aside"),
     ],

@@ -63,6 +63,11 @@ pub fn post_set_aside(client: TestClient, incident: Str, service: Str, at_ms: In
   client.post("{incident}/set_aside", seen.finish())
 }
 
+pub fn post_merge(client: TestClient, kept: Str, duplicate: Str) -> Reply {
+  from = duplicate.trim_prefix("/incidents/")
+  client.post("{kept}/merge", json.object().put("from", from).finish())
+}
+
 pub fn list_of(client: TestClient, incident: Str) -> OriginList {
   json.decode<OriginList>(client.get("{incident}/origins").body)
 }

@@ -1,0 +1,169 @@
+import server/scenarios { TestClient, anonymous, kill, start, stored_rows }
+import ./facts { SetAside }
+import ./scenes {
+  edge_json, list_of, named, new_agent, new_incident, new_person, post_anomaly, post_edges,
+  post_merge, post_set_aside, post_tolerance, start_ms, with_server,
+}
+
+with scenarios
+
+data Twins { eve: TestClient, rae: TestClient, one: TestClient, two: TestClient, a: Text, b: Text }
+
+// A failure spreads from db to api and on to web, each in 100 to 200 ms. The agent `one` has
+// reported to the incident `a`, and `two` to `b`, with times that are so long after `start_ms`.
+fn new_twins(in_a: [(Str, Int)], in_b: [(Str, Int)]) -> Twins {
+  (eve, rae) = (new_person("eve", "engineer"), new_person("rae", "responder"))
+  (one, two) = (new_agent("one"), new_agent("two"))
+  _ = post_edges(eve, [edge_json("db", "api", 100, 200), edge_json("api", "web", 100, 200)])
+  a = "/incidents/{one.post("/incidents", `{"title":"Checkout"}`).text_at("id")}"
+  b = "/incidents/{two.post("/incidents", `{"title":"Flap"}`).text_at("id")}"
+  for (service, ms) in in_a {
+    expect post_anomaly(one, a, service, start_ms + ms).status() == 200
+  }
+
+  for (service, ms) in in_b {
+    expect post_anomaly(two, b, service, start_ms + ms).status() == 200
+  }
+
+  Twins { eve, rae, one, two, a, b }
+}
+
+// Returns each report as "service, ms after `start_ms`, key's label", earliest first.
+fn evidence(engineer: TestClient, incident: Str) -> List<Text> {
+  (found, keys) = (engineer.get("{incident}/anomalies"), engineer.get("/agents"))
+  labels = Map.of_pairs(List.filled_by(keys.int_at("agents.size"), i => {
+    (keys.text_at("agents.{i}.id"), keys.text_at("agents.{i}.label"))
+  }))
+
+  List.filled_by(found.int_at("anomalies.size"), i => {
+    label = labels.get(found.text_at("anomalies.{i}.agent")) else panic("each key is listed")
+    ms = found.int_at("anomalies.{i}.at_ms") - start_ms
+    "{found.text_at("anomalies.{i}.service")} {ms} {label}"
+  })
+}
+
+test "a merge puts the halves together and removes the duplicate, for good" {
+  with_server(() => {
+    Twins { eve, rae, two, a, b, .. } = new_twins([("db", 0)], [("api", 150), ("web", 300)])
+    expect named(rae, a) == ["db"] and named(rae, b) == ["api", "web"]
+    (live_a, live_b) = (rae.stream("{a}/events"), rae.stream("{b}/events"))
+    for live in [live_a, live_b] { expect live.read_for(1s).size == 1 }
+
+    expect post_merge(eve, a, b).status() == 204
+    expect live_a.next(1s).header("event") == "changed" and live_b.next(3s).is_closed()
+    for _ in 0..2 {
+      expect list_of(rae, a).origins.map(it => (it.service, it.later_failures, it.may_be_first))
+        == [("db", 2, true), ("api", 1, false), ("web", 0, false)]
+      expect rae.get("/pages{a}").contains("explanation?service=web")
+      listed = two.get("/incidents")
+      expect listed.int_at("incidents.size") == 1
+      expect "/incidents/{listed.text_at("incidents.0.id")}" == a
+      expect rae.get("{b}/origins").status() == 404
+      expect post_anomaly(two, b, "db", start_ms).status() == 404
+      expect stored_rows("reports").size == 3
+      kill()
+      start([])
+    }
+  })
+}
+
+test "the earlier time wins with its agent, even a revoked one, and on a tie the kept report stays" {
+  with_server(() => {
+    Twins { eve, a, b, .. } =
+      new_twins([("db", 10), ("api", 150), ("web", 300)], [("db", 0), ("api", 160), ("web", 300)])
+    expect eve.delete("/agents/{eve.get("{b}/anomalies").text_at("anomalies.0.agent")}").status()
+      == 204
+    expect post_merge(eve, a, b).status() == 204
+    expect evidence(eve, a) == ["db 0 two", "api 150 one", "web 300 one"]
+  })
+}
+
+test "the kept incident keeps its title, opening time and tolerance" {
+  with_server(() => {
+    Twins { eve, rae, a, b, .. } = new_twins([("db", 0)], [("api", 70)])
+    expect post_tolerance(rae, b, 50).status() == 204
+    before = rae.get("/incidents")
+    expect before.text_at("incidents.1.title") == "Checkout"
+    expect before.json_at("incidents.1.opened_at") != before.json_at("incidents.0.opened_at")
+
+    expect post_merge(eve, a, b).status() == 204
+    expect rae.get("/incidents").json_at("incidents.0") == before.json_at("incidents.1")
+    list = list_of(rae, a)
+    expect list.tolerance_ms == 0 and named(rae, a) == ["api"]
+    expect list.ruled_out.map(it => (it.service, it.ruled_out_by?.outcome)) == [("db", :too_soon)]
+  })
+}
+
+test "a report that moves in isn't set aside, and one that stays is as it was" {
+  with_server(() => {
+    Twins { eve, rae, a, b, .. } = new_twins(
+      [("cron", 500_000), ("mail", 600_000)],
+      [("backup", 300_000), ("cron", 400_000), ("mail", 600_000)],
+    )
+
+    expect post_set_aside(rae, a, "cron", start_ms + 500_000).status() == 204
+    expect post_set_aside(rae, a, "mail", start_ms + 600_000).status() == 204
+    expect post_set_aside(rae, b, "backup", start_ms + 300_000).status() == 204
+
+    expect post_merge(eve, a, b).status() == 204
+    list = list_of(rae, a)
+    expect list.set_aside == [SetAside { service: "mail", at_ms: start_ms + 600_000, by: "rae" }]
+    expect list.origins.map(it => (it.service, it.at_ms)) == [("cron", start_ms + 400_000)]
+    expect list.ruled_out.map(it => (it.service, it.ruled_out_by?.outcome))
+      == [("backup", :no_path)]
+  })
+}
+
+test "an empty duplicate is only removed" {
+  with_server(() => {
+    Twins { eve, rae, a, b, .. } = new_twins([("db", 0)], [])
+    (before, live) = (list_of(rae, a), rae.stream("{a}/events"))
+    expect live.read_for(1s).size == 1
+    expect post_merge(eve, a, b).status() == 204
+    expect rae.get("{b}/origins").status() == 404
+    expect list_of(rae, a) == before and live.read_for(3s).is_empty()
+    expect post_merge(eve, a, b).status() == 404
+  })
+}
+
+test "a merge needs an engineer and two incidents, and one that's refused changes nothing" {
+  with_server(() => {
+    Twins { eve, rae, one, a, b, .. } = new_twins([("db", 0)], [("api", 150)])
+    before = (stored_rows("incidents"), stored_rows("reports"))
+    expect post_merge(rae, a, b).status() == 403
+    for client in [one, anonymous()] { expect post_merge(client, a, b).status() == 401 }
+    expect post_merge(eve, a, a).status() == 400
+    for bad in [`{}`, `{"from":null}`, `{"from":1}`] {
+      expect eve.post("{a}/merge", bad).status() == 400
+    }
+
+    unknown = "/incidents/missing"
+    expect post_merge(eve, unknown, b).status() == 404
+    expect post_merge(eve, unknown, unknown).status() == 404
+    for from in [unknown, "", "x".repeat(60_000)] {
+      expect post_merge(eve, a, from).status() == 404
+    }
+
+    expect (stored_rows("incidents"), stored_rows("reports")) == before
+    expect evidence(eve, a) == ["db 0 one"] and evidence(eve, b) == ["api 150 two"]
+  })
+}
+
+test "a merge can't overfill an incident, or lose the mark of a refused report" {
+  set_time_limit(5m)
+  with_server(() => {
+    Twins { eve, rae, two, a, b, .. } = new_twins([("db", 0), ("s0", 0)], [])
+    for i in 0..1_000 { _ = post_anomaly(two, b, "s{i}", start_ms) }
+    before = (stored_rows("incidents"), stored_rows("reports"))
+    expect post_merge(eve, a, b).status() == 409 and post_merge(eve, b, a).status() == 409
+    expect (stored_rows("incidents"), stored_rows("reports")) == before
+
+    expect post_anomaly(two, b, "dns", start_ms).status() == 409
+    expect eve.delete("{b}/anomalies?service=s999").status() == 204
+    expect list_of(rae, a).is_complete
+    expect post_merge(eve, a, b).status() == 204
+    list = list_of(rae, a)
+    expect list.origins.size == 1_000 and list.reports_refused and not list.is_complete
+    expect rae.get("/pages{a}").contains("Some failures were turned away")
+  })
+}
