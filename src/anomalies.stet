@@ -43,6 +43,8 @@ fn report(caller: SignedIn<Text>, request: Request, id: Str, new: NewAnomaly) ->
     // the agent gets its error, and isn't told that the incident is full.
     if refusal.status == 409 and refusal.cause is :full {
       database.change(caller, (state, tx) => {
+        // If it's been merged away since, a 404 sends the agent to the incident that was kept.
+        _ = error.found(state.incidents.get(id))
         tx.allow_when_full()
         state.note_refusal(id)
       })

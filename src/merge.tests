@@ -1,4 +1,5 @@
-import server/scenarios { TestClient, anonymous, kill, start, stored_rows }
+import tasks
+import server/scenarios { TestClient, anonymous, kill, set_disk_fault, start, stored_rows, wait }
 import ./facts { SetAside }
 import ./scenes {
   edge_json, list_of, named, new_agent, new_incident, new_person, post_anomaly, post_edges,
@@ -165,5 +166,26 @@ test "a merge can't overfill an incident, or lose the mark of a refused report" 
     list = list_of(rae, a)
     expect list.origins.size == 1_000 and list.reports_refused and not list.is_complete
     expect rae.get("/pages{a}").contains("Some failures were turned away")
+  })
+}
+
+// The refusal and its mark are two changes, and the slow disk lets the merge come between them.
+test "an agent isn't told that an incident is full if a merge has left no place for the mark" {
+  set_time_limit(5m)
+  with_server(() => {
+    Twins { eve, rae, two, a, b, .. } = new_twins([], [])
+    for i in 0..1_000 { _ = post_anomaly(two, b, "s{i}", start_ms) }
+    set_disk_fault(:slow(1s))
+    replies = tasks.map_index(3, i => {
+      wait(100ms * i)
+      match i {
+        0 => post_tolerance(rae, a, 1)
+        1 => post_anomaly(two, b, "db", start_ms)
+        else => post_merge(eve, a, b)
+      }
+    })
+
+    expect replies.map(it => it.status()) == [204, 404, 204]
+    expect list_of(rae, a).is_complete
   })
 }
