@@ -152,6 +152,7 @@ type Action =
   | set_tolerance(Slot, Small)
   | set_aside(Slot, Name, Small?)  // With none, it sends the stored time.
   | bring_back(Slot, Name)
+  | merge_into(Slot)  // A new incident takes the duplicate's slot.
   | crash
 
 type Actions = List<Action> where it.size <= 12
@@ -170,7 +171,7 @@ test "two incidents' lists and explanations follow the model through any changes
   set_time_limit(5m)
   with_server(() => {
     (root, probe) = (scenes.logged_in("root"), scenes.new_agent("probe"))
-    incidents = [new_incident(root), new_incident(root)]
+    var incidents = [new_incident(root), new_incident(root)]
     var edges = List<Edge>(), models = [Modeled {}, Modeled {}]
     opening: List<Action> = [
       :save_edge(:a, :b, 1, 1),
@@ -221,6 +222,18 @@ test "two incidents' lists and explanations follow the model through any changes
           status = root.delete("{incidents[slot]}/set_aside?service={service.name}").status()
           expect status == if models[slot].is_aside(service.name) { 204 } else { 404 }
           _ = models[slot].aside.swap_remove(service.name)
+        }
+        :merge_into(slot) => {
+          other = 1 - slot
+          expect scenes.post_merge(root, incidents[slot], incidents[other]).status() == 204
+          expect root.get("{incidents[other]}/origins").status() == 404
+          for service, at_ms in replace(edit models[other], Modeled {}).times {
+            if models[slot].times.get(service) is some(kept_ms) and kept_ms <= at_ms { continue }
+            models[slot].times[service] = at_ms
+            _ = models[slot].aside.swap_remove(service)
+          }
+
+          incidents[other] = new_incident(root)
         }
         :crash => {
           kill()

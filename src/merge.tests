@@ -1,5 +1,7 @@
 import tasks
-import server/scenarios { TestClient, anonymous, kill, set_disk_fault, start, stored_rows, wait }
+import server/scenarios {
+  TestClient, anonymous, kill, power_loss, set_disk_fault, start, stored_rows, wait,
+}
 import ./facts { SetAside }
 import ./scenes {
   edge_json, list_of, named, new_agent, new_incident, new_person, post_anomaly, post_edges,
@@ -187,5 +189,86 @@ test "an agent isn't told that an incident is full if a merge has left no place 
 
     expect replies.map(it => it.status()) == [204, 404, 204]
     expect list_of(rae, a).is_complete
+  })
+}
+
+fn exists(client: TestClient, incident: Str) -> Bool {
+  status = client.get("{incident}/anomalies").status()
+  expect status == 200 or status == 404
+  status == 200
+}
+
+test "whatever fails, a merge happens whole or not at all" {
+  with_server(() => {
+    Twins { eve, a, b, .. } =
+      new_twins([("db", 10), ("api", 150)], [("db", 0), ("api", 160), ("web", 300)])
+    before = (stored_rows("incidents"), stored_rows("reports"))
+    reply = simulate(() => post_merge(eve, a, b))
+    power_loss()
+    start([])
+    if exists(eve, b) {
+      expect reply.end is not :status(204)
+      expect (stored_rows("incidents"), stored_rows("reports")) == before
+    } else {
+      expect reply.end is not :status(400..=499)
+      expect evidence(eve, a) == ["db 0 two", "api 150 one", "web 300 two"]
+      expect stored_rows("reports").size == 3
+    }
+  })
+}
+
+test "whatever fails while a report races with a merge, it isn't acknowledged and then lost" {
+  with_server(() => {
+    Twins { eve, two, a, b, .. } = new_twins([("db", 0)], [("api", 150)])
+    (merged, reported) = simulate(
+      () => tasks.all(
+        () => post_merge(eve, a, b),
+        () => post_anomaly(two, b, "web", start_ms + 300),
+      )
+    )
+
+    power_loss()
+    start([])
+    is_split = exists(eve, b)
+    if merged.end is :status(204) { expect not is_split }
+    left = if is_split { evidence(eve, a) + evidence(eve, b) } else { evidence(eve, a) }
+    has_web = left.has("web 300 two")
+    expect left.filter(it => it != "web 300 two") == ["db 0 one", "api 150 two"]
+    if reported.end is :status(200) { expect has_web }
+    if reported.end is :status(404) { expect not has_web and not is_split }
+  })
+}
+
+test "if engineers merge both ways at once, one incident is left with all the evidence" {
+  with_server(() => {
+    Twins { eve, a, b, .. } = new_twins([("db", 0)], [("api", 150)])
+    root = scenes.logged_in("root")
+    (into_a, into_b) = simulate(
+      only: [],
+      () => tasks.all(() => post_merge(eve, a, b).status(), () => post_merge(root, b, a).status()),
+    )
+
+    expect [into_a, into_b].sorted() == [204, 404]
+    (kept, gone) = if into_a == 204 { (a, b) } else { (b, a) }
+    expect evidence(eve, kept) == ["db 0 one", "api 150 two"] and not exists(eve, gone)
+  })
+}
+
+test "a list that's read during a merge has all of the duplicate's reports or none" {
+  with_server(() => {
+    Twins { eve, rae, a, b, .. } = new_twins([("db", 0)], [("api", 150), ("web", 300)])
+    _ = simulate(
+      only: [],
+      () => tasks.all(
+        () => {
+          seen = named(rae, a)
+          expect seen == ["db"] or seen == ["db", "api", "web"]
+        },
+        () => {
+          expect post_merge(eve, a, b).status() == 204
+          expect named(eve, a) == ["db", "api", "web"]
+        },
+      ),
+    )
   })
 }
