@@ -1,0 +1,48 @@
+// Merges incidents that are full, and have the longest names, through the built server.
+import error
+import exec
+import json
+import ./support/built_server { Caller, insist, log_in, start }
+
+// Returns the new incident's id. Each service's name begins with the prefix.
+fn full_incident(agent: Caller, prefix: Str, at_ms: Int) -> Text {
+  id = agent.call("POST", "/incidents", `{"title":"Outage"}`).at("id").text()
+  for i in 0..1_000 {
+    anomaly = json.object().put("service", "{prefix}{i}".pad_end(200, 'x')).put("at_ms", at_ms)
+    _ = agent.call("POST", "/incidents/{id}/anomalies", anomaly.finish())
+  }
+
+  id
+}
+
+// Returns the status.
+fn merge(root: Caller, id: Str, from: Str) -> Int {
+  body = json.object().put("from", from).finish()
+  reply = root.send("POST", "/incidents/{id}/merge", body) catch error.Error { code: "409", .. } {
+    return 409
+  }
+
+  reply.status
+}
+
+fn main() {
+  var server = start()
+  root = log_in("root")
+  agent = root.new_agent()
+  (oldest, older) = (full_incident(agent, "a", 2), full_incident(agent, "a", 1))
+  (kept, unrelated) = (full_incident(agent, "a", 3), full_incident(agent, "b", 0))
+  insist(merge(root, kept, unrelated) == 409, "2,000 services don't fit")
+  insist(merge(root, oldest, older) == 204, "the same 1,000 services fit")
+  insist(merge(root, kept, oldest) == 204, "reports can move again, into a newer incident")
+
+  _ = exec.stop(server, :kill, 0s)
+  server = start()
+  insist(
+    root.call("GET", "/incidents").at("incidents").items().count() == 2,
+    "both duplicates are gone",
+  )
+  origins = root.call("GET", "/incidents/{kept}/origins")
+  times = origins.at("origins").items().map(it => it.at("at_ms").int())
+  insist(times == List.filled(1_000, 1), "each service has its earliest time")
+  insist(exec.stop(server, :term, 10s) is :exited(0), "the server stops cleanly")
+}
