@@ -210,6 +210,10 @@ pub fn State.set_tolerance(edit self, id: Str, tolerance_ms: Tolerance) -> Bool 
 
 // Returns false if there's no such incident.
 pub fn State.remove_incident(edit self, id: Str) -> Bool {
+  claim every key: (Text, Text) {
+    @reports.row(key) == if result and key.0 == id { none } else { (old @reports).row(key) }
+  }
+
   if not @incidents.has(id) { return false }
   @incidents.remove(id)
   _ = @reports.remove_range(:under(id))
@@ -298,22 +302,125 @@ pub type Merge = merged | missing | same_incident | too_many_failures
 // Moves a duplicate's reports into the incident `id`, as if their agents had sent them there, and
 // removes the duplicate.
 pub fn State.merge(edit self, id: Str, from: Str) -> Merge {
+  claim (result is :missing) == not ((old @incidents).has(id) and (old @incidents).has(from))
+  claim (result is :same_incident) == (from == id and (old @incidents).has(id))
+  claim if result is not :merged { identical(self, old self) }
+  claim if result is :merged {
+    every service: Text {
+      @reports.row((id, service)) == (old self).merged_report(id, from, service)
+    }
+  }
+
+  // It invents no evidence, and loses no failure.
+  claim if result is :merged {
+    every service: Text {
+      if @reports.row((id, service)) is some(left) {
+        left.is_same_evidence((old @reports).row((id, service)))
+          or left.is_same_evidence((old @reports).row((from, service)))
+      }
+    }
+  }
+
+  claim if result is :merged {
+    every service: Text {
+      (old self).has_nothing_before(id, service, @reports.row((id, service)))
+        and (old self).has_nothing_before(from, service, @reports.row((id, service)))
+    }
+  }
+
+  // The duplicate is gone, and no other incident is touched.
+  claim if result is :merged {
+    @incidents.row(from) is none and every service: Text { @reports.row((from, service)) is none }
+  }
+
+  claim every other: Text {
+    if other != id and other != from {
+      @incidents.row(other) == (old @incidents).row(other) and every service: Text {
+        @reports.row((other, service)) == (old @reports).row((other, service))
+      }
+    }
+  }
+
+  // The kept incident is itself still, but is marked if either was.
+  claim if result is :merged {
+    (old @incidents).row(id) is some(was)
+      and @incidents.row(id) is some(kept)
+      and kept.title == was.title
+      and kept.opened_at == was.opened_at
+      and kept.tolerance_ms == was.tolerance_ms
+      and kept.reports_refused
+        == (was.reports_refused or (old @incidents).row(from)?.reports_refused == true)
+  }
+
   duplicate = @incidents.get(from) else return :missing
   if not @incidents.has(id) { return :missing }
   if from == id { return :same_incident }
 
-  moving = @reports.all().under(from).to_list()
-  new_count = moving.count((((_, service), _)) => not @reports.has((id, service)))
+  new_count = @reports.all().under(from).keys().count(key => not @reports.has((id, key.1)))
   if @reports.count_under(id) + new_count > max_anomalies { return :too_many_failures }
 
-  for ((_, service), Report { at_ms, agent, .. }) in moving {
-    _ = @report(id, Anomaly { service, at_ms }, agent)
-  }
+  @copy_reports(id, from)
 
   // What the duplicate turned away is missing from the kept incident too.
   if duplicate.reports_refused { @note_refusal(id) }
   _ = @remove_incident(from)
   :merged
+}
+
+fn State.copy_reports(edit self, id: Str, from: Str) {
+  require @incidents.has(id), from != id
+  claim @only_has_new_reports(old self, id)
+  claim every service: Text {
+    @reports.row((id, service)) == (old self).merged_report(id, from, service)
+  }
+
+  moving = @reports.all().under(from).to_list()
+  for done, ((_, service), Report { at_ms, agent, .. }) in moving {
+    invariant @only_has_new_reports(old self, id)
+
+    // Each service is as it was or is merged, and those that are done are merged.
+    invariant every name: Text {
+      @reports.row((id, name)) == (old @reports).row((id, name))
+        or @reports.row((id, name)) == (old self).merged_report(id, from, name)
+    }
+
+    invariant every ((_, name), _) in moving[..done] {
+      @reports.row((id, name)) == (old self).merged_report(id, from, name)
+    }
+
+    prove (old @reports).row((from, service)) is some(it)
+      and it.at_ms == at_ms
+      and it.agent == agent
+    _ = @report(id, Anomaly { service, at_ms }, agent)
+    prove @reports.row((id, service)) == (old self).merged_report(id, from, service)
+  }
+}
+
+// Whether the incidents and reports are as they were, but for this incident's reports and revision.
+spec fn State.only_has_new_reports(self, before: State, id: Str) -> Bool {
+  before.incidents.row(id) is some(was)
+    and @incidents.row(id) is some(now)
+    and now == Incident { ..was, revision: now.revision }
+    and now.revision >= was.revision
+    and (every other: Text {
+      if other != id { @incidents.row(other) == before.incidents.row(other) }
+    })
+    and every key: (Text, Text) {
+      @reports.row(key) == before.reports.row(key) or (key.0 == id and now.revision > was.revision)
+    }
+}
+
+// What a merge leaves for one service.
+spec fn State.merged_report(self, id: Str, from: Str, service: Str) -> Report? {
+  kept = @reports.row((id, service))
+  moved = @reports.row((from, service)) else return kept
+  if kept is some(it) and it.at_ms <= moved.at_ms { return kept }
+  Report { ..moved, set_aside_by: none }
+}
+
+// Whether `left` is there, and no later, if the incident has a report of that service.
+spec fn State.has_nothing_before(self, incident: Str, service: Str, left: Report?) -> Bool {
+  if @reports.row((incident, service)) is some(had) { left is some(it) and it.at_ms <= had.at_ms }
 }
 
 fn Report.is_same_evidence(self, other: Report?) -> Bool {
