@@ -42,6 +42,18 @@ A tolerance doesn't help with an unrelated alarm that no path leads to. Set it a
 
 Everyone shares an incident's tolerance and what's set aside, and each of its pages says when there's either.
 
+### Merging two incidents
+If two incidents are one outage, each list judges only its own half. An engineer can move the duplicate's reports into the one to keep, which removes the duplicate and can't be undone:
+
+    api /incidents/$id/merge --json "{\"from\": \"$duplicate\"}"
+
+- A moved report keeps its time and its agent, even if that key has been revoked. Where both have a service, the earlier time wins, and on a tie the kept incident's report stays.
+- A report that moves in isn't set aside, even if it was in the duplicate. One that stays is as it was.
+- The kept incident keeps its id, title, opening time and tolerance, and its open pages follow the merge. It has `reports_refused` if either incident did.
+- If together they have over 1,000 failed services, the merge gets 409 and changes nothing. Remove the reports that you don't need, and try again.
+
+The duplicate is then just like a deleted incident. **An agent that gets 404 for a report should list the incidents, with `GET /incidents`, and report to the one that was kept.**
+
 ### When someone is removed
 The keys that they made keep working, and they may have kept a copy. So replace each live key that has `creator_removed` true in `GET /agents`: make a new one, give it to the agent, and revoke the old one.
 
@@ -49,7 +61,7 @@ The keys that they made keep working, and they may have kept a copy. So replace 
 Another admin can remove it, which ends its sessions and its password at once. If the thief has removed the others, restart with an `ADMIN_NAME` that nobody has ever had, and a new `ADMIN_PASSWORD`. Log in as that admin, and remove the stolen account and anyone whom it added. The thief can remove you too until then, so do it while they can't reach the server. Then replace their keys, as above. A restart never brings back an admin who was removed.
 
 ### If reports fill the memory
-There's no quota on all reports together, and within the other quotas agents can store millions. Once they fill the memory, a person who is logged in can still open an incident. But reports and setting a failure aside get 507, and lists, logins and even deletions may get 503.
+There's no quota on all reports together, and within the other quotas agents can store millions. Once they fill the memory, a person who is logged in can still open an incident. But reports and setting a failure aside get 507, and lists, logins, merges and even deletions may get 503.
 
 1. Restart the server with more memory, as in `STET_MEMORY=8G`. Without that setting it may already use all that the machine or container has, so give that more, or move data/ to a larger one.
 2. As an engineer, revoke the key that's sending too much, or it will fill the memory again. `GET /incidents/:id/anomalies` has the key behind each report, and `DELETE /agents/:id` revokes it.
@@ -71,6 +83,7 @@ People send the cookie from `/login`, and agents send their key as a bearer toke
 | `GET /incidents?cursor=`, `POST /incidents` | Responders, agents | Lists incidents, newest first, or opens one with a `title` and, if you like, a `tolerance_ms` (default 0) |
 | `POST /incidents/:id/tolerance` | Responders | Changes its `tolerance_ms`, a whole number from 0 to 3,600,000 |
 | `DELETE /incidents/:id` | Engineers | Removes it and its anomalies |
+| `POST /incidents/:id/merge` | Engineers | Moves in the reports of the duplicate whose id is `from`, removes that, and answers 204. It's 404 if either doesn't exist, 400 if `from` is missing or is the incident itself, and 409 if the reports wouldn't fit |
 | `POST /incidents/:id/anomalies` | Agents | Reports a `service` and its `at_ms`. The earliest report is kept and returned |
 | `GET /incidents/:id/anomalies` | Responders | Each first anomaly, and the id of the key that reported it |
 | `DELETE /incidents/:id/anomalies?service=` | Engineers | Removes a wrong report |
@@ -107,10 +120,11 @@ Here a path allows a delay if it does so with the tolerance that the answer stat
 - A list, an explanation or a path is worked out from one reading of the stored data. It uses every stored edge and no others, and the incident's stored reports and tolerance. A list or an explanation is cached under its incident, that data's revision and any candidate's name, and reads back the same from the cache's JSON. The one that a request gets is from the revision that was stored when it began, or a newer one.
 - Every change to an edge, an anomaly, what's set aside, or an incident's tolerance or mark raises a revision number, unless it removes the whole incident, and no revision falls.
 - A report leaves the earlier of its own time and the stored one, and no change moves a stored time later.
+- A merge leaves each service of either incident with its earlier report, or on a tie the kept incident's, and invents no service, time or agent. A report that moves in isn't set aside, and one that stays is unchanged. The kept incident has its own title, opening time and tolerance, and a mark just if either had one. The duplicate and its reports are gone, no other incident changes, and a merge that's refused changes nothing. That's proved of the function that merges. Its route, and that two incidents are refused only if they'd pass 1,000 failed services, are only tested.
 
 **Checked on every call,** since the proofs above rest on it: each path that the search finds, and the graph library's dominators, components, reached nodes and shortest paths. If one were wrong in a way that could make an answer false, the request would fail with 500.
 
-**Checked on every change:** only engineers change the graph or remove data, agents report only under their own keys, only people change a tolerance, set a failure aside or bring one back without an earlier time, no agent takes one of the last 1,000 places for incidents, and edges, anomalies and incidents stay within their quotas.
+**Checked on every change:** only engineers change the graph, remove data or merge, agents report only under their own keys, a person adds a report only by moving it from an incident that the same change removes, only people change a tolerance, set a failure aside or bring one back without an earlier time, no agent takes one of the last 1,000 places for incidents, and edges, anomalies and incidents stay within their quotas.
 
 **Assumed:** the store does what its authors say, the cache only returns what was kept under the same key, and a removed incident's id is never used again.
 
@@ -122,6 +136,7 @@ Here a path allows a delay if it does so with the tolerance that the answer stat
 - The statuses of the routes for the two controls, whose name is in `by`, and that both controls survive races, crashes and disk faults.
 - The pages' forms, their top group, and that they say when there's a tolerance, when something is set aside and when a path fits only by the tolerance. A half-typed tolerance is safe because its field is outside the part that src/live.js replaces, which is tested in the HTML.
 - That a report which is refused for want of room marks its incident before the agent is told, through races, crashes and disk faults, and that other refusals don't.
+- That a merge is whole or absent after crashes and disk faults, and loses nothing when it races with a report or another merge. An agent whose report is turned away just as its incident is merged gets 404, and isn't told that it's full. test/largest_merge.stet merges full incidents through the built server.
 - That a person can open incidents after an agent has filled the memory with reports, and that the steps above recover from that, which test/full_memory.stet tries on the built server.
 - That a removed person is shut out, and that an admin is left even if several remove each other at once.
 - Roles, revoked keys and `creator_removed`, and that reports survive races, crashes and disk faults.
