@@ -103,24 +103,41 @@ The last 1,000 places for incidents are kept for people. Once 9,000 are stored, 
 A full incident answers 409 to a report of another service, and doesn't store it. From then on its list has `reports_refused` true, and its pages warn that the true origin may be among the failures that were turned away. That stays even if room is made, since nobody can know that everything was sent again.
 
 ## How it's checked
-**Proved, for every graph and incident that gets an answer**
+The proofs cover how stored data may change, and how it becomes a JSON answer. **They stop short of both ends:** it's only tested that each route makes the change that was asked for, that a request gets an answer and not an error, and that the pages show it rightly and stay up to date.
 
-Here a path allows a delay if it does so with the tolerance that the answer states, and a failure is one that's stored and isn't set aside.
+Below, a *failure* is a stored report that isn't set aside. A *path* follows the graph's edges, and visits no service twice. It *fits* a failure if the delay lies between its summed least and greatest delays, give or take the tolerance that the answer states. A failed service *qualifies* if each later failure has a path from it that fits. With no tolerance, that's the rule in SPEC.md.
 
-- Each service that has a failure is listed as an origin, as ruled out or as undecided. One that's named qualifies, and one that's ruled out doesn't. So every service that qualifies is named, or else it's listed as undecided and the list says that it's incomplete.
-- A list's `set_aside` has every other stored report of the incident, and nothing else, with its stored time and name. A report that's new or has a new time is never set aside by the change that saves it. That only a request with the stored time sets one aside is proved of the function that does it, and only tested of the routes.
-- A candidate `may_be_first` just when no failure came more than the tolerance before it.
-- With no tolerance, the rule is the one in SPEC.md. A service that qualifies still does with a wider tolerance, or with other failures set aside.
-- A list says that it's complete just when nothing is undecided and its incident has no mark of a refused report. No change removes a mark from an incident. Setting the mark is only tested.
-- A service is named if each later failure has a path from it, and every such path allows the delay. So in a graph with at most one path between any two services, each that qualifies is named.
-- A service is undecided only if it's hard, whatever the other candidates are like. That means that there are more walks back from its later failures, along edges that it can reach, than it has steps of its own (50,000). Each later failure that it doesn't explain also has more than an equal part of that number. A finding or a path is undecided only if its one failure has more than the whole number. This is a weak promise, since a few dozen services with several paths between them already count as hard.
-- An explanation has each later failure, with its true delay, and its standing follows from those findings. If one is `explained`, a path has the sums that are shown. If it's `no_path`, there's none. No path is quicker than a `too_soon` bound or slower than a `too_late` bound, and the delay misses that bound by more than the tolerance. If it's `no_path_fits`, no path allows the delay. The same goes for the reason beside a service that's ruled out.
-- A path that's shown is made of the graph's edges, leads from the origin to the failure, and visits no service twice. Its sums are the ones shown, and they allow the delay. No path is accepted for a failure that came before the origin's, whatever the tolerance.
-- No sum overflows in the path check, the arrival windows, the search or the answers. A path's sums and a window's ends are below 2^53.
-- A list, an explanation or a path is worked out from one reading of the stored data. It uses every stored edge and no others, and the incident's stored reports and tolerance. A list or an explanation is cached under its incident, that data's revision and any candidate's name, and reads back the same from the cache's JSON. The one that a request gets is from the revision that was stored when it began, or a newer one.
-- Every change to an edge, an anomaly, what's set aside, or an incident's tolerance or mark raises a revision number, unless it removes the whole incident, and no revision falls.
-- A report leaves the earlier of its own time and the stored one, and no change moves a stored time later.
-- A merge leaves each service of either incident with its earlier report, or on a tie the kept incident's, and invents no service, time or agent. A report that moves in isn't set aside, and one that stays is unchanged. The kept incident has its own title, opening time and tolerance, and a mark just if either had one. The duplicate and its reports are gone, no other incident changes, and a merge that's refused changes nothing. That's proved of the function that merges. Its route, and that two incidents are refused only if they'd pass 1,000 failed services, are only tested.
+**Proved of every list**
+- Each failed service is named as an origin, ruled out or undecided. One that's named qualifies, and one that's ruled out doesn't.
+- The reports that are set aside are all in `set_aside`, with their stored times and names. Nothing else is.
+- A service `may_be_first` just when no failure came more than the tolerance before it.
+- A service that qualifies still does with a wider tolerance, or with other failures set aside.
+- A list `is_complete` just when nothing is undecided and its incident doesn't have `reports_refused`. That doesn't prove that every report was stored: setting `reports_refused` is only tested, and a report that gets 507 never sets it.
+- A service is always named if paths lead from it to each later failure, and they all fit. So where there's at most one path between any two services, each that qualifies is named.
+- A service is undecided only if trying every path to its later failures could take over 50,000 steps, however hard the other services are. This is a weak promise, since a few dozen services with several paths between them can already take that many. It's still ruled out if a failure that it doesn't explain can be searched in full with an equal share of those steps.
+
+**Proved of every explanation and path**
+- An explanation has each later failure, with its true delay. Its `standing` is `ruled_out` if any is shown to have no path that fits, or else `undecided` if any is undecided, or else `origin`.
+- Each `outcome` is true, and so is the reason that a list gives for ruling a service out:
+  - `explained`: a path fits, and has the sums that are shown.
+  - `no_path`: no path leads there.
+  - `too_soon`, `too_late`: no path is quicker, or slower, than the bound that's shown, and the delay misses that by more than the tolerance.
+  - `no_path_fits`: no path fits.
+  - `undecided`: trying every path to this one failure could take over 50,000 steps.
+- A path that's shown leads from the origin to the failure, has the sums that are shown, and fits. No path fits a failure that came before the origin's, whatever the tolerance.
+
+**Proved of all three**
+- Sums of delays are exact, and never overflow. They're below 2^53, so JavaScript reads them exactly too.
+- An answer uses the whole graph and the incident's reports and tolerance, as they all stood at one moment.
+- Even from the cache, an answer is never older than the data was when its request began.
+
+**Proved of changes**
+- Saving a report keeps the earlier of its time and the stored one. A stored time never moves later, unless its report is deleted and sent again.
+- A failure is set aside only if the time that's given is the stored one. A report that's new or has a new time never starts out set aside.
+- Once an incident has `reports_refused`, it keeps it.
+- A merge leaves each service of either incident with its earlier report, or on a tie the kept incident's. It invents no service, time or agent. A report that moves in isn't set aside, and one that stays is unchanged.
+- The kept incident keeps its title, opening time and tolerance, and has `reports_refused` just if either did. The duplicate and its reports are gone, and no other incident changes.
+- A merge that's refused changes nothing. That two incidents are refused only if they'd pass 1,000 failed services is only tested.
 
 **Checked on every call,** since the proofs above rest on it: each path that the search finds, and the graph library's dominators, components, reached nodes and shortest paths. If one were wrong in a way that could make an answer false, the request would fail with 500.
 
@@ -130,7 +147,7 @@ Here a path allows a delay if it does so with the tolerance that the answer stat
 
 **Only tested**
 - That those checks always pass, and that answers come in time. Tests compare verdicts with a model that lists every path, on graphs of up to 40 services with delays of up to 30 days, with and without a tolerance. Others try tangles of 150 services, with clocks that are off too, and test/largest.stet runs the largest graph through the built server.
-- That candidates which count as hard are mostly settled anyway, that lists are earliest first, that a `too_soon` bound is exactly the quickest path's, and that the reason is `no_path` whenever there's none.
+- That services which could take over 50,000 steps are mostly settled anyway, that lists are earliest first, that a `too_soon` bound is exactly the quickest path's, and that the reason is `no_path` whenever there's none.
 - That requests which wait at the same time share the work, even while reports arrive.
 - That the server's replies follow the model through edits and crashes, the events, and the wording of the pages' HTML.
 - The statuses of the routes for the two controls, whose name is in `by`, and that both controls survive races, crashes and disk faults.
