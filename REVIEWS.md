@@ -1,5 +1,34 @@
 # Reviews
 
+## 2027-01-07, of commit 9cf36f0
+**One bug found.** This review looked where the one below didn't. T is 1800000000000.
+
+### Bug: a named origin's explanation says "undecided", though a direct edge fits
+**Input.** Take twelve services, `api`, `web` and `m0` to `m9`, with an edge each way between every two. Add `db` to `api` and `db` to `web`. All 134 edges are 0 to 60,000 ms. Report `db` at T and `api` at T+100, and nothing else. Then ask for `/incidents/:id/explanation?service=db` and `/incidents/:id/path?from=db&to=api`.
+
+**The right answer** is `standing` `origin`, with `api` `explained` and a path to show. The edge from `db` to `api` fits, and so does every other path. NOTES.md's rule 2 says that a service is never undecided "if it qualifies whichever paths are taken", and SPEC.md has responders "drill into why each candidate qualifies". NOTES.md does let a list settle what an explanation doesn't, but rule 2 makes no exception for that.
+
+**What it did.** The list names `db` and is complete. But the explanation has `standing` and `outcome` `undecided`, and the path is `undecided` and empty. So a responder who clicks on the top origin reads "db is undecided" and "There were too many paths to search", and has no way to see why it was named. An hour's tolerance doesn't help. With `least_ms` 1 on each edge, all three answers are right.
+
+It doesn't take a dense graph. With the same delays, it happened on an 8 by 8 grid with edges both ways, and on a random graph of 1,000 services and 5,916 edges.
+
+### For the owner to decide
+The worst is first.
+
+1. **Edges whose least delay is 0 leave ordinary lists incomplete, and can leave the true origin unnamed.** That's the natural value for "at once, or unknown". In the bug's graph, change `db` to `api` to 0 to 50 ms. `db` still qualifies, by the two edges through `web`, but it's undecided and only `api` is named. In 40 simulated outages, on graphs of 500 services and about 1,900 edges with cycles, every list was incomplete. They had 46 undecided services on average, and once the true origin was among them. With `least_ms` 1 in place of 0, and the same outages, nothing was undecided. The lists do say that they're incomplete, as NOTES.md allows. Is that enough, when so small a change settles them all?
+2. **Many large lists at once can mostly time out.** With 50,000 edges and 1,000 failures, one list took 21 s on four cores. When 24 such incidents were asked for together, 20 got 504 after two minutes. One changed edge makes every open page ask again. Logins, reports and a small incident's list stayed quick. Should large lists take turns?
+3. **An open path or explanation can be left on old content.** If an earlier report puts the path's ends in the other order, or the candidate's report is deleted, the page's address answers 409 or 404 in JSON. By src/live.js, an open page then keeps what it had under "Trying again…". Should it say what happened, as it does for a failure that's set aside?
+4. **At 10,000 keys, making a key drops a revoked one from `GET /agents`.** Its reports still carry its id, but its label and creator can't be looked up.
+
+### What else was tried, and held
+All of it was on the built server. There was no browser, so src/live.js was again only read.
+
+- Upgrading data from the first version (8689aac) after a kill, with its sessions and keys. Going back to that version is refused, and so is a second server on the same data. A linked data folder works.
+- A limit on file size, standing in for a full disk. Reports got 507, a person could still open an incident, and a restart had just the acknowledged reports.
+- 800 open streams through seven kinds of write, then a logout, a new password and SIGTERM. Twelve callers each reported and read at once 300 times, and none got a stale answer.
+- Explanations on five graphs of 48,000 to 50,000 edges with 200-byte names, which took up to 13 s, and 200 explanations or paths at once.
+- Odd JSON numbers and encodings, odd tolerances in the form, a repeated idempotency key, paging through 1,500 incidents, the quota on keys, and README.md's first example.
+
 ## 2027-01-07, of commit 4914ad6
 **No bug found.**
 
