@@ -119,6 +119,60 @@ test "a responder can drill into each candidate, and each path" {
   })
 }
 
+// An edge each way, on which a failure spreads at once or takes up to a minute.
+fn both_ways(a: Str, b: Str) -> List<Text> {
+  [edge_json(a, b, 0, 60_000), edge_json(b, a, 0, 60_000)]
+}
+
+// Twelve services all lead to each other, and db leads to two of them.
+fn mesh(db_to_api_ms: Int) -> List<Text> {
+  names: List<Text> = ["api", "web"] + List.filled_by(10, i => "m{i}")
+  var edges: List<Text> = [
+    edge_json("db", "api", 0, db_to_api_ms),
+    edge_json("db", "web", 0, 60_000),
+  ]
+  for at, name in names {
+    for other in names[..at] { edges.extend(both_ways(name, other)) }
+  }
+
+  edges
+}
+
+// Eight rows of eight, with db in a corner and api beside it.
+fn grid() -> List<Text> {
+  names: List<Text> = ["db", "api"] + List.filled_by(62, i => "g{i + 2}")
+  var edges = List<Text>()
+  for at, name in names {
+    if at % 8 > 0 { edges.extend(both_ways(name, names[at - 1])) }
+    if at >= 8 { edges.extend(both_ways(name, names[at - 8])) }
+  }
+
+  edges
+}
+
+// db fails, and api does 100 ms later. Returns the service that the path between them begins with.
+fn first_stop_from_db(edges: [Text]) -> Text {
+  (root, probe) = (scenes.logged_in("root"), scenes.new_agent("probe"))
+  incident = new_incident(root)
+  expect post_edges(root, edges).status() == 204
+  _ = post_anomaly(probe, incident, "db", scenes.start_ms)
+  _ = post_anomaly(probe, incident, "api", scenes.start_ms + 100)
+
+  expect named(root, incident) == ["db", "api"] and list_of(root, incident).is_complete
+  why = root.get("{incident}/explanation?service=db")
+  expect why.text_at("standing") == "origin" and why.text_at("failures.0.outcome") == "explained"
+  root.get("{incident}/path?from=db&to=api").text_at("path.0.to")
+}
+
+test "with least delays of 0, a direct edge that fits is found among many cycles" {
+  edges = if each(true, false) { mesh(db_to_api_ms: 60_000) } else { grid() }
+  with_server(() => { expect first_stop_from_db(edges) == "api" })
+}
+
+test "with least delays of 0, so is a short way around an edge that doesn't fit" {
+  with_server(() => { expect first_stop_from_db(mesh(db_to_api_ms: 50)) == "web" })
+}
+
 test "open pages hear of each change to their own incident or the graph, and of nothing else" {
   with_server(() => {
     Outage { root, probe, incident } = new_outage()
