@@ -250,6 +250,7 @@ pub fn explanation(
     if told.outcome is :undecided {
       later.get(i) is some(failure)
         and hardness(CallGraph(old edges), origin, failure) > effort.own_steps
+        and not paths.is_plainly_explained(old edges, origin, failure, tolerance_ms)
     }
   }
 
@@ -328,6 +329,7 @@ pub fn trail(
   claim result.is_true(old edges, origin, failure) and result.tolerance_ms == tolerance_ms
   claim if result.failure.outcome is :undecided {
     hardness(CallGraph(old edges), origin, failure) > effort.own_steps
+      and not paths.is_plainly_explained(old edges, origin, failure, tolerance_ms)
   }
 
   calls = CallGraph(edges)

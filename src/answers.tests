@@ -1,6 +1,7 @@
 import random
 import ./model {
-  all_sums, allows, edge, is_origin, knot, random_anomalies, random_edges, tolerances,
+  all_sums, allows, edge, is_origin, knot, random_anomalies, random_edges, spread, tolerances,
+  wide_edges,
 }
 
 test "a list with an undecided candidate isn't complete" {
@@ -52,6 +53,57 @@ fn expect_model_answers(edges: [Edge], anomalies: [Anomaly], origin: Anomaly, to
       expect found.outcome is not :explained and path.is_empty()
     }
   }
+}
+
+// So few steps that many searches give up, and which do depends on what was spent before.
+fn little_effort(edit rng: random.Rng) -> Effort {
+  Effort {
+    own_steps: u32(rng.below(60)),
+    spare_steps: u32(rng.below(3_000)),
+    max_windows: 1 + rng.below(8),
+  }
+}
+
+test "however few steps there are, each origin that's named can be drilled into" (seed: u64) {
+  var rng = random.new(seed)
+  edges = wide_edges(edit rng, size: 2 + rng.below(20), extra: rng.below(40))
+  (anomalies, effort) = (spread(edit rng, edges), little_effort(edit rng))
+  for tolerance_ms in tolerances(edit rng) {
+    list = origin_list(edges, anomalies, [], reports_refused: false, tolerance_ms, effort)
+    for origin in list.origins.map(it => it.anomaly()) {
+      expect explanation(edges, anomalies, origin, tolerance_ms, effort).standing is :origin
+      for failure in anomalies.filter(it => it.at_ms > origin.at_ms) {
+        shown = trail(edges, origin, failure, tolerance_ms, effort)
+        expect shown.failure.outcome is :explained and shown.path.last()?.to == failure.service
+      }
+    }
+  }
+}
+
+// 500 services and about 1,900 edges, which have many cycles and all have this least delay.
+fn ordinary_edges(edit rng: random.Rng, least_ms: Int) -> List<Edge> {
+  var ends = Set<(Int, Int)>()
+  for to in 1..500 { ends.add((rng.below(to), to)) }
+  for _ in 0..1_400 { ends.add((rng.below(500), rng.below(500))) }
+  ends.retain(((from, to)) => from != to)
+  ends.map(((from, to)) => edge("{from}", "{to}", least_ms, [50, 500, 5_000, 60_000][rng.below(4)]))
+}
+
+// Counts the outages, of 30, whose list or whose true origin's explanation leaves something open.
+fn unsettled_outages(least_ms: Int) -> Int {
+  List.filled_by(30, seed => u64(seed)).count(seed => {
+    var rng = random.new(seed), same_rng = random.new(seed)
+    anomalies = spread(edit rng, ordinary_edges(edit rng, least_ms: 1))[..30]
+    (edges, effort) = (ordinary_edges(edit same_rng, least_ms), Effort { spare_steps: 0 })
+    list = origin_list(edges, anomalies, [], reports_refused: false, tolerance_ms: 0, effort)
+    told = explanation(edges, anomalies, anomalies[0], tolerance_ms: 0, effort)
+    not list.is_complete or told.failures.any(it => it.outcome is :undecided)
+  })
+}
+
+test "ordinary outages are settled as often with least delays of 0 as with 1" {
+  set_time_limit(2m)
+  expect (unsettled_outages(least_ms: 0), unsettled_outages(least_ms: 1)) == (0, 0)
 }
 
 test "a refused report makes a list incomplete, and changes no verdict" (seed: u64) {
