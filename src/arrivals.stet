@@ -8,13 +8,17 @@ must only panic explicitly
 
 part proofs/arrivals
 
+import graph { ShortestPaths }
 import ./call_graph { CallGraph, Link, max_nodes }
 import ./tracks { Track, greatest, leads, least, passes }
 import ./ways { Ways }
 import ./windows { Ms, Window, cover, enclose, end_by }
 
-pub type Arrivals { pub readonly ways: Ways, pub readonly by_node: List<List<Window>> }
-  where by_node.size == ways.ranks.size
+pub type Arrivals {
+  pub readonly ways: Ways,
+  pub readonly by_node: List<List<Window>>,
+  distances: ShortestPaths?,  // none if no edge has a least delay of 0
+} where by_node.size == ways.ranks.size
 
 // Whether one of the windows encloses each track to the node.
 pub spec fn covers(calls: CallGraph, origin: Int, node: Int, windows: [Window]) -> Bool {
@@ -80,7 +84,14 @@ pub fn Arrivals.new(calls: CallGraph, origin: Size, max_windows: Size) -> Arriva
     done = end
   }
 
-  Arrivals { ways, by_node }
+  Arrivals { ways, by_node, distances: distances_from(calls, origin) }
+}
+
+fn distances_from(calls: CallGraph, origin: Size) -> ShortestPaths? {
+  require origin < calls.node_count()
+
+  if not calls.least_ms.has(0) { return none }
+  calls.forward.shortest_paths([origin], calls.least_ms.map(it => max(it, 1)))
 }
 
 // Returns every node, lowest rank first.
@@ -105,6 +116,13 @@ pub fn Arrivals.at(self, node: Size) -> [Window] {
   require node < @by_node.size
 
   @by_node[node]
+}
+
+// How far the node is from the origin, or none if it isn't reached. That's the least delay of the
+// quickest path, but with each edge taking at least 1 ms, so that it always falls on the way back.
+pub fn Arrivals.distance_ms(self, node: Size) -> Ms? {
+  if @distances is some(paths) { return Ms.of(try paths.cost(node)) }
+  @by_node.get(node)?.first()?.first_ms
 }
 
 // Returns the windows of a node that's on no cycle.

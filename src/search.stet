@@ -232,9 +232,9 @@ fn leaves_cycle(ways: Ways, goal: Goal, link: Link) -> Bool {
 // Links with more promise are tried first. While the path needs more delay, that leads away from
 // the origin, which keeps the ways back to it open. Once it has enough, that leads straight there.
 fn promise(arrivals: Arrivals, goal: Goal, link: Link) -> (Int, Int) {
-  earliest = arrivals.by_node.get(link.from)?.first() else panic("a link with room has a window")
+  distance_ms = arrivals.distance_ms(link.from) else panic("a link with room is reached")
   needed_ms = goal.wanted.first_ms - link.greatest_ms
-  (min(earliest.first_ms - needed_ms, 0), -earliest.first_ms)
+  (min(distance_ms - needed_ms, 0), -distance_ms)
 }
 
 fn path_of(first: Link, waiting: [Waiting]) -> List<Size> {
