@@ -19,6 +19,7 @@ None.
 13. Only people set a failure aside or change the tolerance of an incident that's already open.
 14. A merge happens whole or not at all, even across a crash. One that's refused changes nothing.
 15. A merge invents no evidence: each report that it leaves has the service, time and agent of a report that one of the two incidents had.
+16. Any origin that a list names can be drilled into: its explanation agrees, and there's a path for each later failure.
 
 ## Other rules
 - A server is for one organization. It has one call graph, and every incident is judged against the graph as it is now.
@@ -33,7 +34,7 @@ None.
 - A path from or to a failure that's set aside gets 409 `set_aside`, even if its other end has no report or the wrong time.
 - The page of an explanation or a path that's set aside says so with status 200, so that an open one keeps following the incident.
 - The field for a new tolerance starts empty, and live updates leave it alone.
-- A list first tries one path to each service, which takes no steps, and searches for the failures that those miss. A search's step is a look at one edge. In a list, each candidate has 50,000 steps of its own. If they don't settle it, as many again are split among its later failures, in case one rules it out. In an explanation, each later failure has 50,000. An answer also has 50 million spare steps, and one search may add a 32nd of those that are left. A list and an explanation each have their own budget, so one may settle what the other leaves undecided.
+- A list first tries one path to each service, which takes no steps, and searches for the failures that those miss. A search's step is a look at one edge. In a list, each candidate has 50,000 steps of its own. If they don't settle it, as many again are split among its later failures, in case one rules it out. In an explanation, each later failure has 50,000. An answer also has 50 million spare steps, and one search may add a 32nd of those that are left. Where a search gives up, an explanation or a path falls back on the paths that a list would try, with as many steps again. Each answer has its own budget, so an explanation may settle what a list leaves undecided, and a list may rule out what an explanation leaves undecided.
 - An open page warns if its stream breaks, doesn't start within 10 seconds or is silent for 45, or if a reload fails, and keeps trying. A hidden tab stops listening, and catches up when it's shown.
 - The bound that's given with `too_late` may be higher than the slowest path's delay, where the graph has cycles.
 - Names are compared exactly, so `DB` and `db` are two services.

@@ -123,7 +123,7 @@ Below, a *failure* is a stored report that isn't set aside. A *path* follows the
   - `no_path`: no path leads there.
   - `too_soon`, `too_late`: no path is quicker, or slower, than the bound that's shown, and the delay misses that by more than the tolerance.
   - `no_path_fits`: no path fits.
-  - `undecided`: trying every path to this one failure could take over 50,000 steps.
+  - `undecided`: trying every path to this one failure could take over 50,000 steps. It's never this if paths lead there and they all fit.
 - A path that's shown leads from the origin to the failure, has the sums that are shown, and fits. No path fits a failure that came before the origin's, whatever the tolerance.
 
 **Proved of all three**
@@ -139,7 +139,7 @@ Below, a *failure* is a stored report that isn't set aside. A *path* follows the
 - The kept incident keeps its title, opening time and tolerance, and has `reports_refused` just if either did. The duplicate and its reports are gone, and no other incident changes.
 - A merge that's refused changes nothing. That two incidents are refused only if they'd pass 1,000 failed services is only tested.
 
-**Checked on every call,** since the proofs above rest on it: each path that the search finds, and the graph library's dominators, components, reached nodes and shortest paths. If one were wrong in a way that could make an answer false, the request would fail with 500.
+**Checked on every call,** since the proofs above rest on it: each path that the search finds or a path's answer shows, and the graph library's dominators, components, reached nodes and shortest paths. If one were wrong in a way that could make an answer false, the request would fail with 500.
 
 **Checked on every change:** only engineers change the graph, remove data or merge, agents report only under their own keys, a person adds a report only by moving it from an incident that the same change removes, only people change a tolerance, set a failure aside or bring one back without an earlier time, no agent takes one of the last 1,000 places for incidents, and edges, anomalies and incidents stay within their quotas.
 
@@ -147,6 +147,8 @@ Below, a *failure* is a stored report that isn't set aside. A *path* follows the
 
 **Only tested**
 - That those checks always pass, and that answers come in time. Tests compare verdicts with a model that lists every path, on graphs of up to 40 services with delays of up to 30 days, with and without a tolerance. Others try tangles of 150 services, with clocks that are off too, and test/largest.stet runs the largest graph through the built server.
+- That an origin which a list names has an explanation that agrees, and a path for each later failure. Tests draw graphs and tiny budgets, so that many searches give up.
+- That outages on graphs of 500 services are settled as often with least delays of 0 as with 1 ms.
 - That services which could take over 50,000 steps are mostly settled anyway, that lists are earliest first, that a `too_soon` bound is exactly the quickest path's, and that the reason is `no_path` whenever there's none.
 - That requests which wait at the same time share the work, even while reports arrive.
 - That the server's replies follow the model through edits and crashes, the events, and the wording of the pages' HTML.

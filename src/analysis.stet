@@ -238,11 +238,11 @@ fn latest_inquiry(request: Request, id: Str, service: Service) -> Revised<Inquir
 
 pub data Ends is http.Query { from: Service, to: Service }
 
-// This is a single search, so it isn't worth caching.
+// This is nearly always a single search, so it isn't worth caching.
 pub fn trail(_: SignedIn<Text>, request: Request, id: Str, ends: Ends) -> Trail {
   claim Database.state.calls.size <= 1
-  claim before answers.trail(edges, origin, failure, tolerance_ms, effort) {
-    (any Database<State>.state returned state { state.has_edges(edges) })
+  claim before answers.trail(edges, anomalies, origin, failure, tolerance_ms, effort) {
+    are_stored(edges, anomalies, id)
       and is_reported(origin, id, ends.from)
       and is_reported(failure, id, ends.to)
       and is_stored_tolerance(tolerance_ms, id)
@@ -268,9 +268,9 @@ pub fn trail(_: SignedIn<Text>, request: Request, id: Str, ends: Ends) -> Trail 
     fail error.conflict("A service only explains later failures.", code: "not_later")
   }
 
-  edges = state.all_edges()
+  (edges, anomalies) = (state.all_edges(), state.anomalies_of(id))
   tolerance_ms = error.found(state.incidents.get(id)).tolerance_ms
-  request.compute(() => answers.trail(edges, origin, failure, tolerance_ms, Effort {}))
+  request.compute(() => answers.trail(edges, anomalies, origin, failure, tolerance_ms, Effort {}))
 }
 
 // Work that's shared goes through the cache's JSON too.

@@ -5,7 +5,7 @@ import json { Json }
 import ./call_graph { CallGraph }
 import ./facts { Anomaly, Edge, Service, SetAside, Tolerance, UnixMs, max_edges }
 import ./origins { Effort, Finding, Suspect, hardness, is_hard, qualifies, rules_out }
-import ./paths { Totals, explains, greatest_sum, least_sum }
+import ./paths { Totals, Witness, explains, greatest_sum, least_sum }
 
 // A candidate is only asked to explain `later_failures`. If it has `earlier_failures`, it can't be
 // the cause of the whole incident, unless the times are off. It `may_be_first` if none of those
@@ -56,6 +56,21 @@ pub spec fn LaterFailure.is_true(
       (:undecided, none, none) => true
       else => false
     }
+}
+
+// Whether it's settled, if that's easy or every path fits.
+pub spec fn LaterFailure.is_thorough(
+  self,
+  calls: CallGraph,
+  origin: Anomaly,
+  failure: Anomaly,
+  tolerance_ms: Int,
+  effort: Effort,
+) -> Bool {
+  if @outcome is :undecided {
+    hardness(calls, origin, failure) > effort.own_steps
+      and not paths.is_plainly_explained(calls.edges, origin, failure, tolerance_ms)
+  }
 }
 
 spec fn LaterFailure.is_mismatch(self) -> Bool { @outcome is not (:explained | :undecided) }
@@ -247,39 +262,18 @@ pub fn explanation(
   spec later = anomalies.filter(it => it.at_ms > origin.at_ms)
   claim result.is_true(old edges, anomalies, origin) and result.tolerance_ms == tolerance_ms
   claim every i, told in result.failures {
-    if told.outcome is :undecided {
-      later.get(i) is some(failure)
-        and hardness(CallGraph(old edges), origin, failure) > effort.own_steps
-        and not paths.is_plainly_explained(old edges, origin, failure, tolerance_ms)
-    }
+    later.get(i) is some(failure)
+      and told.is_thorough(CallGraph(old edges), origin, failure, tolerance_ms, effort)
   }
 
   calls = CallGraph(edges)
-  suspect = Suspect(calls, origin, tolerance_ms, effort)
-  var budget = effort.budget()
-  var standing = Standing.origin, failures = List<LaterFailure>()
-  to_explain = anomalies.filter(it => it.at_ms > origin.at_ms)
-  for at, failure in to_explain {
-    invariant tell_of(failures, calls.edges, origin, to_explain[..at], tolerance_ms)
-      and standing == standing_of(failures)
-
-    invariant if standing is :origin {
-      every it in to_explain[..at] { paths.is_explained(calls.edges, origin, it, tolerance_ms) }
-    }
-
-    invariant if standing is :ruled_out {
-      not qualifies(calls.edges, anomalies, origin, tolerance_ms)
-    }
-
-    budget.own = effort.own_steps
-    finding = suspect.examine(calls, failure, edit budget)
-    match finding {
-      :explained(_, _) => {}
-      :unexplained(_) => standing = :ruled_out
-      :undecided => if standing is :origin { standing = :undecided }
-    }
-
-    failures.push(later_failure(origin, failure, finding))
+  failures = later_failures(calls, anomalies, origin, tolerance_ms, effort)
+  standing: Standing = if failures.any(it => it.outcome is not (:explained | :undecided)) {
+    :ruled_out
+  } else if failures.any(it => it.outcome is :undecided) {
+    :undecided
+  } else {
+    :origin
   }
 
   Explanation {
@@ -288,6 +282,46 @@ pub fn explanation(
     tolerance_ms,
     failures,
   }
+}
+
+fn later_failures(
+  calls: CallGraph,
+  anomalies: [Anomaly],
+  origin: Anomaly,
+  tolerance_ms: Tolerance,
+  effort: Effort,
+) -> List<LaterFailure> {
+  spec later = anomalies.filter(it => it.at_ms > origin.at_ms)
+  claim tell_of(result, calls.edges, origin, later, tolerance_ms)
+  claim every i, told in result {
+    later.get(i) is some(failure) and told.is_thorough(calls, origin, failure, tolerance_ms, effort)
+  }
+
+  suspect = Suspect(calls, origin, tolerance_ms, effort)
+  var budget = effort.budget(), witnesses: Map<Anomaly, Witness>? = none
+  var failures = List<LaterFailure>()
+  to_explain = anomalies.filter(it => it.at_ms > origin.at_ms)
+  for at, failure in to_explain {
+    invariant tell_of(failures, calls.edges, origin, to_explain[..at], tolerance_ms)
+    invariant every i, told in failures {
+      told.is_thorough(calls, origin, to_explain[i], tolerance_ms, effort)
+    }
+
+    invariant if witnesses is some(known) { suspect.is_backed_by(calls, anomalies, known) }
+
+    budget.own = effort.own_steps
+    finding = suspect.examine(calls, failure, edit budget)
+    var told = later_failure(origin, failure, finding)
+    if finding is :undecided {
+      known = witnesses.take() else suspect.witnesses(calls, anomalies, effort)
+      if known.get(failure) is some(witness) { told = told.explained_by(witness.totals) }
+      witnesses = known
+    }
+
+    failures.push(told)
+  }
+
+  failures
 }
 
 // The path that explains one failure, in order. It's empty if the failure isn't explained.
@@ -318,25 +352,55 @@ spec fn joins(path: [Edge], from: Str, to: Str) -> Bool {
     and every edge in path { edge.to != from }
 }
 
+// `anomalies` are all of the incident's, since a list may explain this one on its way to another.
 pub fn trail(
   take edges: List<Edge>,
+  anomalies: [Anomaly],
   origin: Anomaly,
   failure: Anomaly,
   tolerance_ms: Tolerance,
   effort: Effort,
 ) -> Trail {
-  require edges.size <= max_edges, failure.at_ms > origin.at_ms
+  require edges.size <= max_edges, failure.at_ms > origin.at_ms, anomalies.has(failure)
   claim result.is_true(old edges, origin, failure) and result.tolerance_ms == tolerance_ms
-  claim if result.failure.outcome is :undecided {
-    hardness(CallGraph(old edges), origin, failure) > effort.own_steps
-      and not paths.is_plainly_explained(old edges, origin, failure, tolerance_ms)
-  }
+  claim result.failure.is_thorough(CallGraph(old edges), origin, failure, tolerance_ms, effort)
 
   calls = CallGraph(edges)
-  var budget = effort.budget()
-  finding = Suspect(calls, origin, tolerance_ms, effort).examine(calls, failure, edit budget)
-  path: List<Edge> = if finding is :explained(ids, _) { ids.map(id => calls.edges[id]) } else { [] }
+  finding = finding_for(calls, anomalies, origin, failure, tolerance_ms, effort)
+  path: List<Edge> = if finding is :explained(ids, _) { edges_at(calls.edges, ids) } else { [] }
   Trail { failure: later_failure(origin, failure, finding), tolerance_ms, path }
+}
+
+fn edges_at(edges: [Edge], ids: [Size]) -> List<Edge> {
+  proved require every id in ids { id < edges.size }
+  claim result.size == ids.size and every i, id in ids { result[i] == edges[id] }
+  claim result.sum(it => it.least_ms) == least_sum(edges, ids)
+  claim result.sum(it => it.greatest_ms) == greatest_sum(edges, ids)
+
+  ids.map(id => edges[id])
+}
+
+fn finding_for(
+  calls: CallGraph,
+  anomalies: [Anomaly],
+  origin: Anomaly,
+  failure: Anomaly,
+  tolerance_ms: Tolerance,
+  effort: Effort,
+) -> Finding {
+  require failure.at_ms > origin.at_ms
+  proved require anomalies.has(failure)
+  claim origins.is_true(calls.edges, origin, failure, result, tolerance_ms)
+  claim failure.service != origin.service
+  claim later_failure(origin, failure, result)
+    .is_thorough(calls, origin, failure, tolerance_ms, effort)
+
+  suspect = Suspect(calls, origin, tolerance_ms, effort)
+  var budget = effort.budget()
+  finding = suspect.examine(calls, failure, edit budget)
+  if finding is not :undecided { return finding }
+  witnesses = suspect.witnesses(calls, anomalies, effort)
+  suspect.retrace(calls, failure, witnesses.get(failure) else return :undecided, effort)
 }
 
 fn Candidate.anomaly(self) -> Anomaly { Anomaly { service: @service, at_ms: @at_ms } }
@@ -355,18 +419,18 @@ fn later_failure(origin: Anomaly, failure: Anomaly, finding: Finding) -> LaterFa
   delay_ms = failure.at_ms - origin.at_ms
   open = LaterFailure { service: failure.service, delay_ms, outcome: :undecided }
   match finding {
-    :explained(_, Totals { least_ms, greatest_ms }) => LaterFailure {
-      ..open,
-      outcome: :explained,
-      least_ms,
-      greatest_ms,
-    }
+    :explained(_, totals) => open.explained_by(totals)
     :unexplained(:no_path) => LaterFailure { ..open, outcome: :no_path }
     :unexplained(:too_soon(least_ms)) => LaterFailure { ..open, outcome: :too_soon, least_ms }
     :unexplained(:too_late(greatest_ms)) => LaterFailure { ..open, outcome: :too_late, greatest_ms }
     :unexplained(:no_path_fits) => LaterFailure { ..open, outcome: :no_path_fits }
     :undecided => open
   }
+}
+
+fn LaterFailure.explained_by(self, totals: Totals) -> LaterFailure {
+  Totals { least_ms, greatest_ms } = totals
+  LaterFailure { ..self, outcome: :explained, least_ms, greatest_ms }
 }
 
 // The cache keeps answers as JSON, and gives back what it was given.

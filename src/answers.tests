@@ -41,7 +41,8 @@ fn expect_model_answers(edges: [Edge], anomalies: [Anomaly], origin: Anomaly, to
   later = anomalies.filter(it => it.at_ms > origin.at_ms)
   expect told.failures.size == later.size
   for i, failure in later {
-    Trail { failure: found, path, .. } = trail(copy edges, origin, failure, tolerance_ms, Effort {})
+    Trail { failure: found, path, .. } =
+      trail(copy edges, anomalies, origin, failure, tolerance_ms, Effort {})
     expect found == told.failures[i]
     sums = all_sums(edges, origin.service, failure.service)
     if allows(sums, failure.at_ms - origin.at_ms, tolerance_ms) {
@@ -73,11 +74,30 @@ test "however few steps there are, each origin that's named can be drilled into"
     for origin in list.origins.map(it => it.anomaly()) {
       expect explanation(edges, anomalies, origin, tolerance_ms, effort).standing is :origin
       for failure in anomalies.filter(it => it.at_ms > origin.at_ms) {
-        shown = trail(edges, origin, failure, tolerance_ms, effort)
+        shown = trail(edges, anomalies, origin, failure, tolerance_ms, effort)
         expect shown.failure.outcome is :explained and shown.path.last()?.to == failure.service
       }
     }
   }
+}
+
+// A search for x alone is lost in the knot. The list's first try goes through m, and fits. With the
+// shortcut it doesn't, and the list only explains x on its way to y.
+test "a failure that's too hard to search for is shown with the path that the list used" {
+  through_m = [edge("db", "m", 0, 30), edge("m", "x", 0, 0)]
+  var edges = knot() + through_m
+  edges.extend([edge("db", "k0", 2, 2), edge("k1", "x", 2, 2), edge("x", "y", 0, 25)])
+  if each(false, true) { edges.push(edge("db", "x", 0, 0)) }
+
+  (db, x) = (failed("db", 0), failed("x", 25))
+  (anomalies, effort) = ([db, x, failed("y", 26)], Effort { spare_steps: 0 })
+  calls = CallGraph(edges)
+  var budget = effort.budget()
+  expect Suspect(calls, db, tolerance_ms: 0, effort).examine(calls, x, edit budget) is :undecided
+
+  told = explanation(edges, anomalies, db, tolerance_ms: 0, effort)
+  shown = trail(edges, anomalies, db, x, tolerance_ms: 0, effort)
+  expect told.standing is :origin and shown.failure == told.failures[0] and shown.path == through_m
 }
 
 // 500 services and about 1,900 edges, which have many cycles and all have this least delay.

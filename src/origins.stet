@@ -6,7 +6,10 @@ part proofs/origins
 import ./arrivals { Arrivals }
 import ./call_graph { CallGraph }
 import ./facts { Anomaly, Edge, Service, Tolerance, UnixMs, max_edges }
-import ./paths { Totals, end_of, explains, fits, greatest_sum, is_explained, is_route, least_sum }
+import ./paths {
+  Totals, Witness, are_witnesses, end_of, explains, fits, greatest_sum, is_explained, is_route,
+  least_sum,
+}
 import ./path_tree
 import ./search { Budget }
 import ./tracks { Track, greatest, leads, least, walks_back }
@@ -236,7 +239,7 @@ pub fn judge_all(
     }
   }
 
-  failed_at = Map.of(anomalies, it => (copy it.service, it.at_ms))
+  failed_at = failure_times(anomalies)
   var budget = effort.budget(), all = List<Judged>()
   for candidate in anomalies {
     budget.own = effort.own_steps
@@ -246,6 +249,10 @@ pub fn judge_all(
   }
 
   all
+}
+
+fn failure_times(anomalies: [Anomaly]) -> Map<Service, UnixMs> {
+  Map.of(anomalies, it => (copy it.service, it.at_ms))
 }
 
 // A candidate, and when its failure could arrive at each service. That's none if it has no edges.
@@ -301,29 +308,110 @@ fn Suspect.judge(
     }
   }
 
-  // A path to a late failure often explains earlier ones on its way, so those come last.
   own_steps = budget.own
+  (verdict, _) = @survey(calls, anomalies, failed_at, edit budget)
+  if verdict is not :undecided { return verdict }
+  @try_to_rule_out(calls, anomalies, own_steps, edit budget)
+}
+
+// Looks for a path to each later failure, until one has none or its search gives up. Returns what
+// it has explained by then too.
+fn Suspect.survey(
+  self,
+  calls: CallGraph,
+  anomalies: [Anomaly],
+  failed_at: Map<Service, UnixMs>,
+  edit budget: Budget,
+) -> (Verdict, Map<Anomaly, Witness>) {
+  proved require @is_in(calls)
+  claim is_right(calls.edges, anomalies, @anomaly, result.0, @tolerance_ms)
+  claim @is_backed_by(calls, anomalies, result.1)
+  claim if result.0 is :undecided {
+    anomalies.sum(failure => hardness(calls, @anomaly, failure)) > old budget.own
+      and not plainly_qualifies(calls.edges, anomalies, @anomaly, @tolerance_ms)
+  }
+
+  // A path to a late failure often explains earlier ones on its way, so those come last.
+  spec own_steps = budget.own
   var explained = path_tree.explained_by(calls, @anomaly, anomalies, @tolerance_ms)
   for at, failure in reverse anomalies {
     invariant budget.own >= own_steps - anomalies[at..].sum(it => hardness(calls, @anomaly, it))
-    invariant every done in explained { is_explained(calls.edges, @anomaly, done, @tolerance_ms) }
-    invariant every it in anomalies {
-      if it.at_ms > @anomaly.at_ms
-          and paths.is_plainly_explained(calls.edges, @anomaly, it, @tolerance_ms) {
-        explained.has(it)
-      }
-    }
+    invariant @is_backed_by(calls, anomalies, explained)
 
     if failure.at_ms <= @anomaly.at_ms or explained.has(failure) { continue }
     match @examine(calls, failure, edit budget) {
-      :explained(path, _) =>
-        paths.add_explained(calls.edges, path, @anomaly, failed_at, @tolerance_ms, edit explained)
-      :unexplained(mismatch) => return :ruled_out(failure, mismatch)
-      :undecided => return @try_to_rule_out(calls, anomalies, own_steps, edit budget)
+      :explained(path, _) => paths.add_explained(
+        calls.edges,
+        path,
+        @anomaly,
+        failure,
+        failed_at,
+        @tolerance_ms,
+        edit explained,
+      )
+      :unexplained(mismatch) => return (:ruled_out(failure, mismatch), explained)
+      :undecided => return (:undecided, explained)
     }
   }
 
-  :origin
+  (:origin, explained)
+}
+
+// Whether the witnesses are true, and there's one for each later failure that every path fits.
+pub spec fn Suspect.is_backed_by(
+  self,
+  calls: CallGraph,
+  anomalies: [Anomaly],
+  explained: Map<Anomaly, Witness>,
+) -> Bool {
+  are_witnesses(calls.edges, @anomaly, explained, @tolerance_ms) and every it in anomalies {
+    if it.at_ms > @anomaly.at_ms
+        and paths.is_plainly_explained(calls.edges, @anomaly, it, @tolerance_ms) {
+      explained.has(it)
+    }
+  }
+}
+
+// Returns the paths by which a list would name the suspect, which a search for just one failure may
+// miss. No list has more steps left for it than this has, and more steps never change the path that
+// a search finds. So if a list names it, there's a witness for each later failure.
+pub fn Suspect.witnesses(
+  self,
+  calls: CallGraph,
+  anomalies: [Anomaly],
+  effort: Effort,
+) -> Map<Anomaly, Witness> {
+  proved require @is_in(calls)
+  claim @is_backed_by(calls, anomalies, result)
+
+  var budget = effort.budget()
+  @survey(calls, anomalies, failure_times(anomalies), edit budget).1
+}
+
+// Finds the path that one of those stands for again.
+pub fn Suspect.retrace(
+  self,
+  calls: CallGraph,
+  failure: Anomaly,
+  witness: Witness,
+  effort: Effort,
+) -> Finding {
+  proved require @is_in(calls)
+  claim result is :explained(_, _)
+    and is_true(calls.edges, @anomaly, failure, result, @tolerance_ms)
+
+  toward = witness.toward else {
+    path = path_tree.path_between(calls, @anomaly.service, failure.service)
+    return @checked(calls, failure, path else panic("the tree has a path to each of its witnesses"))
+  }
+
+  if toward.at_ms <= @anomaly.at_ms { panic("only later failures are searched for") }
+  var budget = effort.budget()
+  :explained(path, _) = @examine(calls, toward, edit budget)
+    else panic("more steps never change the path that a search finds")
+  end = path.find_where(id => calls.edges.get(id)?.to == failure.service)
+    else panic("a witness's path passes its failure")
+  @checked(calls, failure, path[..end + 1])
 }
 
 // Once a search has given up, the suspect can't be named. But another failure may still rule it
@@ -407,11 +495,16 @@ pub fn Suspect.examine(self, calls: CallGraph, failure: Anomaly, edit budget: Bu
   arrivals = @arrivals else panic("a service with no edges has no path")
   target = calls.node_of(failure.service) else panic("a service with no edges has no path")
   match search.find_path(calls, arrivals, target, @delays_to(failure), edit budget) {
-    :found(path) => {
-      totals = paths.check(calls.edges, path, @anomaly, failure, @tolerance_ms)
-      :explained(path, totals else panic("the search proposed a path that doesn't fit"))
-    }
+    :found(path) => @checked(calls, failure, path)
     :impossible => :unexplained(:no_path_fits)
     :gave_up => :undecided
   }
+}
+
+fn Suspect.checked(self, calls: CallGraph, failure: Anomaly, take path: List<Size>) -> Finding {
+  claim result is :explained(_, _)
+    and is_true(calls.edges, @anomaly, failure, result, @tolerance_ms)
+
+  totals = paths.check(calls.edges, path, @anomaly, failure, @tolerance_ms)
+  :explained(path, totals else panic("a path was proposed that doesn't fit"))
 }

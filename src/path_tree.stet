@@ -7,7 +7,8 @@ part proofs/path_tree
 import ./call_graph { CallGraph, Link, link_is_real }
 import ./facts { Anomaly, Edge, Tolerance, max_delay_ms }
 import ./paths {
-  Totals, end_of, greatest_sum, is_explained, is_plainly_explained, is_route, least_sum,
+  Totals, Witness, are_witnesses, end_of, greatest_sum, is_explained, is_plainly_explained,
+  is_route, least_sum,
 }
 import ./tracks { Track, leads }
 
@@ -17,8 +18,8 @@ pub fn explained_by(
   origin: Anomaly,
   anomalies: [Anomaly],
   tolerance_ms: Tolerance,
-) -> Set<Anomaly> {
-  claim every failure in result { is_explained(calls.edges, origin, failure, tolerance_ms) }
+) -> Map<Anomaly, Witness> {
+  claim are_witnesses(calls.edges, origin, result, tolerance_ms)
   claim every failure in anomalies {
     if failure.at_ms > origin.at_ms
         and is_plainly_explained(calls.edges, origin, failure, tolerance_ms) {
@@ -26,48 +27,64 @@ pub fn explained_by(
     }
   }
 
-  var explained = Set<Anomaly>()
+  var explained = Map<Anomaly, Witness>()
   root = calls.node_of(origin.service) else {
     proof needs_an_edge(calls, origin)
     return explained
   }
 
-  tree = totals_from(calls, origin.service, root)
+  (tree, _) = tree_from(calls, origin.service, root)
   for at, failure in anomalies {
     invariant every it in anomalies[..at] {
       if is_plainly_explained(calls.edges, origin, it, tolerance_ms) { explained.has(it) }
     }
 
-    if allows(calls, tree, origin, failure, tolerance_ms) { explained.add(failure) }
+    if fitting_totals(calls, tree, origin, failure, tolerance_ms) is some(totals) {
+      explained[failure] = Witness { totals, toward: none }
+    }
   }
 
   explained
 }
 
-fn allows(
+// Returns the path that `explained_by` tries between two services, or none if no path leads there.
+pub fn path_between(calls: CallGraph, from: Str, to: Str) -> List<Size>? {
+  root = try calls.node_of(from)
+  (_, last_links) = tree_from(calls, from, root)
+  var node = try calls.node_of(to), path = List<Size>()
+  while node != root {
+    link = try try last_links.get(node)
+    path.push(link.edge)
+    node = link.from
+  }
+
+  path.reversed()
+}
+
+fn fitting_totals(
   calls: CallGraph,
   tree: [Totals?],
   origin: Anomaly,
   failure: Anomaly,
   tolerance_ms: Tolerance,
-) -> Bool {
+) -> Totals? {
   proved require spans(calls, origin.service, tree)
-  claim if result { is_explained(calls.edges, origin, failure, tolerance_ms) }
-  claim if is_plainly_explained(calls.edges, origin, failure, tolerance_ms) { result }
+  claim if result is some(it) { it.are_witnessed(calls.edges, origin, failure, tolerance_ms) }
+  claim if is_plainly_explained(calls.edges, origin, failure, tolerance_ms) { result is not none }
 
   proof has_each_end(calls, origin, failure, tree, tolerance_ms)
-  node = calls.node_of(failure.service) else return false
-  totals = tree[node] else return false
-  totals.allow(origin.at_ms, failure.at_ms, tolerance_ms)
+  totals = try tree[try calls.node_of(failure.service)]
+  if totals.allow(origin.at_ms, failure.at_ms, tolerance_ms) { totals } else { none }
 }
 
-// Returns the totals of one path to each node, or none if there's no path.
-fn totals_from(calls: CallGraph, service: Str, root: Size) -> List<Totals?> {
+// Returns the totals and the last link of one path to each node, or none if there's no path.
+fn tree_from(calls: CallGraph, service: Str, root: Size) -> (List<Totals?>, List<Link?>) {
   require root < calls.node_count()
   proved require calls.nodes.get(service) == root
-  claim spans(calls, service, result)
+  claim spans(calls, service, result.0)
 
   var tree = List<Totals?>.filled(calls.node_count(), none)
+  var last_links = List<Link?>.filled(calls.node_count(), none)
   tree[root] = Totals { least_ms: 0, greatest_ms: 0 }
   spec var routes = range_list(0, tree.size).map(_ => List<Size>())
 
@@ -80,6 +97,7 @@ fn totals_from(calls: CallGraph, service: Str, root: Size) -> List<Totals?> {
     proof grows(calls, service, tree, routes, link, node, totals)
     spec routes[node] = routes[link.from] + [Size(link.edge)]
     tree[node] = totals
+    last_links[node] = link
   }
 
   for to, links in calls.links_into {
@@ -88,7 +106,7 @@ fn totals_from(calls: CallGraph, service: Str, root: Size) -> List<Totals?> {
     }
   }
 
-  tree
+  (tree, last_links)
 }
 
 // Returns the link that makes the quickest path, and that path's totals.

@@ -127,21 +127,52 @@ pub fn check(
   if here == failure.service and is_in_time { totals } else { none }
 }
 
-// Adds each failure that's explained by some first part of a path that has passed `check`.
+// Stands for a path that explains a failure, since 1,000 long paths would be too much to keep. It's
+// the first part of the path that a search for `toward` finds, or if that's none, path_tree's.
+pub data Witness { totals: Totals, toward: Anomaly? }
+
+// Whether a path with these totals explains the failure.
+pub spec fn Totals.are_witnessed(
+  self,
+  edges: [Edge],
+  origin: Anomaly,
+  failure: Anomaly,
+  tolerance_ms: Int,
+) -> Bool {
+  any path: List<Size> {
+    explains(edges, path, origin, failure, tolerance_ms)
+      and least_sum(edges, path) == @least_ms
+      and greatest_sum(edges, path) == @greatest_ms
+  }
+}
+
+pub spec fn are_witnesses(
+  edges: [Edge],
+  origin: Anomaly,
+  explained: Map<Anomaly, Witness>,
+  tolerance_ms: Int,
+) -> Bool {
+  every failure, witness in explained {
+    witness.totals.are_witnessed(edges, origin, failure, tolerance_ms)
+  }
+}
+
+// Adds each failure that's explained by some first part of the path that was found for `toward`,
+// which has passed `check`.
 pub fn add_explained(
   edges: [Edge],
   path: [Size],
   origin: Anomaly,
+  toward: Anomaly,
   failed_at: Map<Service, UnixMs>,
   tolerance_ms: Tolerance,
-  edit explained: Set<Anomaly>,
+  edit explained: Map<Anomaly, Witness>,
 ) {
   require edges.size <= max_edges
   proved require is_route(edges, path, origin.service)
-  claim every failure in old explained { explained.has(failure) }
-  claim every failure in explained {
-    (old explained).has(failure) or is_explained(edges, origin, failure, tolerance_ms)
-  }
+  proved require are_witnesses(edges, origin, explained, tolerance_ms)
+  claim every failure, _ in old explained { explained.has(failure) }
+  claim are_witnesses(edges, origin, explained, tolerance_ms)
 
   var least_ms = 0, greatest_ms = 0
   for at, id in path {
@@ -156,7 +187,7 @@ pub fn add_explained(
     if failed_at.get(edge.to) is some(at_ms) and totals.allow(origin.at_ms, at_ms, tolerance_ms) {
       failure = Anomaly { service: edge.to, at_ms }
       proof first_part_is_route(edges, path, origin.service, at + 1)
-      explained.add(failure)
+      explained[failure] = Witness { totals, toward }
     }
   }
 }
