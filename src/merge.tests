@@ -117,6 +117,42 @@ test "a report that moves in isn't set aside, and one that stays is as it was" {
   })
 }
 
+test "a false alarm that was set aside gives way to the real origin, whichever incident is kept" {
+  with_server(() => {
+    Twins { eve, rae, a, b, .. } =
+      new_twins([("db", -60_000)], [("db", 0), ("api", 150), ("web", 300)])
+    expect post_set_aside(rae, a, "db", start_ms - 60_000).status() == 204
+    (kept, duplicate) = if each(true, false) { (a, b) } else { (b, a) }
+    expect post_merge(eve, kept, duplicate).status() == 204
+    for _ in 0..2 {
+      expect evidence(eve, kept) == ["db 0 two", "api 150 two", "web 300 two"]
+      list = list_of(rae, kept)
+      expect list.set_aside.is_empty()
+      expect list.origins.map(it => (it.service, it.may_be_first))
+        == [("db", true), ("api", false), ("web", false)]
+      kill()
+      start([])
+    }
+  })
+}
+
+test "the earlier report stays if both are set aside or neither is, and the kept one on a tie" {
+  with_server(() => {
+    Twins { eve, rae, a, b, .. } = new_twins(
+      [("cron", 1_000), ("mail", 2_000), ("sms", 3_000)],
+      [("cron", 1_500), ("mail", 2_000), ("sms", 3_500)],
+    )
+
+    expect post_set_aside(rae, a, "cron", start_ms + 1_000).status() == 204
+    expect post_set_aside(rae, a, "mail", start_ms + 2_000).status() == 204
+    expect post_set_aside(rae, b, "cron", start_ms + 1_500).status() == 204
+
+    expect post_merge(eve, a, b).status() == 204
+    expect evidence(eve, a) == ["cron 1000 one", "mail 2000 one", "sms 3000 one"]
+    expect list_of(rae, a).set_aside.map(it => it.service) == ["cron", "mail"]
+  })
+}
+
 test "an empty duplicate is only removed" {
   with_server(() => {
     Twins { eve, rae, a, b, .. } = new_twins([("db", 0)], [])
