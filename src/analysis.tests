@@ -235,6 +235,8 @@ test "two incidents' lists and explanations follow the model through any changes
       :report(1, :c, 3),
       :report(1, :b, 2),
       :set_aside(1, :b, none),
+      :report(0, :c, 1),
+      :set_aside(0, :c, none),
     ]
     for action in opening + actions {
       match action {
@@ -281,8 +283,19 @@ test "two incidents' lists and explanations follow the model through any changes
           other = 1 - slot
           expect scenes.post_merge(root, incidents[slot], incidents[other]).status() == 204
           expect root.get("{incidents[other]}/origins").status() == 404
-          for service, at_ms in replace(edit models[other], Modeled {}).times {
-            if models[slot].times.get(service) is some(kept_ms) and kept_ms <= at_ms { continue }
+          duplicate = replace(edit models[other], Modeled {})
+          for service, at_ms in duplicate.times {
+            if models[slot].times.get(service) is some(kept_ms) {
+              is_just_one_aside = models[slot].is_aside(service) != duplicate.is_aside(service)
+              stays = if kept_ms != at_ms and is_just_one_aside {
+                duplicate.is_aside(service)
+              } else {
+                kept_ms <= at_ms
+              }
+
+              if stays { continue }
+            }
+
             models[slot].times[service] = at_ms
             _ = models[slot].aside.swap_remove(service)
           }

@@ -328,6 +328,14 @@ pub fn State.merge(edit self, id: Str, from: Str) -> Merge {
     }
   }
 
+  // A report that counts never gives way to one at another time that was set aside.
+  claim if result is :merged {
+    every service: Text {
+      (old self).loses_no_evidence(id, from, service, @reports.row((id, service)))
+        and (old self).loses_no_evidence(from, id, service, @reports.row((id, service)))
+    }
+  }
+
   // The duplicate is gone, and no other incident is touched.
   claim if result is :merged {
     @incidents.row(from) is none and every service: Text { @reports.row((from, service)) is none }
@@ -421,6 +429,24 @@ spec fn State.merged_report(self, id: Str, from: Str, service: Str) -> Report? {
 // Whether `left` is there, and no later, if the incident has a report of that service.
 spec fn State.has_nothing_before(self, incident: Str, service: Str, left: Report?) -> Bool {
   if @reports.row((incident, service)) is some(had) { left is some(it) and it.at_ms <= had.at_ms }
+}
+
+// If the incident has a report of that service which counts, whether `left` has its time, or is an
+// earlier report that counts in the `other`.
+spec fn State.loses_no_evidence(
+  self,
+  incident: Str,
+  other: Str,
+  service: Str,
+  left: Report?,
+) -> Bool {
+  if @reports.row((incident, service)) is some(had) and had.set_aside_by is none {
+    left is some(it)
+      and (it.at_ms == had.at_ms
+        or (it.at_ms < had.at_ms
+          and it.set_aside_by is none
+          and @reports.row((other, service)) == it))
+  }
 }
 
 fn Report.is_same_evidence(self, other: Report?) -> Bool {
