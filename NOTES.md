@@ -8,7 +8,7 @@ None.
 2. Every service that meets that rule and isn't set aside is named, or else is openly listed as undecided. It's only undecided if its own search steps (below) can't settle it, however hard the others are, and never if it qualifies whichever paths are taken.
 3. No origin is said to explain a failure that came before its own, whatever the tolerance.
 4. Summed delays are exact whole milliseconds, and never overflow.
-5. A report that was acknowledged isn't lost, and no other report can move a service's first anomaly later.
+5. A report that was acknowledged isn't lost, and no other report can move a service's first anomaly later. Only a merge can, when it replaces a report that's set aside with one that counts.
 6. Nobody is given an origin list that's older than the data was when they asked, and open pages hear of each change or say that they may be out of date.
 7. Only engineers change the call graph or merge incidents, and only agents with a live key report anomalies.
 8. A removed person can do nothing more with their session or password, and there's always at least one admin.
@@ -20,6 +20,7 @@ None.
 14. A merge happens whole or not at all, even across a crash. One that's refused changes nothing.
 15. A merge invents no evidence: each report that it leaves has the service, time and agent of a report that one of the two incidents had.
 16. Any origin that a list names can be drilled into: its explanation agrees, and there's a path for each later failure.
+17. A merge never drops a report that counts for one at another time that was set aside.
 
 ## Other rules
 - A server is for one organization. It has one call graph, and every incident is judged against the graph as it is now.

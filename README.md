@@ -48,6 +48,7 @@ If two incidents are one outage, each list judges only its own half. An engineer
     api /incidents/$id/merge --json "{\"from\": \"$duplicate\"}"
 
 - A moved report keeps its time and its agent, even if that key has been revoked. Where both have a service, the earlier time wins, and on a tie the kept incident's report stays.
+- But if the two times differ and just one of the reports is set aside, the other wins, even if it's later.
 - A report that moves in isn't set aside, even if it was in the duplicate. One that stays is as it was.
 - The kept incident keeps its id, title, opening time and tolerance, and its open pages follow the merge. It has `reports_refused` if either incident did.
 - If together they have over 1,000 failed services, the merge gets 409 and changes nothing. Remove the reports that you don't need, and try again.
@@ -132,10 +133,10 @@ Below, a *failure* is a stored report that isn't set aside. A *path* follows the
 - Even from the cache, an answer is never older than the data was when its request began.
 
 **Proved of changes**
-- Saving a report keeps the earlier of its time and the stored one. A stored time never moves later, unless its report is deleted and sent again.
+- Saving a report keeps the earlier of its time and the stored one. A stored time never moves later, unless its report is deleted and sent again, or it's set aside and a merge replaces it with one that isn't.
 - A failure is set aside only if the time that's given is the stored one. A report that's new or has a new time never starts out set aside.
 - Once an incident has `reports_refused`, it keeps it.
-- A merge leaves each service of either incident with its earlier report, or on a tie the kept incident's. It invents no service, time or agent. A report that moves in isn't set aside, and one that stays is unchanged.
+- A merge leaves each service of either incident with its earlier report, or on a tie the kept incident's. If the times differ and just one report is set aside, it leaves the other, so a failure never gives way to a report at another time that was set aside. It invents no service, time or agent. A report that moves in isn't set aside, and one that stays is unchanged.
 - The kept incident keeps its title, opening time and tolerance, and has `reports_refused` just if either did. The duplicate and its reports are gone, and no other incident changes.
 - A merge that's refused changes nothing. That two incidents are refused only if they'd pass 1,000 failed services is only tested.
 

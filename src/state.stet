@@ -299,8 +299,7 @@ pub fn State.remove_report(edit self, incident: Str, service: Str) -> Bool {
 
 pub type Merge = merged | missing | same_incident | too_many_failures
 
-// Moves a duplicate's reports into the incident `id`, as if their agents had sent them there, and
-// removes the duplicate.
+// Moves a duplicate's reports into the incident `id`, and removes the duplicate.
 pub fn State.merge(edit self, id: Str, from: Str) -> Merge {
   claim (result is :missing) == not ((old @incidents).has(id) and (old @incidents).has(from))
   claim (result is :same_incident) == (from == id and (old @incidents).has(id))
@@ -323,8 +322,8 @@ pub fn State.merge(edit self, id: Str, from: Str) -> Merge {
 
   claim if result is :merged {
     every service: Text {
-      (old self).has_nothing_before(id, service, @reports.row((id, service)))
-        and (old self).has_nothing_before(from, service, @reports.row((id, service)))
+      (old self).has_nothing_before(id, from, service, @reports.row((id, service)))
+        and (old self).has_nothing_before(from, id, service, @reports.row((id, service)))
     }
   }
 
@@ -383,7 +382,7 @@ fn State.copy_reports(edit self, id: Str, from: Str) {
   }
 
   moving = @reports.all().under(from).to_list()
-  for done, ((_, service), Report { at_ms, agent, .. }) in moving {
+  for done, ((_, service), report) in moving {
     invariant @only_has_new_reports(old self, id)
 
     // Each service is as it was or is merged, and those that are done are merged.
@@ -396,13 +395,24 @@ fn State.copy_reports(edit self, id: Str, from: Str) {
       @reports.row((id, name)) == (old self).merged_report(id, from, name)
     }
 
-    prove (old @reports).row((from, service)) is some(it)
-      and it.at_ms == at_ms
-      and it.agent == agent
-    _ = @report(id, Anomaly { service, at_ms }, agent)
+    prove (old @reports).row((from, service)) == report
+    if report.replaces(@reports.get((id, service))) {
+      @reports.put((id, service), Report { ..report, set_aside_by: none })
+      @note_report_change(id)
+    }
+
     prove @reports.row((id, service)) == (old self).merged_report(id, from, service)
   }
 }
+
+// Whether a merge takes this report of the duplicate's, in place of what the kept incident has.
+fn Report.replaces(self, stored: Report?) -> Bool {
+  kept = stored else return true
+  if @at_ms != kept.at_ms and @counts() != kept.counts() { return @counts() }
+  @at_ms < kept.at_ms
+}
+
+fn Report.counts(self) -> Bool { @set_aside_by is none }
 
 // Whether the incidents and reports are as they were, but for this incident's reports and revision.
 spec fn State.only_has_new_reports(self, before: State, id: Str) -> Bool {
@@ -422,13 +432,31 @@ spec fn State.only_has_new_reports(self, before: State, id: Str) -> Bool {
 spec fn State.merged_report(self, id: Str, from: Str, service: Str) -> Report? {
   kept = @reports.row((id, service))
   moved = @reports.row((from, service)) else return kept
-  if kept is some(it) and it.at_ms <= moved.at_ms { return kept }
-  Report { ..moved, set_aside_by: none }
+  stays = kept is some(it) and match (it.set_aside_by, moved.set_aside_by) {
+    (none, some(_)) => true
+    (some(_), none) => it.at_ms == moved.at_ms
+    else => it.at_ms <= moved.at_ms
+  }
+
+  if stays { kept } else { Report { ..moved, set_aside_by: none } }
 }
 
-// Whether `left` is there, and no later, if the incident has a report of that service.
-spec fn State.has_nothing_before(self, incident: Str, service: Str, left: Report?) -> Bool {
-  if @reports.row((incident, service)) is some(had) { left is some(it) and it.at_ms <= had.at_ms }
+// If the incident has a report of that service, whether `left` is there and no later, unless that
+// report was set aside and `left` counts in the `other`.
+spec fn State.has_nothing_before(
+  self,
+  incident: Str,
+  other: Str,
+  service: Str,
+  left: Report?,
+) -> Bool {
+  if @reports.row((incident, service)) is some(had) {
+    left is some(it)
+      and (it.at_ms <= had.at_ms
+        or (had.set_aside_by is not none
+          and it.set_aside_by is none
+          and @reports.row((other, service)) == it))
+  }
 }
 
 // If the incident has a report of that service which counts, whether `left` has its time, or is an
@@ -458,6 +486,28 @@ fn is_moved(before: State, after: State, service: Str, report: Report) -> Bool {
   not after.incidents.all_changes(before.incidents, (id, _, now) => {
     now is not none or not report.is_same_evidence(before.reports.get((id, service)))
   })
+}
+
+// Whether each time that this change moves later was set aside, and gives way to a report that
+// counted in an incident which it removes. It's inline so that the rule's proof can see into it.
+inline fn only_replaces_false_alarms(before: State, after: State) -> Bool {
+  removed = removed_incidents(before, after)
+  after.reports.all_changes(before.reports, ((_, service), was, now) => {
+    (some(earlier), some(later)) = (was, now) else return true
+    later.at_ms <= earlier.at_ms
+      or (not earlier.counts()
+        and later.counts()
+        and removed.any(id => before.reports.get((id, service)) == later))
+  })
+}
+
+// This looks at every incident, so it's only for the rare change that moves a time later.
+fn removed_incidents(before: State, after: State) -> List<Text> {
+  claim every id: Text {
+    result.has(id) == (before.incidents.row(id) is not none and after.incidents.row(id) is none)
+  }
+
+  before.incidents.all().keys().filter(id => not after.incidents.has(id))
 }
 
 pub State is saved_state.Stored {
@@ -529,12 +579,16 @@ pub State is saved_state.Stored {
     kept_new_times = tx.keeps_rule("a time that's new isn't set aside", new_times_count)
     proved require kept_new_times
 
-    never_later = reports.all_changes(before.reports, (_, was, now) => match (was, now) {
+    is_none_later = reports.all_changes(before.reports, (_, was, now) => match (was, now) {
       (some(earlier), some(later)) => later.at_ms <= earlier.at_ms
       else => true
     })
 
-    kept_never_later = tx.keeps_rule("a first anomaly never moves later", never_later)
+    never_later = is_none_later or only_replaces_false_alarms(before, after)
+    kept_never_later = tx.keeps_rule(
+      "a first anomaly only moves later if a merge replaces one that's set aside",
+      never_later,
+    )
     proved require kept_never_later
 
     // This has no `message`, since a route has to call `note_refusal` before it answers 409.

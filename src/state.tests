@@ -133,7 +133,7 @@ test "a failure is either judged or set aside, and only an earlier report brings
   expect state.set_aside_in("i").is_empty()
 }
 
-test "a first anomaly never moves later" {
+test "no report moves a first anomaly later" {
   expect may_agent(state => report(edit state, "db", 99))
   expect not may_agent(state => {
     _ = state.remove_report("i", "db")
@@ -226,6 +226,26 @@ test "an engineer can only add a report that an incident which they remove had" 
   expect not may_engineer_move("db", 90, "probe", removed: "twin")
   expect not may_engineer_move(each("api", "web"), 90, "another", removed: "twin")
   expect not may_engineer_move("db", 90, "another", removed: each("bystander", "missing"))
+}
+
+// The caller is both an engineer and the report's agent, so that no other rule objects.
+test "only a merge moves a time later, and only from one that's set aside to one that counts" {
+  (is_early_aside, is_late_aside, is_removed) =
+    (each(false, true), each(false, true), each(false, true))
+  var before = with_twin()
+  if is_early_aside {
+    _ = before.set_aside("twin", Anomaly { service: "db", at_ms: 90 }, "ann")
+  }
+
+  if is_late_aside { set_db_aside(edit before) }
+
+  is_passed = passes_rules(before, :engineer, "key:probe", state => {
+    state.reports.put(("twin", "db"), Report { at_ms: 100, agent: "probe" })
+    state.note_report_change("twin")
+    if is_removed { _ = state.remove_incident("i") }
+  })
+
+  expect is_passed == (is_early_aside and not is_late_aside and is_removed)
 }
 
 test "a merge may fill an incident, and one that would overfill it changes nothing" {

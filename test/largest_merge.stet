@@ -4,12 +4,15 @@ import exec
 import json
 import ./support/built_server { Caller, insist, log_in, start }
 
+fn anomaly_json(prefix: Str, i: Int, at_ms: Int) -> Text {
+  json.object().put("service", "{prefix}{i}".pad_end(200, 'x')).put("at_ms", at_ms).finish()
+}
+
 // Returns the new incident's id. Each service's name begins with the prefix.
 fn full_incident(agent: Caller, prefix: Str, at_ms: Int) -> Text {
   id = agent.call("POST", "/incidents", `{"title":"Outage"}`).at("id").text()
   for i in 0..1_000 {
-    anomaly = json.object().put("service", "{prefix}{i}".pad_end(200, 'x')).put("at_ms", at_ms)
-    _ = agent.call("POST", "/incidents/{id}/anomalies", anomaly.finish())
+    _ = agent.call("POST", "/incidents/{id}/anomalies", anomaly_json(prefix, i, at_ms))
   }
 
   id
@@ -44,5 +47,16 @@ fn main() {
   origins = root.call("GET", "/incidents/{kept}/origins")
   times = origins.at("origins").items().map(it => it.at("at_ms").int())
   insist(times == List.filled(1_000, 1), "each service has its earliest time")
+
+  for i in 0..1_000 {
+    _ = root.call("POST", "/incidents/{kept}/set_aside", anomaly_json("a", i, 1))
+  }
+
+  insist(merge(root, kept, full_incident(agent, "a", 4)) == 204, "every false alarm can give way")
+  later = root.call("GET", "/incidents/{kept}/origins")
+    .at("origins")
+    .items()
+    .map(it => it.at("at_ms").int())
+  insist(later == List.filled(1_000, 4), "each service has the time that counts")
   insist(exec.stop(server, :term, 10s) is :exited(0), "the server stops cleanly")
 }
