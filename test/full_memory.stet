@@ -6,30 +6,6 @@ import json
 import tasks
 import ./support/built_server { Caller, insist, log_in, password, start }
 
-fn open_incident(caller: Caller) -> Text {
-  caller.call("POST", "/incidents", `{"title":"Outage"}`).at("id").text()
-}
-
-fn report(agent: Caller, id: Str, service: Int) {
-  anomaly = json.object().put("service", "{service}".pad_end(200, 'x')).put("at_ms", 0)
-  _ = agent.call("POST", "/incidents/{id}/anomalies", anomaly.finish())
-}
-
-// Returns the new incident's id.
-fn fill_incident(agent: Caller) -> Text {
-  id = open_incident(agent)
-  for service in 0..1_000 { report(agent, id, service) }
-  id
-}
-
-fn fill_memory(agent: Caller) {
-  for _ in 0..100 {
-    _ = fill_incident(agent) catch error.Error { code: "507", .. } { return }
-  }
-
-  panic("the memory never filled")
-}
-
 fn start_small() -> exec.Child {
   start([
     exec.Variable { name: "STET_MEMORY", value: "32M" },
@@ -55,12 +31,12 @@ fn main() {
   person = json.object().put("name", "ann").put("password", password).put("role", "responder")
   _ = root.call("POST", "/people", person.finish())
   (ann, agent) = (log_in("ann"), root.new_agent())
-  full = fill_incident(agent)
-  _ = tasks.map_index(16, _ => fill_memory(agent))
+  full = agent.fill_incident()
+  _ = tasks.map_index(16, _ => agent.fill_memory())
 
-  for _ in 0..1_000 { _ = open_incident(ann) }
+  for _ in 0..1_000 { _ = ann.open_incident() }
 
-  report(agent, full, 1_000) catch error.Error { code: "409", .. } {}
+  agent.report_filler(full, 1_000) catch error.Error { code: "409", .. } {}
 
   // A list takes more memory than is left, so this reads it after a restart with no limit.
   _ = exec.stop(server, :kill, 0s)
@@ -71,7 +47,7 @@ fn main() {
   clean_up(log_in("root"), kept: full)
   _ = exec.stop(server, :term, 10s)
   server = start_small()
-  _ = fill_incident(log_in("root").new_agent())
+  _ = log_in("root").new_agent().fill_incident()
   again = log_in("ann").call("GET", "/incidents/{full}/origins")
   insist(again.at("origins").items().count() == 1_000, "lists work again at the old limit")
   insist(exec.stop(server, :term, 10s) is :exited(0), "the server stops cleanly")

@@ -1,4 +1,5 @@
 // Starts the built server and calls it, for the scripts in test/.
+import error
 import exec
 import json
 import settings
@@ -53,6 +54,31 @@ pub fn Caller.send(self, method: Str, path: Url, body: Str = "") -> web.Response
 pub fn Caller.call(self, method: Str, path: Url, body: Str = "") -> json.Doc {
   response = @send(method, path, body)
   if response.status == 204 { json.parse("null") } else { response.json() }
+}
+
+pub fn Caller.open_incident(self) -> Text {
+  @call("POST", "/incidents", `{"title":"Outage"}`).at("id").text()
+}
+
+pub fn Caller.report_filler(self, id: Str, service: Int) {
+  anomaly = json.object().put("service", "{service}".pad_end(200, 'x')).put("at_ms", 0)
+  _ = @call("POST", "/incidents/{id}/anomalies", anomaly.finish())
+}
+
+// Returns the new incident's id.
+pub fn Caller.fill_incident(self) -> Text {
+  id = @open_incident()
+  for service in 0..1_000 { @report_filler(id, service) }
+  id
+}
+
+// Fills incidents until this agent gets 507.
+pub fn Caller.fill_memory(self) {
+  for _ in 0..100 {
+    _ = @fill_incident() catch error.Error { code: "507", .. } { return }
+  }
+
+  panic("the memory never filled")
 }
 
 pub fn insist(holds: Bool, what: Literal) {
