@@ -2,6 +2,7 @@
 import error
 import json { Json }
 import server/http { Reply, Request, Response, SignedIn }
+import server/saved_state { Database }
 import server/verbs { Verbs }
 import ./access { Engineer }
 import ./facts { Anomaly, Service, UnixMs }
@@ -33,6 +34,11 @@ data NewAnomaly is Json { service: Service, at_ms: UnixMs }
 
 // The response has the first anomaly that's known, which may be earlier than this one.
 fn report(caller: SignedIn<Text>, request: Request, id: Str, new: NewAnomaly) -> Response {
+  // No agent is told that there's no room, of any kind, unless the mark has been tried.
+  claim if fails error.Error { status: 507, .. } or fails error.Error { cause: :full, .. } {
+    Database.change called
+  }
+
   database.write(request, caller, (state, tx) => {
     agent = access.agent_of(tx) else panic("this route only accepts keys")
     if not state.has_room_for(id, new.service) { fail incident_full() }

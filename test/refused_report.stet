@@ -31,6 +31,16 @@ fn expect_marks(root: Caller, marked: Str, unmarked: Str) {
   insist(other.at("is_complete").bool(), "a list that lost nothing stays complete")
 }
 
+// Each of these incidents has web at 15 ms, and gets one report: of web or of a new service, and
+// with an earlier, the same or a later time. The memory is full, so some are turned away.
+fn check_each_kind(root: Caller, agent: Caller, ids: [Text]) {
+  for i, id in ids {
+    is_kept = is_stored(agent, id, ["web", "db"][i / 3], start_ms + 14 + i % 3)
+    list = root.call("GET", "/incidents/{id}/origins")
+    insist(list.at("is_complete").bool() == is_kept, "a list is complete just if it lost nothing")
+  }
+}
+
 fn main() {
   var server = start([exec.Variable { name: "STET_MEMORY", value: "64M" }])
   root = log_in("root")
@@ -41,7 +51,8 @@ fn main() {
     `{"edges":[{"from":"db","to":"web","least_ms":10,"greatest_ms":20}]}`,
   )
   (a, b) = (root.open_incident(), root.open_incident())
-  for id in [a, b] {
+  others = List.filled_by(6, _ => root.open_incident())
+  for id in others + [a, b] {
     insist(is_stored(agent, id, "web", start_ms + 15), "there's room at first")
   }
 
@@ -49,6 +60,7 @@ fn main() {
   insist(not is_stored(agent, a, "db", start_ms), "the origin's report is turned away")
   insist(is_stored(agent, b, "web", start_ms + 15), "a repeat needs no room")
   expect_marks(root, marked: a, unmarked: b)
+  check_each_kind(root, agent, others)
 
   _ = exec.stop(server, :kill, 0s)
   server = start()
