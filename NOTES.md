@@ -12,8 +12,8 @@ None.
 6. Nobody is given an origin list that's older than the data was when they asked, and open pages hear of each change or say that they may be out of date.
 7. Only engineers change the call graph or merge incidents, and only agents with a live key report anomalies.
 8. A removed person can do nothing more with their session or password, and there's always at least one admin.
-9. Once an agent has been told that an incident is full, nobody who asks afterwards is told that its list is complete, or that of an incident which it's been merged into.
-10. Agents alone can never stop a person from opening an incident.
+9. Once an agent has been told that an incident is full, nobody who asks afterwards is told that its list is complete, or that of an incident which it's been merged into. The same goes for a report that gets 507, unless even the mark can't be saved.
+10. Agents alone can never stop a person who is logged in from opening an incident. If they fill the memory, logging in may get 503.
 11. A stored failure is left out only if a person set aside that very time, and the list then shows it.
 12. With no tolerance and nothing set aside, a verdict is just what SPEC.md's rule gives.
 13. Only people set a failure aside or change the tolerance of an incident that's already open.
@@ -43,11 +43,11 @@ None.
 - An anomaly's time can be anywhere from 1970 to the end of 9999. It isn't compared with the server's clock.
 - A write that would pass a quota gets 409.
 - There's no quota on all reports together, so agents can fill the memory. README.md says how to recover.
-- Only a report of a new service to a full incident sets `reports_refused`, and a merge passes the duplicate's mark to the kept incident. The mark is saved before the 409 is sent, and if it can't be, the agent gets that error instead. That's 404 if the incident has just been merged away or deleted. Open pages hear of the first refusal, and not of later ones. An incident that was stored before there were marks starts without one.
+- Only a report that gets 507, or one of a new service to a full incident, sets `reports_refused`, and a merge passes the duplicate's mark to the kept incident. The mark is saved before the refusal is sent. If it can't be, the agent gets that error in place of a 409, but a 507 stays a 507. Either becomes 404 if the incident has just been merged away or deleted. Open pages hear of the first refusal, and not of later ones. An incident that was stored before there were marks starts without one.
 - A merge that would leave more than 1,000 failed services gets 409, and marks neither incident. A service that's in both counts once, and those that are set aside count too.
 - A merge that brings the kept incident no report and no mark leaves it as it was, and its open pages don't hear of it.
 - Merging an unknown id into itself gets 404, and not 400.
-- When the memory or the disk is full, most writes that add data get 507. But a person's new incident and a full incident's mark are saved from the store's small reserve, while that lasts.
+- When the memory or the disk is full, most writes that add data get 507. But a person's new incident and the mark of a refused report are saved from the store's small reserve, while that lasts.
 - An agent's key works until it's revoked, even if its maker has been removed, so that agents don't fall silent. Revoking it keeps its reports.
 - An admin chooses a person's first password. To change a role or replace a forgotten password, remove the person and add them again.
 - If two admins remove each other at the same moment, one succeeds, and the other gets 401.

@@ -62,12 +62,14 @@ The keys that they made keep working, and they may have kept a copy. So replace 
 Another admin can remove it, which ends its sessions and its password at once. If the thief has removed the others, restart with an `ADMIN_NAME` that nobody has ever had, and a new `ADMIN_PASSWORD`. Log in as that admin, and remove the stolen account and anyone whom it added. The thief can remove you too until then, so do it while they can't reach the server. Then replace their keys, as above. A restart never brings back an admin who was removed.
 
 ### If reports fill the memory
-There's no quota on all reports together, and within the other quotas agents can store millions. Once they fill the memory, a person who is logged in can still open an incident. But reports and setting a failure aside get 507, and lists, logins, merges and even deletions may get 503.
+There's no quota on all reports together, and within the other quotas agents can store millions. Once they fill the memory, a person who is already logged in can still open an incident. But reports and setting a failure aside get 507, and lists, logins, merges and even deletions may get 503.
 
 1. Restart the server with more memory, as in `STET_MEMORY=8G`. Without that setting it may already use all that the machine or container has, so give that more, or move data/ to a larger one.
 2. As an engineer, revoke the key that's sending too much, or it will fill the memory again. `GET /incidents/:id/anomalies` has the key behind each report, and `DELETE /agents/:id` revokes it.
 3. Delete the incidents that you don't need, with `DELETE /incidents/:id`. Revoking a key or setting a failure aside frees nothing.
-4. Restart with the usual limit, and have agents send again what got 507. Those reports weren't stored, and no list says that they're missing.
+4. Restart with the usual limit, and have agents send again what got 507. Those reports weren't stored.
+
+A report that gets 507 sets `reports_refused` on its incident, so that its list and its pages say that something is missing. **If even that mark can't be saved,** because the store's small reserve is used up or the disk takes no writes at all, the agent still gets 507, and the list may say that it's complete.
 
 ## Routes
 **An edge points the way that a failure spreads,** which is usually from the service that's called to its caller. Times are Unix milliseconds.
@@ -101,7 +103,7 @@ The quotas are 50,000 edges, 1,000 failed services in an incident, 10,000 incide
 
 The last 1,000 places for incidents are kept for people. Once 9,000 are stored, whoever opened them, an agent that opens one gets 409. It can still list them, and report to any.
 
-A full incident answers 409 to a report of another service, and doesn't store it. From then on its list has `reports_refused` true, and its pages warn that the true origin may be among the failures that were turned away. That stays even if room is made, since nobody can know that everything was sent again.
+A full incident answers 409 to a report of another service, and doesn't store it. From then on its list has `reports_refused` true, and its pages warn that the true origin may be among the failures that were turned away. So it is after a report gets 507, because the server's memory or disk is full. That stays even if room is made, since nobody can know that everything was sent again.
 
 ## How it's checked
 The proofs cover how stored data may change, and how it becomes a JSON answer. **They stop short of both ends:** it's only tested that each route makes the change that was asked for, that a request gets an answer and not an error, and that the pages show it rightly and stay up to date.
@@ -113,7 +115,7 @@ Below, a *failure* is a stored report that isn't set aside. A *path* follows the
 - The reports that are set aside are all in `set_aside`, with their stored times and names. Nothing else is.
 - A service `may_be_first` just when no failure came more than the tolerance before it.
 - A service that qualifies still does with a wider tolerance, or with other failures set aside.
-- A list `is_complete` just when nothing is undecided and its incident doesn't have `reports_refused`. That doesn't prove that every report was stored: setting `reports_refused` is only tested, and a report that gets 507 never sets it.
+- A list `is_complete` just when nothing is undecided and its incident doesn't have `reports_refused`. That doesn't prove that every report was stored: it's proved that a report which is refused for want of room is followed by a second change, but only tested that this sets `reports_refused`, and that change can fail too.
 - A service is always named if paths lead from it to each later failure, and they all fit. So where there's at most one path between any two services, each that qualifies is named.
 - A service is undecided only if trying every path to its later failures could take over 50,000 steps, however hard the other services are. This is a weak promise, since a few dozen services with several paths between them can already take that many. It's still ruled out if a failure that it doesn't explain can be searched in full with an equal share of those steps.
 
@@ -155,7 +157,7 @@ Below, a *failure* is a stored report that isn't set aside. A *path* follows the
 - That the server's replies follow the model through edits and crashes, the events, and the wording of the pages' HTML.
 - The statuses of the routes for the two controls, whose name is in `by`, and that both controls survive races, crashes and disk faults.
 - The pages' forms, their top group, and that they say when there's a tolerance, when something is set aside and when a path fits only by the tolerance. A half-typed tolerance is safe because its field is outside the part that src/live.js replaces, which is tested in the HTML.
-- That a report which is refused for want of room marks its incident before the agent is told, through races, crashes and disk faults, and that other refusals don't.
+- That a report which is refused for want of room marks its incident before the agent is told, through races, crashes and disk faults, and that other refusals don't. test/refused_report.stet tries a 507 on the built server, with its memory full.
 - That a merge is whole or absent after crashes and disk faults, and loses nothing when it races with a report or another merge. An agent whose report is turned away just as its incident is merged gets 404, and isn't told that it's full. test/largest_merge.stet merges full incidents through the built server.
 - That a person can open incidents after an agent has filled the memory with reports, and that the steps above recover from that, which test/full_memory.stet tries on the built server.
 - That a removed person is shut out, and that an admin is left even if several remove each other at once.

@@ -46,18 +46,24 @@ fn report(caller: SignedIn<Text>, request: Request, id: Str, new: NewAnomaly) ->
     http.json_of(200, first_anomaly(new.service, kept))
   }) catch refusal {
     // A write that's refused saves nothing, so the mark takes a change of its own. If that fails,
-    // the agent gets its error, and isn't told that the incident is full.
-    if refusal.status == 409 and refusal.cause is :full {
-      database.change(caller, (state, tx) => {
-        // If it's been merged away since, a 404 sends the agent to the incident that was kept.
-        _ = error.found(state.incidents.get(id))
-        tx.allow_when_full()
-        state.note_refusal(id)
-      })
+    // the agent gets its error, and isn't told that the incident is full. But a 507 is still true.
+    if refusal.status == 507 or refusal.cause is :full {
+      mark_refusal(caller, id) catch failure {
+        if refusal.status != 507 or failure.status == 404 { fail failure }
+      }
     }
 
     fail refusal
   }
+}
+
+fn mark_refusal(caller: SignedIn<Text>, id: Str) {
+  database.change(caller, (state, tx) => {
+    // If it's been merged away since, a 404 sends the agent to the incident that was kept.
+    _ = error.found(state.incidents.get(id))
+    tx.allow_when_full()
+    state.note_refusal(id)
+  })
 }
 
 fn incident_full() -> error.Error {

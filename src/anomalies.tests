@@ -1,5 +1,5 @@
 import tasks
-import server/scenarios { TestClient, kill, power_loss, start, stored_rows }
+import server/scenarios { TestClient, kill, power_loss, set_disk_fault, start, stored_rows }
 import ./scenes {
   Outage, edge_json, logged_in, new_agent, new_incident, post_anomaly, post_edges, with_server,
 }
@@ -176,5 +176,15 @@ test "whatever fails, once an agent is told that an incident is full, its list i
     power_loss()
     start([])
     if replies.any(it => it.end is :status(409)) { expect_mark(root, incident, true) }
+  })
+}
+
+// README.md gives this limit. test/refused_report.stet has a 507 whose mark can be saved.
+test "if the disk takes not even the mark, the agent still gets 507" {
+  with_server(() => {
+    Outage { root, probe, incident } = new_wide_outage(1)
+    set_disk_fault(:full)
+    expect post_anomaly(probe, incident, "db", db_failed_ms).status() == 507
+    expect_mark(root, incident, false)
   })
 }

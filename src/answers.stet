@@ -84,7 +84,7 @@ spec fn Candidate.is_among(self, anomalies: [Anomaly], tolerance_ms: Int) -> Boo
 }
 
 // Each stored failure is in one of these lists, which are earliest first. If `reports_refused`,
-// others weren't stored, because the incident was full.
+// others weren't stored, because the incident or the server was full.
 pub data OriginList is Json {
   is_complete: Bool,
   reports_refused: Bool,

@@ -190,7 +190,7 @@ fn Terms.warnings(self) -> List<Html> {
 fn live_page(id: Str, terms: Terms, heading: Str, content: Html, form: Html = "") -> Response {
   incident = error.found(database.state().incidents.get(id))
   refused: Html = if incident.reports_refused {
-    "<p class='warning'>Some failures were turned away, because this incident was full. The true origin may be among them.</p>"
+    "<p class='warning'>Some failures were turned away, because there was no room to store them. The true origin may be among them.</p>"
   } else {
     ""
   }

@@ -17,7 +17,7 @@ const max_anomalies = 1_000      // in one incident
 
 pub type Title = Text where 1 <= it.char_count() <= 200
 
-// `reports_refused` is set once a report has been turned away because the incident was full.
+// `reports_refused` is set once a report has been turned away for want of room.
 // `revision` goes up then, and whenever the incident's reports or its tolerance change.
 pub data Incident {
   title: Title,
