@@ -1,4 +1,4 @@
-import server/scenarios { anonymous, write_bytes }
+import server/scenarios { Reply, anonymous, write_bytes }
 import ./scenes {
   NoisyOutage, Outage, edge_json, new_noisy_outage, new_outage, post_anomaly, post_edges,
   post_set_aside, post_tolerance, start_ms, with_server,
@@ -190,5 +190,64 @@ test "each page says when something is set aside, and one that's about it stays 
     for (page, _) in pages {
       expect not rae.get("/pages{incident}{page}").contains("is set aside")
     }
+  })
+}
+
+fn main_of(page: Reply) -> Text {
+  expect page.header("content-type").starts_with("text/html")
+  (page.body.cut_text("<main>").1 else "").cut_text("</main>").0
+}
+
+test "each page of an incident that's gone says so, and links to the list of incidents" {
+  with_server(() => {
+    Outage { root, incident, .. } = new_outage()
+    gone = if each(true, false) {
+      scenes.post_merge(root, scenes.new_incident(root), incident)
+    } else {
+      root.delete(incident)
+    }
+
+    expect gone.status() == 204
+    for page in ["", "/explanation?service=db", "/path?from=db&to=web"] {
+      shown = root.get("/pages{incident}{page}")
+      expect shown.status() == 404
+      expect main_of(shown).contains("It may have been deleted or merged into another.")
+      expect main_of(shown).contains(`<a href="/">`) and not shown.contains("live.js")
+      expect main_of(shown).contains(`id="missing"`)  // live.js looks for this.
+    }
+
+    for route in ["/origins", "/explanation?service=db", "/path?from=db&to=web", "/events"] {
+      reply = root.get("{incident}{route}")
+      expect reply.status() == 404 and reply.text_at("error") == "not_found"
+    }
+  })
+}
+
+// Returns the content of a page that live.js would show, and would go on following.
+fn live_content(page: Reply, incident: Str) -> Text {
+  expect page.status() == 200 and page.contains("id='notice'")
+  expect main_of(page).contains("<a href=\"/pages{incident}\">")
+  main_of(page)
+}
+
+test "an explanation or a path with no subject says why, until it has one again" {
+  with_server(() => {
+    NoisyOutage { rae, probe, incident } = new_noisy_outage([("db", 0), ("api", 150)])
+    (why, path) = ("{incident}/explanation?service=db", "{incident}/path?from=db&to=api")
+
+    _ = post_anomaly(probe, incident, "api", start_ms - 5)
+    out_of_order = live_content(rae.get("/pages{path}"), incident)
+    expect out_of_order.contains("api didn't fail after db") and not out_of_order.contains("<td>")
+    expect rae.get(path).status() == 409 and rae.get(path).text_at("error") == "not_later"
+
+    expect scenes.logged_in("root").delete("{incident}/anomalies?service=db").status() == 204
+    for route in [why, path, "{incident}/path?from=api&to=db"] {
+      expect live_content(rae.get("/pages{route}"), incident).contains("db has no report")
+      expect rae.get(route).status() == 404 and rae.get(route).text_at("error") == "not_found"
+    }
+
+    _ = post_anomaly(probe, incident, "db", start_ms - 155)
+    expect live_content(rae.get("/pages{why}"), incident).contains("db is a possible origin")
+    expect live_content(rae.get("/pages{path}"), incident).contains("<td>db</td><td>api</td>")
   })
 }

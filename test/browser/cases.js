@@ -15,7 +15,7 @@ function test(title, steps) {
 
 function answer(tab, content) {
   expectEqual(tab.requests.length, 1);
-  tab.requests[0].end(200, pageOf(content, true));
+  tab.requests[0].end(200, pageOf(content, "notice"));
 }
 
 function expectShown(tab, content, notice) {
@@ -44,9 +44,9 @@ test("changes during a load lead to just one more", function (tab) {
 
 var failures = {
   "no response": function (tab) { tab.requests[0].end(0); },
-  "an error": function (tab) { tab.requests[0].end(503, pageOf("error", true)); },
-  "an expired session": function (tab) { tab.requests[0].end(401, pageOf("log in", false)); },
-  "someone else's page": function (tab) { tab.requests[0].end(200, pageOf("portal", false)); },
+  "an error": function (tab) { tab.requests[0].end(503, pageOf("error", "notice")); },
+  "an expired session": function (tab) { tab.requests[0].end(401, pageOf("log in")); },
+  "someone else's page": function (tab) { tab.requests[0].end(200, pageOf("portal")); },
   "a reply that isn't a page": function (tab) { tab.requests[0].end(200); },
   "a load that hangs": function (tab) { tab.wait(130000); },
 };
@@ -91,6 +91,19 @@ test("a stream that never starts warns, and is tried again", function () {
   expectShown(tab, "as first served", warning);
   tab.wait(3000);
   expectEqual(tab.streams.length === 1 && tab.streams[0] !== first, true);
+});
+
+// The server ends an incident's streams when it's removed, and refuses new ones.
+test("once its incident is gone, the page says so and stops trying", function (tab) {
+  tab.streams[0].drop();
+  tab.wait(3000);
+  tab.streams[0].refuse(404);
+  expectEqual(tab.requests.length, 1);
+  tab.requests[0].end(404, pageOf("gone", "missing"));
+  expectShown(tab, "gone", "");
+  expectEqual(tab.hasForm, false);
+  tab.wait(3600000);
+  expectEqual(tab.streams.length + tab.requests.length, 0);
 });
 
 // Over HTTP/1.1, a browser's tabs share six connections to a server.

@@ -4,16 +4,17 @@ var runScript = Function("document, location, setTimeout, clearTimeout, XMLHttpR
 // It has only the parts of a browser that the script uses. src/incident_pages.tests checks that the
 // real pages have the elements that it looks for.
 function openTab(isHidden) {
-  var tab = { shown: "as first served", streams: [], requests: [], now: 0 };
+  var tab = { shown: "as first served", hasForm: true, streams: [], requests: [], now: 0 };
   var notice = { hidden: true, textContent: "" }, timers = [];
 
   var main = { replaceWith: function (other) { tab.shown = other.content; } };
+  var byId = { notice: notice, tolerance: { remove: function () { tab.hasForm = false; } } };
   var elements = { "main": main, "link[rel=alternate]": { href: "/incidents/1/events" } };
   var listeners = {};
   var document = {
     hidden: Boolean(isHidden),
     addEventListener: function (name, listener) { listeners[name] = listener; },
-    getElementById: function (id) { return id === "notice" ? notice : null; },
+    getElementById: function (id) { return byId[id] || null; },
     querySelector: function (selector) { return elements[selector] || null; },
   };
 
@@ -47,6 +48,7 @@ function openTab(isHidden) {
       timer = setTimeout(ping, 15000);
     }
 
+    stream.status = 0;
     stream.responseText = "";
     stream.send = function () { tab.streams.push(stream); };
     stream.receive = function (text) {
@@ -57,14 +59,26 @@ function openTab(isHidden) {
 
     // An event may arrive in pieces.
     stream.announce = function () {
+      stream.status = 200;
       if (!timer) stream.receive(": open\nheartbeat: 15000\n\n");
       timer = timer || setTimeout(ping, 15000);
       stream.receive("event: cha");
       stream.receive("nged\ndata: 1\n\n");
     };
 
+    stream.refuse = function (status) {
+      stream.status = status;
+      stream.receive('{"error":"refused"}');
+      stream.drop();
+    };
+
     stream.goSilent = function () { stream.isSilent = true; };
-    stream.drop = stream.abort = function () {
+    stream.abort = function () {
+      stream.status = 0;
+      stream.drop();
+    };
+
+    stream.drop = function () {
       if (tab.streams.indexOf(stream) < 0) return;
       clearTimeout(timer);
       remove(tab.streams, stream);
@@ -110,10 +124,11 @@ function openTab(isHidden) {
   return tab;
 }
 
-// A page that has a main element. Only an incident's page has a notice.
-function pageOf(content, hasNotice) {
+// A page that has a main element, and one with this id if there's any. An incident's page has a
+// "notice", and the page that says there's no such incident has "missing".
+function pageOf(content, ownId) {
   return {
-    getElementById: function (id) { return id === "notice" && hasNotice ? {} : null; },
+    getElementById: function (id) { return id === ownId ? {} : null; },
     querySelector: function (selector) { return selector === "main" ? { content: content } : null; },
   };
 }
