@@ -251,3 +251,37 @@ test "an explanation or a path with no subject says why, until it has one again"
     expect live_content(rae.get("/pages{path}"), incident).contains("<td>db</td><td>api</td>")
   })
 }
+
+type Fate = unreported | early | late | set_aside
+
+// An open page keeps its old content unless it gets a page, so there has to be one in every state.
+test "whatever became of its subject, a page is a page, and has an answer just if its route does" {
+  with_server(() => {
+    NoisyOutage { rae, probe, incident } = new_noisy_outage([])
+    for service in ["db", "api"] {
+      fate = each(Fate.all)
+      if fate is :unreported { continue }
+      at_ms = if fate is :late { start_ms + 150 } else { start_ms }
+      _ = post_anomaly(probe, incident, service, at_ms)
+      if fate is :set_aside { _ = post_set_aside(rae, incident, service, at_ms) }
+    }
+
+    answers = [
+      ("/explanation?service=db", "Later failures"),
+      ("/path?from=db&to=api", "The delay was"),
+      ("/path?from=db&to=db", "The delay was"),
+    ]
+
+    for (route, words) in answers {
+      shown = live_content(rae.get("/pages{incident}{route}"), incident)
+      expect shown.contains(words) == (rae.get("{incident}{route}").status() == 200)
+      expect not shown.contains(`id="missing"`)
+    }
+
+    _ = scenes.logged_in("root").delete(incident)
+    for (route, _) in answers {
+      shown = rae.get("/pages{incident}{route}")
+      expect shown.status() == 404 and main_of(shown).contains(`id="missing"`)
+    }
+  })
+}

@@ -47,6 +47,8 @@ var failures = {
   "an error": function (tab) { tab.requests[0].end(503, pageOf("error", "notice")); },
   "an expired session": function (tab) { tab.requests[0].end(401, pageOf("log in")); },
   "someone else's page": function (tab) { tab.requests[0].end(200, pageOf("portal")); },
+  "someone else's 404": function (tab) { tab.requests[0].end(404, pageOf("proxy")); },
+  "a 404 that isn't a page": function (tab) { tab.requests[0].end(404); },
   "a reply that isn't a page": function (tab) { tab.requests[0].end(200); },
   "a load that hangs": function (tab) { tab.wait(130000); },
 };
@@ -121,7 +123,7 @@ test("someone else's reply isn't taken for the stream", function () {
 });
 
 // The server's data is a number, and a request is answered with what it was when that was sent.
-function runSteps(steps, tab) {
+function runSteps(steps, isRemoved, tab) {
   var data = 0, started = tab.streams[0], missedAt = null;
   var actions = {
     change: function () {
@@ -138,6 +140,10 @@ function runSteps(steps, tab) {
     drop: function () { if (tab.streams.length) tab.streams[0].drop(); },
     reply: function () { if (tab.requests.length) answer(tab, tab.requests[0].data); },
     fail: function () { if (tab.requests.length) tab.requests[0].end(0); },
+    misroute: function () {
+      if (tab.requests.length) tab.requests[0].end(404, pageOf("proxy"));
+      if (tab.streams.length && tab.streams[0] !== started) tab.streams[0].refuse(404);
+    },
     silence: function () { started.goSilent(); },
     toggle: function () { tab.setHidden(!tab.isHidden()); },
     wait: function () { tab.wait(5000); },
@@ -152,6 +158,7 @@ function runSteps(steps, tab) {
     var mayNotKnow = missedAt !== null && tab.now < missedAt + 45000;
     if (tab.notice() === "" && !mayNotKnow) expectEqual(tab.shown, data);
     if (tab.streams[0] !== started) expectEqual(tab.notice(), warning);
+    expectEqual(tab.hasForm && tab.shown !== "proxy", true);
   }
 
   ["change", "reply"].concat(steps).forEach(take);
@@ -159,15 +166,34 @@ function runSteps(steps, tab) {
   // Once nothing fails, the page catches up.
   if (tab.isHidden()) take("toggle");
   if (started.isSilent) take("waitLong");
+  if (isRemoved) return expectRemovalShown(tab, started);
   ["start", "wait", "start", "reply", "reply"].forEach(take);
   expectShown(tab, data, "");
 }
 
-var allSteps = ["change", "start", "drop", "silence", "reply", "fail", "toggle", "wait", "waitLong"];
+// The server ends the stream, and from then on answers each request with its 404.
+function expectRemovalShown(tab, started) {
+  started.drop();
+  for (var second = 0; second < 10; second++) {
+    if (tab.streams.length) tab.streams[0].refuse(404);
+    if (tab.requests.length) tab.requests[0].end(404, pageOf("gone", "missing"));
+    tab.wait(1000);
+  }
 
-// Tries every order of up to five steps.
+  [true, false].forEach(tab.setHidden);
+  tab.wait(60000);
+  expectShown(tab, "gone", "");
+  expectEqual(tab.hasForm || tab.streams.length + tab.requests.length > 0, false);
+}
+
+var allSteps = [
+  "change", "start", "drop", "silence", "reply", "fail", "misroute", "toggle", "wait", "waitLong",
+];
+
+// Tries every order of up to five steps, and of up to four before the incident is removed.
 (function tryFrom(steps) {
-  test("old data is never shown without a notice: " + steps, runSteps.bind(null, steps));
+  test("old data is never shown without a notice: " + steps, runSteps.bind(null, steps, false));
   if (steps.length === 5) return;
+  test("a removal is shown within ten seconds: " + steps, runSteps.bind(null, steps, true));
   allSteps.forEach(function (step) { tryFrom(steps.concat(step)); });
 })([]);
