@@ -21,6 +21,7 @@ None.
 15. A merge invents no evidence: each report that it leaves has the service, time and agent of a report that one of the two incidents had.
 16. Any origin that a list names can be drilled into: its explanation agrees, and there's a path for each later failure.
 17. A merge never drops a report that counts for one at another time that was set aside.
+18. A broken connection is never shown as a missing incident.
 
 ## Other rules
 - A server is for one organization. It has one call graph, and every incident is judged against the graph as it is now.
@@ -33,7 +34,8 @@ None.
 - The path that's shown is the first that's found to fit. If it fits only by the tolerance, another may fit without it.
 - Setting a failure aside again, or sending the tolerance that's already stored, changes nothing, and open pages don't hear of it. `by` stays the first person's name.
 - A path from or to a failure that's set aside gets 409 `set_aside`, even if its other end has no report or the wrong time.
-- The page of an explanation or a path that's set aside says so with status 200, so that an open one keeps following the incident.
+- The page of an explanation or a path says with status 200 if a failure is set aside or has no report, or if the path's ends are out of order. So an open one keeps following the incident, and shows the answer again once there is one.
+- A missing incident's pages, and the replies to its forms, have status 404. They say that it may have been deleted or merged, and link to the list of incidents. An open page replaces its content and its form with that, and stops trying.
 - The field for a new tolerance starts empty, and live updates leave it alone.
 - A list first tries one path to each service, which takes no steps, and searches for the failures that those miss. A search's step is a look at one edge. In a list, each candidate has 50,000 steps of its own. If they don't settle it, as many again are split among its later failures, in case one rules it out. In an explanation, each later failure has 50,000. An answer also has 50 million spare steps, and one search may add a 32nd of those that are left. Where a search gives up, an explanation or a path falls back on the paths that a list would try, with as many steps again. Each answer has its own budget, so an explanation may settle what a list leaves undecided, and a list may rule out what an explanation leaves undecided.
 - An open page warns if its stream breaks, doesn't start within 10 seconds or is silent for 45, or if a reload fails, and keeps trying. A hidden tab stops listening, and catches up when it's shown.

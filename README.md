@@ -53,7 +53,7 @@ If two incidents are one outage, each list judges only its own half. An engineer
 - The kept incident keeps its id, title, opening time and tolerance, and its open pages follow the merge. It has `reports_refused` if either incident did.
 - If together they have over 1,000 failed services, the merge gets 409 and changes nothing. Remove the reports that you don't need, and try again.
 
-The duplicate is then just like a deleted incident. **An agent that gets 404 for a report should list the incidents, with `GET /incidents`, and report to the one that was kept.**
+The duplicate is then just like a deleted incident, and its open pages say that it's gone. **An agent that gets 404 for a report should list the incidents, with `GET /incidents`, and report to the one that was kept.**
 
 ### When someone is removed
 The keys that they made keep working, and they may have kept a copy. So replace each live key that has `creator_removed` true in `GET /agents`: make a new one, give it to the agent, and revoke the old one.
@@ -157,9 +157,10 @@ Below, a *failure* is a stored report that isn't set aside. A *path* follows the
 - That the server's replies follow the model through edits and crashes, the events, and the wording of the pages' HTML.
 - The statuses of the routes for the two controls, whose name is in `by`, and that both controls survive races, crashes and disk faults.
 - The pages' forms, their top group, and that they say when there's a tolerance, when something is set aside and when a path fits only by the tolerance. A half-typed tolerance is safe because its field is outside the part that src/live.js replaces, which is tested in the HTML.
+- That a page says so if its incident or its report is gone, or its path's ends are out of order.
 - That a report which is refused for want of room marks its incident before the agent is told, through races, crashes and disk faults, and that other refusals don't. test/refused_report.stet tries a 507 on the built server, with its memory full.
 - That a merge is whole or absent after crashes and disk faults, and loses nothing when it races with a report or another merge. An agent whose report is turned away just as its incident is merged gets 404, and isn't told that it's full. test/largest_merge.stet merges full incidents through the built server.
 - That a person can open incidents after an agent has filled the memory with reports, and that the steps above recover from that, which test/full_memory.stet tries on the built server.
 - That a removed person is shut out, and that an admin is left even if several remove each other at once.
 - Roles, revoked keys and `creator_removed`, and that reports survive races, crashes and disk faults.
-- The script that keeps an open page up to date, src/live.js, and its warning. test/live.py runs it on a fake page, through every order of up to five changes, replies, failures, silences, waits and switches of tab. That needs Python and libduktape, and is skipped without the library. No test uses a real browser.
+- The script that keeps an open page up to date, src/live.js, and its warning. test/live.py runs it on a fake page, through every order of up to five changes, replies, failures, silences, waits and switches of tab. Orders of up to four also have other servers' 404s, and may end with the incident's removal. That needs Python and libduktape, and is skipped without the library. No test uses a real browser.

@@ -238,8 +238,26 @@ fn latest_inquiry(request: Request, id: Str, service: Service) -> Revised<Inquir
 
 pub data Ends is http.Query { from: Service, to: Service }
 
+// A path, or why there's none to look for. `set_aside` says in words which end is.
+pub type Tracing = found(Trail) | set_aside(error.Sentence) | no_report(Service) | not_later
+
+fn trail(_: SignedIn<Text>, request: Request, id: Str, ends: Ends) -> Trail {
+  claim if succeeds {
+    any tracing(_, incident, asked) returned traced {
+      incident == id and asked == ends and traced is :found(it) and it == result
+    }
+  }
+
+  match tracing(request, id, ends) {
+    :found(found) => found
+    :set_aside(why) => fail error.conflict(why, code: "set_aside")
+    :no_report(_) => fail error.not_found()
+    :not_later => fail error.conflict("A service only explains later failures.", code: "not_later")
+  }
+}
+
 // This is nearly always a single search, so it isn't worth caching.
-pub fn trail(_: SignedIn<Text>, request: Request, id: Str, ends: Ends) -> Trail {
+pub fn tracing(request: Request, id: Str, ends: Ends) -> Tracing {
   claim Database.state.calls.size <= 1
   claim before answers.trail(edges, anomalies, origin, failure, tolerance_ms, effort) {
     are_stored(edges, anomalies, id)
@@ -249,28 +267,28 @@ pub fn trail(_: SignedIn<Text>, request: Request, id: Str, ends: Ends) -> Trail 
       and effort == Effort {}
   }
 
-  claim if succeeds {
-    any answers.trail returned worked_out { worked_out == result }
+  claim if succeeds and result is :found(found) {
+    any answers.trail returned worked_out { worked_out == found }
   }
 
   state = database.state()
   if state.is_set_aside(id, ends.from) {
-    fail error.conflict("The failure that this path starts from is set aside.", code: "set_aside")
+    return :set_aside("The failure that this path starts from is set aside.")
   }
 
   if state.is_set_aside(id, ends.to) {
-    fail error.conflict("The failure that this path leads to is set aside.", code: "set_aside")
+    return :set_aside("The failure that this path leads to is set aside.")
   }
 
-  origin = error.found(state.anomaly_of(id, ends.from))
-  failure = error.found(state.anomaly_of(id, ends.to))
-  if failure.at_ms <= origin.at_ms {
-    fail error.conflict("A service only explains later failures.", code: "not_later")
-  }
+  origin = state.anomaly_of(id, ends.from) else return :no_report(ends.from)
+  failure = state.anomaly_of(id, ends.to) else return :no_report(ends.to)
+  if failure.at_ms <= origin.at_ms { return :not_later }
 
   (edges, anomalies) = (state.all_edges(), state.anomalies_of(id))
   tolerance_ms = error.found(state.incidents.get(id)).tolerance_ms
-  request.compute(() => answers.trail(edges, anomalies, origin, failure, tolerance_ms, Effort {}))
+  :found(
+    request.compute(() => answers.trail(edges, anomalies, origin, failure, tolerance_ms, Effort {}))
+  )
 }
 
 // Work that's shared goes through the cache's JSON too.

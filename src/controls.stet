@@ -8,6 +8,7 @@ import ./facts { Service, Tolerance, UnixMs }
 import ./incidents { NewTolerance }
 import ./layout
 import ./set_aside { Named, Seen }
+import ./state { database }
 
 pub fn add_routes(edit router: http.Router<Text>) {
   router.with_errors(refusal_page, group => {
@@ -67,12 +68,14 @@ fn bring_back(caller: SignedIn<Text>, request: Request, id: Str, named: Named) -
 fn refusal_page(request: Request, failure: error.Error) -> Response {
   if failure.status == 401 { fail failure }  // The server's own response asks them to log in.
   id = request.path.split('/').get(3) else panic("each form's path has its incident")
-  layout.document(
-    failure.status,
-    "Nothing was changed",
+  why: Html = if database.state().incidents.has(id) {
     """
-      <h1>Nothing was changed</h1><p class="warning">{failure.public_message()}</p>
+      <p class="warning">{failure.public_message()}</p>
       <p><a href="/pages/incidents/{id}">Back to the incident</a></p>
-      """,
-  )
+      """
+  } else {
+    layout.missing_incident
+  }
+
+  layout.document(failure.status, "Nothing was changed", "<h1>Nothing was changed</h1>{why}")
 }

@@ -82,3 +82,14 @@ test "a button from an old page can't set aside a time that its reader hasn't se
     expect refused.contains("now at another time") and named(rae, incident) == ["db"]
   })
 }
+
+test "a form from an incident that's gone says so, and leads to the list of incidents" {
+  with_server(() => {
+    NoisyOutage { rae, incident, .. } = new_noisy_outage([("db", 0)])
+    action = action_of(rae, incident, each("Set aside db", "Change the tolerance"))
+    _ = scenes.logged_in("root").delete(incident)
+    refused = rae.post(action, "tolerance_ms=1", :form)
+    expect refused.status() == 404 and refused.contains("Nothing was changed")
+    expect refused.contains("deleted or merged") and refused.contains(`<a href="/">`)
+  })
+}

@@ -14,11 +14,17 @@ const script: Literal = embed "live.js"
 
 pub fn add_routes(edit router: http.Router<Text>) {
   router.read("GET /live.js", (_: Anyone) => http.asset("text/javascript", script))
-  router.with(analysis.searching, group => {
+  router.with(analysis.searching, slow => slow.with_errors(missing_page, group => {
     group.read("GET /pages/incidents/:id", origins_page)
     group.read("GET /pages/incidents/:id/explanation", explanation_page)
     group.read("GET /pages/incidents/:id/path", path_page)
-  })
+  }))
+}
+
+// These pages only fail with 404 if there's no such incident.
+fn missing_page(_: Request, failure: error.Error) -> Response {
+  if failure.status != 404 { fail failure }
+  layout.member_page("No such incident", layout.missing_incident, status: 404)
 }
 
 fn origins_page(caller: SignedIn<Text>, request: Request, id: Str) -> Response {
@@ -91,7 +97,8 @@ fn explanation_page(_: SignedIn<Text>, request: Request, id: Str, named: Named) 
     return set_aside_page(id, "{named.service} is set aside", "Its failure isn't being judged.")
   }
 
-  found = error.found(why)
+  found =
+    why else return no_answer_page(id, "{named.service} has no report", no_report(named.service))
   var rows = List<Html>()
   for failure in found.failures {
     link: Html = if failure.outcome is :explained {
@@ -117,11 +124,17 @@ fn explanation_page(_: SignedIn<Text>, request: Request, id: Str, named: Named) 
     """)
 }
 
-fn path_page(caller: SignedIn<Text>, request: Request, id: Str, ends: Ends) -> Response {
+fn path_page(_: SignedIn<Text>, request: Request, id: Str, ends: Ends) -> Response {
   heading = "From {ends.from} to {ends.to}"
-  found = analysis.trail(caller, request, id, ends) catch refusal {
-    if refusal.code != "set_aside" { fail refusal }
-    return set_aside_page(id, heading, refusal.public_message())
+  found = match analysis.tracing(request, id, ends) {
+    :found(trail) => trail
+    :set_aside(why) => return set_aside_page(id, heading, "{why}")
+    :no_report(service) => return no_answer_page(id, heading, no_report(service))
+    :not_later => return no_answer_page(
+      id,
+      heading,
+      "{ends.to} didn't fail after {ends.from}, and a service only explains later failures.",
+    )
   }
 
   var rows = List<Html>()
@@ -138,9 +151,16 @@ fn path_page(caller: SignedIn<Text>, request: Request, id: Str, ends: Ends) -> R
 }
 
 // This isn't sent as an error, since an open page would then keep showing what it had.
+fn no_answer_page(id: Str, heading: Str, why: Html) -> Response {
+  live_page(id, stored_terms(id), heading, "<p>{why}</p>")
+}
+
 fn set_aside_page(id: Str, heading: Str, why: Str) -> Response {
-  content: Html = "<p>{why} You can bring it back from the list of all services.</p>"
-  live_page(id, stored_terms(id), heading, content)
+  no_answer_page(id, heading, "{why} You can bring it back from the list of all services.")
+}
+
+fn no_report(service: Str) -> Html {
+  "{service} has no report in this incident. It may have been deleted."
 }
 
 fn reason(failure: LaterFailure) -> Text {

@@ -14,13 +14,25 @@ pub fn document(status: u16, title: Str, body: Html) -> Response {
 }
 
 // A page for someone who has logged in.
-pub fn member_page(title: Str, content: Html, header: Html = "", footer: Html = "") -> Response {
-  document(200, title, """
+pub fn member_page(
+  title: Str,
+  content: Html,
+  header: Html = "",
+  footer: Html = "",
+  status: u16 = 200,
+) -> Response {
+  document(status, title, """
     <nav><a href="/">Incidents</a>
     <form method="post" action="/pages/logout"><button>Log out</button></form></nav>
     {header}<main><h1>{title}</h1>{content}</main>{footer}
     """)
 }
+
+// live.js tells this from anyone else's 404 by its id.
+pub const missing_incident: Html = """
+  <p id="missing">This incident doesn't exist. It may have been deleted or merged into another.</p>
+  <p><a href="/">Back to the list of incidents</a></p>
+  """
 
 pub fn table_of(headings: [Str], rows: [Html]) -> Html {
   if rows.is_empty() { return "<p>None.</p>" }

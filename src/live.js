@@ -2,7 +2,7 @@
 // This is ES5, since test/live.py runs it in an engine that knows nothing later.
 var notice = document.getElementById("notice");
 var events = document.querySelector("link[rel=alternate]").href;
-var isConnected = true, isStale = false, isLoading = false, hasFailed = false;
+var isConnected = true, isStale = false, isLoading = false, hasFailed = false, isGone = false;
 var stream = null, timer = null;  // The timer gives up on the stream, or begins the next.
 
 function showNotice() {
@@ -29,9 +29,11 @@ function load() {
   request.responseType = "document";
   request.timeout = 130000;  // The server gives up after two minutes.
   request.onloadend = function () {
-    // A proxy or a Wi-Fi portal may answer with a page that isn't ours.
-    var page = request.status === 200 && request.response;
-    hasFailed = !(page && page.getElementById("notice") && page.querySelector("main"));
+    // A proxy or a Wi-Fi portal may answer with a page that isn't ours, even with 404.
+    var page = request.response;
+    if (request.status === 404 && page && page.getElementById("missing")) return showGone(page);
+    hasFailed = !(request.status === 200 && page && page.getElementById("notice")
+      && page.querySelector("main"));
     if (hasFailed) {
       setTimeout(load, 5000);
     } else {
@@ -44,6 +46,16 @@ function load() {
   };
 
   request.send();
+}
+
+// An incident that's been removed never comes back, so there's nothing more to try.
+function showGone(page) {
+  isGone = true;
+  hangUp();
+  notice.hidden = true;
+  document.querySelector("main").replaceWith(page.querySelector("main"));
+  var form = document.getElementById("tolerance");
+  if (form) form.remove();
 }
 
 function hangUp() {
@@ -72,7 +84,13 @@ function listen() {
   stream.open("GET", events);
   stream.setRequestHeader("Accept", "text/event-stream");
   stream.setRequestHeader("Cache-Control", "no-cache");
-  stream.onloadend = reconnect;
+  stream.onloadend = function () {
+    // The incident may be gone, but only its page can show that this 404 is the server's.
+    var mayBeGone = stream.status === 404;
+    reconnect();
+    if (mayBeGone) refresh();
+  };
+
   stream.onprogress = function () {
     var change = stream.responseText.lastIndexOf("event: changed\n");
     if (change < 0) return;
@@ -89,6 +107,7 @@ function listen() {
 
 // A browser's tabs may share just six connections to the server, so a hidden one gives its own up.
 document.addEventListener("visibilitychange", function () {
+  if (isGone) return;
   hangUp();
   if (!document.hidden) listen();
 });

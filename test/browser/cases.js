@@ -186,14 +186,17 @@ function expectRemovalShown(tab, started) {
   expectEqual(tab.hasForm || tab.streams.length + tab.requests.length > 0, false);
 }
 
-var allSteps = [
-  "change", "start", "drop", "silence", "reply", "fail", "misroute", "toggle", "wait", "waitLong",
-];
+// Tries every order of up to `count` more steps.
+function tryOrders(title, choices, count, isRemoved, steps) {
+  test(title + ": " + steps, runSteps.bind(null, steps, isRemoved));
+  if (count === 0) return;
+  choices.forEach(function (step) {
+    tryOrders(title, choices, count - 1, isRemoved, steps.concat(step));
+  });
+}
 
-// Tries every order of up to five steps, and of up to four before the incident is removed.
-(function tryFrom(steps) {
-  test("old data is never shown without a notice: " + steps, runSteps.bind(null, steps, false));
-  if (steps.length === 5) return;
-  test("a removal is shown within ten seconds: " + steps, runSteps.bind(null, steps, true));
-  allSteps.forEach(function (step) { tryFrom(steps.concat(step)); });
-})([]);
+var usual = ["change", "start", "drop", "silence", "reply", "fail", "toggle", "wait", "waitLong"];
+var all = usual.concat("misroute");
+tryOrders("old data is never shown without a notice", usual, 5, false, []);
+tryOrders("someone else's 404 isn't taken for a removal", all, 4, false, []);
+tryOrders("a removal is shown within ten seconds", all, 4, true, []);
