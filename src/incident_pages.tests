@@ -144,6 +144,34 @@ test "each page says when there's a tolerance, and when a path fits only by it" 
   })
 }
 
+test "a path that fits only by the tolerance isn't shown if another fits without it" {
+  with_server(() => {
+    NoisyOutage { rae, probe, incident } = new_noisy_outage([("db", 0), ("web", 351)])
+    by_api = [edge_json("db", "api", 100, 150), edge_json("api", "web", 100, 150)]
+    _ = post_edges(scenes.logged_in("root"), by_api + [edge_json("db", "web", 100, 200)])
+    _ = post_tolerance(rae, incident, 50)
+    (why, path) = ("{incident}/explanation?service=db", "{incident}/path?from=db&to=web")
+    expect rae.get(why).text_at("standing") == "ruled_out"
+    expect rae.get(why).text_at("failures.0.outcome") == "too_late"
+
+    for (delay_ms, least_ms, greatest_ms, first_stop) in [
+      (250, 200, 300, "api"),
+      (70, 100, 200, "web"),
+    ] {
+      _ = post_anomaly(probe, incident, "web", start_ms + delay_ms)
+      (told, shown) = (rae.get(why), rae.get(path))
+      expect told.int_at("failures.0.least_ms") == least_ms
+      expect told.int_at("failures.0.greatest_ms") == greatest_ms
+      expect shown.json_at("failure") == told.json_at("failures.0")
+      expect shown.text_at("path.0.to") == first_stop
+      for page in [why, path] {
+        expect rae.get("/pages{page}").contains("It fits only by the tolerance.")
+          == (delay_ms == 70)
+      }
+    }
+  })
+}
+
 test "the top group has the origins that may be first" {
   with_server(() => {
     NoisyOutage { rae, incident, .. } = new_noisy_outage([("api", 0), ("db", 50), ("web", 300)])
