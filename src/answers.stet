@@ -58,7 +58,8 @@ pub spec fn LaterFailure.is_true(
     }
 }
 
-// Whether it's settled, if that's easy or every path fits.
+// Whether it's settled if that's easy or every path fits, and only needs the tolerance if no path
+// that's easy to find fits without it.
 pub spec fn LaterFailure.is_thorough(
   self,
   calls: CallGraph,
@@ -67,10 +68,20 @@ pub spec fn LaterFailure.is_thorough(
   tolerance_ms: Int,
   effort: Effort,
 ) -> Bool {
-  if @outcome is :undecided {
-    hardness(calls, origin, failure) > effort.own_steps
-      and not paths.is_plainly_explained(calls.edges, origin, failure, tolerance_ms)
-  }
+  is_hard_to_find = hardness(calls, origin, failure) > effort.own_steps
+  (if @outcome is :undecided {
+    is_hard_to_find and not paths.is_plainly_explained(calls.edges, origin, failure, tolerance_ms)
+  })
+    and if paths.is_explained(calls.edges, origin, failure, 0) {
+      @fits_exactly() or is_hard_to_find
+    }
+}
+
+spec fn LaterFailure.fits_exactly(self) -> Bool {
+  @outcome is :explained
+    and @least_ms is some(least_ms)
+    and @greatest_ms is some(greatest_ms)
+    and least_ms <= @delay_ms <= greatest_ms
 }
 
 spec fn LaterFailure.is_mismatch(self) -> Bool { @outcome is not (:explained | :undecided) }

@@ -81,6 +81,30 @@ test "however few steps there are, each origin that's named can be drilled into"
   }
 }
 
+fn needs_no_tolerance(told: LaterFailure) -> Bool {
+  (:explained, some(least_ms), some(greatest_ms)) =
+    (told.outcome, told.least_ms, told.greatest_ms) else return false
+  least_ms <= told.delay_ms <= greatest_ms
+}
+
+test "what's explained with no tolerance is shown to fit without one, whatever it is" (seed: u64) {
+  var rng = random.new(seed)
+  edges = wide_edges(edit rng, size: 2 + rng.below(20), extra: rng.below(40))
+  (anomalies, tolerance_ms) = (spread(edit rng, edges), tolerances(edit rng)[1])
+  effort = if rng.below(2) == 0 { little_effort(edit rng) } else { Effort { spare_steps: 0 } }
+  origin = rng.choice(anomalies) else panic("0 has always failed")
+
+  strict = explanation(edges, anomalies, origin, tolerance_ms: 0, effort)
+  told = explanation(edges, anomalies, origin, tolerance_ms, effort)
+  for i, failure in anomalies.filter(it => it.at_ms > origin.at_ms) {
+    if strict.failures[i].outcome is not :explained { continue }
+    expect needs_no_tolerance(told.failures[i])
+    expect needs_no_tolerance(
+      trail(edges, anomalies, origin, failure, tolerance_ms, effort).failure
+    )
+  }
+}
+
 // A search for x alone is lost in the knot. The list's first try goes through m, and fits. With the
 // shortcut it doesn't, and the list only explains x on its way to y.
 test "a failure that's too hard to search for is shown with the path that the list used" {
