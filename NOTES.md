@@ -31,13 +31,13 @@ None.
 - A candidate that the search can't settle is listed as undecided, and the list says that it's incomplete. It's never named or ruled out on a guess.
 - Both delay bounds are included. Services that fail in the same millisecond don't have to explain each other.
 - The tolerance applies once to a path, and not to each edge. Stored times alone decide which failures are earlier or later, and sums, bounds and delays are shown unadjusted.
-- The path that's shown is the first that's found to fit. If it fits only by the tolerance, another may fit without it.
+- The path that's shown is the first that's found to fit without the tolerance, or else the first that fits with it. So a failure that would be `explained` with no tolerance is never said to fit only by one.
 - Setting a failure aside again, or sending the tolerance that's already stored, changes nothing, and open pages don't hear of it. `by` stays the first person's name.
 - A path from or to a failure that's set aside gets 409 `set_aside`, even if its other end has no report or the wrong time.
 - The page of an explanation or a path says with status 200 if a failure is set aside or has no report, or if the path's ends are out of order. So an open one keeps following the incident, and shows the answer again once there is one.
 - A missing incident's pages, and the replies to its forms, have status 404. They say that it may have been deleted or merged, and link to the list of incidents. An open page replaces its content and its form with that, and stops trying.
 - The field for a new tolerance starts empty, and live updates leave it alone.
-- A list first tries one path to each service, which takes no steps, and searches for the failures that those miss. A search's step is a look at one edge. In a list, each candidate has 50,000 steps of its own. If they don't settle it, as many again are split among its later failures, in case one rules it out. In an explanation, each later failure has 50,000. An answer also has 50 million spare steps, and one search may add a 32nd of those that are left. Where a search gives up, an explanation or a path falls back on the paths that a list would try, with as many steps again. Each answer has its own budget, so an explanation may settle what a list leaves undecided, and a list may rule out what an explanation leaves undecided.
+- A list first tries one path to each service, which takes no steps, and searches for the failures that those miss. A search's step is a look at one edge. In a list, each candidate has 50,000 steps of its own. If they don't settle it, as many again are split among its later failures, in case one rules it out. In an explanation, each later failure has 50,000. An answer also has 50 million spare steps, and one search may add a 32nd of those that are left. Where a search gives up, an explanation or a path falls back on the paths that a list would try, with as many steps again. With a tolerance, it does all that without one first, which has steps of its own. Each answer has its own budget, so an explanation may settle what a list leaves undecided, and a list may rule out what an explanation leaves undecided.
 - An open page warns if its stream breaks, doesn't start within 10 seconds or is silent for 45, or if a reload fails, and keeps trying. A hidden tab stops listening, and catches up when it's shown.
 - The bound that's given with `too_late` may be higher than the slowest path's delay, where the graph has cycles.
 - Names are compared exactly, so `DB` and `db` are two services.

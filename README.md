@@ -127,6 +127,7 @@ Below, a *failure* is a stored report that isn't set aside. A *path* follows the
   - `too_soon`, `too_late`: no path is quicker, or slower, than the bound that's shown, and the delay misses that by more than the tolerance.
   - `no_path_fits`: no path fits.
   - `undecided`: trying every path to this one failure could take over 50,000 steps. It's never this if paths lead there and they all fit.
+- If any path fits a failure without the tolerance, the one that's shown does too, unless trying every path to that failure could take over 50,000 steps.
 - A path that's shown leads from the origin to the failure, has the sums that are shown, and fits. No path fits a failure that came before the origin's, whatever the tolerance.
 
 **Proved of all three**
@@ -151,6 +152,7 @@ Below, a *failure* is a stored report that isn't set aside. A *path* follows the
 **Only tested**
 - That those checks always pass, and that answers come in time. Tests compare verdicts with a model that lists every path, on graphs of up to 40 services with delays of up to 30 days, with and without a tolerance. Others try tangles of 150 services, with clocks that are off too, and test/largest.stet runs the largest graph through the built server.
 - That an origin which a list names has an explanation that agrees, and a path for each later failure. Tests draw graphs and tiny budgets, so that many searches give up.
+- That a failure which is `explained` with no tolerance is shown to fit without one, however hard it is to search for.
 - That outages on graphs of 500 services are settled as often with least delays of 0 as with 1 ms.
 - That services which could take over 50,000 steps are mostly settled anyway, that lists are earliest first, that a `too_soon` bound is exactly the quickest path's, and that the reason is `no_path` whenever there's none.
 - That requests which wait at the same time share the work, even while reports arrive.

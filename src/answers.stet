@@ -295,6 +295,8 @@ pub fn explanation(
   }
 }
 
+// A path that needs no tolerance is better evidence, so this first does just what it would with
+// none.
 fn later_failures(
   calls: CallGraph,
   anomalies: [Anomaly],
@@ -308,6 +310,14 @@ fn later_failures(
     later.get(i) is some(failure) and told.is_thorough(calls, origin, failure, tolerance_ms, effort)
   }
 
+  decreases tolerance_ms
+
+  strict: List<LaterFailure> = if tolerance_ms > 0 {
+    later_failures(calls, anomalies, origin, 0, effort)
+  } else {
+    []
+  }
+
   suspect = Suspect(calls, origin, tolerance_ms, effort)
   var budget = effort.budget(), witnesses: Map<Anomaly, Witness>? = none
   var failures = List<LaterFailure>()
@@ -319,6 +329,11 @@ fn later_failures(
     }
 
     invariant if witnesses is some(known) { suspect.is_backed_by(calls, anomalies, known) }
+
+    if strict.get(at) is some(exact) and exact.outcome is :explained {
+      failures.push(exact)
+      continue
+    }
 
     budget.own = effort.own_steps
     finding = suspect.examine(calls, failure, edit budget)
@@ -391,6 +406,7 @@ fn edges_at(edges: [Edge], ids: [Size]) -> List<Edge> {
   ids.map(id => edges[id])
 }
 
+// As in `later_failures`, a path that needs no tolerance comes first.
 fn finding_for(
   calls: CallGraph,
   anomalies: [Anomaly],
@@ -405,6 +421,12 @@ fn finding_for(
   claim failure.service != origin.service
   claim later_failure(origin, failure, result)
     .is_thorough(calls, origin, failure, tolerance_ms, effort)
+  decreases tolerance_ms
+
+  if tolerance_ms > 0 {
+    strict = finding_for(calls, anomalies, origin, failure, 0, effort)
+    if strict is :explained(_, _) { return strict }
+  }
 
   suspect = Suspect(calls, origin, tolerance_ms, effort)
   var budget = effort.budget()
