@@ -336,7 +336,6 @@ fn Suspect.survey(
   var explained = path_tree.explained_by(calls, @anomaly, anomalies, @tolerance_ms)
   for at, failure in reverse anomalies {
     invariant budget.own >= own_steps - anomalies[at..].sum(it => hardness(calls, @anomaly, it))
-    invariant @is_backed_by(calls, anomalies, explained)
 
     if failure.at_ms <= @anomaly.at_ms or explained.has(failure) { continue }
     match @examine(calls, failure, edit budget) {

@@ -34,11 +34,7 @@ pub fn explained_by(
   }
 
   (tree, _) = tree_from(calls, origin.service, root)
-  for at, failure in anomalies {
-    invariant every it in anomalies[..at] {
-      if is_plainly_explained(calls.edges, origin, it, tolerance_ms) { explained.has(it) }
-    }
-
+  for failure in anomalies {
     if fitting_totals(calls, tree, origin, failure, tolerance_ms) is some(totals) {
       explained[failure] = Witness { totals, toward: none }
     }

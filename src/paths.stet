@@ -186,6 +186,8 @@ pub fn add_explained(
     totals = Totals { least_ms, greatest_ms }
     if failed_at.get(edge.to) is some(at_ms) and totals.allow(origin.at_ms, at_ms, tolerance_ms) {
       failure = Anomaly { service: edge.to, at_ms }
+
+      // The edges so far are a path of their own, which explains this failure.
       proof first_part_is_route(edges, path, origin.service, at + 1)
       explained[failure] = Witness { totals, toward }
     }
