@@ -103,7 +103,7 @@ The quotas are 50,000 edges, 1,000 failed services in an incident, 10,000 incide
 
 The last 1,000 places for incidents are kept for people. Once 9,000 are stored, whoever opened them, an agent that opens one gets 409. It can still list them, and report to any.
 
-A full incident answers 409 to a report of another service, and doesn't store it. From then on its list has `reports_refused` true, and its pages warn that the true origin may be among the failures that were turned away. So it is after a report gets 507, because the server's memory or disk is full. That stays even if room is made, since nobody can know that everything was sent again.
+A full incident answers 409 to a report of another service, and doesn't store it. From then on its list has `reports_refused` true, and its pages warn that the true origin may be among the failures that were turned away. The same happens if a report gets 507, because the server's memory or disk is full. That stays even if room is made, since nobody can know that everything was sent again.
 
 ## How it's checked
 The proofs cover how stored data may change, and how it becomes a JSON answer. **They stop short of both ends:** it's only tested that each route makes the change that was asked for, that a request gets an answer and not an error, and that the pages show it rightly and stay up to date.
@@ -115,7 +115,7 @@ Below, a *failure* is a stored report that isn't set aside. A *path* follows the
 - The reports that are set aside are all in `set_aside`, with their stored times and names. Nothing else is.
 - A service `may_be_first` just when no failure came more than the tolerance before it.
 - A service that qualifies still does with a wider tolerance, or with other failures set aside.
-- A list `is_complete` just when nothing is undecided and its incident doesn't have `reports_refused`. That doesn't prove that every report was stored: it's proved that a report which is refused for want of room is followed by a second change, but only tested that this sets `reports_refused`, and that change can fail too.
+- A list `is_complete` just when nothing is undecided and its incident doesn't have `reports_refused`. That doesn't prove that every report was stored: setting `reports_refused` is only tested, and after a 507 even that may not be saved.
 - A service is always named if paths lead from it to each later failure, and they all fit. So where there's at most one path between any two services, each that qualifies is named.
 - A service is undecided only if trying every path to its later failures could take over 50,000 steps, however hard the other services are. This is a weak promise, since a few dozen services with several paths between them can already take that many. It's still ruled out if a failure that it doesn't explain can be searched in full with an equal share of those steps.
 
@@ -143,7 +143,7 @@ Below, a *failure* is a stored report that isn't set aside. A *path* follows the
 - The kept incident keeps its title, opening time and tolerance, and has `reports_refused` just if either did. The duplicate and its reports are gone, and no other incident changes.
 - A merge that's refused changes nothing. That two incidents are refused only if they'd pass 1,000 failed services is only tested.
 
-**Checked on every call,** since the proofs above rest on it: each path that the search finds or a path's answer shows, and the graph library's dominators, components, reached nodes and shortest paths. If one were wrong in a way that could make an answer false, the request would fail with 500.
+**Checked on every call,** since the proofs above rest on it: each path that the search finds, each whose edges are shown, and the graph library's dominators, components, reached nodes and shortest paths. If one were wrong in a way that could make an answer false, the request would fail with 500.
 
 **Checked on every change:** only engineers change the graph, remove data or merge, agents report only under their own keys, a person adds a report only by moving it from an incident that the same change removes, only people change a tolerance, set a failure aside or bring one back without an earlier time, no agent takes one of the last 1,000 places for incidents, and edges, anomalies and incidents stay within their quotas.
 
@@ -160,7 +160,7 @@ Below, a *failure* is a stored report that isn't set aside. A *path* follows the
 - The statuses of the routes for the two controls, whose name is in `by`, and that both controls survive races, crashes and disk faults.
 - The pages' forms, their top group, and that they say when there's a tolerance, when something is set aside and when a path fits only by the tolerance. A half-typed tolerance is safe because its field is outside the part that src/live.js replaces, which is tested in the HTML.
 - That a page says so if its incident or its report is gone, or its path's ends are out of order.
-- That a report which is refused for want of room marks its incident before the agent is told, through races, crashes and disk faults, and that other refusals don't. test/refused_report.stet tries a 507 on the built server, with its memory full.
+- That a report to a full incident marks it before the agent is told, through races, crashes and disk faults, and that a bad request doesn't. test/refused_report.stet does the same for a 507, on the built server with its memory full.
 - That a merge is whole or absent after crashes and disk faults, and loses nothing when it races with a report or another merge. An agent whose report is turned away just as its incident is merged gets 404, and isn't told that it's full. test/largest_merge.stet merges full incidents through the built server.
 - That a person can open incidents after an agent has filled the memory with reports, and that the steps above recover from that, which test/full_memory.stet tries on the built server.
 - That a removed person is shut out, and that an admin is left even if several remove each other at once.
