@@ -2,8 +2,8 @@ import json
 import tasks
 import server/scenarios { TestClient, anonymous, start }
 import ./scenes {
-  Outage, edge_json, logged_in, new_outage, new_person, person_path, post_anomaly, post_edges,
-  post_login, post_person, with_server,
+  Outage, edge_json, logged_in, new_person, person_path, post_anomaly, post_edges, post_login,
+  post_person, small_outage, start_ms, with_server,
 }
 
 with scenarios
@@ -30,12 +30,12 @@ test "someone who is removed loses their session" {
 
 test "someone who is removed hears of no more changes" {
   with_server(() => {
-    Outage { root, probe, incident } = new_outage()
+    Outage { root, probe, incident, .. } = small_outage()
     live = new_person("ann", "admin").stream("{incident}/events")
     expect live.next(1s).header("event") == "changed"
 
     expect root.delete(person_path("ann")).status() == 204
-    _ = post_anomaly(probe, incident, "mail", 1010)
+    _ = post_anomaly(probe, incident, "mail", start_ms + 10)
     expect live.next(2s).is_closed()
   })
 }

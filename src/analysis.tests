@@ -3,21 +3,21 @@ import server/scenarios { TestClient, checkpoint, kill, start }
 import ./model
 import ./scenes {
   Outage, edge_json, list_of, named, new_incident, new_outage, post_anomaly, post_edges,
-  post_set_aside, post_tolerance, with_server,
+  post_set_aside, post_tolerance, small_outage, start_ms, with_server,
 }
 
 with scenarios
 
 test "the list has the origins, and a reason for each other service" {
   with_server(() => {
-    Outage { root, probe, incident } = new_outage()
-    _ = post_anomaly(probe, incident, "api", 1018)
+    Outage { root, probe, incident, .. } = small_outage()
+    _ = post_anomaly(probe, incident, "api", start_ms + 18)
     list = root.get("{incident}/origins")
     expect list.json_at("is_complete") == "true"
     expect list.json_at("origins.0")
-      == `{"service":"db","at_ms":1000,"earlier_failures":0,"later_failures":2,"may_be_first":true}`
+      == `{"service":"db","at_ms":1800000000000,"earlier_failures":0,"later_failures":2,"may_be_first":true}`
     expect list.json_at("origins.1")
-      == `{"service":"web","at_ms":1020,"earlier_failures":2,"later_failures":0,"may_be_first":false}`
+      == `{"service":"web","at_ms":1800000000020,"earlier_failures":2,"later_failures":0,"may_be_first":false}`
     expect list.text_at("ruled_out.0.service") == "api"
     expect list.json_at("ruled_out.0.ruled_out_by")
       == `{"service":"web","delay_ms":2,"outcome":"too_soon","least_ms":5}`
@@ -26,9 +26,9 @@ test "the list has the origins, and a reason for each other service" {
 
 test "the list follows every kind of change" {
   with_server(() => {
-    Outage { root, probe, incident } = new_outage()
+    Outage { root, probe, incident, .. } = small_outage()
     expect named(root, incident) == ["db", "web"]
-    _ = post_anomaly(probe, incident, "mail", 1010)
+    _ = post_anomaly(probe, incident, "mail", start_ms + 10)
     expect named(root, incident) == ["web"]
     _ = post_edges(root, [edge_json("db", "mail", 10, 10)])
     expect named(root, incident) == ["db", "web"]
@@ -36,9 +36,9 @@ test "the list follows every kind of change" {
     expect named(root, incident) == ["web"]
     _ = root.delete("{incident}/anomalies?service=mail")
     expect named(root, incident) == ["db", "web"]
-    _ = post_anomaly(probe, incident, "db", 989)
+    _ = post_anomaly(probe, incident, "db", start_ms - 11)
     expect named(root, incident) == ["web"]
-    _ = post_anomaly(probe, incident, "web", 1019)
+    _ = post_anomaly(probe, incident, "web", start_ms + 19)
     expect named(root, incident) == ["db", "web"]
 
     kill()
@@ -53,10 +53,10 @@ test "the list follows every kind of change" {
 
 test "a list is worked out once, until its own data changes" {
   with_server(() => {
-    Outage { root, probe, incident } = new_outage()
+    Outage { root, probe, incident, .. } = small_outage()
     since = checkpoint()
     _ = tasks.map_index(3, _ => named(root, incident))
-    _ = post_anomaly(probe, incident, "db", 1001)
+    _ = post_anomaly(probe, incident, "db", start_ms + 1)
     _ = post_edges(root, [edge_json("db", "api", 10, 20)])
     other = new_incident(root)
     for service in ["a", "b"] { _ = post_anomaly(probe, other, service, 1) }
@@ -69,13 +69,13 @@ test "a list is worked out once, until its own data changes" {
 
 test "a read that races with a report doesn't leave an old list behind" {
   with_server(() => {
-    Outage { root, probe, incident } = new_outage()
+    Outage { root, probe, incident, .. } = small_outage()
     _ = simulate(
       only: [],
       () => tasks.all(
         () => named(root, incident),
         () => {
-          _ = post_anomaly(probe, incident, "mail", 1010)
+          _ = post_anomaly(probe, incident, "mail", start_ms + 10)
           expect named(root, incident) == ["web"]
         },
       ),
@@ -87,9 +87,9 @@ test "a read that races with a report doesn't leave an old list behind" {
 
 test "while several agents report and read at once, each answer has its reader's report" {
   with_server(() => {
-    Outage { root, probe, incident } = new_outage()
+    Outage { root, probe, incident, .. } = small_outage()
     _ = simulate(only: [], () => tasks.map_index(3, i => {
-      _ = post_anomaly(probe, incident, "new-{i}", 1010)
+      _ = post_anomaly(probe, incident, "new-{i}", start_ms + 10)
       expect root.get("{incident}/explanation?service=db").contains("new-{i}")
       expect root.get("{incident}/explanation?service=new-{i}").status() == 200
       _ = post_edges(root, [edge_json("new-{i}", "web", 10, 10)])
@@ -100,11 +100,11 @@ test "while several agents report and read at once, each answer has its reader's
 
 test "a responder can drill into each candidate, and each path" {
   with_server(() => {
-    Outage { root, probe, incident } = new_outage()
+    Outage { root, probe, incident, .. } = small_outage()
     expect root.get("{incident}/explanation?service=db").text_at("standing") == "origin"
     expect root.get("{incident}/explanation?service=web").int_at("failures.size") == 0
 
-    _ = post_anomaly(probe, incident, "api", 1021)
+    _ = post_anomaly(probe, incident, "api", start_ms + 21)
     why = root.get("{incident}/explanation?service=db")
     expect why.text_at("standing") == "ruled_out"
     expect why.json_at("failures.0")
@@ -152,12 +152,7 @@ fn grid() -> List<Text> {
 
 // db fails, and api does 100 ms later. Returns the service that the path between them begins with.
 fn first_stop_from_db(edges: [Text]) -> Text {
-  (root, probe) = (scenes.logged_in("root"), scenes.new_agent("probe"))
-  incident = new_incident(root)
-  expect post_edges(root, edges).status() == 204
-  _ = post_anomaly(probe, incident, "db", scenes.start_ms)
-  _ = post_anomaly(probe, incident, "api", scenes.start_ms + 100)
-
+  Outage { root, incident, .. } = new_outage(edges, [("db", 0), ("api", 100)])
   expect named(root, incident) == ["db", "api"] and list_of(root, incident).is_complete
   why = root.get("{incident}/explanation?service=db")
   expect why.text_at("standing") == "origin" and why.text_at("failures.0.outcome") == "explained"
@@ -175,16 +170,16 @@ test "with least delays of 0, so is a short way around an edge that doesn't fit"
 
 test "open pages hear of each change to their own incident or the graph, and of nothing else" {
   with_server(() => {
-    Outage { root, probe, incident } = new_outage()
+    Outage { root, probe, incident, .. } = small_outage()
     streams = [root.stream("{incident}/events"), root.stream("{incident}/events")]
     for live in streams { expect live.read_for(1s).size == 1 }
 
-    _ = post_anomaly(probe, incident, "mail", 1010)
+    _ = post_anomaly(probe, incident, "mail", start_ms + 10)
     for live in streams { expect live.read_for(1s).size == 1 }
     _ = post_edges(root, [edge_json("db", "mail", 10, 10)])
     for live in streams { expect live.read_for(1s).size == 1 }
 
-    _ = post_anomaly(probe, incident, "mail", 1011)
+    _ = post_anomaly(probe, incident, "mail", start_ms + 11)
     _ = post_anomaly(probe, new_incident(root), "mail", 1)
     for live in streams { expect live.read_for(3s).is_empty() }
 

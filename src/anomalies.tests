@@ -1,7 +1,8 @@
 import tasks
 import server/scenarios { TestClient, kill, power_loss, set_disk_fault, start, stored_rows }
 import ./scenes {
-  Outage, edge_json, logged_in, new_agent, new_incident, post_anomaly, post_edges, with_server,
+  Outage, edge_json, logged_in, new_agent, new_incident, new_outage, post_anomaly, start_ms,
+  with_server,
 }
 
 with scenarios
@@ -63,18 +64,10 @@ test "whatever fails while agents race, the earliest acknowledged time isn't los
   })
 }
 
-const db_failed_ms = 1_800_000_000_000
-
 // db explains each of `size` services, which have been reported. db itself hasn't.
-fn new_wide_outage(size: Int) -> Outage {
-  (root, probe) = (logged_in("root"), new_agent("probe"))
-  incident = new_incident(root)
-  _ = post_edges(root, List.filled_by(size, i => edge_json("db", "s{i}", 10, 20)))
-  for i in 0..size {
-    expect post_anomaly(probe, incident, "s{i}", db_failed_ms + 15).status() == 200
-  }
-
-  Outage { root, probe, incident }
+fn victims_of_db(size: Int) -> Outage {
+  victims = List.filled_by(size, i => "s{i}")
+  new_outage(victims.map(it => edge_json("db", it, 10, 20)), victims.map(it => (it[..], 15)))
 }
 
 // The incident has nothing undecided, so its list is complete unless a report was refused.
@@ -96,21 +89,21 @@ fn expect_warning(client: TestClient, incident: Str, is_marked: Bool) {
 test "once a full incident turns a report away, its list and its pages say so for good" {
   set_time_limit(5m)
   with_server(() => {
-    Outage { root, probe, incident } = new_wide_outage(1_000)
+    Outage { root, probe, incident, .. } = victims_of_db(1_000)
     (other, revoked) = (new_incident(root), new_agent("revoked"))
     _ = root.delete("/agents/{root.get("/agents").text_at("agents.1.id")}")
 
     // None of these is refused for want of room.
-    again = post_anomaly(probe, incident, "s5", db_failed_ms + 16)
-    expect again.status() == 200 and again.int_at("at_ms") == db_failed_ms + 15
+    again = post_anomaly(probe, incident, "s5", start_ms + 16)
+    expect again.status() == 200 and again.int_at("at_ms") == start_ms + 15
     expect probe.post("{incident}/anomalies", `{"service":"db"}`).status() == 400
-    expect post_anomaly(revoked, incident, "db", db_failed_ms).status() == 401
+    expect post_anomaly(revoked, incident, "db", start_ms).status() == 401
     victims = root.get("{incident}/origins")
     expect victims.int_at("origins.size") == 1_000
 
     live = root.stream("{incident}/events")
     expect live.read_for(1s).size == 1
-    expect post_anomaly(probe, incident, "db", db_failed_ms).status() == 409
+    expect post_anomaly(probe, incident, "db", start_ms).status() == 409
     expect_mark(root, incident, true)
     expect victims.json_at("is_complete") == "true"
       and victims.json_at("reports_refused") == "false"
@@ -120,7 +113,7 @@ test "once a full incident turns a report away, its list and its pages say so fo
     expect_mark(root, other, false)
 
     // A second refusal changes nothing.
-    expect post_anomaly(probe, incident, "dns", db_failed_ms).body
+    expect post_anomaly(probe, incident, "dns", start_ms).body
       == `{"error":"conflict","message":"An incident can have at most 1,000 failed services."}`
     expect live.read_for(3s).is_empty()
 
@@ -128,7 +121,7 @@ test "once a full incident turns a report away, its list and its pages say so fo
     start([])
     expect root.get("{incident}/origins").body == marked.body
     expect root.delete("{incident}/anomalies?service=s999").status() == 204
-    expect post_anomaly(probe, incident, "db", db_failed_ms).status() == 200
+    expect post_anomaly(probe, incident, "db", start_ms).status() == 200
     list = root.get("{incident}/origins")
     expect list.int_at("origins.size") == 1_000 and list.text_at("origins.0.service") == "db"
     expect_mark(root, incident, true)
@@ -138,10 +131,10 @@ test "once a full incident turns a report away, its list and its pages say so fo
 test "a failure that's set aside still counts toward the 1,000" {
   set_time_limit(5m)
   with_server(() => {
-    Outage { root, probe, incident } = new_wide_outage(1_000)
-    expect scenes.post_set_aside(root, incident, "s0", db_failed_ms + 15).status() == 204
+    Outage { root, probe, incident, .. } = victims_of_db(1_000)
+    expect scenes.post_set_aside(root, incident, "s0", start_ms + 15).status() == 204
     expect_mark(root, incident, false)
-    expect post_anomaly(probe, incident, "db", db_failed_ms).status() == 409
+    expect post_anomaly(probe, incident, "db", start_ms).status() == 409
     expect_mark(root, incident, true)
   })
 }
@@ -149,10 +142,10 @@ test "a failure that's set aside still counts toward the 1,000" {
 test "each of an incident's pages warns once a report has been turned away" {
   set_time_limit(5m)
   with_server(() => {
-    Outage { root, probe, incident } = new_wide_outage(1_000)
-    expect post_anomaly(probe, incident, "s0", db_failed_ms + 14).status() == 200
+    Outage { root, probe, incident, .. } = victims_of_db(1_000)
+    expect post_anomaly(probe, incident, "s0", start_ms + 14).status() == 200
     expect_warning(root, incident, false)
-    expect post_anomaly(probe, incident, "db", db_failed_ms).status() == 409
+    expect post_anomaly(probe, incident, "db", start_ms).status() == 409
     expect_warning(root, incident, true)
   })
 }
@@ -161,10 +154,10 @@ test "each of an incident's pages warns once a report has been turned away" {
 test "whatever fails, once an agent is told that an incident is full, its list isn't complete" {
   set_time_limit(10m)
   with_server(() => {
-    Outage { root, probe, incident } = new_wide_outage(999)
+    Outage { root, probe, incident, .. } = victims_of_db(999)
     expect root.get("{incident}/origins").json_at("is_complete") == "true"
     replies = simulate(() => tasks.map_index(3, i => {
-      reply = post_anomaly(probe, incident, "new-{i}", db_failed_ms + 15)
+      reply = post_anomaly(probe, incident, "new-{i}", start_ms + 15)
       if reply.end is :status(409) {
         list = root.get("{incident}/origins")
         if list.end is :status(200) { expect list.json_at("is_complete") == "false" }
@@ -182,9 +175,9 @@ test "whatever fails, once an agent is told that an incident is full, its list i
 // README.md gives this limit. test/refused_report.stet has a 507 whose mark can be saved.
 test "if the disk takes not even the mark, the agent still gets 507" {
   with_server(() => {
-    Outage { root, probe, incident } = new_wide_outage(1)
+    Outage { root, probe, incident, .. } = victims_of_db(1)
     set_disk_fault(:full)
-    expect post_anomaly(probe, incident, "db", db_failed_ms).status() == 507
+    expect post_anomaly(probe, incident, "db", start_ms).status() == 507
     expect_mark(root, incident, false)
   })
 }

@@ -1,7 +1,7 @@
 import random
 import ./model {
-  all_sums, allows, edge, is_origin, knot, random_anomalies, random_edges, spread, tolerances,
-  wide_edges,
+  all_sums, allows, edge, failed, is_origin, knot, random_anomalies, random_edges, spread,
+  tolerances, wide_edges,
 }
 
 test "a list with an undecided candidate isn't complete" {
@@ -158,8 +158,6 @@ test "a refused report makes a list incomplete, and changes no verdict" (seed: u
   expect origin_list(edges, anomalies, [], reports_refused: true, tolerance_ms: 0, Effort {})
     == OriginList { ..unmarked, is_complete: false, reports_refused: true }
 }
-
-fn failed(service: Str, at_ms: Int) -> Anomaly { Anomaly { service, at_ms } }
 
 // Each h leads into a knot that's too hard to search, and there are enough of them to use up the
 // spare steps. x leads to y by two edges, and by a shortcut that doesn't fit.

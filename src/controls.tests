@@ -1,7 +1,5 @@
 import server/scenarios { Reply, TestClient, anonymous }
-import ./scenes {
-  NoisyOutage, list_of, named, new_noisy_outage, post_anomaly, start_ms, with_server,
-}
+import ./scenes { Outage, chain, list_of, named, new_outage, post_anomaly, start_ms, with_server }
 
 with scenarios
 
@@ -22,7 +20,7 @@ fn press(client: TestClient, incident: Str, button: Str, fields: Str = "") -> Re
 
 test "a responder changes the tolerance from the incident's page" {
   with_server(() => {
-    NoisyOutage { rae, incident, .. } = new_noisy_outage([("db", 0), ("api", 5), ("web", 300)])
+    Outage { rae, incident, .. } = new_outage(chain(), [("db", 0), ("api", 5), ("web", 300)])
     shown = press(rae, incident, "Change the tolerance", "tolerance_ms=100")
     expect shown.contains("This incident has a tolerance of 100 ms.")
     expect named(rae, incident) == ["db", "api", "web"]
@@ -31,7 +29,7 @@ test "a responder changes the tolerance from the incident's page" {
 
 test "a bad tolerance is refused in words, and so is one from a stranger or another site" {
   with_server(() => {
-    NoisyOutage { rae, incident, .. } = new_noisy_outage([])
+    Outage { rae, incident, .. } = new_outage(chain(), [])
     action = "/pages{incident}/tolerance"
     for bad in ["", "-1", "1.5", "3600001"] {
       refused = rae.post(action, "tolerance_ms={bad}", :form)
@@ -47,7 +45,7 @@ test "a bad tolerance is refused in words, and so is one from a stranger or anot
 
 test "a responder sets a failure aside from the incident's page, and brings it back" {
   with_server(() => {
-    NoisyOutage { rae, incident, .. } = new_noisy_outage([("db", 0), ("api", 5), ("web", 300)])
+    Outage { rae, incident, .. } = new_outage(chain(), [("db", 0), ("api", 5), ("web", 300)])
     expect named(rae, incident) == ["web"]
     shown = press(rae, incident, "Set aside api")
     expect named(rae, incident) == ["db", "web"]
@@ -62,7 +60,7 @@ test "a responder sets a failure aside from the incident's page, and brings it b
 
 test "the buttons work whatever a service is called" {
   with_server(() => {
-    NoisyOutage { rae, probe, incident } = new_noisy_outage([])
+    Outage { rae, probe, incident, .. } = new_outage(chain(), [])
     service = "\"><img> a+b&at_ms=1#é%20\n"
     _ = post_anomaly(probe, incident, service, start_ms)
     expect not press(rae, incident, ">Set aside<").body.contains("<img>")
@@ -74,7 +72,7 @@ test "the buttons work whatever a service is called" {
 
 test "a button from an old page can't set aside a time that its reader hasn't seen" {
   with_server(() => {
-    NoisyOutage { rae, probe, incident } = new_noisy_outage([("db", 0)])
+    Outage { rae, probe, incident, .. } = new_outage(chain(), [("db", 0)])
     action = action_of(rae, incident, "Set aside db")
     _ = post_anomaly(probe, incident, "db", start_ms - 1)
     refused = rae.post(action, "", :form)
@@ -85,9 +83,9 @@ test "a button from an old page can't set aside a time that its reader hasn't se
 
 test "a form from an incident that's gone says so, and leads to the list of incidents" {
   with_server(() => {
-    NoisyOutage { rae, incident, .. } = new_noisy_outage([("db", 0)])
+    Outage { root, rae, incident, .. } = new_outage(chain(), [("db", 0)])
     action = action_of(rae, incident, each("Set aside db", "Change the tolerance"))
-    _ = scenes.logged_in("root").delete(incident)
+    _ = root.delete(incident)
     refused = rae.post(action, "tolerance_ms=1", :form)
     expect refused.status() == 404 and refused.contains("Nothing was changed")
     expect refused.contains("deleted or merged") and refused.contains(`<a href="/">`)

@@ -1,15 +1,17 @@
+import json
 import server/scenarios { Reply, anonymous, write_bytes }
+import ./model
 import ./scenes {
-  NoisyOutage, Outage, edge_json, new_noisy_outage, new_outage, post_anomaly, post_edges,
-  post_set_aside, post_tolerance, start_ms, with_server,
+  Outage, chain, edge_json, new_outage, post_anomaly, post_edges, post_set_aside, post_tolerance,
+  report_all, small_outage, start_ms, with_server,
 }
 
 with scenarios
 
 test "the incident's page sets the first to fail apart, and leads to the reasons" {
   with_server(() => {
-    Outage { root, probe, incident } = new_outage()
-    _ = post_anomaly(probe, incident, "api", 1018)
+    Outage { root, probe, incident, .. } = small_outage()
+    _ = post_anomaly(probe, incident, "api", start_ms + 18)
     shown = root.get("/pages{incident}")
     (first, rest) = shown.body.cut_text("but others failed before them")
     expect first.contains("explanation?service=db") and not first.contains("service=web")
@@ -27,8 +29,8 @@ test "the incident's page sets the first to fail apart, and leads to the reasons
 
 test "a service's name can't add markup" {
   with_server(() => {
-    Outage { root, probe, incident } = new_outage()
-    _ = post_anomaly(probe, incident, "<img>", 1010)
+    Outage { root, probe, incident, .. } = small_outage()
+    _ = post_anomaly(probe, incident, "<img>", start_ms + 10)
     for page in ["", "/explanation?service=db", "/path?from=db&to=%3Cimg%3E"] {
       body = root.get("/pages{incident}{page}").body
       expect body.contains("&lt;img&gt;") and not body.contains("<img>")
@@ -38,29 +40,21 @@ test "a service's name can't add markup" {
 
 test "the page warns when its list is incomplete" {
   with_server(() => {
-    Outage { root, probe, incident } = new_outage()
+    Outage { root, probe, incident, .. } = small_outage()
     expect not root.get("/pages{incident}").contains("This list is incomplete")
 
-    // No path among these has an odd delay, and there are too many to try.
-    var edges = List<Text>()
-    for from in 0..15 {
-      for to in 0..15 {
-        if from != to { edges.push(edge_json("{from}", "{to}", 2, 2)) }
-      }
-    }
-
-    _ = post_edges(root, edges)
-    _ = post_anomaly(probe, incident, "0", 2000)
-    _ = post_anomaly(probe, incident, "1", 2025)
+    // No path through the knot has an odd delay, and there are too many to try.
+    _ = post_edges(root, model.knot().map(edge => json.encode(edge)))
+    report_all(probe, incident, [("k0", 1_000), ("k1", 1_025)])
     expect root.get("/pages{incident}").contains("This list is incomplete")
-    expect root.get("/pages{incident}/explanation?service=0").contains("0 is undecided")
+    expect root.get("/pages{incident}/explanation?service=k0").contains("k0 is undecided")
   })
 }
 
 // test/live.py runs the script itself, on a fake page that has these parts.
 test "each page has what live.js looks for, and its stream sends what that listens for" {
   with_server(() => {
-    Outage { root, incident, .. } = new_outage()
+    Outage { root, incident, .. } = small_outage()
     for page in ["", "/explanation?service=db", "/path?from=db&to=web"] {
       (before, after) = root.get("/pages{incident}{page}").body.cut_text("</main>")
       expect before.contains("<main>")
@@ -80,7 +74,7 @@ test "each page has what live.js looks for, and its stream sends what that liste
 
 test "the stream's bytes are what live.js looks for, and a quiet one gets pings" {
   with_server(() => {
-    incident = new_outage().incident
+    incident = small_outage().incident
     login = anonymous().post("/login", `{"name":"root","password":"root password"}`)
     cookie = login.header("set-cookie").cut(';').0
     request = "GET {incident}/events HTTP/1.1\r\nhost: localhost\r\ncookie: {cookie}\r\n\r\n"
@@ -93,12 +87,10 @@ test "the stream's bytes are what live.js looks for, and a quiet one gets pings"
 
 test "each kind of finding, and each edge of a path, is shown with its own numbers" {
   with_server(() => {
-    Outage { root, probe, incident } = new_outage()
+    Outage { root, probe, incident, .. } = small_outage()
     others = [edge_json("db", "soon", 7, 9), edge_json("db", "late", 7, 9)]
     _ = post_edges(root, others + [edge_json("db", "gap", 1, 2), edge_json("api", "gap", 1, 2)])
-    for (service, at_ms) in [("alone", 1001), ("gap", 1005), ("soon", 1006), ("late", 1010)] {
-      _ = post_anomaly(probe, incident, service, at_ms)
-    }
+    report_all(probe, incident, [("alone", 1), ("gap", 5), ("soon", 6), ("late", 10)])
 
     why = root.get("/pages{incident}/explanation?service=db")
     expect why.contains("db is ruled out")
@@ -121,7 +113,7 @@ test "each kind of finding, and each edge of a path, is shown with its own numbe
 
 test "each page says when there's a tolerance, and when a path fits only by it" {
   with_server(() => {
-    NoisyOutage { rae, incident, .. } = new_noisy_outage([("db", 0), ("api", 70), ("web", 430)])
+    Outage { root, rae, incident, .. } = new_outage(chain(), [("db", 0), ("api", 70), ("web", 430)])
     pages = ["", "/explanation?service=db", "/path?from=db&to=web"]
     for page in pages {
       expect not rae.get("/pages{incident}{page}").contains("has a tolerance")
@@ -138,7 +130,7 @@ test "each page says when there's a tolerance, and when a path fits only by it" 
       .contains("The delay was 430 ms. A path takes 200 to 400 ms. It fits only by the tolerance.")
 
     // Each delay is now at one end of its path's bounds.
-    _ = post_edges(scenes.logged_in("root"), [edge_json("db", "api", 70, 230)])
+    _ = post_edges(root, [edge_json("db", "api", 70, 230)])
     why_now = rae.get("/pages{incident}/explanation?service=db")
     expect why_now.contains("db is a possible origin") and not why_now.contains("fits only")
   })
@@ -146,9 +138,9 @@ test "each page says when there's a tolerance, and when a path fits only by it" 
 
 test "a path that fits only by the tolerance isn't shown if another fits without it" {
   with_server(() => {
-    NoisyOutage { rae, probe, incident } = new_noisy_outage([("db", 0), ("web", 351)])
+    Outage { root, rae, probe, incident } = new_outage(chain(), [("db", 0), ("web", 351)])
     by_api = [edge_json("db", "api", 100, 150), edge_json("api", "web", 100, 150)]
-    _ = post_edges(scenes.logged_in("root"), by_api + [edge_json("db", "web", 100, 200)])
+    _ = post_edges(root, by_api + [edge_json("db", "web", 100, 200)])
     _ = post_tolerance(rae, incident, 50)
     (why, path) = ("{incident}/explanation?service=db", "{incident}/path?from=db&to=web")
     expect rae.get(why).text_at("standing") == "ruled_out"
@@ -174,7 +166,7 @@ test "a path that fits only by the tolerance isn't shown if another fits without
 
 test "the top group has the origins that may be first" {
   with_server(() => {
-    NoisyOutage { rae, incident, .. } = new_noisy_outage([("api", 0), ("db", 50), ("web", 300)])
+    Outage { rae, incident, .. } = new_outage(chain(), [("api", 0), ("db", 50), ("web", 300)])
     for tolerance_ms in [50, 49] {
       _ = post_tolerance(rae, incident, tolerance_ms)
       top = rae.get("/pages{incident}").body.cut_text("but others failed before them").0
@@ -188,7 +180,7 @@ test "the top group has the origins that may be first" {
 // test/live.py shows that an update replaces the main element, and nothing else.
 test "the field for a tolerance is outside the part that live updates replace" {
   with_server(() => {
-    Outage { root, incident, .. } = new_outage()
+    Outage { root, incident, .. } = small_outage()
     (before, after) = root.get("/pages{incident}").body.cut_text("<main>")
     expect before.contains(`name="tolerance_ms"`) and not (after else "").contains("tolerance_ms")
   })
@@ -196,7 +188,7 @@ test "the field for a tolerance is outside the part that live updates replace" {
 
 test "each page says when something is set aside, and one that's about it stays live" {
   with_server(() => {
-    NoisyOutage { rae, incident, .. } = new_noisy_outage([("db", 0), ("api", 5), ("web", 300)])
+    Outage { rae, incident, .. } = new_outage(chain(), [("db", 0), ("api", 5), ("web", 300)])
     pages = [
       ("", "Possible origins"),
       ("/explanation?service=db", "db is a possible origin"),
@@ -228,7 +220,7 @@ fn main_of(page: Reply) -> Text {
 
 test "each page of an incident that's gone says so, and links to the list of incidents" {
   with_server(() => {
-    Outage { root, incident, .. } = new_outage()
+    Outage { root, incident, .. } = small_outage()
     gone = if each(true, false) {
       scenes.post_merge(root, scenes.new_incident(root), incident)
     } else {
@@ -260,7 +252,7 @@ fn live_content(page: Reply, incident: Str) -> Text {
 
 test "an explanation or a path with no subject says why, until it has one again" {
   with_server(() => {
-    NoisyOutage { rae, probe, incident } = new_noisy_outage([("db", 0), ("api", 150)])
+    Outage { root, rae, probe, incident } = new_outage(chain(), [("db", 0), ("api", 150)])
     (why, path) = ("{incident}/explanation?service=db", "{incident}/path?from=db&to=api")
 
     _ = post_anomaly(probe, incident, "api", start_ms - 5)
@@ -268,7 +260,7 @@ test "an explanation or a path with no subject says why, until it has one again"
     expect out_of_order.contains("api didn't fail after db") and not out_of_order.contains("<td>")
     expect rae.get(path).status() == 409 and rae.get(path).text_at("error") == "not_later"
 
-    expect scenes.logged_in("root").delete("{incident}/anomalies?service=db").status() == 204
+    expect root.delete("{incident}/anomalies?service=db").status() == 204
     for route in [why, path, "{incident}/path?from=api&to=db"] {
       expect live_content(rae.get("/pages{route}"), incident).contains("db has no report")
       expect rae.get(route).status() == 404 and rae.get(route).text_at("error") == "not_found"
@@ -285,7 +277,7 @@ type Fate = unreported | early | late | set_aside
 // An open page keeps its old content unless it gets a page, so there has to be one in every state.
 test "whatever became of its subject, a page is a page, and has an answer just if its route does" {
   with_server(() => {
-    NoisyOutage { rae, probe, incident } = new_noisy_outage([])
+    Outage { root, rae, probe, incident } = new_outage(chain(), [])
     for service in ["db", "api"] {
       fate = each(Fate.all)
       if fate is :unreported { continue }
@@ -306,7 +298,7 @@ test "whatever became of its subject, a page is a page, and has an answer just i
       expect not shown.contains(`id="missing"`)
     }
 
-    _ = scenes.logged_in("root").delete(incident)
+    _ = root.delete(incident)
     for (route, _) in answers {
       shown = rae.get("/pages{incident}{route}")
       expect shown.status() == 404 and main_of(shown).contains(`id="missing"`)

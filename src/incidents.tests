@@ -1,8 +1,8 @@
 import tasks
 import server/scenarios { Reply, TestClient, anonymous, kill, start }
 import ./scenes {
-  NoisyOutage, edge_json, list_of, logged_in, named, new_agent, new_incident, new_noisy_outage,
-  new_person, post_anomaly, post_edges, post_tolerance, start_ms, with_server,
+  Outage, chain, edge_json, list_of, logged_in, named, new_agent, new_incident, new_outage,
+  new_person, post_anomaly, post_edges, post_incident, post_tolerance, start_ms, with_server,
 }
 
 with scenarios
@@ -30,8 +30,6 @@ test "an engineer can remove an incident" {
     expect ann.get("/incidents").int_at("incidents.size") == 0
   })
 }
-
-fn post_incident(client: TestClient) -> Reply { client.post("/incidents", `{"title":"Outage"}`) }
 
 fn expect_kept_for_people(agent: TestClient) {
   refused = post_incident(agent)
@@ -63,7 +61,7 @@ test "the last 1,000 places are kept for people" {
 
 test "a tolerance names an origin whose delays just miss, and each answer states it" {
   with_server(() => {
-    NoisyOutage { rae, incident, .. } = new_noisy_outage([("db", 0), ("api", 70), ("web", 430)])
+    Outage { root, rae, incident, .. } = new_outage(chain(), [("db", 0), ("api", 70), ("web", 430)])
     expect list_of(rae, incident).tolerance_ms == 0 and named(rae, incident) == ["web"]
 
     expect post_tolerance(rae, incident, 29).status() == 204
@@ -75,7 +73,7 @@ test "a tolerance names an origin whose delays just miss, and each answer states
     expect why.json_at("failures.1")
       == `{"service":"web","delay_ms":430,"outcome":"too_late","greatest_ms":400}`
 
-    live = logged_in("root").stream("{incident}/events")
+    live = root.stream("{incident}/events")
     expect live.read_for(1s).size == 1
     expect post_tolerance(rae, incident, 30).status() == 204
     expect live.next(1s).header("event") == "changed"
@@ -97,7 +95,7 @@ test "a tolerance names an origin whose delays just miss, and each answer states
 
 test "an agent may give a tolerance when it opens an incident" {
   with_server(() => {
-    NoisyOutage { rae, probe, .. } = new_noisy_outage([])
+    Outage { rae, probe, .. } = new_outage(chain(), [])
     opened = probe.post("/incidents", `{"title":"Outage","tolerance_ms":30}`)
     incident = "/incidents/{opened.text_at("id")}"
     _ = post_anomaly(probe, incident, "db", start_ms)
@@ -111,9 +109,9 @@ test "an agent may give a tolerance when it opens an incident" {
 
 test "a tolerance can close the gap between two paths" {
   with_server(() => {
-    NoisyOutage { rae, incident, .. } = new_noisy_outage([("a", 0), ("c", 60)])
+    Outage { root, rae, incident, .. } = new_outage(chain(), [("a", 0), ("c", 60)])
     edges = [edge_json("a", "c", 10, 20), edge_json("a", "b", 50, 50), edge_json("b", "c", 50, 60)]
-    _ = post_edges(logged_in("root"), edges)
+    _ = post_edges(root, edges)
     _ = post_tolerance(rae, incident, 39)
     expect list_of(rae, incident).ruled_out[0].ruled_out_by?.outcome == :no_path_fits
     _ = post_tolerance(rae, incident, 40)
@@ -123,7 +121,7 @@ test "a tolerance can close the gap between two paths" {
 
 test "a tolerance says who may be first, and doesn't change which failures are later" {
   with_server(() => {
-    NoisyOutage { rae, incident, .. } = new_noisy_outage([("api", 0), ("db", 50), ("web", 300)])
+    Outage { rae, incident, .. } = new_outage(chain(), [("api", 0), ("db", 50), ("web", 300)])
     _ = post_tolerance(rae, incident, 50)
     list = list_of(rae, incident)
     expect list.ruled_out[0].ruled_out_by is some(it)
@@ -142,7 +140,7 @@ test "a tolerance says who may be first, and doesn't change which failures are l
 
 test "a tolerance is a whole number up to an hour, and only people change one" {
   with_server(() => {
-    NoisyOutage { rae, probe, incident } = new_noisy_outage([])
+    Outage { rae, probe, incident, .. } = new_outage(chain(), [])
     expect post_tolerance(rae, incident, 3_600_000).status() == 204
     for bad in ["-1", "1.5", `"30"`, "3600001", "null"] {
       expect rae.post("{incident}/tolerance", `{"tolerance_ms":` + bad + "}").status() == 400

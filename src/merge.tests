@@ -4,31 +4,29 @@ import server/scenarios {
 }
 import ./facts { SetAside }
 import ./scenes {
-  edge_json, list_of, named, new_agent, new_incident, new_person, post_anomaly, post_edges,
-  post_merge, post_set_aside, post_tolerance, start_ms, with_server,
+  Outage, chain, list_of, named, new_agent, new_incident, new_outage, new_person, post_anomaly,
+  post_merge, post_set_aside, post_tolerance, report_all, start_ms, with_server,
 }
 
 with scenarios
 
-data Twins { eve: TestClient, rae: TestClient, one: TestClient, two: TestClient, a: Text, b: Text }
+data Twins {
+  eve: TestClient,
+  rae: TestClient,
+  probe: TestClient,
+  two: TestClient,
+  a: Text,
+  b: Text,
+}
 
-// A failure spreads from db to api and on to web, each in 100 to 200 ms. The agent `one` has
-// reported to the incident `a`, and `two` to `b`, with times that are so long after `start_ms`.
-fn new_twins(in_a: [(Str, Int)], in_b: [(Str, Int)]) -> Twins {
-  (eve, rae) = (new_person("eve", "engineer"), new_person("rae", "responder"))
-  (one, two) = (new_agent("one"), new_agent("two"))
-  _ = post_edges(eve, [edge_json("db", "api", 100, 200), edge_json("api", "web", 100, 200)])
-  a = "/incidents/{one.post("/incidents", `{"title":"Checkout"}`).text_at("id")}"
-  b = "/incidents/{two.post("/incidents", `{"title":"Flap"}`).text_at("id")}"
-  for (service, ms) in in_a {
-    expect post_anomaly(one, a, service, start_ms + ms).status() == 200
-  }
-
-  for (service, ms) in in_b {
-    expect post_anomaly(two, b, service, start_ms + ms).status() == 200
-  }
-
-  Twins { eve, rae, one, two, a, b }
+// An outage whose incident `a` has a duplicate, `b`. The agent probe has reported to `a`, and
+// two to `b`. eve is an engineer.
+fn with_duplicate(in_a: [(Str, Int)], in_b: [(Str, Int)]) -> Twins {
+  Outage { rae, probe, incident, .. } = new_outage(chain(), in_a)
+  (eve, two) = (new_person("eve", "engineer"), new_agent("two"))
+  b = new_incident(two, "Flap")
+  report_all(two, b, in_b)
+  Twins { eve, rae, probe, two, a: incident, b }
 }
 
 // Returns each report as "service, ms after `start_ms`, key's label", earliest first.
@@ -47,7 +45,7 @@ fn evidence(engineer: TestClient, incident: Str) -> List<Text> {
 
 test "a merge puts the halves together and removes the duplicate, for good" {
   with_server(() => {
-    Twins { eve, rae, two, a, b, .. } = new_twins([("db", 0)], [("api", 150), ("web", 300)])
+    Twins { eve, rae, two, a, b, .. } = with_duplicate([("db", 0)], [("api", 150), ("web", 300)])
     expect named(rae, a) == ["db"] and named(rae, b) == ["api", "web"]
     (live_a, live_b) = (rae.stream("{a}/events"), rae.stream("{b}/events"))
     for live in [live_a, live_b] { expect live.read_for(1s).size == 1 }
@@ -72,21 +70,23 @@ test "a merge puts the halves together and removes the duplicate, for good" {
 
 test "the earlier time wins with its agent, even a revoked one, and on a tie the kept report stays" {
   with_server(() => {
-    Twins { eve, a, b, .. } =
-      new_twins([("db", 10), ("api", 150), ("web", 300)], [("db", 0), ("api", 160), ("web", 300)])
+    Twins { eve, a, b, .. } = with_duplicate(
+      [("db", 10), ("api", 150), ("web", 300)],
+      [("db", 0), ("api", 160), ("web", 300)],
+    )
     expect eve.delete("/agents/{eve.get("{b}/anomalies").text_at("anomalies.0.agent")}").status()
       == 204
     expect post_merge(eve, a, b).status() == 204
-    expect evidence(eve, a) == ["db 0 two", "api 150 one", "web 300 one"]
+    expect evidence(eve, a) == ["db 0 two", "api 150 probe", "web 300 probe"]
   })
 }
 
 test "the kept incident keeps its title, opening time and tolerance" {
   with_server(() => {
-    Twins { eve, rae, a, b, .. } = new_twins([("db", 0)], [("api", 70)])
+    Twins { eve, rae, a, b, .. } = with_duplicate([("db", 0)], [("api", 70)])
     expect post_tolerance(rae, b, 50).status() == 204
     before = rae.get("/incidents")
-    expect before.text_at("incidents.1.title") == "Checkout"
+    expect before.text_at("incidents.1.title") == "Outage"
     expect before.json_at("incidents.1.opened_at") != before.json_at("incidents.0.opened_at")
 
     expect post_merge(eve, a, b).status() == 204
@@ -99,7 +99,7 @@ test "the kept incident keeps its title, opening time and tolerance" {
 
 test "a report that moves in isn't set aside, and one that stays is as it was" {
   with_server(() => {
-    Twins { eve, rae, a, b, .. } = new_twins(
+    Twins { eve, rae, a, b, .. } = with_duplicate(
       [("cron", 500_000), ("mail", 600_000)],
       [("backup", 300_000), ("cron", 400_000), ("mail", 600_000)],
     )
@@ -120,7 +120,7 @@ test "a report that moves in isn't set aside, and one that stays is as it was" {
 test "a false alarm that was set aside gives way to the real origin, whichever incident is kept" {
   with_server(() => {
     Twins { eve, rae, a, b, .. } =
-      new_twins([("db", -60_000)], [("db", 0), ("api", 150), ("web", 300)])
+      with_duplicate([("db", -60_000)], [("db", 0), ("api", 150), ("web", 300)])
     expect post_set_aside(rae, a, "db", start_ms - 60_000).status() == 204
     (kept, duplicate) = if each(true, false) { (a, b) } else { (b, a) }
     expect post_merge(eve, kept, duplicate).status() == 204
@@ -138,7 +138,7 @@ test "a false alarm that was set aside gives way to the real origin, whichever i
 
 test "the earlier report stays if both are set aside or neither is, and the kept one on a tie" {
   with_server(() => {
-    Twins { eve, rae, a, b, .. } = new_twins(
+    Twins { eve, rae, a, b, .. } = with_duplicate(
       [("cron", 1_000), ("mail", 2_000), ("sms", 3_000)],
       [("cron", 1_500), ("mail", 2_000), ("sms", 3_500)],
     )
@@ -148,14 +148,14 @@ test "the earlier report stays if both are set aside or neither is, and the kept
     expect post_set_aside(rae, b, "cron", start_ms + 1_500).status() == 204
 
     expect post_merge(eve, a, b).status() == 204
-    expect evidence(eve, a) == ["cron 1000 one", "mail 2000 one", "sms 3000 one"]
+    expect evidence(eve, a) == ["cron 1000 probe", "mail 2000 probe", "sms 3000 probe"]
     expect list_of(rae, a).set_aside.map(it => it.service) == ["cron", "mail"]
   })
 }
 
 test "an empty duplicate is only removed" {
   with_server(() => {
-    Twins { eve, rae, a, b, .. } = new_twins([("db", 0)], [])
+    Twins { eve, rae, a, b, .. } = with_duplicate([("db", 0)], [])
     (before, live) = (list_of(rae, a), rae.stream("{a}/events"))
     expect live.read_for(1s).size == 1
     expect post_merge(eve, a, b).status() == 204
@@ -167,10 +167,10 @@ test "an empty duplicate is only removed" {
 
 test "a merge needs an engineer and two incidents, and one that's refused changes nothing" {
   with_server(() => {
-    Twins { eve, rae, one, a, b, .. } = new_twins([("db", 0)], [("api", 150)])
+    Twins { eve, rae, probe, a, b, .. } = with_duplicate([("db", 0)], [("api", 150)])
     before = (stored_rows("incidents"), stored_rows("reports"))
     expect post_merge(rae, a, b).status() == 403
-    for client in [one, anonymous()] { expect post_merge(client, a, b).status() == 401 }
+    for client in [probe, anonymous()] { expect post_merge(client, a, b).status() == 401 }
     expect post_merge(eve, a, a).status() == 400
     for bad in [`{}`, `{"from":null}`, `{"from":1}`] {
       expect eve.post("{a}/merge", bad).status() == 400
@@ -184,14 +184,14 @@ test "a merge needs an engineer and two incidents, and one that's refused change
     }
 
     expect (stored_rows("incidents"), stored_rows("reports")) == before
-    expect evidence(eve, a) == ["db 0 one"] and evidence(eve, b) == ["api 150 two"]
+    expect evidence(eve, a) == ["db 0 probe"] and evidence(eve, b) == ["api 150 two"]
   })
 }
 
 test "a merge can't overfill an incident, or lose the mark of a refused report" {
   set_time_limit(5m)
   with_server(() => {
-    Twins { eve, rae, two, a, b, .. } = new_twins([("db", 0), ("s0", 0)], [])
+    Twins { eve, rae, two, a, b, .. } = with_duplicate([("db", 0), ("s0", 0)], [])
     for i in 0..1_000 { _ = post_anomaly(two, b, "s{i}", start_ms) }
     before = (stored_rows("incidents"), stored_rows("reports"))
     expect post_merge(eve, a, b).status() == 409 and post_merge(eve, b, a).status() == 409
@@ -211,7 +211,7 @@ test "a merge can't overfill an incident, or lose the mark of a refused report" 
 test "an agent isn't told that an incident is full if a merge has left no place for the mark" {
   set_time_limit(5m)
   with_server(() => {
-    Twins { eve, rae, two, a, b, .. } = new_twins([], [])
+    Twins { eve, rae, two, a, b, .. } = with_duplicate([], [])
     for i in 0..1_000 { _ = post_anomaly(two, b, "s{i}", start_ms) }
     set_disk_fault(:slow(1s))
     replies = tasks.map_index(3, i => {
@@ -237,7 +237,7 @@ fn exists(client: TestClient, incident: Str) -> Bool {
 test "whatever fails, a merge happens whole or not at all" {
   with_server(() => {
     Twins { eve, a, b, .. } =
-      new_twins([("db", 10), ("api", 150)], [("db", 0), ("api", 160), ("web", 300)])
+      with_duplicate([("db", 10), ("api", 150)], [("db", 0), ("api", 160), ("web", 300)])
     before = (stored_rows("incidents"), stored_rows("reports"))
     reply = simulate(() => post_merge(eve, a, b))
     power_loss()
@@ -247,7 +247,7 @@ test "whatever fails, a merge happens whole or not at all" {
       expect (stored_rows("incidents"), stored_rows("reports")) == before
     } else {
       expect reply.end is not :status(400..=499)
-      expect evidence(eve, a) == ["db 0 two", "api 150 one", "web 300 two"]
+      expect evidence(eve, a) == ["db 0 two", "api 150 probe", "web 300 two"]
       expect stored_rows("reports").size == 3
     }
   })
@@ -255,7 +255,7 @@ test "whatever fails, a merge happens whole or not at all" {
 
 test "whatever fails while a report races with a merge, it isn't acknowledged and then lost" {
   with_server(() => {
-    Twins { eve, two, a, b, .. } = new_twins([("db", 0)], [("api", 150)])
+    Twins { eve, two, a, b, .. } = with_duplicate([("db", 0)], [("api", 150)])
     (merged, reported) = simulate(
       () => tasks.all(
         () => post_merge(eve, a, b),
@@ -269,7 +269,7 @@ test "whatever fails while a report races with a merge, it isn't acknowledged an
     if merged.end is :status(204) { expect not is_split }
     left = if is_split { evidence(eve, a) + evidence(eve, b) } else { evidence(eve, a) }
     has_web = left.has("web 300 two")
-    expect left.filter(it => it != "web 300 two") == ["db 0 one", "api 150 two"]
+    expect left.filter(it => it != "web 300 two") == ["db 0 probe", "api 150 two"]
     if reported.end is :status(200) { expect has_web }
     if reported.end is :status(404) { expect not has_web and not is_split }
   })
@@ -277,7 +277,7 @@ test "whatever fails while a report races with a merge, it isn't acknowledged an
 
 test "if engineers merge both ways at once, one incident is left with all the evidence" {
   with_server(() => {
-    Twins { eve, a, b, .. } = new_twins([("db", 0)], [("api", 150)])
+    Twins { eve, a, b, .. } = with_duplicate([("db", 0)], [("api", 150)])
     root = scenes.logged_in("root")
     (into_a, into_b) = simulate(
       only: [],
@@ -286,13 +286,13 @@ test "if engineers merge both ways at once, one incident is left with all the ev
 
     expect [into_a, into_b].sorted() == [204, 404]
     (kept, gone) = if into_a == 204 { (a, b) } else { (b, a) }
-    expect evidence(eve, kept) == ["db 0 one", "api 150 two"] and not exists(eve, gone)
+    expect evidence(eve, kept) == ["db 0 probe", "api 150 two"] and not exists(eve, gone)
   })
 }
 
 test "a list that's read during a merge has all of the duplicate's reports or none" {
   with_server(() => {
-    Twins { eve, rae, a, b, .. } = new_twins([("db", 0)], [("api", 150), ("web", 300)])
+    Twins { eve, rae, a, b, .. } = with_duplicate([("db", 0)], [("api", 150), ("web", 300)])
     _ = simulate(
       only: [],
       () => tasks.all(

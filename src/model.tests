@@ -7,6 +7,8 @@ pub fn edge(from: Str, to: Str, least_ms: Int, greatest_ms: Int) -> Edge {
   Edge { from, to, least_ms, greatest_ms }
 }
 
+pub fn failed(service: Str, at_ms: Int) -> Anomaly { Anomaly { service, at_ms } }
+
 pub const services: List<Text> = ["a", "b", "c", "d", "e", "f", "g"]
 
 // Graphs range from sparse to dense, and from exact delays to loose ones. A third have no cycles.

@@ -1,10 +1,8 @@
 import random
 import ./model {
-  all_sums, allows, edge, is_origin, knot, random_anomalies, random_edges, spread, tolerances,
-  wide_edges,
+  all_sums, allows, edge, failed, is_origin, knot, random_anomalies, random_edges, spread,
+  tolerances, wide_edges,
 }
-
-fn failed(service: Str, at_ms: Int) -> Anomaly { Anomaly { service, at_ms } }
 
 fn verdicts(
   edges: [Edge],

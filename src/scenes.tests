@@ -44,9 +44,13 @@ pub fn new_agent(label: Str) -> TestClient {
   as_user(label).with_header("authorization", "Bearer {key}")
 }
 
+pub fn post_incident(client: TestClient, title: Str = "Outage") -> Reply {
+  client.post("/incidents", json.object().put("title", title).finish())
+}
+
 // Returns the new incident's path.
-pub fn new_incident(client: TestClient) -> Text {
-  "/incidents/{client.post("/incidents", `{"title":"Outage"}`).text_at("id")}"
+pub fn new_incident(client: TestClient, title: Str = "Outage") -> Text {
+  "/incidents/{post_incident(client, title).text_at("id")}"
 }
 
 pub fn post_anomaly(agent: TestClient, incident: Str, service: Str, at_ms: Int) -> Reply {
@@ -76,30 +80,33 @@ pub fn named(client: TestClient, incident: Str) -> List<Text> {
   list_of(client, incident).origins.map(it => it.service)
 }
 
-pub data Outage { root: TestClient, probe: TestClient, incident: Text }
-
-// A failure spreads from db to api in 10 to 20 ms, and on to web in 5 to 10. So far db has failed
-// at 1000, and web at 1020.
-pub fn new_outage() -> Outage {
-  (root, probe) = (logged_in("root"), new_agent("probe"))
-  incident = new_incident(root)
-  _ = post_edges(root, [edge_json("db", "api", 10, 20), edge_json("api", "web", 5, 10)])
-  _ = post_anomaly(probe, incident, "db", 1000)
-  _ = post_anomaly(probe, incident, "web", 1020)
-  Outage { root, probe, incident }
-}
-
 pub const start_ms = 1_800_000_000_000
 
-pub data NoisyOutage { rae: TestClient, probe: TestClient, incident: Text }
+// Each service fails so many milliseconds after `start_ms`.
+pub fn report_all(agent: TestClient, incident: Str, failures: [(Str, Int)]) {
+  for (service, ms) in failures {
+    expect post_anomaly(agent, incident, service, start_ms + ms).status() == 200
+  }
+}
 
-// A failure spreads from db to api and on to web, each in 100 to 200 ms. These services have failed
-// so long after `start_ms`, and rae is a responder.
-pub fn new_noisy_outage(failures: [(Str, Int)]) -> NoisyOutage {
-  (rae, probe) = (new_person("rae", "responder"), new_agent("probe"))
+// A failure spreads from db to api and on to web, each in 100 to 200 ms.
+pub fn chain() -> List<Text> {
+  [edge_json("db", "api", 100, 200), edge_json("api", "web", 100, 200)]
+}
+
+// root is the admin, rae is a responder, and probe is the agent that has reported the failures.
+pub data Outage { root: TestClient, rae: TestClient, probe: TestClient, incident: Text }
+
+pub fn new_outage(edges: [Text], failures: [(Str, Int)]) -> Outage {
+  (root, rae, probe) = (logged_in("root"), new_person("rae", "responder"), new_agent("probe"))
   incident = new_incident(rae)
-  edges = [edge_json("db", "api", 100, 200), edge_json("api", "web", 100, 200)]
-  _ = post_edges(logged_in("root"), edges)
-  for (service, ms) in failures { _ = post_anomaly(probe, incident, service, start_ms + ms) }
-  NoisyOutage { rae, probe, incident }
+  expect post_edges(root, edges).status() == 204
+  report_all(probe, incident, failures)
+  Outage { root, rae, probe, incident }
+}
+
+// db explains web, by way of api, which hasn't been reported.
+pub fn small_outage() -> Outage {
+  edges = [edge_json("db", "api", 10, 20), edge_json("api", "web", 5, 10)]
+  new_outage(edges, [("db", 0), ("web", 20)])
 }

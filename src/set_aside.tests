@@ -2,8 +2,8 @@ import tasks
 import server/scenarios { anonymous, kill, power_loss, start }
 import ./facts { SetAside }
 import ./scenes {
-  NoisyOutage, list_of, logged_in, named, new_noisy_outage, person_path, post_anomaly,
-  post_set_aside, post_tolerance, start_ms, with_server,
+  Outage, chain, list_of, logged_in, named, new_outage, person_path, post_anomaly, post_set_aside,
+  post_tolerance, start_ms, with_server,
 }
 
 with scenarios
@@ -11,14 +11,13 @@ with scenarios
 const mail_ms = start_ms + 600_000
 
 // db explains api and web, and mail is an unrelated late alarm.
-fn with_late_alarm() -> NoisyOutage {
-  new_noisy_outage([("db", 0), ("api", 150), ("web", 300), ("mail", 600_000)])
+fn with_late_alarm() -> Outage {
+  new_outage(chain(), [("db", 0), ("api", 150), ("web", 300), ("mail", 600_000)])
 }
 
 test "a failure that's set aside is left out, through repeats, a removal and a kill" {
   with_server(() => {
-    NoisyOutage { rae, probe, incident } = with_late_alarm()
-    root = logged_in("root")
+    Outage { root, rae, probe, incident } = with_late_alarm()
     expect named(rae, incident) == ["mail"]
     expect rae.get("{incident}/origins").json_at("set_aside") == "[]"
     expect rae.get("{incident}/explanation?service=mail").status() == 200
@@ -53,8 +52,7 @@ test "a failure that's set aside is left out, through repeats, a removal and a k
 
 test "an earlier time brings a failure back, and so does deleting it and sending it again" {
   with_server(() => {
-    NoisyOutage { rae, probe, incident } = with_late_alarm()
-    root = logged_in("root")
+    Outage { root, rae, probe, incident } = with_late_alarm()
     _ = post_set_aside(rae, incident, "mail", mail_ms)
     _ = post_anomaly(probe, incident, "mail", start_ms - 10)
     back = list_of(root, incident)
@@ -76,10 +74,10 @@ test "an earlier time brings a failure back, and so does deleting it and sending
 
 test "what's set aside is listed earliest first, and a person can bring it back" {
   with_server(() => {
-    NoisyOutage { rae, incident, .. } = with_late_alarm()
+    Outage { root, rae, incident, .. } = with_late_alarm()
     before = list_of(rae, incident)
     _ = post_set_aside(rae, incident, "mail", mail_ms)
-    _ = post_set_aside(logged_in("root"), incident, "web", start_ms + 300)
+    _ = post_set_aside(root, incident, "web", start_ms + 300)
     expect list_of(rae, incident).set_aside == [
       SetAside { service: "web", at_ms: start_ms + 300, by: "root" },
       SetAside { service: "mail", at_ms: mail_ms, by: "rae" },
@@ -98,7 +96,7 @@ test "what's set aside is listed earliest first, and a person can bring it back"
 
 test "setting aside needs a person, and a report in that incident" {
   with_server(() => {
-    NoisyOutage { rae, probe, incident } = with_late_alarm()
+    Outage { rae, probe, incident, .. } = with_late_alarm()
     _ = post_set_aside(rae, incident, "mail", mail_ms)
     for client in [probe, anonymous()] {
       expect post_set_aside(client, incident, "db", start_ms).status() == 401
@@ -116,8 +114,7 @@ test "setting aside needs a person, and a report in that incident" {
 
 test "whatever fails, an earlier report is never hidden by someone who saw the old time" {
   with_server(() => {
-    NoisyOutage { rae, probe, incident } = with_late_alarm()
-    root = logged_in("root")
+    Outage { root, rae, probe, incident } = with_late_alarm()
     replies = simulate(() => tasks.map_index(3, i => match i {
       0 => post_set_aside(rae, incident, "mail", mail_ms)
       1 => post_anomaly(probe, incident, "mail", mail_ms - 1)
@@ -138,9 +135,8 @@ test "whatever fails, an earlier report is never hidden by someone who saw the o
 // db is only named while mail is set aside and there's a tolerance.
 test "while people use both controls at once, each answer is right for what it states" {
   with_server(() => {
-    NoisyOutage { rae, incident, .. } =
-      new_noisy_outage([("db", 0), ("api", 70), ("mail", 600_000)])
-    root = logged_in("root")
+    Outage { root, rae, incident, .. } =
+      new_outage(chain(), [("db", 0), ("api", 70), ("mail", 600_000)])
     _ = simulate(
       only: [],
       () => tasks.all(
