@@ -4,7 +4,7 @@ import error
 import exec
 import json
 import tasks
-import ./support/built_server { Caller, insist, log_in, password, start }
+import ./support/built_server { Caller, insist, log_in, most_anomalies, password, start }
 
 fn start_small() -> exec.Child {
   start([
@@ -31,12 +31,12 @@ fn main() {
   person = json.object().put("name", "ann").put("password", password).put("role", "responder")
   _ = root.call("POST", "/people", person.finish())
   (ann, agent) = (log_in("ann"), root.new_agent())
-  full = agent.fill_incident()
+  full = agent.open_incident(most_anomalies())
   _ = tasks.map_index(16, _ => agent.fill_memory())
 
   for _ in 0..1_000 { _ = ann.open_incident() }
 
-  agent.report_filler(full, 1_000) catch error.Error { code: "409", .. } {}
+  agent.report(full, most_anomalies("extra")[0]) catch error.Error { code: "409", .. } {}
 
   // A list takes more memory than is left, so this reads it after a restart with no limit.
   _ = exec.stop(server, :kill, 0s)
@@ -47,7 +47,7 @@ fn main() {
   clean_up(log_in("root"), kept: full)
   _ = exec.stop(server, :term, 10s)
   server = start_small()
-  _ = log_in("root").new_agent().fill_incident()
+  _ = log_in("root").new_agent().open_incident(most_anomalies())
   again = log_in("ann").call("GET", "/incidents/{full}/origins")
   insist(again.at("origins").items().count() == 1_000, "lists work again at the old limit")
   insist(exec.stop(server, :term, 10s) is :exited(0), "the server stops cleanly")

@@ -4,11 +4,10 @@ import error
 import exec
 import json { Json }
 import tasks
-import ./support/built_server { Caller, insist, log_in, start }
+import ./support/built_server { Anomaly, Caller, insist, log_in, start }
 
 data Edge is Json { from: Text, to: Text, least_ms: Int, greatest_ms: Int }
 data Edges is Json { edges: List<Edge> }
-data Anomaly is Json { service: Text, at_ms: Int }
 
 const longest_delay_ms = 2_592_000_000
 const hour_ms = 3_600_000
@@ -17,16 +16,6 @@ fn save(root: Caller, edges: [Edge]) {
   for batch in edges.chunks(5_000) {
     _ = root.call("POST", "/edges", json.encode(Edges { edges: copy batch }))
   }
-}
-
-// Opens an incident with these anomalies, and returns its id.
-fn report(agent: Caller, anomalies: [Anomaly]) -> Text {
-  id = agent.call("POST", "/incidents", `{"title":"Outage"}`).at("id").text()
-  for anomaly in anomalies {
-    _ = agent.call("POST", "/incidents/{id}/anomalies", json.encode(anomaly))
-  }
-
-  id
 }
 
 const crowd_size = 200
@@ -82,8 +71,7 @@ fn check_controls(root: Caller, agent: Caller, id: Str) {
     _ = root.call("POST", "/incidents/{id}/set_aside", json.encode(chain_anomaly(i)))
   }
 
-  early = Anomaly { service: link(0), at_ms: 0 }
-  _ = agent.call("POST", "/incidents/{id}/anomalies", json.encode(early))
+  agent.report(id, Anomaly { service: link(0), at_ms: 0 })
   for (tolerance_ms, count) in [(hour_ms - 1, 2), (hour_ms, 3)] {
     sent = json.object().put("tolerance_ms", tolerance_ms).finish()
     _ = root.call("POST", "/incidents/{id}/tolerance", sent)
@@ -98,7 +86,7 @@ fn check_controls(root: Caller, agent: Caller, id: Str) {
 
 // No path through the knot has an odd delay, but only trying them all would show that.
 fn check_knot(root: Caller, agent: Caller) {
-  id = report(agent, [
+  id = agent.open_incident([
     Anomaly { service: "knot-0", at_ms: 0 },
     Anomaly { service: "knot-1", at_ms: 31 },
   ])
@@ -111,7 +99,7 @@ fn check_knot(root: Caller, agent: Caller) {
 fn check_crowd(root: Caller, agent: Caller) {
   var anomalies = List.filled_by(crowd_size, i => Anomaly { service: "h{i}", at_ms: 0 })
   anomalies.extend([Anomaly { service: "x", at_ms: 25 }, Anomaly { service: "y", at_ms: 27 }])
-  list = root.call("GET", "/incidents/{report(agent, anomalies)}/origins")
+  list = root.call("GET", "/incidents/{agent.open_incident(anomalies)}/origins")
   insist(list.at("undecided").items().count() == crowd_size, "only the hard ones are undecided")
   insist(list.at("origins").item(0).at("service").text() == "x", "x is named")
 }
@@ -121,7 +109,7 @@ fn check_crowd(root: Caller, agent: Caller) {
 fn check_rush(root: Caller, agent: Caller) {
   var anomalies = List.filled_by(crowd_size, i => Anomaly { service: "h{i}", at_ms: 1 })
   anomalies.extend(List.filled_by(19, i => Anomaly { service: "knot-{i + 1}", at_ms: 32 }))
-  id = report(agent, anomalies)
+  id = agent.open_incident(anomalies)
   routes: List<Url> = [
     "/incidents/{id}/origins",
     "/incidents/{id}/explanation?service=h0",
@@ -131,8 +119,7 @@ fn check_rush(root: Caller, agent: Caller) {
 
   replies = tasks.map_index(12, i => {
     _ = tasks.sleep(20ms * i)
-    early = Anomaly { service: "early-{i}", at_ms: 0 }
-    _ = agent.call("POST", "/incidents/{id}/anomalies", json.encode(early))
+    agent.report(id, Anomaly { service: "early-{i}", at_ms: 0 })
     tasks.map(routes, route => root.send("GET", route).body)
   })
 
@@ -148,14 +135,10 @@ fn main() {
   agent = root.new_agent()
 
   save(root, largest_graph())
-  id = report(agent, List.filled_by(1_000, i => chain_anomaly(i)))
+  id = agent.open_incident(List.filled_by(1_000, i => chain_anomaly(i)))
 
-  one_too_many = json.encode(Anomaly { service: link(1), at_ms: longest_delay_ms })
-  _ = agent.call(
-    "POST",
-    "/incidents/{id}/anomalies",
-    one_too_many,
-  ) catch error.Error { code: "409", .. } {}
+  one_too_many = Anomaly { service: link(1), at_ms: longest_delay_ms }
+  agent.report(id, one_too_many) catch error.Error { code: "409", .. } {}
 
   _ = exec.stop(server, :kill, 0s)
   server = start()

@@ -2,21 +2,7 @@
 import error
 import exec
 import json
-import ./support/built_server { Caller, insist, log_in, start }
-
-fn anomaly_json(prefix: Str, i: Int, at_ms: Int) -> Text {
-  json.object().put("service", "{prefix}{i}".pad_end(200, 'x')).put("at_ms", at_ms).finish()
-}
-
-// Returns the new incident's id. Each service's name begins with the prefix.
-fn full_incident(agent: Caller, prefix: Str, at_ms: Int) -> Text {
-  id = agent.call("POST", "/incidents", `{"title":"Outage"}`).at("id").text()
-  for i in 0..1_000 {
-    _ = agent.call("POST", "/incidents/{id}/anomalies", anomaly_json(prefix, i, at_ms))
-  }
-
-  id
-}
+import ./support/built_server { Caller, insist, log_in, most_anomalies, start }
 
 // Returns the status.
 fn merge(root: Caller, id: Str, from: Str) -> Int {
@@ -32,8 +18,10 @@ fn main() {
   var server = start()
   root = log_in("root")
   agent = root.new_agent()
-  (oldest, older) = (full_incident(agent, "a", 2), full_incident(agent, "a", 1))
-  (kept, unrelated) = (full_incident(agent, "a", 3), full_incident(agent, "b", 0))
+  oldest = agent.open_incident(most_anomalies("a", at_ms: 2))
+  older = agent.open_incident(most_anomalies("a", at_ms: 1))
+  kept = agent.open_incident(most_anomalies("a", at_ms: 3))
+  unrelated = agent.open_incident(most_anomalies("b", at_ms: 0))
   insist(merge(root, kept, unrelated) == 409, "2,000 services don't fit")
   insist(merge(root, oldest, older) == 204, "the same 1,000 services fit")
   insist(merge(root, kept, oldest) == 204, "reports can move again, into a newer incident")
@@ -48,11 +36,12 @@ fn main() {
   times = origins.at("origins").items().map(it => it.at("at_ms").int())
   insist(times == List.filled(1_000, 1), "each service has its earliest time")
 
-  for i in 0..1_000 {
-    _ = root.call("POST", "/incidents/{kept}/set_aside", anomaly_json("a", i, 1))
+  for seen in most_anomalies("a", at_ms: 1) {
+    _ = root.call("POST", "/incidents/{kept}/set_aside", json.encode(seen))
   }
 
-  insist(merge(root, kept, full_incident(agent, "a", 4)) == 204, "every false alarm can give way")
+  newest = agent.open_incident(most_anomalies("a", at_ms: 4))
+  insist(merge(root, kept, newest) == 204, "every false alarm can give way")
   later = root.call("GET", "/incidents/{kept}/origins")
     .at("origins")
     .items()

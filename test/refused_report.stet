@@ -1,20 +1,14 @@
 // Has the built server turn the true origin's report away, because its memory is full.
 import error
 import exec
-import json
 import tasks
-import ./support/built_server { Caller, insist, log_in, start }
+import ./support/built_server { Anomaly, Caller, insist, log_in, start }
 
 const start_ms = 1_800_000_000_000
 
 // Returns false if the report gets 507.
 fn is_stored(agent: Caller, id: Str, service: Str, at_ms: Int) -> Bool {
-  anomaly = json.object().put("service", service).put("at_ms", at_ms).finish()
-  _ = agent.call(
-    "POST",
-    "/incidents/{id}/anomalies",
-    anomaly,
-  ) catch error.Error { code: "507", .. } {
+  agent.report(id, Anomaly { service, at_ms }) catch error.Error { code: "507", .. } {
     return false
   }
 

@@ -1,7 +1,7 @@
 // Starts the built server and calls it, for the scripts in test/.
 import error
 import exec
-import json
+import json { Json }
 import settings
 import web
 
@@ -56,26 +56,29 @@ pub fn Caller.call(self, method: Str, path: Url, body: Str = "") -> json.Doc {
   if response.status == 204 { json.parse("null") } else { response.json() }
 }
 
-pub fn Caller.open_incident(self) -> Text {
-  @call("POST", "/incidents", `{"title":"Outage"}`).at("id").text()
+pub data Anomaly is Json { service: Text, at_ms: Int }
+
+// If the report is refused, this fails with the status as its error's code.
+pub fn Caller.report(self, id: Str, anomaly: Anomaly) {
+  _ = @call("POST", "/incidents/{id}/anomalies", json.encode(anomaly))
 }
 
-pub fn Caller.report_filler(self, id: Str, service: Int) {
-  anomaly = json.object().put("service", "{service}".pad_end(200, 'x')).put("at_ms", 0)
-  _ = @call("POST", "/incidents/{id}/anomalies", anomaly.finish())
-}
-
-// Returns the new incident's id.
-pub fn Caller.fill_incident(self) -> Text {
-  id = @open_incident()
-  for service in 0..1_000 { @report_filler(id, service) }
+// Opens an incident, reports these anomalies to it, and returns its id.
+pub fn Caller.open_incident(self, anomalies: [Anomaly] = []) -> Text {
+  id = @call("POST", "/incidents", `{"title":"Outage"}`).at("id").text()
+  for anomaly in anomalies { @report(id, anomaly) }
   id
+}
+
+// As many anomalies as an incident can have, with the longest names, which begin with the prefix.
+pub fn most_anomalies(prefix: Str = "", at_ms: Int = 0) -> List<Anomaly> {
+  List.filled_by(1_000, i => Anomaly { service: "{prefix}{i}".pad_end(200, 'x'), at_ms })
 }
 
 // Fills incidents until this agent gets 507.
 pub fn Caller.fill_memory(self) {
   for _ in 0..100 {
-    _ = @fill_incident() catch error.Error { code: "507", .. } { return }
+    _ = @open_incident(most_anomalies()) catch error.Error { code: "507", .. } { return }
   }
 
   panic("the memory never filled")
