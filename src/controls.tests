@@ -1,5 +1,7 @@
 import server/scenarios { Reply, TestClient, anonymous }
-import ./scenes { Outage, chain, list_of, named, new_outage, post_anomaly, start_ms, with_server }
+import ./scenes {
+  Outage, chain, list_of, named, new_outage, post_anomaly, post_set_aside, start_ms, with_server,
+}
 
 with scenarios
 
@@ -89,5 +91,16 @@ test "a form from an incident that's gone says so, and leads to the list of inci
     refused = rae.post(action, "tolerance_ms=1", :form)
     expect refused.status() == 404 and refused.contains("Nothing was changed")
     expect refused.contains("deleted or merged") and refused.contains(`<a href="/">`)
+  })
+}
+
+test "bringing back a failure that isn't set aside says so, and leads back to the incident" {
+  with_server(() => {
+    Outage { rae, incident, .. } = new_outage([], [("db", 0), ("mail", 100)])
+    _ = post_set_aside(rae, incident, "mail", start_ms + 100)
+    refused = rae.post("/pages{incident}/bring_back?service=db", "", :form)
+    expect refused.status() == 404 and refused.contains("Nothing was changed")
+    expect refused.contains("failure isn't set aside") and not refused.contains("merged")
+    expect refused.body.contains("<a href=\"/pages{incident}\">")
   })
 }

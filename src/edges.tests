@@ -46,3 +46,15 @@ test "edges are listed in pages, and can be removed" {
     expect root.get("/edges").int_at("edges.size") == 1
   })
 }
+
+test "a batch and a page each have up to 5,000 edges" {
+  with_server(() => {
+    root = logged_in("root")
+    edges = List.filled_by(5_001, i => edge_json("db", "s{i}", 1, 2))
+    expect post_edges(root, edges).status() == 400 and stored_rows("edges").is_empty()
+    expect post_edges(root, edges[..5_000]).status() == 204
+    expect root.get("/edges").int_at("edges.size") == 500
+    expect root.get("/edges?limit=5000").int_at("edges.size") == 5_000
+    for limit in [0, 5_001] { expect root.get("/edges?limit={limit}").status() == 400 }
+  })
+}

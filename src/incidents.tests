@@ -155,3 +155,13 @@ test "a tolerance is a whole number up to an hour, and only people change one" {
     expect rae.post("/incidents", `{"title":"Outage","tolerance_ms":3600000}`).status() == 201
   })
 }
+
+test "a service's name is limited in bytes, and a title in characters" {
+  with_server(() => {
+    Outage { rae, probe, incident, .. } = new_outage([], [])
+    expect post_anomaly(probe, incident, "é".repeat(100), start_ms).status() == 200
+    expect post_anomaly(probe, incident, "é".repeat(101), start_ms).status() == 400
+    expect post_incident(rae, "é".repeat(200)).status() == 201
+    expect post_incident(rae, "é".repeat(201)).status() == 400
+  })
+}

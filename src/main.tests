@@ -1,4 +1,4 @@
-// These tests find each route by themselves, including any that's added later.
+// The first two tests find each route by themselves, including any that's added later.
 import server/access_test { Customer }
 import server/request_search
 import server/scenarios
@@ -65,4 +65,8 @@ test "each route refuses those who may not use it" {
 
 test "no sequence of requests breaks a rule" (seed: request_search.Seed) {
   request_search.run(with_server, seed, set_up_people)
+}
+
+test "the health check needs no login" {
+  with_server(() => { expect scenarios.anonymous().get("/healthz").status() == 200 })
 }

@@ -153,6 +153,33 @@ test "the earlier report stays if both are set aside or neither is, and the kept
   })
 }
 
+test "if both reports are set aside, the duplicate's earlier one moves in and counts" {
+  with_server(() => {
+    Twins { eve, rae, a, b, .. } = with_duplicate([("cron", 2_000)], [("cron", 1_000)])
+    expect post_set_aside(rae, a, "cron", start_ms + 2_000).status() == 204
+    expect post_set_aside(rae, b, "cron", start_ms + 1_000).status() == 204
+
+    expect post_merge(eve, a, b).status() == 204
+    expect evidence(eve, a) == ["cron 1000 two"] and list_of(rae, a).set_aside.is_empty()
+  })
+}
+
+test "open pages don't hear of a merge whose reports all give way" {
+  with_server(() => {
+    in_b = [("db", -60_000), ("api", 150)]
+    Twins { eve, rae, a, b, .. } = with_duplicate([("db", 0), ("api", 150)], in_b)
+    for (service, ms) in in_b {
+      expect post_set_aside(rae, b, service, start_ms + ms).status() == 204
+    }
+
+    live = rae.stream("{a}/events")
+    expect live.read_for(1s).size == 1
+    expect post_merge(eve, a, b).status() == 204
+    expect evidence(eve, a) == ["db 0 probe", "api 150 probe"]
+    expect list_of(rae, a).set_aside.is_empty() and live.read_for(3s).is_empty()
+  })
+}
+
 test "an empty duplicate is only removed" {
   with_server(() => {
     Twins { eve, rae, a, b, .. } = with_duplicate([("db", 0)], [])

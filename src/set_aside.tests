@@ -162,3 +162,41 @@ test "while people use both controls at once, each answer is right for what it s
     )
   })
 }
+
+test "failures in the same millisecond are listed by name, whether or not they're set aside" {
+  with_server(() => {
+    Outage { rae, incident, .. } = new_outage([], [("web", 0), ("db", 0), ("DB", 0)])
+    stored = rae.get("{incident}/anomalies")
+    expect [0, 1, 2].map(i => stored.text_at("anomalies.{i}.service")) == ["DB", "db", "web"]
+    expect list_of(rae, incident).origins
+        .map(it => (it.service, it.may_be_first, it.later_failures))
+      == [("DB", true, 0), ("db", true, 0), ("web", true, 0)]
+    tied = rae.get("{incident}/path?from=db&to=web")
+    expect tied.status() == 409 and tied.text_at("error") == "not_later"
+
+    for service in ["web", "db"] { _ = post_set_aside(rae, incident, service, start_ms) }
+    expect list_of(rae, incident).set_aside.map(it => it.service) == ["db", "web"]
+    expect rae.get("/pages{incident}").contains("2 failures are set aside")
+  })
+}
+
+test "a path says which end is set aside, before it says that one has no report" {
+  with_server(() => {
+    Outage { rae, incident, .. } = new_outage([], [("db", 0), ("mail", 100)])
+    _ = post_set_aside(rae, incident, "mail", start_ms + 100)
+    for (ends, words) in [
+      ("from=mail&to=dns", "The failure that this path starts from is set aside."),
+      ("from=dns&to=mail", "The failure that this path leads to is set aside."),
+      ("from=mail&to=mail", "The failure that this path starts from is set aside."),
+    ] {
+      (refused, page) = (rae.get("{incident}/path?{ends}"), rae.get("/pages{incident}/path?{ends}"))
+      expect refused.status() == 409 and refused.text_at("error") == "set_aside"
+      expect refused.text_at("message") == words and page.status() == 200 and page.contains(words)
+    }
+
+    expect rae.get("{incident}/path?from=dns&to=cdn").status() == 404
+    unreported = rae.get("/pages{incident}/path?from=dns&to=cdn")
+    expect unreported.status() == 200 and unreported.contains("dns has no report")
+    expect unreported.contains("1 failure is set aside")
+  })
+}
