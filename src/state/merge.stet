@@ -63,6 +63,9 @@ pub fn State.merge(edit self, id: Str, from: Str) -> Merge {
         == (was.reports_refused or (old @incidents).row(from)?.reports_refused == true)
   }
 
+  // The rules' proofs need this, to know that `any_removed_incident` finds the duplicate.
+  claim @incidents.has_same_origin(old @incidents)
+
   duplicate = @incidents.get(from) else return :missing
   if not @incidents.has(id) { return :missing }
   if from == id { return :same_incident }
@@ -120,7 +123,8 @@ fn Report.counts(self) -> Bool { @set_aside_by is none }
 
 // Whether the incidents and reports are as they were, but for this incident's reports and revision.
 spec fn State.only_has_new_reports(self, before: State, id: Str) -> Bool {
-  before.incidents.row(id) is some(was)
+  @incidents.has_same_origin(before.incidents)
+    and before.incidents.row(id) is some(was)
     and @incidents.row(id) is some(now)
     and now == Incident { ..was, revision: now.revision }
     and now.revision >= was.revision
