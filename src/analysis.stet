@@ -65,7 +65,7 @@ spec fn is_reported(anomaly: Anomaly, id: Str, service: Str) -> Bool {
 spec fn is_fresh(revision: Revision, id: Str) -> Bool {
   any Database<State>.state returned state {
     state.revision_of(id) is some(stored)
-      and revision.anomalies >= stored.anomalies
+      and revision.incident >= stored.incident
       and revision.graph >= stored.graph
   }
 }
@@ -216,11 +216,11 @@ fn latest_inquiry(request: Request, id: Str, service: Service) -> Revised<Inquir
   question = Question { incident: id, revision: error.found(state.revision_of(id)) }
   unexplained = Inquiry {
     why: none,
-    is_set_aside: state.is_set_aside(id, service),
+    is_set_aside: state.failure_of(id, service) is :set_aside,
     set_aside_count: state.set_aside_in(id).size,
   }
 
-  origin = state.anomaly_of(id, service)
+  :counts(origin) = state.failure_of(id, service)
     else return Revised { revision: question.revision, answer: unexplained }
 
   why = cached.any_answer("explanations", keep_for, (question, origin.service), () => {
@@ -272,16 +272,16 @@ pub fn tracing(request: Request, id: Str, ends: Ends) -> Tracing {
   }
 
   state = database.state()
-  if state.is_set_aside(id, ends.from) {
+  if state.failure_of(id, ends.from) is :set_aside {
     return :set_aside("The failure that this path starts from is set aside.")
   }
 
-  if state.is_set_aside(id, ends.to) {
+  if state.failure_of(id, ends.to) is :set_aside {
     return :set_aside("The failure that this path leads to is set aside.")
   }
 
-  origin = state.anomaly_of(id, ends.from) else return :no_report(ends.from)
-  failure = state.anomaly_of(id, ends.to) else return :no_report(ends.to)
+  :counts(origin) = state.failure_of(id, ends.from) else return :no_report(ends.from)
+  :counts(failure) = state.failure_of(id, ends.to) else return :no_report(ends.to)
   if failure.at_ms <= origin.at_ms { return :not_later }
 
   (edges, anomalies) = (state.all_edges(), state.anomalies_of(id))

@@ -27,8 +27,8 @@ test "work never overlaps, and nobody gets an old answer or waits for more than 
 
 fn revision_at(tenths: Int, is_graph: Bool) -> Revision {
   if is_graph {
-    Revision { anomalies: 0, graph: tenths }
+    Revision { incident: 0, graph: tenths }
   } else {
-    Revision { anomalies: tenths, graph: 0 }
+    Revision { incident: tenths, graph: 0 }
   }
 }

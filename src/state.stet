@@ -29,6 +29,9 @@ pub data Incident {
 // `set_aside_by` is a name and not an id, since it's still shown once that person has been removed.
 pub data Report { at_ms: UnixMs, agent: Text, set_aside_by: Text? = none }
 
+// Spec functions read the field for themselves, so that a slip here can't change them too.
+fn Report.is_set_aside(self) -> Bool { @set_aside_by is not none }
+
 pub type State {
   pub readonly incidents: store.Table<Text, Incident> = store.Table(),
   // by incident and service
@@ -43,30 +46,30 @@ pub State is store.Tables
 
 pub const database = saved_state.Database<State>.new()
 
-// Whatever is worked out about an incident stays true for as long as this stays the same.
-pub data Revision is Json { anomalies: Int, graph: Int }
+// Whatever is worked out about an incident stays true for as long as this stays the same. It has
+// the incident's own `revision`, and the call graph's.
+pub data Revision is Json { incident: Int, graph: Int }
 
 // Whether it has every change that the other has. They're revisions of one incident.
 pub fn Revision.includes(self, other: Revision) -> Bool {
-  @anomalies >= other.anomalies and @graph >= other.graph
+  @incident >= other.incident and @graph >= other.graph
 }
 
 // Returns none if there's no such incident.
 pub fn State.revision_of(self, incident: Str) -> Revision? {
   claim (result is none) == (@incidents.row(incident) is none)
   claim if result is some(it) {
-    it.graph == @graph_revision() and it.anomalies == @incidents.row(incident)?.revision
+    it.graph == @graph_revision() and it.incident == @incidents.row(incident)?.revision
   }
 
-  Revision { anomalies: (try @incidents.get(incident)).revision, graph: @graph_revision() }
+  Revision { incident: (try @incidents.get(incident)).revision, graph: @graph_revision() }
 }
 
 fn State.graph_revision(self) -> Int { @revisions.get("graph") else 0 }
 
 fn State.note_graph_change(edit self) { @revisions.put("graph", @graph_revision() + 1) }
 
-fn State.note_report_change(edit self, incident: Str) {
-  if not @incidents.update(incident, it => { it.revision += 1 }) {
-    panic("a report has no incident")
-  }
+// Whatever changes an incident or its reports has to call this, as the rules check.
+fn State.note_incident_change(edit self, id: Str) {
+  if not @incidents.update(id, it => { it.revision += 1 }) { panic("there's no such incident") }
 }

@@ -103,7 +103,7 @@ test "a person can't change a report's time or its agent" {
   for (at_ms, agent) in [(99, "probe"), (100, "another")] {
     expect not is_allowed(:admin, state => {
       state.reports.put(("i", "db"), Report { at_ms, agent })
-      state.note_report_change("i")
+      state.note_incident_change("i")
     })
   }
 }
@@ -117,14 +117,14 @@ test "a time that's new isn't set aside" {
       set_aside_by: "ann",
     })
 
-    state.note_report_change("i")
+    state.note_incident_change("i")
   })
 }
 
 test "a failure is either judged or set aside, and only an earlier report brings it back" {
   var state = with_db_aside()
   for at_ms in [100, 101] { report(edit state, "db", at_ms) }
-  expect state.anomalies_of("i").is_empty() and state.anomaly_of("i", "db") is none
+  expect state.anomalies_of("i").is_empty() and state.failure_of("i", "db") is :set_aside
   expect state.set_aside_in("i") == [SetAside { service: "db", at_ms: 100, by: "ann" }]
 
   report(edit state, "db", 99)
@@ -191,7 +191,7 @@ test "repeating what's known keeps the revision" {
   for at_ms in [100, 100, 101] {
     state.put_edge(edge_to("api"))
     report(edit state, "db", at_ms)
-    expect state.revision_of("i") == Revision { anomalies: 1, graph: 1 }
+    expect state.revision_of("i") == Revision { incident: 1, graph: 1 }
   }
 }
 
@@ -241,7 +241,7 @@ test "only a merge moves a time later, and only from one that's set aside to one
 
   is_passed = passes_rules(before, :engineer, "key:probe", state => {
     state.reports.put(("twin", "db"), Report { at_ms: 100, agent: "probe" })
-    state.note_report_change("twin")
+    state.note_incident_change("twin")
     if is_removed { _ = state.remove_incident("i") }
   })
 

@@ -19,7 +19,8 @@ pub fn State.set_tolerance(edit self, id: Str, tolerance_ms: Tolerance) -> Bool 
 
   stored = @incidents.get(id) else return false
   if stored.tolerance_ms != tolerance_ms {
-    @incidents.put(id, Incident { ..stored, tolerance_ms, revision: stored.revision + 1 })
+    @incidents.put(id, Incident { ..stored, tolerance_ms })
+    @note_incident_change(id)
   }
 
   true
@@ -43,10 +44,7 @@ pub fn State.note_refusal(edit self, incident: Str) {
   claim @incidents.differs_only_at(old @incidents, incident)
 
   if @incidents.get(incident) is some(stored) and not stored.reports_refused {
-    @incidents.put(incident, Incident {
-      ..stored,
-      reports_refused: true,
-      revision: stored.revision + 1,
-    })
+    @incidents.put(incident, Incident { ..stored, reports_refused: true })
+    @note_incident_change(incident)
   }
 }

@@ -105,7 +105,7 @@ fn State.copy_reports(edit self, id: Str, from: Str) {
     prove (old @reports).row((from, service)) == report
     if report.replaces(@reports.get((id, service))) {
       @reports.put((id, service), Report { ..report, set_aside_by: none })
-      @note_report_change(id)
+      @note_incident_change(id)
     }
 
     prove @reports.row((id, service)) == (old self).merged_report(id, from, service)
@@ -115,11 +115,10 @@ fn State.copy_reports(edit self, id: Str, from: Str) {
 // Whether a merge takes this report of the duplicate's, in place of what the kept incident has.
 fn Report.replaces(self, stored: Report?) -> Bool {
   kept = stored else return true
-  if @at_ms != kept.at_ms and @counts() != kept.counts() { return @counts() }
+  is_just_one_aside = @is_set_aside() != kept.is_set_aside()
+  if @at_ms != kept.at_ms and is_just_one_aside { return kept.is_set_aside() }
   @at_ms < kept.at_ms
 }
-
-fn Report.counts(self) -> Bool { @set_aside_by is none }
 
 // Whether the incidents and reports are as they were, but for this incident's reports and revision.
 spec fn State.only_has_new_reports(self, before: State, id: Str) -> Bool {

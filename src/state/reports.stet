@@ -31,18 +31,20 @@ pub spec fn State.has_set_aside(self, incident: Str, set_aside: [SetAside]) -> B
     }
 }
 
-// Returns none if the service hasn't failed, or its failure is set aside.
-pub fn State.anomaly_of(self, incident: Str, service: Service) -> Anomaly? {
-  claim (result is none)
-    == (@reports.row((incident, service)) is none or @is_set_aside(incident, service))
-  claim if result is some(found) { found.service == service and @has_anomaly(incident, found) }
-
-  report = try @reports.get((incident, service))
-  if report.set_aside_by is none { Anomaly { service, at_ms: report.at_ms } } else { none }
+spec fn State.is_stored_aside(self, incident: Str, service: Str) -> Bool {
+  @reports.row((incident, service)) is some(report) and report.set_aside_by is not none
 }
 
-pub fn State.is_set_aside(self, incident: Str, service: Str) -> Bool {
-  @reports.get((incident, service)) is some(report) and report.set_aside_by is not none
+// What an incident has for one service.
+pub type Failure = counts(Anomaly) | set_aside | no_report
+
+pub fn State.failure_of(self, incident: Str, service: Service) -> Failure {
+  claim (result is :no_report) == (@reports.row((incident, service)) is none)
+  claim (result is :set_aside) == @is_stored_aside(incident, service)
+  claim if result is :counts(found) { found.service == service and @has_anomaly(incident, found) }
+
+  report = @reports.get((incident, service)) else return :no_report
+  if report.is_set_aside() { :set_aside } else { :counts(Anomaly { service, at_ms: report.at_ms }) }
 }
 
 // Returns those that aren't set aside. They're earliest first, and then by name.
@@ -51,7 +53,7 @@ pub fn State.anomalies_of(self, incident: Str) -> List<Anomaly> {
   claim every i in 1..result.size { result[i - 1].at_ms <= result[i].at_ms }
 
   anomalies = @reports.all().under(incident).to_list().filter_map((((_, service), report)) => {
-    if report.set_aside_by is none { Anomaly { service, at_ms: report.at_ms } } else { none }
+    if report.is_set_aside() { none } else { Anomaly { service, at_ms: report.at_ms } }
   })
 
   prove @has_anomalies(incident, anomalies)
@@ -88,7 +90,7 @@ pub fn State.report(edit self, incident: Str, anomaly: Anomaly, agent: Str) -> R
 
   report = Report { at_ms: anomaly.at_ms, agent }
   @reports.put((incident, anomaly.service), report)
-  @note_report_change(incident)
+  @note_incident_change(incident)
   report
 }
 
@@ -99,15 +101,15 @@ pub fn State.has_room_for(self, incident: Str, service: Str) -> Bool {
 // Returns false unless that very time is stored. If it's aside already, the first name is kept.
 pub fn State.set_aside(edit self, incident: Str, seen: Anomaly, by: Str) -> Bool {
   claim result == ((old @reports).row((incident, seen.service))?.at_ms == seen.at_ms)
-  claim @is_set_aside(incident, seen.service)
-    == (result or (old self).is_set_aside(incident, seen.service))
+  claim @is_stored_aside(incident, seen.service)
+    == (result or (old self).is_stored_aside(incident, seen.service))
   claim @reports.differs_only_at(old @reports, (incident, seen.service))
 
   stored = @reports.get((incident, seen.service)) else return false
   if stored.at_ms != seen.at_ms { return false }
-  if stored.set_aside_by is none {
+  if not stored.is_set_aside() {
     @reports.put((incident, seen.service), Report { ..stored, set_aside_by: by })
-    @note_report_change(incident)
+    @note_incident_change(incident)
   }
 
   true
@@ -115,14 +117,14 @@ pub fn State.set_aside(edit self, incident: Str, seen: Anomaly, by: Str) -> Bool
 
 // Returns false if the service's failure isn't set aside.
 pub fn State.bring_back(edit self, incident: Str, service: Str) -> Bool {
-  claim result == (old self).is_set_aside(incident, service)
-  claim not @is_set_aside(incident, service)
+  claim result == (old self).is_stored_aside(incident, service)
+  claim not @is_stored_aside(incident, service)
   claim @reports.differs_only_at(old @reports, (incident, service))
 
   stored = @reports.get((incident, service)) else return false
-  if stored.set_aside_by is none { return false }
+  if not stored.is_set_aside() { return false }
   @reports.put((incident, service), Report { ..stored, set_aside_by: none })
-  @note_report_change(incident)
+  @note_incident_change(incident)
   true
 }
 
@@ -130,6 +132,6 @@ pub fn State.bring_back(edit self, incident: Str, service: Str) -> Bool {
 pub fn State.remove_report(edit self, incident: Str, service: Str) -> Bool {
   if not @reports.has((incident, service)) { return false }
   @reports.remove((incident, service))
-  @note_report_change(incident)
+  @note_incident_change(incident)
   true
 }

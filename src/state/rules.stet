@@ -141,7 +141,7 @@ fn Report.is_same_evidence(self, other: Report?) -> Bool {
 inline fn new_times_count(before: State, after: State) -> Bool {
   after.reports.all_changes(before.reports, (_, was, now) => {
     report = now else return true
-    report.set_aside_by is none or was?.at_ms == report.at_ms
+    not report.is_set_aside() or was?.at_ms == report.at_ms
   })
 }
 
@@ -151,8 +151,8 @@ inline fn only_false_alarms_move_later(before: State, after: State) -> Bool {
   after.reports.all_changes(before.reports, ((_, service), was, now) => {
     (some(earlier), some(later)) = (was, now) else return true
     later.at_ms <= earlier.at_ms
-      or (not earlier.counts()
-        and later.counts()
+      or (earlier.is_set_aside()
+        and not later.is_set_aside()
         and any_removed_incident(before, after, id => before.reports.get((id, service)) == later))
   })
 }
