@@ -309,35 +309,38 @@ fn Suspect.judge(
   }
 
   own_steps = budget.own
-  (verdict, _) = @survey(calls, anomalies, failed_at, edit budget)
+  verdict = @survey(calls, anomalies, failed_at, edit budget).verdict
   if verdict is not :undecided { return verdict }
   @try_to_rule_out(calls, anomalies, own_steps, edit budget)
 }
 
-// Looks for a path to each later failure, until one has none or its search gives up. Returns what
-// it has explained by then too.
+// How far a list's searches got with a suspect. It has a witness for each failure that they
+// explained before they came to the verdict.
+data Survey { verdict: Verdict, witnesses: Map<Anomaly, Witness> }
+
+// Looks for a path to each later failure, until one has none or its search gives up.
 fn Suspect.survey(
   self,
   calls: CallGraph,
   anomalies: [Anomaly],
   failed_at: Map<Service, UnixMs>,
   edit budget: Budget,
-) -> (Verdict, Map<Anomaly, Witness>) {
+) -> Survey {
   proved require @is_in(calls)
-  claim is_right(calls.edges, anomalies, @anomaly, result.0, @tolerance_ms)
-  claim @is_backed_by(calls, anomalies, result.1)
-  claim if result.0 is :undecided {
+  claim is_right(calls.edges, anomalies, @anomaly, result.verdict, @tolerance_ms)
+  claim @is_backed_by(calls, anomalies, result.witnesses)
+  claim if result.verdict is :undecided {
     anomalies.sum(failure => hardness(calls, @anomaly, failure)) > old budget.own
       and not plainly_qualifies(calls.edges, anomalies, @anomaly, @tolerance_ms)
   }
 
   // A path to a late failure often explains earlier ones on its way, so those come last.
   spec own_steps = budget.own
-  var explained = path_tree.explained_by(calls, @anomaly, anomalies, @tolerance_ms)
+  var witnesses = path_tree.explained_by(calls, @anomaly, anomalies, @tolerance_ms)
   for at, failure in reverse anomalies {
     invariant budget.own >= own_steps - anomalies[at..].sum(it => hardness(calls, @anomaly, it))
 
-    if failure.at_ms <= @anomaly.at_ms or explained.has(failure) { continue }
+    if failure.at_ms <= @anomaly.at_ms or witnesses.has(failure) { continue }
     match @examine(calls, failure, edit budget) {
       :explained(path, _) => paths.add_explained(
         calls.edges,
@@ -346,14 +349,14 @@ fn Suspect.survey(
         failure,
         failed_at,
         @tolerance_ms,
-        edit explained,
+        edit witnesses,
       )
-      :unexplained(mismatch) => return (:ruled_out(failure, mismatch), explained)
-      :undecided => return (:undecided, explained)
+      :unexplained(mismatch) => return Survey { verdict: :ruled_out(failure, mismatch), witnesses }
+      :undecided => return Survey { verdict: :undecided, witnesses }
     }
   }
 
-  (:origin, explained)
+  Survey { verdict: :origin, witnesses }
 }
 
 // Whether the witnesses are true, and there's one for each later failure that every path fits.
@@ -384,7 +387,7 @@ pub fn Suspect.witnesses(
   claim @is_backed_by(calls, anomalies, result)
 
   var budget = effort.budget()
-  @survey(calls, anomalies, failure_times(anomalies), edit budget).1
+  @survey(calls, anomalies, failure_times(anomalies), edit budget).witnesses
 }
 
 // Finds the path that one of those stands for again.
@@ -399,10 +402,24 @@ pub fn Suspect.retrace(
   claim result is :explained(_, _)
     and is_true(calls.edges, @anomaly, failure, result, @tolerance_ms)
 
-  toward = witness.toward else {
-    path = path_tree.path_between(calls, @anomaly.service, failure.service)
-    return @checked(calls, failure, path else panic("the tree has a path to each of its witnesses"))
+  path = match witness.source {
+    :tree => path_tree.path_between(calls, @anomaly.service, failure.service)
+      else panic("the tree has a path to each of its witnesses")
+    :search_for(toward) => @path_on_the_way(calls, failure, toward, effort)
   }
+
+  @checked(calls, failure, path)
+}
+
+// Repeats the search for `toward`, and returns its path as far as the failure.
+fn Suspect.path_on_the_way(
+  self,
+  calls: CallGraph,
+  failure: Anomaly,
+  toward: Anomaly,
+  effort: Effort,
+) -> List<Size> {
+  proved require @is_in(calls)
 
   if toward.at_ms <= @anomaly.at_ms { panic("only later failures are searched for") }
   var budget = effort.budget()
@@ -410,7 +427,7 @@ pub fn Suspect.retrace(
     else panic("more steps never change the path that a search finds")
   end = path.find_where(id => calls.edges.get(id)?.to == failure.service)
     else panic("a witness's path passes its failure")
-  @checked(calls, failure, path[..end + 1])
+  copy path[..end + 1]
 }
 
 // Once a search has given up, the suspect can't be named. But another failure may still rule it

@@ -36,7 +36,7 @@ pub fn explained_by(
   (tree, _) = tree_from(calls, origin.service, root)
   for failure in anomalies {
     if fitting_totals(calls, tree, origin, failure, tolerance_ms) is some(totals) {
-      explained[failure] = Witness { totals, toward: none }
+      explained[failure] = Witness { totals, source: :tree }
     }
   }
 

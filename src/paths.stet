@@ -127,9 +127,13 @@ pub fn check(
   if here == failure.service and is_in_time { totals } else { none }
 }
 
-// Stands for a path that explains a failure, since 1,000 long paths would be too much to keep. It's
-// the first part of the path that a search for `toward` finds, or if that's none, path_tree's.
-pub data Witness { totals: Totals, toward: Anomaly? }
+// Stands for a path that explains a failure, since 1,000 long paths would be too much to keep.
+pub data Witness { totals: Totals, source: Source }
+
+// Where to find a witness's path again.
+pub type Source =
+  | tree                 // It's the one that path_tree tries.
+  | search_for(Anomaly)  // It's the first part of the one that a search for this failure finds.
 
 // Whether a path with these totals explains the failure.
 pub spec fn Totals.are_witnessed(
@@ -189,7 +193,7 @@ pub fn add_explained(
 
       // The edges so far are a path of their own, which explains this failure.
       proof first_part_is_route(edges, path, origin.service, at + 1)
-      explained[failure] = Witness { totals, toward }
+      explained[failure] = Witness { totals, source: :search_for(toward) }
     }
   }
 }
