@@ -3,9 +3,10 @@ must only panic explicitly
 
 import json { Json }
 import ./call_graph { CallGraph }
+import ./drill { Drill }
 import ./facts { Anomaly, Edge, Service, SetAside, Tolerance, UnixMs, max_edges }
-import ./origins { Effort, Finding, Suspect, hardness, is_hard, qualifies, rules_out }
-import ./paths { Totals, Witness, explains, greatest_sum, least_sum }
+import ./origins { Effort, Finding, hardness, is_hard, qualifies, rules_out }
+import ./paths { Totals, explains, greatest_sum, least_sum }
 
 // A candidate is only asked to explain `later_failures`. If it has `earlier_failures`, it can't be
 // the cause of the whole incident, unless the times are off. It `may_be_first` if none of those
@@ -198,7 +199,7 @@ pub fn origin_list(
       :origin => named.push(listed)
       :undecided => undecided.push(listed)
       :ruled_out(failure, mismatch) => {
-        ruled_out_by = later_failure(judged.candidate, failure, :unexplained(mismatch))
+        ruled_out_by = describe(judged.candidate, failure, :unexplained(mismatch))
         ruled_out.push(Candidate { ..listed, ruled_out_by })
       }
     }
@@ -278,7 +279,7 @@ pub fn explanation(
   }
 
   calls = CallGraph(edges)
-  failures = later_failures(calls, anomalies, origin, tolerance_ms, effort)
+  failures = explain_each(calls, anomalies, origin, tolerance_ms, effort)
   standing: Standing = if failures.any(it => it.outcome is not (:explained | :undecided)) {
     :ruled_out
   } else if failures.any(it => it.outcome is :undecided) {
@@ -295,9 +296,8 @@ pub fn explanation(
   }
 }
 
-// A path that needs no tolerance is better evidence, so this first does just what it would with
-// none.
-fn later_failures(
+// Tells of each failure that came after the origin's.
+fn explain_each(
   calls: CallGraph,
   anomalies: [Anomaly],
   origin: Anomaly,
@@ -310,41 +310,23 @@ fn later_failures(
     later.get(i) is some(failure) and told.is_thorough(calls, origin, failure, tolerance_ms, effort)
   }
 
-  decreases tolerance_ms
-
-  strict: List<LaterFailure> = if tolerance_ms > 0 {
-    later_failures(calls, anomalies, origin, 0, effort)
-  } else {
-    []
-  }
-
-  suspect = Suspect(calls, origin, tolerance_ms, effort)
-  var budget = effort.budget(), witnesses: Map<Anomaly, Witness>? = none
-  var failures = List<LaterFailure>()
+  var drill = Drill(calls, anomalies, origin, tolerance_ms, effort), failures = List<LaterFailure>()
   to_explain = anomalies.filter(it => it.at_ms > origin.at_ms)
   for at, failure in to_explain {
+    invariant drill.is_in(calls)
+    invariant drill.origin == origin
+      and drill.tolerance_ms == tolerance_ms
+      and drill.effort == effort
+    invariant drill.anomalies == anomalies
     invariant tell_of(failures, calls.edges, origin, to_explain[..at], tolerance_ms)
     invariant every i, told in failures {
       told.is_thorough(calls, origin, to_explain[i], tolerance_ms, effort)
     }
 
-    invariant if witnesses is some(known) { suspect.is_backed_by(calls, anomalies, known) }
-
-    if strict.get(at) is some(exact) and exact.outcome is :explained {
-      failures.push(exact)
-      continue
-    }
-
-    budget.own = effort.own_steps
-    finding = suspect.examine(calls, failure, edit budget)
-    var told = later_failure(origin, failure, finding)
-    if finding is :undecided {
-      known = witnesses.take() else suspect.witnesses(calls, anomalies, effort)
-      if known.get(failure) is some(witness) { told = told.explained_by(witness.totals) }
-      witnesses = known
-    }
-
-    failures.push(told)
+    failures.push(match drill.examine(calls, failure) {
+      :searched(finding) => describe(origin, failure, finding)
+      :witnessed(witness, _) => describe(origin, failure, :undecided).explained_by(witness.totals)
+    })
   }
 
   failures
@@ -392,9 +374,11 @@ pub fn trail(
   claim result.failure.is_thorough(CallGraph(old edges), origin, failure, tolerance_ms, effort)
 
   calls = CallGraph(edges)
-  finding = finding_for(calls, anomalies, origin, failure, tolerance_ms, effort)
+  var drill = Drill(calls, anomalies, origin, tolerance_ms, effort)
+  evidence = drill.examine(calls, failure)
+  finding = drill.retrace(calls, failure, evidence)
   path: List<Edge> = if finding is :explained(ids, _) { edges_at(calls.edges, ids) } else { [] }
-  Trail { failure: later_failure(origin, failure, finding), tolerance_ms, path }
+  Trail { failure: describe(origin, failure, finding), tolerance_ms, path }
 }
 
 fn edges_at(edges: [Edge], ids: [Size]) -> List<Edge> {
@@ -404,36 +388,6 @@ fn edges_at(edges: [Edge], ids: [Size]) -> List<Edge> {
   claim result.sum(it => it.greatest_ms) == greatest_sum(edges, ids)
 
   ids.map(id => edges[id])
-}
-
-// As in `later_failures`, a path that needs no tolerance comes first.
-fn finding_for(
-  calls: CallGraph,
-  anomalies: [Anomaly],
-  origin: Anomaly,
-  failure: Anomaly,
-  tolerance_ms: Tolerance,
-  effort: Effort,
-) -> Finding {
-  require failure.at_ms > origin.at_ms
-  proved require anomalies.has(failure)
-  claim origins.is_true(calls.edges, origin, failure, result, tolerance_ms)
-  claim failure.service != origin.service
-  claim later_failure(origin, failure, result)
-    .is_thorough(calls, origin, failure, tolerance_ms, effort)
-  decreases tolerance_ms
-
-  if tolerance_ms > 0 {
-    strict = finding_for(calls, anomalies, origin, failure, 0, effort)
-    if strict is :explained(_, _) { return strict }
-  }
-
-  suspect = Suspect(calls, origin, tolerance_ms, effort)
-  var budget = effort.budget()
-  finding = suspect.examine(calls, failure, edit budget)
-  if finding is not :undecided { return finding }
-  witnesses = suspect.witnesses(calls, anomalies, effort)
-  suspect.retrace(calls, failure, witnesses.get(failure) else return :undecided, effort)
 }
 
 fn Candidate.anomaly(self) -> Anomaly { Anomaly { service: @service, at_ms: @at_ms } }
@@ -448,7 +402,7 @@ fn candidate(anomaly: Anomaly, all: [Anomaly], tolerance_ms: Tolerance) -> Candi
   }
 }
 
-fn later_failure(origin: Anomaly, failure: Anomaly, finding: Finding) -> LaterFailure {
+fn describe(origin: Anomaly, failure: Anomaly, finding: Finding) -> LaterFailure {
   delay_ms = failure.at_ms - origin.at_ms
   open = LaterFailure { service: failure.service, delay_ms, outcome: :undecided }
   match finding {

@@ -3,6 +3,7 @@ import ./model {
   all_sums, allows, edge, failed, is_origin, knot, random_anomalies, random_edges, spread,
   tolerances, wide_edges,
 }
+import ./origins { Suspect }
 
 test "a list with an undecided candidate isn't complete" {
   // It takes a search to find that the slower path fits.
