@@ -10,6 +10,7 @@ import server/verbs { Verbs }
 import ./answers { Explanation, OriginList, Trail }
 import ./facts { Anomaly, Edge, Service, SetAside, Tolerance }
 import ./origins { Effort }
+import ./queries { Ends, Named }
 import ./sharing { Revised }
 import ./state { database, Incident, Revision, State }
 
@@ -144,8 +145,6 @@ fn latest_list(request: Request, id: Str) -> Revised<OriginList> {
   Revised { revision: question.revision, answer }
 }
 
-pub data Named is http.Query { service: Service }
-
 // `why` is none if the service hasn't failed, or its failure `is_set_aside`. `set_aside_count` is
 // for the whole incident, and lets a page say what that very explanation left out.
 pub data Inquiry is Json { why: Explanation?, is_set_aside: Bool, set_aside_count: Int }
@@ -235,8 +234,6 @@ fn latest_inquiry(request: Request, id: Str, service: Service) -> Revised<Inquir
 
   Revised { revision: question.revision, answer: Inquiry { ..unexplained, why } }
 }
-
-pub data Ends is http.Query { from: Service, to: Service }
 
 // A path, or why there's none to look for. `set_aside` says in words which end is.
 pub type Tracing = found(Trail) | set_aside(error.Sentence) | no_report(Service) | not_later

@@ -6,6 +6,7 @@ import server/saved_state { Database }
 import server/verbs { Verbs }
 import ./access { Engineer }
 import ./facts { Anomaly, Service, UnixMs }
+import ./queries { Named }
 import ./state { database, Report }
 
 pub fn add_routes(edit router: http.Router<Text>) {
@@ -69,8 +70,6 @@ fn mark_refusal(caller: SignedIn<Text>, id: Str) {
 fn incident_full() -> error.Error {
   error.new_with_cause(409, "An incident can have at most 1,000 failed services.", :full)
 }
-
-data Named is http.Query { service: Service }
 
 // This is the only cure for a time that's too early, as from an agent whose clock is wrong.
 fn remove(engineer: Engineer, request: Request, id: Str, named: Named) -> Response {

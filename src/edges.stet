@@ -4,7 +4,8 @@ import json { Json }
 import server/http { Request, Response, SignedIn }
 import server/verbs { Verbs }
 import ./access { Engineer }
-import ./facts { Edge, Service }
+import ./facts { Edge }
+import ./queries { Ends }
 import ./state { database }
 
 const max_batch = 5_000
@@ -43,9 +44,6 @@ fn save(engineer: Engineer, request: Request, new: NewEdges) -> Response {
     http.empty(204)
   })
 }
-
-// Services are named in the query and not the path, since a name can be any text.
-data Ends is http.Query { from: Service, to: Service }
 
 fn remove(engineer: Engineer, request: Request, ends: Ends) -> Response {
   database.write(request, engineer.caller, (state, _) => {

@@ -4,6 +4,7 @@ import markup
 import server/http { Anyone, NoLimit, Request, Response, SignedIn }
 import server/members
 import server/verbs { Verbs }
+import ./addresses { incident_page }
 import ./incidents { Wanted }
 import ./layout
 import ./state { database }
@@ -52,7 +53,7 @@ fn home(_: SignedIn<Text>, request: Request, wanted: Wanted) -> Response {
   for incident in found.incidents {
     opened = "{incident.opened_at}"
     rows.push(
-      "<tr><td><a href='/pages/incidents/{incident.id}'>{incident.title}</a></td><td>{opened}</td></tr>"
+      "<tr><td><a href='{incident_page(incident.id)}'>{incident.title}</a></td><td>{opened}</td></tr>"
     )
   }
 

@@ -3,11 +3,13 @@ import error
 import markup
 import server/http { Anyone, Request, Response, SignedIn }
 import server/verbs { Verbs }
-import ./analysis { Ends, Inquiry, Named }
+import ./addresses { incident_page }
+import ./analysis { Inquiry }
 import ./answers { Candidate, LaterFailure }
 import ./controls
 import ./facts { SetAside, Tolerance }
 import ./layout { table_of }
+import ./queries { Ends, Named }
 import ./state { database }
 
 const script: Literal = embed "live.js"
@@ -68,7 +70,7 @@ fn candidates(id: Str, listed: [Candidate]) -> Html {
     }
 
     rows.push("""
-      <tr><td><a href="/pages/incidents/{id}/explanation?service={service}">{service}</a></td>
+      <tr><td><a href="{incident_page(id)}/explanation?service={service}">{service}</a></td>
       <td>{time}</td><td>{note}</td><td>{controls.set_aside_button(id, service, at_ms)}</td></tr>
       """)
   }
@@ -102,7 +104,7 @@ fn explanation_page(_: SignedIn<Text>, request: Request, id: Str, named: Named) 
   var rows = List<Html>()
   for failure in found.failures {
     link: Html = if failure.outcome is :explained {
-      "<a href='/pages/incidents/{id}/path?from={named.service}&amp;to={failure.service}'>Path</a>"
+      "<a href='{incident_page(id)}/path?from={named.service}&amp;to={failure.service}'>Path</a>"
     } else {
       ""
     }
@@ -219,7 +221,7 @@ fn live_page(id: Str, terms: Terms, heading: Str, content: Html, form: Html = ""
     incident.title,
     """
       <link rel="alternate" type="text/event-stream" href="/incidents/{id}/events">
-      <p><a href="/pages/incidents/{id}">All services</a></p>
+      <p><a href="{incident_page(id)}">All services</a></p>
       {refused}{terms.warnings()}<h2>{heading}</h2>{content}
       """,
     header: form,

@@ -4,6 +4,7 @@ import json { Json }
 import server/http { Request, Response, SignedIn }
 import server/verbs { Verbs }
 import ./facts { Anomaly, Service, UnixMs }
+import ./queries { Named }
 import ./state { database }
 
 pub fn add_routes(edit router: http.Router<Text>) {
@@ -28,8 +29,6 @@ pub fn add(caller: SignedIn<Text>, request: Request, id: Str, seen: Seen) -> Res
     http.empty(204)
   })
 }
-
-pub data Named is http.Query { service: Service }
 
 pub fn remove(caller: SignedIn<Text>, request: Request, id: Str, named: Named) -> Response {
   database.write(request, caller, (state, _) => {
