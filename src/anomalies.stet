@@ -46,18 +46,18 @@ fn report(caller: SignedIn<Text>, request: Request, id: Str, new: NewAnomaly) ->
     kept = error.found(state.report(id, Anomaly { service: new.service, at_ms: new.at_ms }, agent))
     http.json_of(200, first_anomaly(new.service, kept))
   }) catch refusal {
-    // A write that's refused saves nothing, so the mark takes a change of its own. If that fails,
-    // the agent gets its error, and isn't told that the incident is full. But a 507 is still true.
-    if refusal.status == 507 or refusal.cause is :full {
-      mark_refusal(caller, id) catch failure {
-        if refusal.status != 507 or failure.status == 404 { fail failure }
-      }
+    if refusal.status == 507 {
+      try_to_mark_refusal(caller, id)
+    } else if refusal.cause is :full {
+      mark_refusal(caller, id)
     }
 
     fail refusal
   }
 }
 
+// A write that's refused saves nothing, so the mark takes a change of its own. If that fails, the
+// agent gets its error, and isn't told that the incident is full.
 fn mark_refusal(caller: SignedIn<Text>, id: Str) {
   database.change(caller, (state, tx) => {
     // If it's been merged away since, a 404 sends the agent to the incident that was kept.
@@ -65,6 +65,13 @@ fn mark_refusal(caller: SignedIn<Text>, id: Str) {
     tx.allow_when_full()
     state.note_refusal(id)
   })
+}
+
+// A 507 is true even if the mark can't be saved, so only a 404 takes its place.
+fn try_to_mark_refusal(caller: SignedIn<Text>, id: Str) {
+  mark_refusal(caller, id) catch failure {
+    if failure.status == 404 { fail failure }
+  }
 }
 
 fn incident_full() -> error.Error {

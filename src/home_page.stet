@@ -1,5 +1,4 @@
 // The web pages for logging in and choosing an incident.
-import error
 import markup
 import server/http { Anyone, NoLimit, Request, Response, SignedIn }
 import server/members
@@ -15,11 +14,8 @@ pub fn add_routes(edit router: http.Router<Text>) {
   router.with(members.slow, group => group.write("POST /pages/login", log_in))
 }
 
-// Makes the response for every failure. A page asks a stranger to log in, and all else is JSON.
-pub fn errors(request: Request, failure: error.Error) -> Response {
-  is_page = request.path == "/" or request.path.starts_with("/pages/")
-  if not is_page or failure.status != 401 { return http.coded_errors(request, failure) }
-
+// Asks a stranger to log in. It says so if they've just tried.
+pub fn login_page(request: Request) -> Response {
   warning: Html = if request.path == "/pages/login" {
     "<p class='warning'>The name or the password is wrong.</p>"
   } else {

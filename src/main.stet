@@ -2,6 +2,7 @@
 // must always hold, and README.md says how each is checked.
 
 import cores
+import error
 import settings
 import system
 import server/auth
@@ -42,6 +43,13 @@ fn sign_in(request: http.SignInRequest) -> auth.SignIn<Text> {
   members.identify_caller(request, database.members())
 }
 
+// Makes the response for every failure. A page asks a stranger to log in, and all else is JSON.
+fn error_response(request: http.Request, failure: error.Error) -> http.Response {
+  is_page = request.path == "/" or request.path.starts_with("/pages/")
+  if is_page and failure.status == 401 { return home_page.login_page(request) }
+  http.coded_errors(request, failure)
+}
+
 fn main() {
   system.private_file_modes()  // so that this machine's other users can't read what it saves
   host = settings.host("HOST") else "127.0.0.1"
@@ -61,7 +69,7 @@ fn main() {
         port,
         http_config,
         sign_in,
-        home_page.errors,
+        error_response,
         add_routes,
         store: database.upkeep(),
       )
