@@ -1,12 +1,11 @@
-// The routes that say where an incident may have begun.
+// Looks up where an incident may have begun. src/analysis_routes.stet sends the answers as JSON,
+// and src/incident_pages.stet shows them as pages.
 import error
 import json { Json }
 import logging
 import server/cached
-import server/http { Request, SignedIn }
+import server/http { Request }
 import server/saved_state { Database }
-import server/updates
-import server/verbs { Verbs }
 import ./answers { Explanation, OriginList, Trail }
 import ./facts { Anomaly, Edge, Service, SetAside, Tolerance }
 import ./origins { Effort }
@@ -14,16 +13,36 @@ import ./queries { Ends, Named }
 import ./sharing { Revised }
 import ./state { database, Incident, Revision, State }
 
-// These routes may search the whole graph.
+// The options of a route that calls these, since it may search the whole graph.
 pub const searching = http.Options { cpu: 60s, time_limit: 120s }
 
-pub fn add_routes(edit router: http.Router<Text>) {
-  router.stream("GET /incidents/:id/events", watch)
-  router.with(searching, group => {
-    group.read("GET /incidents/:id/origins", origin_list)
-    group.read("GET /incidents/:id/explanation", explanation)
-    group.read("GET /incidents/:id/path", trail)
-  })
+// Why there's no explanation or path to look for.
+pub type NoAnswer =
+  | candidate_set_aside
+  | start_set_aside
+  | end_set_aside
+  | no_report(Service)
+  | not_later(from: Service, to: Service)
+
+pub type Attempt<A> = answered(A) | unanswered(NoAnswer)
+
+// What an incident was judged with. What's stored may have changed since.
+pub data Terms { tolerance_ms: Tolerance, set_aside_count: Int, reports_refused: Bool }
+
+// Both parts come from one reading of the state.
+pub data Lookup<A> { attempt: Attempt<A>, terms: Terms }
+
+pub Lookup<A: Json> is Json
+
+// A list has its terms in it.
+pub fn terms_of_list(list: OriginList) -> Terms {
+  OriginList { tolerance_ms, set_aside, reports_refused, .. } = list
+  Terms { tolerance_ms, set_aside_count: set_aside.size, reports_refused }
+}
+
+fn terms_in(state: State, id: Str) -> Terms {
+  Incident { tolerance_ms, reports_refused, .. } = error.found(state.incidents.get(id))
+  Terms { tolerance_ms, set_aside_count: state.set_aside_count(id), reports_refused }
 }
 
 // No entry is ever out of date, since new data makes a new question. Entries only expire to free
@@ -71,7 +90,7 @@ spec fn is_fresh(revision: Revision, id: Str) -> Bool {
   }
 }
 
-pub fn origin_list(_: SignedIn<Text>, request: Request, id: Str) -> OriginList {
+pub fn find_origins(request: Request, id: Str) -> OriginList {
   claim before sharing.answer_since<Text, OriginList>(_, subject, _, _) { subject == id }
   claim if succeeds {
     any sharing.answer_since<Text, OriginList> returned revised {
@@ -145,32 +164,13 @@ fn latest_list(request: Request, id: Str) -> Revised<OriginList> {
   Revised { revision: question.revision, answer }
 }
 
-// `why` is none if the service hasn't failed, or its failure `is_set_aside`. `set_aside_count` is
-// for the whole incident, and lets a page say what that very explanation left out.
-pub data Inquiry is Json { why: Explanation?, is_set_aside: Bool, set_aside_count: Int }
-
-fn explanation(_: SignedIn<Text>, request: Request, id: Str, named: Named) -> Explanation {
-  claim if succeeds {
-    any inquiry(_, incident, asked) returned found {
-      incident == id and asked == named and found.why == result
-    }
-  }
-
-  found = inquiry(request, id, named)
-  if found.is_set_aside {
-    fail error.conflict("This failure is set aside.", code: "set_aside")
-  }
-
-  error.found(found.why)
-}
-
-pub fn inquiry(request: Request, id: Str, named: Named) -> Inquiry {
-  claim before sharing.answer_since<(Text, Service), Inquiry>(_, subject, _, _) {
+pub fn find_explanation(request: Request, id: Str, named: Named) -> Lookup<Explanation> {
+  claim before sharing.answer_since<(Text, Service), Lookup<Explanation>>(_, subject, _, _) {
     subject.0 == id and subject.1 == named.service
   }
 
   claim if succeeds {
-    any sharing.answer_since<(Text, Service), Inquiry> returned revised {
+    any sharing.answer_since<(Text, Service), Lookup<Explanation>> returned revised {
       revised.answer == result and is_fresh(revised.revision, id)
     }
   }
@@ -179,12 +179,12 @@ pub fn inquiry(request: Request, id: Str, named: Named) -> Inquiry {
   subject: (Text, Service) = (id, named.service)
   found = sharing.answer_since("next_explanation", subject, wanted, () => {
     claim if succeeds {
-      any latest_inquiry(_, incident, service) returned latest {
+      any latest_explanation(_, incident, service) returned latest {
         incident == id and service == named.service and latest == result
       }
     }
 
-    latest_inquiry(request, id, named.service)
+    latest_explanation(request, id, named.service)
   })
 
   found.answer
@@ -192,7 +192,7 @@ pub fn inquiry(request: Request, id: Str, named: Named) -> Inquiry {
 
 // This doesn't fail for a service with no explanation. A 404 or a 409 would be shared with no
 // revision, even with a caller who had just seen its report or brought it back.
-fn latest_inquiry(request: Request, id: Str, service: Service) -> Revised<Inquiry> {
+fn latest_explanation(request: Request, id: Str, service: Service) -> Revised<Lookup<Explanation>> {
   claim Database.state.calls.size <= 1
   claim before cached.any_answer<(Question, Service), Explanation>(_, _, key, _) {
     is_current(key.0, id) and key.1 == service
@@ -205,7 +205,7 @@ fn latest_inquiry(request: Request, id: Str, service: Service) -> Revised<Inquir
       and effort == Effort {}
   }
 
-  claim if succeeds and result.answer.why is some(answer) {
+  claim if succeeds and result.answer.attempt is :answered(answer) {
     any cached.any_answer<(Question, Service), Explanation>(_, _, key, _) returned why {
       why == answer and key.0.revision == result.revision
     }
@@ -213,48 +213,30 @@ fn latest_inquiry(request: Request, id: Str, service: Service) -> Revised<Inquir
 
   state = database.state()
   question = Question { incident: id, revision: error.found(state.revision_of(id)) }
-  unexplained = Inquiry {
-    why: none,
-    is_set_aside: state.failure_of(id, service) is :set_aside,
-    set_aside_count: state.set_aside_in(id).size,
+  terms = terms_in(state, id)
+  attempt: Attempt<Explanation> = match state.failure_of(id, service) {
+    :set_aside => :unanswered(:candidate_set_aside)
+    :no_report => :unanswered(:no_report(service))
+    :counts(origin) => :answered(
+      cached.any_answer("explanations", keep_for, (question, origin.service), () => {
+        claim if succeeds {
+          any answers.explanation returned worked_out { worked_out == result }
+        }
+
+        (edges, anomalies) = (state.all_edges(), state.anomalies_of(id))
+        request.compute(
+          () => answers.explanation(edges, anomalies, origin, terms.tolerance_ms, Effort {})
+        )
+      })
+    )
   }
 
-  :counts(origin) = state.failure_of(id, service)
-    else return Revised { revision: question.revision, answer: unexplained }
-
-  why = cached.any_answer("explanations", keep_for, (question, origin.service), () => {
-    claim if succeeds {
-      any answers.explanation returned worked_out { worked_out == result }
-    }
-
-    (edges, anomalies) = (state.all_edges(), state.anomalies_of(id))
-    tolerance_ms = error.found(state.incidents.get(id)).tolerance_ms
-    request.compute(() => answers.explanation(edges, anomalies, origin, tolerance_ms, Effort {}))
-  })
-
-  Revised { revision: question.revision, answer: Inquiry { ..unexplained, why } }
+  Revised { revision: question.revision, answer: Lookup { attempt, terms } }
 }
 
-// A path, or why there's none to look for. `set_aside` says in words which end is.
-pub type Tracing = found(Trail) | set_aside(error.Sentence) | no_report(Service) | not_later
-
-fn trail(_: SignedIn<Text>, request: Request, id: Str, ends: Ends) -> Trail {
-  claim if succeeds {
-    any tracing(_, incident, asked) returned traced {
-      incident == id and asked == ends and traced is :found(it) and it == result
-    }
-  }
-
-  match tracing(request, id, ends) {
-    :found(found) => found
-    :set_aside(why) => fail error.conflict(why, code: "set_aside")
-    :no_report(_) => fail error.not_found()
-    :not_later => fail error.conflict("A service only explains later failures.", code: "not_later")
-  }
-}
-
-// This is nearly always a single search, so it isn't worth caching.
-pub fn tracing(request: Request, id: Str, ends: Ends) -> Tracing {
+// This isn't cached or shared, since it usually takes one search, or two with a tolerance. It only
+// repeats a list's searches if one of those gives up.
+pub fn find_path(request: Request, id: Str, ends: Ends) -> Lookup<Trail> {
   claim Database.state.calls.size <= 1
   claim before answers.trail(edges, anomalies, origin, failure, tolerance_ms, effort) {
     are_stored(edges, anomalies, id)
@@ -264,43 +246,37 @@ pub fn tracing(request: Request, id: Str, ends: Ends) -> Tracing {
       and effort == Effort {}
   }
 
-  claim if succeeds and result is :found(found) {
+  claim if succeeds and result.attempt is :answered(found) {
     any answers.trail returned worked_out { worked_out == found }
   }
 
   state = database.state()
-  if state.failure_of(id, ends.from) is :set_aside {
-    return :set_aside("The failure that this path starts from is set aside.")
+  terms = terms_in(state, id)
+  attempt: Attempt<Trail> = match (state.failure_of(id, ends.from), state.failure_of(id, ends.to)) {
+    (:set_aside, _) => :unanswered(:start_set_aside)
+    (_, :set_aside) => :unanswered(:end_set_aside)
+    (:no_report, _) => :unanswered(:no_report(ends.from))
+    (_, :no_report) => :unanswered(:no_report(ends.to))
+    (:counts(origin), :counts(failure)) if failure.at_ms <= origin.at_ms =>
+      :unanswered(:not_later(ends.from, ends.to))
+    (:counts(origin), :counts(failure)) => {
+      (edges, anomalies) = (state.all_edges(), state.anomalies_of(id))
+      :answered(
+        request.compute(
+          () => answers.trail(edges, anomalies, origin, failure, terms.tolerance_ms, Effort {})
+        )
+      )
+    }
   }
 
-  if state.failure_of(id, ends.to) is :set_aside {
-    return :set_aside("The failure that this path leads to is set aside.")
-  }
-
-  :counts(origin) = state.failure_of(id, ends.from) else return :no_report(ends.from)
-  :counts(failure) = state.failure_of(id, ends.to) else return :no_report(ends.to)
-  if failure.at_ms <= origin.at_ms { return :not_later }
-
-  (edges, anomalies) = (state.all_edges(), state.anomalies_of(id))
-  tolerance_ms = error.found(state.incidents.get(id)).tolerance_ms
-  :found(
-    request.compute(() => answers.trail(edges, anomalies, origin, failure, tolerance_ms, Effort {}))
-  )
+  Lookup { attempt, terms }
 }
 
 // Work that's shared goes through the cache's JSON too.
-pub proof fn shared_answers_read_back(list: Revised<OriginList>, why: Revised<Inquiry>) {
+pub proof fn shared_answers_read_back(
+  list: Revised<OriginList>,
+  why: Revised<Lookup<Explanation>>,
+) {
   claim json.try_decode<Revised<OriginList>>(json.encode(list)) == list
-  claim json.try_decode<Revised<Inquiry>>(json.encode(why)) == why
-}
-
-// Sends a `changed` event at once, and again whenever any of the answers above may have changed.
-fn watch(caller: SignedIn<Text>, edit out: http.Stream, id: Str, request: Request) {
-  options = updates.Options { heartbeat: 15s }  // live.js gives up on a stream that misses three.
-  updates.notify_on_change(request, caller.id, edit out, options, () => {
-    revision = error.found(database.state().revision_of(id))
-
-    // The server would take up to 30 seconds to notice that the caller has been removed.
-    if database.members().get(caller.id) is none { none } else { some(revision) }
-  })
+  claim json.try_decode<Revised<Lookup<Explanation>>>(json.encode(why)) == why
 }

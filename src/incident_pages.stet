@@ -4,10 +4,10 @@ import markup
 import server/http { Anyone, Request, Response, SignedIn }
 import server/verbs { Verbs }
 import ./addresses { incident_page }
-import ./analysis { Inquiry }
+import ./analysis { Lookup, NoAnswer, Terms }
 import ./answers { Candidate, LaterFailure }
 import ./controls
-import ./facts { SetAside, Tolerance }
+import ./facts { SetAside }
 import ./layout { table_of }
 import ./queries { Ends, Named }
 import ./state { database }
@@ -29,8 +29,8 @@ fn missing_page(_: Request, failure: error.Error) -> Response {
   layout.member_page("No such incident", layout.missing_incident, status: 404)
 }
 
-fn origins_page(caller: SignedIn<Text>, request: Request, id: Str) -> Response {
-  list = analysis.origin_list(caller, request, id)
+fn origins_page(_: SignedIn<Text>, request: Request, id: Str) -> Response {
+  list = analysis.find_origins(request, id)
   first = candidates(id, list.origins.filter(it => it.may_be_first))
   later = candidates(id, list.origins.filter(it => not it.may_be_first))
   how_early = if list.tolerance_ms == 0 { "Failed first" } else { "May have failed first" }
@@ -45,7 +45,7 @@ fn origins_page(caller: SignedIn<Text>, request: Request, id: Str) -> Response {
 
   live_page(
     id,
-    Terms { tolerance_ms: list.tolerance_ms, set_aside_count: list.set_aside.size },
+    analysis.terms_of_list(list),
     "Possible origins",
     """
       {undecided}
@@ -94,13 +94,15 @@ fn set_aside_section(id: Str, listed: [SetAside]) -> Html {
 }
 
 fn explanation_page(_: SignedIn<Text>, request: Request, id: Str, named: Named) -> Response {
-  Inquiry { why, is_set_aside, set_aside_count } = analysis.inquiry(request, id, named)
-  if is_set_aside {
-    return set_aside_page(id, "{named.service} is set aside", "Its failure isn't being judged.")
+  Lookup { attempt, terms } = analysis.find_explanation(request, id, named)
+  found = match attempt {
+    :answered(explanation) => explanation
+    :unanswered(why) => {
+      standing = if why is :no_report(_) { "has no report" } else { "is set aside" }
+      return no_answer_page(id, terms, "{named.service} {standing}", why)
+    }
   }
 
-  found =
-    why else return no_answer_page(id, "{named.service} has no report", no_report(named.service))
   var rows = List<Html>()
   for failure in found.failures {
     link: Html = if failure.outcome is :explained {
@@ -120,7 +122,7 @@ fn explanation_page(_: SignedIn<Text>, request: Request, id: Str, named: Named) 
     :undecided => "{named.service} is undecided"
   }
 
-  live_page(id, Terms { tolerance_ms: found.tolerance_ms, set_aside_count }, heading, """
+  live_page(id, terms, heading, """
     <p>Failures before it, which it doesn't explain: {found.candidate.earlier_failures}.</p>
     <h3>Later failures</h3>{table_of(["Service", "Delay (ms)", "Finding"], rows)}
     """)
@@ -128,15 +130,10 @@ fn explanation_page(_: SignedIn<Text>, request: Request, id: Str, named: Named) 
 
 fn path_page(_: SignedIn<Text>, request: Request, id: Str, ends: Ends) -> Response {
   heading = "From {ends.from} to {ends.to}"
-  found = match analysis.tracing(request, id, ends) {
-    :found(trail) => trail
-    :set_aside(why) => return set_aside_page(id, heading, "{why}")
-    :no_report(service) => return no_answer_page(id, heading, no_report(service))
-    :not_later => return no_answer_page(
-      id,
-      heading,
-      "{ends.to} didn't fail after {ends.from}, and a service only explains later failures.",
-    )
+  Lookup { attempt, terms } = analysis.find_path(request, id, ends)
+  found = match attempt {
+    :answered(trail) => trail
+    :unanswered(why) => return no_answer_page(id, terms, heading, why)
   }
 
   var rows = List<Html>()
@@ -146,23 +143,25 @@ fn path_page(_: SignedIn<Text>, request: Request, id: Str, ends: Ends) -> Respon
     )
   }
 
-  live_page(id, Terms { ..stored_terms(id), tolerance_ms: found.tolerance_ms }, heading, """
+  live_page(id, terms, heading, """
     <p>The delay was {found.failure.delay_ms} ms. {reason(found.failure)}</p>
     {table_of(["From", "To", "Least (ms)", "Greatest (ms)"], rows)}
     """)
 }
 
 // This isn't sent as an error, since an open page would then keep showing what it had.
-fn no_answer_page(id: Str, heading: Str, why: Html) -> Response {
-  live_page(id, stored_terms(id), heading, "<p>{why}</p>")
-}
+fn no_answer_page(id: Str, terms: Terms, heading: Str, why: NoAnswer) -> Response {
+  remedy = "You can bring it back from the list of all services."
+  words: Html = match why {
+    :candidate_set_aside => "Its failure isn&#39;t being judged. {remedy}"
+    :start_set_aside => "The failure that this path starts from is set aside. {remedy}"
+    :end_set_aside => "The failure that this path leads to is set aside. {remedy}"
+    :no_report(service) => "{service} has no report in this incident. It may have been deleted."
+    :not_later(from, to) =>
+      "{to} didn't fail after {from}, and a service only explains later failures."
+  }
 
-fn set_aside_page(id: Str, heading: Str, why: Str) -> Response {
-  no_answer_page(id, heading, "{why} You can bring it back from the list of all services.")
-}
-
-fn no_report(service: Str) -> Html {
-  "{service} has no report in this incident. It may have been deleted."
+  live_page(id, terms, heading, "<p>{words}</p>")
 }
 
 fn reason(failure: LaterFailure) -> Text {
@@ -181,48 +180,38 @@ fn reason(failure: LaterFailure) -> Text {
   }
 }
 
-// What a page's content was judged with. It comes from the answer wherever the answer depends on
-// it, since what's stored may have changed while that was worked out.
-data Terms { tolerance_ms: Tolerance, set_aside_count: Int }
-
-fn stored_terms(id: Str) -> Terms {
-  state = database.state()
-  tolerance_ms = error.found(state.incidents.get(id)).tolerance_ms
-  Terms { tolerance_ms, set_aside_count: state.set_aside_in(id).size }
-}
-
-fn Terms.warnings(self) -> List<Html> {
-  var warnings = List<Html>()
-  if @tolerance_ms > 0 {
-    warnings.push(
-      "<p class='warning'>This incident has a tolerance of {@tolerance_ms} ms. A delay may miss a path's bounds by that much, and still fit.</p>"
+fn warnings(terms: Terms) -> List<Html> {
+  var shown = List<Html>()
+  if terms.reports_refused {
+    shown.push(
+      "<p class='warning'>Some failures were turned away, because there was no room to store them. The true origin may be among them.</p>"
     )
   }
 
-  if @set_aside_count > 0 {
-    counted = @set_aside_count.with_noun("failure is", "failures are")
-    warnings.push("<p class='warning'>{counted} set aside, and needn't be explained.</p>")
+  if terms.tolerance_ms > 0 {
+    shown.push(
+      "<p class='warning'>This incident has a tolerance of {terms.tolerance_ms} ms. A delay may miss a path's bounds by that much, and still fit.</p>"
+    )
   }
 
-  warnings
+  if terms.set_aside_count > 0 {
+    counted = terms.set_aside_count.with_noun("failure is", "failures are")
+    shown.push("<p class='warning'>{counted} set aside, and needn't be explained.</p>")
+  }
+
+  shown
 }
 
 // live.js reloads the content whenever the linked stream has an event. It leaves the form alone,
 // along with whatever has been typed there.
 fn live_page(id: Str, terms: Terms, heading: Str, content: Html, form: Html = "") -> Response {
-  incident = error.found(database.state().incidents.get(id))
-  refused: Html = if incident.reports_refused {
-    "<p class='warning'>Some failures were turned away, because there was no room to store them. The true origin may be among them.</p>"
-  } else {
-    ""
-  }
-
+  title = error.found(database.state().incidents.get(id)).title
   layout.member_page(
-    incident.title,
+    title,
     """
       <link rel="alternate" type="text/event-stream" href="/incidents/{id}/events">
       <p><a href="{incident_page(id)}">All services</a></p>
-      {refused}{terms.warnings()}<h2>{heading}</h2>{content}
+      {warnings(terms)}<h2>{heading}</h2>{content}
       """,
     header: form,
     footer: "<p id='notice' class='warning' role='status' hidden></p><script src='/live.js'></script>",

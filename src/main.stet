@@ -13,7 +13,7 @@ import server/saved_state
 import ./access { Role }
 import ./accounts
 import ./agents
-import ./analysis
+import ./analysis_routes
 import ./anomalies
 import ./controls
 import ./edges
@@ -32,7 +32,7 @@ fn add_routes(edit router: http.Router<Text>) {
   merge.add_routes(edit router)
   anomalies.add_routes(edit router)
   set_aside.add_routes(edit router)
-  analysis.add_routes(edit router)
+  analysis_routes.add_routes(edit router)
   home_page.add_routes(edit router)
   incident_pages.add_routes(edit router)
   controls.add_routes(edit router)

@@ -73,6 +73,12 @@ pub fn State.set_aside_in(self, incident: Str) -> List<SetAside> {
   set_aside.sorted_by(it => it.at_ms)
 }
 
+pub fn State.set_aside_count(self, incident: Str) -> Int {
+  var count = 0
+  @reports.with_prefix(incident, (_, report) => if report.is_set_aside() { count += 1 })
+  count
+}
+
 // Keeps the earliest time that's been reported for the service, and returns that report. Returns
 // none if there's no such incident. An earlier time is new evidence, so it isn't set aside.
 pub fn State.report(edit self, incident: Str, anomaly: Anomaly, agent: Str) -> Report? {
