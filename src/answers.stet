@@ -314,10 +314,6 @@ fn explain_each(
   to_explain = anomalies.filter(it => it.at_ms > origin.at_ms)
   for at, failure in to_explain {
     invariant drill.is_in(calls)
-    invariant drill.origin == origin
-      and drill.tolerance_ms == tolerance_ms
-      and drill.effort == effort
-    invariant drill.anomalies == anomalies
     invariant tell_of(failures, calls.edges, origin, to_explain[..at], tolerance_ms)
     invariant every i, told in failures {
       told.is_thorough(calls, origin, to_explain[i], tolerance_ms, effort)
