@@ -22,8 +22,8 @@ data Twins {
 // An outage whose incident `a` has a duplicate, `b`. The agent probe has reported to `a`, and
 // two to `b`. eve is an engineer.
 fn with_duplicate(in_a: [(Str, Int)], in_b: [(Str, Int)]) -> Twins {
-  Outage { rae, probe, incident, .. } = new_outage(chain(), in_a)
-  (eve, two) = (new_person("eve", "engineer"), new_agent("two"))
+  Outage { root, rae, probe, incident } = new_outage(chain(), in_a)
+  (eve, two) = (new_person("eve", "engineer", root), new_agent("two", root))
   b = new_incident(two, "Flap")
   report_all(two, b, in_b)
   Twins { eve, rae, probe, two, a: incident, b }

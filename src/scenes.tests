@@ -32,16 +32,17 @@ pub fn post_person(admin: TestClient, name: Str, role: Str) -> Reply {
   admin.post("/people", login.put("role", role).finish())
 }
 
-// Has the admin add someone, and returns them logged in.
-pub fn new_person(name: Str, role: Str) -> TestClient {
-  expect post_person(logged_in("root"), name, role).status() == 201
+// Has the admin add someone, and returns them logged in. Passing `root` saves a login, and a
+// simulation tries more orders if its scene is shorter.
+pub fn new_person(name: Str, role: Str, root: TestClient? = none) -> TestClient {
+  expect post_person(root else logged_in("root"), name, role).status() == 201
   logged_in(name)
 }
 
 // Has the admin make a key, and returns a client that sends it.
-pub fn new_agent(label: Str) -> TestClient {
-  key = logged_in("root").post("/agents", json.object().put("label", label).finish()).text_at("key")
-  as_user(label).with_header("authorization", "Bearer {key}")
+pub fn new_agent(label: Str, root: TestClient? = none) -> TestClient {
+  made = (root else logged_in("root")).post("/agents", json.object().put("label", label).finish())
+  as_user(label).with_header("authorization", "Bearer {made.text_at("key")}")
 }
 
 pub fn post_incident(client: TestClient, title: Str = "Outage") -> Reply {
@@ -98,7 +99,8 @@ pub fn chain() -> List<Text> {
 pub data Outage { root: TestClient, rae: TestClient, probe: TestClient, incident: Text }
 
 pub fn new_outage(edges: [Text], failures: [(Str, Int)]) -> Outage {
-  (root, rae, probe) = (logged_in("root"), new_person("rae", "responder"), new_agent("probe"))
+  root = logged_in("root")
+  (rae, probe) = (new_person("rae", "responder", root), new_agent("probe", root))
   incident = new_incident(rae)
   expect post_edges(root, edges).status() == 204
   report_all(probe, incident, failures)
